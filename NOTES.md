@@ -1,0 +1,51 @@
+# Notes
+
+## Open questions
+- **Should calls that are booked, but not yet held, sway the suggestion?** The brief says that points count only for people who attended, so they don't. A chair who books a month of calls at once is therefore offered the same hour each time. The planner shows what each person has booked, and the chair may choose another hour.
+- **Should a newcomer start at 0?** They do, so they get the awkward hours until they've caught up. Their forbidden hours still hold. Tallies are never reset.
+- **Should someone who turns up uninvited earn points?** They don't, since the call was never priced for them.
+- **Should an offset follow daylight saving?** The brief has members enter an offset, so it stays as they entered it, even for a call that's planned for after their clocks change. The page tells them when their device disagrees.
+
+## Rules that must always hold
+
+### Who may see and do what
+| Who | May |
+|-|-|
+| A visitor | Sign in, join, or reset a password. They see nothing of the team. |
+| A newcomer, who has joined but hasn't been let in | See and change their own name and hours. They see nothing of the team. |
+| A member | Also see everyone's name, offset and tally, and every call with what it costs each attendee. |
+| A chair | Also see the ratings of the people they're planning for, book and cancel any call, record who came, see email addresses, and let in, invite and disable members. |
+| An admin | Also give roles. |
+
+### Hours
+1. Only I can rate my hours or set my offset. Not even an admin can.
+2. Only I and the chairs can see my ratings. Other members see just what each booked call costs me.
+
+### Planning
+3. The suggested hour is never in an attendee's forbidden hours, even in part.
+4. No other open hour would leave the highest tally among the attendees lower than the suggested one does.
+5. If any hour is open, one is suggested.
+6. No call is booked in an attendee's forbidden hours, or in the past, even by a chair who passes over the suggestion.
+7. Nobody is booked into two calls at once.
+8. A call costs each attendee what their own ratings said when it was booked.
+9. Once a call is booked, its time, its attendees and their points never change, whatever anyone rates later. It can be canceled, but never deleted.
+
+### Tallies
+10. My tally is the sum of my points for the calls that I attended. A call that I missed, that was canceled or that hasn't been recorded adds nothing, and no call counts twice.
+11. Only a chair can book, change or cancel a call, or record who came, and nobody can record a call before it starts.
+
+### The team
+12. Only a chair can let someone in.
+
+## Other rules that a user would notice
+- A call lasts an hour, and starts on the hour in UTC. The date that a chair chooses is a date in UTC.
+- An hour is worth 0 to 5 points, or is forbidden. The same ratings hold on every day of the week.
+- Offsets run from UTC−12:00 to UTC+14:00, in quarter hours. If a call covers parts of two of my hours, it's forbidden if either is, and otherwise costs the higher of the two.
+- An hour is open if it hasn't begun, is forbidden to no attendee, and no attendee has another call then.
+- Hours that leave the same highest tally are ranked by the second highest, then the third, and so on. If they tie all the way, the earlier one comes first.
+- A call needs at least two attendees, who are on the team and have saved their hours.
+- A chair may book any open hour. The call then shows everyone that it wasn't the suggested one.
+- A booking is refused if its points, the tallies or the suggestion have changed since the chair saw them.
+- A chair can correct who came at any time, and can change a call's title, link and agenda. A call that has been recorded can't be canceled, and a canceled one can't be brought back.
+- Someone who is disabled can't be booked, but keeps their tally and their place in the calls that they were booked into.
+- Someone who is invited, or is given a role, needn't be let in as well.
