@@ -1,0 +1,2 @@
+.offset { align-items: end }
+footer p { flex: 1 1 16rem }

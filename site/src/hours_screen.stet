@@ -1,0 +1,69 @@
+// Where a person sets their offset and rates their own hours.
+import editing { Draft }
+import locale
+import widgets/toasts
+import ../../share/clock
+import ../../share/hours { Offset, Rating }
+import ../../src/my_hours
+import ./day_painter { DayPainter }
+import ./layout { Shell }
+
+const offsets: List<Offset> = List.filled_by(105, quarter => quarter * 15 - 720)
+
+view HoursScreen() at "/" in Shell {
+  live mine = await Server.my_hours.get()
+  var device_offset = offset_of_device()
+  var draft = Draft.of(@mine.shown).preset((edit new) => {
+    if not @mine.is_saved and @device_offset is some(offset) { new.offset.set(offset) }
+  })
+
+  <title>"My hours"</title>
+  <header>
+    <hgroup>
+      <h1>"My hours"</h1>
+      <p>
+        "Say how much a call would cost you at each hour of your own day. Only you and the chairs see this."
+      </p>
+    </hgroup>
+  </header>
+  <form
+    class="card"
+    edits={edit @draft}
+    key={1}
+    on.submit={
+      await Server.my_hours.save(form)
+      toasts.show("Your hours have been saved.", kind: :success)
+    }
+  >
+    <div class="row offset">
+      <label>
+        "Offset from universal time"
+        <select value={edit @draft.offset}>
+          for offset in offsets {
+            <option value={offset}>{clock.offset_text(offset)}</option>
+          }
+        </select>
+      </label>
+      if @device_offset is some(offset) and @draft.offset.value() != offset {
+        <button type="button" on.click={@draft.offset.set(offset)}>
+          "Use this device's {clock.offset_text(offset)}"
+        </button>
+      }
+    </div>
+    <DayPainter ratings={edit @draft.ratings}/>
+    <footer>
+      <p class="muted">
+        if @mine.is_saved {
+          "Calls that are already booked keep their time and their points."
+        } else {
+          "These are typical ratings to start from. Nobody can book you until you've saved."
+        }
+      </p>
+      <button class="primary">"Save my hours"</button>
+    </footer>
+  </form>
+}
+
+pub fn offset_of_device() -> Offset? {
+  Offset.of((try locale.utc_offset(Clock.now())).ms() / 60_000)
+}
