@@ -12,6 +12,7 @@
 fieldset[name=code] { display: contents }
 
 .me { display: flex; align-items: center; gap: .5rem; color: inherit; text-decoration: none }
+.person { display: inline-flex; align-items: center; gap: .5rem; font-weight: 500 }
 
 /* Ratings run from daylight to midnight. Each also shows its points, so color is never all there is. */
 .rated-fine { --fill: light-dark(#fdf6dd, #2e2c26); --ink: light-dark(#5c4a12, #e4dcc0) }

@@ -3,7 +3,13 @@
 import server/backend { User }
 import server/private_rows
 import ../share/hours { Hours }
-import ./state { State }
+import ./state { Person, State }
+
+// ## What anyone who is signed in may see
+
+pub fn own_person(db: State, user: User) -> Person {
+  db.people.get(user.id) else panic("joining saves a person")
+}
 
 // Returns none if they haven't saved any yet.
 pub fn own_hours(db: State, user: User) -> Hours? {

@@ -11,9 +11,14 @@ import ./roles { Role }
 pub type UserName = Text
   where not it.is_blank() and it.char_count() <= 100, "Enter a name of up to 100 characters."
 
+// Someone who joins by themselves waits for a chair to let them in. `is_disabled` follows their
+// account's, so that the rules and the planner can see it.
+pub data Person { name: UserName, is_let_in: Bool, is_disabled: Bool = false }
+
+pub fn Person.is_on_team(self) -> Bool { @is_let_in and not @is_disabled }
+
 pub type State {
-  // By user id. Show these to others, and not email addresses.
-  pub names: store.Table<Text, UserName> = store.Table(),
+  pub people: store.Table<Text, Person> = store.Table(),  // by user id
 
   // By user id. These are private, since they show when someone sleeps or has other duties.
   pub hours: store.Table<Text, Private<Hours>> = store.Table(),
@@ -28,8 +33,7 @@ pub const store_options: saved_state.Options = saved_state.Options {
   members: members.Options {
     token_transport: :cookie,
     names: :confirmed_emails,
-    // So that an admin who leaves can be removed by another. Any admin can then demote or disable
-    // the rest, so say that in your README.
+    // So that an admin who leaves can be removed by another.
     top_role: Role.admin.rank(),
   },
 }
@@ -37,19 +41,23 @@ pub const store_options: saved_state.Options = saved_state.Options {
 pub State is saved_state.Stored {
   keeps_members = true
   keeps_jobs = true
-  staff_role = Role.staff.rank()  // The lowest rank for an export that takes `Staff`.
+  staff_role = Role.chair.rank()  // The lowest rank for an export that takes `Staff`.
 
   // This runs after every change, whichever mutation, job or sign-up made it. If a rule is broken,
-  // nothing is saved. To add a rule, copy one of these, and test it in state.tests.
+  // nothing is saved.
   fn rules(before: State, after: State, edit tx: saved_state.Tx) {
-    // A new table won't compile until it's listed here. Give it a rule, or write `name: _`.
-    State { names, hours } = after
+    State { people, hours } = after
+    is_chair = tx.role >= Role.chair.rank()
 
-    only_own_name = names.all_changes(before.names, (member_id, _, _) => member_id == tx.user_id)
-    tx.guard_rule(
-      "only staff can set someone else's name",
-      only_own_name or tx.role >= Role.staff.rank(),
-    )
+    // Without a chair, someone can only join as a newcomer, or change their own name.
+    keeps_standing = people.all_changes(before.people, (id, old_person, new_person) => {
+      id == tx.user_id
+        and new_person?.is_let_in == (old_person?.is_let_in else false)
+        and new_person?.is_disabled == (old_person?.is_disabled else false)
+    })
+
+    kept_team = tx.keeps_rule("only a chair can let someone in", is_chair or keeps_standing)
+    proved require kept_team
 
     only_own_hours = hours.all_changes(before.hours, (id, _, row) => {
       id == tx.user_id and (row is none or row?.owner == id)

@@ -8,6 +8,7 @@ const usual_hours = Hours { offset: 0, ratings: usual_ratings }
 // saved her hours.
 fn is_allowed(user_id: Str, role: Int = 0, make_edit: fn(edit State)) -> Bool {
   var before = State {}
+  before.people.insert("ann", Person { name: "Ann", is_let_in: true })
   before.hours.insert("ann", Private("ann", usual_hours))
   var after = copy before, tx = saved_state.fake_tx(user_id, Moment.epoch(), role)
   make_edit(edit after)
@@ -15,10 +16,16 @@ fn is_allowed(user_id: Str, role: Int = 0, make_edit: fn(edit State)) -> Bool {
   tx.broken_rule is none  // It's an Error, whose text() is the rule's message, or else its name.
 }
 
-test "only staff can set someone else's name" {
-  expect is_allowed("ann", current => current.names.put("ann", "Ann"))
-  expect not is_allowed("bo", current => current.names.put("ann", "Ann"))
-  expect is_allowed("bo", Role.staff.rank(), current => current.names.put("ann", "Ann"))
+fn set_person(edit current: State, id: Str, is_let_in: Bool) {
+  current.people.put(id, Person { name: "Someone", is_let_in })
+}
+
+test "only a chair can let someone in" {
+  expect is_allowed("cy", current => set_person(edit current, "cy", false))
+  expect is_allowed("ann", current => set_person(edit current, "ann", true))
+  expect is_allowed("bo", Role.chair.rank(), current => set_person(edit current, "cy", true))
+  expect not is_allowed(each("ann", "cy"), current => set_person(edit current, "cy", true))
+  expect not is_allowed("cy", current => set_person(edit current, "ann", each(true, false)))
 }
 
 test "members rate only their own hours" {

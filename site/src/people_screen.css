@@ -1,0 +1,1 @@
+.actions { justify-content: end; flex-wrap: nowrap }
