@@ -37,3 +37,31 @@ table usual_rating(hour: Hour) -> Rating {
 }
 
 pub const usual_ratings: Ratings = List.filled_by(24, hour => usual_rating(hour))
+
+// The rating of the local hour that a minute of the UTC day falls in.
+pub fn Hours.rating_at(self, utc_minute: Int) -> Rating {
+  require 0 <= utc_minute < 1440
+
+  @ratings[(utc_minute + @offset).floor_mod(1440) / 60]
+}
+
+// What a call that starts at this UTC hour would cost, or none if it's forbidden. Where an offset
+// isn't a whole number of hours, the call covers parts of two local ones, and the worse one counts.
+pub fn Hours.points_at(self, hour: Hour) -> Points? {
+  claim (result is none) == any minute in 0..60 { @rating_at(hour * 60 + minute) is :forbidden }
+  claim if result is some(points) {
+    every minute in 0..60 {
+      @rating_at(hour * 60 + minute).points is some(rated) and rated <= points
+    } and any minute in 0..60 { @rating_at(hour * 60 + minute).points == points }
+  }
+
+  (first, last) = (@rating_at(hour * 60), @rating_at(hour * 60 + 59))
+  max(try first.points, try last.points)
+}
+
+// Written without the code above, so that a slip in the direction of an offset can't be in both.
+pub proof fn offset_is_added(hours: Hours, utc_hour: Hour, local_hour: Hour, days: Int) {
+  claim if utc_hour * 60 + hours.offset == (days * 24 + local_hour) * 60 {
+    hours.points_at(utc_hour) == hours.ratings[local_hour].points
+  }
+}

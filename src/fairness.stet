@@ -1,0 +1,93 @@
+// Ranks the hours of a day for a call. It works on plain values, and knows nothing of the store.
+import ../share/hours { Hour, Hours }
+
+// `busy` has the UTC hours of that day at which they already have a call.
+pub data Attendee { id: Text, hours: Hours, tally: Int, busy: List<Hour> = [] }
+
+// The hours before `first_hour` have already begun.
+pub data Day { attendees: List<Attendee>, first_hour: Int = 0 } where not attendees.is_empty()
+
+pub fn Attendee.can_come(self, hour: Hour) -> Bool {
+  @hours.points_at(hour) is not none and not @busy.has(hour)
+}
+
+pub fn Day.is_open(self, hour: Hour) -> Bool {
+  hour >= @first_hour and @attendees.all(attendee => attendee.can_come(hour))
+}
+
+// Only an open hour is ever ranked, so what this gives for a forbidden one doesn't matter.
+fn Attendee.tally_after(self, hour: Hour) -> Int { @tally + (@hours.points_at(hour) else 0) }
+
+pub fn Day.highest_after(self, hour: Hour) -> Int {
+  claim every attendee in @attendees { would_reach(attendee, hour) <= result }
+  claim any attendee in @attendees { would_reach(attendee, hour) == result }
+
+  @attendees.map(attendee => attendee.tally_after(hour)).max() else never
+}
+
+// Where a call at this hour would leave the attendees. `tallies` has the highest first.
+pub data Outcome { hour: Hour, highest: Int, tallies: List<Int> }
+
+fn Day.outcome(self, hour: Hour) -> Outcome {
+  claim result.hour == hour and result.highest == @highest_after(hour)
+
+  tallies = @attendees.map(attendee => attendee.tally_after(hour)).sorted().reversed()
+  Outcome { hour, highest: @highest_after(hour), tallies }
+}
+
+// The open hours, with the fairest first. The highest tally often belongs to someone whom several
+// hours cost nothing, so a tie goes to the second highest, and so on down.
+pub fn Day.ranking(self) -> List<Outcome> {
+  claim every it in result { @is_open(it.hour) and it.highest == @highest_after(it.hour) }
+  claim every hour: Hour {
+    if @is_open(hour) {
+      any it in result { it.hour == hour }
+    }
+  }
+
+  claim every i in 0..result.size {
+    every j in i..result.size { result[i].highest <= result[j].highest }
+  }
+
+  var outcomes = List<Outcome>()
+  for hour in 0..24 {
+    if @is_open(hour) { outcomes.push(@outcome(hour)) }
+  }
+
+  // Sorts are stable, so the first of these settles the second's ties.
+  outcomes.sort_by(outcome => outcome.tallies[..])
+  outcomes.sort_by(outcome => outcome.highest)
+  outcomes
+}
+
+pub fn Day.suggestion(self) -> Hour? {
+  // An hour is suggested whenever one is open.
+  claim (result is none) == every hour: Hour { not @is_open(hour) }
+
+  // It's still to come, and no minute of it is forbidden to an attendee or taken by another call.
+  claim if result is some(best) {
+    best >= @first_hour and every attendee in @attendees {
+      not attendee.busy.has(best) and every minute in 0..60 {
+        attendee.hours.rating_at(best * 60 + minute) is not :forbidden
+      }
+    }
+  }
+
+  // No open hour would leave the highest tally lower.
+  claim if result is some(best) {
+    every other: Hour {
+      if @is_open(other) { @highest_after(best) <= @highest_after(other) }
+    }
+  }
+
+  (try @ranking().first()).hour
+}
+
+// The claims have their own version of `tally_after`, so that a slip in that one is noticed.
+spec fn would_reach(attendee: Attendee, hour: Hour) -> Int {
+  if attendee.hours.points_at(hour) is some(points) {
+    attendee.tally + points
+  } else {
+    attendee.tally
+  }
+}
