@@ -1,10 +1,13 @@
 // What the server saves, and the rules that it follows. Rows are held in memory, and each change is
 // synced to a log on disk before the reply is sent.
+import time
 import server/members
 import server/private_rows { Private }
 import server/saved_state
 import server/store
 import ../share/hours { Hours }
+import ../share/meeting { Meeting }
+import ./meeting_rules
 import ./roles { Role }
 
 // A form shows the message that follows each `where`.
@@ -17,11 +20,22 @@ pub data Person { name: UserName, is_let_in: Bool, is_disabled: Bool = false }
 
 pub fn Person.is_on_team(self) -> Bool { @is_let_in and not @is_disabled }
 
+// `date` leaves out canceled calls, which take up nobody's time.
+pub data MeetingIndexes { date: store.Index<time.Date> }
+
+pub MeetingIndexes is store.Indexes<Text, Meeting> {
+  fn add_keys(edit self, _id: Text, saved: Meeting) {
+    if saved.status is not :canceled { @date.add(saved.booking.date) }
+  }
+}
+
 pub type State {
   pub people: store.Table<Text, Person> = store.Table(),  // by user id
 
   // By user id. These are private, since they show when someone sleeps or has other duties.
   pub hours: store.Table<Text, Private<Hours>> = store.Table(),
+
+  pub meetings: store.Table<Text, Meeting, store.InMemory, MeetingIndexes> = store.Table(),
 }
 
 pub State is store.Tables
@@ -46,7 +60,7 @@ pub State is saved_state.Stored {
   // This runs after every change, whichever mutation, job or sign-up made it. If a rule is broken,
   // nothing is saved.
   fn rules(before: State, after: State, edit tx: saved_state.Tx) {
-    State { people, hours } = after
+    State { people, hours, meetings } = after
     is_chair = tx.role >= Role.chair.rank()
 
     // Without a chair, someone can only join as a newcomer, or change their own name.
@@ -65,5 +79,34 @@ pub State is saved_state.Stored {
 
     kept_own_hours = tx.keeps_rule("members rate only their own hours", only_own_hours)
     proved require kept_own_hours
+
+    by_chair = meetings.all_changes(before.meetings, (_, _, _) => is_chair)
+    kept_by_chair = tx.keeps_rule("only a chair can book, change or record a call", by_chair)
+    proved require kept_by_chair
+
+    same_terms =
+      meetings.all_changes(before.meetings, (_, was, now) => meeting_rules.keeps_terms(was, now))
+    kept_terms = tx.keeps_rule("a call's time, attendees and points never change", same_terms)
+    proved require kept_terms
+
+    in_order = meetings.all_changes(
+      before.meetings,
+      (_, was, now) => meeting_rules.is_status_in_order(was, now, tx.now),
+    )
+    kept_order = tx.keeps_rule("a call is booked before it starts, and recorded after", in_order)
+    proved require kept_order
+
+    priced = meetings.all_changes(
+      before.meetings,
+      (_, was, now) => meeting_rules.is_priced_by_ratings(before, was, now),
+    )
+    kept_prices = tx.keeps_rule("a call follows its attendees' ratings and forbidden hours", priced)
+    proved require kept_prices
+
+    no_clash = meetings.all_changes(
+      before.meetings,
+      (_, was, now) => meeting_rules.has_no_clash(after, was, now),
+    )
+    tx.guard_rule("nobody is booked into two calls at once", no_clash)
   }
 }

@@ -1,0 +1,91 @@
+// A call, and what it adds to each person's tally. The code says "meeting", since Stet uses "call"
+// for a request to the server.
+import json { Json }
+import time
+import ./hours { Hour, Offset, Points }
+
+// An attendee's place in a call. The offset, the points and the tally are as they were at booking.
+pub data Seat { key person_id: Text, offset: Offset, points: Points, tally: Int }
+
+pub fn Seat.tally_after(self) -> Int { @tally + @points }
+
+// The terms of a call, which never change. It keeps the suggestion, and the highest tally which
+// that would have left, so that the team can see when a chair has passed over it.
+pub data Booking {
+  date: time.Date,
+  hour: Hour,
+  seats: List<Seat>,
+  suggested_hour: Hour,
+  suggested_highest: Int,
+}
+
+pub fn Booking.starts(self) -> Moment { start_of(@date, @hour) }
+pub fn Booking.seat_of(self, id: Str) -> read Seat? { @seats.first_where(it => it.person_id == id) }
+pub fn Booking.has(self, id: Str) -> Bool { @seats.any(seat => seat.person_id == id) }
+
+pub fn start_of(date: time.Date, hour: Hour) -> Moment { date.start_of_day() + 1h * hour }
+
+pub type Title = Text
+  where not it.is_blank() and it.char_count() <= 100, "Enter a title of up to 100 characters."
+
+pub type Link = Text
+  where is_web_address(it), "Enter a link that starts with https://, of up to 1,000 characters."
+
+pub type Agenda = Text where it.char_count() <= 4_000, "Keep the agenda to 4,000 characters."
+
+fn is_web_address(text: Str) -> Bool {
+  text.starts_with("https://") and 8 < text.size <= 1_000 and text.bytes.all(byte => byte > ' ')
+}
+
+// What a chair may change after booking.
+pub data Details { title: Title, link: Link? = none, agenda: Agenda = "" }
+
+// A held call has the ids of those who came.
+pub type Status = booked | held(came: List<Text>) | canceled
+
+pub data Meeting { details: Details, booking: Booking, status: Status = :booked, booked_by: Text }
+
+// Every member may see all of a call, so these go to the page as they're saved.
+pub Seat is Json
+pub Booking is Json
+pub Details is Json
+pub Status is Json
+pub Meeting is Json
+
+pub fn Meeting.was_attended_by(self, id: Str) -> Bool { @status is :held(came) and came.has(id) }
+
+// What this call adds to someone's tally.
+pub fn Meeting.points_earned(self, id: Str) -> Points {
+  // Nobody is charged for a call that they missed, or that hasn't been held.
+  claim if result > 0 { @status is :held(came) and came.has(id) and @booking.has(id) }
+
+  // Whoever was booked and came gets the points that they were booked for.
+  claim if @status is :held(came) and came.has(id) and @booking.has(id) {
+    any seat in @booking.seats { seat.person_id == id and seat.points == result }
+  }
+
+  if @was_attended_by(id) { @booking.seat_of(id)?.points else 0 } else { 0 }
+}
+
+// A tally is never saved. It's added up from the calls each time, so it can't drift from them.
+pub fn tally_of(meetings: [Meeting], id: Str) -> Int {
+  claim if not meetings.any(meeting => meeting.was_attended_by(id)) { result == 0 }
+
+  meetings.sum(meeting => Int(meeting.points_earned(id)))
+}
+
+// Wherever a call is in the list, it adds its points once, and leaves the rest of the tally alone.
+pub proof fn each_call_counts_once(meetings: [Meeting], at: Int, id: Str) {
+  require 0 <= at < meetings.size
+  claim tally_of(meetings, id)
+    == tally_of(meetings[..at], id)
+      + meetings[at].points_earned(id)
+      + tally_of(meetings[at + 1..], id)
+}
+
+// What someone's tally will rise by if they come to every call that hasn't been recorded yet.
+pub fn booked_points_of(meetings: [Meeting], id: Str) -> Int {
+  meetings.sum(meeting => {
+    if meeting.status is :booked { Int(meeting.booking.seat_of(id)?.points else 0) } else { 0 }
+  })
+}

@@ -1,0 +1,43 @@
+// The tests that `State.rules` makes of a call. Each takes the row as it was and as it is, which is
+// none before the call is booked.
+import server/private_rows
+import ../share/hours { Hour }
+import ../share/meeting { Meeting, Seat }
+import ./state { State }
+
+// It also isn't deleted, which would take its points out of the tallies.
+pub fn keeps_terms(was: Meeting?, now: Meeting?) -> Bool {
+  previous = was else return true
+  now is some(current) and current.booking == previous.booking
+}
+
+pub fn is_status_in_order(was: Meeting?, now: Meeting?, clock: Moment) -> Bool {
+  current = now else return true
+  starts = current.booking.starts()
+  match (was?.status, current.status) {
+    (none, :booked) => clock < starts
+    (some(:booked), :held(_)) => clock >= starts
+    (some(:booked), _) | (some(:held(_)), :held(_)) | (some(:canceled), :canceled) => true
+    else => false
+  }
+}
+
+// A forbidden hour has no points, so no seat in one can pass.
+pub fn is_priced_by_ratings(db: State, was: Meeting?, now: Meeting?) -> Bool {
+  (none, some(added)) = (was, now) else return true
+  added.booking.seats.all(seat => matches_ratings(db, seat, added.booking.hour))
+}
+
+fn matches_ratings(db: State, seat: Seat, hour: Hour) -> Bool {
+  stored = db.hours.get(seat.person_id) else return false
+  rated = stored.read(private_rows.read_as(stored.owner)) else return false
+  rated.offset == seat.offset and rated.points_at(hour) == seat.points
+}
+
+// `db` has the call in it, so each of its attendees should be found just once.
+pub fn has_no_clash(db: State, was: Meeting?, now: Meeting?) -> Bool {
+  (none, some(added)) = (was, now) else return true
+  same_day = db.meetings.all_with_key(it => it.date, added.booking.date).values()
+  at_once = same_day.filter(other => other.booking.hour == added.booking.hour)
+  added.booking.seats.all(seat => at_once.count(other => other.booking.has(seat.person_id)) == 1)
+}
