@@ -1,6 +1,6 @@
 // Who may see and do what. Queries and mutations get their rows from these functions, and don't
 // test the user themselves.
-import server/backend { User }
+import server/backend { Staff, User }
 import server/private_rows
 import ../share/hours { Hours }
 import ./state { Person, State }
@@ -17,4 +17,18 @@ pub fn own_hours(db: State, user: User) -> Hours? {
 
   stored = try db.hours.get(user.id)
   copy try stored.read(private_rows.read_as(user.id))
+}
+
+// ## What chairs may see
+
+pub fn hours_of(db: State, _chair: Staff, id: Str) -> Hours? {
+  stored = try db.hours.get(id)
+  copy try stored.read(private_rows.read_as(stored.owner))
+}
+
+// Those who are on the team, by id.
+pub fn team(db: State, _chair: Staff) -> Map<Text, Person> {
+  var people = db.people.all().to_map()
+  people.retain((_, person) => person.is_on_team())
+  people
 }

@@ -1,0 +1,170 @@
+// Ranking a day's hours for a chair, and booking one of them.
+import calls { Seen }
+import time
+import server/backend { Now, Staff, Tx }
+import ../share/hours { Hour, Offset, Points }
+import ../share/meeting { Booking, Details, Meeting, Seat }
+import ./access
+import ./fairness { Attendee, Day }
+import ./state { State }
+
+// Someone on the team. They can't be booked until they've saved their hours.
+pub data Candidate { key id: Text, name: Text, has_hours: Bool }
+
+// What one UTC hour would be for one attendee.
+pub type Slot = costs(Points) | forbidden | busy
+
+// An attendee's day, with a slot for each UTC hour.
+pub data Timeline {
+  key id: Text,
+  name: Text,
+  offset: Offset,
+  tally: Int,
+  booked_points: Int,
+  slots: List<Slot>,
+}
+
+// `choices` has a booking for each open hour, with the suggested one first. The hours before
+// `first_hour` have already begun.
+pub data Plan {
+  date: time.Date,
+  first_hour: Int,
+  candidates: List<Candidate>,
+  timelines: List<Timeline>,
+  choices: List<Booking>,
+}
+
+// The date is tomorrow if none is given, and the attendees are everyone who can be booked.
+export query plan(chair: Staff, now: Now, db: State, date: time.Date?, ids: List<Text>?) -> Plan {
+  chosen_date = date else time.date(now + 24h)
+  team = access.team(db, chair)
+  attendees = attendees_for(db, chair, chosen_date, ids else team.keys())
+  first_hour = first_hour_of(chosen_date, now)
+  meetings = db.meetings.all().values()
+  Plan {
+    date: chosen_date,
+    first_hour,
+    candidates: team.map((id, person) => Candidate {
+      id,
+      name: person.name,
+      has_hours: db.hours.has(id),
+    }),
+    timelines: attendees.map(attendee => Timeline {
+      id: attendee.id,
+      name: team.get(attendee.id)?.name else panic("attendees are on the team"),
+      offset: attendee.hours.offset,
+      tally: attendee.tally,
+      booked_points: meeting.booked_points_of(meetings, attendee.id),
+      slots: List.filled_by(24, hour => slot_of(attendee, hour)),
+    }),
+    choices: if attendees.size < 2 {
+      []
+    } else {
+      choices_for(Day { attendees, first_hour }, chosen_date)
+    },
+  }
+}
+
+// The booking that comes from the browser only says what the chair chose and saw. What's saved is
+// worked out again here, and is refused if it differs.
+// allow(mass-assignment): the booking is only compared, and a chair may set all of the details.
+export mutation book(
+  chair: Staff,
+  edit db: State,
+  edit tx: Tx,
+  seen: Seen<Booking>,
+  details: Details,
+) -> Text {
+  (date, hour) = (seen.value.date, seen.value.hour)
+  ids = seen.value.seats.map(seat => seat.person_id)
+  attendees = attendees_for(db, chair, date, ids)
+  if attendees.size != ids.size {
+    fail calls.invalid("Someone in this call has left the team, or hasn't saved their hours.")
+  }
+
+  if attendees.size < 2 { fail calls.invalid("A call needs at least two attendees.") }
+  if tx.now >= meeting.start_of(date, hour) { fail calls.invalid("That hour has already begun.") }
+  for attendee in attendees { check_can_come(db, attendee, hour) }
+
+  day = Day { attendees, first_hour: first_hour_of(date, tx.now) }
+  booking = booking_at(day, date, hour)
+  seen.check_unchanged(
+    booking,
+    message: "Someone's ratings or tally changed while you were choosing. Check the ranking again.",
+  )
+
+  id = tx.new_id()
+  db.meetings.insert(id, Meeting { details, booking, booked_by: tx.user_id })
+  id
+}
+
+fn check_can_come(db: State, attendee: Attendee, hour: Hour) {
+  name = db.people.get(attendee.id)?.name else panic("attendees are on the team")
+  match slot_of(attendee, hour) {
+    :forbidden => fail calls.invalid("{name} has marked that hour as forbidden.")
+    :busy => fail calls.invalid("{name} already has a call at that hour.")
+    :costs(_) => {}
+  }
+}
+
+fn slot_of(attendee: Attendee, hour: Hour) -> Slot {
+  points = attendee.hours.points_at(hour) else return :forbidden
+  if attendee.busy.has(hour) { :busy } else { :costs(points) }
+}
+
+// Those of `ids` who can be booked, each of them once, from west to east.
+fn attendees_for(db: State, chair: Staff, date: time.Date, ids: [Text]) -> List<Attendee> {
+  claim every attendee in result { access.hours_of(db, chair, attendee.id) == attendee.hours }
+
+  meetings = db.meetings.all().values()
+  same_day = db.meetings.all_with_key(it => it.date, date).values().map(it => it.booking)
+  var attendees = List<Attendee>()
+  for id in access.team(db, chair).keys() {
+    if not ids.has(id) { continue }
+    rated = access.hours_of(db, chair, id) else continue
+    busy = same_day.filter(booking => booking.has(id)).map(booking => booking.hour)
+    attendees.push(Attendee { id, hours: rated, tally: meeting.tally_of(meetings, id), busy })
+  }
+
+  attendees.sorted_by(attendee => attendee.hours.offset)
+}
+
+fn first_hour_of(date: time.Date, now: Moment) -> Int {
+  for hour in 0..24 {
+    if now < meeting.start_of(date, hour) { return hour }
+  }
+
+  24
+}
+
+fn choices_for(day: Day, date: time.Date) -> List<Booking> {
+  day.ranking().map(outcome => booking_at(day, date, outcome.hour))
+}
+
+// The hour has to be open.
+fn booking_at(day: Day, date: time.Date, hour: Hour) -> Booking {
+  claim result.date == date and result.hour == hour
+  claim every seat in result.seats {
+    any attendee in day.attendees {
+      seat.person_id == attendee.id
+        and seat.offset == attendee.hours.offset
+        and attendee.hours.points_at(hour) == seat.points
+    }
+  }
+
+  suggested_hour = day.suggestion() else panic("an hour is open")
+  seats = day.attendees.map(attendee => Seat {
+    person_id: attendee.id,
+    offset: attendee.hours.offset,
+    points: attendee.hours.points_at(hour) else panic("the hour is open"),
+    tally: attendee.tally,
+  })
+
+  Booking {
+    date,
+    hour,
+    seats,
+    suggested_hour,
+    suggested_highest: day.highest_after(suggested_hour),
+  }
+}

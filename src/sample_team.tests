@@ -1,0 +1,68 @@
+// The team that the scenes share. A scene starts on Monday 2027-03-01, just after 09:00 UTC.
+//
+// Everyone has the usual ratings, so these are the points for the hours that are open to all three:
+//
+//     UTC hour           04  05  06  07  08  13  14  15  16  17  18
+//     Ana, UTC−08:00      2   2   3   4   5   5   4   3   1   0   0
+//     Ben, UTC+01:00      5   4   3   1   0   0   0   0   0   1   1
+//     Chitra, UTC+05:30   0   0   0   0   0   1   2   2   3   4   5
+import calls { Edit, ExportCall, Seen }
+import time
+import server/scenarios { TestClient }
+import ../share/hours { Hour, Offset, Rating }
+import ../share/meeting { Booking, Details }
+import ./people { invited }
+import ./roles { Role }
+import ./my_hours
+import ./planning
+
+pub data Member { client: TestClient, id: Text }
+
+// Ana is the chair.
+pub data Team { ana: Member, ben: Member, chitra: Member }
+
+pub fn three_continents() -> Team {
+  Team {
+    ana: member_at("Ana", -480, :chair),
+    ben: member_at("Ben", 60),
+    chitra: member_at("Chitra", 330),
+  }
+}
+
+pub fn member_at(name: Str, offset: Offset, role: Role = :member) -> Member {
+  (client, id) = invited(name, role)
+  member = Member { client, id }
+  member.move_to(offset)
+  member
+}
+
+pub fn march(day: Int) -> time.Date { time.Date.of(2027, 3, day) else panic("there's no such day") }
+
+pub fn Member.move_to(self, offset: Offset) {
+  shown = @client.send(Server.my_hours.get()).shown
+  var edited = copy shown
+  edited.offset = offset
+  _ = @client.send(Server.my_hours.save(Edit.of(shown, edited)))
+}
+
+pub fn Member.rate(self, local_hours: [Hour], rating: Rating) {
+  shown = @client.send(Server.my_hours.get()).shown
+  var edited = copy shown
+  for hour in local_hours { edited.ratings[hour] = rating }
+  _ = @client.send(Server.my_hours.save(Edit.of(shown, edited)))
+}
+
+// What the planner offers for a call with everyone, at this hour of a day in March.
+pub fn Team.offer(self, day: Int, hour: Hour) -> Booking {
+  choices = @ana.client.send(Server.planning.plan(march(day), none)).choices
+  copy (choices.first_where(choice => choice.hour == hour) else panic("that hour isn't open"))
+}
+
+pub fn booking_of(offer: Booking, title: Str = "Sync") -> ExportCall<Text> {
+  Server.planning.book(Seen.of(offer), Details { title })
+}
+
+// Returns the call's id.
+pub fn Team.book(self, day: Int, hour: Hour, title: Str = "Sync") -> Text {
+  @ana.client.send(booking_of(@offer(day, hour), title))
+}
