@@ -1,5 +1,6 @@
 // Writes offsets and times of day. The whole app uses the 24-hour clock, so that people in
 // different countries read the same thing.
+import time
 import ./hours { Offset }
 
 pub fn offset_text(offset: Offset) -> Text {
@@ -10,6 +11,24 @@ pub fn offset_text(offset: Offset) -> Text {
 
 pub fn hour_text(hour: Int) -> Text { minutes_text(hour * 60) }
 
+// What the clocks show at this moment, where they have this offset.
+pub fn time_text(at: Moment, offset: Offset = 0) -> Text {
+  minutes_text(time.time_of_day(at + 1m * offset).ms_since_midnight() / 60_000)
+}
+
+// The day there, as in "Tue 2 Mar".
+pub fn day_text(at: Moment, offset: Offset = 0) -> Text {
+  date = time.date(at + 1m * offset)
+  "{weekdays[date.weekday() - 1]} {date.day} {time.month_names[date.month - 1].first_bytes(3)}"
+}
+
+// Both, with the year, as in "Tue 2 Mar 2027, 16:00".
+pub fn full_text(at: Moment, offset: Offset = 0) -> Text {
+  "{day_text(at, offset)} {time.date(at + 1m * offset).year}, {time_text(at, offset)}"
+}
+
+const weekdays: [Str; 7] = ["Mon", "Tue", "Wed", "Thu", "Fri", "Sat", "Sun"]
+
 fn minutes_text(minutes: Int) -> Text {
   "{(minutes / 60).zero_pad(2)}:{(minutes % 60).zero_pad(2)}"
 }
@@ -17,3 +36,5 @@ fn minutes_text(minutes: Int) -> Text {
 expect offset_text(0) == "UTC"
 expect offset_text(345) == "UTC+05:45"
 expect offset_text(-210) == "UTC−03:30"
+expect full_text(Moment.epoch(), -210) == "Wed 31 Dec 1969, 20:30"
+expect full_text(Moment.epoch() + 71h, 345) == "Sun 4 Jan 1970, 04:45"

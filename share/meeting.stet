@@ -20,8 +20,12 @@ pub data Booking {
 }
 
 pub fn Booking.starts(self) -> Moment { start_of(@date, @hour) }
+pub fn Booking.ends(self) -> Moment { @starts() + 1h }
 pub fn Booking.seat_of(self, id: Str) -> read Seat? { @seats.first_where(it => it.person_id == id) }
 pub fn Booking.has(self, id: Str) -> Bool { @seats.any(seat => seat.person_id == id) }
+
+// The highest tally among the attendees, if they all come.
+pub fn Booking.highest(self) -> Int { @seats.map(seat => seat.tally_after()).max() else 0 }
 
 pub fn start_of(date: time.Date, hour: Hour) -> Moment { date.start_of_day() + 1h * hour }
 

@@ -30,3 +30,12 @@ fieldset[name=code] { display: contents }
   display: inline-grid; place-items: center; flex: none; width: 1.75rem; height: 1.75rem;
   border-radius: .4rem; font-weight: 600; box-shadow: inset 0 0 0 1px #8882;
 }
+
+/* The one thing on a screen that someone came to see. */
+.sky {
+  border: 0; padding: 1.5rem;
+  background: linear-gradient(110deg, #211c52, #4b3591 55%, #a8467f); color: #fff;
+}
+.sky small { color: #ddd8fa }
+.sky :is(.button, button) { border-color: transparent; background: #fff; color: #211c52 }
+.sky :is(.button, button):hover { background: #e9e6ff }

@@ -1,8 +1,10 @@
 // Who may see and do what. Queries and mutations get their rows from these functions, and don't
 // test the user themselves.
+import calls
 import server/backend { Staff, User }
 import server/private_rows
-import ../share/hours { Hours }
+import ../share/hours { Hours, Offset }
+import ../share/meeting { Meeting }
 import ./state { Person, State }
 
 // ## What anyone who is signed in may see
@@ -17,6 +19,42 @@ pub fn own_hours(db: State, user: User) -> Hours? {
 
   stored = try db.hours.get(user.id)
   copy try stored.read(private_rows.read_as(user.id))
+}
+
+// ## What members may see
+
+// Someone who is on the team. Only this module can make one, so a query can't skip the check.
+pub check Viewer { pub readonly id: Text }
+
+pub fn viewer(db: State, user: User) -> Viewer {
+  claim if succeeds {
+    db.people.row(user.id) is some(it) and it.is_let_in and not it.is_disabled
+  }
+
+  if not own_person(db, user).is_on_team() {
+    fail calls.forbidden("A chair has to let you in before you can see the team.")
+  }
+
+  Viewer { id: user.id }
+}
+
+// Everyone who has been let in, by id. Those who have left are still named in old calls.
+pub fn roster(db: State, _viewer: Viewer) -> Map<Text, Person> {
+  var people = db.people.all().to_map()
+  people.retain((_, person) => person.is_let_in)
+  people
+}
+
+// This is all that a member may learn from someone else's hours.
+pub fn offset_of(db: State, _viewer: Viewer, id: Str) -> Offset? {
+  stored = try db.hours.get(id)
+  stored.read(private_rows.read_as(stored.owner))?.offset
+}
+
+pub fn meetings(db: State, _viewer: Viewer) -> Map<Text, Meeting> { db.meetings.all().to_map() }
+
+pub fn one_meeting(db: State, _viewer: Viewer, id: Str) -> Meeting {
+  db.meetings.get(id) else fail calls.not_found("There's no such call.")
 }
 
 // ## What chairs may see

@@ -4,15 +4,18 @@ import server/two_worlds
 import ./account { joined, signed_in }
 import ./main { play }
 import ./people { id_of, invited }
+import ./sample_team { booking_of, member_at }
+import ./planning
 
 // This fails if a user can see or change what's another's, or use what's only for staff. It finds
-// each export by itself, so keep it when you replace the example. If the app is meant to share
-// something, list that here.
+// each export by itself.
 test "each route keeps users apart" with scenarios {
   set_time_limit(5m)
   access_test.run(play, set_up_users, [
     :shared("/_calls/account/join"),
     :shared("/_calls/reset/*"),
+    :shared("/_calls/team/list"),
+    :shared("/_calls/meetings/one"),
   ])
 }
 
@@ -38,20 +41,31 @@ const only_for_admins = """
   /_calls/people/set_disabled /_calls/people/let_in
   """
 
-// This is called for each of two users, on one server. If the test can't make an export work, it
-// prints a line to add here, and a release waits for that.
+const only_for_the_team = """
+  /_calls/* except /_calls/account/* /_calls/my_hours/* /_calls/reset/* /_calls/session
+  /_calls/sign_out /_calls/live
+  """
+
+// This is called for each of two users, on one server. Each is booked into a call.
 fn set_up_users(name: Str) -> Customer {
-  (user, signed_out, admin) = (joined(name), joined("old-{name}"), signed_in("admin"))
+  (member, chair) = (member_at(name, 60), member_at("chair-{name}", 0, :chair))
+  (newcomer, signed_out, admin) = (joined("new-{name}"), joined("old-{name}"), signed_in("admin"))
+  (leaver, leaver_id) = invited("left-{name}", :chair)
   expect signed_out.post("/_calls/sign_out", "").status() == 204
-  ((clerk, _), (leaver, leaver_id)) =
-    (invited("clerk-{name}", :chair), invited("left-{name}", :chair))
+
+  plan = chair.client.send(Server.planning.plan(none, [member.id, chair.id]))
+  _ = chair.client.send(booking_of(plan.choices[0], "A call for {name}"))
   admin.send(Server.people.invite("late-{name}", "late-{name}@example.com", :member))
   admin.send(Server.people.withdraw(id_of(admin, "late-{name}")))
   Customer {
-    people: [user],
-    staff: [copy admin, copy clerk],  // They may see every user's data.
+    people: [member.client],
+    staff: [copy admin, copy chair.client],  // They may see every user's data.
     staff_only: ["/_calls/people/*", "/_calls/planning/*"],
-    refused: [(signed_out, "/_calls/account/me"), (clerk, only_for_admins)],
+    refused: [
+      (signed_out, "/_calls/account/me"),
+      (newcomer, only_for_the_team),
+      (chair.client, only_for_admins),
+    ],
     leavers: [(leaver, admin.new_call(Server.people.set_disabled(leaver_id, true)))],
   }
 }

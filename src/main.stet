@@ -18,7 +18,12 @@ import ./routes
 import ./state { database }
 
 // Only these functions can look inside someone's saved hours.
-claim never uses private_rows.read_as except [access.own_hours, access.hours_of, state.State.rules]
+claim never uses private_rows.read_as except [
+  access.own_hours,
+  access.offset_of,
+  access.hours_of,
+  state.State.rules,
+]
 
 fn main() {
   system.private_file_modes()  // so that this machine's other users can't read what it saves

@@ -4,6 +4,7 @@ import calls { CallError }
 import site
 import ./layout { Plain }
 import ./account_screen
+import ./call_screen
 import ./hours_screen
 import ./people_screen
 import ./reset_screens

@@ -1,8 +1,8 @@
 // The 24 hours of a day, which someone rates by picking a rating and then pressing or dragging.
 import editing { Draft }
-import icons { Icon }
 import ../../share/clock
 import ../../share/hours { Rating, Ratings }
+import ./parts { RatingMark }
 
 pub view DayPainter(edit ratings: Draft<Ratings>) {
   var brush = Rating.forbidden
@@ -43,11 +43,6 @@ pub view DayPainter(edit ratings: Draft<Ratings>) {
       }
     </div>
   </div>
-}
-
-// A rating's points, so that nobody has to go by its color alone.
-pub view RatingMark(rating: Rating) {
-  if rating.points is some(points) { "{points}" } else { <Icon name={icons.ban}/> }
 }
 
 // A finger that moves is scrolling the page, so only a mouse or a pen paints by dragging.

@@ -1,5 +1,4 @@
 // The chairs' list of accounts. For anyone else the query is refused, and they get the error page.
-import avatar { Avatar }
 import icons { Icon }
 import extra/data_table { column }
 import widgets/dialog
@@ -9,6 +8,7 @@ import ../../src/account
 import ../../src/people { Account }
 import ../../src/roles { Role }
 import ./layout { Field, Shell }
+import ./parts { Person }
 
 view PeopleScreen() at "/people" in Shell {
   live everyone = await Server.people.list()
@@ -34,7 +34,7 @@ view PeopleScreen() at "/people" in Shell {
   <data_table.Table table={@table} label="People">
     view cell(person, field) {
       match field {
-        "name" => <span class="person"><Avatar name={person.name}/>{person.name}</span>
+        "name" => <Person name={person.name}/>
         "is_let_in" => <Status person={person}/>
         "actions" => <Actions person={person} is_admin={@me.is_admin}/>
         else => "{@table.cell_text(person, field)}"

@@ -1,0 +1,104 @@
+// One call: when it is, what it costs each attendee, and why it's at that hour.
+import icons { Icon }
+import ../../share/clock
+import ../../share/hours { Hours }
+import ../../share/meeting { Booking, Details, Meeting, Seat }
+import ../../src/account
+import ../../src/meetings
+import ../../src/my_hours
+import ../../src/team
+import ./layout { Shell }
+import ./now
+import ./parts { name_in, points_text }
+import ./seat_table { SeatTable }
+
+view CallScreen(id: Text) at "/calls/{id}" in Shell {
+  live call = await Server.meetings.one(id)
+  live me = await Server.account.me()
+  live mine = await Server.my_hours.get()
+  live roster = await Server.team.list()
+  live booking = @call.booking
+
+  <title>{@call.details.title}</title>
+  <header>
+    <hgroup>
+      <h1>{@call.details.title}</h1>
+      <p>
+        "{clock.full_text(@booking.starts())} UTC · booked by {name_in(@roster, @call.booked_by)}"
+      </p>
+    </hgroup>
+  </header>
+  if @call.status is :canceled {
+    <p class="alert">"This call was canceled, so it adds nothing to anyone's tally."</p>
+  } else if @booking.seat_of(@me.id) is some(seat) {
+    <MySeat
+      call={@call}
+      seat={seat}
+      rated={Hours { offset: @mine.shown.offset, ratings: @mine.shown.ratings }}
+    />
+  }
+  <div class="columns">
+    <section class="wide stack">
+      <h2>"Attendees"</h2>
+      <SeatTable call={@call} roster={@roster}/>
+    </section>
+    <section class="stack">
+      <h2>"Why this hour"</h2>
+      <p class="reason">{reason_for(@booking)}</p>
+      if not @call.details.agenda.is_blank() {
+        <h2>"Agenda"</h2>
+        <p class="agenda">{@call.details.agenda}</p>
+      }
+    </section>
+  </div>
+}
+
+// A call that's still to come is shown by the person's offset today, since that's the clock they'll
+// be looking at.
+view MySeat(call: Meeting, seat: Seat, rated: Hours) {
+  live is_coming = call.status is :booked and now.moment < call.booking.ends()
+  live offset = if @is_coming { rated.offset } else { seat.offset }
+
+  <div class="card sky my-seat">
+    <div>
+      <small>"Your time, {clock.offset_text(@offset)}"</small>
+      <strong>
+        "{clock.day_text(call.booking.starts(), @offset)}, {clock.time_text(call.booking.starts(), @offset)}"
+      </strong>
+      <p>{cost_text(call, seat)}</p>
+    </div>
+    if @is_coming { <JoinLink details={call.details}/> }
+  </div>
+  if @is_coming and rated.points_at(call.booking.hour) is none {
+    <p class="alert warning">
+      "This is now in one of your forbidden hours. A booked call never moves, so tell a chair if you can't come."
+    </p>
+  }
+}
+
+view JoinLink(details: Details) {
+  link = details.link else return
+  address = safe_href(link) else return
+
+  <a class="button" href={address} target="_blank" rel="noreferrer">
+    <Icon name={icons.video}/>"Join the call"
+  </a>
+}
+
+fn cost_text(call: Meeting, seat: Seat) -> Text {
+  if call.status is :booked {
+    "It adds {points_text(seat.points)} to your tally if you come."
+  } else if call.was_attended_by(seat.person_id) {
+    "You came, so it added {points_text(seat.points)} to your tally."
+  } else {
+    "You didn't come, so it added nothing to your tally."
+  }
+}
+
+fn reason_for(booking: Booking) -> Text {
+  if booking.hour == booking.suggested_hour {
+    return "This was the suggested hour. When it was booked, it stood to leave the highest tally among the attendees at {booking.highest()}, and no open hour would have left it lower."
+  }
+
+  "The chair chose this over the suggested {clock.hour_text(booking.suggested_hour)} UTC. When it was booked, it stood to leave the highest tally among the attendees at {booking.highest()}, against {booking.suggested_highest} for the suggestion."
+}

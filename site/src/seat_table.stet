@@ -1,0 +1,44 @@
+// A call's attendees, with their local times and points as they were when it was booked.
+import fields
+import extra/data_table { column }
+import ../../share/clock
+import ../../share/hours { Offset, Points }
+import ../../share/meeting { Meeting }
+import ../../src/team { Teammate }
+import ./parts { Person, PointsSwatch, name_in }
+
+pub data SeatRow { id: Text, name: Text, offset: Offset, points: Points, came: Bool }
+
+pub SeatRow is fields.Fields
+
+pub view SeatTable(call: Meeting, roster: [Teammate]) {
+  live rows = call.booking.seats.map(seat => SeatRow {
+    id: seat.person_id,
+    name: name_in(roster, seat.person_id),
+    offset: seat.offset,
+    points: seat.points,
+    came: call.was_attended_by(seat.person_id),
+  })
+
+  live columns = [
+    column("name", "Name"),
+    column("offset", "Local time"),
+    column("points", "Points"),
+    column("came", "Attendance", hidden: call.status is not :held(_)),
+  ]
+  live table = data_table.table(@rows, row => row.id, @columns, is_paged: false)
+
+  <data_table.Table table={@table} label="Attendees">
+    view cell(row, field) {
+      starts = call.booking.starts()
+      match field {
+        "name" => <Person name={row.name}/>
+        "offset" => "{clock.day_text(starts, row.offset)}, {clock.time_text(starts, row.offset)}"
+        "points" => <PointsSwatch points={row.points}/>
+        else => <span class="status" class.success={row.came}>
+          if row.came { "Came" } else { "Missed" }
+        </span>
+      }
+    }
+  </data_table.Table>
+}
