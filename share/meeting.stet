@@ -24,6 +24,8 @@ pub fn Booking.ends(self) -> Moment { @starts() + 1h }
 pub fn Booking.seat_of(self, id: Str) -> read Seat? { @seats.first_where(it => it.person_id == id) }
 pub fn Booking.has(self, id: Str) -> Bool { @seats.any(seat => seat.person_id == id) }
 
+pub fn Booking.total_points(self) -> Int { @seats.sum(seat => Int(seat.points)) }
+
 // The highest tally among the attendees, if they all come.
 pub fn Booking.highest(self) -> Int { @seats.map(seat => seat.tally_after()).max() else 0 }
 

@@ -1,4 +1,5 @@
 import tasks
+import test_tabs { css }
 import server/scenarios { anonymous, kill, start, wait }
 import ./account { joined, signed_in }
 import ./main { play }
@@ -131,5 +132,90 @@ test "a booking that's sent again after a crash is made once" {
     start([])
     expect same_call.send(booking) == id
     expect team.ana.client.send(Server.planning.plan(none, none)).timelines[2].booked_points == 3
+  })
+}
+
+// ## Through the page
+
+test "a chair reads why an hour is suggested, and books it" with test_tabs {
+  play(() => {
+    team = three_continents()
+    tab = team.ana.client.open_tab("/plan")
+    tab.type("Date in UTC", "2027-03-09")
+    tab.press("enter")
+    expect tab.is_visible("Suggested hour") and tab.is_visible("Tue 9 Mar, 16:00 UTC")
+    expect tab.texts(css(".reasons li")) == [
+      "It leaves the highest tally at 3 (Chitra), and no open hour leaves it lower.",
+      "The next best, 15:00 UTC, leaves the 2nd highest tally at 2 instead of 1.",
+    ]
+    expect tab.texts(css(".effects .local"))
+      == ["Tue 9 Mar, 08:00", "Tue 9 Mar, 17:00", "Tue 9 Mar, 21:30"]
+    expect tab.texts(css(".effects .sum")) == ["0 + 1 = 1", "0 + 0 = 0", "0 + 3 = 3"]
+
+    tab.click("Book 16:00 UTC")
+    tab.type("Title", "Release planning")
+    tab.type("Link to join (optional)", "http://meet.example/abc")
+    tab.click("Book the call")
+    expect tab.has_text(css("dialog"), "Enter a link that starts with https://")
+    tab.type("Link to join (optional)", "https://meet.example/abc")
+    tab.click("Book the call")
+    expect tab.texts(css("h1")) == ["Release planning"]
+    expect tab.attribute("Join the call", "href") == "https://meet.example/abc"
+
+    tab.click("Plan")
+    expect tab.has_text(css(".booked"), "until they're held: Ana 1, Chitra 3.")
+  })
+}
+
+test "when no hour suits everyone, the chair is told who could be left out" with test_tabs {
+  play(() => {
+    team = three_continents()
+    team.ben.rate([5, 6, 7, 8, 9, 14, 15, 16, 17, 18, 19], :forbidden)
+    tab = team.ana.client.open_tab("/plan")
+    expect tab.is_visible("No hour on that date is open to everyone.")
+    expect tab.texts(css(".empty button")) == [
+      "Leave out Ana to open 4 hours",
+      "Leave out Ben to open 15 hours",
+      "Leave out Chitra to open 5 hours",
+    ]
+
+    tab.click("Leave out Ben to open 15 hours")
+    expect tab.texts(css(".effects .name")) == ["Ana", "Chitra"]
+  })
+}
+
+test "a chair removes and adds attendees, and is told if there are too few" with test_tabs {
+  play(() => {
+    tab = three_continents().ana.client.open_tab("/plan")
+    expect tab.is_visible("Can't be booked until they've saved their hours: Admin.")
+    for _ in 0..3 { tab.press_in(css("#attendees"), "backspace") }
+    tab.reload()
+    expect tab.is_visible("Choose at least two attendees.") and tab.count(css(".chip")) == 0
+    for name in ["Ben", "Chitra"] {
+      tab.type(css("#attendees"), name)
+      tab.click(css("[role=option]", text: name))
+    }
+
+    expect tab.is_visible("Tue 2 Mar, 08:00 UTC")
+    expect tab.has_text(
+      css(".reasons"),
+      "09:00 UTC, is just as fair, and a tie goes to the earlier hour.",
+    )
+  })
+}
+
+test "a chair whose hour is forbidden while they type is told, and keeps their typing"
+    with test_tabs {
+  play(() => {
+    team = three_continents()
+    tab = team.ana.client.open_tab("/plan")
+    tab.click("Book 16:00 UTC")
+    tab.type("Title", "Sync")
+    team.ben.rate([17], :forbidden)
+    wait(15s)
+    tab.click("Book the call")
+    expect tab.is_visible("Ben has marked that hour as forbidden.") and tab.value("Title") == "Sync"
+    tab.click("Back")
+    expect tab.is_visible("Tue 2 Mar, 15:00 UTC")
   })
 }

@@ -7,6 +7,7 @@ import ./account_screen
 import ./call_screen
 import ./hours_screen
 import ./people_screen
+import ./plan_screen
 import ./reset_screens
 import ./sign_in { SignInForm }
 

@@ -35,6 +35,9 @@ pub view Shell(children: view()) in Layout {
     <header>
       <a class="brand" href="/"><Icon name={icons.sun_moon}/>"Fair Hours"</a>
       <nav>
+        if @me.is_chair {
+          <NavLink href="/plan" section="plan"><Icon name={icons.calendar_plus}/>"Plan"</NavLink>
+        }
         <NavLink href="/" section=""><Icon name={icons.clock}/>"My hours"</NavLink>
         if @me.is_chair {
           <NavLink href="/people" section="people"><Icon name={icons.users}/>"People"</NavLink>

@@ -1,0 +1,93 @@
+// The hour that a chair is looking at, with the reasons for its rank and a way to book it.
+import calls { Seen }
+import router
+import widgets/dialog
+import widgets/toasts
+import ../../share/clock
+import ../../share/meeting { Booking, Seat }
+import ../../src/planning { Plan, Timeline }
+import ./explanation { explain, ordinal }
+import ./layout { Field }
+import ./parts { Person, points_text, rating_for }
+
+pub view ChoiceCard(plan: Plan, choice: Booking) {
+  live rank = 1 + (plan.choices.find_where(it => it.hour == choice.hour) else 0)
+
+  // The dialog keeps the choice as it was when it opened, so the ranking can't move under it.
+  var being_booked: Booking? = none
+
+  <div class="choice">
+    <div class="card sky stack">
+      <div>
+        <small class="rank">
+          if @rank == 1 { "Suggested hour" } else { "Ranked {ordinal(@rank)} of {plan.choices.size}" }
+        </small>
+        <h2>"{clock.day_text(choice.starts())}, {clock.hour_text(choice.hour)} UTC"</h2>
+      </div>
+      <ul class="reasons">
+        for reason in explain(plan, choice) { <li>{reason}</li> }
+      </ul>
+      <button on.click={@being_booked = choice}>"Book {clock.hour_text(choice.hour)} UTC"</button>
+    </div>
+    <div class="card stack">
+      <h3>"Tallies if everyone comes"</h3>
+      <ul class="effects">
+        for timeline in plan.timelines {
+          seat = choice.seat_of(timeline.id) else continue
+          <Effect timeline={timeline} seat={seat} choice={choice}/>
+        }
+      </ul>
+      <BookedPoints timelines={plan.timelines}/>
+    </div>
+  </div>
+  if @being_booked is some(offer) { <BookingDialog offer={offer} on.close={@being_booked = none}/> }
+}
+
+view Effect(timeline: Timeline, seat: Seat, choice: Booking) {
+  live scale = max(choice.highest(), 10)
+
+  <li>
+    <Person name={timeline.name}/>
+    <span class="local muted">
+      "{clock.day_text(choice.starts(), seat.offset)}, {clock.time_text(choice.starts(), seat.offset)}"
+    </span>
+    <span class="bar" aria-hidden="true">
+      <span class="so-far" style.width="{seat.tally * 100 / @scale}%"></span>
+      <span class="rated-{rating_for(seat.points).name}" style.width="{seat.points * 100 / @scale}%"></span>
+    </span>
+    <span class="sum number">"{seat.tally} + {seat.points} = " <strong>"{seat.tally_after()}"</strong></span>
+  </li>
+}
+
+// The ranking leaves these out, so a chair who books several calls ahead should know of them.
+view BookedPoints(timelines: [Timeline]) {
+  live notes = timelines.filter(it => it.booked_points > 0).map(it => "{it.name} {it.booked_points}")
+
+  if not @notes.is_empty() {
+    <small class="muted booked">"Points from calls that are booked, which don't count until they're held: {@notes.join(", ")}."</small>
+  }
+}
+
+view BookingDialog(offer: Booking, on.close) {
+  <dialog.Dialog aria-label="Book this call" on.close={on.close()}>
+    <form
+      on.submit={
+        id = await Server.planning.book(Seen.of(offer), form)
+        toasts.show("The call is booked.", kind: :success)
+        router.push("/calls/{id}")
+      }
+    >
+      <hgroup>
+        <h2>"Book {clock.full_text(offer.starts())} UTC"</h2>
+        <p>"{offer.seats.size} attendees, {points_text(offer.total_points())} in all. Once it's booked, its time and points are fixed."</p>
+      </hgroup>
+      <Field label="Title" name="title" required autofocus autocomplete="off"/>
+      <Field label="Link to join (optional)" name="link" type="url" placeholder="https://"/>
+      <div><label>"Agenda (optional)" <textarea name="agenda"></textarea></label></div>
+      <footer>
+        <button type="button" on.click={on.close()}>"Back"</button>
+        <button class="primary">"Book the call"</button>
+      </footer>
+    </form>
+  </dialog.Dialog>
+}

@@ -1,0 +1,96 @@
+// Where a chair chooses a date and attendees, compares the hours, and books one.
+import text_search
+import time
+import widgets/combobox { MultiSelect, Option }
+import ../../src/planning { Candidate, Plan }
+import ./choice_card { ChoiceCard }
+import ./explanation
+import ./layout { Shell }
+
+// The choices are kept in the address, so a chair can send someone a link to them. `who` has the
+// attendees' ids, separated by commas, and is none for everyone.
+view PlanScreen(
+  edit date: time.Date? = none,
+  edit who: Text? = none,
+  edit hour: Int? = none,
+) at "/plan" in Shell {
+  live plan = await Server.planning.plan(@date, ids_in(@who))
+  live choice = @plan.choices.first_where(it => it.hour == @hour) else @plan.choices.first()
+
+  fn choose_attendees(ids: [Text]) {
+    // An address can't tell an empty text from none.
+    @who = if ids.is_empty() { "nobody" } else { ids.join(",") }
+    @hour = none
+  }
+
+  <title>"Plan a call"</title>
+  <header>
+    <hgroup>
+      <h1>"Plan a call"</h1>
+      <p>"The fairest hour is the one that leaves the highest tally as low as it can be."</p>
+    </hgroup>
+  </header>
+  <div class="controls">
+    <label>
+      "Date in UTC"
+      <input
+        type="date"
+        value={some(@plan.date)}
+        on.change={
+          if value is not none { (@date, @hour) = (value, none) }
+        }
+      />
+    </label>
+    <AttendeePicker candidates={@plan.candidates} ids={ids_in(@who)} on.change={choose_attendees(value)}/>
+  </div>
+  if @choice is some(chosen) {
+    <ChoiceCard plan={@plan} choice={chosen}/>
+  } else {
+    <NoChoice plan={@plan} on.change={choose_attendees(value)}/>
+  }
+}
+
+fn ids_in(who: Text?) -> List<Text>? { (try who).split(',').list().map(id => Text(id)) }
+
+// The chips follow `ids` and not the plan, so that a second change needn't wait for the first's reply.
+view AttendeePicker(candidates: [Candidate], ids: List<Text>?, on.change: List<Text>) {
+  var search = ""
+  live bookable = candidates.filter(it => it.has_hours).map(it => Option { value: it.id, label: it.name })
+  live chosen = @bookable.filter(option => ids?.has(option.value) else true)
+  live offered = @bookable.filter(option => text_search.contains(option.label, @search))
+  live unrated = candidates.filter(it => not it.has_hours).map(it => it.name)
+
+  <div class="attendees">
+    <label for="attendees">"Attendees"</label>
+    <MultiSelect
+      id="attendees"
+      chosen={@chosen}
+      options={@offered}
+      no_options="There's nobody else to add."
+      on.search={@search = value}
+      on.change={on.change(value.map(option => option.value))}
+    />
+    if not @unrated.is_empty() {
+      <small class="muted">"Can't be booked until they've saved their hours: {@unrated.join(", ")}."</small>
+    }
+  </div>
+}
+
+view NoChoice(plan: Plan, on.change: List<Text>) {
+  <div class="empty">
+    if plan.timelines.size < 2 {
+      <p>"Choose at least two attendees."</p>
+    } else if plan.first_hour == 24 {
+      <p>"No hours are left on that date. Choose a later one."</p>
+    } else {
+      <p>"No hour on that date is open to everyone."</p>
+      for absent in plan.timelines if plan.timelines.size > 2 {
+        count = explanation.hours_open_without(plan, absent)
+        if count == 0 { continue }
+        <button on.click={on.change(plan.timelines.map(it => it.id).filter(id => id != absent.id))}>
+          "Leave out {absent.name} to open {count.with_noun("hour", "hours")}"
+        </button>
+      }
+    }
+  </div>
+}
