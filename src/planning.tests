@@ -219,3 +219,38 @@ test "a chair whose hour is forbidden while they type is told, and keeps their t
     expect tab.is_visible("Tue 2 Mar, 15:00 UTC")
   })
 }
+
+test "the map shows each person's day, and which hours can't be chosen" with test_tabs {
+  play(() => {
+    team = three_continents()
+    _ = team.book(1, 17)
+    tab = team.ana.client.open_tab("/plan?date=2027-03-01")
+    expect tab.texts(css(".who small"))
+      == ["UTC−08:00 · tally 0", "UTC+01:00 · tally 0", "UTC+05:30 · tally 0"]
+    expect tab.texts(css(".best .cell small")) == ["08:00", "17:00", "21:30"]
+    expect tab.texts(css(".best .cell b")) == ["1", "0", "3"]
+    expect tab.texts(css(".highest")).join("") == "–––––––––––––5433–5–––––"
+    expect tab.count(css(".cell.rated-forbidden")) == 4 + 4 + 5
+      and tab.count(css(".cell.busy")) == 3
+    expect tab.is_disabled("08:00 UTC, already begun")
+    expect tab.is_disabled("10:00 UTC, not open to Ana")
+
+    tab.click("14:00 UTC, ranked 3rd")
+    expect tab.is_visible("Ranked 3rd of 5") and tab.is_visible("Book 14:00 UTC")
+    expect tab.has_text(
+      css(".reasons"),
+      "Beside the suggested 16:00 UTC, it leaves the highest tally at 4 instead of 3.",
+    )
+  })
+}
+
+test "the table lists the open hours in order, and a row chooses its hour" with test_tabs {
+  play(() => {
+    tab = three_continents().ana.client.open_tab("/plan?date=2027-03-01")
+    expect tab.texts(css("tbody tr:nth-child(3) td"))
+      == ["17:00 UTC", "3", "4", "Chitra", "5", "Ben +1, Chitra +4"]
+    expect tab.texts(css("tbody td:nth-child(3)")) == ["3", "3", "4", "4", "5", "5"]
+    tab.click("13:00 UTC")
+    expect tab.is_visible("Ranked 5th of 6") and tab.is_visible("Book 13:00 UTC")
+  })
+}

@@ -1,4 +1,5 @@
 .choice { display: grid; grid-template-columns: minmax(0, 5fr) minmax(0, 6fr); gap: 1rem }
+.choice:focus { outline: none }
 .sky { display: flex; flex-direction: column; align-items: start }
 .sky h2 { font-size: 1.75rem }
 .sky button { margin-top: auto }

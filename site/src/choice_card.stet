@@ -16,7 +16,7 @@ pub view ChoiceCard(plan: Plan, choice: Booking) {
   // The dialog keeps the choice as it was when it opened, so the ranking can't move under it.
   var being_booked: Booking? = none
 
-  <div class="choice">
+  <div class="choice" id="choice" tabindex="-1">
     <div class="card sky stack">
       <div>
         <small class="rank">

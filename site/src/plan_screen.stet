@@ -4,8 +4,10 @@ import time
 import widgets/combobox { MultiSelect, Option }
 import ../../src/planning { Candidate, Plan }
 import ./choice_card { ChoiceCard }
+import ./day_map { DayMap }
 import ./explanation
 import ./layout { Shell }
+import ./ranking_table { RankingTable }
 
 // The choices are kept in the address, so a chair can send someone a link to them. `who` has the
 // attendees' ids, separated by commas, and is none for everyone.
@@ -47,6 +49,25 @@ view PlanScreen(
     <ChoiceCard plan={@plan} choice={chosen}/>
   } else {
     <NoChoice plan={@plan} on.change={choose_attendees(value)}/>
+  }
+  if @plan.timelines.size >= 2 {
+    <section class="stack">
+      <h2>"The day for everyone"</h2>
+      <DayMap plan={@plan} selected={@choice?.hour} on.select={@hour = value}/>
+    </section>
+  }
+  if @choice is some(chosen) {
+    <section class="stack">
+      <h2>"Open hours, fairest first"</h2>
+      <RankingTable
+        plan={@plan}
+        selected={chosen.hour}
+        on.select={
+          @hour = value
+          Window.focus("choice")
+        }
+      />
+    </section>
   }
 }
 
