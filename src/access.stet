@@ -57,7 +57,7 @@ pub fn one_meeting(db: State, _viewer: Viewer, id: Str) -> Meeting {
   db.meetings.get(id) else fail calls.not_found("There's no such call.")
 }
 
-// ## What chairs may see
+// ## What chairs may see and do
 
 pub fn hours_of(db: State, _chair: Staff, id: Str) -> Hours? {
   stored = try db.hours.get(id)
@@ -69,4 +69,9 @@ pub fn team(db: State, _chair: Staff) -> Map<Text, Person> {
   var people = db.people.all().to_map()
   people.retain((_, person) => person.is_on_team())
   people
+}
+
+// Any chair may change any call.
+pub fn meeting_to_change(db: State, _chair: Staff, id: Str) -> Meeting {
+  db.meetings.get(id) else fail calls.not_found("There's no such call.")
 }

@@ -60,7 +60,10 @@ fn set_up_users(name: Str) -> Customer {
   Customer {
     people: [member.client],
     staff: [copy admin, copy chair.client],  // They may see every user's data.
-    staff_only: ["/_calls/people/*", "/_calls/planning/*"],
+    staff_only: [
+      "/_calls/people/*", "/_calls/planning/*", "/_calls/meetings/record",
+      "/_calls/meetings/cancel", "/_calls/meetings/set_details",
+    ],
     refused: [
       (signed_out, "/_calls/account/me"),
       (newcomer, only_for_the_team),

@@ -1,8 +1,9 @@
+import tasks
 import test_tabs { BrowserTab, css }
-import server/scenarios { anonymous }
-import ./account { joined }
+import server/scenarios { anonymous, kill, start, wait }
+import ./account { joined, signed_in }
 import ./main { play }
-import ./sample_team { three_continents }
+import ./sample_team { recording_of, three_continents }
 import ./team
 
 with scenarios
@@ -58,5 +59,139 @@ test "a newcomer or a visitor can't see a call or the team" {
     expect newcomer.send(Server.meetings.one(id)) fails e and e.kind is :forbidden
     expect newcomer.send(Server.team.list()) fails e and e.kind is :forbidden
     expect anonymous().send(Server.meetings.one(id)) fails e and e.kind is :signed_out
+  })
+}
+
+// ## Recording who came
+
+test "a chair records who came, and later corrects it" with test_tabs {
+  play(() => {
+    team = three_continents()
+    id = team.book(1, 14)
+    tab = team.ana.client.open_tab("/calls/{id}")
+    expect not tab.is_visible("Record who came")
+    wait(5h)
+    expect team.tallies() == [0, 0, 0]
+
+    tab.click("Record who came")
+    tab.click("Chitra came")
+    tab.click("Save attendance")
+    expect seat_column(tab, 4) == ["Came", "Came", "Missed"]
+    expect tab.is_visible("You came, so it added 4 points to your tally.")
+    expect team.tallies() == [4, 0, 0]
+
+    tab.click("Correct who came")
+    for name in ["Ana", "Chitra"] { tab.click("{name} came") }
+    tab.click("Save attendance")
+    expect tab.is_visible("You didn't come, so it added nothing to your tally.")
+    kill()
+    start([])
+    expect team.tallies() == [0, 0, 2]
+  })
+}
+
+test "the points are those from the booking, and they move the next suggestion" with test_tabs {
+  play(() => {
+    team = three_continents()
+    id = team.book(1, 18)
+    team.chitra.rate([0], :painful)
+    wait(10h)
+    team.ana.client.send(recording_of(id, [team.ana, team.ben, team.chitra]))
+    expect team.tallies() == [0, 1, 5]
+
+    tab = team.ana.client.open_tab("/plan")
+    expect tab.is_visible("Tue 2 Mar, 07:00 UTC")
+    expect tab.texts(css(".effects .sum")) == ["0 + 4 = 4", "1 + 1 = 2", "5 + 0 = 5"]
+    expect tab.texts(css(".reasons li")) == [
+      "It leaves the highest tally at 5 (Chitra), and no open hour leaves it lower.",
+      "The next best, 06:00 UTC, leaves the 3rd highest tally at 3 instead of 2.",
+      "16:00 UTC costs less in all, 4 points against 5, but it leaves the highest tally at 8 instead of 5.",
+    ]
+  })
+}
+
+test "a call can't be recorded early, for an outsider, or once it's canceled" {
+  play(() => {
+    team = three_continents()
+    (chair, id) = (team.ana.client, team.book(1, 14))
+    expect chair.send(recording_of(id, [team.ana])) fails e
+      and e.message == "This call hasn't started yet."
+    wait(5h)
+    expect chair.send(Server.meetings.record(id, Seen.of(Status.booked), ["nobody"])) fails e
+      and e.message.contains("Only those who were booked")
+    chair.send(Server.meetings.cancel(id))
+    expect chair.send(recording_of(id, [team.ana])) fails e
+      and e.message == "This call has been canceled."
+    expect team.tallies() == [0, 0, 0]
+  })
+}
+
+test "when two chairs record a call at once, one record stands, and it can't be canceled" {
+  play(() => {
+    team = three_continents()
+    (chairs, id) = ([copy team.ana.client, signed_in("admin")], team.book(1, 14))
+    records = [recording_of(id, [team.ana]), recording_of(id, [team.chitra])]
+    wait(5h)
+    simulate(only: [], () => {
+      replies = tasks.map_index(2, i => chairs[i].post_call(records[i]))
+      expect replies.count(reply => reply.contains("Another chair has just recorded")) == 1
+      expect team.tallies() == if replies[0].status() < 300 { [4, 0, 0] } else { [0, 0, 2] }
+      expect chairs[0].send(Server.meetings.cancel(id)) fails e
+        and e.message.contains("can't be canceled")
+    })
+  })
+}
+
+test "attendance counts once, whatever the network does" with test_tabs {
+  play(() => {
+    team = three_continents()
+    id = team.book(1, 14)
+    wait(5h)
+    tab = team.ana.client.open_tab("/calls/{id}")
+    tab.click("Record who came")
+    tab.set_network(each(:lost_request(1), :lost_reply(1), :repeat(5s)))
+    tab.click("Save attendance")
+    wait(45s)
+    expect team.tallies() == [4, 0, 2] and tab.count(css("dialog")) == 0
+  })
+}
+
+// ## Changing a call
+
+test "a chair edits a call, and cancels it, which frees its hour" with test_tabs {
+  play(() => {
+    team = three_continents()
+    tab = team.ana.client.open_tab("/calls/{team.book(2, 16)}")
+    tab.click("More")
+    tab.click("Edit details")
+    tab.type("Agenda (optional)", "Version 2.0")
+    tab.click("Save details")
+    expect tab.is_visible("Version 2.0")
+
+    tab.click("More")
+    tab.click("Cancel this call")
+    tab.click("Cancel the call")
+    expect tab.is_visible("This call was canceled, so it adds nothing to anyone's tally.")
+    tab.click("More")
+    tab.click("Plan the next one")
+    expect tab.is_visible("Tue 9 Mar, 16:00 UTC")
+    _ = team.book(2, 16)
+  })
+}
+
+test "a member is offered none of a chair's actions, and the server refuses them" with test_tabs {
+  play(() => {
+    team = three_continents()
+    (ben, id) = (team.ben.client, team.book(1, 14))
+    wait(5h)
+    tab = ben.open_tab("/calls/{id}")
+    expect tab.is_visible("Sync")
+      and not tab.is_visible("Record who came")
+      and not tab.is_visible("More")
+
+    renaming = Edit.of(Details { title: "Sync" }, Details { title: "Mine" })
+    expect ben.send(Server.meetings.set_details(id, renaming)) fails e and e.kind is :forbidden
+    expect ben.send(Server.meetings.cancel(id)) fails e and e.kind is :forbidden
+    expect ben.send(recording_of(id, [team.ben])) fails e and e.kind is :forbidden
   })
 }

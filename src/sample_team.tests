@@ -10,9 +10,10 @@ import calls { Edit, ExportCall, Seen }
 import time
 import server/scenarios { TestClient }
 import ../share/hours { Hour, Offset, Rating }
-import ../share/meeting { Booking, Details }
+import ../share/meeting { Booking, Details, Status }
 import ./people { invited }
 import ./roles { Role }
+import ./meetings
 import ./my_hours
 import ./planning
 
@@ -65,4 +66,14 @@ pub fn booking_of(offer: Booking, title: Str = "Sync") -> ExportCall<Text> {
 // Returns the call's id.
 pub fn Team.book(self, day: Int, hour: Hour, title: Str = "Sync") -> Text {
   @ana.client.send(booking_of(@offer(day, hour), title))
+}
+
+pub fn recording_of(id: Str, came: [Member], seen: Status = :booked) -> ExportCall<()> {
+  Server.meetings.record(id, Seen.of(seen), came.map(member => member.id))
+}
+
+// In the order Ana, Ben, Chitra.
+pub fn Team.tallies(self) -> List<Int> {
+  timelines = @ana.client.send(Server.planning.plan(none, none)).timelines
+  [@ana, @ben, @chitra].map(member => timelines.first_where(it => it.id == member.id)?.tally else never)
 }

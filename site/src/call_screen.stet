@@ -7,6 +7,7 @@ import ../../src/account
 import ../../src/meetings
 import ../../src/my_hours
 import ../../src/team
+import ./chair_actions { ChairActions }
 import ./layout { Shell }
 import ./now
 import ./parts { name_in, points_text }
@@ -27,6 +28,7 @@ view CallScreen(id: Text) at "/calls/{id}" in Shell {
         "{clock.full_text(@booking.starts())} UTC · booked by {name_in(@roster, @call.booked_by)}"
       </p>
     </hgroup>
+    if @me.is_chair { <ChairActions id={id} call={@call} roster={@roster}/> }
   </header>
   if @call.status is :canceled {
     <p class="alert">"This call was canceled, so it adds nothing to anyone's tally."</p>

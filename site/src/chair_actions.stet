@@ -1,0 +1,115 @@
+// What a chair can do to a call once it's booked.
+import calls
+import editing { Draft }
+import icons { Icon }
+import time
+import widgets/dialog
+import widgets/menus { Menu, MenuItem, MenuLink }
+import ../../share/meeting { Details, Meeting }
+import ../../src/meetings
+import ../../src/team { Teammate }
+import ./layout { Field }
+import ./now
+import ./parts { Person, name_in, points_text }
+
+pub view ChairActions(id: Text, call: Meeting, roster: [Teammate]) {
+  live decision = calls.deciding_on(call.status)
+  live attendee_ids = call.booking.seats.map(seat => seat.person_id).join(",")
+  live next_date = time.date(max(call.booking.starts() + 24h * 7, now.moment + 24h))
+  var is_recording = false
+  var is_editing = false
+
+  action cancel() {
+    skip if running
+
+    is_sure = await dialog.confirm(
+      "Cancel “{call.details.title}”?",
+      detail: "Nobody gets its points, and it can't be brought back.",
+      accept: "Cancel the call",
+      decline: "Keep it",
+      is_destructive: true,
+    )
+    if is_sure { await Server.meetings.cancel(id) }
+  }
+
+  <div class="row">
+    if call.status is :held(_) {
+      <button on.click={@is_recording = true}>"Correct who came"</button>
+    } else if call.status is :booked and now.moment >= call.booking.starts() {
+      <button class="primary" on.click={@is_recording = true}>"Record who came"</button>
+    }
+    <Menu>
+      view label() { "More" <Icon name={icons.chevron_down}/> }
+      <MenuItem on.click={@is_editing = true}>"Edit details"</MenuItem>
+      <MenuLink href="/plan?date={@next_date}&who={@attendee_ids}">"Plan the next one"</MenuLink>
+      if call.status is :booked { <MenuItem on.click={cancel()}>"Cancel this call"</MenuItem> }
+    </Menu>
+  </div>
+  if @is_recording {
+    <AttendanceDialog
+      call={call}
+      roster={roster}
+      on.save={
+        await Server.meetings.record(id, @decision.seen, value)
+        @is_recording = false
+      }
+      on.close={@is_recording = false}
+    />
+  }
+  if @is_editing { <DetailsDialog id={id} details={call.details} on.close={@is_editing = false}/> }
+}
+
+// Most people come, so a first record starts with everyone ticked.
+view AttendanceDialog(call: Meeting, roster: [Teammate], on.save: List<Text>, on.close) {
+  var came = call.booking.seats.map(seat => seat.person_id).filter(id => call.status is :booked or call.was_attended_by(id))
+
+  fn mark(id: Str, has_come: Bool) {
+    @came.retain(other => other != id)
+    if has_come { @came.push(id) }
+  }
+
+  <dialog.Dialog aria-label="Who came?" on.close={on.close()}>
+    <form on.submit={await on.save(@came)}>
+      <hgroup><h2>"Who came?"</h2><p>"Points count only for those who are ticked."</p></hgroup>
+      <div>
+        for seat in call.booking.seats {
+          name = name_in(roster, seat.person_id)
+          has_come = @came.has(seat.person_id)
+          <label class="attendee">
+            <input type="checkbox" aria-label="{name} came" checked={has_come} on.change={mark(seat.person_id, checked)}/>
+            <Person name={name}/>
+            <span class="muted" class.missed={not has_come}>{points_text(seat.points)}</span>
+          </label>
+        }
+      </div>
+      <footer>
+        <button type="button" on.click={on.close()}>"Back"</button>
+        <button class="primary">"Save attendance"</button>
+      </footer>
+    </form>
+  </dialog.Dialog>
+}
+
+view DetailsDialog(id: Text, details: Details, on.close) {
+  var draft = Draft.of(details)
+
+  <dialog.Dialog aria-label="Edit details" on.close={on.close()}>
+    <form
+      edits={edit @draft}
+      key={id}
+      on.submit={
+        await Server.meetings.set_details(id, form)
+        await on.close()
+      }
+    >
+      <h2>"Edit details"</h2>
+      <Field label="Title" value={edit @draft.title} required/>
+      <Field label="Link to join (optional)" value={edit @draft.link} type="url" placeholder="https://"/>
+      <div><label>"Agenda (optional)" <textarea value={edit @draft.agenda}></textarea></label></div>
+      <footer>
+        <button type="button" on.click={on.close()}>"Back"</button>
+        <button class="primary">"Save details"</button>
+      </footer>
+    </form>
+  </dialog.Dialog>
+}
