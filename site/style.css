@@ -36,6 +36,8 @@ fieldset[name=code] { display: contents }
   border: 0; padding: 1.5rem;
   background: linear-gradient(110deg, #211c52, #4b3591 55%, #a8467f); color: #fff;
 }
+.headline { display: flex; flex-wrap: wrap; align-items: center; justify-content: space-between; gap: 1rem }
+.headline strong { display: block; font-size: 1.75rem; letter-spacing: -.02em }
 .sky small { color: #ddd8fa }
 .sky :is(.button, button) { border-color: transparent; background: #fff; color: #211c52 }
 .sky :is(.button, button):hover { background: #e9e6ff }

@@ -1,9 +1,47 @@
 // The calls that have been booked, and what a chair does to them afterward.
 import calls { Edit, Seen }
 import server/backend { Staff, Tx, User }
-import ../share/meeting { Details, Meeting, Status }
+import ../share/meeting { Details, Meeting, Seat, Status }
 import ./access
 import ./state { State }
+
+// A line in the list of calls. `my_seat` is none if the user isn't one of its attendees.
+pub data Summary {
+  key id: Text,
+  title: Text,
+  starts: Moment,
+  stage: Stage,
+  booked_count: Int,
+  came_count: Int,
+  my_seat: Seat?,
+  i_came: Bool,
+}
+
+pub type Stage = booked | held | canceled
+
+// The earliest comes first.
+export query list(user: User, db: State) -> List<Summary> {
+  viewer = access.viewer(db, user)
+  summaries = access.meetings(db, viewer).map((id, saved) => summary_of(id, saved, viewer.id))
+  summaries.sorted_by(summary => summary.starts)
+}
+
+fn summary_of(id: Str, saved: Meeting, viewer_id: Str) -> Summary {
+  Summary {
+    id,
+    title: saved.details.title,
+    starts: saved.booking.starts(),
+    stage: match saved.status {
+      :booked => :booked
+      :held(_) => :held
+      :canceled => :canceled
+    },
+    booked_count: saved.booking.seats.size,
+    came_count: saved.booking.seats.count(seat => saved.was_attended_by(seat.person_id)),
+    my_seat: saved.booking.seat_of(viewer_id),
+    i_came: saved.was_attended_by(viewer_id),
+  }
+}
 
 export query one(user: User, db: State, id: Text) -> Meeting {
   access.one_meeting(db, access.viewer(db, user), id)

@@ -1,15 +1,16 @@
 import tasks
 import test_tabs { BrowserTab, css }
-import server/scenarios { anonymous, kill, start, wait }
+import server/scenarios { anonymous, becomes_true, kill, start, wait }
 import ./account { joined, signed_in }
 import ./main { play }
-import ./sample_team { recording_of, three_continents }
+import ./sample_team { booking_of, march, recording_of, three_continents }
 import ./team
+import ./planning
 
 with scenarios
 
-// The cells of the attendees' table in one column, counting from 1.
-fn seat_column(tab: BrowserTab, number: Int) -> List<Text> {
+// The cells of the screen's table in one column, counting from 1.
+fn table_column(tab: BrowserTab, number: Int) -> List<Text> {
   tab.texts(css("tbody td:nth-child({number})"))
 }
 
@@ -18,11 +19,11 @@ test "a call shows each attendee's local time and points" with test_tabs {
     team = three_continents()
     tab = team.chitra.client.open_tab("/calls/{team.book(2, 16)}")
     expect tab.is_visible("Tue 2 Mar 2027, 16:00 UTC · booked by Ana")
-    expect tab.texts(css(".my-seat strong")) == ["Tue 2 Mar, 21:30"]
+    expect tab.texts(css(".headline strong")) == ["Tue 2 Mar, 21:30"]
     expect tab.is_visible("It adds 3 points to your tally if you come.")
     expect tab.texts(css("tbody .name")) == ["Ana", "Ben", "Chitra"]
-    expect seat_column(tab, 2) == ["Tue 2 Mar, 08:00", "Tue 2 Mar, 17:00", "Tue 2 Mar, 21:30"]
-    expect seat_column(tab, 3) == ["1", "0", "3"]
+    expect table_column(tab, 2) == ["Tue 2 Mar, 08:00", "Tue 2 Mar, 17:00", "Tue 2 Mar, 21:30"]
+    expect table_column(tab, 3) == ["1", "0", "3"]
     expect tab.has_text(css(".reason"), "This was the suggested hour.")
   })
 }
@@ -31,7 +32,7 @@ test "everyone can see that a chair passed over the suggestion" with test_tabs {
   play(() => {
     team = three_continents()
     tab = team.ben.client.open_tab("/calls/{team.book(2, 4)}")
-    expect seat_column(tab, 2)[0] == "Mon 1 Mar, 20:00"
+    expect table_column(tab, 2)[0] == "Mon 1 Mar, 20:00"
     expect tab.has_text(css(".reason"), "over the suggested 16:00 UTC")
     expect tab.has_text(css(".reason"), "at 5, against 3 for the suggestion.")
   })
@@ -47,9 +48,9 @@ test "new ratings and a new offset leave a booked call as it was" with test_tabs
     expect team.ben.client.send(Server.meetings.one(id)) == booked
 
     tab = team.chitra.client.open_tab("/calls/{id}")
-    expect tab.texts(css(".my-seat strong")) == ["Wed 3 Mar, 02:00"]
+    expect tab.texts(css(".headline strong")) == ["Wed 3 Mar, 02:00"]
     expect tab.has_text(css(".alert"), "This is now in one of your forbidden hours.")
-    expect seat_column(tab, 3) == ["1", "0", "3"]
+    expect table_column(tab, 3) == ["1", "0", "3"]
   })
 }
 
@@ -59,6 +60,46 @@ test "a newcomer or a visitor can't see a call or the team" {
     expect newcomer.send(Server.meetings.one(id)) fails e and e.kind is :forbidden
     expect newcomer.send(Server.team.list()) fails e and e.kind is :forbidden
     expect anonymous().send(Server.meetings.one(id)) fails e and e.kind is :signed_out
+  })
+}
+
+// ## The first screen
+
+test "the first screen sorts the calls by what became of them, in my own time" with test_tabs {
+  play(() => {
+    team = three_continents()
+    (came, missed) = (team.book(1, 14, "Came to"), team.book(1, 16, "Slept through"))
+    (_, canceled) = (team.book(1, 17, "Unrecorded"), team.book(1, 18, "Dropped"))
+    (_, _) = (team.book(9, 4, "Later"), team.book(3, 18, "Sooner"))
+    without_her = team.ana.client.send(Server.planning.plan(march(2), [team.ana.id, team.ben.id]))
+    _ = team.ana.client.send(booking_of(without_her.choices[0], "Not hers"))
+    wait(10h)
+    team.ana.client.send(recording_of(came, [team.ana, team.chitra]))
+    team.ana.client.send(recording_of(missed, [team.ben]))
+    team.ana.client.send(Server.meetings.cancel(canceled))
+
+    tab = team.chitra.client.open_tab("/")
+    expect tab.texts(css(".headline strong")) == ["Wed 3 Mar, 23:30"]
+    expect tab.is_visible("Sooner · 5 points if you come") and not tab.is_visible("Plan a call")
+    expect tab.texts(css("#coming a")) == ["Not hers", "Sooner", "Later"]
+    expect tab.texts(css("#coming .swatch")) == ["5", "0"]
+    expect tab.texts(css("#unrecorded small")) == ["Mon 1 Mar 2027, 22:30 · 3 attendees"]
+    expect table_column(tab, 1) == ["Dropped", "Slept through", "Came to"]
+    expect table_column(tab, 3) == ["Canceled", "1 of 3 came", "2 of 3 came"]
+    expect table_column(tab, 4) == ["–", "Missed", "Came"]
+    expect table_column(tab, 5) == ["0", "0", "2"]
+    expect tab.texts(css(".clocks b")) == ["11:00", "20:00", "00:30"]
+    expect tab.has_text(css(".alert"), "This device is at UTC, but your offset is UTC+05:30.")
+  })
+}
+
+test "a new team's first screen says what to do, and then follows the others" with test_tabs {
+  play(() => {
+    tab = signed_in("admin").open_tab("/")
+    expect tab.is_visible("Rate my hours") and tab.is_visible("No calls are booked.")
+    expect tab.is_visible("No calls have been held yet.")
+    _ = three_continents().book(2, 16)
+    expect becomes_true(15s, () => tab.texts(css("#coming a")) == ["Sync"])
   })
 }
 
@@ -76,7 +117,7 @@ test "a chair records who came, and later corrects it" with test_tabs {
     tab.click("Record who came")
     tab.click("Chitra came")
     tab.click("Save attendance")
-    expect seat_column(tab, 4) == ["Came", "Came", "Missed"]
+    expect table_column(tab, 4) == ["Came", "Came", "Missed"]
     expect tab.is_visible("You came, so it added 4 points to your tally.")
     expect team.tallies() == [4, 0, 0]
 

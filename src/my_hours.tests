@@ -8,7 +8,7 @@ with scenarios
 test "someone sets their offset and rates their hours, which outlast a restart" with test_tabs {
   play(() => {
     ann = joined("ann")
-    tab = ann.open_tab("/")
+    tab = ann.open_tab("/hours")
     tab.type("Offset from universal time", "330")
     tab.click("12:00, Fine")
     tab.click("Tiring")
@@ -29,14 +29,14 @@ test "the form starts from the device's offset, and offers it once that differs"
   play(() => {
     (ann, tab) = (joined("ann"), open_blank_tab())
     tab.set_time_zone("Asia/Kathmandu")
-    tab.visit("/")
+    tab.visit("/hours")
     sign_in_by_form(tab, "ann", "a-password")
     tab.click("Save my hours")
     expect ann.send(Server.my_hours.get()).shown.offset == 345
 
     abroad = open_blank_tab()
     abroad.set_time_zone("America/Sao_Paulo")
-    abroad.visit("/")
+    abroad.visit("/hours")
     expect abroad.value("Offset from universal time") == "345"
     abroad.click("Use this device's UTC−03:00")
     expect abroad.value("Offset from universal time") == "-180"

@@ -75,5 +75,7 @@ pub fn recording_of(id: Str, came: [Member], seen: Status = :booked) -> ExportCa
 // In the order Ana, Ben, Chitra.
 pub fn Team.tallies(self) -> List<Int> {
   timelines = @ana.client.send(Server.planning.plan(none, none)).timelines
-  [@ana, @ben, @chitra].map(member => timelines.first_where(it => it.id == member.id)?.tally else never)
+  [@ana, @ben, @chitra].map(
+    member => timelines.first_where(it => it.id == member.id)?.tally else never
+  )
 }

@@ -5,6 +5,7 @@ import site
 import ./layout { Plain }
 import ./account_screen
 import ./call_screen
+import ./home_screen
 import ./hours_screen
 import ./people_screen
 import ./plan_screen

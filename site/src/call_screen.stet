@@ -61,7 +61,7 @@ view MySeat(call: Meeting, seat: Seat, rated: Hours) {
   live is_coming = call.status is :booked and now.moment < call.booking.ends()
   live offset = if @is_coming { rated.offset } else { seat.offset }
 
-  <div class="card sky my-seat">
+  <div class="card sky headline">
     <div>
       <small>"Your time, {clock.offset_text(@offset)}"</small>
       <strong>

@@ -42,7 +42,9 @@ pub view ChairActions(id: Text, call: Meeting, roster: [Teammate]) {
       view label() { "More" <Icon name={icons.chevron_down}/> }
       <MenuItem on.click={@is_editing = true}>"Edit details"</MenuItem>
       <MenuLink href="/plan?date={@next_date}&who={@attendee_ids}">"Plan the next one"</MenuLink>
-      if call.status is :booked { <MenuItem on.click={cancel()}>"Cancel this call"</MenuItem> }
+      if call.status is :booked {
+        <MenuItem on.click={cancel()}>"Cancel this call"</MenuItem>
+      }
     </Menu>
   </div>
   if @is_recording {
@@ -56,12 +58,16 @@ pub view ChairActions(id: Text, call: Meeting, roster: [Teammate]) {
       on.close={@is_recording = false}
     />
   }
-  if @is_editing { <DetailsDialog id={id} details={call.details} on.close={@is_editing = false}/> }
+  if @is_editing {
+    <DetailsDialog id={id} details={call.details} on.close={@is_editing = false}/>
+  }
 }
 
 // Most people come, so a first record starts with everyone ticked.
 view AttendanceDialog(call: Meeting, roster: [Teammate], on.save: List<Text>, on.close) {
-  var came = call.booking.seats.map(seat => seat.person_id).filter(id => call.status is :booked or call.was_attended_by(id))
+  var came = call.booking.seats
+    .map(seat => seat.person_id)
+    .filter(id => call.status is :booked or call.was_attended_by(id))
 
   fn mark(id: Str, has_come: Bool) {
     @came.retain(other => other != id)
@@ -76,7 +82,12 @@ view AttendanceDialog(call: Meeting, roster: [Teammate], on.save: List<Text>, on
           name = name_in(roster, seat.person_id)
           has_come = @came.has(seat.person_id)
           <label class="attendee">
-            <input type="checkbox" aria-label="{name} came" checked={has_come} on.change={mark(seat.person_id, checked)}/>
+            <input
+              type="checkbox"
+              aria-label="{name} came"
+              checked={has_come}
+              on.change={mark(seat.person_id, checked)}
+            />
             <Person name={name}/>
             <span class="muted" class.missed={not has_come}>{points_text(seat.points)}</span>
           </label>
@@ -104,7 +115,12 @@ view DetailsDialog(id: Text, details: Details, on.close) {
     >
       <h2>"Edit details"</h2>
       <Field label="Title" value={edit @draft.title} required/>
-      <Field label="Link to join (optional)" value={edit @draft.link} type="url" placeholder="https://"/>
+      <Field
+        label="Link to join (optional)"
+        value={edit @draft.link}
+        type="url"
+        placeholder="https://"
+      />
       <div><label>"Agenda (optional)" <textarea value={edit @draft.agenda}></textarea></label></div>
       <footer>
         <button type="button" on.click={on.close()}>"Back"</button>

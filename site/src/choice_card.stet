@@ -20,7 +20,11 @@ pub view ChoiceCard(plan: Plan, choice: Booking) {
     <div class="card sky stack">
       <div>
         <small class="rank">
-          if @rank == 1 { "Suggested hour" } else { "Ranked {ordinal(@rank)} of {plan.choices.size}" }
+          if @rank == 1 {
+            "Suggested hour"
+          } else {
+            "Ranked {ordinal(@rank)} of {plan.choices.size}"
+          }
         </small>
         <h2>"{clock.day_text(choice.starts())}, {clock.hour_text(choice.hour)} UTC"</h2>
       </div>
@@ -40,7 +44,9 @@ pub view ChoiceCard(plan: Plan, choice: Booking) {
       <BookedPoints timelines={plan.timelines}/>
     </div>
   </div>
-  if @being_booked is some(offer) { <BookingDialog offer={offer} on.close={@being_booked = none}/> }
+  if @being_booked is some(offer) {
+    <BookingDialog offer={offer} on.close={@being_booked = none}/>
+  }
 }
 
 view Effect(timeline: Timeline, seat: Seat, choice: Booking) {
@@ -53,18 +59,26 @@ view Effect(timeline: Timeline, seat: Seat, choice: Booking) {
     </span>
     <span class="bar" aria-hidden="true">
       <span class="so-far" style.width="{seat.tally * 100 / @scale}%"></span>
-      <span class="rated-{rating_for(seat.points).name}" style.width="{seat.points * 100 / @scale}%"></span>
+      <span
+        class="rated-{rating_for(seat.points).name}"
+        style.width="{seat.points * 100 / @scale}%"
+      ></span>
     </span>
-    <span class="sum number">"{seat.tally} + {seat.points} = " <strong>"{seat.tally_after()}"</strong></span>
+    <span class="sum number">
+      "{seat.tally} + {seat.points} = " <strong>"{seat.tally_after()}"</strong>
+    </span>
   </li>
 }
 
 // The ranking leaves these out, so a chair who books several calls ahead should know of them.
 view BookedPoints(timelines: [Timeline]) {
-  live notes = timelines.filter(it => it.booked_points > 0).map(it => "{it.name} {it.booked_points}")
+  live notes =
+    timelines.filter(it => it.booked_points > 0).map(it => "{it.name} {it.booked_points}")
 
   if not @notes.is_empty() {
-    <small class="muted booked">"Points from calls that are booked, which don't count until they're held: {@notes.join(", ")}."</small>
+    <small class="muted booked">
+      "Points from calls that are booked, which don't count until they're held: {@notes.join(", ")}."
+    </small>
   }
 }
 
@@ -79,7 +93,9 @@ view BookingDialog(offer: Booking, on.close) {
     >
       <hgroup>
         <h2>"Book {clock.full_text(offer.starts())} UTC"</h2>
-        <p>"{offer.seats.size} attendees, {points_text(offer.total_points())} in all. Once it's booked, its time and points are fixed."</p>
+        <p>
+          "{offer.seats.size} attendees, {points_text(offer.total_points())} in all. Once it's booked, its time and points are fixed."
+        </p>
       </hgroup>
       <Field label="Title" name="title" required autofocus autocomplete="off"/>
       <Field label="Link to join (optional)" name="link" type="url" placeholder="https://"/>

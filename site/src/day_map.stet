@@ -20,7 +20,12 @@ pub view DayMap(plan: Plan, selected: Hour?, on.select: Hour) {
       <span class="edge">"Highest tally after"</span>
     </div>
     for hour in 0..24 {
-      <HourColumn plan={plan} hour={hour} aria-pressed={selected == hour} on.click={on.select(hour)}/>
+      <HourColumn
+        plan={plan}
+        hour={hour}
+        aria-pressed={selected == hour}
+        on.click={on.select(hour)}
+      />
     }
   </div>
   <p class="legend muted">
@@ -56,8 +61,12 @@ view Cell(timeline: Timeline, hour: Hour, starts: Moment) {
   live local = clock.time_text(starts, timeline.offset)
 
   match timeline.slots[hour] {
-    :costs(points) => <span class="cell rated-{rating_for(points).name}"><small>{@local}</small><b>"{points}"</b></span>
-    :forbidden => <span class="cell rated-forbidden"><small>{@local}</small><b><Icon name={icons.ban}/></b></span>
+    :costs(points) => <span class="cell rated-{rating_for(points).name}">
+      <small>{@local}</small><b>"{points}"</b>
+    </span>
+    :forbidden => <span class="cell rated-forbidden">
+      <small>{@local}</small><b><Icon name={icons.ban}/></b>
+    </span>
     :busy => <span class="cell busy"><small>{@local}</small><b><Icon name={icons.video}/></b></span>
   }
 }

@@ -21,7 +21,7 @@ pub fn explain(plan: Plan, choice: Booking) -> List<Text> {
   cheapest = plan.choices.min_by(other => other.total_points()) else never
   if cheapest.total_points() < best.total_points() {
     reasons.push(
-      "{hour_of(cheapest)} costs less in all, {points_text(cheapest.total_points())} against {best.total_points()}, but it {shortfall(cheapest, best)}.",
+      "{hour_of(cheapest)} costs less in all, {points_text(cheapest.total_points())} against {best.total_points()}, but it {shortfall(cheapest, best)}."
     )
   }
 

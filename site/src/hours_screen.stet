@@ -10,7 +10,7 @@ import ./layout { Shell }
 
 const offsets: List<Offset> = List.filled_by(105, quarter => quarter * 15 - 720)
 
-view HoursScreen() at "/" in Shell {
+view HoursScreen() at "/hours" in Shell {
   live mine = await Server.my_hours.get()
   var device_offset = offset_of_device()
   var draft = Draft.of(@mine.shown).preset((edit new) => {

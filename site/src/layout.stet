@@ -35,10 +35,11 @@ pub view Shell(children: view()) in Layout {
     <header>
       <a class="brand" href="/"><Icon name={icons.sun_moon}/>"Fair Hours"</a>
       <nav>
+        <NavLink href="/" section="calls"><Icon name={icons.video}/>"Calls"</NavLink>
         if @me.is_chair {
           <NavLink href="/plan" section="plan"><Icon name={icons.calendar_plus}/>"Plan"</NavLink>
         }
-        <NavLink href="/" section=""><Icon name={icons.clock}/>"My hours"</NavLink>
+        <NavLink href="/hours" section="hours"><Icon name={icons.clock}/>"My hours"</NavLink>
         if @me.is_chair {
           <NavLink href="/people" section="people"><Icon name={icons.users}/>"People"</NavLink>
         }
@@ -58,7 +59,7 @@ pub view Shell(children: view()) in Layout {
 
 // `section` is the first segment of the addresses at which this link is the current one.
 view NavLink(section: Str, children: view(), ...a) {
-  live is_current = (router.segments().first() else "") == section
+  live is_current = (router.segments().first() else "calls") == section
 
   <a aria-current={if @is_current { "page" }} ...>
     children()

@@ -38,12 +38,14 @@ view PlanScreen(
       <input
         type="date"
         value={some(@plan.date)}
-        on.change={
-          if value is not none { (@date, @hour) = (value, none) }
-        }
+        on.change={if value is not none { (@date, @hour) = (value, none) }}
       />
     </label>
-    <AttendeePicker candidates={@plan.candidates} ids={ids_in(@who)} on.change={choose_attendees(value)}/>
+    <AttendeePicker
+      candidates={@plan.candidates}
+      ids={ids_in(@who)}
+      on.change={choose_attendees(value)}
+    />
   </div>
   if @choice is some(chosen) {
     <ChoiceCard plan={@plan} choice={chosen}/>
@@ -73,10 +75,12 @@ view PlanScreen(
 
 fn ids_in(who: Text?) -> List<Text>? { (try who).split(',').list().map(id => Text(id)) }
 
-// The chips follow `ids` and not the plan, so that a second change needn't wait for the first's reply.
+// The chips follow `ids` and not the plan, so that a second change needn't wait for the first's
+// reply.
 view AttendeePicker(candidates: [Candidate], ids: List<Text>?, on.change: List<Text>) {
   var search = ""
-  live bookable = candidates.filter(it => it.has_hours).map(it => Option { value: it.id, label: it.name })
+  live bookable =
+    candidates.filter(it => it.has_hours).map(it => Option { value: it.id, label: it.name })
   live chosen = @bookable.filter(option => ids?.has(option.value) else true)
   live offered = @bookable.filter(option => text_search.contains(option.label, @search))
   live unrated = candidates.filter(it => not it.has_hours).map(it => it.name)
@@ -92,7 +96,9 @@ view AttendeePicker(candidates: [Candidate], ids: List<Text>?, on.change: List<T
       on.change={on.change(value.map(option => option.value))}
     />
     if not @unrated.is_empty() {
-      <small class="muted">"Can't be booked until they've saved their hours: {@unrated.join(", ")}."</small>
+      <small class="muted">
+        "Can't be booked until they've saved their hours: {@unrated.join(", ")}."
+      </small>
     }
   </div>
 }

@@ -1,6 +1,6 @@
 // Every open hour, with the fairest first.
-import extra/data_table { column }
 import fields
+import extra/data_table { column }
 import ../../share/clock
 import ../../share/hours { Hour }
 import ../../share/meeting { Booking }
@@ -26,7 +26,11 @@ pub view RankingTable(plan: Plan, selected: Hour, on.select: Hour) {
   <data_table.Table table={@table} label="Ranking">
     view cell(row, field) {
       if field == "hour" {
-        <button class="link row-link" aria-current={row.hour == selected} on.click={on.select(row.hour)}>
+        <button
+          class="link row-link"
+          aria-current={row.hour == selected}
+          on.click={on.select(row.hour)}
+        >
           "{clock.hour_text(row.hour)} UTC"
         </button>
       } else {

@@ -1,0 +1,4 @@
+.stack { align-content: start }
+.list:empty { display: none }
+.list a { font-weight: 600; overflow-wrap: anywhere }
+.cost { flex: none; flex-wrap: nowrap }
