@@ -11,8 +11,10 @@
 .sign-in-again::backdrop { background: var(--background) }
 fieldset[name=code] { display: contents }
 
+.stack { align-content: start }
 .me { display: flex; align-items: center; gap: .5rem; color: inherit; text-decoration: none }
-.person { display: inline-flex; align-items: center; gap: .5rem; font-weight: 500 }
+.person { display: inline-flex; align-items: center; gap: .5rem; min-width: 0; font-weight: 500 }
+.person .name { overflow: hidden; text-overflow: ellipsis; white-space: nowrap }
 
 /* Ratings run from daylight to midnight. Each also shows its points, so color is never all there is. */
 .rated-fine { --fill: light-dark(#fdf6dd, #2e2c26); --ink: light-dark(#5c4a12, #e4dcc0) }
@@ -30,6 +32,8 @@ fieldset[name=code] { display: contents }
   display: inline-grid; place-items: center; flex: none; width: 1.75rem; height: 1.75rem;
   border-radius: .4rem; font-weight: 600; box-shadow: inset 0 0 0 1px #8882;
 }
+.legend { display: flex; flex-wrap: wrap; align-items: center; gap: .5rem 1.25rem; max-width: none }
+.legend > span { display: inline-flex; align-items: center; gap: .4rem }
 
 /* The one thing on a screen that someone came to see. */
 .sky {

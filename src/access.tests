@@ -15,6 +15,7 @@ test "each route keeps users apart" with scenarios {
     :shared("/_calls/account/join"),
     :shared("/_calls/reset/*"),
     :shared("/_calls/team/list"),
+    :shared("/_calls/tallies/ledger"),
     :shared("/_calls/meetings/list"),
     :shared("/_calls/meetings/one"),
   ])

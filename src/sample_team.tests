@@ -8,7 +8,7 @@
 //     Chitra, UTC+05:30   0   0   0   0   0   1   2   2   3   4   5
 import calls { Edit, ExportCall, Seen }
 import time
-import server/scenarios { TestClient }
+import server/scenarios { TestClient, wait }
 import ../share/hours { Hour, Offset, Rating }
 import ../share/meeting { Booking, Details, Status }
 import ./people { invited }
@@ -78,4 +78,22 @@ pub fn Team.tallies(self) -> List<Int> {
   [@ana, @ben, @chitra].map(
     member => timelines.first_where(it => it.id == member.id)?.tally else never
   )
+}
+
+// A larger team, nine days into its daily calls, for looking at the screens with `stet eval`.
+pub fn busy_team() -> Team {
+  team = three_continents()
+  others = [("Amara", 180), ("Joao", -180), ("Mei", 480)].map(((name, offset)) => member_at(name, offset))
+  everyone = [copy team.ana, copy team.ben, copy team.chitra] + others
+  others[0].rate([16, 17], :forbidden)
+  for day in 0..11 {
+    date = march(2).plus_days(day) else never
+    offer = copy team.ana.client.send(Server.planning.plan(date, none)).choices[if day == 4 { 1 } else { 0 }]
+    id = team.ana.client.send(booking_of(offer, ["Maintainers' sync", "Release planning", "Issue triage"][day % 3]))
+    if day >= 9 { continue }
+    wait(if day == 0 { 48h } else { 24h })
+    if day < 8 { team.ana.client.send(recording_of(id, everyone.filter(it => it.id != everyone[day % 6].id))) }
+  }
+
+  team
 }

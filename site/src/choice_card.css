@@ -6,7 +6,6 @@
 .rank { font-weight: 600; letter-spacing: .05em; text-transform: uppercase }
 .reasons { display: grid; gap: .5rem; margin: 0; padding-inline-start: 1.1rem }
 
-.stack { align-content: start }
 .effects {
   display: grid; grid-template-columns: fit-content(35%) auto minmax(3rem, 1fr) auto;
   gap: .5rem 1rem; margin: 0; padding: 0;

@@ -24,6 +24,3 @@
 .who { display: grid; align-content: center; min-width: 0; line-height: 1.25 }
 .who > * { overflow: hidden; text-overflow: ellipsis; white-space: nowrap }
 .who small { color: var(--muted-foreground); font-size: .75rem }
-
-.legend { display: flex; flex-wrap: wrap; align-items: center; gap: .5rem 1.25rem; max-width: none }
-.legend > span { display: inline-flex; align-items: center; gap: .4rem }

@@ -1,4 +1,3 @@
-.stack { align-content: start }
 .list:empty { display: none }
 .list a { font-weight: 600; overflow-wrap: anywhere }
 .cost { flex: none; flex-wrap: nowrap }

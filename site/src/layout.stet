@@ -39,6 +39,7 @@ pub view Shell(children: view()) in Layout {
         if @me.is_chair {
           <NavLink href="/plan" section="plan"><Icon name={icons.calendar_plus}/>"Plan"</NavLink>
         }
+        <NavLink href="/tally" section="tally"><Icon name={icons.scale}/>"Tally"</NavLink>
         <NavLink href="/hours" section="hours"><Icon name={icons.clock}/>"My hours"</NavLink>
         if @me.is_chair {
           <NavLink href="/people" section="people"><Icon name={icons.users}/>"People"</NavLink>

@@ -1,0 +1,74 @@
+import test_tabs { BrowserTab, css }
+import server/scenarios { wait }
+import ./account { joined, signed_in }
+import ./main { play }
+import ./meetings
+import ./people
+import ./sample_team { Team, recording_of, three_continents }
+
+with scenarios
+
+// Ana earns 4, 0 and 2, Ben earns 0 and 5, and Chitra earns 2 but misses the calls that were worth
+// 5 and 0 to her. The calls are booked and recorded out of order.
+fn team_with_history() -> Team {
+  team = three_continents()
+  (third, first, second) =
+    (team.book(2, 4, "Third"), team.book(1, 14, "First"), team.book(1, 18, "Second"))
+  (_, canceled) = (team.book(9, 16, "Still to come"), team.book(1, 13, "Canceled"))
+  wait(24h)
+  team.ana.client.send(recording_of(second, [team.ana]))
+  team.ana.client.send(recording_of(third, [team.ana, team.ben]))
+  team.ana.client.send(recording_of(first, [team.ana, team.ben, team.chitra]))
+  team.ana.client.send(Server.meetings.cancel(canceled))
+  team
+}
+
+fn width_of(tab: BrowserTab, row: Int, part: Str) -> Text {
+  style = tab.attribute(css(".burden:nth-child({row}) .{part}"), "style") else ""
+  style.replace("width:", "").replace(";", "").trim()
+}
+
+test "the charts show what each person has earned by coming" with test_tabs {
+  play(() => {
+    tab = team_with_history().ben.client.open_tab("/tally")
+    expect tab.texts(css(".stats dd")) == ["3", "6", "2", "5"]
+    expect tab.texts(css(".burden .name")) == ["Ana", "Ben", "Chitra"]
+    expect tab.texts(css(".burden strong")) == ["6", "5", "2"]
+
+    // The longest bar is Ana's 6 points and the 1 that she has booked.
+    expect tab.count(css(".bar > span")) == 6
+    expect width_of(tab, 1, "rated-painful") == "57.1%"
+      and width_of(tab, 1, "rated-awkward") == "28.5%"
+    expect width_of(tab, 2, "rated-brutal") == "71.4%" and width_of(tab, 3, "booked") == "42.8%"
+
+    expect tab.texts(css(".ticks small")) == ["8", "6", "4", "2", "0"]
+    expect tab.attribute(css("polyline.chosen"), "points") == "0,8 1,8 2,8 3,3"
+    expect tab.texts(css("tbody td:first-child")) == ["Third", "First"]
+
+    tab.click("Ana, 6 points")
+    expect tab.attribute(css("polyline.chosen"), "points") == "0,8 1,4 2,4 3,2"
+    expect tab.texts(css("tbody td:nth-child(3)")) == ["2", "0", "4"]
+    expect tab.texts(css("tbody td:nth-child(4)")) == ["6", "4", "4"]
+  })
+}
+
+test "someone who has left keeps their tally, but isn't counted as the lowest" with test_tabs {
+  play(() => {
+    team = team_with_history()
+    signed_in("admin").send(Server.people.set_disabled(team.chitra.id, true))
+    tab = team.ana.client.open_tab("/tally")
+    expect tab.texts(css(".burden .name")) == ["Ana", "Ben", "Chitra (left)"]
+    expect tab.texts(css(".stats dd")) == ["3", "6", "5", "6"]
+  })
+}
+
+test "the tally says why it's empty, and a newcomer can't see it" with test_tabs {
+  play(() => {
+    tab = signed_in("admin").open_tab("/tally")
+    expect tab.is_visible("Tallies appear here once people have saved their hours.")
+    _ = three_continents()
+    tab.reload()
+    expect tab.is_visible("The lines begin once a chair has recorded a call.")
+    expect joined("stranger").send(Server.tallies.ledger()) fails e and e.kind is :forbidden
+  })
+}
