@@ -33,6 +33,7 @@ pub fn viewer(db: State, user: User) -> Viewer {
 
   if not own_person(db, user).is_on_team() {
     fail calls.forbidden("A chair has to let you in before you can see the team.")
+      .with_code("not_let_in")
   }
 
   Viewer { id: user.id }

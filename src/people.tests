@@ -1,5 +1,5 @@
 import test_tabs { css, open_tab }
-import server/scenarios { TestClient, anonymous, checkpoint }
+import server/scenarios { TestClient, anonymous, becomes_true, checkpoint }
 import ./account { joined, mailed_code, signed_in }
 import ./main { play }
 import ./people
@@ -73,11 +73,14 @@ test "a newcomer waits until a chair lets them in" with scenarios, test_tabs {
 
     expect not cy.send(Server.account.me()).is_on_team
 
-    tab = chair.open_tab("/people")
+    (waiting, tab) = (cy.open_tab("/"), chair.open_tab("/"))
+    expect waiting.is_visible("You've joined")
+    tab.click("1 person is waiting to be let in")
     expect tab.texts(css("td .status")) == ["On the team", "On the team", "On the team", "Waiting"]
     tab.click("Let in cy@example.com")
     expect cy.send(Server.account.me()).is_on_team
     expect not tab.is_visible("Waiting")
+    expect becomes_true(15s, () => waiting.is_visible("No calls are booked."))
   })
 }
 

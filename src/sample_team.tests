@@ -83,16 +83,26 @@ pub fn Team.tallies(self) -> List<Int> {
 // A larger team, nine days into its daily calls, for looking at the screens with `stet eval`.
 pub fn busy_team() -> Team {
   team = three_continents()
-  others = [("Amara", 180), ("Joao", -180), ("Mei", 480)].map(((name, offset)) => member_at(name, offset))
+  others =
+    [("Amara", 180), ("Joao", -180), ("Mei", 480)].map(((name, offset)) => member_at(name, offset))
   everyone = [copy team.ana, copy team.ben, copy team.chitra] + others
   others[0].rate([16, 17], :forbidden)
   for day in 0..11 {
     date = march(2).plus_days(day) else never
-    offer = copy team.ana.client.send(Server.planning.plan(date, none)).choices[if day == 4 { 1 } else { 0 }]
-    id = team.ana.client.send(booking_of(offer, ["Maintainers' sync", "Release planning", "Issue triage"][day % 3]))
+    offer = copy team.ana.client.send(Server.planning.plan(date, none)).choices[if day == 4 {
+      1
+    } else {
+      0
+    }]
+
+    id = team.ana.client.send(
+      booking_of(offer, ["Maintainers' sync", "Release planning", "Issue triage"][day % 3])
+    )
     if day >= 9 { continue }
     wait(if day == 0 { 48h } else { 24h })
-    if day < 8 { team.ana.client.send(recording_of(id, everyone.filter(it => it.id != everyone[day % 6].id))) }
+    if day < 8 {
+      team.ana.client.send(recording_of(id, everyone.filter(it => it.id != everyone[day % 6].id)))
+    }
   }
 
   team

@@ -1,5 +1,4 @@
-// The page. Each screen is a view with an address. To add one, write it in a file of its own and
-// import that file here.
+// The page. Each screen is a view with an address.
 import calls { CallError }
 import site
 import ./layout { Plain }
@@ -10,8 +9,8 @@ import ./hours_screen
 import ./people_screen
 import ./plan_screen
 import ./reset_screens
-import ./sign_in { SignInForm }
 import ./tally_screen
+import ./welcome { Waiting, Welcome }
 
 // The page's settings, which an ordinary app leaves as they are.
 const config = site.Config {}
@@ -21,9 +20,11 @@ const config = site.Config {}
 view ErrorPage(error: CallError) at else in Plain {
   // If a session has just ended, the layout is already offering a sign-in.
   if error.kind is :signed_out and not Server.session_ended {
-    <SignInForm/>
+    <Welcome/>
+  } else if error.code == "not_let_in" {
+    <Waiting/>
   } else {
     <h1>{error.message}</h1>
-    <a href="/">"Go to the start"</a>
+    <a href="/">"Go to the calls"</a>
   }
 }

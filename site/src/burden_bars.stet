@@ -10,12 +10,19 @@ pub view BurdenBars(burdens: [Burden], chosen_id: Str, on.choose: Text) {
 
   <div class="bars">
     for burden in burdens {
-      <button class="plain burden" aria-label="{burden.name}, {points_text(burden.tally)}" aria-pressed={burden.id == chosen_id} on.click={on.choose(burden.id)}>
+      <button
+        class="plain burden"
+        aria-label="{burden.name}, {points_text(burden.tally)}"
+        aria-pressed={burden.id == chosen_id}
+        on.click={on.choose(burden.id)}
+      >
         <Person name={if burden.has_left { "{burden.name} (left)" } else { burden.name }}/>
         <span class="bar">
           for rating in costly {
             points = points_rated(burden, rating)
-            if points > 0 { <span class="rated-{rating.name}" style.width="{percent(points, @scale)}%"></span> }
+            if points > 0 {
+              <span class="rated-{rating.name}" style.width="{percent(points, @scale)}%"></span>
+            }
           }
           if burden.booked_points > 0 {
             <span class="booked" style.width="{percent(burden.booked_points, @scale)}%"></span>
@@ -26,7 +33,9 @@ pub view BurdenBars(burdens: [Burden], chosen_id: Str, on.choose: Text) {
     }
   </div>
   <p class="legend muted">
-    for rating in costly { <span><span class="key rated-{rating.name}"></span>{rating.label}</span> }
+    for rating in costly {
+      <span><span class="key rated-{rating.name}"></span>{rating.label}</span>
+    }
     <span><span class="key booked"></span>"Booked, not yet counted"</span>
   </p>
 }

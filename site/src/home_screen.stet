@@ -5,6 +5,7 @@ import ../../share/hours { Offset }
 import ../../src/account
 import ../../src/meetings { Summary }
 import ../../src/my_hours { MyHours }
+import ../../src/people
 import ../../src/team
 import ./hours_screen { offset_of_device }
 import ./layout { Shell }
@@ -31,6 +32,7 @@ view HomeScreen() at "/" in Shell {
     </hgroup>
     if @me.is_chair { <a class="button primary" href="/plan">"Plan a call"</a> }
   </header>
+  if @me.is_chair { <NewcomersReminder/> }
   <HoursReminder mine={@mine}/>
   if @coming.first_where(call => call.my_seat is not none) is some(next) {
     <NextCall call={next} offset={@offset}/>
@@ -54,6 +56,19 @@ view HomeScreen() at "/" in Shell {
     <h2>"Held and canceled"</h2>
     <PastCalls listed={@all_calls.filter(call => call.stage is not :booked)} offset={@offset}/>
   </section>
+}
+
+view NewcomersReminder() {
+  live accounts = Server.people.list()
+  live waiting = (@accounts else []).filter(it => not it.is_let_in and not it.is_disabled)
+
+  if not @waiting.is_empty() {
+    <p class="alert primary">
+      <a href="/people">
+        "{@waiting.size.with_noun("person is", "people are")} waiting to be let in"
+      </a>
+    </p>
+  }
 }
 
 // An offset doesn't follow daylight saving, so this is how someone hears that theirs is out of

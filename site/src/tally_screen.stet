@@ -1,6 +1,6 @@
 // Everyone's accumulated burden. Choosing a person shows the calls that theirs came from.
-import extra/data_table { column }
 import fields
+import extra/data_table { column }
 import ../../share/clock
 import ../../share/hours { Points }
 import ../../src/account
@@ -13,13 +13,16 @@ import ./parts { PointsSwatch }
 view TallyScreen(edit person: Text? = none) at "/tally" in Shell {
   live ledger = await Server.tallies.ledger()
   live me = await Server.account.me()
-  live chosen = @ledger.burdens.first_where(it => it.id == (@person else @me.id)) else @ledger.burdens.first()
+  live chosen =
+    @ledger.burdens.first_where(it => it.id == (@person else @me.id)) else @ledger.burdens.first()
 
   <title>"Tally"</title>
   <header>
     <hgroup>
       <h1>"Tally"</h1>
-      <p>"The points that each of us has earned by turning up. Whoever has the most is spared first."</p>
+      <p>
+        "The points that each of us has earned by turning up. Whoever has the most is spared first."
+      </p>
     </hgroup>
   </header>
   if @chosen is some(burden) {
@@ -27,7 +30,10 @@ view TallyScreen(edit person: Text? = none) at "/tally" in Shell {
       <div><dt>"Calls held"</dt><dd>"{@ledger.held.size}"</dd></div>
       <div><dt>"Highest tally"</dt><dd>"{current_tallies(@ledger.burdens).max() else 0}"</dd></div>
       <div><dt>"Lowest tally"</dt><dd>"{current_tallies(@ledger.burdens).min() else 0}"</dd></div>
-      <div><dt>"Your tally"</dt><dd>"{@ledger.burdens.first_where(it => it.id == @me.id)?.tally else 0}"</dd></div>
+      <div>
+        <dt>"Your tally"</dt>
+        <dd>"{@ledger.burdens.first_where(it => it.id == @me.id)?.tally else 0}"</dd>
+      </div>
     </dl>
     <div class="columns">
       <section class="stack">
@@ -85,7 +91,13 @@ fn earnings_of(held: [HeldCall], burden: Burden) -> List<Earning> {
   var earnings = List<Earning>()
   for at, call in held {
     points = burden.earned[at] else continue
-    earnings.push(Earning { id: call.id, title: call.title, starts: call.starts, points, tally: running[at + 1] })
+    earnings.push(Earning {
+      id: call.id,
+      title: call.title,
+      starts: call.starts,
+      points,
+      tally: running[at + 1],
+    })
   }
 
   earnings
