@@ -11,6 +11,8 @@
 .sign-in-again::backdrop { background: var(--background) }
 fieldset[name=code] { display: contents }
 
+.alert { max-width: none }
+.columns { --column-width: 22rem }
 .stack { align-content: start }
 .me { display: flex; align-items: center; gap: .5rem; color: inherit; text-decoration: none }
 .person { display: inline-flex; align-items: center; gap: .5rem; min-width: 0; font-weight: 500 }

@@ -38,7 +38,7 @@ test "the form starts from the device's offset, and offers it once that differs"
     abroad.set_time_zone("America/Sao_Paulo")
     abroad.visit("/hours")
     expect abroad.value("Offset from universal time") == "345"
-    abroad.click("Use this device's UTC−03:00")
+    abroad.click("Use this device's offset, UTC−03:00")
     expect abroad.value("Offset from universal time") == "-180"
   })
 }
@@ -60,5 +60,19 @@ test "a form that's out of date doesn't undo a save from another device" {
     stale = Server.my_hours.save(Edit.of(usual, HoursForm { ..usual, offset: 120 }))
     expect ann.send(stale) fails e and e.code == "changed_elsewhere"
     expect ann.send(Server.my_hours.get()).shown.offset == 60
+  })
+}
+
+test "dragging rates each hour that the pointer passes, and hovering rates none" with test_tabs {
+  play(() => {
+    tab = joined("ann").open_tab("/hours")
+    tab.click("Awkward")
+    tab.hover("17:00, Fine")
+    tab.hover("12:00, Fine")
+    tab.pointer_down()
+    for hour in ["13:00, Fine", "14:00, Fine"] { tab.hover(hour) }
+    tab.pointer_up()
+    tab.hover("15:00, Fine")
+    expect tab.texts(css(".hour strong"))[11..18].join("") == "0222000"
   })
 }

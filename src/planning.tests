@@ -232,6 +232,9 @@ test "the map shows each person's day, and which hours can't be chosen" with tes
     expect tab.texts(css(".highest")).join("") == "–––––––––––––5433–5–––––"
     expect tab.count(css(".cell.rated-forbidden")) == 4 + 4 + 5
       and tab.count(css(".cell.busy")) == 3
+    expect tab.is_visible(
+      "Of the 24 hours: 5 open to everyone, 10 already begun, 8 forbidden to someone, 1 taken by another call."
+    )
     expect tab.is_disabled("08:00 UTC, already begun")
     expect tab.is_disabled("10:00 UTC, not open to Ana")
 

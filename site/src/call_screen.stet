@@ -67,7 +67,7 @@ view MySeat(call: Meeting, seat: Seat, rated: Hours) {
       <strong>
         "{clock.day_text(call.booking.starts(), @offset)}, {clock.time_text(call.booking.starts(), @offset)}"
       </strong>
-      <p>{cost_text(call, seat)}</p>
+      <p>{cost_text(call, seat, @is_coming)}</p>
     </div>
     if @is_coming { <JoinLink details={call.details}/> }
   </div>
@@ -87,8 +87,10 @@ view JoinLink(details: Details) {
   </a>
 }
 
-fn cost_text(call: Meeting, seat: Seat) -> Text {
-  if call.status is :booked {
+fn cost_text(call: Meeting, seat: Seat, is_coming: Bool) -> Text {
+  if call.status is :booked and not is_coming {
+    "It adds {points_text(seat.points)} to your tally once a chair records that you came."
+  } else if call.status is :booked {
     "It adds {points_text(seat.points)} to your tally if you come."
   } else if call.was_attended_by(seat.person_id) {
     "You came, so it added {points_text(seat.points)} to your tally."

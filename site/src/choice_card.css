@@ -1,10 +1,10 @@
 .choice { display: grid; grid-template-columns: minmax(0, 5fr) minmax(0, 6fr); gap: 1rem }
 .choice:focus { outline: none }
 .sky { display: flex; flex-direction: column; align-items: start }
-.sky h2 { font-size: 1.75rem }
+.sky h2 { margin: .25rem 0 0; font-size: 1.75rem }
 .sky button { margin-top: auto }
 .rank { font-weight: 600; letter-spacing: .05em; text-transform: uppercase }
-.reasons { display: grid; gap: .5rem; margin: 0; padding-inline-start: 1.1rem }
+.reasons { display: grid; font-size: 1.05rem; gap: .5rem; margin: 0; padding-inline-start: 1.1rem }
 
 .effects {
   display: grid; grid-template-columns: fit-content(35%) auto minmax(3rem, 1fr) auto;

@@ -2,13 +2,13 @@
   display: grid; grid-template-columns: 9.5rem repeat(24, minmax(2.4rem, 1fr));
   overflow-x: auto; padding: 2px 2px 2px 0;
 }
-.column { display: grid; gap: 2px; min-width: 0; padding: 0 1px; border-radius: .4rem; opacity: 1 }
+.column { display: grid; grid-template-columns: minmax(0, 1fr); gap: 2px; min-width: 0; padding: 0 1px; border-radius: .4rem; opacity: 1 }
 .column:enabled:hover { background: var(--accent) }
 .column[aria-pressed=true] { position: relative; outline: 2px solid var(--foreground) }
 .column:focus-visible { outline: 2px dashed var(--ring) }
 
 /* What rules an hour out stays strong, and the rest of its column fades. */
-.column:disabled .cell:not(.rated-forbidden, .busy), .past .cell { opacity: .4 }
+.column:disabled .cell:not(.rated-forbidden, .busy), .past .cell { opacity: .55 }
 .column:disabled .edge { color: var(--muted-foreground); font-weight: 400 }
 
 .edge { display: grid; place-items: center; height: 1.75rem; font-weight: 600 }

@@ -67,6 +67,25 @@ pub fn ordinal(number: Int) -> Text {
 
 fn hour_of(choice: Booking) -> Text { "{clock.hour_text(choice.hour)} UTC" }
 
+// Counts each hour once, under the first of these reasons that applies to it.
+pub fn hours_summary(plan: Plan) -> Text {
+  var forbidden = 0
+  for hour in plan.first_hour..24 {
+    if plan.timelines.any(timeline => timeline.slots[hour] is :forbidden) { forbidden += 1 }
+  }
+
+  taken = 24 - plan.choices.size - plan.first_hour - forbidden
+  counts = [
+    (plan.choices.size, "open to everyone"),
+    (plan.first_hour, "already begun"),
+    (forbidden, "forbidden to someone"),
+    (taken, "taken by another call"),
+  ]
+
+  parts = counts.filter(((count, _)) => count > 0).map(((count, reason)) => "{count} {reason}")
+  "Of the 24 hours: {parts.join(", ")}."
+}
+
 // How many hours would be open if this attendee were left out.
 pub fn hours_open_without(plan: Plan, absent: Timeline) -> Int {
   others = plan.timelines.filter(it => it.id != absent.id)

@@ -1,4 +1,4 @@
 .offset { align-items: end }
-footer p { flex: 1 1 16rem }
+footer p { flex: 1 1 16rem; max-width: none }
 form { max-width: none }
 footer { align-items: center }

@@ -46,7 +46,7 @@ view HoursScreen() at "/hours" in Shell {
       </label>
       if @device_offset is some(offset) and @draft.offset.value() != offset {
         <button type="button" on.click={@draft.offset.set(offset)}>
-          "Use this device's {clock.offset_text(offset)}"
+          "Use this device's offset, {clock.offset_text(offset)}"
         </button>
       }
     </div>

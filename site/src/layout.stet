@@ -22,7 +22,7 @@ pub view Layout(children: view()) {
 }
 
 // Goes around the screens that need no account.
-pub view Plain(children: view()) in Layout { <main class="flow">children()</main> }
+pub view Plain(children: view()) in Layout { <main class="flow narrow">children()</main> }
 
 // Goes around the screens that need an account.
 pub view Shell(children: view()) in Layout {
@@ -39,7 +39,9 @@ pub view Shell(children: view()) in Layout {
         if @me.is_chair {
           <NavLink href="/plan" section="plan"><Icon name={icons.calendar_plus}/>"Plan"</NavLink>
         }
-        <NavLink href="/tally" section="tally"><Icon name={icons.scale}/>"Tally"</NavLink>
+        if @me.is_on_team {
+          <NavLink href="/tally" section="tally"><Icon name={icons.scale}/>"Tally"</NavLink>
+        }
         <NavLink href="/hours" section="hours"><Icon name={icons.clock}/>"My hours"</NavLink>
         if @me.is_chair {
           <NavLink href="/people" section="people"><Icon name={icons.users}/>"People"</NavLink>

@@ -54,7 +54,7 @@ view PlanScreen(
   }
   if @plan.timelines.size >= 2 {
     <section class="stack">
-      <h2>"The day for everyone"</h2>
+      <hgroup><h2>"The day for everyone"</h2><p>{explanation.hours_summary(@plan)}</p></hgroup>
       <DayMap plan={@plan} selected={@choice?.hour} on.select={@hour = value}/>
     </section>
   }

@@ -28,7 +28,7 @@ pub view SeatTable(call: Meeting, roster: [Teammate]) {
   ]
   live table = data_table.table(@rows, row => row.id, @columns, is_paged: false)
 
-  <data_table.Table table={@table} label="Attendees">
+  <data_table.Table table={@table} label="Attendees" cards={false}>
     view cell(row, field) {
       starts = call.booking.starts()
       match field {

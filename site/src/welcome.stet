@@ -12,7 +12,7 @@ table City  | label: Str  | offset: Int {
 }
 
 pub view Welcome() {
-  <div class="welcome">
+  <main class="welcome">
     <div class="card sky pitch">
       <p class="mark"><Icon name={icons.sun_moon}/>"Fair Hours"</p>
       <h2>"Somebody has to take the midnight call. It needn't always be you."</h2>
@@ -24,7 +24,7 @@ pub view Welcome() {
       </p>
     </div>
     <SignInForm/>
-  </div>
+  </main>
 }
 
 view CityDay(city: City) {
@@ -37,17 +37,11 @@ view CityDay(city: City) {
 }
 
 pub view Waiting() {
-  // This screen gives way by itself once they're let in.
-  task live { await Server.follow_changes() }
-
   <div class="card stack waiting">
     <h1>"You've joined"</h1>
     <p>
       "A chair has to let you in before you can see the team and its calls. Meanwhile, you can rate your own hours."
     </p>
-    <div class="row">
-      <a class="button primary" href="/hours">"Rate my hours"</a>
-      <button class="ghost" on.click={Server.sign_out("/")}>"Sign out"</button>
-    </div>
+    <a class="button primary" href="/hours">"Rate my hours"</a>
   </div>
 }
