@@ -28,6 +28,17 @@ test "a call shows each attendee's local time and points" with test_tabs {
   })
 }
 
+test "an attendee adds a call to their calendar" with test_tabs {
+  play(() => {
+    team = three_continents()
+    tab = team.ben.client.open_tab("/calls/{team.book(2, 16, "Bugs, and more")}")
+    tab.click("Add to my calendar")
+    lines = tab.downloads()[0].text().lines().map(line => Text(line))
+    expect lines.has("DTSTART:20270302T160000Z") and lines.has("DURATION:PT1H")
+    expect lines.has(`SUMMARY:Bugs\, and more`) and lines.has("STATUS:CONFIRMED")
+  })
+}
+
 test "everyone can see that a chair passed over the suggestion" with test_tabs {
   play(() => {
     team = three_continents()

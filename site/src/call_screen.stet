@@ -1,5 +1,7 @@
 // One call: when it is, what it costs each attendee, and why it's at that hour.
+import browser
 import icons { Icon }
+import ../../share/calendar_file
 import ../../share/clock
 import ../../share/hours { Hours }
 import ../../share/meeting { Booking, Details, Meeting, Seat }
@@ -34,6 +36,7 @@ view CallScreen(id: Text) at "/calls/{id}" in Shell {
     <p class="alert">"This call was canceled, so it adds nothing to anyone's tally."</p>
   } else if @booking.seat_of(@me.id) is some(seat) {
     <MySeat
+      id={id}
       call={@call}
       seat={seat}
       rated={Hours { offset: @mine.shown.offset, ratings: @mine.shown.ratings }}
@@ -57,7 +60,7 @@ view CallScreen(id: Text) at "/calls/{id}" in Shell {
 
 // A call that's still to come is shown by the person's offset today, since that's the clock they'll
 // be looking at.
-view MySeat(call: Meeting, seat: Seat, rated: Hours) {
+view MySeat(id: Str, call: Meeting, seat: Seat, rated: Hours) {
   live is_coming = call.status is :booked and now.moment < call.booking.ends()
   live offset = if @is_coming { rated.offset } else { seat.offset }
 
@@ -69,13 +72,24 @@ view MySeat(call: Meeting, seat: Seat, rated: Hours) {
       </strong>
       <p>{cost_text(call, seat, @is_coming)}</p>
     </div>
-    if @is_coming { <JoinLink details={call.details}/> }
+    if @is_coming {
+      <div class="row">
+        <button on.click={save_to_calendar(id, call)}>
+          <Icon name={icons.calendar_plus}/>"Add to my calendar"
+        </button>
+        <JoinLink details={call.details}/>
+      </div>
+    }
   </div>
   if @is_coming and rated.points_at(call.booking.hour) is none {
     <p class="alert warning">
       "This is now in one of your forbidden hours. A booked call never moves, so tell a chair if you can't come."
     </p>
   }
+}
+
+fn save_to_calendar(id: Str, call: Meeting) {
+  Files.download(File([calendar_file.write(id, call, Clock.now())], calendar_file.file_name))
 }
 
 view JoinLink(details: Details) {

@@ -1,0 +1,68 @@
+// Writes a call as an iCalendar file (RFC 5545), which any calendar app can import.
+import time
+import ./meeting { Meeting }
+
+pub const file_name = "call.ics"
+
+// Its times are in UTC, so a calendar shows them rightly even if someone's offset is out of date.
+pub fn write(id: Str, call: Meeting, now: Moment) -> Text {
+  is_canceled = call.status is :canceled
+  var lines: List<Text> = [
+    "BEGIN:VCALENDAR",
+    "VERSION:2.0",
+    "PRODID:-//Fair Hours//EN",
+    "BEGIN:VEVENT",
+    "UID:{id}@fair-hours",
+    "DTSTAMP:{stamp(now)}",
+    "DTSTART:{stamp(call.booking.starts())}",
+    "DURATION:PT1H",
+    "SEQUENCE:{if is_canceled { 1 } else { 0 }}",
+    "STATUS:{if is_canceled { "CANCELLED" } else { "CONFIRMED" }}",
+    "SUMMARY:{escaped(call.details.title)}",
+  ]
+
+  if call.details.link is some(link) { lines.push("LOCATION:{escaped(link)}") }
+  if not call.details.agenda.is_blank() { lines.push("DESCRIPTION:{escaped(call.details.agenda)}") }
+  lines.push("END:VEVENT")
+  lines.push("END:VCALENDAR")
+  lines.map(line => folded(line)).join("")
+}
+
+// As in 20270302T160000Z.
+fn stamp(at: Moment) -> Text {
+  "{time.format_ms(at).first_bytes(19).replace("-", "").replace(":", "")}Z"
+}
+
+fn escaped(text: Str) -> Text {
+  text
+    .replace("\\", "\\\\")
+    .replace(";", "\\;")
+    .replace(",", "\\,")
+    .replace("\r", "")
+    .replace("\n", "\\n")
+}
+
+// A line may have 75 bytes. The rest goes on lines that begin with a space.
+fn folded(line: Str) -> Text {
+  var out = "", width = 0
+  for character in line.chars {
+    piece: Text = "{character}"
+    if width + piece.size > 75 {
+      out.add("\r\n ")
+      width = 1
+    }
+
+    out.add(piece)
+    width += piece.size
+  }
+
+  "{out}\r\n"
+}
+
+expect escaped("a, b; c\\d\r\nEND:VEVENT") == `a\, b\; c\\d\nEND:VEVENT`
+
+test "a long line is folded between characters, and unfolds to what it was" (count: u8) {
+  line = "aé語".repeat(count)
+  expect folded(line).replace("\r\n ", "") == "{line}\r\n"
+  expect folded(line).lines().all(part => part.size <= 75)
+}
