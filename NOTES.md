@@ -46,6 +46,8 @@
 - A call needs at least two attendees, who are on the team and have saved their hours.
 - A chair may book any open hour. The call then shows everyone that it wasn't the suggested one.
 - A booking is refused if its points, the tallies or the suggestion have changed since the chair saw them.
+- Attendees are emailed, with a calendar file, when a call is booked or canceled, unless it's already over or they've left. A change to its title, link or agenda isn't emailed.
+- A call that's still to come is shown by my offset today. Its list of attendees, and its mail, have the offsets from when it was booked.
 - A chair can correct who came at any time, and can change a call's title, link and agenda. A call that has been recorded can't be canceled, and a canceled one can't be brought back.
 - Someone who is disabled can't be booked, but keeps their tally and their place in the calls that they were booked into.
 - Someone who is invited, or is given a role, needn't be let in as well.

@@ -31,13 +31,17 @@ pub fn Booking.highest(self) -> Int { @seats.map(seat => seat.tally_after()).max
 
 pub fn start_of(date: time.Date, hour: Hour) -> Moment { date.start_of_day() + 1h * hour }
 
+// A title goes in a mail's subject, so it can't have a line break or another control character.
 pub type Title = Text
-  where not it.is_blank() and it.char_count() <= 100, "Enter a title of up to 100 characters."
+  where not it.is_blank() and it.char_count() <= 100 and is_one_line(it),
+    "Enter a title of up to 100 characters, on one line."
 
 pub type Link = Text
   where is_web_address(it), "Enter a link that starts with https://, of up to 1,000 characters."
 
 pub type Agenda = Text where it.char_count() <= 4_000, "Keep the agenda to 4,000 characters."
+
+fn is_one_line(text: Str) -> Bool { text.bytes.all(byte => byte >= ' ' and byte != 127) }
 
 fn is_web_address(text: Str) -> Bool {
   text.starts_with("https://") and 8 < text.size <= 1_000 and text.bytes.all(byte => byte > ' ')

@@ -25,3 +25,5 @@ test "a link is to a web page, and fits on one line" {
   expect is_web_address("https://meet.example/abc?pwd=1")
   expect not is_web_address(each("javascript:alert(1)", "meet.example", "https://", "https://a\nb"))
 }
+
+expect Title.of("Sync\r\nBcc: someone") is none and Title.of("Réunion") is not none

@@ -58,6 +58,11 @@ pub fn one_meeting(db: State, _viewer: Viewer, id: Str) -> Meeting {
   db.meetings.get(id) else fail calls.not_found("There's no such call.")
 }
 
+// Returns none if they've left the team since the mail was queued.
+pub fn meeting_to_mail(db: State, person_id: Str, id: Str) -> Meeting? {
+  if db.people.get(person_id)?.is_on_team() == true { db.meetings.get(id) } else { none }
+}
+
 // ## What chairs may see and do
 
 pub fn hours_of(db: State, _chair: Staff, id: Str) -> Hours? {

@@ -3,6 +3,7 @@ import calls { Edit, Seen }
 import server/backend { Staff, Tx, User }
 import ../share/meeting { Details, Meeting, Seat, Status }
 import ./access
+import ./notices
 import ./state { State }
 
 // A line in the list of calls. `my_seat` is none if the user isn't one of its attendees.
@@ -73,12 +74,13 @@ export mutation record(
 }
 
 // Only a call that's still booked can be canceled, so there's nothing for an old screen to miss.
-export mutation cancel(chair: Staff, edit db: State, id: Text) {
+export mutation cancel(chair: Staff, edit db: State, edit tx: Tx, id: Text) {
   saved = access.meeting_to_change(db, chair, id)
   if saved.status is :held(_) {
     fail calls.invalid("This call has been recorded as held, so it can't be canceled.")
   }
 
+  if saved.status is :booked { notices.queue(edit tx, id, saved.booking) }
   db.meetings.put(id, Meeting { ..saved, status: :canceled })
 }
 

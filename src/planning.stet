@@ -6,6 +6,7 @@ import ../share/hours { Hour, Offset, Points }
 import ../share/meeting { Booking, Details, Meeting, Seat }
 import ./access
 import ./fairness { Attendee, Day }
+import ./notices
 import ./state { State }
 
 // Someone on the team. They can't be booked until they've saved their hours.
@@ -94,6 +95,7 @@ export mutation book(
   )
 
   id = tx.new_id()
+  notices.queue(edit tx, id, booking)
   db.meetings.insert(id, Meeting { details, booking, booked_by: tx.user_id })
   id
 }

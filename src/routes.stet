@@ -5,6 +5,7 @@ import ./account
 import ./account_mail
 import ./meetings
 import ./my_hours
+import ./notices
 import ./people
 import ./planning
 import ./reset
@@ -12,7 +13,6 @@ import ./state { database }
 import ./tallies
 import ./team
 
-// To keep one user from filling the server, add `calls_per_tenant` (`stet doc OVERLOAD`).
 pub fn config() -> http.Config {
   http.Config {
     logged_params: ["id"],  // The log shows each mutation's id, so it mustn't be a secret.
@@ -32,6 +32,7 @@ pub fn add(edit router: backend.Router) {
   backend.add_sign_out(edit router, database)
   router.background(() => account_mail.send_codes(database))
   router.background(() => account_mail.send_links(database))
+  router.background(() => notices.send_all())
 }
 
 // Says who sent each request.

@@ -86,6 +86,7 @@ view BookingDialog(offer: Booking, on.close) {
   <dialog.Dialog aria-label="Book this call" on.close={on.close()}>
     <form
       on.submit={
+        // allow(unchecked-edit): `offer` is a copy from when the dialog opened, so no refresh changes it.
         id = await Server.planning.book(Seen.of(offer), form)
         toasts.show("The call is booked.", kind: :success)
         router.push("/calls/{id}")
@@ -94,7 +95,7 @@ view BookingDialog(offer: Booking, on.close) {
       <hgroup>
         <h2>"Book {clock.full_text(offer.starts())} UTC"</h2>
         <p>
-          "{offer.seats.size} attendees, {points_text(offer.total_points())} in all. Once it's booked, its time and points are fixed."
+          "{offer.seats.size} attendees, {points_text(offer.total_points())} in all. Each of them is emailed, and the time and points are then fixed."
         </p>
       </hgroup>
       <Field label="Title" name="title" required autofocus autocomplete="off"/>
