@@ -19,7 +19,7 @@
 
 ### Hours
 1. Only I can rate my hours or set my offset. Not even an admin can.
-2. Only I and the chairs can see my ratings. Other members see just what each booked call costs me.
+2. Only I and the chairs can see my ratings. Other members see just what each booked call costs me, and which hour was suggested for it.
 
 ### Planning
 3. The suggested hour is never in an attendee's forbidden hours, even in part.

@@ -77,7 +77,7 @@ Invitation is backend.Change {
     if @role is not :member { roles.check_at_least(staff.role, :admin) }
     member = password_reset.invite(edit tx, @email, members.as_staff(staff), database)
     members.set_role(edit tx, member.id, @role.rank(), members.as_staff(staff), database)
-    db.people.put(member.id, Person { name: @name, is_let_in: true })
+    db.people.put(member.id, Person { name: @name, is_let_in: true, is_disabled: member.disabled })
   }
 }
 

@@ -140,6 +140,9 @@ fn first_hour_of(date: time.Date, now: Moment) -> Int {
 }
 
 fn choices_for(day: Day, date: time.Date) -> List<Booking> {
+  // The page presents the first choice as the suggestion, so that's what it has to be.
+  claim result.first()?.hour == day.suggestion()
+
   day.ranking().map(outcome => booking_at(day, date, outcome.hour))
 }
 

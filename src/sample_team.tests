@@ -14,7 +14,7 @@ import ../share/meeting { Booking, Details, Status }
 import ./people { invited }
 import ./roles { Role }
 import ./meetings
-import ./my_hours
+import ./my_hours { HoursForm }
 import ./planning
 
 pub data Member { client: TestClient, id: Text }
@@ -46,11 +46,15 @@ pub fn Member.move_to(self, offset: Offset) {
   _ = @client.send(Server.my_hours.save(Edit.of(shown, edited)))
 }
 
-pub fn Member.rate(self, local_hours: [Hour], rating: Rating) {
+pub fn Member.rating(self, local_hours: [Hour], rating: Rating) -> ExportCall<HoursForm> {
   shown = @client.send(Server.my_hours.get()).shown
   var edited = copy shown
   for hour in local_hours { edited.ratings[hour] = rating }
-  _ = @client.send(Server.my_hours.save(Edit.of(shown, edited)))
+  Server.my_hours.save(Edit.of(shown, edited))
+}
+
+pub fn Member.rate(self, local_hours: [Hour], rating: Rating) {
+  _ = @client.send(@rating(local_hours, rating))
 }
 
 // What the planner offers for a call with everyone, at this hour of a day in March.
@@ -80,7 +84,7 @@ pub fn Team.tallies(self) -> List<Int> {
   )
 }
 
-// A larger team, nine days into its daily calls, for looking at the screens with `stet eval`.
+// A larger team, nine days into its daily calls. It also suits screenshots with `stet eval`.
 pub fn busy_team() -> Team {
   team = three_continents()
   others =
