@@ -22,6 +22,9 @@ pub fn day_text(at: Moment, offset: Offset = 0) -> Text {
   "{weekdays[date.weekday() - 1]} {date.day} {time.month_names[date.month - 1].first_bytes(3)}"
 }
 
+// Both, as in "Tue 2 Mar, 16:00".
+pub fn short_text(at: Moment, offset: Offset = 0) -> Text { "{day_text(at, offset)}, {time_text(at, offset)}" }
+
 // Both, with the year, as in "Tue 2 Mar 2027, 16:00".
 pub fn full_text(at: Moment, offset: Offset = 0) -> Text {
   "{day_text(at, offset)} {time.date(at + 1m * offset).year}, {time_text(at, offset)}"

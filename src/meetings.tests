@@ -39,6 +39,16 @@ test "an attendee adds a call to their calendar" with test_tabs {
   })
 }
 
+test "a member can read a call that they aren't in" with test_tabs {
+  play(() => {
+    id = three_continents().book(2, 16)
+    tab = signed_in("admin").open_tab("/calls/{id}")
+    expect tab.is_visible("You aren't booked into this call.") and tab.count(css(".headline")) == 0
+    tab.visit("/calls/unknown")
+    expect tab.is_visible("There's no such call.")
+  })
+}
+
 test "everyone can see that a chair passed over the suggestion" with test_tabs {
   play(() => {
     team = three_continents()

@@ -41,6 +41,8 @@ view CallScreen(id: Text) at "/calls/{id}" in Shell {
       seat={seat}
       rated={Hours { offset: @mine.shown.offset, ratings: @mine.shown.ratings }}
     />
+  } else if @call.status is :booked {
+    <div class="row"><p class="muted">"You aren't booked into this call."</p><JoinLink details={@call.details}/></div>
   }
   <div class="columns">
     <section class="wide stack">
@@ -68,7 +70,7 @@ view MySeat(id: Str, call: Meeting, seat: Seat, rated: Hours) {
     <div>
       <small>"Your time, {clock.offset_text(@offset)}"</small>
       <strong>
-        "{clock.day_text(call.booking.starts(), @offset)}, {clock.time_text(call.booking.starts(), @offset)}"
+        "{clock.short_text(call.booking.starts(), @offset)}"
       </strong>
       <p>{cost_text(call, seat, @is_coming)}</p>
     </div>
@@ -114,9 +116,11 @@ fn cost_text(call: Meeting, seat: Seat, is_coming: Bool) -> Text {
 }
 
 fn reason_for(booking: Booking) -> Text {
+  effect = "When it was booked, it stood to leave the highest tally at {booking.highest()}"
   if booking.hour == booking.suggested_hour {
-    return "This was the suggested hour. When it was booked, it stood to leave the highest tally among the attendees at {booking.highest()}, and no open hour would have left it lower."
+    return "This was the suggested hour. {effect}, and no open hour would have left it lower."
   }
 
-  "The chair chose this over the suggested {clock.hour_text(booking.suggested_hour)} UTC. When it was booked, it stood to leave the highest tally among the attendees at {booking.highest()}, against {booking.suggested_highest} for the suggestion."
+  passed_over = "The chair chose this over the suggested {clock.hour_text(booking.suggested_hour)} UTC"
+  "{passed_over}. {effect}, against {booking.suggested_highest} for the suggestion."
 }

@@ -26,7 +26,7 @@ pub view ChoiceCard(plan: Plan, choice: Booking) {
             "Ranked {ordinal(@rank)} of {plan.choices.size}"
           }
         </small>
-        <h2>"{clock.day_text(choice.starts())}, {clock.hour_text(choice.hour)} UTC"</h2>
+        <h2>"{clock.short_text(choice.starts())} UTC"</h2>
       </div>
       <ul class="reasons">
         for reason in explain(plan, choice) { <li>{reason}</li> }
@@ -55,7 +55,7 @@ view Effect(timeline: Timeline, seat: Seat, choice: Booking) {
   <li>
     <Person name={timeline.name}/>
     <span class="local muted">
-      "{clock.day_text(choice.starts(), seat.offset)}, {clock.time_text(choice.starts(), seat.offset)}"
+      "{clock.short_text(choice.starts(), seat.offset)}"
     </span>
     <span class="bar" aria-hidden="true">
       <span class="so-far" style.width="{seat.tally * 100 / @scale}%"></span>

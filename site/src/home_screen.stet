@@ -106,7 +106,7 @@ view NextCall(call: Summary, offset: Offset) {
         }
       </small>
       <strong>
-        "{clock.day_text(call.starts, offset)}, {clock.time_text(call.starts, offset)}"
+        "{clock.short_text(call.starts, offset)}"
       </strong>
       <p>"{call.title} · {points_text(call.my_seat?.points else 0)} if you come"</p>
     </div>

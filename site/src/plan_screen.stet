@@ -37,7 +37,7 @@ view PlanScreen(
       "Date in UTC"
       <input
         type="date"
-        value={some(@plan.date)}
+        value={some(@date else @plan.date)}
         on.change={if value is not none { (@date, @hour) = (value, none) }}
       />
     </label>

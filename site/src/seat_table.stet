@@ -33,7 +33,7 @@ pub view SeatTable(call: Meeting, roster: [Teammate]) {
       starts = call.booking.starts()
       match field {
         "name" => <Person name={row.name}/>
-        "offset" => "{clock.day_text(starts, row.offset)}, {clock.time_text(starts, row.offset)}"
+        "offset" => "{clock.short_text(starts, row.offset)}"
         "points" => <PointsSwatch points={row.points}/>
         else => <span class="status" class.success={row.came}>
           if row.came { "Came" } else { "Missed" }
