@@ -23,7 +23,9 @@ pub fn day_text(at: Moment, offset: Offset = 0) -> Text {
 }
 
 // Both, as in "Tue 2 Mar, 16:00".
-pub fn short_text(at: Moment, offset: Offset = 0) -> Text { "{day_text(at, offset)}, {time_text(at, offset)}" }
+pub fn short_text(at: Moment, offset: Offset = 0) -> Text {
+  "{day_text(at, offset)}, {time_text(at, offset)}"
+}
 
 // Both, with the year, as in "Tue 2 Mar 2027, 16:00".
 pub fn full_text(at: Moment, offset: Offset = 0) -> Text {

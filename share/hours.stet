@@ -42,6 +42,13 @@ pub const usual_ratings: Ratings = List.filled_by(24, hour => usual_rating(hour)
 pub fn Hours.rating_at(self, utc_minute: Int) -> Rating {
   require 0 <= utc_minute < 1440
 
+  // The clocks there are `offset` minutes ahead, which may be on the day before or the day after.
+  claim every day in -1..=1 {
+    every hour: Hour {
+      if 0 <= utc_minute + @offset - day * 1440 - hour * 60 < 60 { result == @ratings[hour] }
+    }
+  }
+
   @ratings[(utc_minute + @offset).floor_mod(1440) / 60]
 }
 
@@ -57,11 +64,4 @@ pub fn Hours.points_at(self, hour: Hour) -> Points? {
 
   (first, last) = (@rating_at(hour * 60), @rating_at(hour * 60 + 59))
   max(try first.points, try last.points)
-}
-
-// Written without the code above, so that a slip in the direction of an offset can't be in both.
-pub proof fn offset_is_added(hours: Hours, utc_hour: Hour, local_hour: Hour, days: Int) {
-  claim if utc_hour * 60 + hours.offset == (days * 24 + local_hour) * 60 {
-    hours.points_at(utc_hour) == hours.ratings[local_hour].points
-  }
 }

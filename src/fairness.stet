@@ -12,6 +12,12 @@ pub fn Attendee.can_come(self, hour: Hour) -> Bool {
 }
 
 pub fn Day.is_open(self, hour: Hour) -> Bool {
+  // The claims below would all hold if this closed every hour, so it has to have a reason.
+  claim result or hour < @first_hour or any attendee in @attendees {
+    attendee.busy.has(hour)
+      or any minute in 0..60 { attendee.hours.rating_at(hour * 60 + minute) is :forbidden }
+  }
+
   hour >= @first_hour and @attendees.all(attendee => attendee.can_come(hour))
 }
 

@@ -42,7 +42,9 @@ view CallScreen(id: Text) at "/calls/{id}" in Shell {
       rated={Hours { offset: @mine.shown.offset, ratings: @mine.shown.ratings }}
     />
   } else if @call.status is :booked {
-    <div class="row"><p class="muted">"You aren't booked into this call."</p><JoinLink details={@call.details}/></div>
+    <div class="row">
+      <p class="muted">"You aren't booked into this call."</p><JoinLink details={@call.details}/>
+    </div>
   }
   <div class="columns">
     <section class="wide stack">
@@ -69,9 +71,7 @@ view MySeat(id: Str, call: Meeting, seat: Seat, rated: Hours) {
   <div class="card sky headline">
     <div>
       <small>"Your time, {clock.offset_text(@offset)}"</small>
-      <strong>
-        "{clock.short_text(call.booking.starts(), @offset)}"
-      </strong>
+      <strong>"{clock.short_text(call.booking.starts(), @offset)}"</strong>
       <p>{cost_text(call, seat, @is_coming)}</p>
     </div>
     if @is_coming {
@@ -121,6 +121,7 @@ fn reason_for(booking: Booking) -> Text {
     return "This was the suggested hour. {effect}, and no open hour would have left it lower."
   }
 
-  passed_over = "The chair chose this over the suggested {clock.hour_text(booking.suggested_hour)} UTC"
+  passed_over =
+    "The chair chose this over the suggested {clock.hour_text(booking.suggested_hour)} UTC"
   "{passed_over}. {effect}, against {booking.suggested_highest} for the suggestion."
 }

@@ -54,9 +54,7 @@ view Effect(timeline: Timeline, seat: Seat, choice: Booking) {
 
   <li>
     <Person name={timeline.name}/>
-    <span class="local muted">
-      "{clock.short_text(choice.starts(), seat.offset)}"
-    </span>
+    <span class="local muted">"{clock.short_text(choice.starts(), seat.offset)}"</span>
     <span class="bar" aria-hidden="true">
       <span class="so-far" style.width="{seat.tally * 100 / @scale}%"></span>
       <span

@@ -105,9 +105,7 @@ view NextCall(call: Summary, offset: Offset) {
           "Your next call, " <RelativeTime at={call.starts}/>
         }
       </small>
-      <strong>
-        "{clock.short_text(call.starts, offset)}"
-      </strong>
+      <strong>"{clock.short_text(call.starts, offset)}"</strong>
       <p>"{call.title} · {points_text(call.my_seat?.points else 0)} if you come"</p>
     </div>
     <a class="button" href="/calls/{call.id}">"See the call"</a>
