@@ -110,7 +110,20 @@ test "the first screen sorts the calls by what became of them, in my own time" w
     expect table_column(tab, 4) == ["–", "Missed", "Came"]
     expect table_column(tab, 5) == ["0", "0", "2"]
     expect tab.texts(css(".clocks b")) == ["11:00", "20:00", "00:30"]
+    expect tab.texts(css(".daytime b")) == ["11:00"]
     expect tab.has_text(css(".alert"), "This device is at UTC, but your offset is UTC+05:30.")
+  })
+}
+
+test "a call stays on top while it's under way, and then waits to be recorded" with test_tabs {
+  play(() => {
+    team = three_continents()
+    _ = team.book(1, 13)
+    wait(4h + 58m)
+    tab = team.ben.client.open_tab("/")
+    expect tab.is_visible("Happening now") and tab.count(css("#unrecorded a")) == 0
+    wait(3m)
+    expect not tab.is_visible("Happening now") and tab.texts(css("#unrecorded a")) == ["Sync"]
   })
 }
 
@@ -164,6 +177,10 @@ test "the points are those from the booking, and they move the next suggestion" 
     tab = team.ana.client.open_tab("/plan")
     expect tab.is_visible("Tue 2 Mar, 07:00 UTC")
     expect tab.texts(css(".effects .sum")) == ["0 + 4 = 4", "1 + 1 = 2", "5 + 0 = 5"]
+    expect tab.attribute(css(".effects li:last-child .so-far"), "style")?.contains("50%") == true
+    expect tab.attribute(css(".effects .rated-painful"), "style")?.contains("40%") == true
+    expect tab.texts(css(".who small"))
+      == ["UTC−08:00 · tally 0", "UTC+01:00 · tally 1", "UTC+05:30 · tally 5"]
     expect tab.texts(css(".reasons li")) == [
       "It leaves the highest tally at 5 (Chitra), and no open hour leaves it lower.",
       "The next best, 06:00 UTC, leaves the 3rd highest tally at 3 instead of 2.",

@@ -181,6 +181,12 @@ test "when no hour suits everyone, the chair is told who could be left out" with
 
     tab.click("Leave out Ben to open 15 hours")
     expect tab.texts(css(".effects .name")) == ["Ana", "Chitra"]
+
+    // Today, only the hours that are still to come are counted.
+    tab.visit("/plan?date=2027-03-01")
+    expect tab.is_visible("Leave out Ben to open 6 hours")
+    tab.visit("/plan?date=2027-02-28")
+    expect tab.is_visible("No hours are left on that date. Choose a later one.")
   })
 }
 
