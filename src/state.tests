@@ -1,92 +1,205 @@
 // These tests break each rule in `State.rules` on purpose. The mutations never do, so nothing else
-// would notice if a rule were weakened or removed. The same works for a rule that you add.
-import ../share/hours { Hour, Points, usual_ratings }
+// would notice if a rule were weakened or removed. Each names the rule that has to refuse, or
+// another could hide the loss. The same works for a rule that you add.
+import ../share/hours { Hour, usual_ratings }
 import ../share/meeting { Booking, Details, Seat, Status, start_of }
 
 const usual_hours = Hours { offset: 0, ratings: usual_ratings }
 const chair = Role.chair.rank()
 const today = time.date(Moment.epoch())
+const tomorrow = time.date(Moment.epoch() + 24h)
 
-// A call for Ann today.
-fn call_at(hour: Hour, points: Points, status: Status = :booked) -> Meeting {
-  seats: List<Seat> = [Seat { person_id: "ann", offset: 0, points, tally: 0 }]
-  booking = Booking { date: today, hour, seats, suggested_hour: hour, suggested_highest: points }
-  Meeting { details: Details { title: "Sync" }, booking, status, booked_by: "bo" }
+// A call has three seats, so that a test can spoil the first, the last or the one between.
+const trio: List<Text> = ["ann", "bo", "cy"]
+
+fn seat_at(hour: Hour, person_id: Str) -> Seat {
+  Seat { person_id, offset: 0, points: usual_ratings[hour].points else 0, tally: 0 }
 }
 
-// Returns whether the rules let `user_id` make this edit at noon. Ann has saved the usual hours,
-// and has four calls.
-fn is_allowed(user_id: Str, role: Int = 0, make_edit: fn(edit State)) -> Bool {
-  var before = State {}
-  before.people.insert("ann", Person { name: "Ann", is_let_in: true })
-  before.hours.insert("ann", Private("ann", usual_hours))
-  before.meetings.insert("held", call_at(7, 3, :held(["ann"])))
-  before.meetings.insert("over", call_at(8, 1))
-  before.meetings.insert("coming", call_at(20, 2))
-  before.meetings.insert("canceled", call_at(21, 2, :canceled))
+// A call today, priced by the usual hours.
+fn call_at(hour: Hour, status: Status = :booked, ids: [Text] = trio) -> Meeting {
+  seats = ids.map(id => seat_at(hour, id))
+  booking = Booking { date: today, hour, seats, suggested_hour: hour, suggested_highest: 0 }
+  Meeting { details: Details { title: "Sync" }, booking, status, booked_by: "chair" }
+}
 
+// Everyone but Una has saved the usual hours. Lee has left, and Nia is waiting to be let in.
+fn sample_state() -> State {
+  var sample = State {}
+  for id in ["ann", "bo", "cy", "dee", "eli", "lee", "nia", "una"] {
+    sample.people.insert(id, Person { name: id, is_let_in: id != "nia", is_disabled: id == "lee" })
+    if id != "una" { sample.hours.insert(id, Private(id, usual_hours)) }
+  }
+
+  sample.meetings.insert("held", call_at(7, :held(["ann"])))
+  sample.meetings.insert("over", call_at(8))
+  sample.meetings.insert("starting", call_at(12))
+  sample.meetings.insert("coming", call_at(20))
+  sample.meetings.insert("canceled", call_at(21, :canceled))
+  sample
+}
+
+// The name of the rule that stops `user_id` from making this edit at noon, if one does.
+fn refusal(take before: State, user_id: Str, role: Int, make_edit: fn(edit State)) -> Text? {
   var after = copy before, tx = saved_state.fake_tx(user_id, start_of(today, 12), role)
   make_edit(edit after)
   saved_state.run_rules(before, after, edit tx)
-  tx.broken_rule is none
+  "{(try tx.broken_rule).text()}"
 }
 
-fn chair_may_save(id: Str, saved: Meeting) -> Bool {
-  is_allowed("bo", chair, current => current.meetings.put(id, saved))
+fn refusal_for(user_id: Str, role: Int = 0, make_edit: fn(edit State)) -> Text? {
+  refusal(sample_state(), user_id, role, make_edit)
 }
 
-fn set_person(edit current: State, id: Str, is_let_in: Bool) {
-  current.people.put(id, Person { name: "Someone", is_let_in })
+fn refusal_to_save(id: Str, saved: Meeting, before: State = sample_state()) -> Text? {
+  refusal(copy before, "chair", chair, current => current.meetings.put(id, saved))
 }
 
-test "only a chair can let someone in" {
-  expect is_allowed("cy", current => set_person(edit current, "cy", false))
-  expect is_allowed("ann", current => set_person(edit current, "ann", true))
-  expect is_allowed("bo", chair, current => set_person(edit current, "cy", true))
-  expect not is_allowed(each("ann", "cy"), current => set_person(edit current, "cy", true))
-  expect not is_allowed("cy", current => set_person(edit current, "ann", each(true, false)))
+// Each is `is_let_in` and `is_disabled`.
+const standings = [(false, false), (false, true), (true, false), (true, true)]
+
+test "only a chair can change someone's standing" {
+  rule = "only a chair can let someone in"
+  id = each("ann", "lee", "nia", "stranger")
+  was = sample_state().people.get(id) else Person { name: id, is_let_in: false }
+  for (is_let_in, is_disabled) in standings {
+    changed = Person { name: "Renamed", is_let_in, is_disabled }
+    expect refusal_for("chair", chair, current => current.people.put(id, changed)) is none
+    expect refusal_for("bo", current => current.people.put(id, changed)) == rule
+
+    by_themselves = refusal_for(id, current => current.people.put(id, changed))
+    if (is_let_in, is_disabled) == (was.is_let_in, was.is_disabled) {
+      expect by_themselves is none
+    } else {
+      expect by_themselves == rule
+    }
+  }
+}
+
+test "only a chair can remove someone" {
+  expect refusal_for("chair", chair, current => current.people.remove("una")) is none
+  expect refusal_for(each("una", "bo"), current => current.people.remove("una"))
+    == "only a chair can let someone in"
 }
 
 test "members rate only their own hours" {
+  rule = "members rate only their own hours"
   moved = Hours { ..usual_hours, offset: 60 }
-  expect is_allowed("ann", current => current.hours.put("ann", Private("ann", moved)))
-  expect not is_allowed("ann", current => current.hours.put("ann", Private("bo", moved)))
+  expect refusal_for("ann", current => current.hours.put("ann", Private("ann", moved))) is none
+  expect refusal_for("ann", current => current.hours.put("ann", Private("bo", moved))) == rule
 
-  (rank, owner) = (each(0, Role.admin.rank()), each("ann", "bo"))
-  expect not is_allowed("bo", rank, current => current.hours.put("ann", Private(owner, moved)))
-  expect not is_allowed("bo", rank, current => current.hours.remove("ann"))
+  (rank, id) = (each(0, chair, Role.admin.rank()), each("ann", "una"))
+  for owner in [id, "bo"] {
+    expect refusal_for("bo", rank, current => current.hours.put(id, Private(owner, moved))) == rule
+  }
+
+  expect refusal_for("bo", rank, current => current.hours.remove("ann")) == rule
 }
 
 test "only a chair can book, change or record a call" {
-  (id, saved) = each(("new", call_at(22, 3)), ("over", call_at(8, 1, :held(["ann"]))))
-  expect chair_may_save(id, saved)
-  expect not is_allowed("ann", current => current.meetings.put(id, saved))
+  (id, saved) = each(
+    ("new", call_at(22)),
+    ("over", call_at(8, :held(["ann"]))),
+    ("held", call_at(7, :held([]))),
+    ("coming", call_at(20, :canceled)),
+    ("coming", Meeting { ..call_at(20), details: Details { title: "Retro" } }),
+  )
+  expect refusal_to_save(id, saved) is none
+  expect refusal_for("ann", current => current.meetings.put(id, saved))
+    == "only a chair can book, change or record a call"
+}
+
+// Each differs from `booking` in just one way.
+fn altered_terms(booking: Booking) -> List<Booking> {
+  // A new field won't compile until it's listed here.
+  Booking { date: _, hour, seats, suggested_hour, suggested_highest } = booking
+  var altered: List<Booking> = [
+    Booking { ..booking, date: tomorrow },
+    Booking { ..booking, hour: hour + 1 },
+    Booking { ..booking, seats: seats + [seat_at(hour, "dee")] },
+    Booking { ..booking, suggested_hour: suggested_hour + 1 },
+    Booking { ..booking, suggested_highest: suggested_highest + 1 },
+  ]
+
+  for at, seat in seats {
+    Seat { person_id: _, offset, points, tally } = seat
+    altered.push(Booking { ..booking, seats: seats[..at] + seats[at + 1..] })
+    for other in [
+      Seat { ..seat, person_id: "dee" },
+      Seat { ..seat, offset: offset + 15 },
+      Seat { ..seat, points: points + 1 },
+      Seat { ..seat, tally: tally + 1 },
+    ] {
+      altered.push(Booking { ..booking, seats: seats[..at] + [other] + seats[at + 1..] })
+    }
+  }
+
+  altered
 }
 
 test "a call's time, attendees and points never change" {
-  expect chair_may_save("coming", Meeting { ..call_at(20, 2), details: Details { title: "Retro" } })
-  expect not chair_may_save("coming", each(call_at(20, 5), call_at(21, 2)))
-  expect not is_allowed("bo", chair, current => current.meetings.remove(each("held", "coming")))
+  rule = "a call's time, attendees and points never change"
+  id = each("held", "over", "coming", "canceled")
+  saved = sample_state().meetings.get(id) else never
+  expect refusal_to_save(id, Meeting { ..saved, details: Details { title: "Retro" } }) is none
+  expect refusal_for("chair", chair, current => current.meetings.remove(id)) == rule
+  for booking in altered_terms(saved.booking) {
+    expect refusal_to_save(id, Meeting { ..saved, booking }) == rule
+  }
 }
 
 test "a call is booked before it starts, and recorded after" {
-  expect not chair_may_save("new", each(call_at(12, 0), call_at(22, 3, :held(["ann"]))))
-  expect not chair_may_save("coming", call_at(20, 2, :held(["ann"])))
-  expect chair_may_save("coming", call_at(20, 2, :canceled))
-  expect chair_may_save("held", call_at(7, 3, :held([])))
-  expect not chair_may_save("held", call_at(7, 3, each(Status.booked, Status.canceled)))
-  expect not chair_may_save("canceled", call_at(21, 2))
+  rule = "a call is booked before it starts, and recorded after"
+  others: List<Text> = ["dee", "eli"]
+  expect refusal_to_save("new", call_at(13, ids: others)) is none
+  expect refusal_to_save("new", call_at(each(11, 12), ids: others)) == rule
+  expect refusal_to_save("new", call_at(each(9, 22), each(Status.held(["ann"]), :canceled))) == rule
+
+  expect refusal_to_save("starting", call_at(12, :held(["ann"]))) is none
+  expect refusal_to_save("coming", call_at(20, :held(["ann"]))) == rule
+  expect refusal_to_save("coming", call_at(20, :canceled)) is none
+  expect refusal_to_save("held", call_at(7, :held([]))) is none
+  expect refusal_to_save("held", call_at(7, each(Status.booked, :canceled))) == rule
+  expect refusal_to_save("canceled", call_at(21, each(Status.booked, :held([])))) == rule
 }
 
-test "a call follows its attendees' ratings and forbidden hours" {
-  expect not chair_may_save("new", call_at(22, each(2, 4)))
+const pricing_rule = "a call follows its attendees' ratings and forbidden hours"
 
-  var at_night = call_at(each(0, 3), 5)
-  at_night.booking.date = today.plus_days(1) else never
-  expect chair_may_save("new", at_night) == (at_night.booking.hour == 0)
+test "every seat follows its attendee's ratings" {
+  (at, right) = (each(0..3), call_at(22))
+  seat = right.booking.seats[at]
+  var wrong = copy right
+  wrong.booking.seats[at] = each(
+    Seat { ..seat, points: 2 },
+    Seat { ..seat, points: 4 },
+    Seat { ..seat, offset: 60 },
+    Seat { ..seat, person_id: "una" },
+  )
+  expect seat.points == 3 and refusal_to_save("new", right) is none
+  expect refusal_to_save("new", wrong) == pricing_rule
+}
+
+test "an hour that one attendee has forbidden can't be booked at any price" {
+  at = each(0..3)
+  var before = sample_state(), rated = copy usual_hours, call = call_at(22)
+  rated.ratings[22] = :forbidden
+  before.hours.put(trio[at], Private(trio[at], rated))
+  call.booking.seats[at].points = each(0..=5)
+  expect refusal_to_save("new", call, before) == pricing_rule
 }
 
 test "nobody is booked into two calls at once" {
-  expect not chair_may_save("new", call_at(20, 2))
-  expect chair_may_save("new", call_at(21, 2))
+  var ids: List<Text> = ["dee", "eli"]
+  expect refusal_to_save("new", call_at(20, ids: ids)) is none
+
+  // Just one attendee is already in the call at 20:00.
+  ids.insert(each(0..3), trio[each(0..3)])
+  clashing = call_at(20, ids: ids)
+  expect refusal_to_save("new", clashing) == "nobody is booked into two calls at once"
+
+  // They're free at another hour, on another day, and where a call was canceled.
+  next_day = Meeting { ..clashing, booking: Booking { ..clashing.booking, date: tomorrow } }
+  for free in [call_at(19, ids: ids), call_at(21, ids: ids), next_day] {
+    expect refusal_to_save("new", free) is none
+  }
 }
