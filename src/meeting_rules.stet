@@ -1,8 +1,8 @@
-// The tests that `State.rules` makes of a call. Each takes the row as it was and as it is, which is
-// none before the call is booked.
+// The tests that `State.rules` and `State.invariants` make of a call. Most take the row as it was,
+// which is none before the call is booked, and as it is.
 import server/private_rows
 import ../share/hours { Hour }
-import ../share/meeting { Meeting, Seat }
+import ../share/meeting { Meeting, Seat, Status }
 import ./state { State }
 
 // It also isn't deleted, which would take its points out of the tallies.
@@ -20,6 +20,14 @@ pub fn is_status_in_order(was: Meeting?, now: Meeting?, clock: Moment) -> Bool {
     (some(:booked), _) | (some(:held(_)), :held(_)) | (some(:canceled), :canceled) => true
     else => false
   }
+}
+
+// Someone who leaves later keeps their seat, so this only looks at a new call.
+pub fn books_only_the_team(db: State, was: Meeting?, now: Meeting?) -> Bool {
+  (none, some(added)) = (was, now) else return true
+  added.booking.seats.all(seat => {
+    db.people.get(seat.person_id) is some(person) and person.is_let_in and not person.is_disabled
+  })
 }
 
 // A forbidden hour has no points, so no seat in one can pass.
@@ -40,4 +48,21 @@ pub fn has_no_clash(db: State, was: Meeting?, now: Meeting?) -> Bool {
   same_day = db.meetings.all_with_key(it => it.date, added.booking.date).values()
   at_once = same_day.filter(other => other.booking.hour == added.booking.hour)
   added.booking.seats.all(seat => at_once.count(other => other.booking.has(seat.person_id)) == 1)
+}
+
+pub fn are_two_or_more_people(seats: [Seat]) -> Bool {
+  claim result == (seats.size >= 2 and every i in 0..seats.size {
+    every j in 0..i { seats[i].person_id != seats[j].person_id }
+  })
+
+  for at, seat in seats {
+    if seats[..at].any(earlier => earlier.person_id == seat.person_id) { return false }
+  }
+
+  seats.size >= 2
+}
+
+pub fn records_only_attendees(seats: [Seat], status: Status) -> Bool {
+  :held(came) = status else return true
+  came.all(id => seats.any(seat => seat.person_id == id))
 }

@@ -117,11 +117,20 @@ fn slot_of(attendee: Attendee, hour: Hour) -> Slot {
 // Those of `ids` who can be booked, each of them once, from west to east.
 fn attendees_for(db: State, chair: Staff, date: time.Date, ids: [Text]) -> List<Attendee> {
   claim every attendee in result { access.hours_of(db, chair, attendee.id) == attendee.hours }
+  claim every attendee in result {
+    db.people.row(attendee.id) is some(person) and person.is_let_in and not person.is_disabled
+  }
+
+  claim result.all_distinct(attendee => attendee.id)
 
   meetings = db.meetings.all().values()
   same_day = db.meetings.all_with_key(it => it.date, date).values().map(it => it.booking)
   var attendees = List<Attendee>()
-  for id in access.team(db, chair).keys() {
+  team_ids = access.team(db, chair).keys()
+  for done, id in team_ids {
+    invariant attendees.all_distinct(attendee => attendee.id)
+    invariant every attendee in attendees { team_ids[..done].has(attendee.id) }
+
     if not ids.has(id) { continue }
     rated = access.hours_of(db, chair, id) else continue
     busy = same_day.filter(booking => booking.has(id)).map(booking => booking.hour)
@@ -149,13 +158,20 @@ fn choices_for(day: Day, date: time.Date) -> List<Booking> {
 // The hour has to be open.
 fn booking_at(day: Day, date: time.Date, hour: Hour) -> Booking {
   claim result.date == date and result.hour == hour
-  claim every seat in result.seats {
-    any attendee in day.attendees {
-      seat.person_id == attendee.id
-        and seat.offset == attendee.hours.offset
-        and attendee.hours.points_at(hour) == seat.points
-    }
+
+  // Each attendee has a seat, and nobody else does.
+  claim result.seats.size == day.attendees.size
+  claim every at, seat in result.seats {
+    seat.person_id == day.attendees[at].id
+      and seat.offset == day.attendees[at].hours.offset
+      and seat.points == day.attendees[at].hours.points_at(hour)
+      and seat.tally == day.attendees[at].tally
   }
+
+  // The call's page gives these as the reason for its hour.
+  claim result.suggested_hour == day.suggestion()
+  claim result.suggested_highest == day.highest_after(result.suggested_hour)
+  claim result.highest() == day.highest_after(hour)
 
   suggested_hour = day.suggestion() else panic("an hour is open")
   seats = day.attendees.map(attendee => Seat {

@@ -96,6 +96,13 @@ pub State is saved_state.Stored {
     kept_order = tx.keeps_rule("a call is booked before it starts, and recorded after", in_order)
     proved require kept_order
 
+    on_team = meetings.all_changes(
+      before.meetings,
+      (_, was, now) => meeting_rules.books_only_the_team(before, was, now),
+    )
+    kept_to_team = tx.keeps_rule("only those who are on the team are booked", on_team)
+    proved require kept_to_team
+
     priced = meetings.all_changes(
       before.meetings,
       (_, was, now) => meeting_rules.is_priced_by_ratings(before, was, now),
@@ -108,5 +115,24 @@ pub State is saved_state.Stored {
       (_, was, now) => meeting_rules.has_no_clash(after, was, now),
     )
     tx.guard_rule("nobody is booked into two calls at once", no_clash)
+  }
+
+  // These are true of every saved call, so a new release also tests the older ones as it starts.
+  fn invariants(before: State, after: State, edit checks: saved_state.Checks) {
+    seated = after.meetings.all_new_values(
+      before.meetings,
+      call => copy call.booking.seats,
+      seats => meeting_rules.are_two_or_more_people(seats),
+    )
+    kept_seats = checks.keeps_rule("a call has two or more attendees, all different", seated)
+    proved require kept_seats
+
+    came_booked = after.meetings.all_new_values(
+      before.meetings,
+      call => (copy call.booking.seats, copy call.status),
+      ((seats, status)) => meeting_rules.records_only_attendees(seats, status),
+    )
+    kept_record = checks.keeps_rule("those who came to a call were booked into it", came_booked)
+    proved require kept_record
   }
 }

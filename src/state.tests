@@ -163,6 +163,41 @@ test "a call is booked before it starts, and recorded after" {
   expect refusal_to_save("canceled", call_at(21, each(Status.booked, :held([])))) == rule
 }
 
+test "only those who are on the team are booked" {
+  var ids: List<Text> = ["dee", "eli"]
+  ids.insert(each(0..3), each("lee", "nia", "stranger"))
+  expect refusal_to_save("new", call_at(22, ids: ids))
+    == "only those who are on the team are booked"
+}
+
+test "a call can still be recorded once an attendee has left" {
+  var before = sample_state()
+  before.people.put("bo", Person { name: "bo", is_let_in: true, is_disabled: true })
+  expect refusal_to_save("over", call_at(8, :held(trio)), before) is none
+}
+
+test "a call has two or more attendees, all different" {
+  ids: List<Text> = each(
+    [],
+    ["ann"],
+    ["ann", "ann"],
+    ["ann", "bo", "ann"],
+    ["ann", "bo", "bo"],
+    ["ann", "ann", "bo"],
+  )
+  expect refusal_to_save("new", call_at(22, ids: ids))
+    == "a call has two or more attendees, all different"
+}
+
+test "those who came to a call were booked into it" {
+  var came: List<Text> = ["ann", "cy"]
+  (id, hour) = each(("held", 7), ("over", 8))
+  expect refusal_to_save(id, call_at(hour, :held(came))) is none
+  came.insert(each(0..3), "dee")
+  expect refusal_to_save(id, call_at(hour, :held(came)))
+    == "those who came to a call were booked into it"
+}
+
 const pricing_rule = "a call follows its attendees' ratings and forbidden hours"
 
 test "every seat follows its attendee's ratings" {
