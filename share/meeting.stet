@@ -80,8 +80,18 @@ pub fn Meeting.points_earned(self, id: Str) -> Points {
 // A tally is never saved. It's added up from the calls each time, so it can't drift from them.
 pub fn tally_of(meetings: [Meeting], id: Str) -> Int {
   claim if not meetings.any(meeting => meeting.was_attended_by(id)) { result == 0 }
+  claim result == burden(meetings, id)
 
   meetings.sum(meeting => Int(meeting.points_earned(id)))
+}
+
+// The claims have their own version of `tally_of`, so that a slip in that one is noticed.
+pub spec fn burden(meetings: [Meeting], id: Str) -> Int { meetings.sum(call => charge(call, id)) }
+
+pub spec fn charge(call: Meeting, id: Str) -> Int {
+  :held(came) = call.status else return 0
+  seat = call.booking.seats.first_where(it => it.person_id == id) else return 0
+  if came.has(id) { seat.points } else { 0 }
 }
 
 // Wherever a call is in the list, it adds its points once, and leaves the rest of the tally alone.

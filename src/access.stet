@@ -41,6 +41,10 @@ pub fn viewer(db: State, user: User) -> Viewer {
 
 // Everyone who has been let in, by id. Those who have left are still named in old calls.
 pub fn roster(db: State, _viewer: Viewer) -> Map<Text, Person> {
+  claim every id: Text {
+    result.get(id) == if db.people.row(id)?.is_let_in == true { db.people.row(id) } else { none }
+  }
+
   var people = db.people.all().to_map()
   people.retain((_, person) => person.is_let_in)
   people
@@ -48,11 +52,14 @@ pub fn roster(db: State, _viewer: Viewer) -> Map<Text, Person> {
 
 // This is all that a member may learn from someone else's hours.
 pub fn offset_of(db: State, _viewer: Viewer, id: Str) -> Offset? {
+  claim (result is not none) == db.hours.has(id)
+
   stored = try db.hours.get(id)
   stored.read(private_rows.read_as(stored.owner))?.offset
 }
 
-pub fn meetings(db: State, _viewer: Viewer) -> Map<Text, Meeting> { db.meetings.all().to_map() }
+// Every call, with its id.
+pub fn meetings(db: State, _viewer: Viewer) -> List<(Text, Meeting)> { db.meetings.all().to_list() }
 
 pub fn one_meeting(db: State, _viewer: Viewer, id: Str) -> Meeting {
   db.meetings.get(id) else fail calls.not_found("There's no such call.")

@@ -51,9 +51,10 @@ pub fn has_no_clash(db: State, was: Meeting?, now: Meeting?) -> Bool {
 }
 
 pub fn are_two_or_more_people(seats: [Seat]) -> Bool {
-  claim result == (seats.size >= 2 and every i in 0..seats.size {
-    every j in 0..i { seats[i].person_id != seats[j].person_id }
-  })
+  claim result
+    == (seats.size >= 2 and every i in 0..seats.size {
+      every j in 0..i { seats[i].person_id != seats[j].person_id }
+    })
 
   for at, seat in seats {
     if seats[..at].any(earlier => earlier.person_id == seat.person_id) { return false }

@@ -23,7 +23,7 @@ pub type Stage = booked | held | canceled
 // The earliest comes first.
 export query list(user: User, db: State) -> List<Summary> {
   viewer = access.viewer(db, user)
-  summaries = access.meetings(db, viewer).map((id, saved) => summary_of(id, saved, viewer.id))
+  summaries = access.meetings(db, viewer).map(((id, saved)) => summary_of(id, saved, viewer.id))
   summaries.sorted_by(summary => summary.starts)
 }
 

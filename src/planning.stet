@@ -5,6 +5,7 @@ import server/backend { Now, Staff, Tx }
 import ../share/hours { Hour, Offset, Points }
 import ../share/meeting { Booking, Details, Meeting, Seat }
 import ./access
+import ./facts
 import ./fairness { Attendee, Day }
 import ./notices
 import ./state { State }
@@ -37,6 +38,8 @@ pub data Plan {
 
 // The date is tomorrow if none is given, and the attendees are everyone who can be booked.
 export query plan(chair: Staff, now: Now, db: State, date: time.Date?, ids: List<Text>?) -> Plan {
+  claim succeeds and every it in result.timelines { it.tally == facts.tally(db, it.id) }
+
   chosen_date = date else time.date(now + 24h)
   team = access.team(db, chair)
   attendees = attendees_for(db, chair, chosen_date, ids else team.keys())
@@ -117,13 +120,13 @@ fn slot_of(attendee: Attendee, hour: Hour) -> Slot {
 // Those of `ids` who can be booked, each of them once, from west to east.
 fn attendees_for(db: State, chair: Staff, date: time.Date, ids: [Text]) -> List<Attendee> {
   claim every attendee in result { access.hours_of(db, chair, attendee.id) == attendee.hours }
-  claim every attendee in result {
-    db.people.row(attendee.id) is some(person) and person.is_let_in and not person.is_disabled
-  }
+  claim every attendee in result { facts.is_on_team(db, attendee.id) }
+  claim every attendee in result { attendee.tally == facts.tally(db, attendee.id) }
 
   claim result.all_distinct(attendee => attendee.id)
 
   meetings = db.meetings.all().values()
+  prove identical(meetings, facts.saved_calls(db))
   same_day = db.meetings.all_with_key(it => it.date, date).values().map(it => it.booking)
   var attendees = List<Attendee>()
   team_ids = access.team(db, chair).keys()

@@ -3,6 +3,7 @@ import server/backend { User }
 import ../share/hours { Points }
 import ../share/meeting { Meeting }
 import ./access
+import ./facts
 import ./state { Person, State }
 
 pub data HeldCall { key id: Text, title: Text, starts: Moment }
@@ -21,15 +22,48 @@ pub data Burden {
 pub data Ledger { held: List<HeldCall>, burdens: List<Burden> }
 
 export query ledger(user: User, db: State) -> Ledger {
+  // The planner's claims say the same, so it ranks by the tallies that the chart shows.
+  claim if succeeds {
+    every it in result.burdens { it.tally == facts.tally(db, it.id) }
+  }
+
+  // The bars and lines are drawn from `earned`, which adds up to the same.
+  claim if succeeds {
+    every it in result.burdens { it.earned.sum(points => points else 0) == it.tally }
+  }
+
+  // A member always gets the chart, and it leaves out nobody who can be booked or has any points.
+  claim succeeds == facts.is_on_team(db, user.id)
+  claim if succeeds {
+    every id: Text {
+      if facts.is_on_team(db, id) and db.hours.has(id)
+          or db.people.row(id)?.is_let_in == true and facts.tally(db, id) > 0 {
+        any it in result.burdens { it.id == id }
+      }
+    }
+  }
+
   viewer = access.viewer(db, user)
-  by_id = access.meetings(db, viewer)
-  held_ids = by_id.keys()
-    .filter(id => by_id[id].status is :held(_))
-    .sorted_by(id => by_id[id].booking.starts())
-  (every_call, held) = (by_id.values(), held_ids.map(id => copy by_id[id]))
+  saved = access.meetings(db, viewer)
+  held_rows = saved.filter(row => row.1.status is :held(_)).sorted_by(row => row.1.booking.starts())
+  (every_call, held) = (saved.map(row => copy row.1), held_rows.map(row => copy row.1))
+  prove every id: Text { meeting.burden(held, id) == facts.tally(db, id) }
 
   var burdens =
     access.roster(db, viewer).map((id, person) => burden_of(id, person, every_call, held))
+
+  prove every it in burdens { it.tally == facts.tally(db, it.id) }
+  prove every it in burdens { it.earned.sum(points => points else 0) == it.tally }
+
+  prove every id: Text {
+    if db.people.row(id) is some(person) and person.is_let_in {
+      any it in burdens { it.id == id and it.has_left == person.is_disabled }
+    }
+  }
+
+  prove every it in burdens {
+    if it.tally > 0 { it.earned.any(points => points is not none) }
+  }
 
   // Someone who can't be booked is only listed if they have a history.
   burdens.retain(burden => {
@@ -37,17 +71,29 @@ export query ledger(user: User, db: State) -> Ledger {
     is_bookable or burden.earned.any(points => points is not none)
   })
 
+  prove every id: Text {
+    if facts.is_on_team(db, id) and db.hours.has(id)
+        or db.people.row(id)?.is_let_in == true and facts.tally(db, id) > 0 {
+      any it in burdens { it.id == id }
+    }
+  }
+
   Ledger {
-    held: held_ids.map(id => HeldCall {
+    held: held_rows.map(((id, call)) => HeldCall {
       id,
-      title: by_id[id].details.title,
-      starts: by_id[id].booking.starts(),
+      title: call.details.title,
+      starts: call.booking.starts(),
     }),
     burdens: burdens.sorted_by(burden => (-burden.tally, burden.name[..])),
   }
 }
 
 fn burden_of(id: Str, person: Person, every_call: [Meeting], held: [Meeting]) -> Burden {
+  claim result.id == id and result.has_left == person.is_disabled
+  claim result.tally == meeting.burden(every_call, id)
+  claim result.earned.sum(points => points else 0) == meeting.burden(held, id)
+  claim if meeting.burden(held, id) > 0 { result.earned.any(points => points is not none) }
+
   Burden {
     id,
     name: person.name,

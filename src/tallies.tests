@@ -4,6 +4,7 @@ import ./account { joined, signed_in }
 import ./main { play }
 import ./meetings
 import ./people
+import ./planning
 import ./sample_team { Team, recording_of, three_continents }
 
 with scenarios
@@ -49,6 +50,22 @@ test "the charts show what each person has earned by coming" with test_tabs {
     expect tab.attribute(css("polyline.chosen"), "points") == "0,8 1,4 2,4 3,2"
     expect tab.texts(css("tbody td:nth-child(3)")) == ["2", "0", "4"]
     expect tab.texts(css("tbody td:nth-child(4)")) == ["6", "4", "4"]
+  })
+}
+
+test "a year later, the planner still ranks by the tallies on the chart" {
+  play(() => {
+    _ = team_with_history()
+    wait(24h * 366)
+    chair = signed_in("Ana")
+    (chart, plan) =
+      (chair.send(Server.tallies.ledger()), chair.send(Server.planning.plan(none, none)))
+    expected: List<(Text, Int)> = [("Ana", 6), ("Ben", 5), ("Chitra", 2)]
+    expect chart.burdens.map(it => (copy it.name, it.tally)) == expected
+    expect plan.timelines.map(it => (copy it.name, it.tally)) == expected
+
+    // With no history it would be 16:00. This hour adds 0, 1 and 4.
+    expect (plan.choices[0].hour, plan.choices[0].highest()) == (17, 6)
   })
 }
 
