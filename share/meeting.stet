@@ -29,7 +29,11 @@ pub fn Booking.total_points(self) -> Int { @seats.sum(seat => Int(seat.points)) 
 // The highest tally among the attendees, if they all come.
 pub fn Booking.highest(self) -> Int { @seats.map(seat => seat.tally_after()).max() else 0 }
 
-pub fn start_of(date: time.Date, hour: Hour) -> Moment { date.start_of_day() + 1h * hour }
+pub fn start_of(date: time.Date, hour: Hour) -> Moment {
+  claim result.micros() == (date.day_number() * 24 + hour) * 3_600_000_000
+
+  date.start_of_day() + 1h * hour
+}
 
 // A title goes in a mail's subject, so it can't have a line break or another control character.
 pub type Title = Text

@@ -5,6 +5,7 @@ import server/backend { Staff, User }
 import server/private_rows
 import ../share/hours { Hours, Offset }
 import ../share/meeting { Meeting }
+import ./facts
 import ./state { Person, State }
 
 // ## What anyone who is signed in may see
@@ -73,12 +74,16 @@ pub fn meeting_to_mail(db: State, person_id: Str, id: Str) -> Meeting? {
 // ## What chairs may see and do
 
 pub fn hours_of(db: State, _chair: Staff, id: Str) -> Hours? {
+  claim result == facts.saved_hours(db, id) and (result is not none) == db.hours.has(id)
+
   stored = try db.hours.get(id)
   copy try stored.read(private_rows.read_as(stored.owner))
 }
 
 // Those who are on the team, by id.
 pub fn team(db: State, _chair: Staff) -> Map<Text, Person> {
+  claim every id: Text { result.has(id) == facts.is_on_team(db, id) }
+
   var people = db.people.all().to_map()
   people.retain((_, person) => person.is_on_team())
   people

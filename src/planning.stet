@@ -119,31 +119,72 @@ fn slot_of(attendee: Attendee, hour: Hour) -> Slot {
 
 // Those of `ids` who can be booked, each of them once, from west to east.
 fn attendees_for(db: State, chair: Staff, date: time.Date, ids: [Text]) -> List<Attendee> {
-  claim every attendee in result { access.hours_of(db, chair, attendee.id) == attendee.hours }
-  claim every attendee in result { facts.is_on_team(db, attendee.id) }
-  claim every attendee in result { attendee.tally == facts.tally(db, attendee.id) }
-
   claim result.all_distinct(attendee => attendee.id)
+  claim every attendee in result { ids.has(attendee.id) and is_as_saved(attendee, db, date) }
+  claim every id in ids {
+    if facts.is_bookable(db, id) {
+      any attendee in result { attendee.id == id }
+    }
+  }
 
   meetings = db.meetings.all().values()
   prove identical(meetings, facts.saved_calls(db))
-  same_day = db.meetings.all_with_key(it => it.date, date).values().map(it => it.booking)
+  same_day = bookings_on(db, date)
   var attendees = List<Attendee>()
   team_ids = access.team(db, chair).keys()
   for done, id in team_ids {
     invariant attendees.all_distinct(attendee => attendee.id)
     invariant every attendee in attendees { team_ids[..done].has(attendee.id) }
+    invariant every attendee in attendees {
+      ids.has(attendee.id) and is_as_saved(attendee, db, date)
+    }
+
+    invariant every other in team_ids[..done] {
+      if ids.has(other) and db.hours.has(other) {
+        any attendee in attendees { attendee.id == other }
+      }
+    }
 
     if not ids.has(id) { continue }
     rated = access.hours_of(db, chair, id) else continue
-    busy = same_day.filter(booking => booking.has(id)).map(booking => booking.hour)
+    busy = busy_hours(same_day, id)
     attendees.push(Attendee { id, hours: rated, tally: meeting.tally_of(meetings, id), busy })
   }
 
   attendees.sorted_by(attendee => attendee.hours.offset)
 }
 
+spec fn is_as_saved(attendee: Attendee, db: State, date: time.Date) -> Bool {
+  facts.is_bookable(db, attendee.id)
+    and facts.saved_hours(db, attendee.id) == attendee.hours
+    and attendee.tally == facts.tally(db, attendee.id)
+    and every hour: Hour {
+      attendee.busy.has(hour) == facts.is_busy(db, attendee.id, date, hour)
+    }
+}
+
+// The calls on that date, apart from those that were canceled.
+fn bookings_on(db: State, date: time.Date) -> List<Booking> {
+  claim every id: Text {
+    every hour: Hour {
+      facts.is_busy(db, id, date, hour) == any it in result { it.hour == hour and it.has(id) }
+    }
+  }
+
+  db.meetings.all_with_key(it => it.date, date).values().map(it => it.booking)
+}
+
+fn busy_hours(same_day: [Booking], id: Str) -> List<Hour> {
+  claim every hour: Hour {
+    result.has(hour) == any it in same_day { it.hour == hour and it.has(id) }
+  }
+
+  same_day.filter(booking => booking.has(id)).map(booking => booking.hour)
+}
+
 fn first_hour_of(date: time.Date, now: Moment) -> Int {
+  claim every hour: Hour { (hour < result) == facts.has_begun(date, hour, now) }
+
   for hour in 0..24 {
     if now < meeting.start_of(date, hour) { return hour }
   }
