@@ -4,7 +4,7 @@
 import time
 import server/private_rows
 import ../share/hours { Hour, Hours }
-import ../share/meeting { Meeting }
+import ../share/meeting { Booking, Meeting, Seat }
 import ./state { State }
 
 pub spec fn saved_calls(db: State) -> [Meeting] { db.meetings.entries().map(entry => entry.1) }
@@ -39,4 +39,48 @@ pub spec fn is_busy(db: State, id: Str, date: time.Date, hour: Hour) -> Bool {
 
 pub spec fn has_begun(date: time.Date, hour: Hour, now: Moment) -> Bool {
   now.micros() >= (date.day_number() * 24 + hour) * 3_600_000_000
+}
+
+// ## What makes a booking fair
+
+// What that hour would cost them, which is none if any minute of it is forbidden.
+pub spec fn cost(db: State, id: Str, hour: Hour) -> Int? {
+  try (try saved_hours(db, id)).points_at(hour)
+}
+
+pub spec fn can_come(db: State, id: Str, date: time.Date, hour: Hour) -> Bool {
+  cost(db, id, hour) is not none and not is_busy(db, id, date, hour)
+}
+
+// Whether the same people could meet at this hour of the same day.
+pub spec fn is_open(db: State, booking: Booking, hour: Hour, now: Moment) -> Bool {
+  not has_begun(booking.date, hour, now)
+    and every seat in booking.seats { can_come(db, seat.person_id, booking.date, hour) }
+}
+
+pub spec fn tally_after(db: State, id: Str, hour: Hour) -> Int {
+  tally(db, id) + (cost(db, id, hour) else 0)
+}
+
+// Its hour is open, and each seat has that person's own offset, points and tally.
+pub spec fn has_true_seats(db: State, booking: Booking, now: Moment) -> Bool {
+  is_open(db, booking, booking.hour, now) and every seat in booking.seats {
+    is_on_team(db, seat.person_id)
+      and saved_hours(db, seat.person_id)?.offset == seat.offset
+      and cost(db, seat.person_id, booking.hour) == Int(seat.points)
+      and tally(db, seat.person_id) == seat.tally
+  }
+}
+
+// Its suggested hour is open, and would leave the highest tally at `suggested_highest`. Every open
+// hour would leave someone's at least that high.
+pub spec fn has_true_suggestion(db: State, booking: Booking, now: Moment) -> Bool {
+  (seats, best, highest) = (booking.seats, booking.suggested_hour, booking.suggested_highest)
+  is_open(db, booking, best, now)
+    and (every seat in seats { tally_after(db, seat.person_id, best) <= highest })
+    and every hour: Hour {
+      if is_open(db, booking, hour, now) {
+        any seat in seats { tally_after(db, seat.person_id, hour) >= highest }
+      }
+    }
 }

@@ -25,8 +25,7 @@ pub fn Day.is_open(self, hour: Hour) -> Bool {
 fn Attendee.tally_after(self, hour: Hour) -> Int { @tally + (@hours.points_at(hour) else 0) }
 
 pub fn Day.highest_after(self, hour: Hour) -> Int {
-  claim every attendee in @attendees { would_reach(attendee, hour) <= result }
-  claim any attendee in @attendees { would_reach(attendee, hour) == result }
+  claim result == @peak(hour)
 
   @attendees.map(attendee => attendee.tally_after(hour)).max() else never
 }
@@ -35,7 +34,7 @@ pub fn Day.highest_after(self, hour: Hour) -> Int {
 pub data Outcome { hour: Hour, highest: Int, tallies: List<Int> }
 
 fn Day.outcome(self, hour: Hour) -> Outcome {
-  claim result.hour == hour and result.highest == @highest_after(hour)
+  claim result.hour == hour and result.highest == @peak(hour)
 
   tallies = @attendees.map(attendee => attendee.tally_after(hour)).sorted().reversed()
   Outcome { hour, highest: @highest_after(hour), tallies }
@@ -44,7 +43,7 @@ fn Day.outcome(self, hour: Hour) -> Outcome {
 // The open hours, with the fairest first. The highest tally often belongs to someone whom several
 // hours cost nothing, so a tie goes to the second highest, and so on down.
 pub fn Day.ranking(self) -> List<Outcome> {
-  claim every it in result { @is_open(it.hour) and it.highest == @highest_after(it.hour) }
+  claim every it in result { @is_open(it.hour) and it.highest == @peak(it.hour) }
   claim every hour: Hour {
     if @is_open(hour) {
       any it in result { it.hour == hour }
@@ -82,15 +81,25 @@ pub fn Day.suggestion(self) -> Hour? {
   // No open hour would leave the highest tally lower.
   claim if result is some(best) {
     every other: Hour {
-      if @is_open(other) { @highest_after(best) <= @highest_after(other) }
+      if @is_open(other) { @peak(best) <= @peak(other) }
     }
   }
 
   (try @ranking().first()).hour
 }
 
-// The claims have their own version of `tally_after`, so that a slip in that one is noticed.
-spec fn would_reach(attendee: Attendee, hour: Hour) -> Int {
+// The claims have their own versions of `highest_after` and `tally_after`, so that a slip in those
+// is noticed.
+pub spec fn Day.peak(self, hour: Hour) -> Int {
+  claim every attendee in @attendees { would_reach(attendee, hour) <= result }
+  claim any attendee in @attendees { would_reach(attendee, hour) == result }
+
+  var highest = would_reach(@attendees[0], hour)
+  for attendee in @attendees { highest = max(highest, would_reach(attendee, hour)) }
+  highest
+}
+
+pub spec fn would_reach(attendee: Attendee, hour: Hour) -> Int {
   if attendee.hours.points_at(hour) is some(points) {
     attendee.tally + points
   } else {

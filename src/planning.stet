@@ -38,12 +38,51 @@ pub data Plan {
 
 // The date is tomorrow if none is given, and the attendees are everyone who can be booked.
 export query plan(chair: Staff, now: Now, db: State, date: time.Date?, ids: List<Text>?) -> Plan {
+  claim succeeds and (date is none or result.date == date)
+
+  // The attendees are just those who were asked for and can be booked.
+  claim succeeds and every id: Text {
+    result.timelines.any(it => it.id == id)
+      == (facts.is_bookable(db, id) and (ids is none or ids?.has(id) == true))
+  }
+
   claim succeeds and every it in result.timelines { it.tally == facts.tally(db, it.id) }
+
+  // Each choice is for all of them, and follows what's saved.
+  claim succeeds and every choice in result.choices {
+    choice.date == result.date
+      and choice.seats.map(it => it.person_id) == result.timelines.map(it => it.id)
+      and facts.has_true_seats(db, choice, now)
+      and facts.has_true_suggestion(db, choice, now)
+  }
+
+  // Every open hour is offered, and the suggested one comes first.
+  claim succeeds and every hour: Hour {
+    if result.timelines.size >= 2
+        and not facts.has_begun(result.date, hour, now)
+        and every it in result.timelines { facts.can_come(db, it.id, result.date, hour) } {
+      any choice in result.choices { choice.hour == hour }
+    }
+  }
+
+  claim succeeds
+    and every choice in result.choices { choice.suggested_hour == result.choices[0].hour }
 
   chosen_date = date else time.date(now + 24h)
   team = access.team(db, chair)
   attendees = attendees_for(db, chair, chosen_date, ids else team.keys())
   first_hour = first_hour_of(chosen_date, now)
+  var choices = List<Booking>()
+  if attendees.size >= 2 {
+    day = Day { attendees, first_hour }
+    choices = choices_for(day, chosen_date)
+    prove every choice in choices {
+      facts.has_true_seats(db, choice, now) and facts.has_true_suggestion(db, choice, now)
+    } by {
+      booking_is_fair(db, day, choice, now)
+    }
+  }
+
   meetings = db.meetings.all().values()
   Plan {
     date: chosen_date,
@@ -61,11 +100,7 @@ export query plan(chair: Staff, now: Now, db: State, date: time.Date?, ids: List
       booked_points: meeting.booked_points_of(meetings, attendee.id),
       slots: List.filled_by(24, hour => slot_of(attendee, hour)),
     }),
-    choices: if attendees.size < 2 {
-      []
-    } else {
-      choices_for(Day { attendees, first_hour }, chosen_date)
-    },
+    choices,
   }
 }
 
@@ -79,6 +114,16 @@ export mutation book(
   seen: Seen<Booking>,
   details: Details,
 ) -> Text {
+  // It saves the call that the chair saw, which is fair by what's saved now.
+  claim if succeeds {
+    db.meetings.row(result) == Meeting { details, booking: seen.value, booked_by: tx.user_id }
+      and (old db).meetings.row(result) is none
+      and db.meetings.differs_only_at((old db).meetings, result)
+  }
+
+  claim if succeeds { facts.has_true_seats(old db, seen.value, tx.now) }
+  claim if succeeds { facts.has_true_suggestion(old db, seen.value, tx.now) }
+
   (date, hour) = (seen.value.date, seen.value.hour)
   ids = seen.value.seats.map(seat => seat.person_id)
   attendees = attendees_for(db, chair, date, ids)
@@ -92,6 +137,7 @@ export mutation book(
 
   day = Day { attendees, first_hour: first_hour_of(date, tx.now) }
   booking = booking_at(day, date, hour)
+  proof booking_is_fair(db, day, booking, tx.now)
   seen.check_unchanged(
     booking,
     message: "Someone's ratings or tally changed while you were choosing. Check the ranking again.",
@@ -195,6 +241,15 @@ fn first_hour_of(date: time.Date, now: Moment) -> Int {
 fn choices_for(day: Day, date: time.Date) -> List<Booking> {
   // The page presents the first choice as the suggestion, so that's what it has to be.
   claim result.first()?.hour == day.suggestion()
+  claim every choice in result {
+    choice.date == date and day.is_open(choice.hour) and is_from(choice, day)
+  }
+
+  claim every hour: Hour {
+    if day.is_open(hour) {
+      any choice in result { choice.hour == hour }
+    }
+  }
 
   day.ranking().map(outcome => booking_at(day, date, outcome.hour))
 }
@@ -202,20 +257,8 @@ fn choices_for(day: Day, date: time.Date) -> List<Booking> {
 // The hour has to be open.
 fn booking_at(day: Day, date: time.Date, hour: Hour) -> Booking {
   claim result.date == date and result.hour == hour
-
-  // Each attendee has a seat, and nobody else does.
-  claim result.seats.size == day.attendees.size
-  claim every at, seat in result.seats {
-    seat.person_id == day.attendees[at].id
-      and seat.offset == day.attendees[at].hours.offset
-      and seat.points == day.attendees[at].hours.points_at(hour)
-      and seat.tally == day.attendees[at].tally
-  }
-
-  // The call's page gives these as the reason for its hour.
-  claim result.suggested_hour == day.suggestion()
-  claim result.suggested_highest == day.highest_after(result.suggested_hour)
-  claim result.highest() == day.highest_after(hour)
+  claim is_from(result, day)
+  claim result.highest() == day.peak(hour)
 
   suggested_hour = day.suggestion() else panic("an hour is open")
   seats = day.attendees.map(attendee => Seat {
@@ -231,5 +274,49 @@ fn booking_at(day: Day, date: time.Date, hour: Hour) -> Booking {
     seats,
     suggested_hour,
     suggested_highest: day.highest_after(suggested_hour),
+  }
+}
+
+// Each attendee has a seat, and nobody else does. The call's page gives the suggestion as the
+// reason for its hour.
+spec fn is_from(booking: Booking, day: Day) -> Bool {
+  booking.seats.size == day.attendees.size
+    and (every at, seat in booking.seats {
+      seat.person_id == day.attendees[at].id
+        and seat.offset == day.attendees[at].hours.offset
+        and seat.points == day.attendees[at].hours.points_at(booking.hour)
+        and seat.tally == day.attendees[at].tally
+    })
+    and booking.suggested_hour == day.suggestion()
+    and booking.suggested_highest == day.peak(booking.suggested_hour)
+}
+
+// Carries what fairness.stet proves of a Day over to the saved rows that it was gathered from.
+proof fn booking_is_fair(db: State, day: Day, booking: Booking, now: Moment) {
+  require every attendee in day.attendees { is_as_saved(attendee, db, booking.date) }
+  require every hour: Hour {
+    (hour < day.first_hour) == facts.has_begun(booking.date, hour, now)
+  }
+
+  require day.is_open(booking.hour) and is_from(booking, day)
+  claim facts.has_true_seats(db, booking, now)
+  claim facts.has_true_suggestion(db, booking, now)
+
+  prove every hour: Hour { day.is_open(hour) == facts.is_open(db, booking, hour, now) }
+  prove every hour: Hour {
+    every seat in booking.seats {
+      facts.tally_after(db, seat.person_id, hour) <= day.peak(hour)
+    }
+  }
+
+  prove every hour: Hour {
+    any seat in booking.seats {
+      facts.tally_after(db, seat.person_id, hour) == day.peak(hour)
+    }
+  } by {
+    prove every at, attendee in day.attendees {
+      facts.tally_after(db, booking.seats[at].person_id, hour)
+        == fairness.would_reach(attendee, hour)
+    }
   }
 }
