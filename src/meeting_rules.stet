@@ -3,6 +3,7 @@
 import server/private_rows
 import ../share/hours { Hour }
 import ../share/meeting { Meeting, Seat, Status }
+import ./facts
 import ./state { State }
 
 // It also isn't deleted, which would take its points out of the tallies.
@@ -42,12 +43,30 @@ fn matches_ratings(db: State, seat: Seat, hour: Hour) -> Bool {
   rated.offset == seat.offset and rated.points_at(hour) == seat.points
 }
 
-// `db` has the call in it, so each of its attendees should be found just once.
-pub fn has_no_clash(db: State, was: Meeting?, now: Meeting?) -> Bool {
+// `db` has the call in it, under `id`. Only a new call can clash, since the other rules stop one
+// from moving, or from coming back once it's canceled.
+pub fn has_no_clash(db: State, id: Str, was: Meeting?, now: Meeting?) -> Bool {
+  // This goes by all of the rows, so it would notice if the index left one out.
+  claim result
+    == if (was, now) is (none, some(added)) {
+      every key: Text {
+        if key != id and db.meetings.row(key) is some(other) {
+          every seat in added.booking.seats {
+            not facts.occupies(other, seat.person_id, added.booking.date, added.booking.hour)
+          }
+        }
+      }
+    } else {
+      true
+    }
+
   (none, some(added)) = (was, now) else return true
-  same_day = db.meetings.all_with_key(it => it.date, added.booking.date).values()
-  at_once = same_day.filter(other => other.booking.hour == added.booking.hour)
-  added.booking.seats.all(seat => at_once.count(other => other.booking.has(seat.person_id)) == 1)
+  same_day = db.meetings.all_with_key(it => it.date, added.booking.date).to_list()
+  same_day.all(((key, other)) => {
+    key == id
+      or other.booking.hour != added.booking.hour
+      or not added.booking.seats.any(seat => other.booking.has(seat.person_id))
+  })
 }
 
 pub fn are_two_or_more_people(seats: [Seat]) -> Bool {

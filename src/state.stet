@@ -112,9 +112,10 @@ pub State is saved_state.Stored {
 
     no_clash = meetings.all_changes(
       before.meetings,
-      (_, was, now) => meeting_rules.has_no_clash(after, was, now),
+      (id, was, now) => meeting_rules.has_no_clash(after, id, was, now),
     )
-    tx.guard_rule("nobody is booked into two calls at once", no_clash)
+    kept_apart = tx.keeps_rule("nobody is booked into two calls at once", no_clash)
+    proved require kept_apart
   }
 
   // These are true of every saved call, so a new release also tests the older ones as it starts.

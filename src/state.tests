@@ -232,6 +232,12 @@ test "nobody is booked into two calls at once" {
   clashing = call_at(20, ids: ids)
   expect refusal_to_save("new", clashing) == "nobody is booked into two calls at once"
 
+  // Nor can one change add two calls that clash with each other.
+  expect refusal_for("chair", chair, current => {
+    current.meetings.put("first", call_at(22))
+    current.meetings.put("second", call_at(22, ids: ids))
+  }) == "nobody is booked into two calls at once"
+
   // They're free at another hour, on another day, and where a call was canceled.
   next_day = Meeting { ..clashing, booking: Booking { ..clashing.booking, date: tomorrow } }
   for free in [call_at(19, ids: ids), call_at(21, ids: ids), next_day] {
