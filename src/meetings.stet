@@ -3,6 +3,7 @@ import calls { Edit, Seen }
 import server/backend { Staff, Tx, User }
 import ../share/meeting { Details, Meeting, Seat, Status }
 import ./access
+import ./facts
 import ./notices
 import ./state { State }
 
@@ -58,6 +59,22 @@ export mutation record(
   seen: Seen<Status>,
   came: List<Text>,
 ) {
+  // A call that has begun can be recorded, unless it was canceled, the chair's screen is out of
+  // date, or they name someone who wasn't booked.
+  claim succeeds
+    == ((old db).meetings.row(id) is some(was)
+      and was.status is not :canceled
+      and facts.has_begun(was.booking.date, was.booking.hour, tx.now)
+      and seen.value == was.status
+      and every person_id in came { was.booking.has(person_id) })
+
+  // It saves just those who were named, and changes no other call.
+  claim if succeeds {
+    db.meetings.differs_only_at((old db).meetings, id)
+      and db.meetings.row(id)?.status is some(:held(recorded))
+      and every person_id: Text { recorded.has(person_id) == came.has(person_id) }
+  }
+
   saved = access.meeting_to_change(db, chair, id)
   if saved.status is :canceled { fail calls.invalid("This call has been canceled.") }
   if tx.now < saved.booking.starts() { fail calls.invalid("This call hasn't started yet.") }
@@ -75,6 +92,11 @@ export mutation record(
 
 // Only a call that's still booked can be canceled, so there's nothing for an old screen to miss.
 export mutation cancel(chair: Staff, edit db: State, edit tx: Tx, id: Text) {
+  claim if succeeds {
+    db.meetings.differs_only_at((old db).meetings, id)
+      and db.meetings.row(id)?.status == Status.canceled
+  }
+
   saved = access.meeting_to_change(db, chair, id)
   if saved.status is :held(_) {
     fail calls.invalid("This call has been recorded as held, so it can't be canceled.")
@@ -91,6 +113,14 @@ export mutation set_details(
   id: Text,
   change: Edit<Details>,
 ) -> Details {
+  // It saves what was typed and changes nothing else, so it can't undo a record of who came.
+  claim if succeeds {
+    db.meetings.differs_only_at((old db).meetings, id)
+      and (old db).meetings.row(id) is some(was)
+      and db.meetings.row(id) == Meeting { ..was, details: result }
+      and result == (change.over(was.details) catch _ { never })
+  }
+
   saved = access.meeting_to_change(db, chair, id)
   details = change.over(saved.details)
   db.meetings.put(id, Meeting { ..saved, details })

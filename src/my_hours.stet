@@ -4,6 +4,7 @@ import server/backend { Tx, User }
 import server/private_rows { Private }
 import ../share/hours { Hours, Offset, Ratings, usual_ratings }
 import ./access
+import ./facts
 import ./state { State }
 
 pub data HoursForm { offset: Offset, ratings: Ratings }
@@ -23,6 +24,12 @@ export mutation save(
   edit tx: Tx,
   change: Edit<HoursForm>,
 ) -> HoursForm {
+  // The hours that the planner will go by are those that were sent.
+  claim if succeeds {
+    facts.saved_hours(db, tx.user_id) == Hours { offset: result.offset, ratings: result.ratings }
+      and result == (change.over(get(user, old db).shown) catch _ { never })
+  }
+
   edited = change.over(get(user, db).shown)
   saved = Hours { offset: edited.offset, ratings: edited.ratings }
   db.hours.put(tx.user_id, Private(tx.user_id, saved))
