@@ -83,11 +83,21 @@ Invitation is backend.Change {
 
 // Removes someone who hasn't accepted, which ends their link and frees their address.
 export mutation withdraw(staff: Staff, edit db: State, edit tx: Tx, id: Text) {
+  claim if succeeds {
+    db.people.row(id) is none and db.people.differs_only_at((old db).people, id)
+  }
+
   members.withdraw_invitation(edit tx, id, members.as_staff(staff), database)
   db.people.remove(id)
 }
 
 export mutation let_in(_: Staff, edit db: State, id: Text) {
+  claim if succeeds {
+    db.people.differs_only_at((old db).people, id)
+      and (old db).people.row(id) is some(was)
+      and db.people.row(id) == Person { ..was, is_let_in: true }
+  }
+
   is_found = db.people.update(id, person => { person.is_let_in = true })
   if not is_found { fail calls.not_found("That person is no longer here.") }
 }
@@ -106,6 +116,13 @@ export mutation set_disabled(
   id: Text,
   is_disabled: Bool,
 ) {
+  // Enabling a newcomer doesn't let them in, and disabling a member doesn't take them off the
+  // chart.
+  claim if succeeds and (old db).people.row(id) is some(was) {
+    db.people.differs_only_at((old db).people, id)
+      and db.people.row(id) == Person { ..was, is_disabled }
+  }
+
   if is_disabled {
     members.disable(edit tx, id, members.as_staff(staff), database)
   } else {

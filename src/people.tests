@@ -1,10 +1,14 @@
+import calls { ExportCall }
+import tasks
 import test_tabs { css, open_tab }
 import server/scenarios { TestClient, anonymous, becomes_true, checkpoint }
 import ./account { joined, mailed_code, signed_in }
 import ./main { play }
 import ./people
+import ./planning
 import ./reset
 import ./roles { Role }
+import ./team
 
 // Returns someone whom the admin has invited, and their account's id.
 pub fn invited(name: Str, role: Role = :member) -> (TestClient, Text) {
@@ -92,5 +96,69 @@ test "a newcomer who is disabled and enabled again is still waiting" with scenar
     }
 
     expect not signed_in("cy").send(Server.account.me()).is_on_team
+  })
+}
+
+test "a newcomer who is given a role needn't be let in as well" with scenarios {
+  play(() => {
+    (admin, cy) = (signed_in("admin"), joined("cy"))
+    admin.send(Server.people.set_role(id_of(admin, "cy"), :chair))
+    expect cy.send(Server.account.me()).is_on_team
+  })
+}
+
+// ## Withdrawing an invitation
+
+// Returns their id, and the call that would accept it.
+fn open_invitation(name: Str, role: Role = :member) -> (Text, ExportCall<()>) {
+  (admin, since) = (signed_in("admin"), checkpoint())
+  admin.send(Server.people.invite(name, "{name}@example.com", role))
+  (id_of(admin, name), Server.reset.set_password(mailed_code(name, since), "a-password"))
+}
+
+// The People screen, the team's list and the planner each find people in their own way.
+fn places_that_list(chair: TestClient, id: Str) -> Int {
+  chair.send(Server.people.list()).count(it => it.id == id)
+    + chair.send(Server.team.list()).count(it => it.id == id)
+    + chair.send(Server.planning.plan(none, none)).candidates.count(it => it.id == id)
+}
+
+test "withdrawing an invitation takes that person off the team, and ends their link"
+    with scenarios, test_tabs {
+  play(() => {
+    ((chair, _), (id, accepting)) = (invited("ann", :chair), open_invitation("bo"))
+    expect places_that_list(chair, id) == 3
+    tab = chair.open_tab("/people")
+    tab.click("Change bo@example.com")
+    tab.click("Withdraw invitation")
+    expect places_that_list(chair, id) == 0 and not tab.is_visible("bo@example.com")
+    expect anonymous().send(accepting) fails e and e.kind is :invalid
+
+    // Their address is free again, and they'd have to be let in like anyone else.
+    expect not joined("bo").send(Server.account.me()).is_on_team
+  })
+}
+
+test "an invitation can't be withdrawn once it's accepted, or by someone of no higher rank"
+    with scenarios {
+  play(() => {
+    ((chair, _), (member, member_id)) = (invited("ann", :chair), invited("bo"))
+    ((next_member, _), (next_chair, _)) = (open_invitation("cy"), open_invitation("dee", :chair))
+    expect chair.send(Server.people.withdraw(member_id)) fails e and e.code == "in_use"
+    expect chair.send(Server.people.withdraw(next_chair)) fails e and e.kind is :forbidden
+    expect member.send(Server.people.withdraw(next_member)) fails e and e.kind is :forbidden
+    for id in [member_id, next_member, next_chair] { expect places_that_list(chair, id) == 3 }
+  })
+}
+
+test "when an invitation is accepted as it's withdrawn, just one of those happens" with scenarios {
+  play(() => {
+    (admin, (id, accepting)) = (signed_in("admin"), open_invitation("bo"))
+    (clients, sent) = ([anonymous(), copy admin], [accepting, Server.people.withdraw(id)])
+    simulate(only: [], () => {
+      worked = tasks.map_index(2, i => clients[i].post_call(sent[i]).status() < 300)
+      expect worked[0] != worked[1]
+      expect places_that_list(admin, id) == if worked[0] { 3 } else { 0 }
+    })
   })
 }

@@ -73,6 +73,14 @@ pub State is saved_state.Stored {
     kept_team = tx.keeps_rule("only a chair can let someone in", is_chair or keeps_standing)
     proved require kept_team
 
+    // Their name and tally would go with them. This isn't proved, since it rests on an invitee's
+    // having no way to sign in and save hours.
+    stays_listed = people.all_changes(before.people, (id, old_person, new_person) => {
+      old_person?.is_let_in != true or not hours.has(id) or new_person?.is_let_in == true
+    })
+
+    tx.guard_rule("a member who has saved their hours is never removed", stays_listed)
+
     only_own_hours = hours.all_changes(before.hours, (id, _, row) => {
       id == tx.user_id and (row is none or row?.owner == id)
     })

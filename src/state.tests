@@ -64,7 +64,13 @@ test "only a chair can change someone's standing" {
   was = sample_state().people.get(id) else Person { name: id, is_let_in: false }
   for (is_let_in, is_disabled) in standings {
     changed = Person { name: "Renamed", is_let_in, is_disabled }
-    expect refusal_for("chair", chair, current => current.people.put(id, changed)) is none
+    by_chair = refusal_for("chair", chair, current => current.people.put(id, changed))
+    if was.is_let_in and not is_let_in {
+      expect by_chair == "a member who has saved their hours is never removed"
+    } else {
+      expect by_chair is none
+    }
+
     expect refusal_for("bo", current => current.people.put(id, changed)) == rule
 
     by_themselves = refusal_for(id, current => current.people.put(id, changed))
@@ -80,6 +86,11 @@ test "only a chair can remove someone" {
   expect refusal_for("chair", chair, current => current.people.remove("una")) is none
   expect refusal_for(each("una", "bo"), current => current.people.remove("una"))
     == "only a chair can let someone in"
+}
+
+test "a member who has saved their hours is never removed" {
+  (rule, id) = ("a member who has saved their hours is never removed", each("ann", "lee"))
+  expect refusal_for("chair", chair, current => current.people.remove(id)) == rule
 }
 
 test "members rate only their own hours" {
