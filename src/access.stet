@@ -40,15 +40,9 @@ pub fn viewer(db: State, user: User) -> Viewer {
   Viewer { id: user.id }
 }
 
-// Everyone who has been let in, by id. Those who have left are still named in old calls.
-pub fn roster(db: State, _viewer: Viewer) -> Map<Text, Person> {
-  claim every id: Text {
-    result.get(id) == if db.people.row(id)?.is_let_in == true { db.people.row(id) } else { none }
-  }
-
-  var people = db.people.all().to_map()
-  people.retain((_, person) => person.is_let_in)
-  people
+// Everyone who has been let in, with their id. Those who have left are still named in old calls.
+pub fn roster(db: State, _viewer: Viewer) -> List<(Text, Person)> {
+  db.people.all().to_list().filter(((_, person)) => person.is_let_in)
 }
 
 // This is all that a member may learn from someone else's hours.

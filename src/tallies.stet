@@ -36,7 +36,7 @@ export query ledger(user: User, db: State) -> Ledger {
   claim succeeds == facts.is_on_team(db, user.id)
   claim if succeeds {
     every id: Text {
-      if facts.is_on_team(db, id) and db.hours.has(id)
+      if facts.is_bookable(db, id)
           or db.people.row(id)?.is_let_in == true and facts.tally(db, id) > 0 {
         any it in result.burdens { it.id == id }
       }
@@ -49,33 +49,22 @@ export query ledger(user: User, db: State) -> Ledger {
   (every_call, held) = (saved.map(row => copy row.1), held_rows.map(row => copy row.1))
   prove every id: Text { meeting.burden(held, id) == facts.tally(db, id) }
 
-  var burdens =
-    access.roster(db, viewer).map((id, person) => burden_of(id, person, every_call, held))
-
-  prove every it in burdens { it.tally == facts.tally(db, it.id) }
-  prove every it in burdens { it.earned.sum(points => points else 0) == it.tally }
-
-  prove every id: Text {
-    if db.people.row(id) is some(person) and person.is_let_in {
-      any it in burdens { it.id == id and it.has_left == person.is_disabled }
-    }
-  }
-
-  prove every it in burdens {
-    if it.tally > 0 { it.earned.any(points => points is not none) }
-  }
-
-  // Someone who can't be booked is only listed if they have a history.
-  burdens.retain(burden => {
-    is_bookable = not burden.has_left and access.offset_of(db, viewer, burden.id) is not none
-    is_bookable or burden.earned.any(points => points is not none)
+  everyone = access.roster(db, viewer).map(((id, person)) => {
+    is_bookable = not person.is_disabled and access.offset_of(db, viewer, id) is not none
+    (burden_of(id, person, every_call, held), is_bookable)
   })
 
+  burdens = listed(everyone)
+  prove every (it, _) in everyone { it.tally == facts.tally(db, it.id) }
+  prove every (it, _) in everyone { it.earned.sum(points => points else 0) == it.tally }
   prove every id: Text {
-    if facts.is_on_team(db, id) and db.hours.has(id)
-        or db.people.row(id)?.is_let_in == true and facts.tally(db, id) > 0 {
-      any it in burdens { it.id == id }
+    if db.people.row(id)?.is_let_in == true {
+      any (it, is_bookable) in everyone { it.id == id and is_bookable == facts.is_bookable(db, id) }
     }
+  }
+
+  prove every (it, _) in everyone {
+    if it.tally > 0 { it.earned.any(points => points is not none) }
   }
 
   Ledger {
@@ -84,8 +73,29 @@ export query ledger(user: User, db: State) -> Ledger {
       title: call.details.title,
       starts: call.booking.starts(),
     }),
-    burdens: burdens.sorted_by(burden => (-burden.tally, burden.name[..])),
+    burdens,
   }
+}
+
+// Each burden comes with whether that person can be booked. Someone who can't is only listed if
+// they have a history.
+fn listed(everyone: [(Burden, Bool)]) -> List<Burden> {
+  claim every shown in result {
+    any (burden, _) in everyone { identical(burden, shown) }
+  }
+
+  claim every (burden, is_bookable) in everyone {
+    if is_bookable or burden.earned.any(points => points is not none) {
+      any shown in result { shown.id == burden.id }
+    }
+  }
+
+  everyone
+    .filter(
+      ((burden, is_bookable)) => is_bookable or burden.earned.any(points => points is not none)
+    )
+    .map(((burden, _)) => copy burden)
+    .sorted_by(burden => (-burden.tally, burden.name[..]))
 }
 
 fn burden_of(id: Str, person: Person, every_call: [Meeting], held: [Meeting]) -> Burden {

@@ -9,7 +9,7 @@ pub data Teammate { key id: Text, name: Text, offset: Offset?, has_left: Bool }
 
 export query list(user: User, db: State) -> List<Teammate> {
   viewer = access.viewer(db, user)
-  access.roster(db, viewer).map((id, person) => Teammate {
+  access.roster(db, viewer).map(((id, person)) => Teammate {
     id,
     name: person.name,
     offset: if person.is_disabled { none } else { access.offset_of(db, viewer, id) },

@@ -1,0 +1,80 @@
+// Proves that no query tells someone what they may not know. Each function asks twice, with only a
+// secret changed, and claims that the replies or refusals are the same. Nothing calls them.
+import calls { CallError }
+import error
+import server/backend { Now, Staff, User }
+import server/private_rows { Private }
+import ../share/hours { Hours, Ratings }
+import ../share/meeting { Meeting }
+import ./access
+import ./account { Me }
+import ./meetings { Summary }
+import ./my_hours { MyHours }
+import ./state { State }
+import ./tallies { Ledger }
+import ./team { Teammate }
+
+// Every query that doesn't take `Staff`, with its arguments. Add a case for each new one.
+pub type Query = me | my_hours | team | ledger | meetings | meeting(id: Text)
+
+type Reply =
+  | me(Me)
+  | my_hours(MyHours)
+  | team(List<Teammate>)
+  | ledger(Ledger)
+  | meetings(List<Summary>)
+  | meeting(Meeting)
+  | refused(CallError)
+  | failed(error.Error)
+
+fn reply_to(db: State, user: User, asked: Query) -> Reply fails nothing {
+  {
+    match asked {
+      :me => Reply.me(account.me(user, db))
+      :my_hours => :my_hours(my_hours.get(user, db))
+      :team => :team(team.list(user, db))
+      :ledger => :ledger(tallies.ledger(user, db))
+      :meetings => :meetings(meetings.list(user, db))
+      :meeting(id) => :meeting(meetings.one(user, db, id))
+    }
+  } catch failure {
+    match failure {
+      CallError(refusal) => :refused(refusal)
+      error.Error(cause) => :failed(cause)
+    }
+  }
+}
+
+// Changing someone's ratings makes no difference to what anyone else is told by these queries.
+pub fn ratings_are_hidden(
+  edit db: State,
+  user: User,
+  asked: Query,
+  id: Str,
+  rated: Hours,
+  other_ratings: Ratings,
+) -> ProofOnly<Bool> fails nothing {
+  claim result
+
+  if user.id == id { return proof_only(true) }
+  db.hours.put(id, Private(id, rated))
+  before = reply_to(db, user, asked)
+  db.hours.put(id, Private(id, Hours { ..rated, ratings: other_ratings }))
+  after = reply_to(db, user, asked)
+  proof_only(identical(before, after))
+}
+
+// Someone who isn't on the team is told the same by any two stores that have their own rows.
+pub fn the_team_is_hidden(db: State, other: State, user: User, asked: Query) -> ProofOnly<Bool>
+    fails nothing {
+  claim result
+
+  person = db.people.get(user.id) else return proof_only(true)
+  if person.is_let_in and not person.is_disabled { return proof_only(true) }
+  (ours, theirs) = (reply_to(db, user, asked), reply_to(other, user, asked))
+  proof_only(
+    not identical(db.people.row(user.id), other.people.row(user.id))
+      or not identical(db.hours.row(user.id), other.hours.row(user.id))
+      or identical(ours, theirs)
+  )
+}
