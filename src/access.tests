@@ -1,11 +1,15 @@
+import calls { Edit, Seen }
+import json
 import server/access_test { Customer }
 import server/request_search
-import server/scenarios { anonymous, wait }
+import server/scenarios { TestClient, anonymous, wait }
 import server/two_worlds
+import ../share/meeting { Booking, Details }
 import ./account { joined, signed_in }
 import ./main { play }
-import ./people { id_of, invited }
-import ./sample_team { booking_of, march, member_at, recording_of, three_continents }
+import ./people { id_of }
+import ./sample_team { Member, booking_of, march, member_at, recording_of, three_continents }
+import ./meetings
 import ./planning
 
 // This fails if a user can see or change what's another's, or use what's only for staff. It finds
@@ -22,18 +26,27 @@ test "each route keeps users apart" with scenarios {
   ])
 }
 
-// The test above lets a `:shared` route send anything. The next three play a scene twice, changing
+// The test above lets a `:shared` route send anything. The next four play a scene twice, changing
 // only a secret, and fail if any route then sends an outsider something different.
 test "only chairs can tell what a member's email address is" with scenarios {
   set_time_limit(5m)
   two_worlds.run(play, worlds => {
-    (admin, (bo, _)) = (signed_in("admin"), invited("bo"))
+    (admin, team) = (signed_in("admin"), three_continents())
+    (offer, id) = (team.offer(3, 16), team.book(2, 16))
+    outsiders = [copy team.ben.client, anonymous()]
     _ = worlds.secretly_either(
       owner: admin,
-      outsiders: [bo, anonymous()],
+      outsiders: outsiders,
       () => admin.post_call(Server.people.invite("Ann", "ann@example.com", :member)),
       () => admin.post_call(Server.people.invite("Ann", "amy@example.com", :member)),
     )
+
+    for outsider in outsiders {
+      try_chairs_writes(outsider, offer, id)
+
+      // A chair would be told here that the address is already invited, or would replace it.
+      _ = outsider.post_call(Server.people.invite("Ann", "ann@example.com", :member))
+    }
   })
 }
 
@@ -41,31 +54,65 @@ test "a member can't tell how someone else has rated an hour" with scenarios {
   set_time_limit(5m)
   two_worlds.run(play, worlds => {
     team = three_continents()
-    (offer, _) = (team.offer(3, 16), team.book(2, 16))
+    (offer, id) = (team.offer(3, 16), team.book(2, 16))
+    outsiders = [copy team.ben.client, joined("stranger"), anonymous()]
     _ = worlds.secretly_either(
       owner: team.chitra.client,
-      outsiders: [copy team.ben.client, joined("stranger"), anonymous()],
+      outsiders: outsiders,
       () => team.chitra.client.post_call(team.chitra.rating([21], :forbidden)),
       () => team.chitra.client.post_call(team.chitra.rating([21], :fine)),
     )
 
     // A chair would be told here whose forbidden hour this is.
-    _ = team.ben.client.post_call(booking_of(offer))
+    for outsider in outsiders { try_chairs_writes(outsider, offer, id) }
   })
+}
+
+test "not even a chair can tell how a newcomer has rated an hour" with scenarios {
+  set_time_limit(5m)
+  two_worlds.run(
+    play,
+    worlds => {
+      (team, client) = (three_continents(), joined("stranger"))
+      newcomer = Member { client, id: client.send(Server.account.me()).id }
+      var offer = team.offer(3, 16)
+      id = team.book(2, 16)
+      _ = worlds.secretly_either(
+        owner: client,
+        outsiders: [copy team.ana.client],
+        () => client.post_call(newcomer.rating([16], :forbidden)),
+        () => client.post_call(newcomer.rating([16], :fine)),
+      )
+
+      _ = team.ana.client.post_call(Server.planning.plan(march(3), [team.ben.id, newcomer.id]))
+      offer.seats[0].person_id = newcomer.id
+      try_chairs_writes(team.ana.client, offer, id)
+    },
+    except: ["POST /_calls/people/let_in"],
+  )
 }
 
 test "a newcomer can't tell that a call has been booked" with scenarios {
   set_time_limit(5m)
   two_worlds.run(play, worlds => {
     (team, newcomer) = (three_continents(), joined("stranger"))
-    booking = booking_of(team.offer(2, 16))
-    _ = worlds.secretly(
+    (offer, outsiders) = (team.offer(2, 16), [newcomer, anonymous()])
+    booked = worlds.secretly(
       owner: team.ana.client,
-      outsiders: [copy newcomer, anonymous()],
-      () => team.ana.client.post_call(booking),
+      outsiders: outsiders,
+      () => team.ana.client.post_call(booking_of(offer)),
     )
-    _ = newcomer.post_call(booking)
+
+    id = json.decode<Text>(booked.body)
+    for outsider in outsiders { try_chairs_writes(outsider, offer, id) }
   })
+}
+
+// `two_worlds` can't make up the arguments of these, which have to agree with what's saved.
+fn try_chairs_writes(outsider: TestClient, offer: Booking, call_id: Str) {
+  renaming = Edit.of(Details { title: "Sync" }, Details { title: "Mine" })
+  _ = outsider.post_call(booking_of(offer))
+  _ = outsider.post_call(Server.meetings.set_details(call_id, renaming))
 }
 
 // This sends generated requests, moves the clock and restarts the server.
@@ -85,25 +132,33 @@ const only_for_the_team = """
   /_calls/sign_out /_calls/live
   """
 
-// This is called for each of two users, on one server. Each has been to a call, and has one to
-// come.
+// This is called for each of two users, on one server. Each has a call that was held, one that's
+// waiting to be recorded, one that was canceled and one to come, and an invitation that's open.
 fn set_up_users(name: Str) -> Customer {
   (member, chair) = (member_at(name, 60), member_at("chair-{name}", 0, :chair))
   (newcomer, signed_out, admin) = (joined("new-{name}"), joined("old-{name}"), signed_in("admin"))
-  (leaver, leaver_id) = invited("left-{name}", :chair)
+  leaver = member_at("left-{name}", 0, :chair)
   expect signed_out.post("/_calls/sign_out", "").status() == 204
 
   admin.send(Server.people.set_role(chair.id, :chair))
-  admin.send(Server.people.invite("late-{name}", "late-{name}@example.com", :member))
-  admin.send(Server.people.withdraw(id_of(admin, "late-{name}")))
+  for invitee in ["late-{name}", "due-{name}"] {
+    admin.send(Server.people.invite(invitee, "{invitee}@example.com", :member))
+  }
 
-  ids: List<Text> = [member.id, chair.id]
-  today = chair.client.send(Server.planning.plan(march(1), ids))
-  held = chair.client.send(booking_of(today.choices[0], "A call with {name}"))
-  wait(1h)
-  chair.client.send(recording_of(held, [copy member]))
-  tomorrow = chair.client.send(Server.planning.plan(none, ids))
-  _ = chair.client.send(booking_of(tomorrow.choices[0], "A call for {name}"))
+  late_id = id_of(admin, "late-{name}")
+  ids: List<Text> = [member.id, chair.id, leaver.id]
+  held = chair.client.send(booking_of(best_offer(chair, 1, ids), "A call with {name}"))
+  _ = chair.client.send(booking_of(best_offer(chair, 1, ids), "A call about {name}"))
+  dropped = chair.client.send(booking_of(best_offer(chair, 2, ids), "A call without {name}"))
+  wait(2h)
+  coming = best_offer(chair, 2, ids)
+
+  // Each of these only works once, so the other roles try it first. That's why they come last.
+  details = Details { title: "A call for {name}", link: "https://meet.example/{name}" }
+  _ = chair.client.send(Server.planning.book(Seen.of(coming), details))
+  chair.client.send(recording_of(held, [copy chair]))
+  chair.client.send(Server.meetings.cancel(dropped))
+  admin.send(Server.people.withdraw(late_id))
   Customer {
     people: [member.client],
     staff: [copy admin, copy chair.client],  // They may see every user's data.
@@ -116,6 +171,10 @@ fn set_up_users(name: Str) -> Customer {
       (newcomer, only_for_the_team),
       (chair.client, only_for_admins),
     ],
-    leavers: [(leaver, admin.new_call(Server.people.set_disabled(leaver_id, true)))],
+    leavers: [(leaver.client, admin.new_call(Server.people.set_disabled(leaver.id, true)))],
   }
+}
+
+fn best_offer(chair: Member, day: Int, ids: List<Text>) -> Booking {
+  copy chair.client.send(Server.planning.plan(march(day), ids)).choices[0]
 }
