@@ -1,0 +1,212 @@
+// Runs generated actions on the real server and on a plain model of NOTES.md, and compares them
+// after each one. The proofs say what's true of a booking that's saved. This also checks that each
+// fair one is accepted, how ties are broken, and that it all survives a restart.
+import server/scenarios { kill, start, wait }
+import ../share/hours { Hour, Rating, usual_ratings }
+import ../share/meeting { Status }
+import ./account { signed_in }
+import ./main { play }
+import ./meetings
+import ./people
+import ./planning
+import ./sample_team { Member, booking_of, march, member_at, recording_of }
+import ./tallies
+
+// Ana is the chair, so she's never disabled.
+table Who | first_offset: Int {
+  ana     | -480
+  ben     | 60
+  cy      | 330
+  dee     | 0
+}
+
+// These are few, so that calls often compete for an hour.
+type MarchDay = Int where 1 <= it <= 3
+type Quarters = Int where -48 <= it <= 56
+type Wait = Int where 1 <= it <= 20
+
+// `rank` and `call` count round the open hours and the calls, however many there are.
+type Action =
+  | rate(who: Who, local_hour: Hour, rating: Rating)
+  | move(who: Who, quarters: Quarters)
+  | book(day: MarchDay, left_out: List<Who>, rank: u8)
+  | record(call: u8, absent: List<Who>)
+  | cancel(call: u8)
+  | disable_or_enable(who: Who)
+  | wait(hours: Wait)
+  | restart
+
+type Actions = List<Action> where it.size <= 12
+
+// ## The model, which uses none of the app's logic
+
+data ModelPerson { offset: Int, ratings: List<Rating>, has_left: Bool = false }
+data ModelCall { id: Text, day: Int, hour: Int, points: Map<Who, Int>, status: Status = :booked }
+
+// `hours_gone` counts from the midnight before March 1, and the clock is just past that hour.
+data Model { people: Map<Who, ModelPerson>, calls: List<ModelCall> = [], hours_gone: Int = 9 }
+
+fn Model.has_begun(self, day: Int, hour: Int) -> Bool { (day - 1) * 24 + hour <= @hours_gone }
+
+// Returns none if they can't come.
+fn Model.cost(self, who: Who, day: Int, hour: Int) -> Int? {
+  for call in @calls {
+    is_then = call.status is not :canceled and (call.day, call.hour) == (day, hour)
+    if is_then and call.points.has(who) { return none }
+  }
+
+  var worst = 0
+  for minute in [0, 15, 30, 45] {
+    local_hour = (1440 + hour * 60 + minute + @people[who].offset) / 60 % 24
+    worst = max(worst, try @people[who].ratings[local_hour].points)
+  }
+
+  worst
+}
+
+// ## The server beside it
+
+data Run { model: Model, members: Map<Who, Member> }
+
+fn Run.tally(self, who: Who) -> Int {
+  @model.calls.sum(call => {
+    if call.status is :held(came) and came.has(@members[who].id) { call.points[who] } else { 0 }
+  })
+}
+
+fn Run.ranked_hours(self, attendees: [Who], day: Int) -> List<Int> {
+  var outcomes = List<(List<Int>, Int)>()
+  for hour in 0..24 {
+    after = attendees.filter_map(who => @tally(who) + (try @model.cost(who, day, hour)))
+    if attendees.size >= 2 and after.size == attendees.size and not @model.has_begun(day, hour) {
+      outcomes.push((after.sorted().reversed(), hour))
+    }
+  }
+
+  outcomes.sorted().map(outcome => outcome.1)
+}
+
+fn Run.book(edit self, day: Int, asked: [Who], rank: Int) {
+  (chair, ids) = (copy @members[:ana].client, asked.map(who => copy @members[who].id))
+  attendees = asked.filter(who => not @model.people[who].has_left)
+  choices = chair.send(Server.planning.plan(march(day), ids)).choices
+  expect choices.map(choice => Int(choice.hour)) == @ranked_hours(attendees, day)
+  if choices.is_empty() { return }
+
+  choice = choices[rank % choices.size]
+  points = Map.of(attendees, who => (who, @model.cost(who, day, choice.hour) else never))
+  id = chair.send(booking_of(choice))
+  @model.calls.push(ModelCall { id, day, hour: choice.hour, points })
+}
+
+fn Run.record(edit self, at: Int, absent: [Who]) {
+  call = copy @model.calls[at]
+  came = call.points.keys().filter(who => not absent.has(who)).map(who => copy @members[who])
+  chair = copy @members[:ana].client
+  recording = recording_of(call.id, came, chair.send(Server.meetings.one(call.id)).status)
+  if call.status is :canceled or not @model.has_begun(call.day, call.hour) {
+    expect chair.send(recording) fails e and e.kind is :invalid
+  } else {
+    chair.send(recording)
+    @model.calls[at].status = :held(came.map(member => copy member.id))
+  }
+}
+
+fn Run.cancel(edit self, at: Int) {
+  (chair, canceling) = (copy @members[:ana].client, Server.meetings.cancel(@model.calls[at].id))
+  if @model.calls[at].status is :held(_) {
+    expect chair.send(canceling) fails e and e.kind is :invalid
+  } else {
+    chair.send(canceling)
+    @model.calls[at].status = :canceled
+  }
+}
+
+fn Run.apply(edit self, action: Action) {
+  call_count = @model.calls.size
+  match action {
+    :rate(who, local_hour, rating) => if not @model.people[who].has_left {
+      @members[who].rate([local_hour], rating)
+      @model.people[who].ratings[local_hour] = rating
+    }
+    :move(who, quarters) => if not @model.people[who].has_left {
+      @members[who].move_to(quarters * 15)
+      @model.people[who].offset = quarters * 15
+    }
+    :book(day, left_out, rank) => @book(day, Who.all.filter(who => not left_out.has(who)), rank)
+    :record(call, absent) => @record(Int(call) % call_count, absent)
+    :cancel(call) => @cancel(Int(call) % call_count)
+    :disable_or_enable(who) => if who is not :ana {
+      has_left = not @model.people[who].has_left
+      @members[:ana].client.send(Server.people.set_disabled(@members[who].id, has_left))
+      @model.people[who].has_left = has_left
+      if not has_left { @members[who].client = signed_in(who.name) }
+    }
+    :wait(hours) => {
+      wait(1h * hours)
+      @model.hours_gone += hours
+    }
+    :restart => {
+      kill()
+      start([])
+    }
+  }
+}
+
+fn Run.compare(self) {
+  chair = @members[:ana].client
+  (chart, plan) =
+    (chair.send(Server.tallies.ledger()), chair.send(Server.planning.plan(march(3), none)))
+  on_team = Who.all.filter(who => not @model.people[who].has_left)
+  expect plan.choices.map(choice => Int(choice.hour)) == @ranked_hours(on_team, 3)
+  for who, member in @members {
+    booked =
+      @model.calls.sum(it => if it.status is :booked { it.points.get(who) else 0 } else { 0 })
+    charted = chart.burdens.first_where(it => it.id == member.id)
+    expect (charted?.tally else 0) == @tally(who)
+    if on_team.has(who) {
+      planned = plan.timelines.first_where(it => it.id == member.id) else panic("they're bookable")
+      expect (planned.tally, planned.booked_points) == (@tally(who), booked)
+      expect charted?.booked_points == booked
+    }
+  }
+
+  // Whatever has happened since, each call is as it was booked.
+  expect chair.send(Server.meetings.list()).size == @model.calls.size
+  for call in @model.calls {
+    saved = chair.send(Server.meetings.one(call.id)).booking
+    expect (saved.date, Int(saved.hour)) == (march(call.day), call.hour)
+    expect Map.of(saved.seats, seat => (copy seat.person_id, Int(seat.points)))
+      == Map.of(call.points.keys(), who => (copy @members[who].id, call.points[who]))
+  }
+}
+
+// So that even a short list of actions has tallies to go by, and calls to record or cancel.
+const opening: List<Action> = [
+  :book(1, [], 0),
+  :book(1, [:ben], 2),
+  :book(3, [:dee], 0),
+  :wait(10),
+  :record(0, [:ben]),
+]
+
+test "the server agrees with a plain model of the team" (actions: Actions) with scenarios {
+  set_time_limit(2m)
+  play(() => {
+    members = Map.of(Who.all, who => {
+      (who, member_at(who.name, who.first_offset, if who is :ana { :chair } else { :member }))
+    })
+
+    people = Map.of(
+      Who.all,
+      who => (who, ModelPerson { offset: who.first_offset, ratings: usual_ratings }),
+    )
+    var run = Run { model: Model { people }, members }
+    for action in opening { run.apply(action) }
+    run.compare()
+    for action in actions {
+      run.apply(action)
+      run.compare()
+    }
+  })
+}
