@@ -221,6 +221,20 @@ test "when two chairs record a call at once, one record stands, and it can't be 
   })
 }
 
+test "a call that's recorded as it's canceled ends up as just one of those" {
+  play(() => {
+    team = three_continents()
+    (chairs, id) = ([copy team.ana.client, signed_in("admin")], team.book(1, 14))
+    sent = [recording_of(id, [team.ana]), Server.meetings.cancel(id)]
+    wait(5h)
+    simulate(only: [], () => {
+      statuses = tasks.map_index(2, i => chairs[i].post_call(sent[i]).status())
+      expect statuses.sorted() == [200, 400]
+      expect team.tallies() == if statuses[0] == 200 { [4, 0, 0] } else { [0, 0, 0] }
+    })
+  })
+}
+
 test "attendance counts once, whatever the network does" with test_tabs {
   play(() => {
     team = three_continents()

@@ -121,6 +121,27 @@ test "when chairs race for one hour, just one of them gets it" {
   })
 }
 
+test "an hour that's rated as it's booked is either booked at the old points, or refused" {
+  play(() => {
+    team = three_continents()
+    (booking, rating) = (booking_of(team.offer(2, 16)), team.chitra.rating([22], :brutal))
+    simulate(only: [], () => {
+      replies = tasks.map_index(2, i => {
+        if i == 0 {
+          team.ana.client.post_call(booking)
+        } else {
+          team.chitra.client.post_call(rating)
+        }
+      })
+
+      expect replies[1].status() == 200
+      expect replies[0].status() == 200 or replies[0].contains("changed_elsewhere")
+      chitra = copy team.ana.client.send(Server.planning.plan(march(2), none)).timelines[2]
+      expect chitra.booked_points == if replies[0].status() == 200 { 3 } else { 0 }
+    })
+  })
+}
+
 test "a booking that's sent again after a crash is made once" {
   play(() => {
     team = three_continents()
