@@ -1,6 +1,7 @@
 # Notes
 
 ## Open questions
+- **May members see the highest tally that the suggestion would have left?** A call's page shows it when a chair has passed over the suggestion, and that's more than rule 2 allows. If Chitra's tally was 20, well above the others', and the figure is 23, they can tell that the suggested hour costs her 3. It gives away at most that one hour of each call, and never a forbidden one. It's still shown, since it's how the team sees what a chair's choice cost. If rule 2 matters more, only chairs should be sent it.
 - **Should calls that are booked, but not yet held, sway the suggestion?** The brief says that points count only for people who attended, so they don't. A chair who books a month of calls at once is therefore offered the same hour each time. The planner shows what each person has booked, and the chair may choose another hour.
 - **Should a newcomer start at 0?** They do, so they get the awkward hours until they've caught up. Their forbidden hours still hold. Tallies are never reset.
 - **Should someone who turns up uninvited earn points?** They don't, since the call was never priced for them.
@@ -29,13 +30,16 @@
 7. Nobody is booked into two calls at once.
 8. A call costs each attendee what their own ratings said when it was booked.
 9. Once a call is booked, its time, its attendees and their points never change, whatever anyone rates later. It can be canceled, but never deleted.
+10. A call has at least two attendees, all different, who were on the team and had saved their hours when it was booked.
 
 ### Tallies
-10. My tally is the sum of my points for the calls that I attended. A call that I missed, that was canceled or that hasn't been recorded adds nothing, and no call counts twice.
-11. Only a chair can book, change or cancel a call, or record who came, and nobody can record a call before it starts.
+11. My tally is the sum of my points for the calls that I attended, however long ago. A call that I missed, that was canceled or that hasn't been recorded adds nothing, and no call counts twice. The planner and the chart go by the same tally.
+12. Only a chair can book, change or cancel a call, or record who came. Nobody can record a call before it starts, or record someone who wasn't booked into it.
 
 ### The team
-12. Only a chair can let someone in.
+13. Only a chair can let in, disable or enable someone.
+14. Someone whose invitation is withdrawn is off the team.
+15. A member who has saved their hours is never removed or sent back to wait, so their name and tally stay.
 
 ## Other rules that a user would notice
 - A call lasts an hour, and starts on the hour in UTC. The date that a chair chooses is a date in UTC.
@@ -43,7 +47,6 @@
 - Offsets run from UTC−12:00 to UTC+14:00, in quarter hours. If a call covers parts of two of my hours, it's forbidden if either is, and otherwise costs the higher of the two.
 - An hour is open if it hasn't begun, is forbidden to no attendee, and no attendee has another call then.
 - Hours that leave the same highest tally are ranked by the second highest, then the third, and so on. If they tie all the way, the earlier one comes first.
-- A call needs at least two attendees, who are on the team and have saved their hours.
 - A chair may book any open hour. The call then shows everyone that it wasn't the suggested one.
 - A booking is refused if its points, the tallies or the suggestion have changed since the chair saw them.
 - Attendees are emailed, with a calendar file, when a call is booked or canceled, unless it's already over or they've left. A change to its title, link or agenda isn't emailed.
@@ -51,3 +54,4 @@
 - A chair can correct who came at any time, and can change a call's title, link and agenda. A call that has been recorded can't be canceled, and a canceled one can't be brought back.
 - Someone who is disabled can't be booked, but keeps their tally and their place in the calls that they were booked into.
 - Someone who is invited, or is given a role, needn't be let in as well.
+- An invitation can be withdrawn until it's accepted, which ends its link and frees the address.

@@ -15,29 +15,44 @@ Open http://127.0.0.1:8081 and sign in as that admin, who can do all that a chai
 `stet prove` proves the claims, and `stet test` runs the tests, which need Node 22.15 or later and Chromium.
 
 ## What's proved
-These hold for every change that the server can make (src/state.stet):
+These hold for every change that the server can make, by any route (src/state.stet):
 - Nobody can set or remove someone else's hours.
+- A call has two or more attendees, who are all different and were on the team when it was booked. Only they can be recorded at it.
 - A call is never booked in an attendee's forbidden hours, and its points are what their saved ratings said at that moment.
+- Nobody is booked into two calls at once.
 - A booked call's time, attendees and points never change, and it's never deleted.
-- Only a chair or an admin can book, change or record a call, or let someone in.
-- A call is booked before its start, and recorded only after. Working out that moment from its date and hour is only tested.
+- Only a chair or an admin can book, change or record a call, or let in, disable or enable someone.
+- A call is booked before its start, and recorded only after.
 
-These hold for any attendees, ratings and tallies (src/fairness.stet, share/hours.stet and share/meeting.stet):
-- No minute of the suggested hour is forbidden to an attendee, and no open hour would leave the highest tally lower. If any hour is open, one is suggested, and it comes first in the planner's list.
-- A call adds to a tally only if it was held and that person was booked and recorded as there. It then adds their booked points, once.
+These hold for today's queries and mutations, whatever rows are saved. src/facts.stet says what their claims mean.
+- **The planner** plans for just those who were asked for and can be booked. If they're two or more, it offers every open hour and no other, with the suggested one first. No minute of an open hour is forbidden to an attendee, and no open hour would leave the highest tally lower than the suggested one does.
+- **A booking** saves what the chair saw. Each seat has that person's own offset, points and tally. The suggested hour and highest tally that it keeps, as the reason for its hour, were true at that moment.
+- **A tally** is the sum over every saved call, however old. A call adds someone's booked points once, and only if they're recorded as there. The planner ranks by that tally, and the chart is sent the same one, with points for each call that add up to it. The chart leaves out no member who can be booked or has any points.
+- **A record** of who came saves just those who were named, and a valid one is accepted. Saving your hours, editing a call and canceling it each save what was sent.
+- **Withdrawing an invitation** takes that person off the team. Letting someone in, disabling them or enabling them changes nothing else about their standing.
+- **Privacy** (src/privacy.stet). Changing your ratings makes no difference to any reply or refusal that someone else gets from a query that members may use. Someone who isn't on the team learns nothing from those queries but their own name, standing and hours.
 
-Gathering the planner's input is only tested, which is to say the attendees, their tallies, their other calls and which hours have begun. So is saving the ratings or the attendance that someone actually sent. The proofs assume that Stet's store works as documented.
+### Where the proofs stop
+- They end at the server's replies, so nothing that the page draws from those is proved.
+- They're about calls that return, so they don't rule out a panic. They assume that Stet's store and accounts work as documented.
+- The privacy proofs cover the six queries that src/privacy.stet lists, and no mutation, mail or timing. They don't cover what a call keeps of its attendees' ratings when it's booked, which is the first open question in NOTES.md.
+- Calls that an earlier release saved are only checked, as a new one starts, for having two or more different attendees and recording nobody else.
+
+## What's checked on every change, and isn't proved
+- A member who has saved their hours is never removed, or sent back to wait.
 
 ## What's only tested
-- That nobody is booked into two calls at once. The server also checks that on every change.
-- How hours that tie on the highest tally are ranked, against a plain model.
-- Who can see what. Ratings are private rows, which the compiler lets only four listed functions open, and tests compare what outsiders are sent with and without a secret.
-- Everything on the page, including its explanations and charts, as well as the mail and the calendar file.
-- Stale screens, races between chairs, lost replies, crashes and restarts.
+- That a fair booking is accepted, how hours that tie on the highest tally are ranked, and the points that someone has booked but not yet earned. src/model.tests compares those with a plain model, on generated histories.
+- That each saved-data rule refuses a bad change, in src/state.tests. A rule that allowed too much would still be proved.
+- The rest of who can see and do what: roles, invitations, signing in, email addresses, what a chair sees, and what a mutation's reply gives away. Ratings are private rows, which the compiler lets only four listed functions open, and tests compare what outsiders are sent with and without a secret.
+- Everything on the page, including its explanations, its charts and the planner's map of the day, as well as the mail and the calendar file.
+- Stale screens, races, lost replies, crashes and restarts.
+
+The search for a request that breaks a rule can't set a password, since that takes a mailed code, and it says so as it runs. Scenes test that route.
 
 ## The code
 - share/ has what both sides use: hours, calls and the sums on them. The code calls a call a `Meeting`.
-- src/ is the server. Start with fairness.stet, which ranks the hours, then state.stet and access.stet. The scenes in its .tests files drive the real page.
+- src/ is the server. Start with fairness.stet, which ranks the hours, then state.stet and access.stet. facts.stet and privacy.stet are only for proofs. The scenes in its .tests files drive the real page.
 - site/ is the page, which starts in site/src/app.stet.
 
 The page uses Stet's data table, dialogs, menus, toasts, multi-select, avatars and icons. The planner's map of the day isn't a data table, since it's a picture whose columns are what you choose, and it has no rows to sort or filter. The hours are rated with a brush and not the range slider, which gives only one range. Stet has no part for charts here, so those are drawn by hand.

@@ -1,6 +1,6 @@
 // What the saved rows mean, in the words of NOTES.md. The claims on queries and mutations are
-// written in these terms. Nothing here is built, and it doesn't call the code that it judges, so a
-// slip in that code can't change both.
+// written in these terms. Nothing here is built. Keep it apart from the code that it judges, or one
+// slip would change both. All that they share is `Hours.points_at`, which has claims of its own.
 import time
 import server/private_rows
 import ../share/hours { Hour, Hours }
