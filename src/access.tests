@@ -26,7 +26,7 @@ test "each route keeps users apart" with scenarios {
   ])
 }
 
-// The test above lets a `:shared` route send anything. The next four play a scene twice, changing
+// The test above lets a `:shared` route send anything. The next five play a scene twice, changing
 // only a secret, and fail if any route then sends an outsider something different.
 test "only chairs can tell what a member's email address is" with scenarios {
   set_time_limit(5m)
@@ -65,6 +65,24 @@ test "a member can't tell how someone else has rated an hour" with scenarios {
 
     // A chair would be told here whose forbidden hour this is.
     for outsider in outsiders { try_chairs_writes(outsider, offer, id) }
+  })
+}
+
+// Either rating leaves 16:00 UTC as the suggestion, and Chitra's tally as its highest.
+test "a member can't tell how someone rated a suggested hour that wasn't booked" with scenarios {
+  set_time_limit(5m)
+  two_worlds.run(play, worlds => {
+    team = three_continents()
+    _ = worlds.secretly_either(
+      owner: team.chitra.client,
+      outsiders: [copy team.ben.client],
+      () => team.chitra.client.post_call(team.chitra.rating([21, 22], :awkward)),
+      () => team.chitra.client.post_call(team.chitra.rating([21, 22], :tiring)),
+    )
+
+    id = team.book(2, 4)
+    _ = team.ben.client.send(Server.meetings.one(id))
+    try_chairs_writes(team.ben.client, team.offer(3, 4), id)
   })
 }
 
