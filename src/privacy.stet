@@ -10,6 +10,7 @@ import ./access
 import ./account { Me }
 import ./meetings { Summary }
 import ./my_hours { MyHours }
+import ./roles { Role }
 import ./state { State }
 import ./tallies { Ledger }
 import ./team { Teammate }
@@ -62,6 +63,33 @@ pub fn ratings_are_hidden(
   db.hours.put(id, Private(id, Hours { ..rated, ratings: other_ratings }))
   after = reply_to(db, user, asked)
   proof_only(identical(before, after))
+}
+
+// A call is worked out from its attendees' ratings, so whatever it saves may give those away. A
+// member who opens one is told the same of any two that agree on what NOTES.md lets them see. The
+// prover can't compare walks of a changed table, so src/access.tests covers the list and the chart.
+pub fn the_rest_of_a_call_is_hidden(
+  edit db: State,
+  user: User,
+  id: Text,
+  call: Meeting,
+  other: Meeting,
+) -> ProofOnly<Bool> fails nothing {
+  claim result
+
+  if user.role >= Role.chair.rank() or not look_alike(call, other) { return proof_only(true) }
+  db.meetings.put(id, call)
+  before = reply_to(db, user, :meeting(id))
+  db.meetings.put(id, other)
+  after = reply_to(db, user, :meeting(id))
+  proof_only(identical(before, after))
+}
+
+// A field that's added to a call is a secret until it's listed here.
+fn look_alike(a: Meeting, b: Meeting) -> Bool {
+  (a.details, a.status, a.booked_by) == (b.details, b.status, b.booked_by)
+    and (a.booking.date, a.booking.hour) == (b.booking.date, b.booking.hour)
+    and (a.booking.seats, a.booking.suggested_hour) == (b.booking.seats, b.booking.suggested_hour)
 }
 
 // Someone who isn't on the team is told the same by any two stores that have their own rows.
