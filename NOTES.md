@@ -1,7 +1,7 @@
 # Notes
 
 ## Open questions
-- **May members see the highest tally that the suggestion would have left?** A call's page shows it when a chair has passed over the suggestion, and that's more than rule 2 allows. If Chitra's tally was 20, well above the others', and the figure is 23, they can tell that the suggested hour costs her 3. It gives away at most that one hour of each call, and never a forbidden one. It's still shown, since it's how the team sees what a chair's choice cost. If rule 2 matters more, only chairs should be sent it.
+- **Should members see which hour was suggested, and what it would have cost?** They see the hour, which shows that no attendee had forbidden it and hints at their ratings. Only chairs see the highest tally that it would have left. If Chitra's tally was 20, well above the others', and that figure is 23, it shows that the hour costs her 3, against rule 2. The figure is saved, so it can be shown to everyone if seeing what a chair's choice cost matters more.
 - **Should calls that are booked, but not yet held, sway the suggestion?** The brief says that points count only for people who attended, so they don't. A chair who books a month of calls at once is therefore offered the same hour each time. The planner shows what each person has booked, and the chair may choose another hour.
 - **Should a newcomer start at 0?** They do, so they get the awkward hours until they've caught up. Their forbidden hours still hold. Tallies are never reset.
 - **Should someone who turns up uninvited earn points?** They don't, since the call was never priced for them.

@@ -30,12 +30,12 @@ These hold for today's queries and mutations, whatever rows are saved. src/facts
 - **A tally** is the sum over every saved call, however old. A call adds someone's booked points once, and only if they're recorded as there. The planner ranks by that tally, and the chart is sent the same one, with points for each call that add up to it. The chart leaves out no member who can be booked or has any points.
 - **A record** of who came saves just those who were named, and a valid one is accepted. Saving your hours, editing a call and canceling it each save what was sent.
 - **Withdrawing an invitation** takes that person off the team. Letting someone in, disabling them or enabling them changes nothing else about their standing.
-- **Privacy** (src/privacy.stet). Changing your ratings makes no difference to any reply or refusal that someone else gets from a query that members may use. Someone who isn't on the team learns nothing from those queries but their own name, standing and hours.
+- **Privacy** (src/privacy.stet). Changing your ratings makes no difference to any reply or refusal that someone else gets from a query that members may use. A member who opens a call is sent only its details, time, seats, status, who booked it and the suggested hour. Someone who isn't on the team learns nothing from those queries but their own name, standing and hours.
 
 ### Where the proofs stop
 - They end at the server's replies, so nothing that the page draws from those is proved.
 - They're about calls that return, so they don't rule out a panic. They assume that Stet's store and accounts work as documented.
-- The privacy proofs cover the six queries that src/privacy.stet lists, and no mutation, mail or timing. They don't cover what a call keeps of its attendees' ratings when it's booked, which is the first open question in NOTES.md.
+- The privacy proofs cover the six queries that src/privacy.stet lists, and no mutation, mail or timing. A call's points and suggested hour do come from the ratings, and members see both. That the list of calls and the chart give away no more of a call than its page does is only tested.
 - Calls that an earlier release saved are only checked, as a new one starts, for having two or more different attendees and recording nobody else.
 
 ## What's checked on every change, and isn't proved

@@ -10,13 +10,14 @@ pub data Seat { key person_id: Text, offset: Offset, points: Points, tally: Int 
 pub fn Seat.tally_after(self) -> Int { @tally + @points }
 
 // The terms of a call, which never change. It keeps the suggestion, and the highest tally which
-// that would have left, so that the team can see when a chair has passed over it.
+// that would have left, so that the team can see when a chair has passed over it. That tally is
+// always saved, but it can give away a rating, so it's none in what a member is sent.
 pub data Booking {
   date: time.Date,
   hour: Hour,
   seats: List<Seat>,
   suggested_hour: Hour,
-  suggested_highest: Int,
+  suggested_highest: Int?,
 }
 
 pub fn Booking.starts(self) -> Moment { start_of(@date, @hour) }
@@ -59,7 +60,7 @@ pub type Status = booked | held(came: List<Text>) | canceled
 
 pub data Meeting { details: Details, booking: Booking, status: Status = :booked, booked_by: Text }
 
-// Every member may see all of a call, so these go to the page as they're saved.
+// These also go to the page. src/access.stet takes out what only chairs may see.
 pub Seat is Json
 pub Booking is Json
 pub Details is Json

@@ -6,6 +6,7 @@ import server/private_rows
 import ../share/hours { Hours, Offset }
 import ../share/meeting { Meeting }
 import ./facts
+import ./roles { Role }
 import ./state { Person, State }
 
 // ## What anyone who is signed in may see
@@ -25,7 +26,7 @@ pub fn own_hours(db: State, user: User) -> Hours? {
 // ## What members may see
 
 // Someone who is on the team. Only this module can make one, so a query can't skip the check.
-pub check Viewer { pub readonly id: Text }
+pub check Viewer { pub readonly id: Text, is_chair: Bool }
 
 pub fn viewer(db: State, user: User) -> Viewer {
   claim if succeeds {
@@ -37,7 +38,7 @@ pub fn viewer(db: State, user: User) -> Viewer {
       .with_code("not_let_in")
   }
 
-  Viewer { id: user.id }
+  Viewer { id: user.id, is_chair: user.role >= Role.chair.rank() }
 }
 
 // Everyone who has been let in, with their id. Those who have left are still named in old calls.
@@ -53,11 +54,15 @@ pub fn offset_of(db: State, _viewer: Viewer, id: Str) -> Offset? {
   stored.read(private_rows.read_as(stored.owner))?.offset
 }
 
-// Every call, with its id.
+// Every call, with its id. These are as saved, so send only what a list or a chart needs of them.
 pub fn meetings(db: State, _viewer: Viewer) -> List<(Text, Meeting)> { db.meetings.all().to_list() }
 
-pub fn one_meeting(db: State, _viewer: Viewer, id: Str) -> Meeting {
-  db.meetings.get(id) else fail calls.not_found("There's no such call.")
+pub fn one_meeting(db: State, viewer: Viewer, id: Str) -> Meeting {
+  var call = db.meetings.get(id) else fail calls.not_found("There's no such call.")
+
+  // Beside the attendees' tallies, this would tell a member how one of them rated that hour.
+  if not viewer.is_chair { call.booking.suggested_highest = none }
+  call
 }
 
 // Returns none if they've left the team since the mail was queued.

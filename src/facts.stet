@@ -75,7 +75,8 @@ pub spec fn has_true_seats(db: State, booking: Booking, now: Moment) -> Bool {
 // Its suggested hour is open, and would leave the highest tally at `suggested_highest`. Every open
 // hour would leave someone's at least that high.
 pub spec fn has_true_suggestion(db: State, booking: Booking, now: Moment) -> Bool {
-  (seats, best, highest) = (booking.seats, booking.suggested_hour, booking.suggested_highest)
+  (seats, best) = (booking.seats, booking.suggested_hour)
+  highest = booking.suggested_highest else return false
   is_open(db, booking, best, now)
     and (every seat in seats { tally_after(db, seat.person_id, best) <= highest })
     and every hour: Hour {

@@ -52,10 +52,13 @@ test "a member can read a call that they aren't in" with test_tabs {
 test "everyone can see that a chair passed over the suggestion" with test_tabs {
   play(() => {
     team = three_continents()
-    tab = team.ben.client.open_tab("/calls/{team.book(2, 4)}")
+    id = team.book(2, 4)
+    (tab, chairs) =
+      (team.ben.client.open_tab("/calls/{id}"), team.ana.client.open_tab("/calls/{id}"))
     expect table_column(tab, 2)[0] == "Mon 1 Mar, 20:00"
-    expect tab.has_text(css(".reason"), "over the suggested 16:00 UTC")
-    expect tab.has_text(css(".reason"), "at 5, against 3 for the suggestion.")
+    reason = "The chair chose this over the suggested 16:00 UTC. When it was booked, it stood to leave the highest tally at 5"
+    expect tab.texts(css(".reason")) == ["{reason}."]
+    expect chairs.texts(css(".reason")) == ["{reason}, against 3 for the suggestion."]
   })
 }
 

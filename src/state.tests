@@ -129,7 +129,8 @@ fn altered_terms(booking: Booking) -> List<Booking> {
     Booking { ..booking, hour: hour + 1 },
     Booking { ..booking, seats: seats + [seat_at(hour, "dee")] },
     Booking { ..booking, suggested_hour: suggested_hour + 1 },
-    Booking { ..booking, suggested_highest: suggested_highest + 1 },
+    Booking { ..booking, suggested_highest: (suggested_highest else never) + 1 },
+    Booking { ..booking, suggested_highest: none },
   ]
 
   for at, seat in seats {

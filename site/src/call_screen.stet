@@ -123,5 +123,6 @@ fn reason_for(booking: Booking) -> Text {
 
   passed_over =
     "The chair chose this over the suggested {clock.hour_text(booking.suggested_hour)} UTC"
-  "{passed_over}. {effect}, against {booking.suggested_highest} for the suggestion."
+  highest = booking.suggested_highest else return "{passed_over}. {effect}."
+  "{passed_over}. {effect}, against {highest} for the suggestion."
 }
