@@ -162,3 +162,20 @@ test "when an invitation is accepted as it's withdrawn, just one of those happen
     })
   })
 }
+
+test "a chair can list people just as an invitation is withdrawn" with scenarios {
+  play(() => {
+    (admin, (chair, _), (id, _)) =
+      (signed_in("admin"), invited("ann", :chair), open_invitation("bo"))
+    simulate(only: [], () => {
+      _ = tasks.map_index(2, i => {
+        if i == 0 {
+          names = chair.send(Server.people.list()).map(it => copy it.name)
+          expect names == ["Admin", "ann", "bo"] or names == ["Admin", "ann"]
+        } else {
+          admin.send(Server.people.withdraw(id))
+        }
+      })
+    })
+  })
+}
