@@ -7,7 +7,7 @@
 import calls
 import fields
 import server/backend { After, Staff, Tx }
-import server/members
+import server/members { Member }
 import server/password_reset
 import ./account { UserName }
 import ./account_mail
@@ -44,8 +44,16 @@ pub data Account {
 pub Account is fields.Fields
 
 export query list(staff: Staff) -> List<Account> {
-  database.members().list().items.map(member => {
-    person = database.state().people.get(member.id) else panic("joining saves a person")
+  accounts_of(database.members().list().items, database.state(), staff)
+}
+
+// The two are read one after the other, so a change may have come between them.
+fn accounts_of(listed: [Member], db: State, staff: Staff) -> List<Account> {
+  claim never panics
+  claim result.map(it => it.id) == listed.filter(it => db.people.has(it.id)).map(it => it.id)
+
+  listed.map(member => {
+    person = db.people.get(member.id) else panic("joining saves a person")
     Account {
       id: member.id,
       name: person.name,
