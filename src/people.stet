@@ -47,13 +47,13 @@ export query list(staff: Staff) -> List<Account> {
   accounts_of(database.members().list().items, database.state(), staff)
 }
 
-// The two are read one after the other, so a change may have come between them.
+// The two are read one after the other, so someone may have been removed in between.
 fn accounts_of(listed: [Member], db: State, staff: Staff) -> List<Account> {
   claim never panics
   claim result.map(it => it.id) == listed.filter(it => db.people.has(it.id)).map(it => it.id)
 
-  listed.map(member => {
-    person = db.people.get(member.id) else panic("joining saves a person")
+  listed.filter_map(member => {
+    person = try db.people.get(member.id)
     Account {
       id: member.id,
       name: person.name,
