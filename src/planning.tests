@@ -284,3 +284,28 @@ test "the table lists the open hours in order, and a row chooses its hour" with 
     expect tab.is_visible("Ranked 5th of 6") and tab.is_visible("Book 13:00 UTC")
   })
 }
+
+test "a chair who is told to check the ranking again needn't type the call in again"
+    with test_tabs {
+  play(() => {
+    team = three_continents()
+    tab = team.ana.client.open_tab("/plan")
+    tab.click("Book 16:00 UTC")
+    tab.type("Title", "Sync")
+    tab.type("Agenda (optional)", "Version 2.0")
+    team.ben.rate([17], :tiring)
+    wait(15s)
+    tab.click("Book the call")
+    expect tab.has_text(css("dialog"), "Check the ranking again.")
+    tab.click("Back")
+    tab.click("Book 15:00 UTC")
+    expect (tab.value("Title"), tab.value("Agenda (optional)")) == ("Sync", "Version 2.0")
+    tab.click("Book the call")
+    expect tab.texts(css("h1")) == ["Sync"] and tab.is_visible("Version 2.0")
+
+    // The next call starts blank.
+    tab.click("Plan")
+    tab.click("Book 06:00 UTC")
+    expect (tab.value("Title"), tab.value("Agenda (optional)")) == ("", "")
+  })
+}
