@@ -1,8 +1,8 @@
 // Scenes run the real main on a simulated network, disk and clock.
-import test_tabs { css }
+import test_tabs { BrowserTab, css }
 import server/scenarios
 import ./account { joined }  // so that stet eval has it
-import ./sample_team { busy_team }
+import ./sample_team { busy_team, three_continents }
 
 // Starts the server and runs a scene. Put any settings that the server needs here, as in "LIMIT=5".
 pub fn play(scene: fn()) {
@@ -38,4 +38,66 @@ test "a chair who clicks at random never breaks the page" with scenarios, test_t
       .open_tab(each("/", "/plan", "/tally", "/hours"))
       .run_random_steps(40)
   )
+}
+
+// ## Work that hasn't been saved
+
+// The forms that take a while to fill in. Add each new one.
+type LongForm = booking | details | hours
+type Interruption = escape | stray_click | reload | link
+
+// The hours have a screen of their own, and the others are dialogs.
+fn open_form(tab: BrowserTab, form: LongForm) {
+  match form {
+    :booking => tab.click("Book 15:00 UTC")
+    :details => for label in ["More", "Edit details"] { tab.click(label) }
+    :hours => {}
+  }
+}
+
+fn interrupt(tab: BrowserTab, interruption: Interruption) {
+  match interruption {
+    :escape => tab.press("escape")
+    :stray_click => {
+      tab.point_at(css("body"), 2.0, 2.0)
+      tab.pointer_down()
+      tab.pointer_up()
+    }
+    :reload => tab.reload()
+    :link => {
+      address = tab.address()
+      tab.press("escape")
+      tab.click("Tally")
+      if tab.address() != address { tab.back() }
+    }
+  }
+}
+
+// If the page asks before it's left, a test's tab says no.
+test "what someone has entered outlasts an interruption" with scenarios, test_tabs {
+  set_time_limit(2m)
+  play(() => {
+    team = three_continents()
+    (id, form) = (team.book(2, 16), each(LongForm.booking, :details, :hours))
+    tab = team.ana.client.open_tab(match form {
+      :booking => "/plan"
+      :details => "/calls/{id}"
+      :hours => "/hours"
+    })
+
+    open_form(tab, form)
+    if form is :hours {
+      tab.click("12:00, Fine")
+    } else {
+      tab.type("Agenda (optional)", "Version 2.0")
+    }
+
+    interrupt(tab, each(Interruption.escape, :stray_click, :reload, :link))
+    if tab.count(css("dialog")) == 0 { open_form(tab, form) }
+    if form is :hours {
+      expect tab.is_visible("12:00, Forbidden")
+    } else {
+      expect tab.value("Agenda (optional)") == "Version 2.0"
+    }
+  })
 }
