@@ -49,6 +49,7 @@
 - Hours that leave the same highest tally are ranked by the second highest, then the third, and so on. If they tie all the way, the earlier one comes first.
 - A chair may book any open hour. The call then shows everyone that it wasn't the suggested one.
 - A booking is refused if its points, the tallies or the suggestion have changed since the chair saw them.
+- A call's details and my hours stay on my device as a draft until I save them, discard them or sign out. The page also asks before I leave my hours unsaved.
 - Attendees are emailed, with a calendar file, when a call is booked or canceled, unless it's already over or they've left. A change to its title, link or agenda isn't emailed.
 - A call that's still to come is shown by my offset today. Its list of attendees, and its mail, have the offsets from when it was booked.
 - A chair can correct who came at any time, and can change a call's title, link and agenda. A call that has been recorded can't be canceled, and a canceled one can't be brought back.

@@ -58,10 +58,13 @@ fn open_form(tab: BrowserTab, form: LongForm) {
 fn interrupt(tab: BrowserTab, interruption: Interruption) {
   match interruption {
     :escape => tab.press("escape")
-    :stray_click => {
-      tab.point_at(css("body"), 2.0, 2.0)
+    :stray_click => if tab.count(css("dialog")) == 0 {
+      tab.click(css("h1"))
+    } else {
+      tab.point_at(css("dialog"), -10.0, -10.0)  // just outside it
       tab.pointer_down()
       tab.pointer_up()
+      expect tab.count(css("dialog")) == 0
     }
     :reload => tab.reload()
     :link => {

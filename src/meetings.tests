@@ -260,6 +260,11 @@ test "a chair edits a call, and cancels it, which frees its hour" with test_tabs
     tab = team.ana.client.open_tab("/calls/{team.book(2, 16)}")
     tab.click("More")
     tab.click("Edit details")
+    tab.type("Title", "Abandoned")
+    tab.click("Back")
+    tab.click("More")
+    tab.click("Edit details")
+    expect tab.value("Title") == "Sync"
     tab.type("Agenda (optional)", "Version 2.0")
     tab.click("Save details")
     expect tab.is_visible("Version 2.0")

@@ -76,3 +76,33 @@ test "dragging rates each hour that the pointer passes, and hovering rates none"
     expect tab.texts(css(".hour strong"))[11..18].join("") == "0222000"
   })
 }
+
+test "leaving is only questioned while there's something to save" with test_tabs {
+  play(() => {
+    (_, tab) = (joined("ann"), open_blank_tab())
+    tab.set_time_zone("Asia/Kathmandu")
+    tab.visit("/hours")
+    sign_in_by_form(tab, "ann", "a-password")
+    if each(false, true) {
+      tab.click("12:00, Fine")
+      tab.click("Your account")
+      expect tab.address() == "/hours"
+      tab.click("Save my hours")
+    }
+
+    tab.click("Your account")
+    expect tab.address() == "/account"
+  })
+}
+
+test "signing out leaves no unsaved ratings on the device" with test_tabs {
+  play(() => {
+    tab = joined("ann").open_tab("/hours")
+    tab.click("12:00, Fine")
+    tab.set_allowed(:dialogs, true)
+    tab.click("Sign out")
+    sign_in_by_form(tab, "ann", "a-password")
+    tab.visit("/hours")
+    expect tab.is_visible("12:00, Fine") and not tab.is_visible("Discard")
+  })
+}

@@ -12,8 +12,8 @@ import ./reset_screens
 import ./tally_screen
 import ./welcome { Waiting, Welcome }
 
-// The page's settings, which an ordinary app leaves as they are.
-const config = site.Config {}
+// A draft may have someone's ratings, which mustn't be left on a shared device.
+const config = site.Config { erase_unsent_at_sign_out: true }
 
 // This takes a screen's place if there's no such address, or if a query that the screen awaits is
 // refused.

@@ -1,5 +1,6 @@
 // What a chair can do to a call once it's booked.
 import calls
+import drafts
 import editing { Draft }
 import icons { Icon }
 import time
@@ -122,8 +123,9 @@ view DetailsDialog(id: Text, details: Details, on.close) {
         placeholder="https://"
       />
       <div><label>"Agenda (optional)" <textarea value={edit @draft.agenda}></textarea></label></div>
+      <drafts.Autosave name="details"/>
       <footer>
-        <button type="button" on.click={on.close()}>"Back"</button>
+        <button type="button" on.click={form.reset(); on.close()}>"Back"</button>
         <button class="primary">"Save details"</button>
       </footer>
     </form>

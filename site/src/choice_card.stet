@@ -1,10 +1,12 @@
 // The hour that a chair is looking at, with the reasons for its rank and a way to book it.
 import calls { Seen }
+import drafts
+import editing { Draft }
 import router
 import widgets/dialog
 import widgets/toasts
 import ../../share/clock
-import ../../share/meeting { Booking, Seat }
+import ../../share/meeting { Booking, Details, Seat }
 import ../../src/planning { Plan, Timeline }
 import ./explanation { explain, ordinal }
 import ./layout { Field }
@@ -80,9 +82,14 @@ view BookedPoints(timelines: [Timeline]) {
   }
 }
 
+// What's typed is kept until it's booked, since a chair may have to go back for another hour.
 view BookingDialog(offer: Booking, on.close) {
+  var draft = Draft<Details>.blank()
+
   <dialog.Dialog aria-label="Book this call" on.close={on.close()}>
     <form
+      edits={edit @draft}
+      key={1}
       on.submit={
         // allow(unchecked-edit): `offer` is a copy from when the dialog opened, so no refresh changes it.
         id = await Server.planning.book(Seen.of(offer), form)
@@ -96,9 +103,10 @@ view BookingDialog(offer: Booking, on.close) {
           "{offer.seats.size} attendees, {points_text(offer.total_points())} in all. Each of them is emailed, and the time and points are then fixed."
         </p>
       </hgroup>
-      <Field label="Title" name="title" required autofocus autocomplete="off"/>
-      <Field label="Link to join (optional)" name="link" type="url" placeholder="https://"/>
-      <div><label>"Agenda (optional)" <textarea name="agenda"></textarea></label></div>
+      <Field label="Title" value={edit @draft.title} required autofocus autocomplete="off"/>
+      <Field label="Link to join (optional)" value={edit @draft.link} type="url" placeholder="https://"/>
+      <div><label>"Agenda (optional)" <textarea value={edit @draft.agenda}></textarea></label></div>
+      <drafts.Autosave name="booking"/>
       <footer>
         <button type="button" on.click={on.close()}>"Back"</button>
         <button class="primary">"Book the call"</button>

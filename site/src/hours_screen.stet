@@ -1,6 +1,9 @@
 // Where a person sets their offset and rates their own hours.
+import drafts
 import editing { Draft }
+import form_state
 import locale
+import router
 import widgets/toasts
 import ../../share/clock
 import ../../share/hours { Offset, Rating }
@@ -17,6 +20,13 @@ view HoursScreen() at "/hours" in Shell {
     if not @mine.is_saved and @device_offset is some(offset) { new.offset.set(offset) }
   })
 
+  // A draft outlasts a reload, but the planner only goes by what's saved.
+  task guard_unsaved {
+    run while form_state.is_dirty("hours")
+
+    await router.ask_before_leaving("Leave without saving your hours?")
+  }
+
   <title>"My hours"</title>
   <header>
     <hgroup>
@@ -27,6 +37,7 @@ view HoursScreen() at "/hours" in Shell {
     </hgroup>
   </header>
   <form
+    id="hours"
     class="card"
     edits={edit @draft}
     key={1}
@@ -51,6 +62,7 @@ view HoursScreen() at "/hours" in Shell {
       }
     </div>
     <DayPainter ratings={edit @draft.ratings}/>
+    <drafts.Autosave name="hours"/>
     <footer>
       <p class="muted">
         if @mine.is_saved {
