@@ -224,6 +224,21 @@ test "when two chairs record a call at once, one record stands, and it can't be 
   })
 }
 
+test "a chair who is told to check another's record can see it" with test_tabs {
+  play(() => {
+    team = three_continents()
+    id = team.book(1, 14)
+    wait(5h)
+    tab = team.ana.client.open_tab("/calls/{id}")
+    tab.click("Record who came")
+    signed_in("admin").send(recording_of(id, [team.ben]))
+    wait(15s)
+    tab.click("Save attendance")
+    expect tab.has_text(css("dialog"), "Please check it and try again")
+    expect tab.has_text(css("dialog"), "Recorded as there: Ben. Saving replaces that.")
+  })
+}
+
 test "a call that's recorded as it's canceled ends up as just one of those" {
   play(() => {
     team = three_continents()
