@@ -3,7 +3,7 @@ import test_tabs { BrowserTab, css }
 import server/scenarios { anonymous, becomes_true, kill, start, wait }
 import ./account { joined, signed_in }
 import ./main { play }
-import ./sample_team { booking_of, march, recording_of, three_continents }
+import ./sample_team { Member, booking_of, march, recording_of, three_continents }
 import ./team
 import ./planning
 
@@ -236,6 +236,37 @@ test "a chair who is told to check another's record can see it" with test_tabs {
     tab.click("Save attendance")
     expect tab.has_text(css("dialog"), "Please check it and try again")
     expect tab.has_text(css("dialog"), "Recorded as there: Ben. Saving replaces that.")
+  })
+}
+
+test "no record is replaced by a chair who hasn't been shown it" with test_tabs {
+  set_time_limit(2m)
+  play(() => {
+    team = three_continents()
+    (other, id) = (signed_in("admin"), team.book(1, 14))
+    wait(5h)
+    is_correction = each(false, true)
+    if is_correction {
+      other.send(recording_of(id, [team.ana, team.ben, team.chitra]))
+    }
+
+    tab = team.ana.client.open_tab("/calls/{id}")
+    tab.click(if is_correction { "Correct who came" } else { "Record who came" })
+
+    // The page may or may not hear of the other record before it's pressed.
+    (came, names, tallies): (List<Member>, Str, List<Int>) =
+      each(([], "nobody", [0, 0, 0]), ([team.ben, team.chitra], "Ben, Chitra", [0, 0, 2]))
+    tab.set_network(each(:ok, :offline))
+    other.send(recording_of(id, came, other.send(Server.meetings.one(id)).status))
+    wait(15s)
+    tab.set_network(:ok)
+    tab.click("Save attendance")
+    wait(15s)
+    expect team.tallies() == tallies
+    expect tab.has_text(css("dialog"), "Recorded as there: {names}.")
+
+    tab.click("Save attendance")
+    expect team.tallies() == [4, 0, 2]
   })
 }
 
