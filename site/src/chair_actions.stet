@@ -78,6 +78,13 @@ view AttendanceDialog(call: Meeting, roster: [Teammate], on.save: List<Text>, on
   <dialog.Dialog aria-label="Who came?" on.close={on.close()}>
     <form on.submit={await on.save(@came)}>
       <hgroup><h2>"Who came?"</h2><p>"Points count only for those who are ticked."</p></hgroup>
+      // The ticks don't follow another chair's record, and this dialog covers the page that does.
+      if call.status is :held(recorded) {
+        names = recorded.map(id => name_in(roster, id))
+        <p class="alert" role="status">
+          "Recorded as there: {if names.is_empty() { "nobody" } else { names.join(", ") }}. Saving replaces that."
+        </p>
+      }
       <div>
         for seat in call.booking.seats {
           name = name_in(roster, seat.person_id)
