@@ -3,7 +3,7 @@ import test_tabs { BrowserTab, css }
 import server/scenarios { anonymous, becomes_true, kill, start, wait }
 import ./account { joined, signed_in }
 import ./main { play }
-import ./sample_team { Member, booking_of, march, recording_of, three_continents }
+import ./sample_team { Member, Team, booking_of, march, recording_of, three_continents }
 import ./team
 import ./planning
 
@@ -84,6 +84,27 @@ test "a newcomer or a visitor can't see a call or the team" {
     expect newcomer.send(Server.meetings.one(id)) fails e and e.kind is :forbidden
     expect newcomer.send(Server.team.list()) fails e and e.kind is :forbidden
     expect anonymous().send(Server.meetings.one(id)) fails e and e.kind is :signed_out
+  })
+}
+
+// It's on Monday at 14:00 UTC, for Ana and Ben.
+fn call_with_link(team: Team) -> Text {
+  choices = team.ana.client.send(Server.planning.plan(march(1), [team.ana.id, team.ben.id])).choices
+  offer = choices.first_where(choice => choice.hour == 14) else never
+  details = Details { title: "Sync", link: "https://meet.example/abc" }
+  team.ana.client.send(Server.planning.book(Seen.of(offer), details))
+}
+
+test "someone who is late can still join once the chair has taken attendance" with test_tabs {
+  play(() => {
+    team = three_continents()
+    id = call_with_link(team)
+    wait(5h + 5m)
+    team.ana.client.send(recording_of(id, [team.ana]))
+    tab = team.ben.client.open_tab("/")
+    expect tab.is_visible("Happening now")
+    tab.click("See the call")
+    expect tab.attribute("Join the call", "href") == "https://meet.example/abc"
   })
 }
 
