@@ -108,6 +108,28 @@ test "someone who is late can still join once the chair has taken attendance" wi
   })
 }
 
+test "every member has a call's link until it's canceled, or is both over and recorded"
+    with test_tabs {
+  set_time_limit(2m)
+  play(() => {
+    team = three_continents()
+    id = call_with_link(team)
+    (minutes_in, stage) = (each(5, 65), each(Stage.booked, :held, :canceled))
+    wait(5h + 1m * minutes_in)
+    if stage is :held { team.ana.client.send(recording_of(id, [team.ana])) }
+    if stage is :canceled { team.ana.client.send(Server.meetings.cancel(id)) }
+
+    // A call may run over.
+    may_be_on = stage is :booked or (stage is :held and minutes_in < 60)
+    for member in [team.ana, team.ben, team.chitra] {
+      expect member.client.open_tab("/calls/{id}").is_visible("Join the call") == may_be_on
+    }
+
+    is_on = stage is not :canceled and minutes_in < 60
+    expect team.ben.client.open_tab("/").is_visible("Happening now") == is_on
+  })
+}
+
 // ## The first screen
 
 test "the first screen sorts the calls by what became of them, in my own time" with test_tabs {
