@@ -52,6 +52,7 @@
 - A call's details and my hours stay on my device as a draft until I save them, discard them or sign out. The page also asks before I leave my hours unsaved.
 - Attendees are emailed, with a calendar file, when a call is booked or canceled, unless it's already over or they've left. A change to its title, link or agenda isn't emailed.
 - A call that's still to come is shown by my offset today. Its list of attendees, and its mail, have the offsets from when it was booked.
+- Every member has a call's link until it's canceled, or is both over and recorded.
 - A chair can correct who came at any time, and can change a call's title, link and agenda. A call that has been recorded can't be canceled, and a canceled one can't be brought back.
 - Someone who is disabled can't be booked, but keeps their tally and their place in the calls that they were booked into.
 - Someone who is invited, or is given a role, needn't be let in as well.

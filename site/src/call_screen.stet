@@ -41,7 +41,7 @@ view CallScreen(id: Text) at "/calls/{id}" in Shell {
       seat={seat}
       rated={Hours { offset: @mine.shown.offset, ratings: @mine.shown.ratings }}
     />
-  } else if @call.status is :booked {
+  } else if can_join(@call, now.moment) {
     <div class="row">
       <p class="muted">"You aren't booked into this call."</p><JoinLink details={@call.details}/>
     </div>
@@ -74,11 +74,13 @@ view MySeat(id: Str, call: Meeting, seat: Seat, rated: Hours) {
       <strong>"{clock.short_text(call.booking.starts(), @offset)}"</strong>
       <p>{cost_text(call, seat, @is_coming)}</p>
     </div>
-    if @is_coming {
+    if can_join(call, now.moment) {
       <div class="row">
-        <button on.click={save_to_calendar(id, call)}>
-          <Icon name={icons.calendar_plus}/>"Add to my calendar"
-        </button>
+        if @is_coming {
+          <button on.click={save_to_calendar(id, call)}>
+            <Icon name={icons.calendar_plus}/>"Add to my calendar"
+          </button>
+        }
         <JoinLink details={call.details}/>
       </div>
     }
@@ -92,6 +94,15 @@ view MySeat(id: Str, call: Meeting, seat: Seat, rated: Hours) {
 
 fn save_to_calendar(id: Str, call: Meeting) {
   Files.download(File([calendar_file.write(id, call, Clock.now())], calendar_file.file_name))
+}
+
+// A call may run over, and a chair may record who came while it's still going on.
+fn can_join(call: Meeting, at: Moment) -> Bool {
+  match call.status {
+    :booked => true
+    :held(_) => at < call.booking.ends()
+    :canceled => false
+  }
 }
 
 view JoinLink(details: Details) {

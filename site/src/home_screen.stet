@@ -24,6 +24,11 @@ view HomeScreen() at "/" in Shell {
   live coming = @booked.filter(call => now.moment < call.starts + 1h)
   live unrecorded = @booked.filter(call => now.moment >= call.starts + 1h)
 
+  // A call that's under way may already have been recorded.
+  live my_next = @all_calls.first_where(call => {
+    call.my_seat is not none and call.stage is not :canceled and now.moment < call.starts + 1h
+  })
+
   <title>"Calls"</title>
   <header>
     <hgroup>
@@ -34,7 +39,7 @@ view HomeScreen() at "/" in Shell {
   </header>
   if @me.is_chair { <NewcomersReminder/> }
   <HoursReminder mine={@mine}/>
-  if @coming.first_where(call => call.my_seat is not none) is some(next) {
+  if @my_next is some(next) {
     <NextCall call={next} offset={@offset}/>
   }
   <div class="columns">
