@@ -66,3 +66,7 @@ test "a long line is folded between characters, and unfolds to what it was" (cou
   expect folded(line).replace("\r\n ", "") == "{line}\r\n"
   expect folded(line).lines().all(part => part.size <= 75)
 }
+
+test "a line break that's pasted from a slide doesn't spoil the file" {
+  expect escaped("Bugs\u{b}Release") == "Bugs Release"
+}
