@@ -33,13 +33,20 @@ fn stamp(at: Moment) -> Text {
   "{time.format_ms(at).first_bytes(19).replace("-", "").replace(":", "")}Z"
 }
 
+// The format has no way to write most control characters, so a space stands in for those.
 fn escaped(text: Str) -> Text {
-  text
-    .replace("\\", "\\\\")
-    .replace(";", "\\;")
-    .replace(",", "\\,")
-    .replace("\r", "")
-    .replace("\n", "\\n")
+  var out = ""
+  for character in text.chars {
+    match character {
+      '\\' | ';' | ',' => out.add("\\{character}")
+      '\n' => out.add("\\n")
+      '\r' => {}
+      '\u{0}'..='\u{1f}' | '\u{7f}' => out.add(" ")
+      else => out.push_char(character)
+    }
+  }
+
+  out
 }
 
 // A line may have 75 bytes. The rest goes on lines that begin with a space.
