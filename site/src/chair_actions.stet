@@ -132,7 +132,15 @@ view DetailsDialog(id: Text, details: Details, on.close) {
       <div><label>"Agenda (optional)" <textarea value={edit @draft.agenda}></textarea></label></div>
       <drafts.Autosave name="details"/>
       <footer>
-        <button type="button" on.click={form.reset(); on.close()}>"Back"</button>
+        <button
+          type="button"
+          on.click={
+            form.reset()
+            on.close()
+          }
+        >
+          "Back"
+        </button>
         <button class="primary">"Save details"</button>
       </footer>
     </form>

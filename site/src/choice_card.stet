@@ -104,7 +104,12 @@ view BookingDialog(offer: Booking, on.close) {
         </p>
       </hgroup>
       <Field label="Title" value={edit @draft.title} required autofocus autocomplete="off"/>
-      <Field label="Link to join (optional)" value={edit @draft.link} type="url" placeholder="https://"/>
+      <Field
+        label="Link to join (optional)"
+        value={edit @draft.link}
+        type="url"
+        placeholder="https://"
+      />
       <div><label>"Agenda (optional)" <textarea value={edit @draft.agenda}></textarea></label></div>
       <drafts.Autosave name="booking"/>
       <footer>
