@@ -27,8 +27,8 @@ These hold for every change that the server can make, by any route (src/state.st
 These hold for today's queries and mutations, whatever rows are saved. src/facts.stet says what their claims mean.
 - **The planner** plans for just those who were asked for and can be booked. If they're two or more, it offers every open hour and no other, with the suggested one first. No minute of an open hour is forbidden to an attendee, and no open hour would leave the highest tally lower than the suggested one does.
 - **A booking** saves what the chair saw. Each seat has that person's own offset, points and tally. The suggested hour and highest tally that it keeps, as the reason for its hour, were true at that moment.
-- **A tally** is the sum over every saved call, however old. A call adds someone's booked points once, and only if they're recorded as there. The planner ranks by that tally, and the chart is sent the same one, with points for each call that add up to it. The chart leaves out no member who can be booked or has any points.
-- **A record** of who came saves just those who were named, and a valid one is accepted. Saving your hours, editing a call and canceling it each save what was sent.
+- **A tally** is the sum over every saved call, however old. A call adds someone's booked points once, and only if they're recorded as there. The planner ranks by that tally, and the chart is sent the same one, with the right points beside each call, which add up to it. The chart leaves out no member who can be booked or has any points.
+- **A record** of who came saves just those who were named, and a valid one is accepted. Saving your hours, editing a call and canceling it each save what was sent. Recording or canceling a call changes only its status.
 - **Withdrawing an invitation** takes that person off the team. Letting someone in, disabling them or enabling them changes nothing else about their standing.
 - **Privacy** (src/privacy.stet). Changing your ratings makes no difference to any reply or refusal that someone else gets from a query that members may use. A member who opens a call is sent only its details, time, seats, status, who booked it and the suggested hour. Someone who isn't on the team learns nothing from those queries but their own name, standing and hours.
 

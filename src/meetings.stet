@@ -68,10 +68,12 @@ export mutation record(
       and seen.value == was.status
       and every person_id in came { was.booking.has(person_id) })
 
-  // It saves just those who were named, and changes no other call.
+  // It saves just those who were named, and changes nothing else.
   claim if succeeds {
     db.meetings.differs_only_at((old db).meetings, id)
+      and (old db).meetings.row(id) is some(was)
       and db.meetings.row(id)?.status is some(:held(recorded))
+      and db.meetings.row(id) == Meeting { ..was, status: :held(recorded) }
       and every person_id: Text { recorded.has(person_id) == came.has(person_id) }
   }
 
@@ -94,7 +96,8 @@ export mutation record(
 export mutation cancel(chair: Staff, edit db: State, edit tx: Tx, id: Text) {
   claim if succeeds {
     db.meetings.differs_only_at((old db).meetings, id)
-      and db.meetings.row(id)?.status == Status.canceled
+      and (old db).meetings.row(id) is some(was)
+      and db.meetings.row(id) == Meeting { ..was, status: :canceled }
   }
 
   saved = access.meeting_to_change(db, chair, id)

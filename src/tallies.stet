@@ -32,6 +32,16 @@ export query ledger(user: User, db: State) -> Ledger {
     every it in result.burdens { it.earned.sum(points => points else 0) == it.tally }
   }
 
+  // The page pairs `earned` with `held`, so each entry has to be for the call in the same place.
+  claim if succeeds {
+    every it in result.burdens {
+      it.earned.size == result.held.size and every at, shown in result.held {
+        db.meetings.row(shown.id) is some(call)
+          and (it.earned[at] else 0) == meeting.charge(call, it.id)
+      }
+    }
+  }
+
   // A member always gets the chart, and it leaves out nobody who can be booked or has any points.
   claim succeeds == facts.is_on_team(db, user.id)
   claim if succeeds {
@@ -102,6 +112,8 @@ fn burden_of(id: Str, person: Person, every_call: [Meeting], held: [Meeting]) ->
   claim result.id == id and result.has_left == person.is_disabled
   claim result.tally == meeting.burden(every_call, id)
   claim result.earned.sum(points => points else 0) == meeting.burden(held, id)
+  claim result.earned.size == held.size
+    and every at, call in held { (result.earned[at] else 0) == meeting.charge(call, id) }
   claim if meeting.burden(held, id) > 0 { result.earned.any(points => points is not none) }
 
   Burden {
