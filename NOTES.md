@@ -2,10 +2,11 @@
 
 ## Open questions
 - **Should members see which hour was suggested, and what it would have cost?** They see the hour, which shows that no attendee had forbidden it and hints at their ratings. Only chairs see the highest tally that it would have left. If Chitra's tally was 20, well above the others', and that figure is 23, it shows that the hour costs her 3, against rule 2. The figure is saved, so it can be shown to everyone if seeing what a chair's choice cost matters more.
-- **Should calls that are booked, but not yet held, sway the suggestion?** The brief says that points count only for people who attended, so they don't. A chair who books a month of calls at once is therefore offered the same hour each time. The planner shows what each person has booked, and the chair may choose another hour.
+- **Should calls that are booked, but not yet held, sway the suggestion?** The brief says that points count only for people who attended, so they don't. A chair who books a month of calls at once is therefore offered the same hour each time, and the same person can get every late call. The planner shows what each person has booked, and the chair may choose another hour.
 - **Should a newcomer start at 0?** They do, so they get the awkward hours until they've caught up. Their forbidden hours still hold. Tallies are never reset.
 - **Should someone who turns up uninvited earn points?** They don't, since the call was never priced for them.
-- **Should an offset follow daylight saving?** The brief has members enter an offset, so it stays as they entered it, even for a call that's planned for after their clocks change. The page tells them when their device disagrees.
+- **Should an offset follow daylight saving?** The brief has members enter an offset, so it stays as they entered it, even for a call that's planned for after their clocks change. So a call can land in an hour that's really forbidden: 08:00 UTC is midnight at UTC−08:00, but 01:00 once the clocks there go forward. The page tells them when their device disagrees. The alternative is to save a time zone.
+- **Should names be unique?** They aren't, and members can change their own at any time. The planner, the chart and the list of who came show only names, so a chair can't tell two Chitras apart there, and may give one the other's attendance. The alternative is to refuse a name that's in use, or to show chairs the addresses.
 
 ## Rules that must always hold
 

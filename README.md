@@ -30,6 +30,7 @@ These hold for today's queries and mutations, whatever rows are saved. src/facts
 - **A tally** is the sum over every saved call, however old. A call adds someone's booked points once, and only if they're recorded as there. The planner ranks by that tally, and the chart is sent the same one, with the right points beside each call, which add up to it. The chart leaves out no member who can be booked or has any points.
 - **A record** of who came saves just those who were named, and a valid one is accepted. Saving your hours, editing a call and canceling it each save what was sent. Recording or canceling a call changes only its status.
 - **Withdrawing an invitation** takes that person off the team. Letting someone in, disabling them or enabling them changes nothing else about their standing.
+- **The list of people** has each account whose person is still saved, even if someone is removed while it's being read.
 - **Privacy** (src/privacy.stet). Changing your ratings makes no difference to any reply or refusal that someone else gets from a query that members may use. A member who opens a call is sent only its details, time, seats, status, who booked it and the suggested hour. Someone who isn't on the team learns nothing from those queries but their own name, standing and hours.
 
 ### Where the proofs stop
@@ -46,7 +47,7 @@ These hold for today's queries and mutations, whatever rows are saved. src/facts
 - That each saved-data rule refuses a bad change, in src/state.tests. A rule that allowed too much would still be proved.
 - The rest of who can see and do what: roles, invitations, signing in, email addresses, what a chair sees, and what a mutation's reply gives away. Ratings are private rows, which the compiler lets only four listed functions open, and tests compare what outsiders are sent with and without a secret.
 - Everything on the page, including its explanations, its charts and the planner's map of the day, as well as the mail and the calendar file.
-- Stale screens, races, lost replies, crashes and restarts.
+- Stale screens, unsaved drafts, races, lost replies, crashes and restarts.
 
 The search for a request that breaks a rule can't set a password, since that takes a mailed code, and it says so as it runs. Scenes test that route.
 
@@ -55,7 +56,7 @@ The search for a request that breaks a rule can't set a password, since that tak
 - src/ is the server. Start with fairness.stet, which ranks the hours, then state.stet and access.stet. facts.stet and privacy.stet are only for proofs. The scenes in its .tests files drive the real page.
 - site/ is the page, which starts in site/src/app.stet.
 
-The page uses Stet's data table, dialogs, menus, toasts, multi-select, avatars and icons. The planner's map of the day isn't a data table, since it's a picture whose columns are what you choose, and it has no rows to sort or filter. The hours are rated with a brush and not the range slider, which gives only one range. Stet has no part for charts here, so those are drawn by hand.
+The page uses Stet's data table, dialogs, drafts, menus, toasts, multi-select, avatars and icons. The planner's map of the day isn't a data table, since it's a picture whose columns are what you choose, and it has no rows to sort or filter. The hours are rated with a brush and not the range slider, which gives only one range. Stet has no part for charts here, so those are drawn by hand.
 
 ## Putting it online
 Stet's pages are experimental.
