@@ -1,7 +1,7 @@
 import tasks
-import test_tabs { css }
+import test_tabs { css, open_blank_tab }
 import server/scenarios { anonymous, kill, start, wait }
-import ./account { joined, signed_in }
+import ./account { joined, sign_in_by_form, signed_in }
 import ./main { play }
 import ./people { invited }
 import ./sample_team { Team, booking_of, march, member_at, three_continents }
@@ -307,5 +307,18 @@ test "a chair who is told to check the ranking again needn't type the call in ag
     tab.click("Plan")
     tab.click("Book 06:00 UTC")
     expect (tab.value("Title"), tab.value("Agenda (optional)")) == ("", "")
+  })
+}
+
+// 08:00 UTC is midnight in Los Angeles until the clocks go forward on 14 March, and then 01:00.
+test "an hour that will be forbidden once my clocks have changed isn't offered" with test_tabs {
+  play(() => {
+    ((ana, _), _, tab) = (invited("Ana", :chair), member_at("Ben", 60), open_blank_tab())
+    tab.set_time_zone("America/Los_Angeles")
+    tab.visit("/hours")
+    sign_in_by_form(tab, "ana", "a-password")
+    tab.click("Save my hours")
+    expect ana.send(Server.planning.plan(march(9), none)).choices.any(it => it.hour == 8)
+    expect not ana.send(Server.planning.plan(march(16), none)).choices.any(it => it.hour == 8)
   })
 }
