@@ -1,4 +1,5 @@
 // How someone feels about each hour of their day, and what a call would therefore cost them.
+import tzdata
 
 // An hour of the day, which is named by when it begins.
 pub type Hour = Int where 0 <= it < 24
@@ -8,6 +9,9 @@ pub type Points = Int where 0 <= it <= 5
 // How many minutes someone's clocks are ahead of UTC.
 pub type Offset = Int
   where -720 <= it <= 840 and it % 15 == 0, "Choose an offset from UTC−12:00 to UTC+14:00."
+
+// A name in IANA's database of time zones, such as America/Los_Angeles.
+pub type ZoneName = Text where tzdata.load(it) is not none
 
 pub table Rating | points: Points? | label: Str {
   fine           | 0               | "Fine"
@@ -22,7 +26,8 @@ pub table Rating | points: Points? | label: Str {
 // There's a rating for each local hour, starting at midnight.
 pub type Ratings = List<Rating> where it.size == 24, "Rate each of the 24 hours."
 
-pub data Hours { offset: Offset, ratings: Ratings }
+// `offset` only counts for someone who has no zone.
+pub data Hours { offset: Offset, ratings: Ratings, zone: ZoneName? = none }
 
 // What the form offers someone who hasn't saved their own ratings yet.
 table usual_rating(hour: Hour) -> Rating {

@@ -9,6 +9,7 @@ test "someone sets their offset and rates their hours, which outlast a restart" 
   play(() => {
     ann = joined("ann")
     tab = ann.open_tab("/hours")
+    tab.click("Use a fixed offset")
     tab.type("Offset from universal time", "330")
     tab.click("12:00, Fine")
     tab.click("Tiring")
@@ -25,14 +26,15 @@ test "someone sets their offset and rates their hours, which outlast a restart" 
   })
 }
 
-test "the form starts from the device's offset, and offers it once that differs" with test_tabs {
+test "a fixed offset starts from the device's, which is offered once it differs" with test_tabs {
   play(() => {
     (ann, tab) = (joined("ann"), open_blank_tab())
     tab.set_time_zone("Asia/Kathmandu")
     tab.visit("/hours")
     sign_in_by_form(tab, "ann", "a-password")
+    tab.click("Use a fixed offset")
     tab.click("Save my hours")
-    expect ann.send(Server.my_hours.get()).shown.offset == 345
+    expect ann.send(Server.my_hours.get()).shown == HoursForm { ..usual, offset: 345 }
 
     abroad = open_blank_tab()
     abroad.set_time_zone("America/Sao_Paulo")
@@ -40,6 +42,68 @@ test "the form starts from the device's offset, and offers it once that differs"
     expect abroad.value("Offset from universal time") == "345"
     abroad.click("Use this device's offset, UTC−03:00")
     expect abroad.value("Offset from universal time") == "-180"
+  })
+}
+
+test "the form starts with the device's zone, and offers it once that differs" with test_tabs {
+  play(() => {
+    (ann, tab) = (joined("ann"), open_blank_tab())
+    tab.set_time_zone("America/Los_Angeles")
+    tab.visit("/hours")
+    sign_in_by_form(tab, "ann", "a-password")
+    expect tab.value("Time zone") == "America/Los_Angeles"
+    expect not tab.is_visible("Offset from universal time")
+    tab.click("Save my hours")
+    expect ann.send(Server.my_hours.get()).shown.zone == "America/Los_Angeles"
+
+    abroad = open_blank_tab()
+    abroad.set_time_zone("Europe/Berlin")
+    abroad.visit("/hours")
+    expect abroad.value("Time zone") == "America/Los_Angeles"
+    abroad.click("Use this device's zone, Europe/Berlin")
+    expect abroad.value("Time zone") == "Europe/Berlin"
+    abroad.click("Save my hours")
+    expect ann.send(Server.my_hours.get()).shown.zone == "Europe/Berlin"
+  })
+}
+
+test "someone keeps their fixed offset until they choose a zone, and can go back" with test_tabs {
+  play(() => {
+    (ann, fixed) = (joined("ann"), HoursForm { ..usual, offset: -480 })
+    _ = ann.send(Server.my_hours.save(Edit.of(usual, fixed)))
+    tab = ann.open_tab("/hours")
+    tab.click("Save my hours")
+    expect ann.send(Server.my_hours.get()).shown == fixed
+
+    tab.type("Time zone", "los ang")
+    tab.click(css("[role=option]", text: "America/Los_Angeles"))
+    tab.click("Save my hours")
+    kill()
+    start([])
+    tab.reload()
+    expect tab.value("Time zone") == "America/Los_Angeles"
+    expect ann.send(Server.my_hours.get()).shown.zone == "America/Los_Angeles"
+
+    tab.click("Use a fixed offset")
+    tab.click("Save my hours")
+    expect ann.send(Server.my_hours.get()).shown == fixed
+  })
+}
+
+test "a zone that isn't known is refused, and nothing is saved" with test_tabs {
+  play(() => {
+    (ben, berlin) = (joined("ben"), HoursForm { ..usual, zone: "Europe/Berlin" })
+    _ = ben.send(Server.my_hours.save(Edit.of(usual, berlin)))
+    for zone in ["Mars/Olympus", "", "Europe", "../Europe/Berlin", "JST-9"] {
+      saving = Server.my_hours.save(Edit.of(berlin, HoursForm { ..usual, offset: 60, zone }))
+      expect ben.send(saving) fails e and e.message == "That time zone isn't known."
+    }
+
+    tab = ben.open_tab("/hours")
+    tab.type("Time zone", "Mars/Olympus")
+    tab.click("Save my hours")
+    expect tab.is_visible("That time zone isn't known.")
+    expect ben.send(Server.my_hours.get()).shown == berlin
   })
 }
 

@@ -16,11 +16,12 @@ import ./tallies { Ledger }
 import ./team { Teammate }
 
 // Every query that doesn't take `Staff`, with its arguments. Add a case for each new one.
-pub type Query = me | my_hours | team | ledger | meetings | meeting(id: Text)
+pub type Query = me | my_hours | zone_names | team | ledger | meetings | meeting(id: Text)
 
 type Reply =
   | me(Me)
   | my_hours(MyHours)
+  | zone_names(List<Text>)
   | team(List<Teammate>)
   | ledger(Ledger)
   | meetings(List<Summary>)
@@ -33,6 +34,7 @@ fn reply_to(db: State, user: User, asked: Query) -> Reply fails nothing {
     match asked {
       :me => Reply.me(account.me(user, db))
       :my_hours => :my_hours(my_hours.get(user, db))
+      :zone_names => :zone_names(my_hours.zone_names(user))
       :team => :team(team.list(user, db))
       :ledger => :ledger(tallies.ledger(user, db))
       :meetings => :meetings(meetings.list(user, db))

@@ -7,7 +7,7 @@ import ../../src/meetings { Summary }
 import ../../src/my_hours { MyHours }
 import ../../src/people
 import ../../src/team
-import ./hours_screen { offset_of_device }
+import ./clock_fields { offset_of_device }
 import ./layout { Shell }
 import ./now
 import ./parts { PointsSwatch, points_text }

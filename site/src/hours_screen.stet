@@ -1,23 +1,23 @@
-// Where a person sets their offset and rates their own hours.
+// Where a person sets their time zone or offset, and rates their own hours.
 import drafts
 import editing { Draft }
 import form_state
-import locale
 import router
 import widgets/toasts
-import ../../share/clock
-import ../../share/hours { Offset, Rating }
 import ../../src/my_hours
+import ./clock_fields { ClockFields, offset_of_device, zone_of_device }
 import ./day_painter { DayPainter }
 import ./layout { Shell }
 
-const offsets: List<Offset> = List.filled_by(105, quarter => quarter * 15 - 720)
-
 view HoursScreen() at "/hours" in Shell {
   live mine = await Server.my_hours.get()
+  live zone_names = await Server.my_hours.zone_names()
   var device_offset = offset_of_device()
+  var device_zone = zone_of_device(@zone_names)
   var draft = Draft.of(@mine.shown).preset((edit new) => {
-    if not @mine.is_saved and @device_offset is some(offset) { new.offset.set(offset) }
+    if @mine.is_saved { return }
+    if @device_offset is some(offset) { new.offset.set(offset) }
+    new.zone.set(@device_zone)
   })
 
   // A draft outlasts a reload, but the planner only goes by what's saved.
@@ -46,21 +46,7 @@ view HoursScreen() at "/hours" in Shell {
       toasts.show("Your hours have been saved.", kind: :success)
     }
   >
-    <div class="row offset">
-      <label>
-        "Offset from universal time"
-        <select value={edit @draft.offset}>
-          for offset in offsets {
-            <option value={offset}>{clock.offset_text(offset)}</option>
-          }
-        </select>
-      </label>
-      if @device_offset is some(offset) and @draft.offset.value() != offset {
-        <button type="button" on.click={@draft.offset.set(offset)}>
-          "Use this device's offset, {clock.offset_text(offset)}"
-        </button>
-      }
-    </div>
+    <ClockFields zone={edit @draft.zone} offset={edit @draft.offset} zone_names={@zone_names}/>
     <DayPainter ratings={edit @draft.ratings}/>
     <drafts.Autosave name="hours"/>
     <footer>
@@ -74,8 +60,4 @@ view HoursScreen() at "/hours" in Shell {
       <button class="primary">"Save my hours"</button>
     </footer>
   </form>
-}
-
-pub fn offset_of_device() -> Offset? {
-  Offset.of((try locale.utc_offset(Clock.now())).ms() / 60_000)
 }

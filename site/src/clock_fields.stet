@@ -1,0 +1,71 @@
+// Where someone says what their clock goes by: a time zone, or else a fixed offset.
+import editing { Draft }
+import locale
+import text_search
+import widgets/combobox { Option, SelectField }
+import ../../share/clock
+import ../../share/hours { Offset }
+
+const offsets: List<Offset> = List.filled_by(105, quarter => quarter * 15 - 720)
+
+pub view ClockFields(edit zone: Draft<Text?>, edit offset: Draft<Offset>, zone_names: [Text]) {
+  var device_offset = offset_of_device()
+  var device_zone = zone_of_device(zone_names)
+  var search = ""
+  live chosen = @zone.value()
+  live offered = zone_names.filter(name => text_search.contains(name, @search.replace(" ", "_")))
+
+  <div class="row">
+    <div class="zone">
+      <label for="zone">"Time zone"</label>
+      <SelectField
+        id="zone"
+        value={edit @zone}
+        options={@offered.map(name => option_for(name))}
+        saved={@chosen.map(name => option_for(name))}
+        placeholder="None. Search for a city"
+        no_options="No zone has that name. Try a large city near you."
+        not_an_option="That time zone isn't known."
+        on.search={@search = value}
+      />
+    </div>
+    if @device_zone is some(name) and @chosen != name {
+      <button type="button" on.click={@zone.set(name)}>"Use this device's zone, {name}"</button>
+    }
+    if @chosen is not none {
+      <button type="button" on.click={@zone.set(none)}>"Use a fixed offset"</button>
+    }
+  </div>
+  if @chosen is none {
+    <div class="row">
+      <label>
+        "Offset from universal time"
+        <select value={edit @offset}>
+          for choice in offsets {
+            <option value={choice}>{clock.offset_text(choice)}</option>
+          }
+        </select>
+      </label>
+      if @device_offset is some(here) and @offset.value() != here {
+        <button type="button" on.click={@offset.set(here)}>
+          "Use this device's offset, {clock.offset_text(here)}"
+        </button>
+      }
+    </div>
+    <p class="muted">
+      "A fixed offset stays as it is when your clocks change. A time zone follows them."
+    </p>
+  }
+}
+
+fn option_for(name: Str) -> Option { Option { value: name, label: name } }
+
+pub fn offset_of_device() -> Offset? {
+  Offset.of((try locale.utc_offset(Clock.now())).ms() / 60_000)
+}
+
+// A browser may have a zone that's newer than the server's list.
+pub fn zone_of_device(zone_names: [Text]) -> Text? {
+  name = try locale.zone_name()
+  if zone_names.has(name) { name } else { none }
+}
