@@ -2,6 +2,7 @@
 // written in these terms. Nothing here is built. Keep it apart from the code that it judges, or one
 // slip would change both. All that they share is `Hours.points_at`, which has claims of its own.
 import time
+import tzdata
 import server/private_rows
 import ../share/hours { Hour, Hours }
 import ../share/meeting { Booking, Meeting, Seat }
@@ -39,6 +40,27 @@ pub spec fn is_busy(db: State, id: Str, date: time.Date, hour: Hour) -> Bool {
 
 pub spec fn has_begun(date: time.Date, hour: Hour, now: Moment) -> Bool {
   now.micros() >= (date.day_number() * 24 + hour) * 3_600_000_000
+}
+
+// ## What someone's clock shows
+
+// How many minutes it's ahead of UTC at that moment.
+pub spec fn minutes_ahead(rated: Hours, at: Moment) -> Int {
+  if rated.zone is some(name) and tzdata.load(name) is some(rules) {
+    rules.offset_at(at).seconds.floor_div(60)
+  } else {
+    rated.offset
+  }
+}
+
+// At no minute of the call will an attendee's clock show an hour that they've forbidden.
+pub spec fn spares_forbidden_hours(db: State, booking: Booking) -> Bool {
+  every seat in booking.seats {
+    saved_hours(db, seat.person_id) is some(rated) and every minute in 0..60 {
+      ahead = minutes_ahead(rated, booking.starts() + 1m * minute)
+      rated.ratings[(booking.hour * 60 + minute + ahead).floor_mod(1440) / 60] is not :forbidden
+    }
+  }
 }
 
 // ## What makes a booking fair

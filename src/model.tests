@@ -20,8 +20,22 @@ table Who | first_offset: Int {
   dee     | 0
 }
 
+// Each one's clocks go forward an hour in March 2027, on that day and at that minute of it in UTC.
+table Place   | zone: Str             | winter_offset: Int | day: Int | minute: Int {
+  los_angeles | "America/Los_Angeles" | -480               | 14       | 600
+  st_johns    | "America/St_Johns"    | -210               | 14       | 330
+  berlin      | "Europe/Berlin"       | 60                 | 28       | 60
+}
+
 // These are few, so that calls often compete for an hour.
-type MarchDay = Int where 1 <= it <= 3
+table MarchDay    | number: Int {
+  first           | 1
+  second          | 2
+  third           | 3
+  america_changes | 14
+  europe_changes  | 28
+}
+
 type Quarters = Int where -48 <= it <= 56
 type Wait = Int where 1 <= it <= 20
 
@@ -29,6 +43,7 @@ type Wait = Int where 1 <= it <= 20
 type Action =
   | rate(who: Who, local_hour: Hour, rating: Rating)
   | move(who: Who, quarters: Quarters)
+  | choose_zone(who: Who, place: Place)
   | book(day: MarchDay, left_out: List<Who>, rank: u8)
   | record(call: u8, absent: List<Who>)
   | cancel(call: u8)
@@ -40,13 +55,31 @@ type Actions = List<Action> where it.size <= 12
 
 // ## The model, which uses none of the app's logic
 
-data ModelPerson { offset: Int, ratings: List<Rating>, has_left: Bool = false }
-data ModelCall { id: Text, day: Int, hour: Int, points: Map<Who, Int>, status: Status = :booked }
+data ModelPerson {
+  offset: Int,
+  ratings: List<Rating>,
+  place: Place? = none,
+  has_left: Bool = false,
+}
+
+data ModelCall {
+  id: Text,
+  day: Int,
+  hour: Int,
+  points: Map<Who, Int>,
+  offsets: Map<Text, Int>,
+  status: Status = :booked,
+}
 
 // `hours_gone` counts from the midnight before March 1, and the clock is just past that hour.
 data Model { people: Map<Who, ModelPerson>, calls: List<ModelCall> = [], hours_gone: Int = 9 }
 
 fn Model.has_begun(self, day: Int, hour: Int) -> Bool { (day - 1) * 24 + hour <= @hours_gone }
+
+fn ModelPerson.offset_on(self, day: Int, minute: Int) -> Int {
+  place = @place else return @offset
+  place.winter_offset + if (day, minute) >= (place.day, place.minute) { 60 } else { 0 }
+}
 
 // Returns none if they can't come.
 fn Model.cost(self, who: Who, day: Int, hour: Int) -> Int? {
@@ -57,7 +90,8 @@ fn Model.cost(self, who: Who, day: Int, hour: Int) -> Int? {
 
   var worst = 0
   for minute in [0, 15, 30, 45] {
-    local_hour = (1440 + hour * 60 + minute + @people[who].offset) / 60 % 24
+    offset = @people[who].offset_on(day, hour * 60 + minute)
+    local_hour = (1440 + hour * 60 + minute + offset) / 60 % 24
     worst = max(worst, try @people[who].ratings[local_hour].points)
   }
 
@@ -95,8 +129,12 @@ fn Run.book(edit self, day: Int, asked: [Who], rank: Int) {
 
   choice = choices[rank % choices.size]
   points = Map.of(attendees, who => (who, @model.cost(who, day, choice.hour) else never))
+  offsets = Map.of(attendees, who => {
+    (copy @members[who].id, @model.people[who].offset_on(day, choice.hour * 60))
+  })
+
   id = chair.send(booking_of(choice))
-  @model.calls.push(ModelCall { id, day, hour: choice.hour, points })
+  @model.calls.push(ModelCall { id, day, hour: choice.hour, points, offsets })
 }
 
 fn Run.record(edit self, at: Int, absent: [Who]) {
@@ -132,8 +170,14 @@ fn Run.apply(edit self, action: Action) {
     :move(who, quarters) => if not @model.people[who].has_left {
       @members[who].move_to(quarters * 15)
       @model.people[who].offset = quarters * 15
+      @model.people[who].place = none
     }
-    :book(day, left_out, rank) => @book(day, Who.all.filter(who => not left_out.has(who)), rank)
+    :choose_zone(who, place) => if not @model.people[who].has_left {
+      @members[who].choose_zone(place.zone)
+      @model.people[who].place = place
+    }
+    :book(day, left_out, rank) =>
+      @book(day.number, Who.all.filter(who => not left_out.has(who)), rank)
     :record(call, absent) => @record(Int(call) % call_count, absent)
     :cancel(call) => @cancel(Int(call) % call_count)
     :disable_or_enable(who) => if who is not :ana {
@@ -159,6 +203,8 @@ fn Run.compare(self) {
     (chair.send(Server.tallies.ledger()), chair.send(Server.planning.plan(march(3), none)))
   on_team = Who.all.filter(who => not @model.people[who].has_left)
   expect plan.choices.map(choice => Int(choice.hour)) == @ranked_hours(on_team, 3)
+  changing = chair.send(Server.planning.plan(march(14), none))
+  expect changing.choices.map(choice => Int(choice.hour)) == @ranked_hours(on_team, 14)
   for who, member in @members {
     booked =
       @model.calls.sum(it => if it.status is :booked { it.points.get(who) else 0 } else { 0 })
@@ -178,14 +224,18 @@ fn Run.compare(self) {
     expect (saved.date, Int(saved.hour)) == (march(call.day), call.hour)
     expect Map.of(saved.seats, seat => (copy seat.person_id, Int(seat.points)))
       == Map.of(call.points.keys(), who => (copy @members[who].id, call.points[who]))
+    expect Map.of(saved.seats, seat => (copy seat.person_id, Int(seat.offset))) == call.offsets
   }
 }
 
-// So that even a short list of actions has tallies to go by, and calls to record or cancel.
+// So that even a short list of actions has tallies to go by, calls to record or cancel, and a
+// clock that changes during a call.
 const opening: List<Action> = [
-  :book(1, [], 0),
-  :book(1, [:ben], 2),
-  :book(3, [:dee], 0),
+  :book(:first, [], 0),
+  :book(:first, [:ben], 2),
+  :book(:third, [:dee], 0),
+  :choose_zone(:dee, :st_johns),
+  :book(:america_changes, [], 0),
   :wait(10),
   :record(0, [:ben]),
 ]

@@ -56,6 +56,8 @@ export query plan(chair: Staff, now: Now, db: State, date: time.Date?, ids: List
       and facts.has_true_suggestion(db, choice, now)
   }
 
+  claim succeeds and every choice in result.choices { facts.spares_forbidden_hours(db, choice) }
+
   // Every open hour is offered, and the suggested one comes first.
   claim succeeds and every hour: Hour {
     if result.timelines.size >= 2
@@ -123,6 +125,7 @@ export mutation book(
 
   claim if succeeds { facts.has_true_seats(old db, seen.value, tx.now) }
   claim if succeeds { facts.has_true_suggestion(old db, seen.value, tx.now) }
+  claim if succeeds { facts.spares_forbidden_hours(old db, seen.value) }
 
   (date, hour) = (seen.value.date, seen.value.hour)
   ids = seen.value.seats.map(seat => seat.person_id)

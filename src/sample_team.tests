@@ -42,8 +42,13 @@ pub fn march(day: Int) -> time.Date { time.Date.of(2027, 3, day) else panic("the
 pub fn Member.move_to(self, offset: Offset) {
   shown = @client.send(Server.my_hours.get()).shown
   var edited = copy shown
-  edited.offset = offset
+  (edited.offset, edited.zone) = (offset, none)
   _ = @client.send(Server.my_hours.save(Edit.of(shown, edited)))
+}
+
+pub fn Member.choose_zone(self, zone: Str) {
+  shown = @client.send(Server.my_hours.get()).shown
+  _ = @client.send(Server.my_hours.save(Edit.of(shown, HoursForm { ..shown, zone })))
 }
 
 pub fn Member.rating(self, local_hours: [Hour], rating: Rating) -> ExportCall<HoursForm> {
