@@ -1,9 +1,8 @@
 // Writes offsets and times of day. The whole app uses the 24-hour clock, so that people in
-// different countries read the same thing.
+// different countries read the same thing. An offset is in minutes ahead of UTC.
 import time
-import ./hours { Offset }
 
-pub fn offset_text(offset: Offset) -> Text {
+pub fn offset_text(offset: Int) -> Text {
   if offset == 0 { return "UTC" }
   sign = if offset < 0 { "−" } else { "+" }
   "UTC{sign}{minutes_text(offset.abs())}"
@@ -12,23 +11,23 @@ pub fn offset_text(offset: Offset) -> Text {
 pub fn hour_text(hour: Int) -> Text { minutes_text(hour * 60) }
 
 // What the clocks show at this moment, where they have this offset.
-pub fn time_text(at: Moment, offset: Offset = 0) -> Text {
+pub fn time_text(at: Moment, offset: Int = 0) -> Text {
   minutes_text((time.time_of_day(at).ms_since_midnight() / 60_000 + offset).floor_mod(1440))
 }
 
 // The day there, as in "Tue 2 Mar".
-pub fn day_text(at: Moment, offset: Offset = 0) -> Text {
+pub fn day_text(at: Moment, offset: Int = 0) -> Text {
   (date, _) = date_and_year(at + 1m * offset)
   "{weekdays[date.weekday() - 1]} {date.day} {time.month_names[date.month - 1].first_bytes(3)}"
 }
 
 // Both, as in "Tue 2 Mar, 16:00".
-pub fn short_text(at: Moment, offset: Offset = 0) -> Text {
+pub fn short_text(at: Moment, offset: Int = 0) -> Text {
   "{day_text(at, offset)}, {time_text(at, offset)}"
 }
 
 // Both, with the year, as in "Tue 2 Mar 2027, 16:00".
-pub fn full_text(at: Moment, offset: Offset = 0) -> Text {
+pub fn full_text(at: Moment, offset: Int = 0) -> Text {
   "{day_text(at, offset)} {date_and_year(at + 1m * offset).1}, {time_text(at, offset)}"
 }
 

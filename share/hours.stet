@@ -1,5 +1,8 @@
 // How someone feels about each hour of their day, and what a call would therefore cost them.
+import time
 import tzdata
+import zone { Zone }
+import ./meeting { start_of }
 
 // An hour of the day, which is named by when it begins.
 pub type Hour = Int where 0 <= it < 24
@@ -44,29 +47,79 @@ table usual_rating(hour: Hour) -> Rating {
 pub const usual_ratings: Ratings = List.filled_by(24, hour => usual_rating(hour))
 
 // The rating of the local hour that a minute of the UTC day falls in.
-pub fn Hours.rating_at(self, utc_minute: Int) -> Rating {
+pub fn rating_at(ratings: Ratings, utc_minute: Int, offset: Int) -> Rating {
   require 0 <= utc_minute < 1440
 
   // The clocks there are `offset` minutes ahead, which may be on the day before or the day after.
   claim every day in -1..=1 {
     every hour: Hour {
-      if 0 <= utc_minute + @offset - day * 1440 - hour * 60 < 60 { result == @ratings[hour] }
+      if 0 <= utc_minute + offset - day * 1440 - hour * 60 < 60 { result == ratings[hour] }
     }
   }
 
-  @ratings[(utc_minute + @offset).floor_mod(1440) / 60]
+  ratings[(utc_minute + offset).floor_mod(1440) / 60]
 }
 
-// What a call that starts at this UTC hour would cost, or none if it's forbidden. Where an offset
-// isn't a whole number of hours, the call covers parts of two local ones, and the worse one counts.
-pub fn Hours.points_at(self, hour: Hour) -> Points? {
-  claim (result is none) == any minute in 0..60 { @rating_at(hour * 60 + minute) is :forbidden }
+// ## Going by someone's clock
+// Only the server calls these. A page that did would have to download every zone's rules.
+
+// How many minutes their clock is ahead of UTC at that moment. It isn't always an Offset, since the
+// planner takes dates from before clocks were set in quarter hours.
+pub fn Hours.offset_at(self, at: Moment) -> Int {
+  claim result == @minutes_ahead(at)
+
+  @offset_by(@zone_rules(), at)
+}
+
+// What a call that starts at this UTC hour would cost, or none if it's forbidden. It may cover
+// parts of two local hours, and the clocks may change during it, so its worst minute counts.
+pub fn Hours.points_at(self, date: time.Date, hour: Hour) -> Points? {
+  claim (result is none) == any minute in 0..60 { @rating_during(date, hour, minute) is :forbidden }
   claim if result is some(points) {
     every minute in 0..60 {
-      @rating_at(hour * 60 + minute).points is some(rated) and rated <= points
-    } and any minute in 0..60 { @rating_at(hour * 60 + minute).points == points }
+      @rating_during(date, hour, minute).points is some(rated) and rated <= points
+    } and any minute in 0..60 { @rating_during(date, hour, minute).points == points }
   }
 
-  (first, last) = (@rating_at(hour * 60), @rating_at(hour * 60 + 59))
-  max(try first.points, try last.points)
+  (rules, starts) = (@zone_rules(), start_of(date, hour))
+  var worst: Points = 0
+  for minute in 0..60 {
+    invariant every earlier in 0..minute {
+      @rating_during(date, hour, earlier).points is some(rated) and rated <= worst
+    }
+
+    invariant if minute == 0 {
+      worst == 0
+    } else {
+      any earlier in 0..minute { @rating_during(date, hour, earlier).points == worst }
+    }
+
+    offset = @offset_by(rules, starts + 1m * minute)
+    rating = rating_at(@ratings, hour * 60 + minute, offset)
+    prove rating == @rating_during(date, hour, minute)
+    worst = max(worst, try rating.points)
+  }
+
+  worst
+}
+
+fn Hours.zone_rules(self) -> Zone? { tzdata.load(try @zone) }
+
+fn Hours.offset_by(self, rules: Zone?, at: Moment) -> Int {
+  if rules is some(known) { known.offset_at(at).seconds.floor_div(60) } else { @offset }
+}
+
+// The claims have their own versions of `offset_at` and `rating_at`, so that a slip in those is
+// noticed.
+pub spec fn Hours.minutes_ahead(self, at: Moment) -> Int {
+  name = @zone else return @offset
+  (tzdata.load(name) else never).offset_at(at).seconds.floor_div(60)
+}
+
+// Their rating of the hour that their clock shows, this many minutes into a call.
+pub spec fn Hours.rating_during(self, date: time.Date, hour: Hour, minute: Int) -> Rating {
+  opaque
+
+  ahead = @minutes_ahead(start_of(date, hour) + 1m * minute)
+  @ratings[(hour * 60 + minute + ahead).floor_mod(1440) / 60]
 }

@@ -2,7 +2,6 @@
 // written in these terms. Nothing here is built. Keep it apart from the code that it judges, or one
 // slip would change both. All that they share is `Hours.points_at`, which has claims of its own.
 import time
-import tzdata
 import server/private_rows
 import ../share/hours { Hour, Hours }
 import ../share/meeting { Booking, Meeting, Seat }
@@ -42,36 +41,24 @@ pub spec fn has_begun(date: time.Date, hour: Hour, now: Moment) -> Bool {
   now.micros() >= (date.day_number() * 24 + hour) * 3_600_000_000
 }
 
-// ## What someone's clock shows
-
-// How many minutes it's ahead of UTC at that moment.
-pub spec fn minutes_ahead(rated: Hours, at: Moment) -> Int {
-  if rated.zone is some(name) and tzdata.load(name) is some(rules) {
-    rules.offset_at(at).seconds.floor_div(60)
-  } else {
-    rated.offset
-  }
-}
+// ## What makes a booking fair
 
 // At no minute of the call will an attendee's clock show an hour that they've forbidden.
 pub spec fn spares_forbidden_hours(db: State, booking: Booking) -> Bool {
   every seat in booking.seats {
     saved_hours(db, seat.person_id) is some(rated) and every minute in 0..60 {
-      ahead = minutes_ahead(rated, booking.starts() + 1m * minute)
-      rated.ratings[(booking.hour * 60 + minute + ahead).floor_mod(1440) / 60] is not :forbidden
+      rated.rating_during(booking.date, booking.hour, minute) is not :forbidden
     }
   }
 }
 
-// ## What makes a booking fair
-
 // What that hour would cost them, which is none if any minute of it is forbidden.
-pub spec fn cost(db: State, id: Str, hour: Hour) -> Int? {
-  try (try saved_hours(db, id)).points_at(hour)
+pub spec fn cost(db: State, id: Str, date: time.Date, hour: Hour) -> Int? {
+  try (try saved_hours(db, id)).points_at(date, hour)
 }
 
 pub spec fn can_come(db: State, id: Str, date: time.Date, hour: Hour) -> Bool {
-  cost(db, id, hour) is not none and not is_busy(db, id, date, hour)
+  cost(db, id, date, hour) is not none and not is_busy(db, id, date, hour)
 }
 
 // Whether the same people could meet at this hour of the same day.
@@ -80,16 +67,17 @@ pub spec fn is_open(db: State, booking: Booking, hour: Hour, now: Moment) -> Boo
     and every seat in booking.seats { can_come(db, seat.person_id, booking.date, hour) }
 }
 
-pub spec fn tally_after(db: State, id: Str, hour: Hour) -> Int {
-  tally(db, id) + (cost(db, id, hour) else 0)
+pub spec fn tally_after(db: State, id: Str, date: time.Date, hour: Hour) -> Int {
+  tally(db, id) + (cost(db, id, date, hour) else 0)
 }
 
-// Its hour is open, and each seat has that person's own offset, points and tally.
+// Its hour is open, and each seat has that person's own offset at its start, points and tally.
 pub spec fn has_true_seats(db: State, booking: Booking, now: Moment) -> Bool {
   is_open(db, booking, booking.hour, now) and every seat in booking.seats {
     is_on_team(db, seat.person_id)
-      and saved_hours(db, seat.person_id)?.offset == seat.offset
-      and cost(db, seat.person_id, booking.hour) == Int(seat.points)
+      and saved_hours(db, seat.person_id) is some(rated)
+      and rated.minutes_ahead(booking.starts()) == seat.offset
+      and cost(db, seat.person_id, booking.date, booking.hour) == Int(seat.points)
       and tally(db, seat.person_id) == seat.tally
   }
 }
@@ -100,10 +88,14 @@ pub spec fn has_true_suggestion(db: State, booking: Booking, now: Moment) -> Boo
   (seats, best) = (booking.seats, booking.suggested_hour)
   highest = booking.suggested_highest else return false
   is_open(db, booking, best, now)
-    and (every seat in seats { tally_after(db, seat.person_id, best) <= highest })
+    and (every seat in seats {
+      tally_after(db, seat.person_id, booking.date, best) <= highest
+    })
     and every hour: Hour {
       if is_open(db, booking, hour, now) {
-        any seat in seats { tally_after(db, seat.person_id, hour) >= highest }
+        any seat in seats {
+          tally_after(db, seat.person_id, booking.date, hour) >= highest
+        }
       }
     }
 }

@@ -1,28 +1,52 @@
 // Ranks the hours of a day for a call. It works on plain values, and knows nothing of the store.
-import ../share/hours { Hour, Hours }
+import time
+import ../share/hours { Hour, Hours, Points }
+import ../share/meeting
+
+// What a call at one UTC hour would be for someone. `offset` is theirs at its start, and `points`
+// is none if any minute of it is forbidden.
+pub data LocalHour { offset: Int, points: Points? }
+
+pub type LocalHours = List<LocalHour> where it.size == 24
+
+// Ranking looks at each hour many times, so their clock is read just once, here.
+pub fn local_hours(rated: Hours, date: time.Date) -> LocalHours {
+  claim are_local_hours(result, rated, date)
+
+  List.filled_by(24, hour => LocalHour {
+    offset: rated.offset_at(meeting.start_of(date, hour)),
+    points: rated.points_at(date, hour),
+  })
+}
+
+pub spec fn are_local_hours(local: LocalHours, rated: Hours, date: time.Date) -> Bool {
+  every hour: Hour {
+    local[hour].offset == rated.minutes_ahead(meeting.start_of(date, hour))
+      and local[hour].points == rated.points_at(date, hour)
+  }
+}
 
 // `busy` has the UTC hours of that day at which they already have a call.
-pub data Attendee { id: Text, hours: Hours, tally: Int, busy: List<Hour> = [] }
+pub data Attendee { id: Text, hours: LocalHours, tally: Int, busy: List<Hour> = [] }
 
 // The hours before `first_hour` have already begun.
 pub data Day { attendees: List<Attendee>, first_hour: Int = 0 } where not attendees.is_empty()
 
 pub fn Attendee.can_come(self, hour: Hour) -> Bool {
-  @hours.points_at(hour) is not none and not @busy.has(hour)
+  @hours[hour].points is not none and not @busy.has(hour)
 }
 
 pub fn Day.is_open(self, hour: Hour) -> Bool {
   // The claims below would all hold if this closed every hour, so it has to have a reason.
   claim result or hour < @first_hour or any attendee in @attendees {
-    attendee.busy.has(hour)
-      or any minute in 0..60 { attendee.hours.rating_at(hour * 60 + minute) is :forbidden }
+    attendee.busy.has(hour) or attendee.hours[hour].points is none
   }
 
   hour >= @first_hour and @attendees.all(attendee => attendee.can_come(hour))
 }
 
 // Only an open hour is ever ranked, so what this gives for a forbidden one doesn't matter.
-fn Attendee.tally_after(self, hour: Hour) -> Int { @tally + (@hours.points_at(hour) else 0) }
+fn Attendee.tally_after(self, hour: Hour) -> Int { @tally + (@hours[hour].points else 0) }
 
 pub fn Day.highest_after(self, hour: Hour) -> Int {
   claim result == @peak(hour)
@@ -69,12 +93,10 @@ pub fn Day.suggestion(self) -> Hour? {
   // An hour is suggested whenever one is open.
   claim (result is none) == every hour: Hour { not @is_open(hour) }
 
-  // It's still to come, and no minute of it is forbidden to an attendee or taken by another call.
+  // It's still to come, and isn't forbidden to an attendee or taken by another call.
   claim if result is some(best) {
     best >= @first_hour and every attendee in @attendees {
-      not attendee.busy.has(best) and every minute in 0..60 {
-        attendee.hours.rating_at(best * 60 + minute) is not :forbidden
-      }
+      not attendee.busy.has(best) and attendee.hours[best].points is not none
     }
   }
 
@@ -100,9 +122,5 @@ pub spec fn Day.peak(self, hour: Hour) -> Int {
 }
 
 pub spec fn would_reach(attendee: Attendee, hour: Hour) -> Int {
-  if attendee.hours.points_at(hour) is some(points) {
-    attendee.tally + points
-  } else {
-    attendee.tally
-  }
+  if attendee.hours[hour].points is some(points) { attendee.tally + points } else { attendee.tally }
 }

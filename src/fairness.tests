@@ -1,12 +1,16 @@
-import ../share/hours { Rating, usual_ratings }
+import ../share/hours { Offset, Rating, Ratings, usual_ratings }
 
 fn Day.ranked_hours(self) -> List<Hour> { @ranking().map(outcome => outcome.hour) }
+
+fn fixed(offset: Offset, ratings: Ratings) -> LocalHours {
+  local_hours(Hours { offset, ratings }, time.date(Moment.epoch()))
+}
 
 // Someone at UTC to whom every hour is forbidden, apart from those that are listed.
 fn only(tally: Int, rated: [(Hour, Rating)]) -> Attendee {
   var ratings = List.filled(24, Rating.forbidden)
   for (hour, rating) in rated { ratings[hour] = rating }
-  Attendee { id: "someone", hours: Hours { offset: 0, ratings }, tally }
+  Attendee { id: "someone", hours: fixed(0, ratings), tally }
 }
 
 test "the person with the highest tally is spared, even if that costs more points in all" {
@@ -30,7 +34,7 @@ test "hours that have begun or are taken aren't ranked" {
 
 test "over a year of weekly calls, three continents share the burden evenly" {
   var attendees = [-480, 60, 540].map(offset => {
-    Attendee { id: "{offset}", hours: Hours { offset, ratings: usual_ratings }, tally: 0 }
+    Attendee { id: "{offset}", hours: fixed(offset, usual_ratings), tally: 0 }
   })
 
   for _ in 0..52 {
@@ -47,20 +51,25 @@ type SmallTally = Int where 0 <= it <= 8
 type Quarters = Int where -48 <= it <= 56
 data Drawn { quarters: Quarters, tally: SmallTally, changes: List<(Hour, Rating)> }
 
-fn Drawn.attendee(self) -> Attendee {
+fn Drawn.ratings(self) -> Ratings {
   var ratings = copy usual_ratings
   for (hour, rating) in @changes { ratings[hour] = rating }
-  Attendee { id: "someone", hours: Hours { offset: @quarters * 15, ratings }, tally: @tally }
+  ratings
+}
+
+fn Drawn.attendee(self) -> Attendee {
+  Attendee { id: "someone", hours: fixed(@quarters * 15, @ratings()), tally: @tally }
 }
 
 // Walks through the call a minute at a time.
-fn plain_tallies(attendees: [Attendee], hour: Int) -> List<Int>? {
+fn plain_tallies(attendees: [Drawn], hour: Int) -> List<Int>? {
   var tallies = List<Int>()
   for attendee in attendees {
+    ratings = attendee.ratings()
     var worst = 0
     for minute in 0..60 {
-      local_hour = (1440 + hour * 60 + minute + attendee.hours.offset) / 60 % 24
-      worst = max(worst, try attendee.hours.ratings[local_hour].points)
+      local_hour = (1440 + hour * 60 + minute + attendee.quarters * 15) / 60 % 24
+      worst = max(worst, try ratings[local_hour].points)
     }
 
     tallies.push(attendee.tally + worst)
@@ -70,10 +79,11 @@ fn plain_tallies(attendees: [Attendee], hour: Int) -> List<Int>? {
 }
 
 test "the ranking matches a plain model" (first: Drawn, second: Drawn, others: List<Drawn>) {
-  attendees = [first.attendee(), second.attendee()] + others.map(other => other.attendee())
+  drawn = [first, second] + others
+  attendees = drawn.map(it => it.attendee())
   var expected = List<(List<Int>, Hour)>()
   for hour in 0..24 {
-    if plain_tallies(attendees, hour) is some(tallies) { expected.push((tallies, hour)) }
+    if plain_tallies(drawn, hour) is some(tallies) { expected.push((tallies, hour)) }
   }
 
   expect Day { attendees }.ranked_hours() == expected.sorted().map(pair => pair.1)

@@ -1,8 +1,7 @@
 // The tests that `State.rules` and `State.invariants` make of a call. Most take the row as it was,
 // which is none before the call is booked, and as it is.
 import server/private_rows
-import ../share/hours { Hour }
-import ../share/meeting { Meeting, Seat, Status }
+import ../share/meeting { Booking, Meeting, Seat, Status }
 import ./facts
 import ./state { State }
 
@@ -34,13 +33,14 @@ pub fn books_only_the_team(db: State, was: Meeting?, now: Meeting?) -> Bool {
 // A forbidden hour has no points, so no seat in one can pass.
 pub fn is_priced_by_ratings(db: State, was: Meeting?, now: Meeting?) -> Bool {
   (none, some(added)) = (was, now) else return true
-  added.booking.seats.all(seat => matches_ratings(db, seat, added.booking.hour))
+  added.booking.seats.all(seat => matches_ratings(db, seat, added.booking))
 }
 
-fn matches_ratings(db: State, seat: Seat, hour: Hour) -> Bool {
+fn matches_ratings(db: State, seat: Seat, booking: Booking) -> Bool {
   stored = db.hours.get(seat.person_id) else return false
   rated = stored.read(private_rows.read_as(stored.owner)) else return false
-  rated.offset == seat.offset and rated.points_at(hour) == seat.points
+  rated.offset_at(booking.starts()) == seat.offset
+    and rated.points_at(booking.date, booking.hour) == seat.points
 }
 
 // `db` has the call in it, under `id`. Only a new call can clash, since the other rules stop one

@@ -49,6 +49,19 @@ export query one(user: User, db: State, id: Text) -> Meeting {
   access.one_meeting(db, access.viewer(db, user), id)
 }
 
+// How a call falls by the user's hours as they are today, which may not be how it was booked.
+pub data OnMyClock { offset: Int, is_forbidden: Bool }
+
+// Returns none if they haven't saved their hours.
+export query on_my_clock(user: User, db: State, id: Text) -> OnMyClock? {
+  booking = one(user, db, id).booking
+  rated = try access.own_hours(db, user)
+  OnMyClock {
+    offset: rated.offset_at(booking.starts()),
+    is_forbidden: rated.points_at(booking.date, booking.hour) is none,
+  }
+}
+
 // Recording a call again replaces the earlier record, which is how a mistake is corrected.
 // allow(mass-assignment): the status is only compared.
 export mutation record(

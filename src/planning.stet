@@ -2,7 +2,7 @@
 import calls { Seen }
 import time
 import server/backend { Now, Staff, Tx }
-import ../share/hours { Hour, Offset, Points }
+import ../share/hours { Hour, Points }
 import ../share/meeting { Booking, Details, Meeting, Seat }
 import ./access
 import ./facts
@@ -16,11 +16,11 @@ pub data Candidate { key id: Text, name: Text, has_hours: Bool }
 // What one UTC hour would be for one attendee.
 pub type Slot = costs(Points) | forbidden | busy
 
-// An attendee's day, with a slot for each UTC hour.
+// An attendee's day, with an offset and a slot for each UTC hour.
 pub data Timeline {
   key id: Text,
   name: Text,
-  offset: Offset,
+  offsets: List<Int>,
   tally: Int,
   booked_points: Int,
   slots: List<Slot>,
@@ -97,7 +97,7 @@ export query plan(chair: Staff, now: Now, db: State, date: time.Date?, ids: List
     timelines: attendees.map(attendee => Timeline {
       id: attendee.id,
       name: team.get(attendee.id)?.name else panic("attendees are on the team"),
-      offset: attendee.hours.offset,
+      offsets: attendee.hours.map(local => local.offset),
       tally: attendee.tally,
       booked_points: meeting.booked_points_of(meetings, attendee.id),
       slots: List.filled_by(24, hour => slot_of(attendee, hour)),
@@ -162,7 +162,7 @@ fn check_can_come(db: State, attendee: Attendee, hour: Hour) {
 }
 
 fn slot_of(attendee: Attendee, hour: Hour) -> Slot {
-  points = attendee.hours.points_at(hour) else return :forbidden
+  points = attendee.hours[hour].points else return :forbidden
   if attendee.busy.has(hour) { :busy } else { :costs(points) }
 }
 
@@ -196,16 +196,17 @@ fn attendees_for(db: State, chair: Staff, date: time.Date, ids: [Text]) -> List<
 
     if not ids.has(id) { continue }
     rated = access.hours_of(db, chair, id) else continue
-    busy = busy_hours(same_day, id)
-    attendees.push(Attendee { id, hours: rated, tally: meeting.tally_of(meetings, id), busy })
+    (local, busy) = (fairness.local_hours(rated, date), busy_hours(same_day, id))
+    attendees.push(Attendee { id, hours: local, tally: meeting.tally_of(meetings, id), busy })
   }
 
-  attendees.sorted_by(attendee => attendee.hours.offset)
+  attendees.sorted_by(attendee => attendee.hours[0].offset)
 }
 
 spec fn is_as_saved(attendee: Attendee, db: State, date: time.Date) -> Bool {
   facts.is_bookable(db, attendee.id)
-    and facts.saved_hours(db, attendee.id) == attendee.hours
+    and facts.saved_hours(db, attendee.id) is some(rated)
+    and fairness.are_local_hours(attendee.hours, rated, date)
     and attendee.tally == facts.tally(db, attendee.id)
     and every hour: Hour {
       attendee.busy.has(hour) == facts.is_busy(db, attendee.id, date, hour)
@@ -266,8 +267,8 @@ fn booking_at(day: Day, date: time.Date, hour: Hour) -> Booking {
   suggested_hour = day.suggestion() else panic("an hour is open")
   seats = day.attendees.map(attendee => Seat {
     person_id: attendee.id,
-    offset: attendee.hours.offset,
-    points: attendee.hours.points_at(hour) else panic("the hour is open"),
+    offset: attendee.hours[hour].offset,
+    points: attendee.hours[hour].points else panic("the hour is open"),
     tally: attendee.tally,
   })
 
@@ -286,8 +287,8 @@ spec fn is_from(booking: Booking, day: Day) -> Bool {
   booking.seats.size == day.attendees.size
     and (every at, seat in booking.seats {
       seat.person_id == day.attendees[at].id
-        and seat.offset == day.attendees[at].hours.offset
-        and seat.points == day.attendees[at].hours.points_at(booking.hour)
+        and seat.offset == day.attendees[at].hours[booking.hour].offset
+        and seat.points == day.attendees[at].hours[booking.hour].points
         and seat.tally == day.attendees[at].tally
     })
     and booking.suggested_hour == day.suggestion()
@@ -305,20 +306,22 @@ proof fn booking_is_fair(db: State, day: Day, booking: Booking, now: Moment) {
   claim facts.has_true_seats(db, booking, now)
   claim facts.has_true_suggestion(db, booking, now)
 
+  prove every at, attendee in day.attendees {
+    every hour: Hour {
+      facts.can_come(db, booking.seats[at].person_id, booking.date, hour) == attendee.can_come(hour)
+    }
+  }
+
   prove every hour: Hour { day.is_open(hour) == facts.is_open(db, booking, hour, now) }
   prove every hour: Hour {
     every seat in booking.seats {
-      facts.tally_after(db, seat.person_id, hour) <= day.peak(hour)
+      facts.tally_after(db, seat.person_id, booking.date, hour) <= day.peak(hour)
     }
   }
 
   prove every hour: Hour {
-    any seat in booking.seats {
-      facts.tally_after(db, seat.person_id, hour) == day.peak(hour)
-    }
-  } by {
-    prove every at, attendee in day.attendees {
-      facts.tally_after(db, booking.seats[at].person_id, hour)
+    every at, attendee in day.attendees {
+      facts.tally_after(db, booking.seats[at].person_id, booking.date, hour)
         == fairness.would_reach(attendee, hour)
     }
   }

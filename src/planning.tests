@@ -1,10 +1,13 @@
+import calls { Edit }
 import tasks
 import test_tabs { css, open_blank_tab }
 import server/scenarios { anonymous, kill, start, wait }
 import ./account { joined, sign_in_by_form, signed_in }
 import ./main { play }
+import ./meetings
+import ./my_hours { HoursForm }
 import ./people { invited }
-import ./sample_team { Team, booking_of, march, member_at, three_continents }
+import ./sample_team { Team, booking_of, march, member_at, team_with_zones, three_continents }
 
 with scenarios
 
@@ -310,6 +313,8 @@ test "a chair who is told to check the ranking again needn't type the call in ag
   })
 }
 
+// ## When the clocks change
+
 // 08:00 UTC is midnight in Los Angeles until the clocks go forward on 14 March, and then 01:00.
 test "an hour that will be forbidden once my clocks have changed isn't offered" with test_tabs {
   play(() => {
@@ -320,5 +325,80 @@ test "an hour that will be forbidden once my clocks have changed isn't offered" 
     tab.click("Save my hours")
     expect ana.send(Server.planning.plan(march(9), none)).choices.any(it => it.hour == 8)
     expect not ana.send(Server.planning.plan(march(16), none)).choices.any(it => it.hour == 8)
+  })
+}
+
+fn points_for(team: Team, day: Int, hour: Hour) -> List<Points> {
+  team.offer(day, hour).seats.map(seat => seat.points)
+}
+
+test "each hour is priced by the clocks as they'll be then" {
+  play(() => {
+    team = team_with_zones()
+    expect ranked_hours(team, 9) == [16, 15, 6, 7, 17, 5, 14, 8, 13, 18, 4]
+    expect points_for(team, 9, 16) == [1, 0, 3]
+
+    expect ranked_hours(team, 16) == [15, 16, 14, 13, 17, 5, 6, 7, 12, 18, 4]
+    expect points_for(team, 16, 15) == [1, 0, 2]
+    expect team.ana.client.send(booking_of(Booking { ..team.offer(9, 8), date: march(16) })) fails e
+      and e.message == "Ana has marked that hour as forbidden."
+
+    expect (points_for(team, 14, 8)[0], points_for(team, 14, 12)[0]) == (5, 5)
+    expect points_for(team, 30, 3) == [2, 5, 1] and points_for(team, 30, 16) == [0, 1, 3]
+  })
+}
+
+test "on the day of a change, the planner gives local times for each hour" with test_tabs {
+  play(() => {
+    tab = team_with_zones().ana.client.open_tab("/plan?date=2027-03-14&hour=8")
+    expect tab.texts(css(".cell:nth-child(2) small"))[8..13].join(" ")
+      == "00:00 01:00 03:00 04:00 05:00"
+    expect tab.texts(css(".effects .local"))[0] == "Sun 14 Mar, 00:00"
+    expect tab.texts(css(".who small"))[0] == "UTC−08:00 · tally 0"
+    tab.click("12:00 UTC")
+    expect tab.texts(css(".effects .local"))[0] == "Sun 14 Mar, 05:00"
+    expect tab.texts(css(".who small"))[0] == "UTC−07:00 · tally 0"
+  })
+}
+
+// Manila's clocks were once nearly 16 hours behind UTC, and nobody's were set in quarter hours.
+test "the planner takes the first and last dates that there are, with zones" with test_tabs {
+  play(() => {
+    team = team_with_zones()
+    team.chitra.choose_zone("Asia/Manila")
+    tab = team.ana.client.open_tab("/plan?date={each("0000-01-01", "1800-06-01")}")
+    expect tab.is_visible("No hours are left on that date. Choose a later one.")
+    expect tab.texts(css(".who small"))
+      == ["UTC−15:57 · tally 0", "UTC−07:53 · tally 0", "UTC+00:53 · tally 0"]
+
+    tab.visit("/plan?date=9999-07-01&hour=16")
+    expect tab.texts(css(".effects .local"))[0] == "Thu 1 Jul, 09:00"
+    tab.visit("/plan?date=9999-12-31&hour=16")
+    tab.click("Book 16:00 UTC")
+    tab.type("Title", "The last call")
+    tab.click("Book the call")
+    expect tab.texts(css("tbody td:nth-child(2)"))
+      == ["Fri 31 Dec, 08:00", "Fri 31 Dec, 17:00", "Sat 1 Jan, 00:00"]
+  })
+}
+
+test "an hour that a zone forbids as it's booked is either booked at the old offset, or refused" {
+  play(() => {
+    team = three_continents()
+    (ana, booking) = (team.ana.client, booking_of(team.offer(16, 8)))
+    shown = ana.send(Server.my_hours.get()).shown
+    moving =
+      Server.my_hours.save(Edit.of(shown, HoursForm { ..shown, zone: "America/Los_Angeles" }))
+    simulate(only: [], () => {
+      replies =
+        tasks.map_index(2, i => if i == 0 { ana.post_call(booking) } else { ana.post_call(moving) })
+      offsets = ana.send(Server.meetings.list()).map(it => it.my_seat?.offset else never)
+      expect replies[1].status() == 200
+      if replies[0].status() == 200 {
+        expect offsets == [-480]
+      } else {
+        expect offsets.is_empty() and replies[0].contains("Ana has marked that hour as forbidden.")
+      }
+    })
   })
 }

@@ -8,7 +8,7 @@ import ../share/hours { Hours, Ratings }
 import ../share/meeting { Meeting }
 import ./access
 import ./account { Me }
-import ./meetings { Summary }
+import ./meetings { OnMyClock, Summary }
 import ./my_hours { MyHours }
 import ./roles { Role }
 import ./state { State }
@@ -16,7 +16,15 @@ import ./tallies { Ledger }
 import ./team { Teammate }
 
 // Every query that doesn't take `Staff`, with its arguments. Add a case for each new one.
-pub type Query = me | my_hours | zone_names | team | ledger | meetings | meeting(id: Text)
+pub type Query =
+  | me
+  | my_hours
+  | zone_names
+  | team
+  | ledger
+  | meetings
+  | meeting(id: Text)
+  | on_my_clock(id: Text)
 
 type Reply =
   | me(Me)
@@ -26,6 +34,7 @@ type Reply =
   | ledger(Ledger)
   | meetings(List<Summary>)
   | meeting(Meeting)
+  | on_my_clock(OnMyClock?)
   | refused(CallError)
   | failed(error.Error)
 
@@ -39,6 +48,7 @@ fn reply_to(db: State, user: User, asked: Query) -> Reply fails nothing {
       :ledger => :ledger(tallies.ledger(user, db))
       :meetings => :meetings(meetings.list(user, db))
       :meeting(id) => :meeting(meetings.one(user, db, id))
+      :on_my_clock(id) => :on_my_clock(meetings.on_my_clock(user, db, id))
     }
   } catch failure {
     match failure {

@@ -30,6 +30,14 @@ pub fn three_continents() -> Team {
   }
 }
 
+// The same, but Ana's clocks go forward on 14 March at 10:00 UTC, and Ben's on 28 March.
+pub fn team_with_zones() -> Team {
+  team = three_continents()
+  team.ana.choose_zone("America/Los_Angeles")
+  team.ben.choose_zone("Europe/Berlin")
+  team
+}
+
 pub fn member_at(name: Str, offset: Offset, role: Role = :member) -> Member {
   (client, id) = invited(name, role)
   member = Member { client, id }

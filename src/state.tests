@@ -235,6 +235,15 @@ test "an hour that one attendee has forbidden can't be booked at any price" {
   expect refusal_to_save("new", call, before) == pricing_rule
 }
 
+test "a seat follows its attendee's zone, and not the offset that they had before" {
+  at = each(0..3)
+  var before = sample_state(), call = call_at(22)
+  before.hours.put(trio[at], Private(trio[at], Hours { ..usual_hours, zone: "Europe/Berlin" }))
+  expect refusal_to_save("new", call, before) == pricing_rule
+  call.booking.seats[at] = Seat { person_id: trio[at], offset: 60, points: 4, tally: 0 }
+  expect refusal_to_save("new", call, before) is none
+}
+
 test "nobody is booked into two calls at once" {
   var ids: List<Text> = ["dee", "eli"]
   expect refusal_to_save("new", call_at(20, ids: ids)) is none

@@ -3,11 +3,9 @@ import browser
 import icons { Icon }
 import ../../share/calendar_file
 import ../../share/clock
-import ../../share/hours { Hours }
 import ../../share/meeting { Booking, Details, Meeting, Seat }
 import ../../src/account
-import ../../src/meetings
-import ../../src/my_hours
+import ../../src/meetings { OnMyClock }
 import ../../src/team
 import ./chair_actions { ChairActions }
 import ./layout { Shell }
@@ -18,7 +16,7 @@ import ./seat_table { SeatTable }
 view CallScreen(id: Text) at "/calls/{id}" in Shell {
   live call = await Server.meetings.one(id)
   live me = await Server.account.me()
-  live mine = await Server.my_hours.get()
+  live mine = await Server.meetings.on_my_clock(id)
   live roster = await Server.team.list()
   live booking = @call.booking
 
@@ -34,13 +32,8 @@ view CallScreen(id: Text) at "/calls/{id}" in Shell {
   </header>
   if @call.status is :canceled {
     <p class="alert">"This call was canceled, so it adds nothing to anyone's tally."</p>
-  } else if @booking.seat_of(@me.id) is some(seat) {
-    <MySeat
-      id={id}
-      call={@call}
-      seat={seat}
-      rated={Hours { offset: @mine.shown.offset, ratings: @mine.shown.ratings }}
-    />
+  } else if @booking.seat_of(@me.id) is some(seat) and @mine is some(mine) {
+    <MySeat id={id} call={@call} seat={seat} mine={mine}/>
   } else if can_join(@call, now.moment) {
     <div class="row">
       <p class="muted">"You aren't booked into this call."</p><JoinLink details={@call.details}/>
@@ -62,11 +55,11 @@ view CallScreen(id: Text) at "/calls/{id}" in Shell {
   </div>
 }
 
-// A call that's still to come is shown by the person's offset today, since that's the clock they'll
-// be looking at.
-view MySeat(id: Str, call: Meeting, seat: Seat, rated: Hours) {
+// A call that's still to come is shown by what the person's clock will show then, even if they've
+// moved since it was booked.
+view MySeat(id: Str, call: Meeting, seat: Seat, mine: OnMyClock) {
   live is_coming = call.status is :booked and now.moment < call.booking.ends()
-  live offset = if @is_coming { rated.offset } else { seat.offset }
+  live offset = if @is_coming { mine.offset } else { seat.offset }
 
   <div class="card sky headline">
     <div>
@@ -85,7 +78,7 @@ view MySeat(id: Str, call: Meeting, seat: Seat, rated: Hours) {
       </div>
     }
   </div>
-  if @is_coming and rated.points_at(call.booking.hour) is none {
+  if @is_coming and mine.is_forbidden {
     <p class="alert warning">
       "This is now in one of your forbidden hours. A booked call never moves, so tell a chair if you can't come."
     </p>

@@ -14,7 +14,9 @@ pub view DayMap(plan: Plan, selected: Hour?, on.select: Hour) {
       for timeline in plan.timelines {
         <span class="who">
           <strong>{timeline.name}</strong>
-          <small>"{clock.offset_text(timeline.offset)} · tally {timeline.tally}"</small>
+          <small>
+            "{clock.offset_text(timeline.offsets[selected else 0])} · tally {timeline.tally}"
+          </small>
         </span>
       }
       <span class="edge">"Highest tally after"</span>
@@ -58,7 +60,7 @@ view HourColumn(plan: Plan, hour: Hour, ...button) {
 }
 
 view Cell(timeline: Timeline, hour: Hour, starts: Moment) {
-  live local = clock.time_text(starts, timeline.offset)
+  live local = clock.time_text(starts, timeline.offsets[hour])
 
   match timeline.slots[hour] {
     :costs(points) => <span class="cell rated-{rating_for(points).name}">

@@ -1,6 +1,6 @@
 // What someone sees before they're on the team.
 import icons { Icon }
-import ../../share/hours { Hours, usual_ratings }
+import ../../share/hours { rating_at, usual_ratings }
 import ./sign_in { SignInForm }
 
 table City  | label: Str  | offset: Int {
@@ -28,11 +28,9 @@ pub view Welcome() {
 }
 
 view CityDay(city: City) {
-  rated = Hours { offset: city.offset, ratings: usual_ratings }
-
   <small>{city.label}</small>
   for hour in 0..24 {
-    <span class="rated-{rated.rating_at(hour * 60).name}"></span>
+    <span class="rated-{rating_at(usual_ratings, hour * 60, city.offset).name}"></span>
   }
 }
 
