@@ -1,9 +1,9 @@
 // Who may see and do what. Queries and mutations get their rows from these functions, and don't
 // test the user themselves.
 import calls
-import server/backend { Staff, User }
+import server/backend { Now, Staff, User }
 import server/private_rows
-import ../share/hours { Hours, Offset }
+import ../share/hours { Hours }
 import ../share/meeting { Meeting }
 import ./facts
 import ./roles { Role }
@@ -46,12 +46,15 @@ pub fn roster(db: State, _viewer: Viewer) -> List<(Text, Person)> {
   db.people.all().to_list().filter(((_, person)) => person.is_let_in)
 }
 
-// This is all that a member may learn from someone else's hours.
-pub fn offset_of(db: State, _viewer: Viewer, id: Str) -> Offset? {
+pub fn has_hours(db: State, _viewer: Viewer, id: Str) -> Bool { db.hours.has(id) }
+
+// Their offset at present is all that a member may learn from inside someone else's hours.
+pub fn offset_of(db: State, _viewer: Viewer, id: Str, now: Now) -> Int? {
   claim (result is not none) == db.hours.has(id)
+  claim if facts.saved_hours(db, id) is some(rated) { result == rated.minutes_ahead(now) }
 
   stored = try db.hours.get(id)
-  stored.read(private_rows.read_as(stored.owner))?.offset
+  stored.read(private_rows.read_as(stored.owner))?.offset_at(now)
 }
 
 // Every call, with its id. These are as saved, so send only what a list or a chart needs of them.

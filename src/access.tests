@@ -27,7 +27,7 @@ test "each route keeps users apart" with scenarios {
   ])
 }
 
-// The test above lets a `:shared` route send anything. The next five play a scene twice, changing
+// The test above lets a `:shared` route send anything. The next six play a scene twice, changing
 // only a secret, and fail if any route then sends an outsider something different.
 test "only chairs can tell what a member's email address is" with scenarios {
   set_time_limit(5m)
@@ -65,6 +65,24 @@ test "a member can't tell how someone else has rated an hour" with scenarios {
     )
 
     // A chair would be told here whose forbidden hour this is.
+    for outsider in outsiders { try_chairs_writes(outsider, offer, id) }
+  })
+}
+
+// Berlin and Lagos are both at UTC+01:00 until 28 March.
+test "a member can't tell which zone gives someone their offset" with scenarios {
+  set_time_limit(5m)
+  two_worlds.run(play, worlds => {
+    team = three_continents()
+    outsiders = [copy team.chitra.client, anonymous()]
+    _ = worlds.secretly_either(
+      owner: team.ben.client,
+      outsiders: outsiders,
+      () => team.ben.client.post_call(team.ben.choosing_zone("Europe/Berlin")),
+      () => team.ben.client.post_call(team.ben.choosing_zone("Africa/Lagos")),
+    )
+
+    (offer, id) = (team.offer(3, 16), team.book(2, 16))
     for outsider in outsiders { try_chairs_writes(outsider, offer, id) }
   })
 }

@@ -4,7 +4,7 @@ import calls { CallError }
 import error
 import server/backend { Now, Staff, User }
 import server/private_rows { Private }
-import ../share/hours { Hours, Ratings }
+import ../share/hours { Hours }
 import ../share/meeting { Meeting }
 import ./access
 import ./account { Me }
@@ -38,13 +38,13 @@ type Reply =
   | refused(CallError)
   | failed(error.Error)
 
-fn reply_to(db: State, user: User, asked: Query) -> Reply fails nothing {
+fn reply_to(db: State, user: User, now: Now, asked: Query) -> Reply fails nothing {
   {
     match asked {
       :me => Reply.me(account.me(user, db))
       :my_hours => :my_hours(my_hours.get(user, db))
       :zone_names => :zone_names(my_hours.zone_names(user))
-      :team => :team(team.list(user, db))
+      :team => :team(team.list(user, now, db))
       :ledger => :ledger(tallies.ledger(user, db))
       :meetings => :meetings(meetings.list(user, db))
       :meeting(id) => :meeting(meetings.one(user, db, id))
@@ -58,22 +58,29 @@ fn reply_to(db: State, user: User, asked: Query) -> Reply fails nothing {
   }
 }
 
-// Changing someone's ratings makes no difference to what anyone else is told by these queries.
-pub fn ratings_are_hidden(
+// Changing someone's ratings or their zone makes no difference to what anyone else is told by these
+// queries, so long as their offset at present is the same.
+pub fn ratings_and_zones_are_hidden(
   edit db: State,
   user: User,
+  now: Now,
   asked: Query,
   id: Str,
   rated: Hours,
-  other_ratings: Ratings,
+  other: Hours,
 ) -> ProofOnly<Bool> fails nothing {
   claim result
 
-  if user.id == id { return proof_only(true) }
+  if user.id == id or rated.offset_at(now) != other.offset_at(now) { return proof_only(true) }
   db.hours.put(id, Private(id, rated))
-  before = reply_to(db, user, asked)
-  db.hours.put(id, Private(id, Hours { ..rated, ratings: other_ratings }))
-  after = reply_to(db, user, asked)
+  before = reply_to(db, user, now, asked)
+  db.hours.put(id, Private(id, other))
+  after = reply_to(db, user, now, asked)
+  prove if asked is :me | :my_hours | :zone_names | :meeting(_) { identical(before, after) }
+  prove if asked is :on_my_clock(_) { identical(before, after) }
+  prove if asked is :meetings { identical(before, after) }
+  prove if asked is :ledger { identical(before, after) }
+  prove if asked is :team { identical(before, after) }
   proof_only(identical(before, after))
 }
 
@@ -83,6 +90,7 @@ pub fn ratings_are_hidden(
 pub fn the_rest_of_a_call_is_hidden(
   edit db: State,
   user: User,
+  now: Now,
   id: Text,
   call: Meeting,
   other: Meeting,
@@ -91,9 +99,9 @@ pub fn the_rest_of_a_call_is_hidden(
 
   if user.role >= Role.chair.rank() or not look_alike(call, other) { return proof_only(true) }
   db.meetings.put(id, call)
-  before = reply_to(db, user, :meeting(id))
+  before = reply_to(db, user, now, :meeting(id))
   db.meetings.put(id, other)
-  after = reply_to(db, user, :meeting(id))
+  after = reply_to(db, user, now, :meeting(id))
   proof_only(identical(before, after))
 }
 
@@ -105,13 +113,18 @@ fn look_alike(a: Meeting, b: Meeting) -> Bool {
 }
 
 // Someone who isn't on the team is told the same by any two stores that have their own rows.
-pub fn the_team_is_hidden(db: State, other: State, user: User, asked: Query) -> ProofOnly<Bool>
-    fails nothing {
+pub fn the_team_is_hidden(
+  db: State,
+  other: State,
+  user: User,
+  now: Now,
+  asked: Query,
+) -> ProofOnly<Bool> fails nothing {
   claim result
 
   person = db.people.get(user.id) else return proof_only(true)
   if person.is_let_in and not person.is_disabled { return proof_only(true) }
-  (ours, theirs) = (reply_to(db, user, asked), reply_to(other, user, asked))
+  (ours, theirs) = (reply_to(db, user, now, asked), reply_to(other, user, now, asked))
   proof_only(
     not identical(db.people.row(user.id), other.people.row(user.id))
       or not identical(db.hours.row(user.id), other.hours.row(user.id))

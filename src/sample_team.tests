@@ -54,10 +54,12 @@ pub fn Member.move_to(self, offset: Offset) {
   _ = @client.send(Server.my_hours.save(Edit.of(shown, edited)))
 }
 
-pub fn Member.choose_zone(self, zone: Str) {
+pub fn Member.choosing_zone(self, zone: Str) -> ExportCall<HoursForm> {
   shown = @client.send(Server.my_hours.get()).shown
-  _ = @client.send(Server.my_hours.save(Edit.of(shown, HoursForm { ..shown, zone })))
+  Server.my_hours.save(Edit.of(shown, HoursForm { ..shown, zone }))
 }
+
+pub fn Member.choose_zone(self, zone: Str) { _ = @client.send(@choosing_zone(zone)) }
 
 pub fn Member.rating(self, local_hours: [Hour], rating: Rating) -> ExportCall<HoursForm> {
   shown = @client.send(Server.my_hours.get()).shown

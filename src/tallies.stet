@@ -60,7 +60,7 @@ export query ledger(user: User, db: State) -> Ledger {
   prove every id: Text { meeting.burden(held, id) == facts.tally(db, id) }
 
   everyone = access.roster(db, viewer).map(((id, person)) => {
-    is_bookable = not person.is_disabled and access.offset_of(db, viewer, id) is not none
+    is_bookable = not person.is_disabled and access.has_hours(db, viewer, id)
     (burden_of(id, person, every_call, held), is_bookable)
   })
 
