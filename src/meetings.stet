@@ -1,6 +1,7 @@
 // The calls that have been booked, and what a chair does to them afterward.
 import calls { Edit, Seen }
 import server/backend { Staff, Tx, User }
+import ../share/hours { Hours }
 import ../share/meeting { Details, Meeting, Seat, Status }
 import ./access
 import ./facts
@@ -8,10 +9,12 @@ import ./notices
 import ./state { State }
 
 // A line in the list of calls. `my_seat` is none if the user isn't one of its attendees.
+// `my_offset` is their clock's at its start, or 0 if they haven't saved their hours.
 pub data Summary {
   key id: Text,
   title: Text,
   starts: Moment,
+  my_offset: Int,
   stage: Stage,
   booked_count: Int,
   came_count: Int,
@@ -24,15 +27,18 @@ pub type Stage = booked | held | canceled
 // The earliest comes first.
 export query list(user: User, db: State) -> List<Summary> {
   viewer = access.viewer(db, user)
-  summaries = access.meetings(db, viewer).map(((id, saved)) => summary_of(id, saved, viewer.id))
+  rated = access.own_hours(db, user)
+  summaries =
+    access.meetings(db, viewer).map(((id, saved)) => summary_of(id, saved, viewer.id, rated))
   summaries.sorted_by(summary => summary.starts)
 }
 
-fn summary_of(id: Str, saved: Meeting, viewer_id: Str) -> Summary {
+fn summary_of(id: Str, saved: Meeting, viewer_id: Str, rated: Hours?) -> Summary {
   Summary {
     id,
     title: saved.details.title,
     starts: saved.booking.starts(),
+    my_offset: rated?.offset_at(saved.booking.starts()) else 0,
     stage: match saved.status {
       :booked => :booked
       :held(_) => :held

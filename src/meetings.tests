@@ -1,9 +1,11 @@
 import tasks
-import test_tabs { BrowserTab, css }
+import test_tabs { BrowserTab, css, open_blank_tab }
 import server/scenarios { anonymous, becomes_true, kill, start, wait }
-import ./account { joined, signed_in }
+import ./account { joined, sign_in_by_form, signed_in }
 import ./main { play }
-import ./sample_team { Member, Team, booking_of, march, recording_of, three_continents }
+import ./sample_team {
+  Member, Team, booking_of, march, recording_of, team_with_zones, three_continents,
+}
 import ./team
 import ./planning
 
@@ -180,6 +182,73 @@ test "a new team's first screen says what to do, and then follows the others" wi
     expect tab.is_visible("No calls have been held yet.")
     _ = three_continents().book(2, 16)
     expect becomes_true(15s, () => tab.texts(css("#coming a")) == ["Sync"])
+  })
+}
+
+// ## When the clocks change
+
+test "each call is shown by what my clock will show then" with test_tabs {
+  play(() => {
+    team = team_with_zones()
+    (before, _) = (team.book(9, 15), team.book(16, 15))
+    team.ana.client.send(Server.meetings.cancel(team.book(17, 15)))
+    tab = team.ana.client.open_tab("/")
+    expect tab.is_visible("Times are yours, in America/Los_Angeles.")
+    expect tab.texts(css("#coming small"))
+      == ["Tue 9 Mar 2027, 07:00 · 3 attendees", "Tue 16 Mar 2027, 08:00 · 3 attendees"]
+
+    team.ana.client.send(Server.meetings.cancel(before))
+    tab.reload()
+    expect table_column(tab, 2) == ["Wed 17 Mar 2027, 08:00", "Tue 9 Mar 2027, 07:00"]
+    expect tab.texts(css(".headline strong")) == ["Tue 16 Mar, 08:00"]
+    tab.click("See the call")
+    expect tab.is_visible("Your time, UTC−07:00")
+    expect table_column(tab, 2) == ["Tue 16 Mar, 08:00", "Tue 16 Mar, 16:00", "Tue 16 Mar, 20:30"]
+  })
+}
+
+test "choosing a zone leaves a booked call and the tallies as they were" with test_tabs {
+  play(() => {
+    team = three_continents()
+    (held, id) = (team.book(1, 14), team.book(16, 8))
+    wait(6h)
+    team.ana.client.send(recording_of(held, [team.ana, team.ben, team.chitra]))
+    booked = team.ana.client.send(Server.meetings.one(id))
+    team.ana.choose_zone("America/Los_Angeles")
+    expect team.ana.client.send(Server.meetings.one(id)) == booked and team.tallies() == [4, 0, 2]
+
+    tab = team.ana.client.open_tab("/")
+    expect tab.texts(css(".headline strong")) == ["Tue 16 Mar, 01:00"]
+    tab.click("See the call")
+    expect tab.texts(css(".headline strong")) == ["Tue 16 Mar, 01:00"]
+    expect tab.has_text(css(".alert"), "This is now in one of your forbidden hours.")
+    expect table_column(tab, 2)[0] == "Tue 16 Mar, 00:00"
+      and table_column(tab, 3) == ["5", "0", "0"]
+  })
+}
+
+test "my device only disagrees after a clock change if I have a fixed offset" with test_tabs {
+  play(() => {
+    (team, has_zone, tab) = (three_continents(), each(true, false), open_blank_tab())
+    if has_zone { team.ana.choose_zone("America/Los_Angeles") }
+    wait(24h * 13 + 58m)
+    tab.set_time_zone("America/Los_Angeles")
+    tab.visit("/")
+    sign_in_by_form(tab, "ana", "a-password")
+    expect tab.texts(css(".clocks small"))[0] == "UTC−08:00" and tab.count(css(".alert")) == 0
+
+    wait(3m)
+    expect tab.texts(css(".clocks small"))[0] == if has_zone { "UTC−07:00" } else { "UTC−08:00" }
+    expect (tab.count(css(".alert")) == 0) == has_zone
+    tab.reload()
+    expect (tab.count(css(".alert")) == 0) == has_zone
+  })
+}
+
+test "someone whose device isn't in their zone is told" with test_tabs {
+  play(() => {
+    tab = team_with_zones().ana.client.open_tab("/")
+    expect tab.has_text(css(".alert"), "This device is at UTC, but your time zone is at UTC−08:00.")
   })
 }
 

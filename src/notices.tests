@@ -3,7 +3,7 @@ import ./account { signed_in }
 import ./main { play }
 import ./meetings
 import ./people
-import ./sample_team { booking_of, member_at, three_continents }
+import ./sample_team { booking_of, member_at, team_with_zones, three_continents }
 
 with scenarios
 
@@ -27,6 +27,15 @@ test "each attendee is mailed their own time and points, and nobody else is" {
     expect newest_mail("ben", since).contains("Tue 2 Mar 2027, 05:00 (UTC+01:00). It adds 5 points")
     expect newest_mail("chitra", since).contains("https://app.example/calls/{id}")
     expect mail_count("dee", since) == 0
+  })
+}
+
+test "the mail has the offset that someone's zone will have at the call's start" {
+  play(() => {
+    (team, since) = (team_with_zones(), checkpoint())
+    _ = team.book(16, 15)
+    expect newest_mail("ana", since).contains("Tue 16 Mar 2027, 08:00 (UTC−07:00). It adds 1 point")
+    expect newest_mail("ben", since).contains("Tue 16 Mar 2027, 16:00 (UTC+01:00).")
   })
 }
 

@@ -19,6 +19,7 @@ test "the open hours are ranked, and each has everyone's points" {
   play(() => {
     team = three_continents()
     expect ranked_hours(team, 2) == [16, 15, 6, 7, 17, 5, 14, 8, 13, 18, 4]
+    expect ranked_hours(team, 16) == ranked_hours(team, 2)  // A fixed offset never changes.
     expect team.offer(2, 16).seats.map(seat => seat.points) == [1, 0, 3]
     expect (team.offer(2, 4).suggested_hour, team.offer(2, 4).suggested_highest) == (16, 3)
   })

@@ -9,7 +9,7 @@ import ../../share/hours { Offset }
 const offsets: List<Offset> = List.filled_by(105, quarter => quarter * 15 - 720)
 
 pub view ClockFields(edit zone: Draft<Text?>, edit offset: Draft<Offset>, zone_names: [Text]) {
-  var device_offset = offset_of_device()
+  var device_offset = offset_on_device(Clock.now())
   var device_zone = zone_of_device(zone_names)
   var search = ""
   live chosen = @zone.value()
@@ -60,8 +60,9 @@ pub view ClockFields(edit zone: Draft<Text?>, edit offset: Draft<Offset>, zone_n
 
 fn option_for(name: Str) -> Option { Option { value: name, label: name } }
 
-pub fn offset_of_device() -> Offset? {
-  Offset.of((try locale.utc_offset(Clock.now())).ms() / 60_000)
+// The device's own offset, or else what its rules give for the zone that's named.
+pub fn offset_on_device(at: Moment, zone: Str = "") -> Offset? {
+  Offset.of((try locale.utc_offset(at, zone)).ms() / 60_000)
 }
 
 // A browser may have a zone that's newer than the server's list.

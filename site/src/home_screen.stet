@@ -1,13 +1,12 @@
 // The first screen has the user's next call, and every other call that the team has booked.
 import widgets/relative_time { RelativeTime }
 import ../../share/clock
-import ../../share/hours { Offset }
 import ../../src/account
 import ../../src/meetings { Summary }
 import ../../src/my_hours { MyHours }
 import ../../src/people
 import ../../src/team
-import ./clock_fields { offset_of_device }
+import ./clock_fields { offset_on_device }
 import ./layout { Shell }
 import ./now
 import ./parts { PointsSwatch, points_text }
@@ -19,7 +18,6 @@ view HomeScreen() at "/" in Shell {
   live mine = await Server.my_hours.get()
   live roster = await Server.team.list()
   live all_calls = await Server.meetings.list()
-  live offset = @mine.shown.offset
   live booked = @all_calls.filter(call => call.stage is :booked)
   live coming = @booked.filter(call => now.moment < call.starts + 1h)
   live unrecorded = @booked.filter(call => now.moment >= call.starts + 1h)
@@ -33,23 +31,27 @@ view HomeScreen() at "/" in Shell {
   <header>
     <hgroup>
       <h1>"Calls"</h1>
-      <p>"Times are yours, at {clock.offset_text(@offset)}."</p>
+      if @mine.shown.zone is some(zone) {
+        <p>"Times are yours, in {zone}."</p>
+      } else {
+        <p>"Times are yours, at {clock.offset_text(@mine.shown.offset)}."</p>
+      }
     </hgroup>
     if @me.is_chair { <a class="button primary" href="/plan">"Plan a call"</a> }
   </header>
   if @me.is_chair { <NewcomersReminder/> }
   <HoursReminder mine={@mine}/>
   if @my_next is some(next) {
-    <NextCall call={next} offset={@offset}/>
+    <NextCall call={next}/>
   }
   <div class="columns">
     <section class="wide stack">
       <h2>"Coming up"</h2>
       if @coming.is_empty() { <p class="empty">"No calls are booked."</p> }
-      <CallList id="coming" listed={@coming} offset={@offset}/>
+      <CallList id="coming" listed={@coming}/>
       if not @unrecorded.is_empty() {
         <h2>"Waiting for a chair to record who came"</h2>
-        <CallList id="unrecorded" listed={@unrecorded} offset={@offset}/>
+        <CallList id="unrecorded" listed={@unrecorded}/>
       }
     </section>
     <section class="stack">
@@ -59,7 +61,7 @@ view HomeScreen() at "/" in Shell {
   </div>
   <section class="stack">
     <h2>"Held and canceled"</h2>
-    <PastCalls listed={@all_calls.filter(call => call.stage is not :booked)} offset={@offset}/>
+    <PastCalls listed={@all_calls.filter(call => call.stage is not :booked)}/>
   </section>
 }
 
@@ -76,10 +78,10 @@ view NewcomersReminder() {
   }
 }
 
-// An offset doesn't follow daylight saving, so this is how someone hears that theirs is out of
+// This is how someone hears that they've left their zone, or that their fixed offset is out of
 // date.
 view HoursReminder(mine: MyHours) {
-  var device_offset = offset_of_device()
+  live here = offset_on_device(now.moment)
 
   if not mine.is_saved {
     <div class="card sky headline">
@@ -89,7 +91,19 @@ view HoursReminder(mine: MyHours) {
       </div>
       <a class="button" href="/hours">"Rate my hours"</a>
     </div>
-  } else if @device_offset is some(offset) and offset != mine.shown.offset {
+  } else if mine.shown.zone is some(zone) {
+    // The device gives both offsets, for one moment, so a clock change can't come between them.
+    if (@here, offset_on_device(now.moment, zone)) is (some(offset), some(home))
+        and offset != home {
+      <p class="alert warning">
+        <span>
+          "This device is at {clock.offset_text(offset)}, but your time zone is at {clock.offset_text(home)}. If you've moved, "
+          <a href="/hours">"update your time zone"</a>
+          "."
+        </span>
+      </p>
+    }
+  } else if @here is some(offset) and offset != mine.shown.offset {
     <p class="alert warning">
       <span>
         "This device is at {clock.offset_text(offset)}, but your offset is {clock.offset_text(mine.shown.offset)}. If your clocks have changed, "
@@ -100,7 +114,7 @@ view HoursReminder(mine: MyHours) {
   }
 }
 
-view NextCall(call: Summary, offset: Offset) {
+view NextCall(call: Summary) {
   <div class="card sky headline">
     <div>
       <small>
@@ -110,20 +124,22 @@ view NextCall(call: Summary, offset: Offset) {
           "Your next call, " <RelativeTime at={call.starts}/>
         }
       </small>
-      <strong>"{clock.short_text(call.starts, offset)}"</strong>
+      <strong>"{clock.short_text(call.starts, call.my_offset)}"</strong>
       <p>"{call.title} · {points_text(call.my_seat?.points else 0)} if you come"</p>
     </div>
     <a class="button" href="/calls/{call.id}">"See the call"</a>
   </div>
 }
 
-view CallList(listed: [Summary], offset: Offset, ...ul) {
+view CallList(listed: [Summary], ...ul) {
   <ul class="list" ...>
     for call in listed {
       <li>
         <div>
           <a href="/calls/{call.id}">{call.title}</a>
-          <small>"{clock.full_text(call.starts, offset)} · {call.booked_count} attendees"</small>
+          <small>
+            "{clock.full_text(call.starts, call.my_offset)} · {call.booked_count} attendees"
+          </small>
         </div>
         if call.my_seat is some(seat) {
           <span class="row cost">

@@ -5,14 +5,14 @@ import form_state
 import router
 import widgets/toasts
 import ../../src/my_hours
-import ./clock_fields { ClockFields, offset_of_device, zone_of_device }
+import ./clock_fields { ClockFields, offset_on_device, zone_of_device }
 import ./day_painter { DayPainter }
 import ./layout { Shell }
 
 view HoursScreen() at "/hours" in Shell {
   live mine = await Server.my_hours.get()
   live zone_names = await Server.my_hours.zone_names()
-  var device_offset = offset_of_device()
+  var device_offset = offset_on_device(Clock.now())
   var device_zone = zone_of_device(@zone_names)
   var draft = Draft.of(@mine.shown).preset((edit new) => {
     if @mine.is_saved { return }

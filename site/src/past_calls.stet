@@ -2,14 +2,21 @@
 import fields
 import extra/data_table { column }
 import ../../share/clock
-import ../../share/hours { Offset }
 import ../../src/meetings { Summary }
 
-pub data PastRow { id: Text, title: Text, starts: Moment, turnout: Text, part: Text, points: Int }
+pub data PastRow {
+  id: Text,
+  title: Text,
+  starts: Moment,
+  offset: Int,
+  turnout: Text,
+  part: Text,
+  points: Int,
+}
 
 pub PastRow is fields.Fields
 
-pub view PastCalls(listed: [Summary], offset: Offset) {
+pub view PastCalls(listed: [Summary]) {
   live rows = listed.map(row_for)
   live columns = [
     column("title", "Call", cell_class: "wrap"),
@@ -29,7 +36,7 @@ pub view PastCalls(listed: [Summary], offset: Offset) {
     view cell(row, field) {
       match field {
         "title" => <a class="row-link" href="/calls/{row.id}">{row.title}</a>
-        "starts" => "{clock.full_text(row.starts, offset)}"
+        "starts" => "{clock.full_text(row.starts, row.offset)}"
         else => "{@table.cell_text(row, field)}"
       }
     }
@@ -43,6 +50,7 @@ fn row_for(call: Summary) -> PastRow {
     id: call.id,
     title: call.title,
     starts: call.starts,
+    offset: call.my_offset,
     turnout: if is_held { "{call.came_count} of {call.booked_count} came" } else { "Canceled" },
     part: if call.i_came {
       "Came"

@@ -2,7 +2,6 @@
 import icons { Icon }
 import time
 import ../../share/clock
-import ../../share/hours { Offset }
 import ../../src/team { Teammate }
 import ./now
 import ./parts { Person }
@@ -26,6 +25,4 @@ pub view TeamClocks(roster: [Teammate]) {
   </ul>
 }
 
-fn is_daytime(at: Moment, offset: Offset) -> Bool {
-  6 <= time.time_of_day(at + 1m * offset).hour < 19
-}
+fn is_daytime(at: Moment, offset: Int) -> Bool { 6 <= time.time_of_day(at + 1m * offset).hour < 19 }
