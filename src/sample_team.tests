@@ -11,6 +11,7 @@ import time
 import server/scenarios { TestClient, wait }
 import ../share/hours { Hour, Offset, Rating }
 import ../share/meeting { Booking, Details, Status }
+import ./account
 import ./people { invited }
 import ./roles { Role }
 import ./meetings
@@ -60,6 +61,10 @@ pub fn Member.choosing_zone(self, zone: Str) -> ExportCall<HoursForm> {
 }
 
 pub fn Member.choose_zone(self, zone: Str) { _ = @client.send(@choosing_zone(zone)) }
+
+pub fn Member.rename(self, name: account.UserName) {
+  _ = @client.send(Server.account.rename(Edit.of(@client.send(Server.account.me()).name, name)))
+}
 
 pub fn Member.rating(self, local_hours: [Hour], rating: Rating) -> ExportCall<HoursForm> {
   shown = @client.send(Server.my_hours.get()).shown
