@@ -1,11 +1,11 @@
-import test_tabs { css }
+import test_tabs { BrowserTab, css }
 import server/scenarios { wait }
 import ./account { signed_in }
 import ./main { play }
 import ./meetings
 import ./people
 import ./planning
-import ./sample_team { team_with_zones, three_continents }
+import ./sample_team { recording_of, team_with_zones, three_continents }
 import ./tallies
 
 with scenarios
@@ -59,5 +59,51 @@ test "a chair records the right one of two Chitras, until Ben takes back his nam
       tab.click(screen)
       expect not tab.screen().contains("@")
     }
+  })
+}
+
+// Whatever the screen has on it, each mention of the shared name is followed by an address, and no
+// other address is shown.
+fn expect_told_apart(tab: BrowserTab) {
+  shown = tab.screen().lower_ascii()
+  after_names = shown.split_text("jo lee").list().map(it => Text(it))
+  expect shown.contains("ben@example.com") and not shown.contains("ana@example.com")
+  for rest in after_names[1..] {
+    next = rest.replace("|", "").replace("(", "")
+    expect next.trim().starts_with("ben@example.com")
+      or next.trim().starts_with("chitra@example.com")
+  }
+}
+
+test "a chair is never shown a shared name without its address" with test_tabs {
+  set_time_limit(2m)
+  play(() => {
+    sample = three_continents()
+    (id, _) = (sample.book(1, 18), sample.book(9, 18))
+    wait(10h)
+    sample.ana.client.send(recording_of(id, [sample.ben, sample.chitra]))
+    sample.chitra.rename("Jo Lee")
+    sample.ben.rename("JO LEE ")
+    if each(false, true) {
+      sample.ana.client.send(Server.people.set_disabled(sample.chitra.id, true))
+    }
+
+    tab = sample.ana.client.open_tab("/calls/{id}")
+    expect_told_apart(tab)
+    tab.click("Correct who came")
+    expect_told_apart(tab)
+    tab.visit("/tally?person={sample.ben.id}")
+    expect_told_apart(tab)
+    tab.visit("/plan?hour=16")
+    expect_told_apart(tab)
+
+    tab.click("Book 16:00 UTC")
+    tab.type("Title", "Sync")
+    sample.ben.rate([5, 6, 7, 8, 9, 14, 15, 16, 17, 18, 19], :forbidden)
+    wait(15s)
+    tab.click("Book the call")
+    expect tab.has_text(css("dialog"), "(ben@example.com) has marked that hour as forbidden.")
+    tab.click("Back")
+    expect_told_apart(tab)
   })
 }
