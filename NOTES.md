@@ -1,7 +1,7 @@
 # Notes
 
 ## Open questions
-None.
+- **Should "The team right now" show a chair the addresses of namesakes too?** It doesn't, since the ticket's list of places leaves it out, and nothing is decided there.
 
 ## Rules that must always hold
 

@@ -31,6 +31,7 @@ These hold for today's queries and mutations, whatever rows are saved. src/facts
 - **A record** of who came saves just those who were named, and a valid one is accepted. Saving your hours, editing a call and canceling it each save what was sent. Recording or canceling a call changes only its status.
 - **Withdrawing an invitation** takes that person off the team. Letting someone in, disabling them or enabling them changes nothing else about their standing.
 - **The list of people** has each account whose person is still saved, even if someone is removed while it's being read.
+- **Namesakes.** The query for their email addresses sends none to anyone below a chair.
 - **Privacy** (src/privacy.stet). So long as your present offset is the same, changing your ratings or your time zone makes no difference to any reply or refusal that someone else gets from a query that members may use. A member who opens a call is sent only its details, time, seats, status, who booked it and the suggested hour. Someone who isn't on the team learns nothing from those queries but their own name, standing and hours, and the list of zones.
 
 ### Where the proofs stop
@@ -47,6 +48,7 @@ These hold for today's queries and mutations, whatever rows are saved. src/facts
 - That a zone's offsets are the real ones, which is tried for a few zones and dates, and that every offset a zone will have fits in a saved call.
 - That each saved-data rule refuses a bad change, in src/state.tests. A rule that allowed too much would still be proved.
 - The rest of who can see and do what: roles, invitations, signing in, email addresses, what a chair sees, and what a mutation's reply gives away. Ratings are private rows, which the compiler lets only four listed functions open, and tests compare what outsiders are sent with and without a secret.
+- Which names count as the same, and that a chair sees an address beside each.
 - Everything on the page, including its explanations, its charts and the planner's map of the day, as well as the mail and the calendar file.
 - Stale screens, unsaved drafts, races, lost replies, crashes and restarts.
 

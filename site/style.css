@@ -14,9 +14,12 @@ fieldset[name=code] { display: contents }
 .alert { max-width: none }
 .columns { --column-width: 22rem }
 .stack { align-content: start }
+#zone { width: 18rem }
 .me { display: flex; align-items: center; gap: .5rem; color: inherit; text-decoration: none }
 .person { display: inline-flex; align-items: center; gap: .5rem; min-width: 0; font-weight: 500 }
 .person .name { overflow: hidden; text-overflow: ellipsis; white-space: nowrap }
+.namesake { display: grid; min-width: 0; line-height: 1.25; text-align: start }
+.namesake small { font-weight: 400; overflow-wrap: anywhere; white-space: normal }
 
 /* Ratings run from daylight to midnight. Each also shows its points, so color is never all there is. */
 .rated-fine { --fill: light-dark(#fdf6dd, #2e2c26); --ink: light-dark(#5c4a12, #e4dcc0) }

@@ -1,10 +1,13 @@
 // Who may see and do what. Queries and mutations get their rows from these functions, and don't
 // test the user themselves.
 import calls
+import unicode
 import server/backend { Now, Staff, User }
+import server/members { Members }
 import server/private_rows
 import ../share/hours { Hours }
 import ../share/meeting { Meeting }
+import ../share/names { Namesakes }
 import ./facts
 import ./roles { Role }
 import ./state { Person, State }
@@ -73,7 +76,34 @@ pub fn meeting_to_mail(db: State, person_id: Str, id: Str) -> Meeting? {
   if db.people.get(person_id)?.is_on_team() == true { db.meetings.get(id) } else { none }
 }
 
+pub fn namesakes(db: State, viewer: Viewer, accounts: Members) -> Namesakes {
+  claim viewer.is_chair or result.emails.size == 0
+
+  if viewer.is_chair { all_namesakes(db, accounts) } else { Namesakes {} }
+}
+
 // ## What chairs may see and do
+
+pub fn label_of(db: State, _chair: Staff, accounts: Members, id: Str) -> Text {
+  all_namesakes(db, accounts).label(id, db.people.get(id)?.name else panic("they're saved"))
+}
+
+// A query reads the accounts apart from `db`, so someone may have just been removed from them.
+fn all_namesakes(db: State, accounts: Members) -> Namesakes {
+  var ids_by_name = Map<Text, List<Text>>(), found = Namesakes {}
+  for (id, person) in db.people.all().to_list() {
+    if not person.is_let_in { continue }
+    key = unicode.name_key(unicode.words(person.name).join(" "))
+    ids_by_name.get_or_insert(key, []).push(id)
+  }
+
+  for _, ids in ids_by_name {
+    if ids.size < 2 { continue }
+    for id in ids { found.emails[id] = accounts.get(id)?.name else continue }
+  }
+
+  found
+}
 
 pub fn hours_of(db: State, _chair: Staff, id: Str) -> Hours? {
   claim result == facts.saved_hours(db, id) and (result is not none) == db.hours.has(id)

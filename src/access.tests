@@ -20,6 +20,7 @@ test "each route keeps users apart" with scenarios {
     :shared("/_calls/account/join"),
     :shared("/_calls/reset/*"),
     :shared("/_calls/team/list"),
+    :shared("/_calls/team/namesakes"),
     :shared("/_calls/tallies/ledger"),
     :shared("/_calls/meetings/list"),
     :shared("/_calls/meetings/one"),
@@ -35,6 +36,7 @@ test "only chairs can tell what a member's email address is" with scenarios {
     (admin, team) = (signed_in("admin"), three_continents())
     (offer, id) = (team.offer(3, 16), team.book(2, 16))
     outsiders = [copy team.ben.client, anonymous()]
+    team.chitra.rename("Ann")  // so that a chair is sent the address as a namesake's too
     _ = worlds.secretly_either(
       owner: admin,
       outsiders: outsiders,

@@ -2,6 +2,7 @@
 import calls { Seen }
 import time
 import server/backend { Now, Staff, Tx }
+import server/members { Members }
 import ../share/hours { Hour, Points }
 import ../share/meeting { Booking, Details, Meeting, Seat }
 import ./access
@@ -136,7 +137,7 @@ export mutation book(
 
   if attendees.size < 2 { fail calls.invalid("A call needs at least two attendees.") }
   if tx.now >= meeting.start_of(date, hour) { fail calls.invalid("That hour has already begun.") }
-  for attendee in attendees { check_can_come(db, attendee, hour) }
+  for attendee in attendees { check_can_come(db, chair, tx.members, attendee, hour) }
 
   day = Day { attendees, first_hour: first_hour_of(date, tx.now) }
   booking = booking_at(day, date, hour)
@@ -152,13 +153,14 @@ export mutation book(
   id
 }
 
-fn check_can_come(db: State, attendee: Attendee, hour: Hour) {
-  name = db.people.get(attendee.id)?.name else panic("attendees are on the team")
-  match slot_of(attendee, hour) {
-    :forbidden => fail calls.invalid("{name} has marked that hour as forbidden.")
-    :busy => fail calls.invalid("{name} already has a call at that hour.")
-    :costs(_) => {}
+fn check_can_come(db: State, chair: Staff, accounts: Members, attendee: Attendee, hour: Hour) {
+  reason = match slot_of(attendee, hour) {
+    :forbidden => "has marked that hour as forbidden"
+    :busy => "already has a call at that hour"
+    :costs(_) => return
   }
+
+  fail calls.invalid("{access.label_of(db, chair, accounts, attendee.id)} {reason}.")
 }
 
 fn slot_of(attendee: Attendee, hour: Hour) -> Slot {

@@ -16,6 +16,7 @@ import ./tallies { Ledger }
 import ./team { Teammate }
 
 // Every query that doesn't take `Staff`, with its arguments. Add a case for each new one.
+// `team.namesakes` can't be listed, since it doesn't take the State, so it has a claim of its own.
 pub type Query =
   | me
   | my_hours

@@ -1,6 +1,6 @@
 import test_tabs { BrowserTab, css }
 import server/scenarios { wait }
-import ./account { signed_in }
+import ./account { joined, signed_in }
 import ./main { play }
 import ./meetings
 import ./people
@@ -69,7 +69,7 @@ fn expect_told_apart(tab: BrowserTab) {
   after_names = shown.split_text("jo lee").list().map(it => Text(it))
   expect shown.contains("ben@example.com") and not shown.contains("ana@example.com")
   for rest in after_names[1..] {
-    next = rest.replace("|", "").replace("(", "")
+    next = rest.replace("(left)", "").replace("(", "")
     expect next.trim().starts_with("ben@example.com")
       or next.trim().starts_with("chitra@example.com")
   }
@@ -99,11 +99,31 @@ test "a chair is never shown a shared name without its address" with test_tabs {
 
     tab.click("Book 16:00 UTC")
     tab.type("Title", "Sync")
-    sample.ben.rate([5, 6, 7, 8, 9, 14, 15, 16, 17, 18, 19], :forbidden)
+    sample.ben.rate([17], :forbidden)
     wait(15s)
     tab.click("Book the call")
     expect tab.has_text(css("dialog"), "(ben@example.com) has marked that hour as forbidden.")
     tab.click("Back")
+    sample.ben.rate([0, 5, 6, 7, 8, 9, 14, 15, 16, 17, 18, 19, 20, 21, 22, 23], :forbidden)
+    wait(15s)
+    expect tab.is_visible("No hour on that date is open to everyone.")
     expect_told_apart(tab)
+  })
+}
+
+test "names are the same but for capitals and spaces, and only a chair is sent the addresses" {
+  play(() => {
+    sample = three_continents()
+    newcomer = joined("stranger")
+    sample_team.Member { client: newcomer, id: "" }.rename("Ana")
+    sample.chitra.rename("Zoë Weiß")
+    for (name, is_same) in [
+      (" ZOË   WEISS ", true), ("zoë weiß", true), ("ZoëWeiß", false), ("Zoe Weiß", false),
+    ] {
+      sample.ben.rename(name)
+      sent = sample.ana.client.send(Server.team.namesakes()).emails.values().join(" ")
+      expect sent == if is_same { "ben@example.com chitra@example.com" } else { "" }
+      expect sample.chitra.client.send(Server.team.namesakes()).emails.size == 0
+    }
   })
 }

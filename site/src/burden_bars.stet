@@ -1,22 +1,26 @@
 // A bar for each person's tally, which is split by how bad the hours were.
 import ../../share/hours { Rating }
+import ../../share/names { Namesakes }
 import ../../src/tallies { Burden }
 import ./parts { Person, points_text }
 
 const costly: List<Rating> = [:brutal, :painful, :tiring, :awkward, :slight]
 
-pub view BurdenBars(burdens: [Burden], chosen_id: Str, on.choose: Text) {
+pub view BurdenBars(burdens: [Burden], namesakes: Namesakes, chosen_id: Str, on.choose: Text) {
   live scale = max(burdens.map(it => it.tally + it.booked_points).max() else 0, 1)
 
   <div class="bars">
     for burden in burdens {
       <button
         class="plain burden"
-        aria-label="{burden.name}, {points_text(burden.tally)}"
+        aria-label="{namesakes.label(burden.id, burden.name)}, {points_text(burden.tally)}"
         aria-pressed={burden.id == chosen_id}
         on.click={on.choose(burden.id)}
       >
-        <Person name={if burden.has_left { "{burden.name} (left)" } else { burden.name }}/>
+        <Person
+          name={if burden.has_left { "{burden.name} (left)" } else { burden.name }}
+          email={namesakes.email_of(burden.id)}
+        />
         <span class="bar">
           for rating in costly {
             points = points_rated(burden, rating)

@@ -1,8 +1,9 @@
 // How each tally has grown, with a line for each person and a step along for each call.
 import ../../share/clock
+import ../../share/names { Namesakes }
 import ../../src/tallies { Burden, Ledger }
 
-pub view BurdenLines(ledger: Ledger, chosen: Burden) {
+pub view BurdenLines(ledger: Ledger, namesakes: Namesakes, chosen: Burden) {
   // The axis has four equal steps, each of a whole number of points.
   live step = max((ledger.burdens.map(burden => burden.tally).max() else 0).ceil_div(4), 1)
   live top = @step * 4
@@ -16,13 +17,15 @@ pub view BurdenLines(ledger: Ledger, chosen: Burden) {
         viewBox="0 0 {ledger.held.size} {@top}"
         preserveAspectRatio="none"
         role="img"
-        aria-label="Each tally after each call. {chosen.name}'s has reached {chosen.tally}."
+        aria-label="Each tally after each call. {namesakes.label(chosen.id, chosen.name)}'s has reached {chosen.tally}."
       >
         for mark in 0..=4 {
           <line x1="0" x2={ledger.held.size} y1={mark * @step} y2={mark * @step}/>
         }
         for burden in ledger.burdens if burden.id != chosen.id {
-          <polyline points={line_of(burden, @top)}><title>{burden.name}</title></polyline>
+          <polyline points={line_of(burden, @top)}>
+            <title>{namesakes.label(burden.id, burden.name)}</title>
+          </polyline>
         }
         <polyline class="chosen" points={line_of(chosen, @top)}/>
       </svg>
@@ -32,7 +35,7 @@ pub view BurdenLines(ledger: Ledger, chosen: Burden) {
       </div>
     </div>
     <p class="legend muted">
-      <span><span class="key chosen"></span>{chosen.name}</span>
+      <span><span class="key chosen"></span>{namesakes.label(chosen.id, chosen.name)}</span>
       <span><span class="key"></span>"Everyone else"</span>
     </p>
   } else {

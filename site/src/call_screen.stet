@@ -10,7 +10,7 @@ import ../../src/team
 import ./chair_actions { ChairActions }
 import ./layout { Shell }
 import ./now
-import ./parts { name_in, points_text }
+import ./parts { label_in, points_text }
 import ./seat_table { SeatTable }
 
 view CallScreen(id: Text) at "/calls/{id}" in Shell {
@@ -18,6 +18,7 @@ view CallScreen(id: Text) at "/calls/{id}" in Shell {
   live me = await Server.account.me()
   live mine = await Server.meetings.on_my_clock(id)
   live roster = await Server.team.list()
+  live namesakes = await Server.team.namesakes()
   live booking = @call.booking
 
   <title>{@call.details.title}</title>
@@ -25,10 +26,12 @@ view CallScreen(id: Text) at "/calls/{id}" in Shell {
     <hgroup>
       <h1>{@call.details.title}</h1>
       <p>
-        "{clock.full_text(@booking.starts())} UTC · booked by {name_in(@roster, @call.booked_by)}"
+        "{clock.full_text(@booking.starts())} UTC · booked by {label_in(@roster, @namesakes, @call.booked_by)}"
       </p>
     </hgroup>
-    if @me.is_chair { <ChairActions id={id} call={@call} roster={@roster}/> }
+    if @me.is_chair {
+      <ChairActions id={id} namesakes={@namesakes} call={@call} roster={@roster}/>
+    }
   </header>
   if @call.status is :canceled {
     <p class="alert">"This call was canceled, so it adds nothing to anyone's tally."</p>
@@ -42,7 +45,7 @@ view CallScreen(id: Text) at "/calls/{id}" in Shell {
   <div class="columns">
     <section class="wide stack">
       <h2>"Attendees"</h2>
-      <SeatTable call={@call} roster={@roster}/>
+      <SeatTable call={@call} namesakes={@namesakes} roster={@roster}/>
     </section>
     <section class="stack">
       <h2>"Why this hour"</h2>

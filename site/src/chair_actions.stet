@@ -7,13 +7,14 @@ import time
 import widgets/dialog
 import widgets/menus { Menu, MenuItem, MenuLink }
 import ../../share/meeting { Details, Meeting }
+import ../../share/names { Namesakes }
 import ../../src/meetings
 import ../../src/team { Teammate }
 import ./layout { Field }
 import ./now
-import ./parts { Person, name_in, points_text }
+import ./parts { Person, label_in, name_in, points_text }
 
-pub view ChairActions(id: Text, call: Meeting, roster: [Teammate]) {
+pub view ChairActions(id: Text, namesakes: Namesakes, call: Meeting, roster: [Teammate]) {
   live decision = calls.deciding_on(call.status)
   live attendee_ids = call.booking.seats.map(seat => seat.person_id).join(",")
   live next_date = time.date(max(call.booking.starts() + 24h * 7, now.moment + 24h))
@@ -51,6 +52,7 @@ pub view ChairActions(id: Text, call: Meeting, roster: [Teammate]) {
   if @is_recording {
     <AttendanceDialog
       call={call}
+      namesakes={namesakes}
       roster={roster}
       on.save={
         await Server.meetings.record(id, @decision.seen, value)
@@ -65,7 +67,13 @@ pub view ChairActions(id: Text, call: Meeting, roster: [Teammate]) {
 }
 
 // Most people come, so a first record starts with everyone ticked.
-view AttendanceDialog(call: Meeting, roster: [Teammate], on.save: List<Text>, on.close) {
+view AttendanceDialog(
+  call: Meeting,
+  namesakes: Namesakes,
+  roster: [Teammate],
+  on.save: List<Text>,
+  on.close,
+) {
   var came = call.booking.seats
     .map(seat => seat.person_id)
     .filter(id => call.status is :booked or call.was_attended_by(id))
@@ -80,7 +88,7 @@ view AttendanceDialog(call: Meeting, roster: [Teammate], on.save: List<Text>, on
       <hgroup><h2>"Who came?"</h2><p>"Points count only for those who are ticked."</p></hgroup>
       // The ticks don't follow another chair's record, and this dialog covers the page that does.
       if call.status is :held(recorded) {
-        names = recorded.map(id => name_in(roster, id))
+        names = recorded.map(id => label_in(roster, namesakes, id))
         <p class="alert" role="status">
           "Recorded as there: {if names.is_empty() { "nobody" } else { names.join(", ") }}. Saving replaces that."
         </p>
@@ -92,11 +100,11 @@ view AttendanceDialog(call: Meeting, roster: [Teammate], on.save: List<Text>, on
           <label class="attendee">
             <input
               type="checkbox"
-              aria-label="{name} came"
+              aria-label="{namesakes.label(seat.person_id, name)} came"
               checked={has_come}
               on.change={mark(seat.person_id, checked)}
             />
-            <Person name={name}/>
+            <Person name={name} email={namesakes.email_of(seat.person_id)}/>
             <span class="muted" class.missed={not has_come}>{points_text(seat.points)}</span>
           </label>
         }

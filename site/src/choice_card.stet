@@ -7,12 +7,13 @@ import widgets/dialog
 import widgets/toasts
 import ../../share/clock
 import ../../share/meeting { Booking, Details, Seat }
+import ../../share/names { Namesakes }
 import ../../src/planning { Plan, Timeline }
 import ./explanation { explain, ordinal }
 import ./layout { Field }
 import ./parts { Person, points_text, rating_for }
 
-pub view ChoiceCard(plan: Plan, choice: Booking) {
+pub view ChoiceCard(plan: Plan, namesakes: Namesakes, choice: Booking) {
   live rank = 1 + (plan.choices.find_where(it => it.hour == choice.hour) else 0)
 
   // The dialog keeps the choice as it was when it opened, so the ranking can't move under it.
@@ -31,7 +32,7 @@ pub view ChoiceCard(plan: Plan, choice: Booking) {
         <h2>"{clock.short_text(choice.starts())} UTC"</h2>
       </div>
       <ul class="reasons">
-        for reason in explain(plan, choice) { <li>{reason}</li> }
+        for reason in explain(plan, namesakes, choice) { <li>{reason}</li> }
       </ul>
       <button on.click={@being_booked = choice}>"Book {clock.hour_text(choice.hour)} UTC"</button>
     </div>
@@ -40,10 +41,10 @@ pub view ChoiceCard(plan: Plan, choice: Booking) {
       <ul class="effects">
         for timeline in plan.timelines {
           seat = choice.seat_of(timeline.id) else continue
-          <Effect timeline={timeline} seat={seat} choice={choice}/>
+          <Effect timeline={timeline} namesakes={namesakes} seat={seat} choice={choice}/>
         }
       </ul>
-      <BookedPoints timelines={plan.timelines}/>
+      <BookedPoints timelines={plan.timelines} namesakes={namesakes}/>
     </div>
   </div>
   if @being_booked is some(offer) {
@@ -51,11 +52,11 @@ pub view ChoiceCard(plan: Plan, choice: Booking) {
   }
 }
 
-view Effect(timeline: Timeline, seat: Seat, choice: Booking) {
+view Effect(timeline: Timeline, namesakes: Namesakes, seat: Seat, choice: Booking) {
   live scale = max(choice.highest(), 10)
 
   <li>
-    <Person name={timeline.name}/>
+    <Person name={timeline.name} email={namesakes.email_of(timeline.id)}/>
     <span class="local muted">"{clock.short_text(choice.starts(), seat.offset)}"</span>
     <span class="bar" aria-hidden="true">
       <span class="so-far" style.width="{seat.tally * 100 / @scale}%"></span>
@@ -71,9 +72,10 @@ view Effect(timeline: Timeline, seat: Seat, choice: Booking) {
 }
 
 // The ranking leaves these out, so a chair who books several calls ahead should know of them.
-view BookedPoints(timelines: [Timeline]) {
-  live notes =
-    timelines.filter(it => it.booked_points > 0).map(it => "{it.name} {it.booked_points}")
+view BookedPoints(timelines: [Timeline], namesakes: Namesakes) {
+  live notes = timelines
+    .filter(it => it.booked_points > 0)
+    .map(it => "{namesakes.label(it.id, it.name)} {it.booked_points}")
 
   if not @notes.is_empty() {
     <small class="muted booked">

@@ -1,2 +1,2 @@
 .row { align-items: end }
-.zone { display: grid; flex: 0 1 20rem; gap: .375rem }
+.zone { display: grid; gap: .375rem }

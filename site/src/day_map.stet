@@ -3,17 +3,19 @@ import icons { Icon }
 import ../../share/clock
 import ../../share/hours { Hour }
 import ../../share/meeting
+import ../../share/names { Namesakes }
 import ../../src/planning { Plan, Timeline }
 import ./explanation { ordinal }
 import ./parts { rating_for }
 
-pub view DayMap(plan: Plan, selected: Hour?, on.select: Hour) {
+pub view DayMap(plan: Plan, namesakes: Namesakes, selected: Hour?, on.select: Hour) {
   <div class="map" role="group" aria-label="The hours of the day">
     <div class="column names">
       <span class="edge">"Hour in UTC"</span>
       for timeline in plan.timelines {
         <span class="who">
           <strong>{timeline.name}</strong>
+          if namesakes.email_of(timeline.id) is some(email) { <small class="email">{email}</small> }
           <small>
             "{clock.offset_text(timeline.offsets[selected else 0])} · tally {timeline.tally}"
           </small>
@@ -24,6 +26,7 @@ pub view DayMap(plan: Plan, selected: Hour?, on.select: Hour) {
     for hour in 0..24 {
       <HourColumn
         plan={plan}
+        namesakes={namesakes}
         hour={hour}
         aria-pressed={selected == hour}
         on.click={on.select(hour)}
@@ -37,7 +40,7 @@ pub view DayMap(plan: Plan, selected: Hour?, on.select: Hour) {
   </p>
 }
 
-view HourColumn(plan: Plan, hour: Hour, ...button) {
+view HourColumn(plan: Plan, namesakes: Namesakes, hour: Hour, ...button) {
   live place = plan.choices.find_where(choice => choice.hour == hour)
 
   <button
@@ -46,7 +49,7 @@ view HourColumn(plan: Plan, hour: Hour, ...button) {
     class.best={@place == 0}
     class.past={hour < plan.first_hour}
     disabled={@place is none}
-    aria-label="{clock.hour_text(hour)} UTC, {standing(plan, hour, @place)}"
+    aria-label="{clock.hour_text(hour)} UTC, {standing(plan, namesakes, hour, @place)}"
     ...
   >
     <span class="edge utc">"{hour.zero_pad(2)}"</span>
@@ -73,9 +76,9 @@ view Cell(timeline: Timeline, hour: Hour, starts: Moment) {
   }
 }
 
-fn standing(plan: Plan, hour: Hour, place: Int?) -> Text {
+fn standing(plan: Plan, namesakes: Namesakes, hour: Hour, place: Int?) -> Text {
   if place is some(at) { return "ranked {ordinal(at + 1)}" }
   if hour < plan.first_hour { return "already begun" }
   blocked = plan.timelines.filter(timeline => timeline.slots[hour] is not :costs(_))
-  "not open to {blocked.map(timeline => timeline.name).join(", ")}"
+  "not open to {blocked.map(timeline => namesakes.label(timeline.id, timeline.name)).join(", ")}"
 }

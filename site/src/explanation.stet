@@ -1,13 +1,15 @@
 // Puts the ranking's reasons into words.
 import ../../share/clock
 import ../../share/meeting { Booking }
+import ../../share/names { Namesakes }
 import ../../src/planning { Plan, Timeline }
 import ./parts { points_text }
 
 // Why `choice` has its place among the plan's choices, a sentence at a time.
-pub fn explain(plan: Plan, choice: Booking) -> List<Text> {
+pub fn explain(plan: Plan, namesakes: Namesakes, choice: Booking) -> List<Text> {
   best = plan.choices.first() else return []
-  highest = "It leaves the highest tally at {choice.highest()} ({highest_names(plan, choice)})"
+  highest =
+    "It leaves the highest tally at {choice.highest()} ({highest_names(plan, namesakes, choice)})"
   if choice.hour != best.hour {
     return ["{highest}.", "Beside the suggested {hour_of(best)}, it {shortfall(choice, best)}."]
   }
@@ -29,9 +31,13 @@ pub fn explain(plan: Plan, choice: Booking) -> List<Text> {
 }
 
 // The attendees whose tally would be the highest, or how many they are if that's a crowd.
-pub fn highest_names(plan: Plan, choice: Booking) -> Text {
+pub fn highest_names(plan: Plan, namesakes: Namesakes, choice: Booking) -> Text {
   at_top = plan.timelines.filter(it => choice.seat_of(it.id)?.tally_after() == choice.highest())
-  if at_top.size > 3 { "{at_top.size} people" } else { at_top.map(it => it.name).join(", ") }
+  if at_top.size > 3 {
+    "{at_top.size} people"
+  } else {
+    at_top.map(it => namesakes.label(it.id, it.name)).join(", ")
+  }
 }
 
 // Says where an hour first falls behind a better one, going down from the highest tally.

@@ -2,11 +2,18 @@
 import avatar { Avatar }
 import icons { Icon }
 import ../../share/hours { Points, Rating }
+import ../../share/names { Namesakes }
 import ../../src/team { Teammate }
 
-pub view Person(name: Str) {
+// `email` is for someone whose name is shared.
+pub view Person(name: Str, email: Text? = none) {
   <span class="person">
-    <Avatar name={name} aria-hidden="true"/><span class="name">{name}</span>
+    <Avatar name={name} aria-hidden="true"/>
+    if email is some(address) {
+      <span class="namesake"><span class="name">{name}</span><small>{address}</small></span>
+    } else {
+      <span class="name">{name}</span>
+    }
   </span>
 }
 
@@ -24,6 +31,10 @@ pub fn rating_for(points: Points) -> Rating {
 }
 
 pub fn points_text(points: Int) -> Text { points.with_noun("point", "points") }
+
+pub fn label_in(roster: [Teammate], namesakes: Namesakes, id: Str) -> Text {
+  namesakes.label(id, name_in(roster, id))
+}
 
 // The roster is a query of its own, so it may be a moment behind the call that names someone.
 pub fn name_in(roster: [Teammate], id: Str) -> Text {

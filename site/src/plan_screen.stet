@@ -2,7 +2,9 @@
 import text_search
 import time
 import widgets/combobox { MultiSelect, Option }
+import ../../share/names { Namesakes }
 import ../../src/planning { Candidate, Plan }
+import ../../src/team
 import ./choice_card { ChoiceCard }
 import ./day_map { DayMap }
 import ./explanation
@@ -17,6 +19,7 @@ view PlanScreen(
   edit hour: Int? = none,
 ) at "/plan" in Shell {
   live plan = await Server.planning.plan(@date, ids_in(@who))
+  live namesakes = await Server.team.namesakes()
   live choice = @plan.choices.first_where(it => it.hour == @hour) else @plan.choices.first()
 
   fn choose_attendees(ids: [Text]) {
@@ -43,19 +46,25 @@ view PlanScreen(
     </label>
     <AttendeePicker
       candidates={@plan.candidates}
+      namesakes={@namesakes}
       ids={ids_in(@who)}
       on.change={choose_attendees(value)}
     />
   </div>
   if @choice is some(chosen) {
-    <ChoiceCard plan={@plan} choice={chosen}/>
+    <ChoiceCard plan={@plan} namesakes={@namesakes} choice={chosen}/>
   } else {
-    <NoChoice plan={@plan} on.change={choose_attendees(value)}/>
+    <NoChoice plan={@plan} namesakes={@namesakes} on.change={choose_attendees(value)}/>
   }
   if @plan.timelines.size >= 2 {
     <section class="stack">
       <hgroup><h2>"The day for everyone"</h2><p>{explanation.hours_summary(@plan)}</p></hgroup>
-      <DayMap plan={@plan} selected={@choice?.hour} on.select={@hour = value}/>
+      <DayMap
+        plan={@plan}
+        namesakes={@namesakes}
+        selected={@choice?.hour}
+        on.select={@hour = value}
+      />
     </section>
   }
   if @choice is some(chosen) {
@@ -63,6 +72,7 @@ view PlanScreen(
       <h2>"Open hours, fairest first"</h2>
       <RankingTable
         plan={@plan}
+        namesakes={@namesakes}
         selected={chosen.hour}
         on.select={
           @hour = value
@@ -77,13 +87,20 @@ fn ids_in(who: Text?) -> List<Text>? { (try who).split(',').list().map(id => Tex
 
 // The chips follow `ids` and not the plan, so that a second change needn't wait for the first's
 // reply.
-view AttendeePicker(candidates: [Candidate], ids: List<Text>?, on.change: List<Text>) {
+view AttendeePicker(
+  candidates: [Candidate],
+  namesakes: Namesakes,
+  ids: List<Text>?,
+  on.change: List<Text>,
+) {
   var search = ""
-  live bookable =
-    candidates.filter(it => it.has_hours).map(it => Option { value: it.id, label: it.name })
+  live bookable = candidates
+    .filter(it => it.has_hours)
+    .map(it => Option { value: it.id, label: namesakes.label(it.id, it.name) })
   live chosen = @bookable.filter(option => ids?.has(option.value) else true)
   live offered = @bookable.filter(option => text_search.contains(option.label, @search))
-  live unrated = candidates.filter(it => not it.has_hours).map(it => it.name)
+  live unrated =
+    candidates.filter(it => not it.has_hours).map(it => namesakes.label(it.id, it.name))
 
   <div class="attendees">
     <label for="attendees">"Attendees"</label>
@@ -103,7 +120,7 @@ view AttendeePicker(candidates: [Candidate], ids: List<Text>?, on.change: List<T
   </div>
 }
 
-view NoChoice(plan: Plan, on.change: List<Text>) {
+view NoChoice(plan: Plan, namesakes: Namesakes, on.change: List<Text>) {
   <div class="empty">
     if plan.timelines.size < 2 {
       <p>"Choose at least two attendees."</p>
@@ -115,7 +132,7 @@ view NoChoice(plan: Plan, on.change: List<Text>) {
         count = explanation.hours_open_without(plan, absent)
         if count == 0 { continue }
         <button on.click={on.change(plan.timelines.map(it => it.id).filter(id => id != absent.id))}>
-          "Leave out {absent.name} to open {count.with_noun("hour", "hours")}"
+          "Leave out {namesakes.label(absent.id, absent.name)} to open {count.with_noun("hour", "hours")}"
         </button>
       }
     }

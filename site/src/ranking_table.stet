@@ -4,6 +4,7 @@ import extra/data_table { column }
 import ../../share/clock
 import ../../share/hours { Hour }
 import ../../share/meeting { Booking }
+import ../../share/names { Namesakes }
 import ../../src/planning { Plan }
 import ./explanation { highest_names }
 
@@ -11,8 +12,8 @@ pub data RankRow { rank: Int, hour: Hour, highest: Int, carried_by: Text, total:
 
 pub RankRow is fields.Fields
 
-pub view RankingTable(plan: Plan, selected: Hour, on.select: Hour) {
-  live rows = List.filled_by(plan.choices.size, place => row_for(plan, place))
+pub view RankingTable(plan: Plan, namesakes: Namesakes, selected: Hour, on.select: Hour) {
+  live rows = List.filled_by(plan.choices.size, place => row_for(plan, namesakes, place))
   live columns = [
     column("hour", "Hour"),
     column("rank", "Rank"),
@@ -40,22 +41,22 @@ pub view RankingTable(plan: Plan, selected: Hour, on.select: Hour) {
   </data_table.Table>
 }
 
-fn row_for(plan: Plan, place: Size) -> RankRow {
+fn row_for(plan: Plan, namesakes: Namesakes, place: Size) -> RankRow {
   choice = plan.choices[place]
   RankRow {
     rank: place + 1,
     hour: choice.hour,
     highest: choice.highest(),
-    carried_by: highest_names(plan, choice),
+    carried_by: highest_names(plan, namesakes, choice),
     total: choice.total_points(),
-    costs: costs_text(plan, choice),
+    costs: costs_text(plan, namesakes, choice),
   }
 }
 
-fn costs_text(plan: Plan, choice: Booking) -> Text {
+fn costs_text(plan: Plan, namesakes: Namesakes, choice: Booking) -> Text {
   costs = plan.timelines.filter_map(timeline => {
     points = try choice.seat_of(timeline.id)?.points
-    if points > 0 { "{timeline.name} +{points}" } else { none }
+    if points > 0 { "{namesakes.label(timeline.id, timeline.name)} +{points}" } else { none }
   })
 
   if costs.is_empty() { "Nobody" } else { costs.join(", ") }

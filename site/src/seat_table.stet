@@ -4,6 +4,7 @@ import extra/data_table { column }
 import ../../share/clock
 import ../../share/hours { Offset, Points }
 import ../../share/meeting { Meeting }
+import ../../share/names { Namesakes }
 import ../../src/team { Teammate }
 import ./parts { Person, PointsSwatch, name_in }
 
@@ -11,7 +12,7 @@ pub data SeatRow { id: Text, name: Text, offset: Offset, points: Points, came: B
 
 pub SeatRow is fields.Fields
 
-pub view SeatTable(call: Meeting, roster: [Teammate]) {
+pub view SeatTable(call: Meeting, namesakes: Namesakes, roster: [Teammate]) {
   live rows = call.booking.seats.map(seat => SeatRow {
     id: seat.person_id,
     name: name_in(roster, seat.person_id),
@@ -32,7 +33,7 @@ pub view SeatTable(call: Meeting, roster: [Teammate]) {
     view cell(row, field) {
       starts = call.booking.starts()
       match field {
-        "name" => <Person name={row.name}/>
+        "name" => <Person name={row.name} email={namesakes.email_of(row.id)}/>
         "offset" => "{clock.short_text(starts, row.offset)}"
         "points" => <PointsSwatch points={row.points}/>
         else => <span class="status" class.success={row.came}>

@@ -5,6 +5,7 @@ import ../../share/clock
 import ../../share/hours { Points }
 import ../../src/account
 import ../../src/tallies { Burden, HeldCall }
+import ../../src/team
 import ./burden_bars { BurdenBars }
 import ./burden_lines { BurdenLines, running_tallies }
 import ./layout { Shell }
@@ -13,6 +14,7 @@ import ./parts { PointsSwatch }
 view TallyScreen(edit person: Text? = none) at "/tally" in Shell {
   live ledger = await Server.tallies.ledger()
   live me = await Server.account.me()
+  live namesakes = await Server.team.namesakes()
   live chosen =
     @ledger.burdens.first_where(it => it.id == (@person else @me.id)) else @ledger.burdens.first()
 
@@ -38,15 +40,20 @@ view TallyScreen(edit person: Text? = none) at "/tally" in Shell {
     <div class="columns">
       <section class="stack">
         <h2>"Burden so far"</h2>
-        <BurdenBars burdens={@ledger.burdens} chosen_id={burden.id} on.choose={@person = value}/>
+        <BurdenBars
+          burdens={@ledger.burdens}
+          namesakes={@namesakes}
+          chosen_id={burden.id}
+          on.choose={@person = value}
+        />
       </section>
       <section class="stack">
         <h2>"Call by call"</h2>
-        <BurdenLines ledger={@ledger} chosen={burden}/>
+        <BurdenLines ledger={@ledger} namesakes={@namesakes} chosen={burden}/>
       </section>
     </div>
     <section class="stack">
-      <h2>"The calls that {burden.name} came to"</h2>
+      <h2>"The calls that {@namesakes.label(burden.id, burden.name)} came to"</h2>
       <EarningsTable held={@ledger.held} burden={burden} key={burden.id}/>
     </section>
   } else {
