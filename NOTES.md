@@ -1,7 +1,7 @@
 # Notes
 
 ## Open questions
-- **Should "The team right now" show a chair the addresses of namesakes too?** It doesn't, since the ticket's list of places leaves it out, and nothing is decided there.
+- **What should happen if an hour that a chair chose for a series closes before they book?** The ticket keeps a chair's choices, and refuses an hour that isn't open. So the preview says that it has closed, and the series can't be booked until the chair chooses another hour, undoes the choice or skips the date. Until then, later dates are ranked without that one.
 
 ## Rules that must always hold
 
@@ -20,7 +20,7 @@
 
 ### Planning
 3. The suggested hour is never in an attendee's forbidden hours, even in part.
-4. No other open hour would leave the highest tally among the attendees lower than the suggested one does.
+4. For a single call, no other open hour would leave the highest tally among the attendees lower than the suggested one does.
 5. If any hour is open, one is suggested.
 6. No call is booked in an attendee's forbidden hours, or in the past, even by a chair who passes over the suggestion.
 7. Nobody is booked into two calls at once.
@@ -42,6 +42,12 @@
 17. If I've chosen a time zone, no call is suggested or booked in my forbidden hours as my clock will show them on that day.
 18. Choosing or changing a zone never alters a call that's already booked, or anyone's tally.
 
+### Series
+19. On each date of a series, no other open hour would leave the highest expected total among the attendees lower than the suggested one does. My expected total is my tally, plus my points for every call that's booked but not yet recorded or canceled, plus my points for the earlier dates of the plan.
+20. A series is booked whole, just as the chair saw it, or not at all.
+21. No call in a series is in an attendee's forbidden hours on its own date, or at the same time as another of their calls.
+22. A call's series and its place in it never change. Missing or canceling one call never moves or renumbers another.
+
 ## Other rules that a user would notice
 - A call lasts an hour, and starts on the hour in UTC. The date that a chair chooses is a date in UTC.
 - An hour is worth 0 to 5 points, or is forbidden. The same ratings hold on every day of the week.
@@ -52,17 +58,29 @@
 - I'm told if my device's offset isn't mine. With a zone, the two are compared at the same moment, so a clock change isn't a disagreement.
 - An hour is open if it hasn't begun, is forbidden to no attendee, and no attendee has another call then.
 - Hours that leave the same highest tally are ranked by the second highest, then the third, and so on. If they tie all the way, the earlier one comes first.
-- The suggestion goes by the tallies, so calls that are booked but not recorded don't sway it.
+- A single call's suggestion goes by the tallies, so calls that are booked but not recorded don't sway it.
 - A newcomer starts at 0, and tallies are never reset.
 - Someone who wasn't booked into a call earns nothing from it.
-- A chair may book any open hour. Members see which hour was suggested, and only chairs see the highest tally that it would have left.
+- A chair may book any open hour. Members see which hour was suggested, and only chairs see the highest tally or expected total that it would have left.
 - A booking is refused if its points, the tallies or the suggestion have changed since the chair saw them.
 - A call's details and my hours stay on my device as a draft until I save them, discard them or sign out. The page also asks before I leave my hours unsaved.
 - Attendees are emailed, with a calendar file, when a call is booked or canceled, unless it's already over or they've left. A change to its title, link or agenda isn't emailed.
 - A call that's still to come is shown by what my clock will show then. Its list of attendees, and its mail, have each person's offset at its start, as known when it was booked.
-- No name is refused for being in use. Where two people who have been let in, disabled or not, have the same name, a chair sees each one's email address beside it: in the planner, on a call's page, in "Who came?" and with the charts. Names are the same if they differ only in capitals, or in spaces at the ends or repeated between words.
+- No name is refused for being in use. Where two people who have been let in, disabled or not, have the same name, a chair sees each one's email address beside it: in both planners, on a call's page, in "Who came?" and with the charts, but not in "The team right now". Names are the same if they differ only in capitals, or in spaces at the ends or repeated between words.
 - Every member has a call's link until it's canceled, or is both over and recorded.
 - A chair can correct who came at any time, and can change a call's title, link and agenda. A call that has been recorded can't be canceled, and a canceled one can't be brought back.
 - Someone who is disabled can't be booked, but keeps their tally and their place in the calls that they were booked into.
 - Someone who is invited, or is given a role, needn't be let in as well.
 - An invitation can be withdrawn until it's accepted, which ends its link and frees the address.
+- The planner's map scrolls sideways to the chosen hour if that's out of sight.
+- "Call by call" names every line.
+
+### Series
+- A series has a first date in UTC, a gap of 1 to 4 weeks, and 2 to 26 dates, which can't run past the year 9999. Only a chair can preview or book one.
+- The dates are planned in order. Each has the open hours and points of a single call, and is ranked the same way, with expected totals in place of tallies.
+- A chair may skip a date or choose another of its open hours, and may undo either. Later dates are ranked again, and keep the chair's choices. A choice stays with its date if the attendees or the other dates change.
+- A date that's skipped or has no open hour is left out, and isn't replaced or numbered.
+- Booking a series is refused if fewer than two calls remain, if an hour isn't open, or if any points, expected totals or suggestions have changed since the chair saw them.
+- Every call gets the same title, link and agenda, and is then recorded, edited or canceled by itself. Its page gives its place, links to the others, and explains its hour by expected totals.
+- On a booked call that hasn't begun, a chair can cancel it and all the later ones in its series that are still booked.
+- Booking a series, or canceling the rest of one, sends each attendee one mail and one calendar file, for just those calls. A mail that's late leaves out any that are over, and says which have been canceled since.
