@@ -67,34 +67,38 @@ pub spec fn is_open(db: State, booking: Booking, hour: Hour, now: Moment) -> Boo
     and every seat in booking.seats { can_come(db, seat.person_id, booking.date, hour) }
 }
 
-pub spec fn tally_after(db: State, id: Str, date: time.Date, hour: Hour) -> Int {
-  tally(db, id) + (cost(db, id, date, hour) else 0)
+// Where that hour would leave the total that this seat was ranked by.
+pub spec fn total_after(db: State, seat: Seat, date: time.Date, hour: Hour) -> Int {
+  seat.tally + (cost(db, seat.person_id, date, hour) else 0)
 }
 
-// Its hour is open, and each seat has that person's own offset at its start, points and tally.
+pub spec fn goes_by_tallies(db: State, booking: Booking) -> Bool {
+  every seat in booking.seats { seat.tally == tally(db, seat.person_id) }
+}
+
+// Its hour is open, and each seat has that person's own offset at its start, and their points.
 pub spec fn has_true_seats(db: State, booking: Booking, now: Moment) -> Bool {
   is_open(db, booking, booking.hour, now) and every seat in booking.seats {
     is_on_team(db, seat.person_id)
       and saved_hours(db, seat.person_id) is some(rated)
       and rated.minutes_ahead(booking.starts()) == seat.offset
       and cost(db, seat.person_id, booking.date, booking.hour) == Int(seat.points)
-      and tally(db, seat.person_id) == seat.tally
   }
 }
 
-// Its suggested hour is open, and would leave the highest tally at `suggested_highest`. Every open
+// Its suggested hour is open, and would leave the highest total at `suggested_highest`. Every open
 // hour would leave someone's at least that high.
 pub spec fn has_true_suggestion(db: State, booking: Booking, now: Moment) -> Bool {
   (seats, best) = (booking.seats, booking.suggested_hour)
   highest = booking.suggested_highest else return false
   is_open(db, booking, best, now)
     and (every seat in seats {
-      tally_after(db, seat.person_id, booking.date, best) <= highest
+      total_after(db, seat, booking.date, best) <= highest
     })
     and every hour: Hour {
       if is_open(db, booking, hour, now) {
         any seat in seats {
-          tally_after(db, seat.person_id, booking.date, hour) >= highest
+          total_after(db, seat, booking.date, hour) >= highest
         }
       }
     }

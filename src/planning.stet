@@ -55,6 +55,7 @@ export query plan(chair: Staff, now: Now, db: State, date: time.Date?, ids: List
       and choice.seats.map(it => it.person_id) == result.timelines.map(it => it.id)
       and facts.has_true_seats(db, choice, now)
       and facts.has_true_suggestion(db, choice, now)
+      and facts.goes_by_tallies(db, choice)
   }
 
   claim succeeds and every choice in result.choices { facts.spares_forbidden_hours(db, choice) }
@@ -73,7 +74,7 @@ export query plan(chair: Staff, now: Now, db: State, date: time.Date?, ids: List
 
   chosen_date = date else time.date(now + 24h)
   team = access.team(db, chair)
-  attendees = attendees_for(db, chair, chosen_date, ids else team.keys())
+  attendees = attendees_for(db, chair, chosen_date, tallies_of(db, chair, ids else team.keys()))
   first_hour = first_hour_of(chosen_date, now)
   var choices = List<Booking>()
   if attendees.size >= 2 {
@@ -126,11 +127,12 @@ export mutation book(
 
   claim if succeeds { facts.has_true_seats(old db, seen.value, tx.now) }
   claim if succeeds { facts.has_true_suggestion(old db, seen.value, tx.now) }
+  claim if succeeds { facts.goes_by_tallies(old db, seen.value) }
   claim if succeeds { facts.spares_forbidden_hours(old db, seen.value) }
 
   (date, hour) = (seen.value.date, seen.value.hour)
   ids = seen.value.seats.map(seat => seat.person_id)
-  attendees = attendees_for(db, chair, date, ids)
+  attendees = attendees_for(db, chair, date, tallies_of(db, chair, ids))
   if attendees.size != ids.size {
     fail calls.invalid("Someone in this call has left the team, or hasn't saved their hours.")
   }
@@ -168,18 +170,38 @@ fn slot_of(attendee: Attendee, hour: Hour) -> Slot {
   if attendee.busy.has(hour) { :busy } else { :costs(points) }
 }
 
-// Those of `ids` who can be booked, each of them once, from west to east.
-fn attendees_for(db: State, chair: Staff, date: time.Date, ids: [Text]) -> List<Attendee> {
+// The tally of each of `ids` who can be booked.
+fn tallies_of(db: State, chair: Staff, ids: [Text]) -> Map<Text, Int> {
+  claim every id: Text {
+    result.has(id) == (ids.has(id) and facts.is_bookable(db, id))
+  }
+
+  claim every id, tally in result { tally == facts.tally(db, id) }
+
+  meetings = db.meetings.all().values()
+  prove identical(meetings, facts.saved_calls(db))
+  bookable = access.team(db, chair).keys().filter(id => ids.has(id) and db.hours.has(id))
+  Map.of(bookable, id => (copy id, meeting.tally_of(meetings, id)))
+}
+
+// Those in `totals` who can be booked, from west to east. Each is to be ranked by their total.
+fn attendees_for(
+  db: State,
+  chair: Staff,
+  date: time.Date,
+  totals: Map<Text, Int>,
+) -> List<Attendee> {
   claim result.all_distinct(attendee => attendee.id)
-  claim every attendee in result { ids.has(attendee.id) and is_as_saved(attendee, db, date) }
-  claim every id in ids {
+  claim every attendee in result {
+    totals.get(attendee.id) == attendee.tally and is_as_saved(attendee, db, date)
+  }
+
+  claim every id, _ in totals {
     if facts.is_bookable(db, id) {
       any attendee in result { attendee.id == id }
     }
   }
 
-  meetings = db.meetings.all().values()
-  prove identical(meetings, facts.saved_calls(db))
   same_day = bookings_on(db, date)
   var attendees = List<Attendee>()
   team_ids = access.team(db, chair).keys()
@@ -187,19 +209,19 @@ fn attendees_for(db: State, chair: Staff, date: time.Date, ids: [Text]) -> List<
     invariant attendees.all_distinct(attendee => attendee.id)
     invariant every attendee in attendees { team_ids[..done].has(attendee.id) }
     invariant every attendee in attendees {
-      ids.has(attendee.id) and is_as_saved(attendee, db, date)
+      totals.get(attendee.id) == attendee.tally and is_as_saved(attendee, db, date)
     }
 
     invariant every other in team_ids[..done] {
-      if ids.has(other) and db.hours.has(other) {
+      if totals.has(other) and db.hours.has(other) {
         any attendee in attendees { attendee.id == other }
       }
     }
 
-    if not ids.has(id) { continue }
+    tally = totals.get(id) else continue
     rated = access.hours_of(db, chair, id) else continue
     (local, busy) = (fairness.local_hours(rated, date), busy_hours(same_day, id))
-    attendees.push(Attendee { id, hours: local, tally: meeting.tally_of(meetings, id), busy })
+    attendees.push(Attendee { id, hours: local, tally, busy })
   }
 
   attendees.sorted_by(attendee => attendee.hours[0].offset)
@@ -209,7 +231,6 @@ spec fn is_as_saved(attendee: Attendee, db: State, date: time.Date) -> Bool {
   facts.is_bookable(db, attendee.id)
     and facts.saved_hours(db, attendee.id) is some(rated)
     and fairness.are_local_hours(attendee.hours, rated, date)
-    and attendee.tally == facts.tally(db, attendee.id)
     and every hour: Hour {
       attendee.busy.has(hour) == facts.is_busy(db, attendee.id, date, hour)
     }
@@ -317,13 +338,13 @@ proof fn booking_is_fair(db: State, day: Day, booking: Booking, now: Moment) {
   prove every hour: Hour { day.is_open(hour) == facts.is_open(db, booking, hour, now) }
   prove every hour: Hour {
     every seat in booking.seats {
-      facts.tally_after(db, seat.person_id, booking.date, hour) <= day.peak(hour)
+      facts.total_after(db, seat, booking.date, hour) <= day.peak(hour)
     }
   }
 
   prove every hour: Hour {
     every at, attendee in day.attendees {
-      facts.tally_after(db, booking.seats[at].person_id, booking.date, hour)
+      facts.total_after(db, booking.seats[at], booking.date, hour)
         == fairness.would_reach(attendee, hour)
     }
   }
