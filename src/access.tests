@@ -202,7 +202,7 @@ fn set_up_users(name: Str) -> Customer {
     people: [member.client],
     staff: [copy admin, copy chair.client],  // They may see every user's data.
     staff_only: [
-      "/_calls/people/*", "/_calls/planning/*", "/_calls/meetings/record",
+      "/_calls/people/*", "/_calls/planning/*", "/_calls/series/*", "/_calls/meetings/record",
       "/_calls/meetings/cancel", "/_calls/meetings/set_details",
     ],
     refused: [

@@ -9,7 +9,7 @@ import ./access
 import ./facts
 import ./fairness { Attendee, Day }
 import ./notices
-import ./state { State }
+import ./state { Person, State }
 
 // Someone on the team. They can't be booked until they've saved their hours.
 pub data Candidate { key id: Text, name: Text, has_hours: Bool }
@@ -91,11 +91,7 @@ export query plan(chair: Staff, now: Now, db: State, date: time.Date?, ids: List
   Plan {
     date: chosen_date,
     first_hour,
-    candidates: team.map((id, person) => Candidate {
-      id,
-      name: person.name,
-      has_hours: db.hours.has(id),
-    }),
+    candidates: candidates_in(db, team),
     timelines: attendees.map(attendee => Timeline {
       id: attendee.id,
       name: team.get(attendee.id)?.name else panic("attendees are on the team"),
@@ -106,6 +102,10 @@ export query plan(chair: Staff, now: Now, db: State, date: time.Date?, ids: List
     }),
     choices,
   }
+}
+
+pub fn candidates_in(db: State, team: Map<Text, Person>) -> List<Candidate> {
+  team.map((id, person) => Candidate { id, name: person.name, has_hours: db.hours.has(id) })
 }
 
 // The booking that comes from the browser only says what the chair chose and saw. What's saved is
@@ -171,7 +171,7 @@ fn slot_of(attendee: Attendee, hour: Hour) -> Slot {
 }
 
 // The tally of each of `ids` who can be booked.
-fn tallies_of(db: State, chair: Staff, ids: [Text]) -> Map<Text, Int> {
+pub fn tallies_of(db: State, chair: Staff, ids: [Text]) -> Map<Text, Int> {
   claim every id: Text {
     result.has(id) == (ids.has(id) and facts.is_bookable(db, id))
   }
@@ -185,7 +185,7 @@ fn tallies_of(db: State, chair: Staff, ids: [Text]) -> Map<Text, Int> {
 }
 
 // Those in `totals` who can be booked, from west to east. Each is to be ranked by their total.
-fn attendees_for(
+pub fn attendees_for(
   db: State,
   chair: Staff,
   date: time.Date,
@@ -227,7 +227,7 @@ fn attendees_for(
   attendees.sorted_by(attendee => attendee.hours[0].offset)
 }
 
-spec fn is_as_saved(attendee: Attendee, db: State, date: time.Date) -> Bool {
+pub spec fn is_as_saved(attendee: Attendee, db: State, date: time.Date) -> Bool {
   facts.is_bookable(db, attendee.id)
     and facts.saved_hours(db, attendee.id) is some(rated)
     and fairness.are_local_hours(attendee.hours, rated, date)
@@ -255,7 +255,7 @@ fn busy_hours(same_day: [Booking], id: Str) -> List<Hour> {
   same_day.filter(booking => booking.has(id)).map(booking => booking.hour)
 }
 
-fn first_hour_of(date: time.Date, now: Moment) -> Int {
+pub fn first_hour_of(date: time.Date, now: Moment) -> Int {
   claim every hour: Hour { (hour < result) == facts.has_begun(date, hour, now) }
 
   for hour in 0..24 {
@@ -282,7 +282,7 @@ fn choices_for(day: Day, date: time.Date) -> List<Booking> {
 }
 
 // The hour has to be open.
-fn booking_at(day: Day, date: time.Date, hour: Hour) -> Booking {
+pub fn booking_at(day: Day, date: time.Date, hour: Hour) -> Booking {
   claim result.date == date and result.hour == hour
   claim is_from(result, day)
   claim result.highest() == day.peak(hour)
@@ -306,7 +306,7 @@ fn booking_at(day: Day, date: time.Date, hour: Hour) -> Booking {
 
 // Each attendee has a seat, and nobody else does. The call's page gives the suggestion as the
 // reason for its hour.
-spec fn is_from(booking: Booking, day: Day) -> Bool {
+pub spec fn is_from(booking: Booking, day: Day) -> Bool {
   booking.seats.size == day.attendees.size
     and (every at, seat in booking.seats {
       seat.person_id == day.attendees[at].id

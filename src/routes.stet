@@ -9,6 +9,7 @@ import ./notices
 import ./people
 import ./planning
 import ./reset
+import ./series
 import ./state { database }
 import ./tallies
 import ./team
@@ -27,6 +28,7 @@ pub fn add(edit router: backend.Router) {
   people.add_routes(edit router)
   planning.add_routes(edit router)
   reset.add_routes(edit router)
+  series.add_routes(edit router)
   tallies.add_routes(edit router)
   team.add_routes(edit router)
   backend.add_sign_out(edit router, database)

@@ -1,0 +1,39 @@
+// The team that the scenes about a series share. Ana's clocks go forward on 14 March, and Ben's on
+// 28 March. "The six" is their weekly series of six dates from 2 March.
+import ../share/hours { Hour }
+import ./sample_team { Member, march, member_at }
+import ./series { Changes, DateCount, Preview, Weeks }
+
+// Ana is the chair.
+pub data Trio { ana: Member, ben: Member, kenji: Member }
+
+pub fn trio() -> Trio {
+  team = Trio {
+    ana: member_at("Ana", -480, :chair),
+    ben: member_at("Ben", 60),
+    kenji: member_at("Kenji", 540),
+  }
+
+  team.ana.choose_zone("America/Los_Angeles")
+  team.ben.choose_zone("Europe/Berlin")
+  team
+}
+
+// It's 08:00 UTC, which is forbidden to Ana once her clocks have changed.
+pub fn Trio.leave_kenji_one_hour(self) {
+  @kenji.rate(List.filled_by(24, hour => Hour(hour)), :forbidden)
+  @kenji.rate([17], :fine)
+}
+
+// A series for all three, from this day in March.
+pub fn Trio.preview(
+  self,
+  day: Int = 2,
+  gap: Weeks = 1,
+  count: DateCount = 6,
+  changes: Changes = Changes {},
+) -> Preview {
+  @ana.client.send(Server.series.preview(march(day), gap, count, none, changes))
+}
+
+pub fn hours_of(shown: Preview) -> List<Hour> { shown.bookings.map(booking => booking.hour) }
