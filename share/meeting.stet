@@ -5,6 +5,7 @@ import time
 import ./hours { Hour, Offset, Points }
 
 // An attendee's place in a call. The offset, the points and the tally are as they were at booking.
+// In a series, `tally` is their expected total before this call, since that's what was ranked by.
 pub data Seat { key person_id: Text, offset: Offset, points: Points, tally: Int }
 
 pub fn Seat.tally_after(self) -> Int { @tally + @points }
@@ -58,7 +59,15 @@ pub data Details { title: Title, link: Link? = none, agenda: Agenda = "" }
 // A held call has the ids of those who came.
 pub type Status = booked | held(came: List<Text>) | canceled
 
-pub data Meeting { details: Details, booking: Booking, status: Status = :booked, booked_by: Text }
+// `series` has the id of every call that was booked with this one, its own included, earliest first.
+// It's empty for a single call.
+pub data Meeting {
+  details: Details,
+  booking: Booking,
+  status: Status = :booked,
+  booked_by: Text,
+  series: List<Text> = [],
+}
 
 // These also go to the page. src/access.stet takes out what only chairs may see.
 pub Seat is Json

@@ -11,6 +11,17 @@ pub fn keeps_terms(was: Meeting?, now: Meeting?) -> Bool {
   now is some(current) and current.booking == previous.booking
 }
 
+// A call stays in its place. A new one names itself, and calls that are added in the same change
+// and name the same ones.
+pub fn keeps_series_whole(before: State, after: State, id: Text, was: Meeting?, now: Meeting?) -> Bool {
+  current = now else return true
+  if was is some(previous) { return current.series == previous.series }
+  if current.series.is_empty() { return true }
+  current.series.size >= 2 and current.series.has(id) and current.series.all(other => {
+    not before.meetings.has(other) and after.meetings.get(other)?.series == current.series
+  })
+}
+
 pub fn is_status_in_order(was: Meeting?, now: Meeting?, clock: Moment) -> Bool {
   current = now else return true
   starts = current.booking.starts()

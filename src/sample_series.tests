@@ -1,6 +1,10 @@
 // The team that the scenes about a series share. Ana's clocks go forward on 14 March, and Ben's on
 // 28 March. "The six" is their weekly series of six dates from 2 March.
+import calls { ExportCall, Seen }
 import ../share/hours { Hour }
+import ../share/meeting { Details }
+import ./meetings
+import ./planning
 import ./sample_team { Member, march, member_at }
 import ./series { Changes, DateCount, Preview, Weeks }
 
@@ -37,3 +41,17 @@ pub fn Trio.preview(
 }
 
 pub fn hours_of(shown: Preview) -> List<Hour> { shown.bookings.map(booking => booking.hour) }
+
+pub fn booking_all_of(shown: Preview, details: Details = Details { title: "Sync" }) -> ExportCall<List<Text>> {
+  Server.series.book(shown.outline, Seen.of(shown.bookings), details)
+}
+
+// Returns the calls' ids.
+pub fn Trio.book(self, shown: Preview) -> List<Text> { @ana.client.send(booking_all_of(shown)) }
+
+pub fn Trio.call_count(self) -> Int { @ana.client.send(Server.meetings.list()).size }
+
+// In the order Ana, Ben, Kenji.
+pub fn Trio.tallies(self) -> List<Int> {
+  @ana.client.send(Server.planning.plan(none, none)).timelines.map(it => it.tally)
+}

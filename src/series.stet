@@ -1,10 +1,11 @@
 // Planning a series of calls that takes turns. Each date is ranked as a single call's is, but by
 // expected totals, which count the calls that are booked and the earlier dates of the plan.
-import calls
+import calls { Seen }
 import time
-import server/backend { Now, Staff }
+import server/backend { Now, Staff, Tx }
+import ../share/clock
 import ../share/hours { Hour }
-import ../share/meeting { Booking }
+import ../share/meeting { Booking, Details, Meeting }
 import ./access
 import ./fairness { Day }
 import ./planning { Candidate }
@@ -65,6 +66,47 @@ export query preview(
     dates,
     bookings,
   }
+}
+
+// The bookings that come from the browser only say what the chair saw, and for whom. What's saved
+// is planned again here, and is refused if it differs. Returns the calls' ids, earliest first.
+// allow(mass-assignment): the bookings are only compared, and a chair may set all of the rest.
+export mutation book(
+  chair: Staff,
+  edit db: State,
+  edit tx: Tx,
+  outline: Outline,
+  seen: Seen<List<Booking>>,
+  details: Details,
+) -> List<Text> {
+  if seen.value.size < 2 { fail calls.invalid("A series needs at least two calls.") }
+  attendee_ids = seen.value[0].seats.map(seat => seat.person_id)
+  before = expected_totals(db, chair, attendee_ids)
+  if before.size != attendee_ids.size {
+    fail calls.invalid("Someone in this series has left the team, or hasn't saved their hours.")
+  }
+
+  if before.size < 2 { fail calls.invalid("A call needs at least two attendees.") }
+  (dates, bookings) = plan_dates(db, chair, tx.now, outline, before)
+  for planned in dates {
+    if planned.fate is :closed(hour) {
+      when = clock.short_text(meeting.start_of(planned.date, hour))
+      fail calls.invalid("{when} UTC isn't open, so nothing was booked. Check the preview again.")
+    }
+  }
+
+  seen.check_unchanged(
+    bookings,
+    message: "The hours or the expected totals changed while you were choosing, so nothing was booked. Check the preview again.",
+  )
+
+  var ids = List<Text>()
+  for _ in bookings { ids.push(tx.new_id()) }
+  for at, booking in bookings {
+    db.meetings.insert(ids[at], Meeting { details, booking, booked_by: tx.user_id, series: ids })
+  }
+
+  ids
 }
 
 // The expected total of each of `ids` who can be booked, before any call of the series.

@@ -1,10 +1,12 @@
 // The numbered cases are those of the ticket that added series.
-import server/scenarios { anonymous, wait }
-import ./account { joined }
+import tasks
+import server/scenarios { anonymous, kill, start, wait }
+import ./account { joined, signed_in }
 import ./main { play }
 import ./meetings
-import ./sample_series { Trio, hours_of, trio }
-import ./sample_team { booking_of, march }
+import ./people
+import ./sample_series { Trio, booking_all_of, hours_of, trio }
+import ./sample_team { booking_of, march, recording_of }
 
 with scenarios
 
@@ -93,24 +95,31 @@ test "case 5: a date with no open hour is left out, and isn't replaced" {
 
 test "case 6: a series has 2 to 26 dates, 1 to 4 weeks apart" {
   play(() => {
-    var request = trio().ana.client.new_call(Server.series.preview(none, 4, 26, none, Changes {}))
-    expect request.send().status() == 200
+    team = trio()
     (valid, invalid) = each(
       (`"count":26`, `"count":1`),
       (`"count":26`, `"count":27`),
       (`"gap":4`, `"gap":0`),
       (`"gap":4`, `"gap":5`),
     )
-    request.body = request.body.replace(valid, invalid)
-    expect request.send().status() == 400
+
+    for request in [
+      team.ana.client.new_call(Server.series.preview(none, 4, 26, none, Changes {})),
+      team.ana.client.new_call(booking_all_of(team.preview(gap: 4, count: 26))),
+    ] {
+      var spoiled = copy request
+      spoiled.body = request.body.replace(valid, invalid)
+      expect spoiled.send().status() == 400 and request.send().status() == 200
+    }
   })
 }
 
-test "case 6: only a chair can preview a series" {
+test "case 6: only a chair can preview or book a series" {
   play(() => {
-    asking = Server.series.preview(march(2), 1, 6, none, Changes {})
-    for other in [trio().ben.client, joined("stranger")] {
+    (team, asking) = (trio(), Server.series.preview(march(2), 1, 6, none, Changes {}))
+    for other in [copy team.ben.client, joined("stranger")] {
       expect other.send(asking) fails e and e.kind is :forbidden
+      expect other.send(booking_all_of(team.preview())) fails e and e.kind is :forbidden
     }
 
     expect anonymous().send(asking) fails e and e.kind is :signed_out
@@ -143,5 +152,166 @@ test "a series is for those who were asked for, once each, and needs two of them
 
     alone = team.ana.client.send(Server.series.preview(none, 1, 2, ids[..2], Changes {}))
     expect alone.dates.is_empty() and alone.bookings.is_empty()
+  })
+}
+
+// ## Booking
+
+test "case 1: the six are booked as they were shown, and add to no tally" {
+  play(() => {
+    team = trio()
+    (six, details) =
+      (team.preview(), Details { title: "Sync", link: "https://a.example", agenda: "Bugs" })
+    ids = team.ana.client.send(booking_all_of(six, details))
+    expect ids.map(id => team.ana.client.send(Server.meetings.one(id)))
+      == six.bookings.map(booking => Meeting {
+        details,
+        booking,
+        booked_by: team.ana.id,
+        series: ids,
+      })
+
+    expect team.tallies() == [0, 0, 0] and totals_before(team.preview()) == [13, 10, 14]
+  })
+}
+
+test "case 2: only a chair is sent the total that a suggestion would have left" {
+  play(() => {
+    team = trio()
+    second = Server.meetings.one(team.book(team.preview(changes: choosing(9, 14)))[1])
+    (anas, bens) = (team.ana.client.send(second).booking, team.ben.client.send(second).booking)
+    expect (anas.hour, anas.suggested_hour, anas.suggested_highest) == (14, 20, 5)
+    expect bens == Booking { ..anas, suggested_highest: none }
+  })
+}
+
+test "case 4: if a chosen hour is taken, no date is booked" {
+  play(() => {
+    team = trio()
+    stale = team.preview(count: 2, changes: choosing(9, 20))
+    _ = book_single(team, 9, 20, [team.ben.id, team.kenji.id])
+    expect team.book(stale) fails e and e.message.starts_with("Tue 9 Mar, 20:00 UTC isn't open")
+
+    // Nor are the other dates booked without it.
+    expect team.book(team.preview(changes: choosing(9, 20))) fails e
+      and e.message.contains("isn't open")
+    expect team.call_count() == 1
+  })
+}
+
+test "case 5: two calls can be booked as a series, and one can't" {
+  play(() => {
+    team = trio()
+    team.leave_kenji_one_hour()
+    expect team.book(team.preview(day: 9, count: 4)) fails e
+      and e.message == "A series needs at least two calls."
+    expect team.book(team.preview(count: 4)).size == 2 and team.call_count() == 2
+  })
+}
+
+test "case 6: what the chair saw is refused once one of its hours is forbidden" {
+  play(() => {
+    team = trio()
+    six = team.preview()
+    team.kenji.rate([5], :forbidden)
+    expect team.book(six) fails e and e.code == "changed_elsewhere"
+    expect team.call_count() == 0 and hours_of(team.preview()) == [6, 21, 13, 5, 15, 4]
+  })
+}
+
+type Meanwhile = rating | booking | cancellation | absence | suggestion | departure | time_passing
+
+test "a series is refused if anything that it was planned by has changed" {
+  play(() => {
+    team = trio()
+    other = team.ana.client.send(booking_of(team.preview(day: 1).bookings[0]))
+    wait(12h)
+    shown = team.preview(changes: choosing(2, 6))
+    match each(Meanwhile.all) {
+      :rating => team.kenji.rate([15], :slight)
+      :booking => _ = book_single(team, 4, 6)
+      :cancellation => team.ana.client.send(Server.meetings.cancel(other))
+      :absence => team.ana.client.send(recording_of(other, []))
+      :suggestion => team.ana.rate([21], :fine)
+      :departure => signed_in("admin").send(Server.people.set_disabled(team.ben.id, true))
+      :time_passing => wait(9h)
+    }
+
+    count = team.call_count()
+    expect team.book(shown) fails e and (e.code == "changed_elsewhere" or e.kind is :invalid)
+    expect team.call_count() == count
+  })
+}
+
+test "a change that leaves the calls and the expected totals as they were doesn't stop a booking" {
+  play(() => {
+    team = trio()
+    other = team.ana.client.send(booking_of(team.preview(day: 1).bookings[0]))
+    wait(12h)
+    shown = team.preview()
+    team.ana.client.send(recording_of(other, [team.ana, team.ben, team.kenji]))
+    team.ben.rate([0], :forbidden)
+    expect team.book(shown).size == 6
+  })
+}
+
+test "a chair can't make up any part of a series" {
+  play(() => {
+    team = trio()
+    six = team.preview()
+    var forged = List.filled(7, six)
+    forged[0].bookings[5].seats[2].points = 0
+    forged[1].bookings[5].seats[0].tally = 0
+    forged[2].bookings[5].suggested_hour = 4
+    forged[3].bookings[5].hour = 10
+    forged[4].bookings.truncate(5)
+    forged[5].bookings.reverse()
+    forged[6].bookings[5].seats.truncate(2)
+    for shown in forged {
+      expect team.book(shown) fails e and e.code == "changed_elsewhere"
+    }
+
+    seats = six.bookings[0].seats
+    for odd in [List<meeting.Seat>(), [seats[0]], seats + [seats[0]]] {
+      bookings = six.bookings.map(it => Booking { ..it, seats: odd })
+      expect team.book(Preview { ..six, bookings }) fails e and e.kind is :invalid
+    }
+
+    expect team.call_count() == 0
+  })
+}
+
+test "when chairs race, one series or the single call is booked, and nothing else" {
+  play(() => {
+    team = trio()
+    (chairs, six) = ([copy team.ana.client, signed_in("admin")], booking_all_of(team.preview()))
+    choices = chairs[0].send(Server.planning.plan(march(9), none)).choices
+    single = booking_of(choices.first_where(it => it.hour == 20) else never)
+    simulate(only: [], () => {
+      statuses = tasks.map_index(3, i => {
+        if i == 2 {
+          chairs[0].post_call(single).status()
+        } else {
+          chairs[i].post_call(six).status()
+        }
+      })
+
+      expect statuses.count(status => status == 200) == 1 and statuses.all(status => status < 500)
+      expect team.call_count() == if statuses[2] == 200 { 1 } else { 6 }
+    })
+  })
+}
+
+test "a crash leaves all of a series or none, and sending it again books it once" {
+  play(() => {
+    team = trio()
+    (same_call, booking) =
+      (team.ana.client.with_header("idempotency-key", "k1"), booking_all_of(team.preview()))
+    _ = simulate(() => same_call.post_call(booking))
+    expect team.call_count() is 0 | 6
+    ids = same_call.send(booking)
+    kill()
+    start([])
+    expect same_call.send(booking) == ids and team.call_count() == 6
   })
 }

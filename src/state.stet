@@ -97,6 +97,13 @@ pub State is saved_state.Stored {
     kept_terms = tx.keeps_rule("a call's time, attendees and points never change", same_terms)
     proved require kept_terms
 
+    whole = meetings.all_changes(
+      before.meetings,
+      (id, was, now) => meeting_rules.keeps_series_whole(before, after, id, was, now),
+    )
+    kept_whole = tx.keeps_rule("a series is booked whole, and never renumbered", whole)
+    proved require kept_whole
+
     in_order = meetings.all_changes(
       before.meetings,
       (_, was, now) => meeting_rules.is_status_in_order(was, now, tx.now),

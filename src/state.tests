@@ -160,6 +160,44 @@ test "a call's time, attendees and points never change" {
   }
 }
 
+const series_rule = "a series is booked whole, and never renumbered"
+
+// Adds a call for each id, which says that it's in the series beside it.
+fn refusal_to_add(added: List<(Text, List<Text>)>) -> Text? {
+  refusal_for("chair", chair, current => {
+    for at, (id, series) in added {
+      current.meetings.put(id, Meeting { ..call_at(13 + at), series })
+    }
+  })
+}
+
+test "a series is booked whole" {
+  expect refusal_to_add([("a", ["a", "b"]), ("b", ["a", "b"])]) is none
+  broken: List<(Text, List<Text>)> = each(
+    [("a", ["a"])],
+    [("a", ["a", "b"])],
+    [("a", ["a", "b"]), ("b", [])],
+    [("a", ["a", "b"]), ("b", ["b", "a"])],
+    [("a", ["a", "coming"])],
+    [("a", ["a", "b"]), ("b", ["a", "b"]), ("c", ["a", "b"])],
+  )
+  expect refusal_to_add(broken) == series_rule
+}
+
+test "a call never joins a series, leaves one or moves within one" {
+  var before = sample_state()
+  for at, id in ["a", "b"] {
+    before.meetings.put(id, Meeting { ..call_at(13 + at), series: ["a", "b"] })
+  }
+
+  first = before.meetings.get("a") else never
+  expect refusal_to_save("a", Meeting { ..first, status: :canceled }, before) is none
+  series: List<Text> = each([], ["b", "a"], ["a", "b", "coming"])
+  expect refusal_to_save("a", Meeting { ..first, series }, before) == series_rule
+  expect refusal_to_save("coming", Meeting { ..call_at(20), series: ["a", "coming"] }, before)
+    == series_rule
+}
+
 test "a call is booked before it starts, and recorded after" {
   rule = "a call is booked before it starts, and recorded after"
   others: List<Text> = ["dee", "eli"]
