@@ -1,16 +1,21 @@
-// Writes a call as an iCalendar file (RFC 5545), which any calendar app can import.
+// Writes calls as an iCalendar file (RFC 5545), which any calendar app can import.
 import time
 import ./meeting { Meeting }
 
 pub const file_name = "call.ics"
 
+// Each call comes with its id, by which a later file replaces its event.
+pub fn write(listed: [(Text, Meeting)], now: Moment) -> Text {
+  var lines: List<Text> = ["BEGIN:VCALENDAR", "VERSION:2.0", "PRODID:-//Fair Hours//EN"]
+  for (id, call) in listed { lines.append(event_lines(id, call, now)) }
+  lines.push("END:VCALENDAR")
+  lines.map(line => folded(line)).join("")
+}
+
 // Its times are in UTC, so a calendar shows them rightly even if someone's offset is out of date.
-pub fn write(id: Str, call: Meeting, now: Moment) -> Text {
+fn event_lines(id: Str, call: Meeting, now: Moment) -> List<Text> {
   is_canceled = call.status is :canceled
   var lines: List<Text> = [
-    "BEGIN:VCALENDAR",
-    "VERSION:2.0",
-    "PRODID:-//Fair Hours//EN",
     "BEGIN:VEVENT",
     "UID:{id}@fair-hours",
     "DTSTAMP:{stamp(now)}",
@@ -24,8 +29,7 @@ pub fn write(id: Str, call: Meeting, now: Moment) -> Text {
   if call.details.link is some(link) { lines.push("LOCATION:{escaped(link)}") }
   if not call.details.agenda.is_blank() { lines.push("DESCRIPTION:{escaped(call.details.agenda)}") }
   lines.push("END:VEVENT")
-  lines.push("END:VCALENDAR")
-  lines.map(line => folded(line)).join("")
+  lines
 }
 
 // As in 20270302T160000Z.

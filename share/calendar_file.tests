@@ -3,7 +3,7 @@ import ./meeting { Agenda, Booking, Details, Link }
 fn file_for(details: Details) -> Text {
   date = time.date(Moment.epoch())
   booking = Booking { date, hour: 9, seats: [], suggested_hour: 9, suggested_highest: 0 }
-  write("id", Meeting { details, booking, booked_by: "ann" }, Moment.epoch())
+  write([("id", Meeting { details, booking, booked_by: "ann" })], Moment.epoch())
 }
 
 // RFC 5545 allows no control character in a line but a tab.

@@ -59,8 +59,8 @@ pub data Details { title: Title, link: Link? = none, agenda: Agenda = "" }
 // A held call has the ids of those who came.
 pub type Status = booked | held(came: List<Text>) | canceled
 
-// `series` has the id of every call that was booked with this one, its own included, earliest first.
-// It's empty for a single call.
+// `series` has the id of every call that was booked with this one, its own included, earliest
+// first. It's empty for a single call.
 pub data Meeting {
   details: Details,
   booking: Booking,
@@ -75,6 +75,11 @@ pub Booking is Json
 pub Details is Json
 pub Status is Json
 pub Meeting is Json
+
+// As in "Call 3 of 6", given the call's own id. It's none for a single call.
+pub fn Meeting.place_text(self, id: Text) -> Text? {
+  "Call {1 + try @series.find(id)} of {@series.size}"
+}
 
 pub fn Meeting.was_attended_by(self, id: Str) -> Bool { @status is :held(came) and came.has(id) }
 

@@ -92,14 +92,10 @@ pub spec fn has_true_suggestion(db: State, booking: Booking, now: Moment) -> Boo
   (seats, best) = (booking.seats, booking.suggested_hour)
   highest = booking.suggested_highest else return false
   is_open(db, booking, best, now)
-    and (every seat in seats {
-      total_after(db, seat, booking.date, best) <= highest
-    })
+    and (every seat in seats { total_after(db, seat, booking.date, best) <= highest })
     and every hour: Hour {
       if is_open(db, booking, hour, now) {
-        any seat in seats {
-          total_after(db, seat, booking.date, hour) >= highest
-        }
+        any seat in seats { total_after(db, seat, booking.date, hour) >= highest }
       }
     }
 }

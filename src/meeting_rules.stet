@@ -13,7 +13,13 @@ pub fn keeps_terms(was: Meeting?, now: Meeting?) -> Bool {
 
 // A call stays in its place. A new one names itself, and calls that are added in the same change
 // and name the same ones.
-pub fn keeps_series_whole(before: State, after: State, id: Text, was: Meeting?, now: Meeting?) -> Bool {
+pub fn keeps_series_whole(
+  before: State,
+  after: State,
+  id: Text,
+  was: Meeting?,
+  now: Meeting?,
+) -> Bool {
   current = now else return true
   if was is some(previous) { return current.series == previous.series }
   if current.series.is_empty() { return true }

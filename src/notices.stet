@@ -1,4 +1,4 @@
-// Mails each attendee when a call is booked or canceled, since some of them are always asleep.
+// Mails each attendee when calls are booked or canceled, since some of them are always asleep.
 import error
 import json { Json }
 import smtp
@@ -7,13 +7,14 @@ import server/jobs
 import server/mail
 import ../share/calendar_file
 import ../share/clock
-import ../share/meeting { Booking, Meeting, Seat }
+import ../share/meeting { Booking, Meeting }
 import ./access
 import ./mail_settings { Mailer }
 import ./state { database }
 
 // A job has only ids, so that a mail which is late says how things stand when it's sent.
-data Notice { meeting_id: Text, person_id: Text }
+// `later_ids` has the other calls of a series that go in the same mail.
+data Notice { meeting_id: Text, person_id: Text, later_ids: List<Text> = [] }
 
 Notice is Json { is_saved = true }
 
@@ -24,10 +25,14 @@ Notices is jobs.Queue {
   Value = Notice
 }
 
-// Call this in the change that books or cancels the call.
-pub fn queue(edit tx: Tx, meeting_id: Str, booking: Booking) {
+// Call this in the change that books or cancels the calls, which all have the same attendees.
+pub fn queue(edit tx: Tx, meeting_id: Str, booking: Booking, later_ids: [Text] = []) {
   for seat in booking.seats {
-    Notices {}.add(edit tx, meeting_id, Notice { meeting_id, person_id: seat.person_id })
+    Notices {}.add(edit tx, meeting_id, Notice {
+      meeting_id,
+      person_id: seat.person_id,
+      later_ids: copy later_ids,
+    })
   }
 }
 
@@ -38,25 +43,27 @@ pub fn send_all() {
 }
 
 fn send(mailer: Mailer, site_url: Href, notice: Notice) {
-  call = access.meeting_to_mail(database.state(), notice.person_id, notice.meeting_id) else return
-  seat = call.booking.seat_of(notice.person_id) else return
+  (db, now) = (database.state(), Clock.now())
+  listed = ([copy notice.meeting_id] + notice.later_ids).filter_map(id => {
+    call = try access.meeting_to_mail(db, notice.person_id, id)
+    if now < call.booking.ends() { (copy id, call) } else { none }
+  })
+
+  if listed.is_empty() { return }
   email = database.members().get(notice.person_id)?.name else return
-  now = Clock.now()
-  if now >= call.booking.ends() { return }
 
   address =
     smtp.Address.parse_international(email) else fail jobs.give_up(error.other("bad address"))
-  event = calendar_file.write(notice.meeting_id, call, now)
   message = smtp.Mail {
     sender: smtp.Mailbox { name: "Fair Hours", address: mailer.sender },
     to: [smtp.Mailbox { name: "", address }],
-    subject: "{if call.status is :canceled { "Canceled" } else { "Booked" }}: {call.details.title}",
-    text: text_of(call, seat, "{site_url}/calls/{notice.meeting_id}"),
+    subject: subject_of(listed),
+    text: text_of(listed, notice.person_id, site_url),
     attachments: [
       smtp.Attachment {
         name: calendar_file.file_name,
         media_type: "text/calendar",
-        bytes: event.into_bytes(),
+        bytes: calendar_file.write(listed, now).into_bytes(),
       },
     ],
   }
@@ -64,9 +71,42 @@ fn send(mailer: Mailer, site_url: Href, notice: Notice) {
   jobs.require_sent(mail.try_send_smtp(mailer.relay, "", message))
 }
 
-fn text_of(call: Meeting, seat: Seat, link: Href) -> Text {
-  when = "{clock.full_text(call.booking.starts(), seat.offset)} ({clock.offset_text(seat.offset)})"
-  if call.status is :canceled { return "The call on {when} has been canceled.\n\n{link}\n" }
-  cost = Int(seat.points).with_noun("point", "points")
-  "You have a call on {when}. It adds {cost} to your tally if you come.\n\n{link}\n"
+fn are_all_canceled(listed: [(Text, Meeting)]) -> Bool {
+  listed.all(((_, call)) => call.status is :canceled)
+}
+
+fn subject_of(listed: [(Text, Meeting)]) -> Text {
+  news = if are_all_canceled(listed) { "Canceled" } else { "Booked" }
+  title = listed[0].1.details.title
+  if listed.size == 1 { "{news}: {title}" } else { "{news}: {title} ({listed.size} calls)" }
+}
+
+fn text_of(listed: [(Text, Meeting)], person_id: Str, site_url: Href) -> Text {
+  if listed is [(id, call)] {
+    (when, cost) = time_and_cost(call.booking, person_id)
+    link = "{site_url}/calls/{id}"
+    if call.status is :canceled { return "The call on {when} has been canceled.\n\n{link}\n" }
+    return "You have a call on {when}. It adds {cost} to your tally if you come.\n\n{link}\n"
+  }
+
+  var text: Text = if are_all_canceled(listed) {
+    "These calls have been canceled.\n"
+  } else {
+    "You have a series of calls. Each adds its points to your tally if you come.\n"
+  }
+
+  for (id, call) in listed {
+    (when, cost) = time_and_cost(call.booking, person_id)
+    place = call.place_text(id) else panic("only a series' calls share a mail")
+    text.add("\n{place}: {when}, {if call.status is :canceled { "canceled" } else { cost }}\n")
+    text.add("{site_url}/calls/{id}\n")
+  }
+
+  text
+}
+
+fn time_and_cost(booking: Booking, person_id: Str) -> (Text, Text) {
+  seat = booking.seat_of(person_id) else panic("only attendees are mailed")
+  when = "{clock.full_text(booking.starts(), seat.offset)} ({clock.offset_text(seat.offset)})"
+  (when, Int(seat.points).with_noun("point", "points"))
 }

@@ -1,8 +1,11 @@
-import server/scenarios { Checkpoint, becomes_true, checkpoint, last_as_reply, wait }
+import server/scenarios {
+  Checkpoint, OutgoingCall, becomes_true, checkpoint, last_as_reply, set_peer, wait,
+}
 import ./account { signed_in }
 import ./main { play }
 import ./meetings
 import ./people
+import ./sample_series { trio }
 import ./sample_team { booking_of, member_at, team_with_zones, three_continents }
 
 with scenarios
@@ -62,5 +65,81 @@ test "nobody is mailed about canceling a call that's already over" {
     team.ana.client.send(Server.meetings.cancel(id))
     wait(1m)
     expect mail_count("ben", since) == 0
+  })
+}
+
+// ## A series
+
+fn lines_with(prefix: Str, text: Str) -> List<Text> {
+  text.lines().filter_map(line => Text(try line.strip_prefix(prefix)))
+}
+
+// The value that each event in the mail's only calendar file has for this property.
+fn events(mail: OutgoingCall, property: Str) -> List<Text> {
+  expect lines_with("attachment;", mail.body).size == 1
+  expect lines_with("BEGIN:VCALENDAR", mail.body).size == 1
+  lines_with("{property}:", mail.body)
+}
+
+fn only_mail(name: Str, since: Checkpoint) -> OutgoingCall {
+  expect mail_count(name, since) == 1
+  copy since.outgoing_calls("MAIL {name}@example.com")[0]
+}
+
+test "case 1: each attendee of a series gets one mail, with every call in their own time" {
+  play(() => {
+    (team, since) = (trio(), checkpoint())
+    ids = team.book(team.preview())
+    wait(1m)
+    expect lines_with("Call ", newest_mail("ana", since)) == [
+      "1 of 6: Mon 1 Mar 2027, 22:00 (UTC−08:00), 3 points",
+      "2 of 6: Tue 9 Mar 2027, 12:00 (UTC−08:00), 0 points",
+      "3 of 6: Tue 16 Mar 2027, 00:00 (UTC−07:00), 5 points",
+      "4 of 6: Tue 23 Mar 2027, 14:00 (UTC−07:00), 0 points",
+      "5 of 6: Mon 29 Mar 2027, 23:00 (UTC−07:00), 4 points",
+      "6 of 6: Tue 6 Apr 2027, 08:00 (UTC−07:00), 1 point",
+    ]
+    expect newest_mail("kenji", since)
+      .contains("2 of 6: Wed 10 Mar 2027, 05:00 (UTC+09:00), 5 points")
+
+    for name in ["ana", "ben", "kenji"] {
+      mail = only_mail(name, since)
+      expect mail.header("subject") == "Booked: Sync (6 calls)"
+      expect lines_with("https://app.example/calls/", mail.body) == ids
+      expect events(mail, "UID") == ids.map(id => "{id}@fair-hours")
+      expect events(mail, "DTSTART").join(" ")
+        == "20270302T060000Z 20270309T200000Z 20270316T070000Z 20270323T210000Z 20270330T060000Z 20270406T150000Z"
+    }
+  })
+}
+
+test "case 6: a series that's refused is mailed to nobody" {
+  play(() => {
+    (team, since) = (trio(), checkpoint())
+    six = team.preview()
+    team.kenji.rate([5], :forbidden)
+    expect team.book(six) fails _
+    wait(1m)
+    expect since.outgoing_calls("MAIL").is_empty()
+  })
+}
+
+test "a series' mail that's late leaves out what's over, and doesn't bring back what's canceled" {
+  play(() => {
+    team = trio()
+    set_peer("smtp", :down)
+    ids = team.book(team.preview(count: 3))
+    team.ana.client.send(Server.meetings.cancel(ids[2]))
+    wait(23h)
+    since = checkpoint()
+    set_peer("smtp", :ok)
+    wait(20m)
+    mails = since.outgoing_calls("MAIL ben@example.com")
+    late = mails.first_where(it => it.header("subject") == "Booked: Sync (2 calls)") else never
+    expect mails.size == 2 and events(late, "STATUS") == ["CONFIRMED", "CANCELLED"]
+    expect lines_with("Call ", late.body) == [
+      "2 of 3: Tue 9 Mar 2027, 21:00 (UTC+01:00), 2 points",
+      "3 of 3: Tue 16 Mar 2027, 08:00 (UTC+01:00), canceled",
+    ]
   })
 }

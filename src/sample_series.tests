@@ -42,7 +42,10 @@ pub fn Trio.preview(
 
 pub fn hours_of(shown: Preview) -> List<Hour> { shown.bookings.map(booking => booking.hour) }
 
-pub fn booking_all_of(shown: Preview, details: Details = Details { title: "Sync" }) -> ExportCall<List<Text>> {
+pub fn booking_all_of(
+  shown: Preview,
+  details: Details = Details { title: "Sync" },
+) -> ExportCall<List<Text>> {
   Server.series.book(shown.outline, Seen.of(shown.bookings), details)
 }
 

@@ -8,6 +8,7 @@ import ../share/hours { Hour }
 import ../share/meeting { Booking, Details, Meeting }
 import ./access
 import ./fairness { Day }
+import ./notices
 import ./planning { Candidate }
 import ./state { State }
 
@@ -102,6 +103,7 @@ export mutation book(
 
   var ids = List<Text>()
   for _ in bookings { ids.push(tx.new_id()) }
+  notices.queue(edit tx, ids[0], bookings[0], ids[1..])
   for at, booking in bookings {
     db.meetings.insert(ids[at], Meeting { details, booking, booked_by: tx.user_id, series: ids })
   }

@@ -89,7 +89,8 @@ view MySeat(id: Str, call: Meeting, seat: Seat, mine: OnMyClock) {
 }
 
 fn save_to_calendar(id: Str, call: Meeting) {
-  Files.download(File([calendar_file.write(id, call, Clock.now())], calendar_file.file_name))
+  contents = calendar_file.write([(Text(id), copy call)], Clock.now())
+  Files.download(File([contents], calendar_file.file_name))
 }
 
 // A call may run over, and a chair may record who came while it's still going on.
