@@ -1,3 +1,4 @@
+import tasks
 import server/scenarios {
   Checkpoint, OutgoingCall, becomes_true, checkpoint, last_as_reply, set_peer, wait,
 }
@@ -6,6 +7,7 @@ import ./main { play }
 import ./meetings
 import ./people
 import ./sample_series { trio }
+import ./series
 import ./sample_team { booking_of, member_at, team_with_zones, three_continents }
 
 with scenarios
@@ -141,5 +143,54 @@ test "a series' mail that's late leaves out what's over, and doesn't bring back 
       "2 of 3: Tue 9 Mar 2027, 21:00 (UTC+01:00), 2 points",
       "3 of 3: Tue 16 Mar 2027, 08:00 (UTC+01:00), canceled",
     ]
+  })
+}
+
+test "case 7: canceling the rest sends one mail, for just the calls that it canceled" {
+  play(() => {
+    team = trio()
+    ids = team.book(team.preview())
+    wait(24h * 9)
+    alone = checkpoint()
+    team.ana.client.send(Server.meetings.cancel(ids[4]))
+    wait(1m)
+    expect events(only_mail("ben", alone), "UID") == ["{ids[4]}@fair-hours"]
+
+    since = checkpoint()
+    team.ana.client.send(Server.series.cancel_from(ids[3]))
+    wait(1m)
+    expect lines_with("Call ", only_mail("ben", since).body) == [
+      "4 of 6: Tue 23 Mar 2027, 22:00 (UTC+01:00), canceled",
+      "6 of 6: Tue 6 Apr 2027, 17:00 (UTC+02:00), canceled",
+    ]
+
+    for name in ["ana", "ben", "kenji"] {
+      mail = only_mail(name, since)
+      expect mail.header("subject") == "Canceled: Sync (2 calls)"
+      expect events(mail, "UID") == ["{ids[3]}@fair-hours", "{ids[5]}@fair-hours"]
+      expect events(mail, "STATUS") == ["CANCELLED", "CANCELLED"]
+      expect events(mail, "SEQUENCE") == ["1", "1"]
+    }
+  })
+}
+
+test "when chairs cancel parts of a series at once, each call's cancellation is mailed once" {
+  play(() => {
+    team = trio()
+    (chair, ids) = (team.ana.client, team.book(team.preview()))
+    wait(1m)
+    since = checkpoint()
+    sent = [
+      Server.series.cancel_from(ids[1]),
+      Server.series.cancel_from(ids[3]),
+      Server.meetings.cancel(ids[4]),
+    ]
+
+    simulate(only: [], () => {
+      _ = tasks.map_index(sent.size, i => chair.post_call(sent[i]).status())
+      wait(1m)
+      mailed = since.outgoing_calls("MAIL ben@example.com").flat_map(mail => events(mail, "UID"))
+      expect mailed.sorted() == ids[1..].map(id => "{id}@fair-hours").sorted()
+    })
   })
 }

@@ -111,6 +111,23 @@ export mutation book(
   ids
 }
 
+// Cancels this call and the later ones in its series. Those can only have been canceled since the
+// chair saw them, so there's nothing for an old screen to miss.
+export mutation cancel_from(chair: Staff, edit db: State, edit tx: Tx, id: Text) {
+  first = access.meeting_to_change(db, chair, id)
+  place = first.series.find(id) else fail calls.invalid("This call isn't part of a series.")
+  if tx.now >= first.booking.starts() { fail calls.invalid("This call has already begun.") }
+  if first.status is not :booked { fail calls.invalid("This call is no longer booked.") }
+
+  later_ids = first.series[place + 1..].filter(it => db.meetings.get(it)?.status is some(:booked))
+  notices.queue(edit tx, id, first.booking, later_ids)
+  db.meetings.put(id, Meeting { ..first, status: :canceled })
+  for later_id in later_ids {
+    later = access.meeting_to_change(db, chair, later_id)
+    db.meetings.put(later_id, Meeting { ..later, status: :canceled })
+  }
+}
+
 // The expected total of each of `ids` who can be booked, before any call of the series.
 fn expected_totals(db: State, chair: Staff, ids: [Text]) -> Map<Text, Int> {
   (tallies, meetings) = (planning.tallies_of(db, chair, ids), db.meetings.all().values())

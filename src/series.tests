@@ -315,3 +315,55 @@ test "a crash leaves all of a series or none, and sending it again books it once
     expect same_call.send(booking) == ids and team.call_count() == 6
   })
 }
+
+// ## Afterward
+
+fn stages(team: Trio) -> Text {
+  team.ben.client.send(Server.meetings.list()).map(it => it.stage.name).join(" ")
+}
+
+test "case 7: each call is recorded or canceled by itself, or canceled with the later ones" {
+  play(() => {
+    team = trio()
+    (chair, six) = (team.ana.client, team.preview())
+    ids = team.book(six)
+    wait(24h * 9)
+    chair.send(recording_of(ids[0], [team.ana, team.ben, team.kenji]))
+    chair.send(recording_of(ids[1], [team.ana, team.ben]))
+    expect team.tallies() == [3, 5, 0] and stages(team) == "held held booked booked booked booked"
+
+    chair.send(Server.meetings.cancel(ids[4]))
+    expect stages(team) == "held held booked booked canceled booked"
+    chair.send(Server.series.cancel_from(ids[3]))
+    expect stages(team) == "held held booked canceled canceled canceled"
+
+    saved = ids.map(id => chair.send(Server.meetings.one(id)))
+    expect saved.map(it => it.booking) == six.bookings
+      and saved[2].place_text(ids[2]) == "Call 3 of 6"
+    expect totals_before(team.preview(day: 17)) == [8, 6, 0]
+  })
+}
+
+test "the rest of a series is only canceled by a chair, from a booked call that hasn't begun" {
+  play(() => {
+    team = trio()
+    (chair, ids) = (team.ana.client, team.book(team.preview(count: 3)))
+    single = chair.send(booking_of(chair.send(Server.planning.plan(march(20), none)).choices[0]))
+    chair.send(Server.meetings.cancel(ids[1]))
+    expect team.ben.client.send(Server.series.cancel_from(ids[0])) fails e and e.kind is :forbidden
+
+    wait(21h)
+    for (id, message) in [
+      (ids[0], "This call has already begun."),
+      (ids[1], "This call is no longer booked."),
+      (single, "This call isn't part of a series."),
+      (Text("unknown"), "There's no such call."),
+    ] {
+      expect chair.send(Server.series.cancel_from(id)) fails e and e.message == message
+    }
+
+    expect stages(team) == "booked canceled booked booked"
+    chair.send(Server.series.cancel_from(ids[2]))
+    expect stages(team) == "booked canceled canceled booked"
+  })
+}
