@@ -31,6 +31,9 @@ pub fn full_text(at: Moment, offset: Int = 0) -> Text {
   "{day_text(at, offset)} {date_and_year(at + 1m * offset).1}, {time_text(at, offset)}"
 }
 
+// As in "Tue 2 Mar 2027".
+pub fn date_text(date: time.Date) -> Text { "{day_text(date.start_of_day())} {date.year}" }
+
 // A call can be booked for the last Date that there is, when it's already the year 10000 in the
 // east. The calendar repeats every 400 years, so that day is looked up in the year 9600.
 fn date_and_year(local: Moment) -> (time.Date, Int) {

@@ -14,6 +14,7 @@ fieldset[name=code] { display: contents }
 .alert { max-width: none }
 .columns { --column-width: 22rem }
 .stack { align-content: start }
+.controls { display: flex; flex-wrap: wrap; align-items: start; gap: 1rem }
 #zone { width: 18rem }
 .me { display: flex; align-items: center; gap: .5rem; color: inherit; text-decoration: none }
 .person { display: inline-flex; align-items: center; gap: .5rem; min-width: 0; font-weight: 500 }

@@ -28,6 +28,11 @@ test "every screen fits a phone" with scenarios, test_tabs {
       tab.click(screen)
       expect not tab.overflows_horizontally(css("html"))
     }
+
+    tab.resize(360, 800)
+    tab.visit("/plan/series?first=2027-03-13&chosen=2027-03-20T15")
+    expect not tab.overflows_horizontally(css("html"))
+    for box in tab.bounding_boxes(css("td, td button")) { expect box.x + box.width <= 360.0 }
   })
 }
 
@@ -35,7 +40,7 @@ test "a chair who clicks at random never breaks the page" with scenarios, test_t
   set_time_limit(2m)
   play(
     () => busy_team().ana.client
-      .open_tab(each("/", "/plan", "/tally", "/hours"))
+      .open_tab(each("/", "/plan", "/plan/series", "/tally", "/hours"))
       .run_random_steps(40)
   )
 }

@@ -2,10 +2,10 @@
 // 28 March. "The six" is their weekly series of six dates from 2 March.
 import calls { ExportCall, Seen }
 import ../share/hours { Hour }
-import ../share/meeting { Details }
+import ../share/meeting { Booking, Details }
 import ./meetings
 import ./planning
-import ./sample_team { Member, march, member_at }
+import ./sample_team { Member, booking_of, march, member_at }
 import ./series { Changes, DateCount, Preview, Weeks }
 
 // Ana is the chair.
@@ -51,6 +51,13 @@ pub fn booking_all_of(
 
 // Returns the calls' ids.
 pub fn Trio.book(self, shown: Preview) -> List<Text> { @ana.client.send(booking_all_of(shown)) }
+
+pub fn Trio.book_single(self, day: Int, hour: Hour, ids: List<Text>? = none) -> Booking {
+  choices = @ana.client.send(Server.planning.plan(march(day), ids)).choices
+  offer = choices.first_where(it => it.hour == hour) else panic("that hour isn't open")
+  _ = @ana.client.send(booking_of(offer))
+  copy offer
+}
 
 pub fn Trio.call_count(self) -> Int { @ana.client.send(Server.meetings.list()).size }
 

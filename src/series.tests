@@ -24,13 +24,6 @@ fn choosing(day: Int, hour: Hour) -> Changes {
   Changes { chosen: [ChosenHour { date: march(day), hour }] }
 }
 
-fn book_single(team: Trio, day: Int, hour: Hour, ids: List<Text>? = none) -> Booking {
-  choices = team.ana.client.send(Server.planning.plan(march(day), ids)).choices
-  offer = choices.first_where(it => it.hour == hour) else panic("that hour isn't open")
-  _ = team.ana.client.send(booking_of(offer))
-  copy offer
-}
-
 test "case 1: the six take turns" {
   play(() => {
     team = trio()
@@ -62,7 +55,7 @@ test "case 2: a skip or another hour ranks the later dates again" {
 test "case 3: a booked call counts toward a series, but not toward a single call" {
   play(() => {
     team = trio()
-    expect book_single(team, 3, 6).seats.map(seat => seat.points) == [3, 3, 0]
+    expect team.book_single(3, 6).seats.map(seat => seat.points) == [3, 3, 0]
     shown = team.preview(gap: 2, count: 3)
     expect shown.dates.map(it => it.date) == [march(2), march(16), march(30)]
     expect hours_of(shown) == [20, 7, 15]
@@ -74,7 +67,7 @@ test "case 3: a booked call counts toward a series, but not toward a single call
 test "case 4: another call takes up its hour" {
   play(() => {
     team = trio()
-    expect book_single(team, 9, 20, [team.ben.id, team.kenji.id]).seats.map(it => it.points)
+    expect team.book_single(9, 20, [team.ben.id, team.kenji.id]).seats.map(it => it.points)
       == [2, 5]
     shown = team.preview(count: 2)
     expect hours_of(shown) == [7, 5] and totals_after(shown) == [6, 7, 5]
@@ -189,7 +182,7 @@ test "case 4: if a chosen hour is taken, no date is booked" {
   play(() => {
     team = trio()
     stale = team.preview(count: 2, changes: choosing(9, 20))
-    _ = book_single(team, 9, 20, [team.ben.id, team.kenji.id])
+    _ = team.book_single(9, 20, [team.ben.id, team.kenji.id])
     expect team.book(stale) fails e and e.message.starts_with("Tue 9 Mar, 20:00 UTC isn't open")
 
     // Nor are the other dates booked without it.
@@ -229,7 +222,7 @@ test "a series is refused if anything that it was planned by has changed" {
     shown = team.preview(changes: choosing(2, 6))
     match each(Meanwhile.all) {
       :rating => team.kenji.rate([15], :slight)
-      :booking => _ = book_single(team, 4, 6)
+      :booking => _ = team.book_single(4, 6)
       :cancellation => team.ana.client.send(Server.meetings.cancel(other))
       :absence => team.ana.client.send(recording_of(other, []))
       :suggestion => team.ana.rate([21], :fine)

@@ -94,6 +94,8 @@ test "a chair is never shown a shared name without its address" with test_tabs {
     expect_told_apart(tab)
     tab.visit("/tally?person={sample.ben.id}")
     expect_told_apart(tab)
+    tab.visit("/plan/series?count=2")
+    expect_told_apart(tab)
     tab.visit("/plan?hour=16")
     expect_told_apart(tab)
 

@@ -9,6 +9,7 @@ import ./hours_screen
 import ./people_screen
 import ./plan_screen
 import ./reset_screens
+import ./series_screen
 import ./tally_screen
 import ./welcome { Waiting, Welcome }
 

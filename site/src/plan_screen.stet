@@ -23,8 +23,7 @@ view PlanScreen(
   live choice = @plan.choices.first_where(it => it.hour == @hour) else @plan.choices.first()
 
   fn choose_attendees(ids: [Text]) {
-    // An address can't tell an empty text from none.
-    @who = if ids.is_empty() { "nobody" } else { ids.join(",") }
+    @who = who_text(ids)
     @hour = none
   }
 
@@ -34,6 +33,7 @@ view PlanScreen(
       <h1>"Plan a call"</h1>
       <p>"The fairest hour is the one that leaves the highest tally as low as it can be."</p>
     </hgroup>
+    <a class="button" href="/plan/series?first={@plan.date}&who={@who else ""}">"Plan a series"</a>
   </header>
   <div class="controls">
     <label>
@@ -83,11 +83,16 @@ view PlanScreen(
   }
 }
 
-fn ids_in(who: Text?) -> List<Text>? { (try who).split(',').list().map(id => Text(id)) }
+// An address can't tell an empty text from none.
+pub fn who_text(ids: [Text]) -> Text {
+  if ids.is_empty() { "nobody" } else { ids.join(",") }
+}
+
+pub fn ids_in(who: Text?) -> List<Text>? { (try who).split(',').list().map(id => Text(id)) }
 
 // The chips follow `ids` and not the plan, so that a second change needn't wait for the first's
 // reply.
-view AttendeePicker(
+pub view AttendeePicker(
   candidates: [Candidate],
   namesakes: Namesakes,
   ids: List<Text>?,

@@ -1,0 +1,109 @@
+// The scenes that plan a series through the page, and read it back there.
+import test_tabs { BrowserTab, css }
+import server/scenarios { wait }
+import ./main { play }
+import ./sample_series { trio }
+
+with scenarios, test_tabs
+
+const the_six = "/plan/series?first=2027-03-02&count=6"
+
+// The hour of each date that has a call.
+fn hours_shown(tab: BrowserTab) -> Text {
+  days = ["2 Mar", "9 Mar", "16 Mar", "23 Mar", "30 Mar", "6 Apr"].map(day => "Hour on Tue {day}")
+  days.filter(label => tab.is_visible(label)).map(label => tab.value(label)).join(" ")
+}
+
+fn totals_shown(tab: BrowserTab) -> Text { tab.texts(css("#totals td:last-child")).join(" ") }
+
+test "case 1: the preview has each date's hour, local times and points, and the totals" {
+  play(() => {
+    tab = trio().ana.client.open_tab("/plan")
+    tab.click("Plan a series")
+    expect tab.count(css("#dates tbody tr")) == 13 and totals_shown(tab) == "28 26 24"
+    tab.type("Dates", "26")
+    expect tab.count(css("#dates tbody tr")) == 26
+
+    tab.type("Dates", "6")
+    expect hours_shown(tab) == "6 20 7 21 6 15" and tab.is_visible("How the hours were chosen")
+    expect totals_shown(tab) == "13 10 14"
+    expect tab.texts(css("#dates th"))[2..] == ["Ana", "Ben", "Kenji"]
+    expect tab.texts(css("#dates .swatch")).join("") == "330025510034410105"
+    expect tab.texts(css("#dates .local"))[..9] == [
+      "Mon 1 Mar, 22:00", "Tue 2 Mar, 07:00", "Tue 2 Mar, 15:00",
+      "Tue 9 Mar, 12:00", "Tue 9 Mar, 21:00", "Wed 10 Mar, 05:00",
+      "Tue 16 Mar, 00:00", "Tue 16 Mar, 08:00", "Tue 16 Mar, 16:00",
+    ]
+  })
+}
+
+test "case 2: a chair skips a date, chooses another hour, and undoes each" {
+  play(() => {
+    tab = trio().ana.client.open_tab(the_six)
+    tab.click("Skip Tue 9 Mar")
+    expect (hours_shown(tab), totals_shown(tab)) == ("6 15 5 15 4", "10 11 10")
+    expect tab.texts(css(".why"))[1] == "You skipped this date."
+    tab.click("Undo skipping Tue 9 Mar")
+    expect hours_shown(tab) == "6 20 7 21 6 15"
+
+    tab.type("Hour on Tue 9 Mar", "14")
+    tab.reload()
+    expect (hours_shown(tab), totals_shown(tab)) == ("6 14 22 5 15 5", "14 14 12")
+    expect tab.texts(css(".why"))[..2] == [
+      "It leaves the highest expected total at 3.",
+      "Your choice leaves the highest expected total at 7, against 5 for the suggested 20:00.",
+    ]
+
+    for label in ["Skip Tue 9 Mar", "Undo skipping Tue 9 Mar"] { tab.click(label) }
+    expect hours_shown(tab) == "6 14 22 5 15 5"
+    tab.click("Undo the choice for Tue 9 Mar")
+    expect (hours_shown(tab), totals_shown(tab)) == ("6 20 7 21 6 15", "13 10 14")
+  })
+}
+
+test "case 3: the totals start from the calls that are booked" {
+  play(() => {
+    team = trio()
+    _ = team.book_single(3, 6)
+    tab = team.ana.client.open_tab("/plan/series?count=3")
+    tab.type("Gap", "2")
+    expect hours_shown(tab) == "20 7 15" and totals_shown(tab) == "9 6 10"
+    expect tab.texts(css("#totals td:nth-child(2)")) == ["3", "3", "0"]
+  })
+}
+
+test "case 5: the preview says which dates have no open hour" {
+  play(() => {
+    team = trio()
+    team.leave_kenji_one_hour()
+    tab = team.ana.client.open_tab("/plan/series?count=4")
+    expect hours_shown(tab) == "8 8"
+    expect tab.texts(css(".why"))[2..]
+      == List.filled(2, "No hour is open, so this date is left out.")
+  })
+}
+
+test "a chair is told if an hour that they chose has closed, and chooses another" {
+  play(() => {
+    team = trio()
+    tab = team.ana.client.open_tab(the_six)
+    tab.type("Hour on Tue 9 Mar", "14")
+    team.kenji.rate([23], :forbidden)
+    wait(15s)
+    expect tab.is_visible("You chose 14:00, which is no longer open.")
+    tab.type("Hour on Tue 9 Mar", "20")
+    expect hours_shown(tab) == "6 20 7 21 6 15"
+  })
+}
+
+test "a series starts from the single planner's date and attendees" {
+  play(() => {
+    team = trio()
+    tab = team.ana.client.open_tab("/plan?date=2027-03-09&who={team.ben.id},{team.kenji.id}")
+    tab.click("Plan a series")
+    expect tab.value("First date in UTC") == "2027-03-09"
+    expect tab.texts(css("#totals .name")) == ["Ben", "Kenji"]
+    tab.press_in(css("#attendees"), "backspace")
+    expect tab.is_visible("Choose at least two attendees.")
+  })
+}
