@@ -48,13 +48,14 @@ test "a chair who clicks at random never breaks the page" with scenarios, test_t
 // ## Work that hasn't been saved
 
 // The forms that take a while to fill in. Add each new one.
-type LongForm = booking | details | hours
+type LongForm = booking | series | details | hours
 type Interruption = escape | stray_click | reload | link
 
 // The hours have a screen of their own, and the others are dialogs.
 fn open_form(tab: BrowserTab, form: LongForm) {
   match form {
     :booking => tab.click("Book 15:00 UTC")
+    :series => tab.click("Book 13 calls")
     :details => for label in ["More", "Edit details"] { tab.click(label) }
     :hours => {}
   }
@@ -86,9 +87,10 @@ test "what someone has entered outlasts an interruption" with scenarios, test_ta
   set_time_limit(2m)
   play(() => {
     team = three_continents()
-    (id, form) = (team.book(2, 16), each(LongForm.booking, :details, :hours))
+    (id, form) = (team.book(2, 16), each(LongForm.booking, :series, :details, :hours))
     tab = team.ana.client.open_tab(match form {
       :booking => "/plan"
+      :series => "/plan/series"
       :details => "/calls/{id}"
       :hours => "/hours"
     })

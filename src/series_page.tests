@@ -80,6 +80,10 @@ test "case 5: the preview says which dates have no open hour" {
     expect hours_shown(tab) == "8 8"
     expect tab.texts(css(".why"))[2..]
       == List.filled(2, "No hour is open, so this date is left out.")
+    expect tab.is_visible("Book 2 calls")
+    tab.visit("/plan/series?first=2027-03-09&count=4")
+    expect tab.is_visible("This can't be booked, since a series needs at least two calls.")
+    expect tab.count(css(".sky button")) == 0
   })
 }
 
@@ -91,8 +95,10 @@ test "a chair is told if an hour that they chose has closed, and chooses another
     team.kenji.rate([23], :forbidden)
     wait(15s)
     expect tab.is_visible("You chose 14:00, which is no longer open.")
+    expect tab.has_text(css(".sky"), "the hour that you chose for Tue 9 Mar 2027 isn't open.")
+    expect tab.count(css(".sky button")) == 0
     tab.type("Hour on Tue 9 Mar", "20")
-    expect hours_shown(tab) == "6 20 7 21 6 15"
+    expect hours_shown(tab) == "6 20 7 21 6 15" and tab.is_visible("Book 6 calls")
   })
 }
 
@@ -105,5 +111,45 @@ test "a series starts from the single planner's date and attendees" {
     expect tab.texts(css("#totals .name")) == ["Ben", "Kenji"]
     tab.press_in(css("#attendees"), "backspace")
     expect tab.is_visible("Choose at least two attendees.")
+  })
+}
+
+// ## Booking
+
+test "a chair books what the preview shows, once, whatever the network does" {
+  play(() => {
+    team = trio()
+    tab = team.ana.client.open_tab(the_six)
+    tab.click("Skip Tue 9 Mar")
+    tab.click("Book 5 calls")
+    expect tab.is_visible(
+      "In UTC: Tue 2 Mar, 06:00 · Tue 16 Mar, 15:00 · Tue 23 Mar, 05:00 · Tue 30 Mar, 15:00 · Tue 6 Apr, 04:00"
+    )
+    tab.type("Title", "Sync")
+    tab.set_network(each(:ok, :lost_reply(1), :repeat(5s)))
+    tab.click("Book the series")
+    wait(45s)
+    expect tab.texts(css("h1")) == ["Sync"]
+    tab.click("Calls")
+    expect tab.texts(css("#coming .swatch")) == ["3", "1", "3", "1", "2"]
+  })
+}
+
+test "case 6: a chair whose series changes as they type is told, and keeps their typing" {
+  play(() => {
+    team = trio()
+    tab = team.ana.client.open_tab(the_six)
+    tab.click("Book 6 calls")
+    tab.type("Title", "Sync")
+    team.kenji.rate([5], :forbidden)
+    wait(15s)
+    tab.click("Book the series")
+    expect tab.has_text(css("dialog"), "Check the preview again.") and team.call_count() == 0
+    tab.click("Back")
+    expect hours_shown(tab) == "6 21 13 5 15 4"
+    tab.click("Book 6 calls")
+    expect tab.value("Title") == "Sync"
+    tab.click("Book the series")
+    expect team.call_count() == 6
   })
 }

@@ -5,6 +5,7 @@ import ../../src/series { Changes, ChosenHour, DateCount, Weeks }
 import ../../src/team
 import ./layout { Shell }
 import ./plan_screen { AttendeePicker, ids_in, who_text }
+import ./series_card { SeriesCard }
 import ./series_dates { SeriesDates }
 import ./series_totals { SeriesTotals }
 
@@ -76,15 +77,7 @@ view SeriesScreen(
     <p class="empty">"Choose at least two attendees."</p>
   } else {
     <div class="columns">
-      <div class="card sky stack">
-        <h2>"How the hours were chosen"</h2>
-        <p>
-          "The dates are planned in order. Each gets the open hour that leaves the highest expected total as low as it can be, unless you choose another. A tie goes by the second highest, and so on, and then to the earlier hour."
-        </p>
-        <p>
-          "Someone's expected total is their tally, plus their points for calls that are booked but not yet recorded, and for the earlier dates of this series."
-        </p>
-      </div>
+      <SeriesCard preview={@preview}/>
       <section class="stack" id="totals">
         <h2>"Expected totals"</h2>
         <SeriesTotals preview={@preview} namesakes={@namesakes}/>
