@@ -24,6 +24,7 @@ test "each route keeps users apart" with scenarios {
     :shared("/_calls/tallies/ledger"),
     :shared("/_calls/meetings/list"),
     :shared("/_calls/meetings/one"),
+    :shared("/_calls/meetings/in_series"),
     :shared("/_calls/meetings/on_my_clock"),
   ])
 }

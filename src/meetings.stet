@@ -55,6 +55,18 @@ export query one(user: User, db: State, id: Text) -> Meeting {
   access.one_meeting(db, access.viewer(db, user), id)
 }
 
+// Every call in this one's series, earliest first. There are none for a single call.
+export query in_series(user: User, db: State, id: Text) -> List<Summary> {
+  viewer = access.viewer(db, user)
+  rated = access.own_hours(db, user)
+  var summaries = List<Summary>()
+  for other in access.one_meeting(db, viewer, id).series {
+    summaries.push(summary_of(other, access.one_meeting(db, viewer, other), viewer.id, rated))
+  }
+
+  summaries
+}
+
 // How a call falls by the user's hours as they are today, which may not be how it was booked.
 pub data OnMyClock { offset: Int, is_forbidden: Bool }
 

@@ -25,6 +25,7 @@ pub type Query =
   | ledger
   | meetings
   | meeting(id: Text)
+  | in_series(id: Text)
   | on_my_clock(id: Text)
 
 type Reply =
@@ -49,6 +50,7 @@ fn reply_to(db: State, user: User, now: Now, asked: Query) -> Reply fails nothin
       :ledger => :ledger(tallies.ledger(user, db))
       :meetings => :meetings(meetings.list(user, db))
       :meeting(id) => :meeting(meetings.one(user, db, id))
+      :in_series(id) => :meetings(meetings.in_series(user, db, id))
       :on_my_clock(id) => :on_my_clock(meetings.on_my_clock(user, db, id))
     }
   } catch failure {
@@ -79,6 +81,7 @@ pub fn ratings_and_zones_are_hidden(
   after = reply_to(db, user, now, asked)
   prove if asked is :me | :my_hours | :zone_names | :meeting(_) { identical(before, after) }
   prove if asked is :on_my_clock(_) { identical(before, after) }
+  prove if asked is :in_series(_) { identical(before, after) }
   prove if asked is :meetings { identical(before, after) }
   prove if asked is :ledger { identical(before, after) }
   prove if asked is :team { identical(before, after) }

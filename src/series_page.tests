@@ -2,6 +2,7 @@
 import test_tabs { BrowserTab, css }
 import server/scenarios { wait }
 import ./main { play }
+import ./meetings
 import ./sample_series { trio }
 
 with scenarios, test_tabs
@@ -151,5 +152,61 @@ test "case 6: a chair whose series changes as they type is told, and keeps their
     expect tab.value("Title") == "Sync"
     tab.click("Book the series")
     expect team.call_count() == 6
+  })
+}
+
+// ## A call's page
+
+test "case 2: a call's page gives its place, and explains its hour by expected totals" {
+  play(() => {
+    team = trio()
+    chairs = team.ana.client.open_tab(the_six)
+    chairs.type("Hour on Tue 9 Mar", "14")
+    chairs.click("Book 6 calls")
+    chairs.type("Title", "Sync")
+    chairs.click("Book the series")
+    expect chairs.texts(css(".reason")) == [
+      "This was the suggested hour. When it was booked, it stood to leave the highest expected total at 3, and no open hour would have left it lower.",
+    ]
+
+    chairs.click("Call 2")
+    tab = team.ben.client.open_tab(chairs.address())
+    expect tab.is_visible("Call 2 of 6 · Tue 9 Mar 2027, 14:00 UTC · booked by Ana")
+    expect tab.texts(css("#series a")) == ["Call 1", "Call 3", "Call 4", "Call 5", "Call 6"]
+    expect tab.texts(css("#series li small"))[3..5] == ["Tue 23 Mar, 06:00", "Tue 30 Mar, 17:00"]
+    reason = "The chair chose this over the suggested 20:00 UTC. When it was booked, it stood to leave the highest expected total at 7"
+    expect tab.texts(css(".reason")) == ["{reason}."]
+    expect chairs.texts(css(".reason")) == ["{reason}, against 5 for the suggestion."]
+  })
+}
+
+// Opens the menu to look.
+fn offers_to_cancel_later(tab: BrowserTab, id: Str) -> Bool {
+  tab.visit("/calls/{id}")
+  tab.click("More")
+  tab.is_visible("Cancel this and all later calls")
+}
+
+test "case 7: a chair cancels a call and the later ones, which keep their numbers" {
+  play(() => {
+    team = trio()
+    ids = team.book(team.preview())
+    wait(24h * 9)
+    team.ana.client.send(Server.meetings.cancel(ids[4]))
+    tab = team.ana.client.open_tab("/")
+    for at in [1, 4, 5] { expect not offers_to_cancel_later(tab, ids[at]) }
+    expect offers_to_cancel_later(tab, ids[3])
+
+    tab.click("Cancel this and all later calls")
+    expect tab.is_visible("Cancel this call and 1 later call?")
+    tab.click("Cancel the calls")
+    tab.click("Call 3")
+    expect tab.is_visible("Call 3 of 6 · Tue 16 Mar 2027, 07:00 UTC · booked by Ana")
+    expect tab.texts(css("#series li small"))[2..] == [
+      "Tue 16 Mar, 00:00",
+      "Tue 23 Mar, 14:00 · canceled",
+      "Mon 29 Mar, 23:00 · canceled",
+      "Tue 6 Apr, 08:00 · canceled",
+    ]
   })
 }

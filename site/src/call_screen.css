@@ -1,2 +1,4 @@
 .agenda { white-space: pre-wrap; overflow-wrap: anywhere }
 h1 { overflow-wrap: anywhere }
+.series { display: grid; grid-template-columns: repeat(auto-fill, minmax(10rem, 1fr)); gap: .75rem; margin: 0; padding: 0 }
+.series li { display: grid; align-content: start; justify-items: start }

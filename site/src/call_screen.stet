@@ -3,9 +3,9 @@ import browser
 import icons { Icon }
 import ../../share/calendar_file
 import ../../share/clock
-import ../../share/meeting { Booking, Details, Meeting, Seat }
+import ../../share/meeting { Details, Meeting, Seat }
 import ../../src/account
-import ../../src/meetings { OnMyClock }
+import ../../src/meetings { OnMyClock, Summary }
 import ../../src/team
 import ./chair_actions { ChairActions }
 import ./layout { Shell }
@@ -17,6 +17,7 @@ view CallScreen(id: Text) at "/calls/{id}" in Shell {
   live call = await Server.meetings.one(id)
   live me = await Server.account.me()
   live mine = await Server.meetings.on_my_clock(id)
+  live series = await Server.meetings.in_series(id)
   live roster = await Server.team.list()
   live namesakes = await Server.team.namesakes()
   live booking = @call.booking
@@ -26,11 +27,18 @@ view CallScreen(id: Text) at "/calls/{id}" in Shell {
     <hgroup>
       <h1>{@call.details.title}</h1>
       <p>
+        if @call.place_text(id) is some(place) { "{place} · " }
         "{clock.full_text(@booking.starts())} UTC · booked by {label_in(@roster, @namesakes, @call.booked_by)}"
       </p>
     </hgroup>
     if @me.is_chair {
-      <ChairActions id={id} namesakes={@namesakes} call={@call} roster={@roster}/>
+      <ChairActions
+        id={id}
+        namesakes={@namesakes}
+        call={@call}
+        roster={@roster}
+        in_series={@series}
+      />
     }
   </header>
   if @call.status is :canceled {
@@ -49,13 +57,42 @@ view CallScreen(id: Text) at "/calls/{id}" in Shell {
     </section>
     <section class="stack">
       <h2>"Why this hour"</h2>
-      <p class="reason">{reason_for(@booking)}</p>
+      <p class="reason">{reason_for(@call)}</p>
+      if not @series.is_empty() {
+        <small class="muted">
+          "An expected total counted someone's points for the calls that they'd come to, the calls that were already booked, and the earlier calls in this series."
+        </small>
+      }
       if not @call.details.agenda.is_blank() {
         <h2>"Agenda"</h2>
         <p class="agenda">{@call.details.agenda}</p>
       }
     </section>
   </div>
+  if not @series.is_empty() {
+    <section class="stack" id="series">
+      <hgroup><h2>"In this series"</h2><p>"Times are yours."</p></hgroup>
+      <SeriesLinks id={id} series={@series}/>
+    </section>
+  }
+}
+
+view SeriesLinks(id: Str, series: [Summary]) {
+  <ol class="series">
+    for at, call in series {
+      <li>
+        if call.id == id {
+          <strong aria-current="page">"Call {at + 1}"</strong>
+        } else {
+          <a href="/calls/{call.id}">"Call {at + 1}"</a>
+        }
+        <small class="muted">
+          "{clock.short_text(call.starts, call.my_offset)}"
+          if call.stage is not :booked { " · {call.stage.name}" }
+        </small>
+      </li>
+    }
+  </ol>
 }
 
 // A call that's still to come is shown by what the person's clock will show then, even if they've
@@ -123,8 +160,10 @@ fn cost_text(call: Meeting, seat: Seat, is_coming: Bool) -> Text {
   }
 }
 
-fn reason_for(booking: Booking) -> Text {
-  effect = "When it was booked, it stood to leave the highest tally at {booking.highest()}"
+fn reason_for(call: Meeting) -> Text {
+  booking = call.booking
+  measure = if call.series.is_empty() { "tally" } else { "expected total" }
+  effect = "When it was booked, it stood to leave the highest {measure} at {booking.highest()}"
   if booking.hour == booking.suggested_hour {
     return "This was the suggested hour. {effect}, and no open hour would have left it lower."
   }

@@ -8,16 +8,25 @@ import widgets/dialog
 import widgets/menus { Menu, MenuItem, MenuLink }
 import ../../share/meeting { Details, Meeting }
 import ../../share/names { Namesakes }
-import ../../src/meetings
+import ../../src/meetings { Summary }
+import ../../src/series
 import ../../src/team { Teammate }
 import ./layout { Field }
 import ./now
 import ./parts { Person, label_in, name_in, points_text }
 
-pub view ChairActions(id: Text, namesakes: Namesakes, call: Meeting, roster: [Teammate]) {
+pub view ChairActions(
+  id: Text,
+  namesakes: Namesakes,
+  call: Meeting,
+  roster: [Teammate],
+  in_series: [Summary],
+) {
   live decision = calls.deciding_on(call.status)
   live attendee_ids = call.booking.seats.map(seat => seat.person_id).join(",")
   live next_date = time.date(max(call.booking.starts() + 24h * 7, now.moment + 24h))
+  live later_count =
+    in_series.count(it => it.stage is :booked and it.starts > call.booking.starts())
   var is_recording = false
   var is_editing = false
 
@@ -34,6 +43,19 @@ pub view ChairActions(id: Text, namesakes: Namesakes, call: Meeting, roster: [Te
     if is_sure { await Server.meetings.cancel(id) }
   }
 
+  action cancel_with_later() {
+    skip if running
+
+    is_sure = await dialog.confirm(
+      "Cancel this call and {@later_count.with_noun("later call", "later calls")}?",
+      detail: "Nobody gets their points, and they can't be brought back. Earlier calls stay as they are.",
+      accept: "Cancel the calls",
+      decline: "Keep them",
+      is_destructive: true,
+    )
+    if is_sure { await Server.series.cancel_from(id) }
+  }
+
   <div class="row">
     if call.status is :held(_) {
       <button on.click={@is_recording = true}>"Correct who came"</button>
@@ -46,6 +68,9 @@ pub view ChairActions(id: Text, namesakes: Namesakes, call: Meeting, roster: [Te
       <MenuLink href="/plan?date={@next_date}&who={@attendee_ids}">"Plan the next one"</MenuLink>
       if call.status is :booked {
         <MenuItem on.click={cancel()}>"Cancel this call"</MenuItem>
+        if @later_count > 0 and now.moment < call.booking.starts() {
+          <MenuItem on.click={cancel_with_later()}>"Cancel this and all later calls"</MenuItem>
+        }
       }
     </Menu>
   </div>

@@ -25,7 +25,9 @@ pub view SeriesCard(preview: Preview) {
     if obstacle(preview) is some(reason) {
       <p role="status"><b>{reason}</b></p>
     } else {
-      <div><button on.click={@being_booked = preview}>"Book {preview.bookings.size} calls"</button></div>
+      <div>
+        <button on.click={@being_booked = preview}>"Book {preview.bookings.size} calls"</button>
+      </div>
     }
   </div>
   if @being_booked is some(offer) {
@@ -38,7 +40,11 @@ fn obstacle(preview: Preview) -> Text? {
     return "This can't be booked yet, since the hour that you chose for {clock.date_text(closed.date)} isn't open."
   }
 
-  if preview.bookings.size < 2 { "This can't be booked, since a series needs at least two calls." } else { none }
+  if preview.bookings.size < 2 {
+    "This can't be booked, since a series needs at least two calls."
+  } else {
+    none
+  }
 }
 
 view SeriesDialog(offer: Preview, on.close) {
