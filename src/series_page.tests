@@ -123,9 +123,8 @@ test "a chair books what the preview shows, once, whatever the network does" {
     tab = team.ana.client.open_tab(the_six)
     tab.click("Skip Tue 9 Mar")
     tab.click("Book 5 calls")
-    expect tab.is_visible(
-      "In UTC: Tue 2 Mar, 06:00 · Tue 16 Mar, 15:00 · Tue 23 Mar, 05:00 · Tue 30 Mar, 15:00 · Tue 6 Apr, 04:00"
-    )
+    expect tab.texts(css(".times li")).join(" · ")
+      == "Tue 2 Mar, 06:00 · Tue 16 Mar, 15:00 · Tue 23 Mar, 05:00 · Tue 30 Mar, 15:00 · Tue 6 Apr, 04:00"
     tab.type("Title", "Sync")
     tab.set_network(each(:ok, :lost_reply(1), :repeat(5s)))
     tab.click("Book the series")

@@ -62,14 +62,16 @@ view SeriesDialog(offer: Preview, on.close) {
       }
     >
       <hgroup>
-        <h2>"Book {offer.bookings.size} calls"</h2>
+        <h2>"Book {offer.bookings.size} calls, at these times in UTC"</h2>
         <p>
           "Each of the {offer.attendees.size} attendees gets one mail, and the times and points are then fixed. Every call gets these details."
         </p>
       </hgroup>
-      <small class="muted times">
-        "In UTC: {offer.bookings.map(it => clock.short_text(it.starts())).join(" · ")}"
-      </small>
+      <ol class="times muted">
+        for booking in offer.bookings key booking.date {
+          <li>{clock.short_text(booking.starts())}</li>
+        }
+      </ol>
       <Field label="Title" value={edit @draft.title} required autofocus autocomplete="off"/>
       <Field
         label="Link to join (optional)"
