@@ -1,6 +1,6 @@
 import calls { Edit }
 import tasks
-import test_tabs { css, open_blank_tab }
+import test_tabs { BrowserTab, css, open_blank_tab }
 import server/scenarios { anonymous, kill, start, wait }
 import ./account { joined, sign_in_by_form, signed_in }
 import ./main { play }
@@ -275,6 +275,37 @@ test "the map shows each person's day, and which hours can't be chosen" with tes
       css(".reasons"),
       "Beside the suggested 16:00 UTC, it leaves the highest tally at 4 instead of 3.",
     )
+  })
+}
+
+fn is_in_sight_on_map(tab: BrowserTab, hour: Str) -> Bool {
+  (map, names) = (tab.bounding_box(css("#map")), tab.bounding_box(css("#map .names")))
+  column = tab.bounding_box(css("#map [aria-label^='{hour}']"))
+  names.x + names.width <= column.x and column.x + column.width <= map.x + map.width
+}
+
+test "on a phone, the map scrolls to the chosen hour, and the page stays at its top"
+    with test_tabs {
+  play(() => {
+    tab = three_continents().ana.client.open_tab("/")
+    tab.resize(390, 800)
+    tab.click("Plan")
+    wait(1s)
+    expect is_in_sight_on_map(tab, "16:00") and not is_in_sight_on_map(tab, "04:00")
+    expect tab.bounding_box(css("h1")).y > 0.0
+
+    // An hour that's tapped stays under the finger.
+    tapped_at = tab.bounding_box("15:00 UTC, ranked 2nd").x
+    tab.click("15:00 UTC, ranked 2nd")
+    wait(1s)
+    expect tab.bounding_box("15:00 UTC, ranked 2nd").x == tapped_at
+
+    tab.click("04:00 UTC")
+    wait(1s)
+    expect is_in_sight_on_map(tab, "04:00")
+    tab.visit("/plan?hour=18")
+    wait(1s)
+    expect is_in_sight_on_map(tab, "18:00")
   })
 }
 

@@ -1,5 +1,6 @@
 // A picture of the whole day, with a column for each UTC hour and a row for each attendee.
 import icons { Icon }
+import page
 import ../../share/clock
 import ../../share/hours { Hour }
 import ../../share/meeting
@@ -9,7 +10,14 @@ import ./explanation { ordinal }
 import ./parts { rating_for }
 
 pub view DayMap(plan: Plan, namesakes: Namesakes, selected: Hour?, on.select: Hour) {
-  <div class="map" role="group" aria-label="The hours of the day">
+  task show_selected {
+    restart on selected, plan.date
+
+    _ = await Window.next_frame()
+    if scroll_to_selected() is some(left) { Window.scroll("map", left, 0) }
+  }
+
+  <div class="map" id="map" role="group" aria-label="The hours of the day">
     <div class="column names">
       <span class="edge">"Hour in UTC"</span>
       for timeline in plan.timelines {
@@ -38,6 +46,16 @@ pub view DayMap(plan: Plan, namesakes: Namesakes, selected: Hour?, on.select: Ho
     <span><span class="swatch rated-forbidden"><Icon name={icons.ban}/></span>"Forbidden"</span>
     <span><span class="swatch busy"><Icon name={icons.video}/></span>"In another call"</span>
   </p>
+}
+
+// How far to scroll the map to center the selected hour beside the names, which stay in place. It's
+// none if that hour is already in sight. `scroll_into_view` would move the page too.
+fn scroll_to_selected() -> Int? {
+  (map, names) = (try page.rect("#map"), try page.rect("#map .names"))
+  (midnight, column) = (try page.rect("#map button"), try page.rect("#map [aria-pressed=true]"))
+  (left, right) = (names.x + names.width, map.x + map.width)
+  if left <= column.x and column.x + column.width <= right { return none }
+  (column.x - midnight.x - (right - left - column.width) / 2.0).to_int()
 }
 
 view HourColumn(plan: Plan, namesakes: Namesakes, hour: Hour, ...button) {
