@@ -53,6 +53,29 @@ test "the charts show what each person has earned by coming" with test_tabs {
   })
 }
 
+test "each line is joined to its owner's name, which picks it out" with test_tabs {
+  play(() => {
+    tab = team_with_history().ben.client.open_tab("/tally")
+    expect tab.texts(css(".line-names button")) == ["Ana 6", "Ben 5", "Chitra 2"]
+    expect tab.attribute(css("polyline.color-0"), "points") == "0,8 1,4 2,4 3,2"
+    expect tab.attribute(css("polyline.color-2"), "points") == "0,8 1,6 2,6 3,6"
+
+    // Each join runs from the end of a line to the middle of its name.
+    (names, lines) =
+      (tab.bounding_boxes(css(".line-names button")), tab.bounding_box(css("svg[role=img]")))
+    for at, end in ["2", "3", "6"] {
+      join = css(".joins .color-{at}")
+      height = (tab.attribute(join, "y2")?.to_float() else never) / 8.0 * lines.height
+      expect tab.attribute(join, "y1") == end
+      expect (lines.y + height - names[at].y - names[at].height / 2.0).abs() < 1.0
+    }
+
+    tab.click(css(".line-names .color-2", text: "Chitra 2"))
+    expect tab.attribute(css("polyline.chosen"), "points") == "0,8 1,6 2,6 3,6"
+    expect tab.is_visible("The calls that Chitra came to")
+  })
+}
+
 test "a year later, the planner still ranks by the tallies on the chart" {
   play(() => {
     _ = team_with_history()

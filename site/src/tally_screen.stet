@@ -49,7 +49,12 @@ view TallyScreen(edit person: Text? = none) at "/tally" in Shell {
       </section>
       <section class="stack">
         <h2>"Call by call"</h2>
-        <BurdenLines ledger={@ledger} namesakes={@namesakes} chosen={burden}/>
+        <BurdenLines
+          ledger={@ledger}
+          namesakes={@namesakes}
+          chosen={burden}
+          on.choose={@person = value}
+        />
       </section>
     </div>
     <section class="stack">
