@@ -8,9 +8,11 @@ import ../share/meeting { Booking, Details }
 import ./account { joined, signed_in }
 import ./main { play }
 import ./people { id_of }
+import ./sample_series { booking_all_of, trio }
 import ./sample_team { Member, booking_of, march, member_at, recording_of, three_continents }
 import ./meetings
 import ./planning
+import ./series { Changes, ChosenHour, Outline }
 
 // This fails if a user can see or change what's another's, or use what's only for staff. It finds
 // each export by itself.
@@ -29,7 +31,7 @@ test "each route keeps users apart" with scenarios {
   ])
 }
 
-// The test above lets a `:shared` route send anything. The next six play a scene twice, changing
+// The test above lets a `:shared` route send anything. The next seven play a scene twice, changing
 // only a secret, and fail if any route then sends an outsider something different.
 test "only chairs can tell what a member's email address is" with scenarios {
   set_time_limit(5m)
@@ -108,6 +110,28 @@ test "a member can't tell how someone rated a suggested hour that wasn't booked"
   })
 }
 
+// Either rating leaves 20:00 UTC as the suggestion for 9 March, and Kenji's total as its highest.
+test "a member can't tell how someone rated a series' suggested hour that wasn't booked"
+    with scenarios {
+  set_time_limit(5m)
+  two_worlds.run(play, worlds => {
+    team = trio()
+    _ = worlds.secretly_either(
+      owner: team.kenji.client,
+      outsiders: [copy team.ben.client],
+      () => team.kenji.client.post_call(team.kenji.rating([5], :painful)),
+      () => team.kenji.client.post_call(team.kenji.rating([5], :brutal)),
+    )
+
+    changes = Changes { chosen: [ChosenHour { date: march(9), hour: 14 }] }
+    shown = team.preview(count: 2, changes: changes)
+    id = team.book(shown)[1]
+    _ = team.ben.client.send(Server.meetings.one(id))
+    _ = team.ben.client.send(Server.meetings.in_series(id))
+    try_chairs_writes(team.ben.client, shown.bookings[1], id)
+  })
+}
+
 test "not even a chair can tell how a newcomer has rated an hour" with scenarios {
   set_time_limit(5m)
   two_worlds.run(
@@ -125,8 +149,15 @@ test "not even a chair can tell how a newcomer has rated an hour" with scenarios
       )
 
       _ = team.ana.client.post_call(Server.planning.plan(march(3), [team.ben.id, newcomer.id]))
+      asked: List<Text> = [team.ana.id, team.ben.id, newcomer.id]
+      turns = team.ana.client.send(Server.series.preview(march(4), 1, 2, asked, Changes {}))
+      team.ana.client.send(
+        Server.series.cancel_from(team.ana.client.send(booking_all_of(turns))[0])
+      )
       offer.seats[0].person_id = newcomer.id
       try_chairs_writes(team.ana.client, offer, id)
+      wait(32h)
+      team.ana.client.send(recording_of(id, [team.ben]))
     },
     except: ["POST /_calls/people/let_in"],
   )
@@ -152,6 +183,13 @@ test "a newcomer can't tell that a call has been booked" with scenarios {
 fn try_chairs_writes(outsider: TestClient, offer: Booking, call_id: Str) {
   renaming = Edit.of(Details { title: "Sync" }, Details { title: "Mine" })
   _ = outsider.post_call(booking_of(offer))
+  outline = Outline { first: offer.date, gap: 1, count: 2, changes: Changes {} }
+  _ = outsider.post_call(Server.series.preview(offer.date, 1, 2, none, Changes {}))
+  _ = outsider.post_call(Server.series.book(outline, Seen.of([offer, offer]), Details {
+    title: "Sync",
+  }))
+
+  _ = outsider.post_call(Server.series.cancel_from(call_id))
   _ = outsider.post_call(Server.meetings.set_details(call_id, renaming))
 }
 
@@ -173,7 +211,8 @@ const only_for_the_team = """
   """
 
 // This is called for each of two users, on one server. Each has a call that was held, one that's
-// waiting to be recorded, one that was canceled and one to come, and an invitation that's open.
+// waiting to be recorded, one that was canceled and one to come, a series, and an invitation
+// that's open.
 fn set_up_users(name: Str) -> Customer {
   (member, chair) = (member_at(name, 60), member_at("chair-{name}", 0, :chair))
   (newcomer, signed_out, admin) = (joined("new-{name}"), joined("old-{name}"), signed_in("admin"))
@@ -192,10 +231,13 @@ fn set_up_users(name: Str) -> Customer {
   dropped = chair.client.send(booking_of(best_offer(chair, 2, ids), "A call without {name}"))
   wait(2h)
   coming = best_offer(chair, 2, ids)
+  turns = chair.client.send(Server.series.preview(march(3), 1, 2, ids, Changes {}))
 
   // Each of these only works once, so the other roles try it first. That's why they come last.
   details = Details { title: "A call for {name}", link: "https://meet.example/{name}" }
+  in_series = chair.client.send(booking_all_of(turns, details))
   _ = chair.client.send(Server.planning.book(Seen.of(coming), details))
+  chair.client.send(Server.series.cancel_from(in_series[1]))
   chair.client.send(recording_of(held, [copy chair]))
   chair.client.send(Server.meetings.cancel(dropped))
   admin.send(Server.people.withdraw(late_id))

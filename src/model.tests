@@ -1,6 +1,7 @@
 // Runs generated actions on the real server and on a plain model of NOTES.md, and compares them
 // after each one. The proofs say what's true of a booking that's saved. This also checks that each
 // fair one is accepted, how ties are broken, and that it all survives a restart.
+import time
 import server/scenarios { kill, start, wait }
 import ../share/hours { Hour, Rating, usual_ratings }
 import ../share/meeting { Status }
@@ -9,7 +10,9 @@ import ./main { play }
 import ./meetings
 import ./people
 import ./planning
+import ./sample_series { booking_all_of }
 import ./sample_team { Member, booking_of, march, member_at, recording_of }
+import ./series { Changes, ChosenHour }
 import ./tallies
 
 // Ana is the chair, so she's never disabled.
@@ -39,14 +42,21 @@ table MarchDay    | number: Int {
 type Quarters = Int where -48 <= it <= 56
 type Wait = Int where 1 <= it <= 20
 
+// What a chair does with one date of a series. They accept two more dates after these.
+type Step = accept | skip | choose(rank: u8)
+type Steps = List<Step> where it.size <= 4
+type Gap = Int where 1 <= it <= 2
+
 // `rank` and `call` count round the open hours and the calls, however many there are.
 type Action =
   | rate(who: Who, local_hour: Hour, rating: Rating)
   | move(who: Who, quarters: Quarters)
   | choose_zone(who: Who, place: Place)
   | book(day: MarchDay, left_out: List<Who>, rank: u8)
+  | book_series(day: MarchDay, gap: Gap, left_out: List<Who>, steps: Steps)
   | record(call: u8, absent: List<Who>)
   | cancel(call: u8)
+  | cancel_from(call: u8)
   | disable_or_enable(who: Who)
   | wait(hours: Wait)
   | restart
@@ -69,9 +79,11 @@ data ModelCall {
   points: Map<Who, Int>,
   offsets: Map<Text, Int>,
   status: Status = :booked,
+  series: List<Text> = [],
 }
 
-// `hours_gone` counts from the midnight before March 1, and the clock is just past that hour.
+// Days count on from March 1, into the later months. `hours_gone` counts from the midnight before
+// March 1, and the clock is just past that hour.
 data Model { people: Map<Who, ModelPerson>, calls: List<ModelCall> = [], hours_gone: Int = 9 }
 
 fn Model.has_begun(self, day: Int, hour: Int) -> Bool { (day - 1) * 24 + hour <= @hours_gone }
@@ -108,10 +120,17 @@ fn Run.tally(self, who: Who) -> Int {
   })
 }
 
-fn Run.ranked_hours(self, attendees: [Who], day: Int) -> List<Int> {
+fn Run.booked_points(self, who: Who) -> Int {
+  @model.calls.sum(it => if it.status is :booked { it.points.get(who) else 0 } else { 0 })
+}
+
+// A series also counts the points that are `ahead` of each attendee.
+fn Run.ranked_hours(self, attendees: [Who], day: Int, ahead: Map<Who, Int> = Map()) -> List<Int> {
   var outcomes = List<(List<Int>, Int)>()
   for hour in 0..24 {
-    after = attendees.filter_map(who => @tally(who) + (try @model.cost(who, day, hour)))
+    after = attendees.filter_map(
+      who => @tally(who) + (ahead.get(who) else 0) + (try @model.cost(who, day, hour))
+    )
     if attendees.size >= 2 and after.size == attendees.size and not @model.has_begun(day, hour) {
       outcomes.push((after.sorted().reversed(), hour))
     }
@@ -128,13 +147,58 @@ fn Run.book(edit self, day: Int, asked: [Who], rank: Int) {
   if choices.is_empty() { return }
 
   choice = choices[rank % choices.size]
-  points = Map.of(attendees, who => (who, @model.cost(who, day, choice.hour) else never))
+  id = chair.send(booking_of(choice))
+  @model.calls.push(ModelCall { ..@call_at(attendees, day, choice.hour), id })
+}
+
+// It has no id until it's booked.
+fn Run.call_at(self, attendees: [Who], day: Int, hour: Int) -> ModelCall {
+  points = Map.of(attendees, who => (who, @model.cost(who, day, hour) else never))
   offsets = Map.of(attendees, who => {
-    (copy @members[who].id, @model.people[who].offset_on(day, choice.hour * 60))
+    (copy @members[who].id, @model.people[who].offset_on(day, hour * 60))
   })
 
-  id = chair.send(booking_of(choice))
-  @model.calls.push(ModelCall { id, day, hour: choice.hour, points, offsets })
+  ModelCall { id: "", day, hour, points, offsets }
+}
+
+fn date_of(day: Int) -> time.Date { march(1).plus_days(day - 1) else never }
+
+fn Run.book_series(edit self, first: Int, gap: Gap, asked: [Who], drawn: Steps) {
+  steps = drawn + [Step.accept, :accept]
+  attendees = asked.filter(who => not @model.people[who].has_left)
+  var ahead = Map.of(attendees, who => (who, @booked_points(who))), changes = Changes {}
+  var planned = List<ModelCall>(), rankings = List<List<Int>>()
+  for turn, step in steps {
+    day = first + 7 * gap * turn
+    ranked = @ranked_hours(attendees, day, ahead)
+    if attendees.size >= 2 { rankings.push(ranked) }
+    if step is :skip { changes.skipped.push(date_of(day)) }
+    if step is :skip or ranked.is_empty() { continue }
+    hour = ranked[if step is :choose(rank) { Int(rank) % ranked.size } else { 0 }]
+    if step is :choose(_) { changes.chosen.push(ChosenHour { date: date_of(day), hour }) }
+    call = @call_at(attendees, day, hour)
+    for who in attendees { ahead[who] += call.points[who] }
+    planned.push(call)
+  }
+
+  (chair, ids) = (copy @members[:ana].client, asked.map(who => copy @members[who].id))
+  shown = chair.send(Server.series.preview(march(first), gap, steps.size, ids, changes))
+  expect shown.dates.map(it => it.open_hours.map(hour => Int(hour))) == rankings
+  expect shown.bookings.size == planned.size
+  if planned.size < 2 {
+    expect chair.send(booking_all_of(shown)) fails e and e.kind is :invalid
+    return
+  }
+
+  last = shown.bookings[planned.size - 1]
+  for who in attendees {
+    expect last.seat_of(@members[who].id)?.tally_after() == @tally(who) + ahead[who]
+  }
+
+  booked = chair.send(booking_all_of(shown))
+  for at, call in planned {
+    @model.calls.push(ModelCall { ..call, id: booked[at], series: booked })
+  }
 }
 
 fn Run.record(edit self, at: Int, absent: [Who]) {
@@ -160,6 +224,22 @@ fn Run.cancel(edit self, at: Int) {
   }
 }
 
+fn Run.cancel_from(edit self, at: Int) {
+  first = copy @model.calls[at]
+  (chair, canceling) = (copy @members[:ana].client, Server.series.cancel_from(first.id))
+  if first.series.is_empty()
+      or first.status is not :booked
+      or @model.has_begun(first.day, first.hour) {
+    expect chair.send(canceling) fails e and e.kind is :invalid
+    return
+  }
+
+  chair.send(canceling)
+  for edit call in @model.calls {
+    if call.series == first.series and call.day >= first.day { call.status = :canceled }
+  }
+}
+
 fn Run.apply(edit self, action: Action) {
   call_count = @model.calls.size
   match action {
@@ -178,8 +258,11 @@ fn Run.apply(edit self, action: Action) {
     }
     :book(day, left_out, rank) =>
       @book(day.number, Who.all.filter(who => not left_out.has(who)), rank)
+    :book_series(day, gap, left_out, steps) =>
+      @book_series(day.number, gap, Who.all.filter(who => not left_out.has(who)), steps)
     :record(call, absent) => @record(Int(call) % call_count, absent)
     :cancel(call) => @cancel(Int(call) % call_count)
+    :cancel_from(call) => @cancel_from(Int(call) % call_count)
     :disable_or_enable(who) => if who is not :ana {
       has_left = not @model.people[who].has_left
       @members[:ana].client.send(Server.people.set_disabled(@members[who].id, has_left))
@@ -206,8 +289,7 @@ fn Run.compare(self) {
   changing = chair.send(Server.planning.plan(march(14), none))
   expect changing.choices.map(choice => Int(choice.hour)) == @ranked_hours(on_team, 14)
   for who, member in @members {
-    booked =
-      @model.calls.sum(it => if it.status is :booked { it.points.get(who) else 0 } else { 0 })
+    booked = @booked_points(who)
     charted = chart.burdens.first_where(it => it.id == member.id)
     expect (charted?.tally else 0) == @tally(who)
     if on_team.has(who) {
@@ -220,16 +302,18 @@ fn Run.compare(self) {
   // Whatever has happened since, each call is as it was booked.
   expect chair.send(Server.meetings.list()).size == @model.calls.size
   for call in @model.calls {
-    saved = chair.send(Server.meetings.one(call.id)).booking
-    expect (saved.date, Int(saved.hour)) == (march(call.day), call.hour)
+    row = chair.send(Server.meetings.one(call.id))
+    expect row.series == call.series and (row.status is :canceled) == (call.status is :canceled)
+    saved = row.booking
+    expect (saved.date, Int(saved.hour)) == (date_of(call.day), call.hour)
     expect Map.of(saved.seats, seat => (copy seat.person_id, Int(seat.points)))
       == Map.of(call.points.keys(), who => (copy @members[who].id, call.points[who]))
     expect Map.of(saved.seats, seat => (copy seat.person_id, Int(seat.offset))) == call.offsets
   }
 }
 
-// So that even a short list of actions has tallies to go by, calls to record or cancel, and a
-// clock that changes during a call.
+// So that even a short list of actions has tallies to go by, calls to record or cancel, a
+// series, and a clock that changes during a call.
 const opening: List<Action> = [
   :book(:first, [], 0),
   :book(:first, [:ben], 2),
@@ -238,6 +322,7 @@ const opening: List<Action> = [
   :book(:america_changes, [], 0),
   :wait(10),
   :record(0, [:ben]),
+  :book_series(:third, 1, [:cy], [:skip, :choose(1)]),
 ]
 
 test "the server agrees with a plain model of the team" (actions: Actions) with scenarios {
