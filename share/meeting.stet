@@ -124,7 +124,25 @@ pub proof fn each_call_counts_once(meetings: [Meeting], at: Int, id: Str) {
 
 // What someone's tally will rise by if they come to every call that hasn't been recorded yet.
 pub fn booked_points_of(meetings: [Meeting], id: Str) -> Int {
+  claim result == pending(meetings, id)
+
   meetings.sum(meeting => {
     if meeting.status is :booked { Int(meeting.booking.seat_of(id)?.points else 0) } else { 0 }
   })
+}
+
+// What someone's tally will be if they come to all of those.
+pub fn expected_total_of(meetings: [Meeting], id: Str) -> Int {
+  claim result == burden(meetings, id) + pending(meetings, id)
+
+  tally_of(meetings, id) + booked_points_of(meetings, id)
+}
+
+// The claims have their own version of `booked_points_of` too.
+pub spec fn pending(meetings: [Meeting], id: Str) -> Int {
+  meetings.sum(call => if call.status is :booked { points_in(call.booking, id) } else { 0 })
+}
+
+pub spec fn points_in(booking: Booking, id: Str) -> Int {
+  booking.seats.first_where(seat => seat.person_id == id)?.points else 0
 }

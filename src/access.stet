@@ -63,6 +63,13 @@ pub fn offset_of(db: State, _viewer: Viewer, id: Str, now: Now) -> Int? {
 // Every call, with its id. These are as saved, so send only what a list or a chart needs of them.
 pub fn meetings(db: State, _viewer: Viewer) -> List<(Text, Meeting)> { db.meetings.all().to_list() }
 
+// The same, for the calls in this one's series.
+pub fn series_of(db: State, viewer: Viewer, id: Str) -> List<(Text, Meeting)> {
+  one_meeting(db, viewer, id).series.map(other => {
+    (copy other, db.meetings.get(other) else panic("a series is saved whole"))
+  })
+}
+
 pub fn one_meeting(db: State, viewer: Viewer, id: Str) -> Meeting {
   var call = db.meetings.get(id) else fail calls.not_found("There's no such call.")
 

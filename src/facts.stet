@@ -99,3 +99,23 @@ pub spec fn has_true_suggestion(db: State, booking: Booking, now: Moment) -> Boo
       }
     }
 }
+
+// ## What makes a series fair
+
+// `earlier` has the calls on the earlier dates of the plan.
+pub spec fn expected_total(db: State, earlier: [Booking], id: Str) -> Int {
+  tally(db, id)
+    + meeting.pending(saved_calls(db), id)
+    + earlier.sum(booking => meeting.points_in(booking, id))
+}
+
+// Each call is as fair as a single one would be, with expected totals in place of tallies.
+pub spec fn takes_turns(db: State, bookings: [Booking], now: Moment) -> Bool {
+  every at, booking in bookings {
+    has_true_seats(db, booking, now)
+      and has_true_suggestion(db, booking, now)
+      and every seat in booking.seats {
+        seat.tally == expected_total(db, bookings[..at], seat.person_id)
+      }
+  }
+}

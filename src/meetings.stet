@@ -59,12 +59,8 @@ export query one(user: User, db: State, id: Text) -> Meeting {
 export query in_series(user: User, db: State, id: Text) -> List<Summary> {
   viewer = access.viewer(db, user)
   rated = access.own_hours(db, user)
-  var summaries = List<Summary>()
-  for other in access.one_meeting(db, viewer, id).series {
-    summaries.push(summary_of(other, access.one_meeting(db, viewer, other), viewer.id, rated))
-  }
-
-  summaries
+  access.series_of(db, viewer, id)
+    .map(((other, saved)) => summary_of(other, saved, viewer.id, rated))
 }
 
 // How a call falls by the user's hours as they are today, which may not be how it was booked.

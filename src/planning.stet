@@ -171,7 +171,7 @@ fn slot_of(attendee: Attendee, hour: Hour) -> Slot {
 }
 
 // The tally of each of `ids` who can be booked.
-pub fn tallies_of(db: State, chair: Staff, ids: [Text]) -> Map<Text, Int> {
+fn tallies_of(db: State, chair: Staff, ids: [Text]) -> Map<Text, Int> {
   claim every id: Text {
     result.has(id) == (ids.has(id) and facts.is_bookable(db, id))
   }
@@ -180,8 +180,15 @@ pub fn tallies_of(db: State, chair: Staff, ids: [Text]) -> Map<Text, Int> {
 
   meetings = db.meetings.all().values()
   prove identical(meetings, facts.saved_calls(db))
-  bookable = access.team(db, chair).keys().filter(id => ids.has(id) and db.hours.has(id))
-  Map.of(bookable, id => (copy id, meeting.tally_of(meetings, id)))
+  Map.of(bookable_among(db, chair, ids), id => (copy id, meeting.tally_of(meetings, id)))
+}
+
+pub fn bookable_among(db: State, chair: Staff, ids: [Text]) -> List<Text> {
+  claim every id: Text {
+    result.has(id) == (ids.has(id) and facts.is_bookable(db, id))
+  }
+
+  access.team(db, chair).keys().filter(id => ids.has(id) and db.hours.has(id))
 }
 
 // Those in `totals` who can be booked, from west to east. Each is to be ranked by their total.
@@ -319,7 +326,7 @@ pub spec fn is_from(booking: Booking, day: Day) -> Bool {
 }
 
 // Carries what fairness.stet proves of a Day over to the saved rows that it was gathered from.
-proof fn booking_is_fair(db: State, day: Day, booking: Booking, now: Moment) {
+pub proof fn booking_is_fair(db: State, day: Day, booking: Booking, now: Moment) {
   require every attendee in day.attendees { is_as_saved(attendee, db, booking.date) }
   require every hour: Hour {
     (hour < day.first_hour) == facts.has_begun(booking.date, hour, now)

@@ -16,7 +16,7 @@ fn points_of(shown: Preview) -> List<Text> {
 
 fn totals_before(shown: Preview) -> List<Int> { shown.attendees.map(it => it.before) }
 
-fn totals_after(shown: Preview) -> List<Int> {
+fn final_totals(shown: Preview) -> List<Int> {
   (shown.bookings.last() else never).seats.map(seat => seat.tally_after())
 }
 
@@ -30,8 +30,8 @@ test "case 1: the six take turns" {
     six = team.preview()
     expect hours_of(six) == [6, 20, 7, 21, 6, 15]
     expect points_of(six) == ["3 3 0", "0 2 5", "5 1 0", "0 3 4", "4 1 0", "1 0 5"]
-    expect totals_before(six) == [0, 0, 0] and totals_after(six) == [13, 10, 14]
-    expect totals_after(team.preview(count: 13)) == [28, 26, 24]
+    expect totals_before(six) == [0, 0, 0] and final_totals(six) == [13, 10, 14]
+    expect final_totals(team.preview(count: 13)) == [28, 26, 24]
   })
 }
 
@@ -39,11 +39,11 @@ test "case 2: a skip or another hour ranks the later dates again" {
   play(() => {
     team = trio()
     skipping = team.preview(changes: Changes { skipped: [march(9)] })
-    expect hours_of(skipping) == [6, 15, 5, 15, 4] and totals_after(skipping) == [10, 11, 10]
+    expect hours_of(skipping) == [6, 15, 5, 15, 4] and final_totals(skipping) == [10, 11, 10]
     expect skipping.dates.size == 6 and skipping.dates[1].fate is :skipped
 
     chosen = team.preview(changes: choosing(9, 14))
-    expect hours_of(chosen) == [6, 14, 22, 5, 15, 5] and totals_after(chosen) == [14, 14, 12]
+    expect hours_of(chosen) == [6, 14, 22, 5, 15, 5] and final_totals(chosen) == [14, 14, 12]
     expect chosen.bookings[0] == team.preview().bookings[0]
 
     // A later choice outlasts a change to an earlier date.
@@ -59,7 +59,7 @@ test "case 3: a booked call counts toward a series, but not toward a single call
     shown = team.preview(gap: 2, count: 3)
     expect shown.dates.map(it => it.date) == [march(2), march(16), march(30)]
     expect hours_of(shown) == [20, 7, 15]
-    expect totals_before(shown) == [3, 3, 0] and totals_after(shown) == [9, 6, 10]
+    expect totals_before(shown) == [3, 3, 0] and final_totals(shown) == [9, 6, 10]
     expect team.ana.client.send(Server.planning.plan(march(2), none)).choices[0].hour == 6
   })
 }
@@ -70,7 +70,7 @@ test "case 4: another call takes up its hour" {
     expect team.book_single(9, 20, [team.ben.id, team.kenji.id]).seats.map(it => it.points)
       == [2, 5]
     shown = team.preview(count: 2)
-    expect hours_of(shown) == [7, 5] and totals_after(shown) == [6, 7, 5]
+    expect hours_of(shown) == [7, 5] and final_totals(shown) == [6, 7, 5]
     expect team.preview(count: 2, changes: choosing(9, 20)).dates[1].fate == :closed(20)
   })
 }
