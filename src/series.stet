@@ -81,14 +81,38 @@ export query preview(
     every booking in result.bookings { facts.spares_forbidden_hours(db, booking) }
   }
 
+  // No date is left out if it could have a call.
+  claim if succeeds and result.attendees.size >= 2 {
+    every turn in 0..count {
+      every date: time.Date {
+        every hour: Hour {
+          if date.day_number() == day_number_of(result.outline, turn)
+              and allows(changes, date, hour)
+              and not facts.has_begun(date, hour, now)
+              and every it in result.attendees { facts.can_come(db, it.id, date, hour) } {
+            any booking in result.bookings { booking.date == date }
+          }
+        }
+      }
+    }
+  }
+
   outline = Outline { first: first else time.date(now + 24h), gap, count, changes }
   team = access.team(db, chair)
   before = expected_totals(db, chair, ids else team.keys())
   (dates, bookings) = plan_dates(db, chair, now, outline, before)
+  attendees = planning.attendees_for(db, chair, outline.first, before)
+  prove if attendees.size >= 2 {
+    attendees[0].id != attendees[1].id
+      and before.has(attendees[0].id)
+      and before.has(attendees[1].id)
+  }
+
+  prove if attendees.size >= 2 { before.size >= 2 }
   Preview {
     outline,
     candidates: planning.candidates_in(db, team),
-    attendees: planning.attendees_for(db, chair, outline.first, before).map(it => Participant {
+    attendees: attendees.map(it => Participant {
       id: it.id,
       name: team.get(it.id)?.name else panic("attendees are on the team"),
       before: it.tally,
@@ -262,6 +286,17 @@ fn plan_dates(
     every booking in result.1 { is_for(booking, before) }
   }
 
+  claim if succeeds and before.size >= 2 {
+    every turn in 0..outline.count {
+      every date: time.Date {
+        if date.day_number() == day_number_of(outline, turn)
+            and could_meet(db, before, date, outline.changes, now) {
+          any booking in result.1 { booking.date == date }
+        }
+      }
+    }
+  }
+
   var dates = List<PlannedDate>(), bookings = List<Booking>(), totals = copy before
   if before.size < 2 { return (dates, bookings) }
   for turn in 0..outline.count {
@@ -273,10 +308,20 @@ fn plan_dates(
     invariant every booking in bookings { is_for(booking, before) }
     invariant every booking in bookings { booking.date.day_number() < day_number_of(outline, turn) }
 
+    invariant every done in 0..turn {
+      every past: time.Date {
+        if past.day_number() == day_number_of(outline, done)
+            and could_meet(db, before, past, outline.changes, now) {
+          any booking in bookings { booking.date == past }
+        }
+      }
+    }
+
     date = outline.first.plus_days(7 * outline.gap * turn)
       else fail calls.invalid("A series can't run past the year 9999.")
     prove date.day_number() == day_number_of(outline, turn)
     (planned, offer) = plan_date(db, chair, now, date, outline.changes, totals)
+    prove if could_meet(db, before, date, outline.changes, now) { offer is not none }
     dates.push(planned)
     booking = offer else continue
     proof one_more_turn(db, bookings, booking, now)
@@ -297,6 +342,7 @@ fn plan_date(
   totals: Map<Text, Int>,
 ) -> (PlannedDate, Booking?) {
   proved require totals.size >= 2 and every id, _ in totals { facts.is_bookable(db, id) }
+  claim if could_meet(db, totals, date, changes, now) { result.1 is not none }
   claim if result.1 is some(it) { it.date == date and heeds(it, changes) }
   claim if result.1 is some(it) { is_for(it, totals) }
   claim if result.1 is some(it) {
@@ -369,6 +415,25 @@ spec fn follows(bookings: [Booking], outline: Outline) -> Bool {
 spec fn heeds(booking: Booking, changes: Changes) -> Bool {
   chosen = changes.chosen.first_where(it => it.date == booking.date)?.hour
   not changes.skipped.has(booking.date) and booking.hour == (chosen else booking.suggested_hour)
+}
+
+spec fn allows(changes: Changes, date: time.Date, hour: Hour) -> Bool {
+  not changes.skipped.has(date)
+    and (changes.chosen.first_where(it => it.date == date)?.hour else hour) == hour
+}
+
+spec fn could_meet(
+  db: State,
+  people: Map<Text, Int>,
+  date: time.Date,
+  changes: Changes,
+  now: Moment,
+) -> Bool {
+  any hour: Hour {
+    allows(changes, date, hour)
+      and not facts.has_begun(date, hour, now)
+      and every id, _ in people { facts.can_come(db, id, date, hour) }
+  }
 }
 
 // It has one seat for each of these people, and no other.
