@@ -73,10 +73,10 @@
 - Someone who is invited, or is given a role, needn't be let in as well.
 - An invitation can be withdrawn until it's accepted, which ends its link and frees the address.
 - The planner's map scrolls sideways to the chosen hour if that's out of sight.
-- "Call by call" names every line.
+- "Call by call" joins each line to its owner's name, and pressing a name picks out that line.
 
 ### Series
-- A series has a first date in UTC, a gap of 1 to 4 weeks, and 2 to 26 dates, which can't run past the year 9999. Only a chair can preview or book one.
+- A series has a first date in UTC, a gap of 1 to 4 weeks, and 2 to 26 dates, which can't run past the year 9999. The form starts with 13 weekly dates from tomorrow. Only a chair can preview or book one.
 - The dates are planned in order. Each has the open hours and points of a single call, and is ranked the same way, with expected totals in place of tallies.
 - A chair may skip a date or choose another of its open hours, and may undo either. Later dates are ranked again, and keep the chair's choices. A choice stays with its date if the attendees or the other dates change.
 - A date that's skipped or has no open hour is left out, and isn't replaced or numbered.

@@ -4,6 +4,8 @@ A call planner for a worldwide team, which shares out the early mornings and lat
 
 Each member chooses their time zone or a fixed offset from UTC, gives each local hour 0 to 5 points, and marks some as forbidden. A chair chooses a date and attendees, and the app ranks the hours and says why. The suggested one leaves the highest tally among them as low as it can be. Attendees are emailed their own time and a calendar file. After the call, the chair records who came, and only they get its points. Charts show everyone's tally, and the calls that it came from.
 
+A chair can also plan a series of up to 26 calls that takes turns. Each date is ranked by expected totals, which add the points of booked calls and of the series' earlier dates to the tallies. The chair may skip dates or choose other hours, and then books them all at once, with one mail for each attendee.
+
 NOTES.md has the rules in full, and the open questions.
 
 ## Starting it
@@ -21,30 +23,35 @@ These hold for every change that the server can make, by any route (src/state.st
 - A call is never booked in an attendee's forbidden hours, and its points are what their saved ratings said at that moment. With a time zone, each minute goes by the offset that the zone has at that minute.
 - Nobody is booked into two calls at once.
 - A booked call's time, attendees and points never change, and it's never deleted.
+- A call's series and its place in it never change. A call in a series is only saved together with all the others that it lists.
 - Only a chair or an admin can book, change or record a call, or let in, disable or enable someone.
 - A call is booked before its start, and recorded only after.
 
 These hold for today's queries and mutations, whatever rows are saved. src/facts.stet says what their claims mean.
-- **The planner** plans for just those who were asked for and can be booked. If they're two or more, it offers every open hour and no other, with the suggested one first. No minute of an open hour is forbidden to an attendee, and no open hour would leave the highest tally lower than the suggested one does.
+- **The planner** for a single call plans for just those who were asked for and can be booked. If they're two or more, it offers every open hour and no other, with the suggested one first. No minute of an open hour is forbidden to an attendee, and no open hour would leave the highest tally lower than the suggested one does.
 - **A booking** saves what the chair saw. Each seat has that person's own offset at the call's start, points and tally. The suggested hour and highest tally that it keeps, as the reason for its hour, were true at that moment.
+- **A series' preview** is for just those who were asked for and can be booked. Its calls are in order, on dates that were asked for and not skipped, each at the chair's hour or else the suggested one. No date that could have such a call is left out. Each call's hour is open, and forbidden to no attendee on that date. No open hour would leave the highest expected total lower than the suggested one does, where that counts the tally, every call that's still booked, and the earlier dates.
+- **Booking a series** saves two or more calls, which are just those that the chair saw and all have the same details, or else it saves none. Their hours are open, and their points, expected totals and suggestions are true at that moment.
+- **Canceling the rest of a series** only works from a booked call that hasn't begun. It cancels that and the later ones that are still booked, and changes no other call.
 - **A tally** is the sum over every saved call, however old. A call adds someone's booked points once, and only if they're recorded as there. The planner ranks by that tally, and the chart is sent the same one, with the right points beside each call, which add up to it. The chart leaves out no member who can be booked or has any points.
 - **A record** of who came saves just those who were named, and a valid one is accepted. Saving your hours, editing a call and canceling it each save what was sent. Recording or canceling a call changes only its status.
 - **Withdrawing an invitation** takes that person off the team. Letting someone in, disabling them or enabling them changes nothing else about their standing.
 - **The list of people** has each account whose person is still saved, even if someone is removed while it's being read.
 - **Namesakes.** The query for their email addresses sends none to anyone below a chair.
-- **Privacy** (src/privacy.stet). So long as your present offset is the same, changing your ratings or your time zone makes no difference to any reply or refusal that someone else gets from a query that members may use. A member who opens a call is sent only its details, time, seats, status, who booked it and the suggested hour. Someone who isn't on the team learns nothing from those queries but their own name, standing and hours, and the list of zones.
+- **Privacy** (src/privacy.stet). So long as your present offset is the same, changing your ratings or your time zone makes no difference to any reply or refusal that someone else gets from a query that members may use. A member who opens a call is sent only its details, time, seats, status, series, who booked it and the suggested hour. Someone who isn't on the team learns nothing from those queries but their own name, standing and hours, and the list of zones.
 
 ### Where the proofs stop
 - They end at the server's replies, so nothing that the page draws from those is proved.
 - They're about calls that return, so they don't rule out a panic. They assume that Stet's store, accounts and time zones work as documented.
-- The privacy proofs cover the queries that src/privacy.stet lists, and no mutation, mail or timing. A call's points and suggested hour do come from the ratings, and members see both. That the list of calls and the chart give away no more of a call than its page does is only tested.
+- The privacy proofs cover the queries that src/privacy.stet lists, and no mutation, mail or timing. A call's points and suggested hour do come from the ratings, and members see both. That the lists of calls and the chart give away no more of a call than its page does is only tested.
 - Calls that an earlier release saved are only checked, as a new one starts, for having two or more different attendees and recording nobody else.
 
 ## What's checked on every change, and isn't proved
 - A member who has saved their hours is never removed, or sent back to wait.
 
 ## What's only tested
-- That a fair booking is accepted, how hours that tie on the highest tally are ranked, and the points that someone has booked but not yet earned. src/model.tests compares those with a plain model, on generated histories.
+- That a fair booking or series is accepted, and so is canceling the rest of one. Also how hours that tie on the highest tally or expected total are ranked, the other hours that a series' preview offers, and the points that the planner and the chart show as booked. src/model.tests compares those with a plain model, on generated histories.
+- Why a preview says that a date was left out, and that a series is refused while an hour that the chair chose isn't open.
 - That a zone's offsets are the real ones, which is tried for a few zones and dates, and that every offset a zone will have fits in a saved call.
 - That each saved-data rule refuses a bad change, in src/state.tests. A rule that allowed too much would still be proved.
 - The rest of who can see and do what: roles, invitations, signing in, email addresses, what a chair sees, and what a mutation's reply gives away. Ratings are private rows, which the compiler lets only four listed functions open, and tests compare what outsiders are sent with and without a secret.
@@ -52,7 +59,9 @@ These hold for today's queries and mutations, whatever rows are saved. src/facts
 - Everything on the page, including its explanations, its charts and the planner's map of the day, as well as the mail and the calendar file.
 - Stale screens, unsaved drafts, races, lost replies, crashes and restarts.
 
-The search for a request that breaks a rule can't set a password, since that takes a mailed code, and it says so as it runs. Scenes test that route.
+The search for a request that breaks a rule can't set a password, since that takes a mailed code, and its replays seldom book a series or record a call. It says so as it runs. Scenes test those routes.
+
+test/largest_series.mjs takes the built server through the longest series. Previewing or booking 26 dates took about 12 ms for each attendee who has a time zone: half a second for 40 people, and 3.5 seconds for 300. An open preview is worked out again every few seconds, and other changes wait while a series is booked.
 
 ## Time zones
 The zones come from IANA's tz database, by way of Stet's `tzdata` library, which is built into the server. It's release 2026f today, and `stet doc tzdata` gives the version. The machine's own zone files aren't read, so updating the system changes nothing. The browser's are only used to offer the device's zone, and to notice that the device is somewhere else.
@@ -61,10 +70,10 @@ Governments change these rules, sometimes at a week's notice. To bring them up t
 
 ## The code
 - share/ has what both sides use: hours, calls and the sums on them. The code calls a call a `Meeting`.
-- src/ is the server. Start with fairness.stet, which ranks the hours, then state.stet and access.stet. facts.stet and privacy.stet are only for proofs. The scenes in its .tests files drive the real page.
+- src/ is the server. Start with fairness.stet, which ranks the hours, then state.stet and access.stet. turns.stet plans a series' dates with that ranking. facts.stet and privacy.stet are only for proofs. The scenes in its .tests files drive the real page.
 - site/ is the page, which starts in site/src/app.stet.
 
-The page uses Stet's data table, dialogs, drafts, menus, toasts, multi-select, searchable select, avatars and icons. The planner's map of the day isn't a data table, since it's a picture whose columns are what you choose, and it has no rows to sort or filter. The hours are rated with a brush and not the range slider, which gives only one range. Stet has no part for charts here, so those are drawn by hand.
+The page uses Stet's data table, dialogs, drafts, menus, toasts, multi-select, searchable select, avatars and icons. The planner's map of the day isn't a data table, since it's a picture whose columns are what you choose, and it has no rows to sort or filter. The hours are rated with a brush and not the range slider, which gives only one range. Stet has no part for charts here, so those are drawn by hand. Their lines are named beside them and not in tooltips, which a phone can't hover over. A series' hours are chosen with the browser's own select, since the options are plain text.
 
 ## Putting it online
 Stet's pages are experimental.
