@@ -17,7 +17,9 @@ const server = spawn(PROGRAM, {
 })
 process.on("exit", () => server.kill())
 let printed = ""
-for (const stream of [server.stdout, server.stderr]) stream.on("data", text => (printed += text))
+for (const stream of [server.stdout, server.stderr]) {
+  stream.setEncoding("utf8").on("data", text => (printed += text))
+}
 
 async function until(what, find) {
   for (let tries = 0; tries < 2400; tries++) {
