@@ -59,7 +59,14 @@ export query ledger(user: User, db: State) -> Ledger {
   (every_call, held) = (saved.map(row => copy row.1), held_rows.map(row => copy row.1))
   prove every id: Text { meeting.burden(held, id) == facts.tally(db, id) }
 
-  everyone = access.roster(db, viewer).map(((id, person)) => {
+  roster = access.roster(db, viewer)
+  prove every id: Text {
+    if db.people.row(id) is some(person) and person.is_let_in {
+      any (key, it) in roster { key == id and it.is_disabled == person.is_disabled }
+    }
+  }
+
+  everyone = roster.map(((id, person)) => {
     is_bookable = not person.is_disabled and access.has_hours(db, viewer, id)
     (burden_of(id, person, every_call, held), is_bookable)
   })
