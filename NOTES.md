@@ -1,7 +1,8 @@
 # Notes
 
 ## Open questions
-- **What should happen if an hour that a chair chose for a series closes before they book?** The ticket keeps a chair's choices, and refuses an hour that isn't open. So the preview says that it has closed, and the series can't be booked until the chair chooses another hour, undoes the choice or skips the date. Until then, later dates are ranked without that one.
+- **Should a call come back if its hour has since become forbidden to an attendee, or one of them has another call then?** The ticket doesn't say, and rules 6, 7, 17 and 21 don't allow it. So it's refused, and the chair is told who is in the way.
+- **Should a call come back if an attendee has since been disabled?** It does, since rule 10 goes by when it was first booked, and someone who is disabled keeps their place. They aren't mailed, and their forbidden hours and other calls still count.
 
 ## Rules that must always hold
 
@@ -22,11 +23,11 @@
 3. The suggested hour is never in an attendee's forbidden hours, even in part.
 4. For a single call, no other open hour would leave the highest tally among the attendees lower than the suggested one does.
 5. If any hour is open, one is suggested.
-6. No call is booked in an attendee's forbidden hours, or in the past, even by a chair who passes over the suggestion.
+6. No call is booked or brought back in an attendee's forbidden hours, or in the past, even by a chair who passes over the suggestion.
 7. Nobody is booked into two calls at once.
-8. A call costs each attendee what their own ratings said when it was booked.
+8. A call costs each attendee what their own ratings said when it was first booked.
 9. Once a call is booked, its time, its attendees and their points never change, whatever anyone rates later. It can be canceled, but never deleted.
-10. A call has at least two attendees, all different, who were on the team and had saved their hours when it was booked.
+10. A call has at least two attendees, all different, who were on the team and had saved their hours when it was first booked.
 
 ### Tallies
 11. My tally is the sum of my points for the calls that I attended, however long ago. A call that I missed, that was canceled or that hasn't been recorded adds nothing, and no call counts twice. The planner and the chart go by the same tally.
@@ -48,6 +49,11 @@
 21. No call in a series is in an attendee's forbidden hours on its own date, or at the same time as another of their calls.
 22. A call's series and its place in it never change. Missing or canceling one call never moves or renumbers another.
 
+### Bringing a call back
+23. A call that's brought back has the time, attendees and points that it was booked with.
+24. Only a chair can bring a call back, and only before it starts.
+25. Each time a call is canceled or brought back, its calendar file names the same event with a higher sequence number, in a mail and from "Add to my calendar" alike.
+
 ## Other rules that a user would notice
 - A call lasts an hour, and starts on the hour in UTC. The date that a chair chooses is a date in UTC.
 - An hour is worth 0 to 5 points, or is forbidden. The same ratings hold on every day of the week.
@@ -64,11 +70,11 @@
 - A chair may book any open hour. Members see which hour was suggested, and only chairs see the highest tally or expected total that it would have left.
 - A booking is refused if its points, the tallies or the suggestion have changed since the chair saw them.
 - A call's details and my hours stay on my device as a draft until I save them, discard them or sign out. The page also asks before I leave my hours unsaved.
-- Attendees are emailed, with a calendar file, when a call is booked or canceled, unless it's already over or they've left. A change to its title, link or agenda isn't emailed.
+- Attendees are emailed, with a calendar file, when a call is booked, canceled or brought back, unless it's already over or they've left. A change to its title, link or agenda isn't emailed.
 - A call that's still to come is shown by what my clock will show then. Its list of attendees, and its mail, have each person's offset at its start, as known when it was booked.
 - No name is refused for being in use. Where two people who have been let in, disabled or not, have the same name, a chair sees each one's email address beside it: in both planners, on a call's page, in "Who came?" and with the charts, but not in "The team right now". Names are the same if they differ only in capitals, or in spaces at the ends or repeated between words.
-- Every member has a call's link until it's canceled, or is both over and recorded.
-- A chair can correct who came at any time, and can change a call's title, link and agenda. A call that has been recorded can't be canceled, and a canceled one can't be brought back.
+- Every member has a call's link unless it's canceled, or is both over and recorded.
+- A chair can correct who came at any time, and can change a call's title, link and agenda. A call that has been recorded can't be canceled or brought back.
 - Someone who is disabled can't be booked, but keeps their tally and their place in the calls that they were booked into.
 - Someone who is invited, or is given a role, needn't be let in as well.
 - An invitation can be withdrawn until it's accepted, which ends its link and frees the address.
@@ -79,8 +85,17 @@
 - A series has a first date in UTC, a gap of 1 to 4 weeks, and 2 to 26 dates, which can't run past the year 9999. The form starts with 13 weekly dates from tomorrow. Only a chair can preview or book one.
 - The dates are planned in order. Each has the open hours and points of a single call, and is ranked the same way, with expected totals in place of tallies.
 - A chair may skip a date or choose another of its open hours, and may undo either. Later dates are ranked again, and keep the chair's choices. A choice stays with its date if the attendees or the other dates change.
+- If an hour that the chair chose has closed, the preview says so, and the series can't be booked until they choose another hour, undo the choice or skip the date. Until then, later dates are ranked without that one.
 - A date that's skipped or has no open hour is left out, and isn't replaced or numbered.
 - Booking a series is refused if fewer than two calls remain, if an hour isn't open, or if any points, expected totals or suggestions have changed since the chair saw them.
 - Every call gets the same title, link and agenda, and is then recorded, edited or canceled by itself. Its page gives its place, links to the others, and explains its hour by expected totals.
-- On a booked call that hasn't begun, a chair can cancel it and all the later ones in its series that are still booked.
+- On a booked call that hasn't begun, a chair can cancel it and all the later ones in its series that are booked at that moment, including any that were brought back.
 - Booking a series, or canceling the rest of one, sends each attendee one mail and one calendar file, for just those calls. A mail that's late leaves out any that are over, and says which have been canceled since.
+- "Date by date" fits six attendees at 1280 pixels, and says so when there are more to scroll to.
+
+### Bringing a call back
+- A canceled call that hasn't begun offers chairs "Bring back this call", which acts at once. It's the same call, with its page, details, reason, booker and place in its series, and its points count toward expected totals again.
+- It can then be edited, recorded, canceled and brought back again. Calls that were canceled together come back one at a time.
+- Each attendee gets one mail saying that it's back on, with their own time and points, and a calendar file for that call alone.
+- Asking for a call that's already booked changes nothing and sends no mail. Nor does a request that's refused, which says why.
+- A late mail about a cancellation leaves out any call that's back on, and a late mail that a call is back on isn't sent if it's canceled again.
