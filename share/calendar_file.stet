@@ -21,7 +21,7 @@ fn event_lines(id: Str, call: Meeting, now: Moment) -> List<Text> {
     "DTSTAMP:{stamp(now)}",
     "DTSTART:{stamp(call.booking.starts())}",
     "DURATION:PT1H",
-    "SEQUENCE:{if is_canceled { 1 } else { 0 }}",
+    "SEQUENCE:{sequence_of(call)}",
     "STATUS:{if is_canceled { "CANCELLED" } else { "CONFIRMED" }}",
     "SUMMARY:{escaped(call.details.title)}",
   ]
@@ -30,6 +30,12 @@ fn event_lines(id: Str, call: Meeting, now: Moment) -> List<Text> {
   if not call.details.agenda.is_blank() { lines.push("DESCRIPTION:{escaped(call.details.agenda)}") }
   lines.push("END:VEVENT")
   lines
+}
+
+// A calendar keeps the version of an event that has the highest number. This counts each time that
+// the call was canceled, and each time that it was brought back.
+pub fn sequence_of(call: Meeting) -> Int {
+  2 * call.times_brought_back + if call.status is :canceled { 1 } else { 0 }
 }
 
 // As in 20270302T160000Z.

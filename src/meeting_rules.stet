@@ -1,6 +1,8 @@
 // The tests that `State.rules` and `State.invariants` make of a call. Most take the row as it was,
 // which is none before the call is booked, and as it is.
 import server/private_rows
+import ../share/calendar_file
+import ../share/hours { Hours }
 import ../share/meeting { Booking, Meeting, Seat, Status }
 import ./facts
 import ./state { State }
@@ -32,11 +34,19 @@ pub fn is_status_in_order(was: Meeting?, now: Meeting?, clock: Moment) -> Bool {
   current = now else return true
   starts = current.booking.starts()
   match (was?.status, current.status) {
-    (none, :booked) => clock < starts
+    (none, :booked) | (some(:canceled), :booked) => clock < starts
     (some(:booked), :held(_)) => clock >= starts
     (some(:booked), _) | (some(:held(_)), :held(_)) | (some(:canceled), :canceled) => true
     else => false
   }
+}
+
+// A calendar would ignore the news of a call if its number hadn't risen.
+pub fn is_newer_to_calendars(was: Meeting?, now: Meeting?) -> Bool {
+  (some(previous), some(current)) = (was, now) else return true
+  (earlier, later) = (calendar_file.sequence_of(previous), calendar_file.sequence_of(current))
+  comes_or_goes = (previous.status is :canceled) != (current.status is :canceled)
+  if comes_or_goes { later > earlier } else { later == earlier }
 }
 
 // Someone who leaves later keeps their seat, so this only looks at a new call.
@@ -54,18 +64,36 @@ pub fn is_priced_by_ratings(db: State, was: Meeting?, now: Meeting?) -> Bool {
 }
 
 fn matches_ratings(db: State, seat: Seat, booking: Booking) -> Bool {
-  stored = db.hours.get(seat.person_id) else return false
-  rated = stored.read(private_rows.read_as(stored.owner)) else return false
+  rated = hours_of(db, seat) else return false
   rated.offset_at(booking.starts()) == seat.offset
     and rated.points_at(booking.date, booking.hour) == seat.points
 }
 
-// `db` has the call in it, under `id`. Only a new call can clash, since the other rules stop one
-// from moving, or from coming back once it's canceled.
+// It keeps its points whatever its attendees have rated since, so only a forbidden hour stops it.
+pub fn comes_back_in_allowed_hours(db: State, was: Meeting?, now: Meeting?) -> Bool {
+  current = now else return true
+  if not is_brought_back(was, current) { return true }
+  current.booking.seats.all(seat => {
+    hours_of(db, seat) is some(rated)
+      and rated.points_at(current.booking.date, current.booking.hour) is not none
+  })
+}
+
+fn is_brought_back(was: Meeting?, current: Meeting) -> Bool {
+  was?.status is some(:canceled) and current.status is not :canceled
+}
+
+fn hours_of(db: State, seat: Seat) -> Hours? {
+  stored = try db.hours.get(seat.person_id)
+  copy try stored.read(private_rows.read_as(stored.owner))
+}
+
+// `db` has the call in it, under `id`. Only a call that's new or is brought back can clash, since
+// the other rules stop one from moving.
 pub fn has_no_clash(db: State, id: Str, was: Meeting?, now: Meeting?) -> Bool {
   // This goes by all of the rows, so it would notice if the index left one out.
   claim result
-    == if (was, now) is (none, some(added)) {
+    == if now is some(added) and (was is none or was?.status is some(:canceled) and added.status is not :canceled) {
       every key: Text {
         if key != id and db.meetings.row(key) is some(other) {
           every seat in added.booking.seats {
@@ -77,7 +105,8 @@ pub fn has_no_clash(db: State, id: Str, was: Meeting?, now: Meeting?) -> Bool {
       true
     }
 
-  (none, some(added)) = (was, now) else return true
+  added = now else return true
+  if was is not none and not is_brought_back(was, added) { return true }
   same_day = db.meetings.all_with_key(it => it.date, added.booking.date).to_list()
   same_day.all(((key, other)) => {
     key == id

@@ -111,6 +111,13 @@ pub State is saved_state.Stored {
     kept_order = tx.keeps_rule("a call is booked before it starts, and recorded after", in_order)
     proved require kept_order
 
+    newer = meetings.all_changes(
+      before.meetings,
+      (_, was, now) => meeting_rules.is_newer_to_calendars(was, now),
+    )
+    kept_sequence = tx.keeps_rule("a call's sequence number rises as it comes and goes", newer)
+    proved require kept_sequence
+
     on_team = meetings.all_changes(
       before.meetings,
       (_, was, now) => meeting_rules.books_only_the_team(before, was, now),
@@ -124,6 +131,13 @@ pub State is saved_state.Stored {
     )
     kept_prices = tx.keeps_rule("a call follows its attendees' ratings and forbidden hours", priced)
     proved require kept_prices
+
+    allowed = meetings.all_changes(
+      before.meetings,
+      (_, was, now) => meeting_rules.comes_back_in_allowed_hours(before, was, now),
+    )
+    kept_allowed = tx.keeps_rule("no call is brought back in a forbidden hour", allowed)
+    proved require kept_allowed
 
     no_clash = meetings.all_changes(
       before.meetings,

@@ -23,6 +23,10 @@ fn call_at(hour: Hour, status: Status = :booked, ids: [Text] = trio) -> Meeting 
   Meeting { details: Details { title: "Sync" }, booking, status, booked_by: "chair" }
 }
 
+fn brought_back(call: Meeting) -> Meeting {
+  Meeting { ..call, status: :booked, times_brought_back: call.times_brought_back + 1 }
+}
+
 // Everyone but Una has saved the usual hours. Lee has left, and Nia is waiting to be let in.
 fn sample_state() -> State {
   var sample = State {}
@@ -113,6 +117,7 @@ test "only a chair can book, change or record a call" {
     ("over", call_at(8, :held(["ann"]))),
     ("held", call_at(7, :held([]))),
     ("coming", call_at(20, :canceled)),
+    ("canceled", brought_back(call_at(21))),
     ("coming", Meeting { ..call_at(20), details: Details { title: "Retro" } }),
   )
   expect refusal_to_save(id, saved) is none
@@ -210,7 +215,7 @@ test "a call is booked before it starts, and recorded after" {
   expect refusal_to_save("coming", call_at(20, :canceled)) is none
   expect refusal_to_save("held", call_at(7, :held([]))) is none
   expect refusal_to_save("held", call_at(7, each(Status.booked, :canceled))) == rule
-  expect refusal_to_save("canceled", call_at(21, each(Status.booked, :held([])))) == rule
+  expect refusal_to_save("canceled", call_at(21, :held([]))) == rule
 }
 
 test "only those who are on the team are booked" {
@@ -302,4 +307,54 @@ test "nobody is booked into two calls at once" {
   for free in [call_at(19, ids: ids), call_at(21, ids: ids), next_day] {
     expect refusal_to_save("new", free) is none
   }
+}
+
+// ## Bringing a call back
+
+// The call is saved as canceled first.
+fn refusal_to_bring_back(call: Meeting, take before: State = sample_state()) -> Text? {
+  before.meetings.put("dropped", Meeting { ..call, status: :canceled })
+  refusal_to_save("dropped", brought_back(call), before)
+}
+
+test "a call comes back with the terms that it had" {
+  for booking in altered_terms(call_at(21).booking) {
+    expect refusal_to_save("canceled", brought_back(Meeting { ..call_at(21), booking }))
+      == "a call's time, attendees and points never change"
+  }
+}
+
+test "a call only comes back before it starts" {
+  others: List<Text> = ["dee", "eli"]
+  expect refusal_to_bring_back(call_at(13, ids: others)) is none
+  expect refusal_to_bring_back(call_at(each(11, 12), ids: others))
+    == "a call is booked before it starts, and recorded after"
+}
+
+test "a call comes back whatever its hour is rated now, unless that's forbidden" {
+  (id, rating) = (trio[each(0..3)], each(hours.Rating.all))
+  var before = sample_state(), rated = copy usual_hours
+  rated.ratings[22] = rating
+  before.hours.put(id, Private(id, rated))
+  expect refusal_to_bring_back(call_at(22), before)
+    == if rating is :forbidden { "no call is brought back in a forbidden hour" } else { none }
+}
+
+test "a call doesn't come back on top of another" {
+  var ids: List<Text> = ["dee", "eli"]
+  expect refusal_to_bring_back(call_at(20, ids: ids)) is none
+  ids.insert(each(0..3), trio[each(0..3)])
+  expect refusal_to_bring_back(call_at(20, ids: ids)) == "nobody is booked into two calls at once"
+  expect refusal_to_bring_back(call_at(21, ids: ids)) is none
+}
+
+test "a call's sequence number rises as it comes and goes" {
+  rule = "a call's sequence number rises as it comes and goes"
+  expect refusal_to_save("canceled", call_at(21)) == rule
+
+  var before = sample_state()
+  back = brought_back(call_at(21))
+  before.meetings.put("canceled", back)
+  expect refusal_to_save("canceled", Meeting { ..back, status: :canceled }, before) is none
+  expect refusal_to_save("canceled", call_at(21, each(Status.booked, :canceled)), before) == rule
 }
