@@ -190,6 +190,7 @@ fn try_chairs_writes(outsider: TestClient, offer: Booking, call_id: Str) {
   }))
 
   _ = outsider.post_call(Server.series.cancel_from(call_id))
+  _ = outsider.post_call(Server.meetings.bring_back(call_id))
   _ = outsider.post_call(Server.meetings.set_details(call_id, renaming))
 }
 
@@ -238,6 +239,7 @@ fn set_up_users(name: Str) -> Customer {
   in_series = chair.client.send(booking_all_of(turns, details))
   _ = chair.client.send(Server.planning.book(Seen.of(coming), details))
   chair.client.send(Server.series.cancel_from(in_series[1]))
+  chair.client.send(Server.meetings.bring_back(in_series[1]))
   chair.client.send(recording_of(held, [copy chair]))
   chair.client.send(Server.meetings.cancel(dropped))
   admin.send(Server.people.withdraw(late_id))
@@ -246,7 +248,7 @@ fn set_up_users(name: Str) -> Customer {
     staff: [copy admin, copy chair.client],  // They may see every user's data.
     staff_only: [
       "/_calls/people/*", "/_calls/planning/*", "/_calls/series/*", "/_calls/meetings/record",
-      "/_calls/meetings/cancel", "/_calls/meetings/set_details",
+      "/_calls/meetings/cancel", "/_calls/meetings/bring_back", "/_calls/meetings/set_details",
     ],
     refused: [
       (signed_out, "/_calls/account/me"),

@@ -6,6 +6,7 @@ import ../share/meeting { Details, Meeting, Seat, Status }
 import ./access
 import ./facts
 import ./notices
+import ./planning
 import ./state { State }
 
 // A line in the list of calls. `my_seat` is none if the user isn't one of its attendees.
@@ -134,6 +135,49 @@ export mutation cancel(chair: Staff, edit db: State, edit tx: Tx, id: Text) {
 
   if saved.status is :booked { notices.queue(edit tx, id, saved.booking) }
   db.meetings.put(id, Meeting { ..saved, status: :canceled })
+}
+
+// A call's terms never change, so there's nothing for an old screen to miss here either.
+export mutation bring_back(chair: Staff, edit db: State, edit tx: Tx, id: Text) {
+  // A canceled call comes back whenever its hour is open to its attendees.
+  claim succeeds
+    == ((old db).meetings.row(id) is some(was)
+      and (was.status is :booked
+        or was.status is :canceled and facts.is_open(old db, was.booking, was.booking.hour, tx.now)))
+
+  // It's the same call, booked again, and no other call changes.
+  claim db.meetings.differs_only_at((old db).meetings, id)
+  claim if succeeds and (old db).meetings.row(id) is some(was) and was.status is :canceled {
+    db.meetings.row(id) is some(back)
+      and back == Meeting { ..was, status: :booked, times_brought_back: back.times_brought_back }
+      and back.times_brought_back == was.times_brought_back + 1
+  } else {
+    db.meetings.row(id) == (old db).meetings.row(id)
+  }
+
+  // It puts nobody in a call for even a minute that they've forbidden.
+  claim if succeeds and (old db).meetings.row(id) is some(was) and was.status is :canceled {
+    facts.spares_forbidden_hours(old db, was.booking)
+  }
+
+  // Nobody gains or loses any points by it.
+  claim if (old db).meetings.row(id) is some(was) {
+    db.meetings.row(id) is some(current) and every person_id: Text {
+      meeting.charge(current, person_id) == meeting.charge(was, person_id)
+    }
+  }
+
+  saved = access.meeting_to_change(db, chair, id)
+  if saved.status is :booked { return }
+  if saved.status is :held(_) {
+    fail calls.invalid("This call has been recorded as held, so it can't be brought back.")
+  }
+
+  if tx.now >= saved.booking.starts() { fail calls.invalid("This call has already begun.") }
+  planning.check_can_still_come(db, chair, tx.members, saved.booking)
+
+  times_brought_back = saved.times_brought_back + 1
+  db.meetings.put(id, Meeting { ..saved, status: :booked, times_brought_back })
 }
 
 // allow(mass-assignment): a chair may set all of the details.

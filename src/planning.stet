@@ -139,7 +139,7 @@ export mutation book(
 
   if attendees.size < 2 { fail calls.invalid("A call needs at least two attendees.") }
   if tx.now >= meeting.start_of(date, hour) { fail calls.invalid("That hour has already begun.") }
-  for attendee in attendees { check_can_come(db, chair, tx.members, attendee, hour) }
+  for it in attendees { check_can_come(db, chair, tx.members, it.id, slot_of(it, hour)) }
 
   day = Day { attendees, first_hour: first_hour_of(date, tx.now) }
   booking = booking_at(day, date, hour)
@@ -155,19 +155,38 @@ export mutation book(
   id
 }
 
-fn check_can_come(db: State, chair: Staff, accounts: Members, attendee: Attendee, hour: Hour) {
-  reason = match slot_of(attendee, hour) {
+// For a canceled call. Someone who has left the team keeps their seat, so they count too.
+pub fn check_can_still_come(db: State, chair: Staff, accounts: Members, booking: Booking) {
+  claim succeeds == every seat in booking.seats {
+    facts.can_come(db, seat.person_id, booking.date, booking.hour)
+  }
+
+  same_day = bookings_on(db, booking.date)
+  for seat in booking.seats {
+    rated = access.hours_of(db, chair, seat.person_id) else panic("attendees have saved their hours")
+    is_busy = busy_hours(same_day, seat.person_id).has(booking.hour)
+    slot = slot_for(rated.points_at(booking.date, booking.hour), is_busy)
+    check_can_come(db, chair, accounts, seat.person_id, slot)
+  }
+}
+
+fn check_can_come(db: State, chair: Staff, accounts: Members, id: Str, slot: Slot) {
+  reason = match slot {
     :forbidden => "has marked that hour as forbidden"
     :busy => "already has a call at that hour"
     :costs(_) => return
   }
 
-  fail calls.invalid("{access.label_of(db, chair, accounts, attendee.id)} {reason}.")
+  fail calls.invalid("{access.label_of(db, chair, accounts, id)} {reason}.")
 }
 
 fn slot_of(attendee: Attendee, hour: Hour) -> Slot {
-  points = attendee.hours[hour].points else return :forbidden
-  if attendee.busy.has(hour) { :busy } else { :costs(points) }
+  slot_for(attendee.hours[hour].points, attendee.busy.has(hour))
+}
+
+fn slot_for(cost: Points?, is_busy: Bool) -> Slot {
+  points = cost else return :forbidden
+  if is_busy { :busy } else { :costs(points) }
 }
 
 // The tally of each of `ids` who can be booked.

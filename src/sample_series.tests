@@ -2,7 +2,7 @@
 // 28 March. "The six" is their weekly series of six dates from 2 March.
 import calls { ExportCall, Seen }
 import ../share/hours { Hour }
-import ../share/meeting { Booking, Details }
+import ../share/meeting { Booking, Details, Meeting }
 import ./meetings
 import ./planning
 import ./sample_team { Member, booking_of, march, member_at }
@@ -42,6 +42,12 @@ pub fn Trio.preview(
 
 pub fn hours_of(shown: Preview) -> List<Hour> { shown.bookings.map(booking => booking.hour) }
 
+pub fn totals_before(shown: Preview) -> List<Int> { shown.attendees.map(it => it.before) }
+
+pub fn final_totals(shown: Preview) -> List<Int> {
+  (shown.bookings.last() else never).seats.map(seat => seat.tally_after())
+}
+
 pub fn booking_all_of(
   shown: Preview,
   details: Details = Details { title: "Sync" },
@@ -58,6 +64,18 @@ pub fn Trio.book_single(self, day: Int, hour: Hour, ids: List<Text>? = none) -> 
   _ = @ana.client.send(booking_of(offer))
   copy offer
 }
+
+// "The call" is for all three, at 06:00 UTC on 3 March, and costs 3, 3 and 0. Returns its id.
+pub fn Trio.book_the_call(self) -> Text {
+  choices = @ana.client.send(Server.planning.plan(march(3), none)).choices
+  offer = choices.first_where(it => it.hour == 6) else panic("that hour isn't open")
+  details = Details { title: "Sync", link: "https://meet.example/abc", agenda: "Version 2.0" }
+  @ana.client.send(Server.planning.book(Seen.of(offer), details))
+}
+
+pub fn Trio.cancel(self, id: Str) { @ana.client.send(Server.meetings.cancel(id)) }
+pub fn Trio.bring_back(self, id: Str) { @ana.client.send(Server.meetings.bring_back(id)) }
+pub fn Trio.call(self, id: Str) -> Meeting { @ana.client.send(Server.meetings.one(id)) }
 
 pub fn Trio.call_count(self) -> Int { @ana.client.send(Server.meetings.list()).size }
 

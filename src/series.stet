@@ -204,8 +204,8 @@ export mutation book(
   ids
 }
 
-// Cancels this call and the later ones in its series. Those can only have been canceled since the
-// chair saw them, so there's nothing for an old screen to miss.
+// Cancels this call and the later ones in its series. The chair asked for all of those, so one that
+// was brought back since they looked is canceled too.
 export mutation cancel_from(chair: Staff, edit db: State, edit tx: Tx, id: Text) {
   claim if succeeds {
     (old db).meetings.row(id) is some(named)

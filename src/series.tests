@@ -5,19 +5,13 @@ import ./account { joined, signed_in }
 import ./main { play }
 import ./meetings
 import ./people
-import ./sample_series { Trio, booking_all_of, hours_of, trio }
+import ./sample_series { Trio, booking_all_of, final_totals, hours_of, totals_before, trio }
 import ./sample_team { booking_of, march, recording_of }
 
 with scenarios
 
 fn points_of(shown: Preview) -> List<Text> {
   shown.bookings.map(booking => booking.seats.map(seat => "{seat.points}").join(" "))
-}
-
-fn totals_before(shown: Preview) -> List<Int> { shown.attendees.map(it => it.before) }
-
-fn final_totals(shown: Preview) -> List<Int> {
-  (shown.bookings.last() else never).seats.map(seat => seat.tally_after())
 }
 
 fn choosing(day: Int, hour: Hour) -> Changes {

@@ -1,0 +1,180 @@
+// The numbered cases are those of the ticket for bringing back a call. notices.tests has their
+// mail.
+import calls { Edit }
+import tasks
+import server/scenarios { anonymous, kill, start, wait }
+import ../share/meeting { Details, Meeting }
+import ./account { joined, signed_in }
+import ./main { play }
+import ./meetings
+import ./people
+import ./sample_series { final_totals, hours_of, totals_before, trio }
+import ./sample_team { booking_of, recording_of }
+import ./series
+
+with scenarios
+
+test "case 1: it's the same call, which adds to no tally until it's recorded" {
+  play(() => {
+    team = trio()
+    id = team.book_the_call()
+    booked = team.call(id)
+    expect booked.booking.seats.map(it => it.points) == [3, 3, 0]
+    team.cancel(id)
+    team.bring_back(id)
+    expect team.call(id) == Meeting { ..booked, times_brought_back: 1 }
+    expect team.ben.client.send(Server.meetings.list()).map(it => it.stage) == [:booked]
+    expect team.tallies() == [0, 0, 0]
+
+    wait(72h)
+    team.ana.client.send(recording_of(id, [team.ana, team.kenji]))
+    expect team.tallies() == [3, 0, 0]
+  })
+}
+
+test "case 2: it counts toward a series again" {
+  play(() => {
+    team = trio()
+    id = team.book_the_call()
+    team.cancel(id)
+    before = team.preview(gap: 2, count: 3)
+    expect hours_of(before) == [6, 15, 4] and final_totals(before) == [6, 7, 5]
+    team.bring_back(id)
+    after = team.preview(gap: 2, count: 3)
+    expect hours_of(after) == [20, 7, 15] and final_totals(after) == [9, 6, 10]
+  })
+}
+
+test "case 4: calls that were canceled together come back one at a time" {
+  play(() => {
+    team = trio()
+    ids = team.book(team.preview())
+    team.ana.client.send(Server.series.cancel_from(ids[3]))
+    team.bring_back(ids[4])
+    back = team.call(ids[4])
+    expect back.place_text(ids[4]) == "Call 5 of 6" and back.booking.hour == 6
+    expect back.booking.seats.map(it => it.points) == [4, 1, 0]
+    expect ids[3..].map(id => team.call(id).status) == [:canceled, :booked, :canceled]
+    expect totals_before(team.preview()) == [12, 7, 5]
+
+    team.ana.client.send(Server.series.cancel_from(ids[2]))
+    expect team.call(ids[4]).status is :canceled
+  })
+}
+
+test "case 5: only a chair can bring a call back, and only before it starts" {
+  play(() => {
+    team = trio()
+    id = team.book_the_call()
+    team.cancel(id)
+    (canceled, asking) = (team.call(id), Server.meetings.bring_back(id))
+    for other in [copy team.ben.client, joined("stranger")] {
+      expect other.send(asking) fails e and e.kind is :forbidden
+    }
+
+    expect anonymous().send(asking) fails e and e.kind is :signed_out
+    expect team.bring_back("unknown") fails e and e.message == "There's no such call."
+    wait(45h)
+    expect team.bring_back(id) fails e and e.message == "This call has already begun."
+    expect team.call(id) == canceled
+  })
+}
+
+test "case 6: a call that's booked or recorded stays as it is" {
+  play(() => {
+    team = trio()
+    id = team.book_the_call()
+    booked = team.call(id)
+    team.bring_back(id)
+    wait(72h)
+    team.bring_back(id)
+    expect team.call(id) == booked
+
+    team.ana.client.send(recording_of(id, [team.ana, team.ben, team.kenji]))
+    expect team.bring_back(id) fails e
+      and e.message == "This call has been recorded as held, so it can't be brought back."
+    expect team.tallies() == [3, 3, 0]
+  })
+}
+
+test "it keeps its terms and its booker whatever has changed, and any edit to its details" {
+  play(() => {
+    (team, admin) = (trio(), signed_in("admin"))
+    id = team.book_the_call()
+    (booked, details) = (team.call(id), Details { title: "Retro" })
+    team.cancel(id)
+    team.ana.rate([22], :brutal)
+    team.ben.move_to(330)
+    admin.send(Server.people.set_disabled(team.kenji.id, true))
+    _ = admin.send(Server.meetings.set_details(id, Edit.of(booked.details, details)))
+    admin.send(Server.meetings.bring_back(id))
+    kill()
+    start([])
+    expect team.call(id) == Meeting { ..booked, details, times_brought_back: 1 }
+
+    _ = admin.send(Server.meetings.set_details(id, Edit.of(details, booked.details)))
+    expect team.call(id) == Meeting { ..booked, times_brought_back: 1 }
+  })
+}
+
+type Forbidding = by_rating | by_zone | in_part
+
+test "it doesn't come back in an hour that's now forbidden" {
+  play(() => {
+    team = trio()
+    id = team.book_the_call()
+    team.cancel(id)
+    canceled = team.call(id)
+    match each(Forbidding.all) {
+      :by_rating => team.kenji.rate([15], :forbidden)
+      :by_zone => team.kenji.choose_zone("America/New_York")
+      :in_part => team.kenji.move_to(-330)
+    }
+
+    expect team.bring_back(id) fails e and e.message == "Kenji has marked that hour as forbidden."
+    expect team.call(id) == canceled
+  })
+}
+
+test "it doesn't come back while an attendee has another call then" {
+  play(() => {
+    team = trio()
+    id = team.book_the_call()
+    team.cancel(id)
+    canceled = team.call(id)
+    _ = team.book_single(3, 6, [team.ben.id, team.kenji.id])
+    expect team.bring_back(id) fails e and e.message == "Ben already has a call at that hour."
+    expect team.call(id) == canceled
+
+    for listed in team.ana.client.send(Server.meetings.list()) { team.cancel(listed.id) }
+    _ = team.book_single(3, 7)
+    team.bring_back(id)
+    expect team.call(id).status is :booked
+  })
+}
+
+test "when chairs race for one hour, just one call gets it" {
+  play(() => {
+    team = trio()
+    chairs = [copy team.ana.client, signed_in("admin")]
+    ids = List.filled_by(2, _ => {
+      id = team.book_the_call()
+      team.cancel(id)
+      id
+    })
+
+    afresh = booking_of(team.call(ids[0]).booking)
+    simulate(only: [], () => {
+      statuses = tasks.map_index(3, i => {
+        if i == 2 {
+          chairs[0].post_call(afresh).status()
+        } else {
+          chairs[i].post_call(Server.meetings.bring_back(ids[i])).status()
+        }
+      })
+
+      expect statuses.sorted() == [200, 400, 400]
+      expect chairs[0].send(Server.meetings.list()).count(it => it.stage is :booked) == 1
+    })
+  })
+}
