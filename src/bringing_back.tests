@@ -1,5 +1,5 @@
-// The numbered cases are those of the ticket for bringing back a call. notices.tests has their
-// mail.
+// The numbered cases are those of the ticket for bringing back a call. Their mail is tested in
+// notices.tests.
 import calls { Edit }
 import tasks
 import server/scenarios { anonymous, kill, start, wait }

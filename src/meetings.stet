@@ -133,7 +133,7 @@ export mutation cancel(chair: Staff, edit db: State, edit tx: Tx, id: Text) {
     fail calls.invalid("This call has been recorded as held, so it can't be canceled.")
   }
 
-  if saved.status is :booked { notices.queue(edit tx, id, saved.booking) }
+  if saved.status is :booked { notices.queue(edit tx, :canceled, id, saved.booking) }
   db.meetings.put(id, Meeting { ..saved, status: :canceled })
 }
 
@@ -167,6 +167,10 @@ export mutation bring_back(chair: Staff, edit db: State, edit tx: Tx, id: Text) 
     }
   }
 
+  // Mail is only queued for a call that comes back, and only once.
+  claim notices.queue.calls.size <= 1
+  claim if (old db).meetings.row(id)?.status is not some(:canceled) { notices.queue never called }
+
   saved = access.meeting_to_change(db, chair, id)
   if saved.status is :booked { return }
   if saved.status is :held(_) {
@@ -176,6 +180,7 @@ export mutation bring_back(chair: Staff, edit db: State, edit tx: Tx, id: Text) 
   if tx.now >= saved.booking.starts() { fail calls.invalid("This call has already begun.") }
   planning.check_can_still_come(db, chair, tx.members, saved.booking)
 
+  notices.queue(edit tx, :back_on, id, saved.booking)
   times_brought_back = saved.times_brought_back + 1
   db.meetings.put(id, Meeting { ..saved, status: :booked, times_brought_back })
 }

@@ -1,4 +1,4 @@
-// Mails each attendee when calls are booked or canceled, since some of them are always asleep.
+// Mails each attendee when calls are booked, canceled or brought back, since some will be asleep.
 import error
 import json { Json }
 import smtp
@@ -7,14 +7,18 @@ import server/jobs
 import server/mail
 import ../share/calendar_file
 import ../share/clock
-import ../share/meeting { Booking, Meeting }
+import ../share/meeting { Booking, Meeting, Status }
 import ./access
 import ./mail_settings { Mailer }
 import ./state { database }
 
-// A job has only ids, so that a mail which is late says how things stand when it's sent.
+pub type News = booked | canceled | back_on
+
+pub News is Json
+
+// A job has only the calls' ids, so that a mail which is late says how things stand when it's sent.
 // `later_ids` has the other calls of a series that go in the same mail.
-data Notice { meeting_id: Text, person_id: Text, later_ids: List<Text> = [] }
+data Notice { meeting_id: Text, person_id: Text, later_ids: List<Text> = [], news: News = :booked }
 
 Notice is Json { is_saved = true }
 
@@ -25,13 +29,14 @@ Notices is jobs.Queue {
   Value = Notice
 }
 
-// Call this in the change that books or cancels the calls, which all have the same attendees.
-pub fn queue(edit tx: Tx, meeting_id: Str, booking: Booking, later_ids: [Text] = []) {
+// Call this in the change that the news is of. Its calls all have the same attendees.
+pub fn queue(edit tx: Tx, news: News, meeting_id: Str, booking: Booking, later_ids: [Text] = []) {
   for seat in booking.seats {
     Notices {}.add(edit tx, meeting_id, Notice {
       meeting_id,
       person_id: seat.person_id,
       later_ids: copy later_ids,
+      news,
     })
   }
 }
@@ -46,7 +51,8 @@ fn send(mailer: Mailer, site_url: Href, notice: Notice) {
   (db, now) = (database.state(), Clock.now())
   listed = ([copy notice.meeting_id] + notice.later_ids).filter_map(id => {
     call = try access.meeting_to_mail(db, notice.person_id, id)
-    if now < call.booking.ends() { (copy id, call) } else { none }
+    is_wanted = now < call.booking.ends() and still_lists(notice.news, call.status)
+    if is_wanted { (copy id, call) } else { none }
   })
 
   if listed.is_empty() { return }
@@ -57,8 +63,8 @@ fn send(mailer: Mailer, site_url: Href, notice: Notice) {
   message = smtp.Mail {
     sender: smtp.Mailbox { name: "Fair Hours", address: mailer.sender },
     to: [smtp.Mailbox { name: "", address }],
-    subject: subject_of(listed),
-    text: text_of(listed, notice.person_id, site_url),
+    subject: subject_of(notice.news, listed),
+    text: text_of(notice.news, listed, notice.person_id, site_url),
     attachments: [
       smtp.Attachment {
         name: calendar_file.file_name,
@@ -71,22 +77,45 @@ fn send(mailer: Mailer, site_url: Href, notice: Notice) {
   jobs.require_sent(mail.try_send_smtp(mailer.relay, "", message))
 }
 
+// A late mail leaves out news that has been undone, since the change that undid it has a mail of
+// its own. A booking's says what has been canceled instead.
+table still_lists(news: News, status: Status) -> Bool {
+  :booked   | _         => true
+  :canceled | :canceled => true
+  :canceled | _         => false
+  :back_on  | :canceled => false
+  :back_on  | _         => true
+}
+
 fn are_all_canceled(listed: [(Text, Meeting)]) -> Bool {
   listed.all(((_, call)) => call.status is :canceled)
 }
 
-fn subject_of(listed: [(Text, Meeting)]) -> Text {
-  news = if are_all_canceled(listed) { "Canceled" } else { "Booked" }
+fn subject_of(news: News, listed: [(Text, Meeting)]) -> Text {
+  state = if are_all_canceled(listed) {
+    "Canceled"
+  } else if news is :back_on {
+    "Back on"
+  } else {
+    "Booked"
+  }
+
   title = listed[0].1.details.title
-  if listed.size == 1 { "{news}: {title}" } else { "{news}: {title} ({listed.size} calls)" }
+  if listed.size == 1 { "{state}: {title}" } else { "{state}: {title} ({listed.size} calls)" }
 }
 
-fn text_of(listed: [(Text, Meeting)], person_id: Str, site_url: Href) -> Text {
+fn text_of(news: News, listed: [(Text, Meeting)], person_id: Str, site_url: Href) -> Text {
   if listed is [(id, call)] {
     (when, cost) = time_and_cost(call.booking, person_id)
     link = "{site_url}/calls/{id}"
     if call.status is :canceled { return "The call on {when} has been canceled.\n\n{link}\n" }
-    return "You have a call on {when}. It adds {cost} to your tally if you come.\n\n{link}\n"
+    opening: Text = if news is :back_on {
+      "The call is back on, for {when}"
+    } else {
+      "You have a call on {when}"
+    }
+
+    return "{opening}. It adds {cost} to your tally if you come.\n\n{link}\n"
   }
 
   var text: Text = if are_all_canceled(listed) {

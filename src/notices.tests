@@ -1,4 +1,5 @@
 import tasks
+import test_tabs
 import server/scenarios {
   Checkpoint, OutgoingCall, becomes_true, checkpoint, last_as_reply, set_peer, wait,
 }
@@ -8,7 +9,7 @@ import ./meetings
 import ./people
 import ./sample_series { trio }
 import ./series
-import ./sample_team { booking_of, member_at, team_with_zones, three_continents }
+import ./sample_team { booking_of, member_at, recording_of, team_with_zones, three_continents }
 
 with scenarios
 
@@ -191,6 +192,145 @@ test "when chairs cancel parts of a series at once, each call's cancellation is 
       wait(1m)
       mailed = since.outgoing_calls("MAIL ben@example.com").flat_map(mail => events(mail, "UID"))
       expect mailed.sorted() == ids[1..].map(id => "{id}@fair-hours").sorted()
+    })
+  })
+}
+
+// ## Bringing a call back
+
+fn subjects(name: Str, since: Checkpoint) -> List<Text> {
+  since.outgoing_calls("MAIL {name}@example.com").map(mail => mail.header("subject"))
+}
+
+test "case 1: each attendee is told that the call is back on, with their own time and points" {
+  play(() => {
+    (team, since) = (trio(), checkpoint())
+    id = team.book_the_call()
+    wait(1m)
+    team.cancel(id)
+    wait(1m)
+    team.bring_back(id)
+    wait(1m)
+    for (name, theirs) in [
+      ("ana", "Tue 2 Mar 2027, 22:00 (UTC−08:00). It adds 3 points"),
+      ("ben", "Wed 3 Mar 2027, 07:00 (UTC+01:00). It adds 3 points"),
+      ("kenji", "Wed 3 Mar 2027, 15:00 (UTC+09:00). It adds 0 points"),
+    ] {
+      expect subjects(name, since) == ["Booked: Sync", "Canceled: Sync", "Back on: Sync"]
+      expect newest_mail(name, since).contains("The call is back on, for {theirs}")
+    }
+  })
+}
+
+test "case 3: each calendar file is a newer version of the same event" with test_tabs {
+  play(() => {
+    (team, since) = (trio(), checkpoint())
+    id = team.book_the_call()
+    for is_canceling in [true, false, true, false, false] {
+      wait(1m)
+      if is_canceling { team.cancel(id) } else { team.bring_back(id) }
+    }
+
+    wait(1m)
+    mails = since.outgoing_calls("MAIL ben@example.com")
+    expect mails.flat_map(mail => events(mail, "UID")) == List.filled(5, "{id}@fair-hours")
+    expect mails.flat_map(mail => events(mail, "STATUS"))
+      == ["CONFIRMED", "CANCELLED", "CONFIRMED", "CANCELLED", "CONFIRMED"]
+    expect mails.flat_map(mail => events(mail, "SEQUENCE")) == ["0", "1", "2", "3", "4"]
+
+    tab = team.ben.client.open_tab("/calls/{id}")
+    tab.click("Add to my calendar")
+    file = tab.downloads()[0].text()
+    expect lines_with("UID:", file) == ["{id}@fair-hours"]
+      and lines_with("SEQUENCE:", file) == ["4"]
+  })
+}
+
+test "case 4: the mail for a series' call that's back on is for that call alone" {
+  play(() => {
+    team = trio()
+    ids = team.book(team.preview())
+    team.ana.client.send(Server.series.cancel_from(ids[3]))
+    wait(1m)
+    since = checkpoint()
+    team.bring_back(ids[4])
+    wait(1m)
+    expect newest_mail("ana", since)
+      .contains("Mon 29 Mar 2027, 23:00 (UTC−07:00). It adds 4 points")
+    for name in ["ana", "ben", "kenji"] {
+      mail = only_mail(name, since)
+      expect mail.header("subject") == "Back on: Sync"
+      expect lines_with("https://app.example/calls/", mail.body) == [ids[4]]
+      expect events(mail, "UID") == ["{ids[4]}@fair-hours"] and events(mail, "SEQUENCE") == ["2"]
+    }
+  })
+}
+
+type Obstacle = no_chair | begun | recorded | forbidden | busy
+
+test "cases 5 and 6: a request that's refused is mailed to nobody" {
+  play(() => {
+    (team, obstacle) = (trio(), each(Obstacle.all))
+    id = team.book_the_call()
+    if obstacle is not :recorded { team.cancel(id) }
+    match obstacle {
+      :no_chair => {}
+      :begun => wait(45h)
+      :recorded => {
+        wait(45h)
+        team.ana.client.send(recording_of(id, [team.ana]))
+      }
+      :forbidden => team.kenji.rate([15], :forbidden)
+      :busy => _ = team.book_the_call()
+    }
+
+    wait(1m)
+    (asker, since) = (if obstacle is :no_chair { team.ben } else { team.ana }, checkpoint())
+    expect asker.client.send(Server.meetings.bring_back(id)) fails e
+      and e.kind == if obstacle is :no_chair { :forbidden } else { :invalid }
+    wait(1m)
+    expect since.outgoing_calls("MAIL").is_empty()
+  })
+}
+
+test "mail that's late leaves out news that has been undone" {
+  play(() => {
+    team = trio()
+    ids = team.book(team.preview())
+    wait(1m)
+    set_peer("smtp", :down)
+    team.ana.client.send(Server.series.cancel_from(ids[3]))
+    for id in ids[4..] { team.bring_back(id) }
+    team.cancel(ids[5])
+    wait(1m)
+    since = checkpoint()
+    set_peer("smtp", :ok)
+    wait(20m)
+    told = since.outgoing_calls("MAIL ben@example.com").map(mail => {
+      numbers = events(mail, "UID").map(uid => "{1 + (ids.find(uid.cut('@').0) else never)}")
+      "{mail.header("subject")}: call {numbers.join(" ")}, sequence {events(mail, "SEQUENCE").join(" ")}"
+    })
+
+    expect told.sorted() == [
+      "Back on: Sync: call 5, sequence 2",
+      "Canceled: Sync (2 calls): call 4 6, sequence 1 3",
+      "Canceled: Sync: call 6, sequence 3",
+    ]
+  })
+}
+
+test "when two chairs bring a call back at once, it's mailed once" {
+  play(() => {
+    team = trio()
+    (chairs, id) = ([copy team.ana.client, signed_in("admin")], team.book_the_call())
+    team.cancel(id)
+    wait(1m)
+    since = checkpoint()
+    simulate(only: [], () => {
+      statuses =
+        tasks.map_index(2, i => chairs[i].post_call(Server.meetings.bring_back(id)).status())
+      wait(1m)
+      expect statuses == [200, 200] and events(only_mail("ben", since), "SEQUENCE") == ["2"]
     })
   })
 }

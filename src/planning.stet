@@ -150,7 +150,7 @@ export mutation book(
   )
 
   id = tx.new_id()
-  notices.queue(edit tx, id, booking)
+  notices.queue(edit tx, :booked, id, booking)
   db.meetings.insert(id, Meeting { details, booking, booked_by: tx.user_id })
   id
 }

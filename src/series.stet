@@ -184,7 +184,7 @@ export mutation book(
   prove identical(bookings, seen.value)
   prove every booking in bookings { meeting_rules.are_two_or_more_people(booking.seats) }
   ids = List.filled_by(bookings.size, _ => tx.new_id())
-  notices.queue(edit tx, ids[0], bookings[0], ids[1..])
+  notices.queue(edit tx, :booked, ids[0], bookings[0], ids[1..])
   for at, booking in bookings {
     invariant every i in 0..at {
       (old db).meetings.row(ids[i]) is none
@@ -234,7 +234,7 @@ export mutation cancel_from(chair: Staff, edit db: State, edit tx: Tx, id: Text)
   if first.status is not :booked { fail calls.invalid("This call is no longer booked.") }
 
   later_ids = first.series[place + 1..].filter(it => db.meetings.get(it)?.status is some(:booked))
-  notices.queue(edit tx, id, first.booking, later_ids)
+  notices.queue(edit tx, :canceled, id, first.booking, later_ids)
   db.meetings.put(id, Meeting { ..first, status: :canceled })
   for done, later_id in later_ids {
     invariant every key: Text {
