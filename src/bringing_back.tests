@@ -2,6 +2,7 @@
 // notices.tests.
 import calls { Edit }
 import tasks
+import test_tabs { css }
 import server/scenarios { anonymous, kill, start, wait }
 import ../share/meeting { Details, Meeting }
 import ./account { joined, signed_in }
@@ -176,5 +177,76 @@ test "when chairs race for one hour, just one call gets it" {
       expect statuses.sorted() == [200, 400, 400]
       expect chairs[0].send(Server.meetings.list()).count(it => it.stage is :booked) == 1
     })
+  })
+}
+
+// ## On the page
+
+test "case 1: a chair cancels a call and brings it back, and a member sees it again"
+    with test_tabs {
+  play(() => {
+    team = trio()
+    id = team.book_the_call()
+    (anas, bens) =
+      (team.ana.client.open_tab("/calls/{id}"), team.ben.client.open_tab("/calls/{id}"))
+    as_booked = bens.screen()
+    for label in ["More", "Cancel this call"] { anas.click(label) }
+    expect anas.is_visible("Nobody gets its points. A chair can bring it back until it starts.")
+    anas.click("Cancel the call")
+    wait(15s)
+    expect not bens.is_visible("Join the call")
+
+    anas.click("Bring back this call")
+    expect anas.is_visible("The call is back on.") and not anas.is_visible("Bring back this call")
+    wait(15s)
+    expect bens.attribute("Join the call", "href") == "https://meet.example/abc"
+    expect bens.is_visible("Version 2.0") and bens.screen() == as_booked
+    bens.click("Calls")
+    expect bens.texts(css("#coming a")) == ["Sync"]
+  })
+}
+
+test "case 5: it's only offered to a chair, and only until it starts" with test_tabs {
+  play(() => {
+    team = trio()
+    id = team.book_the_call()
+    team.cancel(id)
+    wait(44h + 58m)
+    (anas, bens) =
+      (team.ana.client.open_tab("/calls/{id}"), team.ben.client.open_tab("/calls/{id}"))
+    expect anas.is_visible("Bring back this call") and not bens.is_visible("Bring back this call")
+    wait(2m + 10s)
+    expect not anas.is_visible("Bring back this call")
+  })
+}
+
+test "a chair is told why a call can't come back" with test_tabs {
+  play(() => {
+    team = trio()
+    id = team.book_the_call()
+    team.cancel(id)
+    team.kenji.rate([15], :forbidden)
+    tab = team.ana.client.open_tab("/calls/{id}")
+    tab.click("Bring back this call")
+    expect tab.is_visible("Kenji has marked that hour as forbidden.")
+    expect tab.is_visible("Bring back this call") and not tab.is_visible("The call is back on.")
+  })
+}
+
+test "canceling only speaks of bringing back calls that haven't begun" with test_tabs {
+  play(() => {
+    team = trio()
+    ids = team.book(team.preview())
+    wait(21h)
+    tab = team.ana.client.open_tab("/calls/{ids[0]}")
+    for label in ["More", "Cancel this call"] { tab.click(label) }
+    expect tab.is_visible("Nobody gets its points.")
+    for label in ["Keep it", "Call 2", "More", "Cancel this and all later calls"] {
+      tab.click(label)
+    }
+
+    expect tab.is_visible(
+      "Nobody gets their points. A chair can bring each one back until it starts. Earlier calls stay as they are."
+    )
   })
 }

@@ -6,6 +6,7 @@ import icons { Icon }
 import time
 import widgets/dialog
 import widgets/menus { Menu, MenuItem, MenuLink }
+import widgets/toasts
 import ../../share/meeting { Details, Meeting }
 import ../../share/names { Namesakes }
 import ../../src/meetings { Summary }
@@ -35,7 +36,11 @@ pub view ChairActions(
 
     is_sure = await dialog.confirm(
       "Cancel “{call.details.title}”?",
-      detail: "Nobody gets its points, and it can't be brought back.",
+      detail: if now.moment < call.booking.starts() {
+        "Nobody gets its points. A chair can bring it back until it starts."
+      } else {
+        "Nobody gets its points."
+      },
       accept: "Cancel the call",
       decline: "Keep it",
       is_destructive: true,
@@ -48,7 +53,7 @@ pub view ChairActions(
 
     is_sure = await dialog.confirm(
       "Cancel this call and {@later_count.with_noun("later call", "later calls")}?",
-      detail: "Nobody gets their points, and they can't be brought back. Earlier calls stay as they are.",
+      detail: "Nobody gets their points. A chair can bring each one back until it starts. Earlier calls stay as they are.",
       accept: "Cancel the calls",
       decline: "Keep them",
       is_destructive: true,
@@ -56,11 +61,20 @@ pub view ChairActions(
     if is_sure { await Server.series.cancel_from(id) }
   }
 
+  action bring_back() {
+    skip if running
+
+    await Server.meetings.bring_back(id)
+    toasts.show("The call is back on.", kind: :success)
+  }
+
   <div class="row">
     if call.status is :held(_) {
       <button on.click={@is_recording = true}>"Correct who came"</button>
     } else if call.status is :booked and now.moment >= call.booking.starts() {
       <button class="primary" on.click={@is_recording = true}>"Record who came"</button>
+    } else if call.status is :canceled and now.moment < call.booking.starts() {
+      <button on.click={bring_back()}>"Bring back this call"</button>
     }
     <Menu>
       view label() { "More" <Icon name={icons.chevron_down}/> }
