@@ -3,6 +3,7 @@
 // fair one is accepted, how ties are broken, and that it all survives a restart.
 import time
 import server/scenarios { kill, start, wait }
+import ../share/calendar_file
 import ../share/hours { Hour, Rating, usual_ratings }
 import ../share/meeting { Status }
 import ./account { signed_in }
@@ -57,6 +58,7 @@ type Action =
   | record(call: u8, absent: List<Who>)
   | cancel(call: u8)
   | cancel_from(call: u8)
+  | bring_back(call: u8)
   | disable_or_enable(who: Who)
   | wait(hours: Wait)
   | restart
@@ -80,6 +82,13 @@ data ModelCall {
   offsets: Map<Text, Int>,
   status: Status = :booked,
   series: List<Text> = [],
+  sequence: Int = 0,
+}
+
+// Its calendar file gets the next number each time that it comes or goes.
+fn ModelCall.come_or_go(edit self, status: Status) {
+  if @status != status { @sequence += 1 }
+  @status = status
 }
 
 // Days count on from March 1, into the later months. `hours_gone` counts from the midnight before
@@ -220,7 +229,7 @@ fn Run.cancel(edit self, at: Int) {
     expect chair.send(canceling) fails e and e.kind is :invalid
   } else {
     chair.send(canceling)
-    @model.calls[at].status = :canceled
+    @model.calls[at].come_or_go(:canceled)
   }
 }
 
@@ -236,7 +245,20 @@ fn Run.cancel_from(edit self, at: Int) {
 
   chair.send(canceling)
   for edit call in @model.calls {
-    if call.series == first.series and call.day >= first.day { call.status = :canceled }
+    if call.series == first.series and call.day >= first.day { call.come_or_go(:canceled) }
+  }
+}
+
+fn Run.bring_back(edit self, at: Int) {
+  call = copy @model.calls[at]
+  (chair, asking) = (copy @members[:ana].client, Server.meetings.bring_back(call.id))
+  is_open = not @model.has_begun(call.day, call.hour)
+    and call.points.all((who, _) => @model.cost(who, call.day, call.hour) is not none)
+  if call.status is :booked or (call.status is :canceled and is_open) {
+    chair.send(asking)
+    @model.calls[at].come_or_go(:booked)
+  } else {
+    expect chair.send(asking) fails e and e.kind is :invalid
   }
 }
 
@@ -263,6 +285,7 @@ fn Run.apply(edit self, action: Action) {
     :record(call, absent) => @record(Int(call) % call_count, absent)
     :cancel(call) => @cancel(Int(call) % call_count)
     :cancel_from(call) => @cancel_from(Int(call) % call_count)
+    :bring_back(call) => @bring_back(Int(call) % call_count)
     :disable_or_enable(who) => if who is not :ana {
       has_left = not @model.people[who].has_left
       @members[:ana].client.send(Server.people.set_disabled(@members[who].id, has_left))
@@ -304,6 +327,7 @@ fn Run.compare(self) {
   for call in @model.calls {
     row = chair.send(Server.meetings.one(call.id))
     expect row.series == call.series and (row.status is :canceled) == (call.status is :canceled)
+    expect calendar_file.sequence_of(row) == call.sequence
     saved = row.booking
     expect (saved.date, Int(saved.hour)) == (date_of(call.day), call.hour)
     expect Map.of(saved.seats, seat => (copy seat.person_id, Int(seat.points)))
@@ -313,7 +337,7 @@ fn Run.compare(self) {
 }
 
 // So that even a short list of actions has tallies to go by, calls to record or cancel, a
-// series, and a clock that changes during a call.
+// series, a clock that changes during a call, and two canceled calls that want the same hour.
 const opening: List<Action> = [
   :book(:first, [], 0),
   :book(:first, [:ben], 2),
@@ -323,6 +347,13 @@ const opening: List<Action> = [
   :wait(10),
   :record(0, [:ben]),
   :book_series(:third, 1, [:cy], [:skip, :choose(1)]),
+  :book(:second, [], 0),
+  :cancel(7),
+  :book(:second, [], 0),
+  :bring_back(7),
+  :cancel(8),
+  :bring_back(7),
+  :cancel(7),
 ]
 
 test "the server agrees with a plain model of the team" (actions: Actions) with scenarios {
