@@ -143,7 +143,8 @@ export mutation bring_back(chair: Staff, edit db: State, edit tx: Tx, id: Text) 
   claim succeeds
     == ((old db).meetings.row(id) is some(was)
       and (was.status is :booked
-        or was.status is :canceled and facts.is_open(old db, was.booking, was.booking.hour, tx.now)))
+        or was.status is :canceled
+          and facts.is_open(old db, was.booking, was.booking.hour, tx.now)))
 
   // It's the same call, booked again, and no other call changes.
   claim db.meetings.differs_only_at((old db).meetings, id)

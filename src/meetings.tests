@@ -30,6 +30,28 @@ test "a call shows each attendee's local time and points" with test_tabs {
   })
 }
 
+test "a phone shows the whole of each attendee's local time" with test_tabs {
+  play(() => {
+    team = three_continents()
+    team.ben.rename("Benedikt Maximilian von Hohenberg")
+    id = team.book(10, 16)
+    if each(false, true) {
+      wait(24h * 10)
+      team.ana.client.send(recording_of(id, [team.ana]))
+    }
+
+    tab = team.ana.client.open_tab("/calls/{id}")
+    for width in [390, 320] {
+      tab.resize(width, 800)
+      for local in ["08:00", "17:00", "21:30"] {
+        cell = css("td", text: "Wed 10 Mar, {local}")
+        box = tab.bounding_box(cell)
+        expect not tab.overflows_horizontally(cell) and box.x + box.width <= F64(width)
+      }
+    }
+  })
+}
+
 test "an attendee adds a call to their calendar" with test_tabs {
   play(() => {
     team = three_continents()

@@ -23,8 +23,8 @@ pub view SeatTable(call: Meeting, namesakes: Namesakes, roster: [Teammate]) {
 
   live columns = [
     column("name", "Name"),
-    column("offset", "Local time"),
-    column("points", "Points"),
+    column("offset", "Local time", width: 152, cell_class: "wrap"),
+    column("points", "Points", width: 88),
     column("came", "Attendance", hidden: call.status is not :held(_)),
   ]
   live table = data_table.table(@rows, row => row.id, @columns, is_paged: false)
