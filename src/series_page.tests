@@ -4,6 +4,7 @@ import server/scenarios { wait }
 import ./main { play }
 import ./meetings
 import ./sample_series { trio }
+import ./sample_team { member_at }
 
 with scenarios, test_tabs
 
@@ -112,6 +113,37 @@ test "a series starts from the single planner's date and attendees" {
     expect tab.texts(css("#totals .name")) == ["Ben", "Kenji"]
     tab.press_in(css("#attendees"), "backspace")
     expect tab.is_visible("Choose at least two attendees.")
+  })
+}
+
+test "at 1280 pixels the headings and six attendees fit, and it's plain when there are more" {
+  play(() => {
+    team = trio()
+    member_at("Dee", 0).rename("Oluwaseun Adeyemi-Williams")
+    member_at("Eli", 0).rename("Kenji")
+    _ = member_at("Flo", 0)
+    tab = team.ana.client.open_tab("/plan/series?first=2027-03-10&count=26&chosen=2027-03-17T20")
+    tab.resize(1280, 800)
+
+    // "Before" was cut short by under a pixel, which isn't seen as an overflow. So this looks for
+    // room to spare, past the 6 pixels at each side of its button.
+    heading = tab.bounding_box(css("#totals th:nth-child(2)"))
+    expect tab.bounding_box(css("#totals button", text: "Before")).width + 12.0 < heading.width
+    expect tab.count(css("#dates th")) == 8 and not tab.overflows_horizontally(css(".date-table"))
+    expect tab.count(css(".scroll-hint, .has-more")) == 0
+
+    _ = member_at("Gil", 0)
+    wait(15s)
+    expect tab.is_visible("Scroll sideways to see all 7 attendees")
+      and tab.count(css(".has-more")) == 1
+    tab.scroll_by(css(".date-table"), 1000.0, 0.0)
+    wait(1s)
+    expect tab.count(css(".has-more")) == 0
+
+    // On a phone the rows are cards, which list everyone.
+    tab.resize(390, 800)
+    wait(1s)
+    expect tab.count(css(".scroll-hint, .has-more")) == 0
   })
 }
 

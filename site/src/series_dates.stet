@@ -1,5 +1,7 @@
 // A series' dates, with each one's hour and what it costs each attendee.
+import browser
 import fields
+import icons { Icon }
 import time
 import extra/data_table { Query, column }
 import ../../share/clock
@@ -31,7 +33,36 @@ pub view SeriesDates(
   ] + preview.attendees.map(it => column(it.id, namesakes.label(it.id, it.name), has_data: false))
   live table = data_table.table(@rows, row => "{row.date}", @columns, Query { page_size: 26 })
 
-  <data_table.Table table={@table} label="Dates" class="pin-first">
+  var scrolls = false
+  var has_more = false
+
+  // `box` is what scrolls. A difference of a pixel is only rounding.
+  fn measure(box: HTMLElement) {
+    hidden = F64(box.scroll_width - box.client_width)
+    @scrolls = hidden > 1.0
+    @has_more = hidden - box.scroll_left > 1.0
+  }
+
+  fn watch(box: HTMLElement) {
+    observer = ResizeObserver(_ => measure(box))
+    observer.observe(box)
+    observer.observe(box.query_selector("table") else panic("it's drawn with its box"))
+    box.on_scroll(_ => measure(box))
+  }
+
+  if @scrolls {
+    <p class="scroll-hint">
+      "Scroll sideways to see all {preview.attendees.size} attendees"
+      <Icon name={icons.move_horizontal}/>
+    </p>
+  }
+  <data_table.Table
+    table={@table}
+    label="Dates"
+    class="date-table pin-first"
+    class.has-more={@has_more}
+    on.mount={watch(element)}
+  >
     view cell(row, field) {
       planned = preview.dates.first_where(it => it.date == row.date) else return
       booking = copy preview.bookings.first_where(it => it.date == row.date)
@@ -47,7 +78,10 @@ pub view SeriesDates(
       } else if booking is some(call) and call.seat_of(field) is some(seat) {
         <span class="seat">
           <PointsSwatch points={seat.points}/>
-          <span class="local">{clock.short_text(call.starts(), seat.offset)}</span>
+          <span class="local">
+            "{clock.day_text(call.starts(), seat.offset)}, "
+            <span>{clock.time_text(call.starts(), seat.offset)}</span>
+          </span>
         </span>
       }
     }

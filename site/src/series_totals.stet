@@ -17,7 +17,7 @@ pub view SeriesTotals(preview: Preview, namesakes: Namesakes) {
 
   live columns = [
     column("name", "Name", cell_class: "wrap"),
-    column("before", "Before", width: 80),
+    column("before", "Before", width: 96),
     column("after", "After", width: 80),
   ]
   live table = data_table.table(@rows, row => row.id, @columns, is_paged: false)
