@@ -93,17 +93,18 @@ fn hours_of(db: State, seat: Seat) -> Hours? {
 pub fn has_no_clash(db: State, id: Str, was: Meeting?, now: Meeting?) -> Bool {
   // This goes by all of the rows, so it would notice if the index left one out.
   claim result
-    == if now is some(added) and (was is none or was?.status is some(:canceled) and added.status is not :canceled) {
-      every key: Text {
-        if key != id and db.meetings.row(key) is some(other) {
-          every seat in added.booking.seats {
-            not facts.occupies(other, seat.person_id, added.booking.date, added.booking.hour)
+    == if now is some(added)
+        and (was is none or was?.status is some(:canceled) and added.status is not :canceled) {
+          every key: Text {
+            if key != id and db.meetings.row(key) is some(other) {
+              every seat in added.booking.seats {
+                not facts.occupies(other, seat.person_id, added.booking.date, added.booking.hour)
+              }
+            }
           }
+        } else {
+          true
         }
-      }
-    } else {
-      true
-    }
 
   added = now else return true
   if was is not none and not is_brought_back(was, added) { return true }

@@ -170,7 +170,9 @@ export mutation bring_back(chair: Staff, edit db: State, edit tx: Tx, id: Text) 
 
   // Mail is only queued for a call that comes back, and only once.
   claim notices.queue.calls.size <= 1
-  claim if (old db).meetings.row(id)?.status is not some(:canceled) { notices.queue never called }
+  claim if fails or (old db).meetings.row(id)?.status is not some(:canceled) {
+    notices.queue never called
+  }
 
   saved = access.meeting_to_change(db, chair, id)
   if saved.status is :booked { return }

@@ -139,7 +139,9 @@ export mutation book(
 
   if attendees.size < 2 { fail calls.invalid("A call needs at least two attendees.") }
   if tx.now >= meeting.start_of(date, hour) { fail calls.invalid("That hour has already begun.") }
-  for it in attendees { check_can_come(db, chair, tx.members, it.id, slot_of(it, hour)) }
+  for it in attendees {
+    check_can_come(db, chair, tx.members, it.id, slot_of(it, hour))
+  }
 
   day = Day { attendees, first_hour: first_hour_of(date, tx.now) }
   booking = booking_at(day, date, hour)
@@ -163,7 +165,8 @@ pub fn check_can_still_come(db: State, chair: Staff, accounts: Members, booking:
 
   same_day = bookings_on(db, booking.date)
   for seat in booking.seats {
-    rated = access.hours_of(db, chair, seat.person_id) else panic("attendees have saved their hours")
+    rated =
+      access.hours_of(db, chair, seat.person_id) else panic("attendees have saved their hours")
     is_busy = busy_hours(same_day, seat.person_id).has(booking.hour)
     slot = slot_for(rated.points_at(booking.date, booking.hour), is_busy)
     check_can_come(db, chair, accounts, seat.person_id, slot)
