@@ -89,5 +89,11 @@ const stages = (await send(chair, "meetings/in_series", { id: ids[0] })).map(cal
 assert.deepEqual(stages, Array(26).fill("canceled"))
 await until("a cancellation to each attendee", () => mailCount("Canceled") == PEOPLE)
 
+printed = ""
+await send(chair, "meetings/bring_back", { id: ids[25] })
+assert.equal((await send(chair, "meetings/one", { id: ids[25] })).status, "booked")
+await until("the news to each attendee", () => printed.split(`Back on: ${details.title}`).length - 1 == PEOPLE)
+await send(chair, "meetings/cancel", { id: ids[25] })
+
 console.log("The slowest reply from each route, in ms:", slowest)
 process.exit(0)
