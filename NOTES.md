@@ -12,7 +12,7 @@
 | A visitor | Sign in, join, or reset a password. They see nothing of the team. |
 | A newcomer, who has joined but hasn't been let in | See and change their own name and hours. They see nothing of the team. |
 | A member | Also see everyone's name, present offset and tally, and every call with what it costs each attendee. |
-| A chair | Also see the ratings of the people they're planning for, book and cancel any call, record who came, see email addresses, and let in, invite and disable members. |
+| A chair | Also see the ratings of the people they're planning for, book, cancel and bring back any call, record who came, see email addresses, and let in, invite and disable members. |
 | An admin | Also give roles. |
 
 ### Hours

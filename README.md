@@ -6,6 +6,8 @@ Each member chooses their time zone or a fixed offset from UTC, gives each local
 
 A chair can also plan a series of up to 26 calls that takes turns. Each date is ranked by expected totals, which add the points of booked calls and of the series' earlier dates to the tallies. The chair may skip dates or choose other hours, and then books them all at once, with one mail for each attendee.
 
+A call that was canceled by mistake can be brought back until it starts, with the same time, attendees and points. Its hour has to be still open to every attendee, and their mail restores the event in their calendars.
+
 NOTES.md has the rules in full, and the open questions.
 
 ## Starting it
@@ -19,13 +21,15 @@ Open http://127.0.0.1:8081 and sign in as that admin, who can do all that a chai
 ## What's proved
 These hold for every change that the server can make, by any route (src/state.stet):
 - Nobody can set or remove someone else's hours.
-- A call has two or more attendees, who are all different and were on the team when it was booked. Only they can be recorded at it.
+- A call has two or more attendees, who are all different and were on the team when it was first booked. Only they can be recorded at it.
 - A call is never booked in an attendee's forbidden hours, and its points are what their saved ratings said at that moment. With a time zone, each minute goes by the offset that the zone has at that minute.
-- Nobody is booked into two calls at once.
-- A booked call's time, attendees and points never change, and it's never deleted.
+- Nor is a call brought back in an hour that an attendee has forbidden by then.
+- Nobody is booked into two calls at once, even by bringing one back.
+- A booked call's time, attendees and points never change, even if it's canceled and brought back, and it's never deleted.
 - A call's series and its place in it never change. A call in a series is only saved together with all the others that it lists.
-- Only a chair or an admin can book, change or record a call, or let in, disable or enable someone.
-- A call is booked before its start, and recorded only after.
+- Only a chair or an admin can book, change, bring back or record a call, or let in, disable or enable someone.
+- A call is booked or brought back before its start, and recorded only after.
+- A call's sequence number for calendars rises each time it's canceled or brought back, and otherwise stays. Writing that number in the file is only tested.
 
 These hold for today's queries and mutations, whatever rows are saved. src/facts.stet says what their claims mean.
 - **The planner** for a single call plans for just those who were asked for and can be booked. If they're two or more, it offers every open hour and no other, with the suggested one first. No minute of an open hour is forbidden to an attendee, and no open hour would leave the highest tally lower than the suggested one does.
@@ -33,12 +37,13 @@ These hold for today's queries and mutations, whatever rows are saved. src/facts
 - **A series' preview** is for just those who were asked for and can be booked. Its calls are in order, on dates that were asked for and not skipped, each at the chair's hour or else the suggested one. No date that could have such a call is left out. Each call's hour is open, and forbidden to no attendee on that date. No open hour would leave the highest expected total lower than the suggested one does, where that counts the tally, every call that's still booked, and the earlier dates.
 - **Booking a series** saves two or more calls, which are just those that the chair saw and all have the same details, or else it saves none. Their hours are open, and their points, expected totals and suggestions are true at that moment.
 - **Canceling the rest of a series** only works from a booked call that hasn't begun. It cancels that and the later ones that are still booked, and changes no other call.
+- **Bringing back a canceled call** works just when it hasn't begun, no minute of it is forbidden to an attendee, and none has another call then. It changes only that call's status and its count of returns. A request for a call that's already booked, or one that's refused, changes no call and queues no mail.
 - **A tally** is the sum over every saved call, however old. A call adds someone's booked points once, and only if they're recorded as there. The planner ranks by that tally, and the chart is sent the same one, with the right points beside each call, which add up to it. The chart leaves out no member who can be booked or has any points.
 - **A record** of who came saves just those who were named, and a valid one is accepted. Saving your hours, editing a call and canceling it each save what was sent. Recording or canceling a call changes only its status.
 - **Withdrawing an invitation** takes that person off the team. Letting someone in, disabling them or enabling them changes nothing else about their standing.
 - **The list of people** has each account whose person is still saved, even if someone is removed while it's being read.
 - **Namesakes.** The query for their email addresses sends none to anyone below a chair.
-- **Privacy** (src/privacy.stet). So long as your present offset is the same, changing your ratings or your time zone makes no difference to any reply or refusal that someone else gets from a query that members may use. A member who opens a call is sent only its details, time, seats, status, series, who booked it and the suggested hour. Someone who isn't on the team learns nothing from those queries but their own name, standing and hours, and the list of zones.
+- **Privacy** (src/privacy.stet). So long as your present offset is the same, changing your ratings or your time zone makes no difference to any reply or refusal that someone else gets from a query that members may use. A member who opens a call is sent only its details, time, seats, status, series, who booked it, how often it was brought back and the suggested hour. Someone who isn't on the team learns nothing from those queries but their own name, standing and hours, and the list of zones.
 
 ### Where the proofs stop
 - They end at the server's replies, so nothing that the page draws from those is proved.
@@ -56,12 +61,12 @@ These hold for today's queries and mutations, whatever rows are saved. src/facts
 - That each saved-data rule refuses a bad change, in src/state.tests. A rule that allowed too much would still be proved.
 - The rest of who can see and do what: roles, invitations, signing in, email addresses, what a chair sees, and what a mutation's reply gives away. Ratings are private rows, which the compiler lets only four listed functions open, and tests compare what outsiders are sent with and without a secret.
 - Which names count as the same, and that a chair sees an address beside each.
-- Everything on the page, including its explanations, its charts and the planner's map of the day, as well as the mail and the calendar file.
+- Everything on the page, including its explanations, its charts and the planner's map of the day, as well as what's mailed and the calendar file.
 - Stale screens, unsaved drafts, races, lost replies, crashes and restarts.
 
 The search for a request that breaks a rule can't set a password, since that takes a mailed code, and its replays seldom book a series or record a call. It says so as it runs. Scenes test those routes.
 
-test/largest_series.mjs takes the built server through the longest series. Previewing or booking 26 dates took about 12 ms for each attendee who has a time zone: half a second for 40 people, and 3.5 seconds for 300. An open preview is worked out again every few seconds, and other changes wait while a series is booked.
+test/largest_series.mjs takes the built server through the longest series. Previewing or booking 26 dates took about 12 ms for each attendee who has a time zone: half a second for 40 people, and 3.5 seconds for 300. An open preview is worked out again every few seconds, and other changes wait while a series is booked. Bringing back one of its calls took 16 ms for 300 people.
 
 ## Time zones
 The zones come from IANA's tz database, by way of Stet's `tzdata` library, which is built into the server. It's release 2026f today, and `stet doc tzdata` gives the version. The machine's own zone files aren't read, so updating the system changes nothing. The browser's are only used to offer the device's zone, and to notice that the device is somewhere else.
