@@ -19,6 +19,8 @@ Open http://127.0.0.1:8081 and sign in as that admin, who can do all that a chai
 `stet prove` proves the claims, and `stet test` runs the tests, which need Node 22.15 or later and Chromium.
 
 ## What's proved
+Here, an hour is *open* if it hasn't begun, no attendee has forbidden any minute of it, and none has another call then. Someone *can be booked* if they're on the team and have saved their hours.
+
 These hold for every change that the server can make, by any route (src/state.stet):
 - Nobody can set or remove someone else's hours.
 - A call has two or more attendees, who are all different and were on the team when it was first booked. Only they can be recorded at it.
@@ -29,25 +31,29 @@ These hold for every change that the server can make, by any route (src/state.st
 - A call's series and its place in it never change. A call in a series is only saved together with all the others that it lists.
 - Only a chair or an admin can book, change, bring back or record a call, or let in, disable or enable someone.
 - A call is booked or brought back before its start, and recorded only after.
-- A call's sequence number for calendars rises each time it's canceled or brought back, and otherwise stays. Writing that number in the file is only tested.
+- A call's sequence number, by which a calendar knows its newest version, rises each time it's canceled or brought back, and at no other time. Writing that number in the file is only tested.
 
-These hold for today's queries and mutations, whatever rows are saved. src/facts.stet says what their claims mean.
-- **The planner** for a single call plans for just those who were asked for and can be booked. If they're two or more, it offers every open hour and no other, with the suggested one first. No minute of an open hour is forbidden to an attendee, and no open hour would leave the highest tally lower than the suggested one does.
-- **A booking** saves what the chair saw. Each seat has that person's own offset at the call's start, points and tally. The suggested hour and highest tally that it keeps, as the reason for its hour, were true at that moment.
-- **A series' preview** is for just those who were asked for and can be booked. Its calls are in order, on dates that were asked for and not skipped, each at the chair's hour or else the suggested one. No date that could have such a call is left out. Each call's hour is open, and forbidden to no attendee on that date. No open hour would leave the highest expected total lower than the suggested one does, where that counts the tally, every call that's still booked, and the earlier dates.
-- **Booking a series** saves two or more calls, which are just those that the chair saw and all have the same details, or else it saves none. Their hours are open, and their points, expected totals and suggestions are true at that moment.
+These hold for the requests that the server takes today, whatever is saved. src/facts.stet says what their claims mean.
+- **The planner** for a single call plans for just those who were asked for and can be booked. If they're two or more, it offers every open hour and no other, with the suggested one first. No open hour would leave the highest tally lower than the suggested one does.
+- **A booking** saves just the call that the page sent. Its hour is open, and each attendee's points, tally and offset at its start are their own. The suggested hour and highest tally that it keeps, as the reason for its hour, were true at that moment.
+- **A series' preview** is for just those who were asked for and can be booked. Its calls are in order, on dates that were asked for and not skipped, each at the chair's hour or else the suggested one. No date that could have such a call is left out. Each call's hour is open. No open hour would leave the highest expected total lower than the suggested one does, where that counts the tally, every call that's still booked, and the earlier dates.
+- **Booking a series** saves two or more calls, which are just those that the page sent and all have the same details, or else it saves none. Their hours are open, and their points, expected totals and suggestions are true at that moment.
 - **Canceling the rest of a series** only works from a booked call that hasn't begun. It cancels that and the later ones that are still booked, and changes no other call.
-- **Bringing back a canceled call** works just when it hasn't begun, no minute of it is forbidden to an attendee, and none has another call then. It changes only that call's status and its count of returns. A request for a call that's already booked, or one that's refused, changes no call and queues no mail.
+- **Bringing back a canceled call** works if its hour is still open, and not otherwise. It changes only that call's status, and the count of how often it was brought back. A request for a call that's already booked, or one that's refused, changes no call and queues no mail.
 - **A tally** is the sum over every saved call, however old. A call adds someone's booked points once, and only if they're recorded as there. The planner ranks by that tally, and the chart is sent the same one, with the right points beside each call, which add up to it. The chart leaves out no member who can be booked or has any points.
-- **A record** of who came saves just those who were named, and a valid one is accepted. Saving your hours, editing a call and canceling it each save what was sent. Recording or canceling a call changes only its status.
+- **Recording who came** saves just those who were named. It works once the call has begun, unless the call is canceled, someone named wasn't booked, or another record has been saved meanwhile. Recording or canceling a call changes only its status.
+- **Saving your hours or a call's details** saves what was sent.
 - **Withdrawing an invitation** takes that person off the team. Letting someone in, disabling them or enabling them changes nothing else about their standing.
-- **The list of people** has each account whose person is still saved, even if someone is removed while it's being read.
-- **Namesakes.** The query for their email addresses sends none to anyone below a chair.
-- **Privacy** (src/privacy.stet). So long as your present offset is the same, changing your ratings or your time zone makes no difference to any reply or refusal that someone else gets from a query that members may use. A member who opens a call is sent only its details, time, seats, status, series, who booked it, how often it was brought back and the suggested hour. Someone who isn't on the team learns nothing from those queries but their own name, standing and hours, and the list of zones.
+- **The list of people** leaves out only someone who is removed while it's being made. Fetching the accounts for it is only tested.
+- **The request for the email addresses of people who share a name** sends none to anyone below a chair.
+- **Privacy** (src/privacy.stet), for the queries that members may use:
+  - Changing your ratings or your time zone changes nothing that they tell anyone else, apart from your present offset.
+  - A member who opens a call is sent only its details, time, status, series, suggested hour, who booked it, how often it was brought back, and each attendee's points, total and offset as they were booked.
+  - Someone who isn't on the team learns nothing but their own name, standing and hours, and the list of zones.
 
 ### Where the proofs stop
-- They end at the server's replies, so nothing that the page draws from those is proved.
-- They're about calls that return, so they don't rule out a panic. They assume that Stet's store, accounts and time zones work as documented.
+- They cover only the server. Nothing that the page draws is proved, and nor is it proved that the page sends the attendees and dates that the chair last chose. REVIEWS.md has a case where it doesn't.
+- They're about requests that get an answer, so they don't rule out a panic. They assume that Stet's store, accounts and time zones work as documented.
 - The privacy proofs cover the queries that src/privacy.stet lists, and no mutation, mail or timing. A call's points and suggested hour do come from the ratings, and members see both. That the lists of calls and the chart give away no more of a call than its page does is only tested.
 - Calls that an earlier release saved are only checked, as a new one starts, for having two or more different attendees and recording nobody else.
 
@@ -55,13 +61,14 @@ These hold for today's queries and mutations, whatever rows are saved. src/facts
 - A member who has saved their hours is never removed, or sent back to wait.
 
 ## What's only tested
-- That a fair booking or series is accepted, and so is canceling the rest of one. Also how hours that tie on the highest tally or expected total are ranked, the other hours that a series' preview offers, and the points that the planner and the chart show as booked. src/model.tests compares those with a plain model, on generated histories.
+- That a good request isn't refused, as when you save your hours, or preview, book, edit or cancel calls. That's proved only for the single call's planner, the chart, recording who came and bringing a call back.
+- How hours that tie on the highest tally or expected total are ranked, the other hours that a series' preview offers, and the points that the planner and the chart show as booked. src/model.tests compares those with a plain model, on generated histories.
 - Why a preview says that a date was left out, and that a series is refused while an hour that the chair chose isn't open.
 - That a zone's offsets are the real ones, which is tried for a few zones and dates, and that every offset a zone will have fits in a saved call.
 - That each saved-data rule refuses a bad change, in src/state.tests. A rule that allowed too much would still be proved.
 - The rest of who can see and do what: roles, invitations, signing in, email addresses, what a chair sees, and what a mutation's reply gives away. Ratings are private rows, which the compiler lets only four listed functions open, and tests compare what outsiders are sent with and without a secret.
 - Which names count as the same, and that a chair sees an address beside each.
-- Everything on the page, including its explanations, its charts and the planner's map of the day, as well as what's mailed and the calendar file.
+- Everything on the page, including its explanations, its charts and the planner's map of the day, as well as who is mailed, what they're told and the calendar file.
 - Stale screens, unsaved drafts, races, lost replies, crashes and restarts.
 
 The search for a request that breaks a rule can't set a password, since that takes a mailed code, and its replays seldom book a series or record a call. It says so as it runs. Scenes test those routes.
