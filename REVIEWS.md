@@ -34,3 +34,37 @@ Each was seen, and could hurt someone, though most are as NOTES.md says.
 - **"Back" throws away what's typed in "Edit details",** without asking. In the booking dialogs, "Back" keeps it.
 
 Also seen, on a phone: a title with a long unbroken word makes the first screen scroll sideways, and a call's list of attendees cuts off a long name with no "…".
+
+## 9 January 2027, at ea26f62
+
+This looked where the review above didn't. The code hasn't changed since, and its bugs weren't tried again.
+
+### What was tried
+- **On the built server:** data from 161bf46 and 7961bad, each killed and then opened by this build, which kept the calls and sessions and sent 7961bad's queued mail. Also two admins demoting each other at once, odd email addresses, ADMIN_EMAIL set to a member's address, and half-set mail settings.
+- **In Chromium, with real keys and a mouse:** typing a date, choosing a series' hours by keyboard, dragging over hours, the search for a zone, devices in zones that have been renamed, dark mode, and searching past calls.
+- **In scenes:** moving between a series' calls on a slow network, canceling while offline, saving hours from two devices, another person signing in over a draft, an invitee who joins by themselves, midnight in the planner, a relay that's down for days, and long, shared and right-to-left names.
+- **Not tried:** `stet release`, backups, and importing the files into a real calendar.
+
+Nothing was wrong in a tally, a ranking or who can see what. The cases use `trio()`, as above.
+
+### Bugs
+**1. After a search for a city, "Use this device's zone" and "Use a fixed offset" don't work.**
+- **Input.** Ben opens /hours and types "Delhi" in "Time zone", which finds no zone. He presses "Use this device's zone, …", and then "Save my hours". It's the same on the built server, with a device in India, and after a search that finds a zone which isn't picked, such as "Tokyo".
+- **Right answer.** The field shows the device's zone, and that's saved, as it is if he hasn't typed. NOTES.md says "My hours offers my device's zone", and only refuses a zone that isn't known.
+- **What it did.** The button went away, and the field still said "Delhi". Each Save was refused with "That time zone isn't known.", and nothing was saved. If he then deletes the word and saves, he's told "Your hours have been saved.", but he has no zone, and is back on his old fixed offset, UTC+01:00. The form does show that offset by then.
+- **"Use a fixed offset"** also leaves "Delhi" there, and Save is refused in the same words until he deletes it.
+
+**2. The search in "Held and canceled" doesn't find a call by the day or time that it shows.** This one is minor.
+- **Input.** Ana books `preview(count: 11)`, and cancels the first call and all later ones. Ben's first screen lists one at "Tue 9 Mar 2027, 21:00". He searches for "Tue 9 Mar", or for "21:00".
+- **Right answer.** That call is found, since those words are in its row.
+- **What it did.** It said "No results". "9 Mar" does find it, so nothing suggests that dates aren't searched.
+
+### For the owner to decide
+Each was seen.
+- **An admin who is disabled can still get back in, by an invitation that they sent earlier.** Bea invites another address as an admin, and is disabled. The link still works, and that account is an admin. People lists it, but doesn't say who invited it.
+- **Searching for "GMT+5" offers only Etc/GMT+5, which is UTC−05:00.** Someone in Pakistan who picks it is planned for ten hours out. My hours shows no offset or local time for a zone. The first screen does then say that the device differs.
+- **On a phone, a recorded call doesn't show who came.** At 390 and 430 pixels, "Attendance" is out of sight, with no sign that the table scrolls. Ben, who missed the call, is listed with 3 points just as Ana is.
+- **The single call's planner can move without saying so.** If Ana picks 15:00 and Ben then forbids it, the card goes back to the suggested 06:00, where a series would tell her. If she leaves the date as it is, "Tue 2 Mar, 15:00" becomes "Wed 3 Mar, 15:00" at midnight UTC. The booking dialog does give the new time.
+- **Mail is dropped if the relay is down for over three days.** After 80 hours, Ben was never told that a call two weeks off was canceled. After 60 he was.
+- **Inviting someone again can demote them.** An invitation that has expired still shows as "Invited", and the only way to renew it is the form, whose role starts at member. An invited chair became a member.
+- **A quick drag over My hours skips some.** Dragging from 01:00 to 10:00 in three mouse moves rated just 01:00, 04:00, 07:00 and 10:00.
