@@ -1,8 +1,7 @@
 # Notes
 
 ## Open questions
-- **Should a call come back if its hour has since become forbidden to an attendee, or one of them has another call then?** The ticket doesn't say, and rules 6, 7, 17 and 21 don't allow it. So it's refused, and the chair is told who is in the way.
-- **Should a call come back if an attendee has since been disabled?** It does, since rule 10 goes by when it was first booked, and someone who is disabled keeps their place. They aren't mailed, and their forbidden hours and other calls still count.
+There are none.
 
 ## Rules that must always hold
 
@@ -95,6 +94,8 @@
 
 ### Bringing a call back
 - A canceled call that hasn't begun offers chairs "Bring back this call", which acts at once. It's the same call, with its page, details, reason, booker and place in its series, and its points count toward expected totals again.
+- It stays canceled if its hour is now forbidden to an attendee, or one of them has another call then, and the chair is told who is in the way.
+- It can come back though an attendee has been disabled. They keep their place and aren't mailed, and their forbidden hours and other calls still count.
 - It can then be edited, recorded, canceled and brought back again. Calls that were canceled together come back one at a time.
 - Each attendee gets one mail saying that it's back on, with their own time and points, and a calendar file for that call alone.
 - Asking for a call that's already booked changes nothing and sends no mail. Nor does a request that's refused, which says why.
