@@ -179,3 +179,52 @@ test "a chair can list people just as an invitation is withdrawn" with scenarios
     })
   })
 }
+
+// ## Invitations from someone who is disabled or demoted
+
+// Returns the call that would accept it.
+pub fn invitation_from(sender: TestClient, name: Str, role: Role) -> ExportCall<()> {
+  since = checkpoint()
+  sender.send(Server.people.invite(name, "{name}@example.com", role))
+  Server.reset.set_password(mailed_code(name, since), "a-password")
+}
+
+fn names_on_people(chair: TestClient) -> List<Text> {
+  chair.send(Server.people.list()).map(it => copy it.name).sorted()
+}
+
+test "case 1: disabling someone withdraws their open invitations for good"
+    with scenarios, test_tabs {
+  play(() => {
+    (admin, (bea, _)) = (signed_in("admin"), invited("bea", :admin))
+    ended = [invitation_from(bea, "cy", :admin), invitation_from(bea, "dee", :member)]
+    anonymous().send(invitation_from(bea, "eve", :member))
+    flos = invitation_from(admin, "flo", :member)
+
+    tab = admin.open_tab("/people")
+    for choice in ["Disable", "Enable"] {
+      tab.click("Change bea@example.com")
+      tab.click(choice)
+      for link in ended { expect anonymous().send(link) fails e and e.kind is :invalid }
+      expect tab.texts(css("tbody .name")) == ["Admin", "bea", "eve", "flo"]
+    }
+
+    anonymous().send(flos)
+    for name in ["eve", "flo"] { expect signed_in(name).send(Server.account.me()).is_on_team }
+  })
+}
+
+test "case 2: lowering someone's role withdraws just what they could no longer send"
+    with scenarios {
+  play(() => {
+    (admin, (bea, bea_id)) = (signed_in("admin"), invited("bea", :admin))
+    (cys, dees) = (invitation_from(bea, "cy", :admin), invitation_from(bea, "dee", :member))
+    _ = invitation_from(bea, "eve", :chair)
+    eves = invitation_from(admin, "eve", :chair)
+    admin.send(Server.people.set_role(bea_id, :chair))
+    expect anonymous().send(cys) fails e and e.kind is :invalid
+    for link in [dees, eves] { anonymous().send(link) }
+    expect names_on_people(admin) == ["Admin", "bea", "dee", "eve"]
+    expect signed_in("eve").send(Server.account.me()).is_chair
+  })
+}
