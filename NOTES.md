@@ -53,6 +53,9 @@ There are none.
 24. Only a chair can bring a call back, and only before it starts.
 25. Each time a call is canceled or brought back, its calendar file names the same event with a higher sequence number, in a mail and from "Add to my calendar" alike.
 
+### Invitations
+26. Nobody gets in by an invitation whose sender has since been disabled, or lost the right to send it.
+
 ## Other rules that a user would notice
 - A call lasts an hour, and starts on the hour in UTC. The date that a chair chooses is a date in UTC.
 - An hour is worth 0 to 5 points, or is forbidden. The same ratings hold on every day of the week.
@@ -77,6 +80,8 @@ There are none.
 - Someone who is disabled can't be booked, but keeps their tally and their place in the calls that they were booked into.
 - Someone who is invited, or is given a role, needn't be let in as well.
 - An invitation can be withdrawn until it's accepted, which ends its link and frees the address.
+- Disabling someone withdraws each of their invitations that hasn't been accepted, and lowering their role withdraws those that they could no longer send. Restoring the sender doesn't restore them, and accounts that were accepted earlier stay.
+- An invitation is its latest sender's, and goes by the role that it gives now. Changing an invitee's role doesn't change who sent it.
 - The planner's map scrolls sideways to the chosen hour if that's out of sight.
 - "Call by call" joins each line to its owner's name, and pressing a name picks out that line.
 

@@ -16,6 +16,8 @@ NOTES.md has the rules in full, and the open questions.
 
 Open http://127.0.0.1:8081 and sign in as that admin, who can do all that a chair can. Invite the team on the People screen, or have them join and then let them in there. Until mail is set up, it's printed in the terminal. The server also starts with no settings, but then there's no admin to let anyone in. Admins give roles, and can demote or disable each other.
 
+Disabling or demoting someone withdraws the open invitations that they could no longer send. That can't cover an invitation from a release that didn't save its sender. Such a one stays until it's accepted, withdrawn or sent again, so after upgrading, look over those who are "Invited" on the People screen.
+
 `stet prove` proves the claims, and `stet test` runs the tests, which need Node 22.15 or later and Chromium.
 
 ## What's proved
@@ -44,6 +46,7 @@ These hold for the requests that the server takes today, whatever is saved. src/
 - **Recording who came** saves just those who were named. It works once the call has begun, unless the call is canceled, someone named wasn't booked, or another record has been saved meanwhile. Recording or canceling a call changes only its status.
 - **Saving your hours or a call's details** saves what was sent.
 - **Withdrawing an invitation** takes that person off the team. Letting someone in, disabling them or enabling them changes nothing else about their standing.
+- **Disabling someone** also takes off the team everyone whose open invitation is saved as theirs, and **lowering a role** does so for the invitations that the new role couldn't send. Neither changes anyone else's standing. Saving who sent an invitation, and that its link then stops working, are only tested.
 - **The list of people** leaves out only someone who is removed while it's being made. Fetching the accounts for it is only tested.
 - **The request for the email addresses of people who share a name** sends none to anyone below a chair.
 - **Privacy** (src/privacy.stet), for the queries that members may use:
@@ -67,6 +70,7 @@ These hold for the requests that the server takes today, whatever is saved. src/
 - That a zone's offsets are the real ones, which is tried for a few zones and dates, and that every offset a zone will have fits in a saved call.
 - That each saved-data rule refuses a bad change, in src/state.tests. A rule that allowed too much would still be proved.
 - The rest of who can see and do what: roles, invitations, signing in, email addresses, what a chair sees, and what a mutation's reply gives away. Ratings are private rows, which the compiler lets only four listed functions open, and tests compare what outsiders are sent with and without a secret.
+- Which links still let someone in, as their senders are disabled, demoted and restored. src/invitations.tests compares that with a plain model, on generated histories.
 - Which names count as the same, and that a chair sees an address beside each.
 - Everything on the page, including its explanations, its charts and the planner's map of the day, as well as who is mailed, what they're told and the calendar file.
 - Stale screens, unsaved drafts, races, lost replies, crashes and restarts.

@@ -5,7 +5,6 @@ import server/scenarios { anonymous, kill, start }
 import ./account { signed_in }
 import ./main { play }
 import ./people { id_of, invitation_from, invited }
-import ./reset
 import ./roles { Role }
 
 // The first admin gives every role and disables people, and is never changed themselves.

@@ -7,7 +7,7 @@
 import calls
 import fields
 import server/backend { After, Staff, Tx }
-import server/members { Member }
+import server/members { Member, Members }
 import server/password_reset
 import ./account { UserName }
 import ./account_mail
@@ -82,10 +82,18 @@ data Invitation { name: UserName, email: Text, role: Role }
 
 Invitation is backend.Change {
   fn save(self, staff: Staff, edit db: State, edit tx: Tx) {
-    if @role is not :member { roles.check_at_least(staff.role, :admin) }
+    if not roles.with_rank(staff.role).may_invite(@role) {
+      fail calls.forbidden("You aren't allowed to do that.")
+    }
+
     member = password_reset.invite(edit tx, @email, members.as_staff(staff), database)
     members.set_role(edit tx, member.id, @role.rank(), members.as_staff(staff), database)
-    db.people.put(member.id, Person { name: @name, is_let_in: true, is_disabled: member.disabled })
+    db.people.put(member.id, Person {
+      name: @name,
+      is_let_in: true,
+      is_disabled: member.disabled,
+      invited_by: tx.user_id,
+    })
   }
 }
 
@@ -97,6 +105,42 @@ export mutation withdraw(staff: Staff, edit db: State, edit tx: Tx, id: Text) {
 
   members.withdraw_invitation(edit tx, id, members.as_staff(staff), database)
   db.people.remove(id)
+}
+
+// Withdraws the sender's open invitations, apart from those that someone with `role_left` could
+// send. Each goes by the role that it gives now, since that can be changed after it's sent.
+fn withdraw_sent_by(staff: Staff, edit db: State, edit tx: Tx, sender_id: Text, role_left: Role) {
+  claim if succeeds {
+    every id: Text {
+      db.people.row(id)
+        == if is_open_invitation(old db, (old tx).members, id, sender_id)
+            and (old tx).members.get(id) is some(invitee)
+            and not role_left.may_invite(roles.with_rank(invitee.role)) {
+              none
+            } else {
+              (old db).people.row(id)
+            }
+    }
+  }
+
+  ended = db.people.all().keys().filter(id => {
+    db.people.get(id)?.invited_by == sender_id
+      and tx.members.get(id) is some(member)
+      and member.invited
+      and not role_left.may_invite(roles.with_rank(member.role))
+  })
+
+  for done, id in ended {
+    invariant every key: Text {
+      db.people.row(key) == if ended[..done].has(key) { none } else { (old db).people.row(key) }
+    }
+
+    withdraw(staff, edit db, edit tx, id)
+  }
+}
+
+spec fn is_open_invitation(db: State, accounts: Members, id: Text, sender_id: Text) -> Bool {
+  db.people.row(id)?.invited_by == sender_id and accounts.get(id)?.invited == true
 }
 
 export mutation let_in(_: Staff, edit db: State, id: Text) {
@@ -111,7 +155,31 @@ export mutation let_in(_: Staff, edit db: State, id: Text) {
 }
 
 export mutation set_role(staff: Staff, edit db: State, edit tx: Tx, id: Text, role: Role) {
+  // Lowering a role withdraws each of their open invitations, unless they're now a chair and it's
+  // for a member. Nobody else is touched.
+  claim if succeeds {
+    every other: Text {
+      if other != id {
+        db.people.row(other)
+          == if (old tx).members.get(id) is some(was)
+              and role.rank() < was.role
+              and role is not :admin
+              and is_open_invitation(old db, (old tx).members, other, sender_id: id)
+              and (old tx).members.get(other) is some(invitee)
+              and (role is :member or invitee.role >= Role.chair.rank()) {
+                none
+              } else {
+                (old db).people.row(other)
+              }
+      }
+    }
+  }
+
   roles.check_at_least(staff.role, :admin)
+  if tx.members.get(id) is some(member) and role.rank() < member.role {
+    withdraw_sent_by(staff, edit db, edit tx, id, role_left: role)
+  }
+
   members.set_role(edit tx, id, role.rank(), members.as_staff(staff), database)
   _ = db.people.update(id, person => { person.is_let_in = true })
 }
@@ -127,15 +195,30 @@ export mutation set_disabled(
   // Enabling a newcomer doesn't let them in, and disabling a member doesn't take them off the
   // chart.
   claim if succeeds and (old db).people.row(id) is some(was) {
-    db.people.differs_only_at((old db).people, id)
-      and db.people.row(id) == Person { ..was, is_disabled }
+    db.people.row(id) == Person { ..was, is_disabled }
+  }
+
+  // Disabling someone withdraws each of their open invitations. Nobody else is touched.
+  claim if succeeds {
+    every other: Text {
+      if other != id {
+        db.people.row(other)
+          == if is_disabled and is_open_invitation(old db, (old tx).members, other, sender_id: id) {
+            none
+          } else {
+            (old db).people.row(other)
+          }
+      }
+    }
   }
 
   if is_disabled {
+    withdraw_sent_by(staff, edit db, edit tx, id, role_left: :member)
     members.disable(edit tx, id, members.as_staff(staff), database)
   } else {
     members.enable(edit tx, id, members.as_staff(staff), database)
   }
 
-  _ = db.people.update(id, person => { person.is_disabled = is_disabled })
+  is_found = db.people.update(id, person => { person.is_disabled = is_disabled })
+  if not is_found { fail calls.not_found("That person is no longer here.") }
 }

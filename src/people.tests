@@ -228,3 +228,39 @@ test "case 2: lowering someone's role withdraws just what they could no longer s
     expect signed_in("eve").send(Server.account.me()).is_chair
   })
 }
+
+test "an invitation goes by the role that it gives now, and ends even if it's disabled"
+    with scenarios {
+  play(() => {
+    (admin, (bea, bea_id)) = (signed_in("admin"), invited("bea", :admin))
+    (cys, dees) = (invitation_from(bea, "cy", :member), invitation_from(bea, "dee", :admin))
+    _ = invitation_from(bea, "eve", :admin)
+    bea.send(Server.people.set_role(id_of(bea, "cy"), :admin))
+    admin.send(Server.people.set_role(id_of(admin, "dee"), :member))
+    bea.send(Server.people.set_disabled(id_of(bea, "eve"), true))
+    admin.send(Server.people.set_role(bea_id, :chair))
+    expect anonymous().send(cys) fails e and e.kind is :invalid
+    anonymous().send(dees)
+    expect names_on_people(admin) == ["Admin", "bea", "dee"]
+  })
+}
+
+test "an invitation that's sent or accepted just as its sender is removed isn't left open"
+    with scenarios {
+  play(() => {
+    (admin, (bea, bea_id)) = (signed_in("admin"), invited("bea", :admin))
+    sent = [
+      each(Server.people.set_disabled(bea_id, true), Server.people.set_role(bea_id, :chair)),
+      invitation_from(bea, "cy", :admin),
+      Server.people.invite("dee", "dee@example.com", :admin),
+    ]
+
+    clients = [copy admin, anonymous(), bea]
+    simulate(only: [], () => {
+      worked = tasks.map_index(3, i => clients[i].post_call(sent[i]).status() < 300)
+      expect worked[0]
+      expect names_on_people(admin).join(" ")
+        == if worked[1] { "Admin bea cy" } else { "Admin bea" }
+    })
+  })
+}

@@ -15,8 +15,14 @@ pub type UserName = Text
   where not it.is_blank() and it.char_count() <= 100, "Enter a name of up to 100 characters."
 
 // Someone who joins by themselves waits for a chair to let them in. `is_disabled` follows their
-// account's, so that the rules and the planner can see it.
-pub data Person { name: UserName, is_let_in: Bool, is_disabled: Bool = false }
+// account's, so that the rules and the planner can see it. `invited_by` has the id of whoever
+// sent their latest invitation, unless that was before senders were saved.
+pub data Person {
+  name: UserName,
+  is_let_in: Bool,
+  is_disabled: Bool = false,
+  invited_by: Text? = none,
+}
 
 pub fn Person.is_on_team(self) -> Bool { @is_let_in and not @is_disabled }
 
