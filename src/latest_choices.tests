@@ -1,0 +1,151 @@
+// The scenes in which a chair tries to book before the plan for her latest choices has arrived.
+import test_tabs { BrowserTab, css }
+import server/scenarios { checkpoint, wait }
+import ../share/meeting { Booking }
+import ./main { play }
+import ./meetings
+import ./sample_series { Trio, trio }
+
+with scenarios, test_tabs
+
+const the_third = "/plan?date=2027-03-03"
+const the_six = "/plan/series?first=2027-03-02&count=6"
+
+fn delay_next_plan(tab: BrowserTab) {
+  route = if tab.address().starts_with("/plan/series") { "series/preview" } else { "planning/plan" }
+  tab.set_network(:late_reply(2s), only: route, optional: true)
+}
+
+// Goes as far as either planner lets her, and takes her time over the dialog.
+fn try_to_book(tab: BrowserTab) {
+  label = copy (tab.texts(css(".sky button")).first_where(it => it.starts_with("Book")) else return)
+  if tab.is_disabled(label) { return }
+  tab.click(label)
+  wait(10s)
+  confirm_if_asked(tab)
+}
+
+fn confirm_if_asked(tab: BrowserTab) {
+  if tab.count(css("dialog")) == 0 { return }
+  tab.type("Title", "Sync")
+  tab.click(css("dialog .primary"))
+}
+
+// The earliest comes first.
+fn booked(team: Trio) -> List<Booking> {
+  team.ana.client.send(Server.meetings.list()).map(it => team.call(it.id).booking)
+}
+
+test "case 3: someone who has just been removed isn't booked" {
+  play(() => {
+    (team, since) = (trio(), checkpoint())
+    tab = team.ana.client.open_tab(the_third)
+    expect tab.is_enabled("Book 06:00 UTC")
+    delay_next_plan(tab)
+    tab.click("Remove: Ben")
+    try_to_book(tab)
+    expect team.call_count() == 0
+    expect tab.is_visible("Waiting for the plan with your changes…")
+
+    wait(3s)
+    expect tab.is_enabled("Book 00:00 UTC")
+    try_to_book(tab)
+    wait(1m)
+    [call] = booked(team) else never
+    expect call.hour == 0 and call.seats.map(it => it.points) == [0, 0]
+    expect call.seats.map(it => it.person_id) == [team.ana.id, team.kenji.id]
+    expect since.outgoing_calls("MAIL ben@example.com").is_empty()
+  })
+}
+
+test "case 4: a series keeps to a skip or an hour that has just been chosen" {
+  play(() => {
+    (team, is_skipping) = (trio(), each(true, false))
+    tab = team.ana.client.open_tab(the_six)
+    delay_next_plan(tab)
+    if is_skipping { tab.click("Skip Tue 9 Mar") } else { tab.type("Hour on Tue 9 Mar", "14") }
+    try_to_book(tab)
+    expect team.call_count() == 0
+    expect tab.is_visible("Waiting for the plan with your changes…")
+
+    wait(3s)
+    try_to_book(tab)
+    calls = booked(team)
+    outcome = (calls.map(it => "{it.hour}"), calls.last()?.seats.map(it => "{it.tally_after()}"))
+    expect (outcome.0.join(" "), outcome.1?.join(" "))
+      == if is_skipping { ("6 15 5 15 4", "10 11 10") } else { ("6 14 22 5 15 5", "14 14 12") }
+  })
+}
+
+test "a refresh with the same choices doesn't hold a chair up" {
+  play(() => {
+    team = trio()
+    (address, count) = each((the_third, 1), (the_six, 6))
+    tab = team.ana.client.open_tab(address)
+    tab.hide()
+    delay_next_plan(tab)
+    tab.show()
+    try_to_book(tab)
+    expect team.call_count() == count
+  })
+}
+
+test "going Back to other choices doesn't leave the old ones to be booked" {
+  play(() => {
+    team = trio()
+    tab = team.ana.client.open_tab("{the_third}&who={team.ana.id},{team.kenji.id}")
+    tab.click("Plan")
+    tab.click("Book 06:00 UTC")
+    tab.back()
+    confirm_if_asked(tab)
+    expect team.call_count() == 0 and tab.is_enabled("Book 00:00 UTC")
+  })
+}
+
+test "an hour that's chosen on the old plan isn't swapped for another" {
+  play(() => {
+    team = trio()
+    tab = team.ana.client.open_tab("{the_third}&who={team.ana.id},{team.kenji.id}")
+    delay_next_plan(tab)
+    tab.type(css("#attendees"), "Ben")
+    tab.click(css("[role=option]", text: "Ben"))
+    tab.click("00:00 UTC, ranked 1st")
+    wait(3s)
+    try_to_book(tab)
+    expect team.call_count() == 0
+    expect tab.is_visible("You chose 00:00 UTC, which isn't open.")
+    tab.click("Choose 06:00 UTC instead")
+    try_to_book(tab)
+    expect booked(team).map(it => (Int(it.hour), it.seats.size)) == [(6, 3)]
+  })
+}
+
+test "an hour that only the old preview suggested is kept as the chair's choice" {
+  play(() => {
+    team = trio()
+    tab = team.ana.client.open_tab("{the_six}&chosen=2027-03-16T14")
+    delay_next_plan(tab)
+    tab.click("Skip Tue 9 Mar")
+    tab.type("Hour on Tue 16 Mar", "7")
+    wait(3s)
+    expect tab.value("Hour on Tue 16 Mar") == "7"
+  })
+}
+
+test "the old plan's other buttons don't undo a choice" {
+  play(() => {
+    team = trio()
+    team.kenji.rate(List.filled_by(24, hour => hour), :forbidden)
+    tab = team.ana.client.open_tab(the_third)
+    delay_next_plan(tab)
+    if each(true, false) {
+      tab.click("Remove: Ben")
+      expect tab.is_disabled(css(".empty button"))
+    } else {
+      tab.type("Date in UTC", "2027-03-09")
+      tab.click("Plan a series")
+      wait(3s)
+      expect tab.value("First date in UTC") == "2027-03-09"
+    }
+  })
+}
