@@ -1,10 +1,15 @@
 // The scenes in which a chair tries to book before the plan for her latest choices has arrived.
 import test_tabs { BrowserTab, css }
 import server/scenarios { checkpoint, wait }
+import ../share/clock
+import ../share/hours { Hour }
 import ../share/meeting { Booking }
 import ./main { play }
 import ./meetings
+import ./planning
 import ./sample_series { Trio, trio }
+import ./sample_team { march }
+import ./series { Changes, ChosenHour }
 
 with scenarios, test_tabs
 
@@ -147,5 +152,133 @@ test "the old plan's other buttons don't undo a choice" {
       wait(3s)
       expect tab.value("First date in UTC") == "2027-03-09"
     }
+  })
+}
+
+// ## Any choices, however fast they're made
+
+table Who | label: Str {
+  ben     | "Ben"
+  kenji   | "Kenji"
+}
+
+// Both days are among a series' dates, unless its outline has changed.
+table Day | number: Int {
+  second  | 2
+  ninth   | 9
+}
+
+// All three can come at 15:00, but 00:00 is forbidden to Ben.
+table Pick  | hour: Hour {
+  midnight  | 0
+  afternoon | 15
+}
+
+// A single call has no use for the last three.
+type Step =
+  | add_or_remove(Who)
+  | start_on(Day)
+  | pick(Day, Pick)
+  | pause
+  | skip(Day)
+  | change_gap
+  | change_count
+
+type Steps = List<Step> where 1 <= it.size <= 5
+
+// What the chair has chosen, whatever the page has made of it.
+data Choices {
+  is_series: Bool,
+  left_out: List<Who> = [],
+  day: Day = :second,
+  hour: Hour? = none,
+  gap: Int = 1,
+  count: Int = 4,
+  changes: Changes = Changes {},
+}
+
+// A step is left out if the page has no control for it just then.
+fn Choices.take_step(edit self, tab: BrowserTab, step: Step) {
+  match step {
+    :add_or_remove(who) => {
+      if @left_out.has(who) {
+        tab.type(css("#attendees"), who.label)
+        tab.click(css("[role=option]", text: who.label))
+        @left_out.retain(it => it != who)
+      } else {
+        tab.click("Remove: {who.label}")
+        @left_out.push(who)
+      }
+
+      @hour = none
+    }
+    :start_on(day) => if day != @day {
+      tab.type(css("input[type=date]"), "{march(day.number)}")
+      tab.press("enter")
+      (@day, @hour) = (day, none)
+    }
+    :pick(day, pick) => if @is_series {
+      select = css(`select[aria-label="Hour on Tue ` + "{day.number} Mar\"]")
+      offered = tab.count(select) == 1 and tab.has_text(select, clock.hour_text(pick.hour))
+      if not offered or tab.has_text(select, "{clock.hour_text(pick.hour)}, suggested") { return }
+      if tab.value(select) == "{pick.hour}" { return }
+      tab.type(select, "{pick.hour}")
+      @changes.chosen.retain(it => it.date != march(day.number))
+      @changes.chosen.push(ChosenHour { date: march(day.number), hour: pick.hour })
+    } else {
+      column = css("#map button:enabled[aria-label^='{clock.hour_text(pick.hour)}']")
+      if tab.count(column) == 0 { return }
+      tab.click(column)
+      @hour = pick.hour
+    }
+    :pause => wait(1s)
+    :skip(day) => if tab.is_visible("Skip Tue {day.number} Mar") {
+      tab.click("Skip Tue {day.number} Mar")
+      @changes.skipped.push(march(day.number))
+    }
+    :change_gap => if @is_series {
+      @gap = 3 - @gap
+      tab.type("Gap", "{@gap}")
+    }
+    :change_count => if @is_series {
+      @count += 1
+      tab.type("Dates", "{@count}")
+    }
+  }
+}
+
+// What the server would book for them, which is nothing if they don't allow it.
+fn Choices.bookings(self, team: Trio) -> List<Booking> {
+  var ids: List<Text> = [team.ana.id]
+  if not @left_out.has(:ben) { ids.push(team.ben.id) }
+  if not @left_out.has(:kenji) { ids.push(team.kenji.id) }
+  (chair, date) = (team.ana.client, march(@day.number))
+  if @is_series {
+    shown = chair.send(Server.series.preview(date, @gap, @count, ids, @changes))
+    return if shown.dates.any(it => it.fate is :closed(_)) { [] } else { copy shown.bookings }
+  }
+
+  offered = chair.send(Server.planning.plan(date, ids)).choices
+  if offered.first_where(it => @hour is none or @hour == it.hour) is some(it) { [it] } else { [] }
+}
+
+test "what's booked is what the chair last chose" (is_series: Bool, steps: Steps) {
+  set_time_limit(2m)
+  play(() => {
+    team = trio()
+    tab = team.ana.client.open_tab(
+      if is_series { "/plan/series?first=2027-03-02&count=4" } else { "/plan" }
+    )
+    var choices = Choices { is_series }
+    for step in steps {
+      delay_next_plan(tab)
+      choices.take_step(tab, step)
+    }
+
+    wanted = choices.bookings(team)
+    try_to_book(tab)
+    wait(5s)
+    if team.call_count() == 0 { try_to_book(tab) }
+    expect booked(team) == wanted
   })
 }
