@@ -56,6 +56,9 @@ There are none.
 ### Invitations
 26. Nobody gets in by an invitation whose sender has since been disabled, or lost the right to send it.
 
+### The chair's choices
+27. What's booked has the attendees, dates and hours that the chair last chose.
+
 ## Other rules that a user would notice
 - A call lasts an hour, and starts on the hour in UTC. The date that a chair chooses is a date in UTC.
 - An hour is worth 0 to 5 points, or is forbidden. The same ratings hold on every day of the week.
@@ -70,6 +73,8 @@ There are none.
 - A newcomer starts at 0, and tallies are never reset.
 - Someone who wasn't booked into a call earns nothing from it.
 - A chair may book any open hour. Members see which hour was suggested, and only chairs see the highest tally or expected total that it would have left.
+- In both planners, Book waits until the plan on the screen answers the chair's latest choices, and says so. A refresh with the same choices doesn't hold it up. The booking dialog closes if the choices change behind it, as by the browser's Back button.
+- If the hour that a chair chose for a single call isn't open, the planner says so, and offers the suggested one to choose instead.
 - A booking is refused if its points, the tallies or the suggestion have changed since the chair saw them.
 - A call's details and my hours stay on my device as a draft until I save them, discard them or sign out. The page also asks before I leave my hours unsaved.
 - Attendees are emailed, with a calendar file, when a call is booked, canceled or brought back, unless it's already over or they've left. A change to its title, link or agenda isn't emailed.
@@ -88,7 +93,7 @@ There are none.
 ### Series
 - A series has a first date in UTC, a gap of 1 to 4 weeks, and 2 to 26 dates, which can't run past the year 9999. The form starts with 13 weekly dates from tomorrow. Only a chair can preview or book one.
 - The dates are planned in order. Each has the open hours and points of a single call, and is ranked the same way, with expected totals in place of tallies.
-- A chair may skip a date or choose another of its open hours, and may undo either. Later dates are ranked again, and keep the chair's choices. A choice stays with its date if the attendees or the other dates change.
+- A chair may skip a date or choose another of its open hours, and may undo either. Later dates are ranked again, and keep the chair's choices. A choice stays with its date if the attendees or the other dates change. Picking the suggested hour undoes a choice, unless a newer preview is on its way.
 - If an hour that the chair chose has closed, the preview says so, and the series can't be booked until they choose another hour, undo the choice or skip the date. Until then, later dates are ranked without that one.
 - A date that's skipped or has no open hour is left out, and isn't replaced or numbered.
 - Booking a series is refused if fewer than two calls remain, if an hour isn't open, or if any points, expected totals or suggestions have changed since the chair saw them.

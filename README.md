@@ -55,7 +55,7 @@ These hold for the requests that the server takes today, whatever is saved. src/
   - Someone who isn't on the team learns nothing but their own name, standing and hours, and the list of zones.
 
 ### Where the proofs stop
-- They cover only the server. Nothing that the page draws is proved, and nor is it proved that the page sends the attendees and dates that the chair last chose. REVIEWS.md has a case where it doesn't.
+- They cover only the server. Nothing that the page draws is proved, and nor is it proved that the page sends the attendees and dates that the chair last chose.
 - They're about requests that get an answer, so they don't rule out a panic. They assume that Stet's store, accounts and time zones work as documented.
 - The privacy proofs cover the queries that src/privacy.stet lists, and no mutation, mail or timing. A call's points and suggested hour do come from the ratings, and members see both. That the lists of calls and the chart give away no more of a call than its page does is only tested.
 - Calls that an earlier release saved are only checked, as a new one starts, for having two or more different attendees and recording nobody else.
@@ -73,6 +73,7 @@ These hold for the requests that the server takes today, whatever is saved. src/
 - Which links still let someone in, as their senders are disabled, demoted and restored. src/invitations.tests compares that with a plain model, on generated histories.
 - Which names count as the same, and that a chair sees an address beside each.
 - Everything on the page, including its explanations, its charts and the planner's map of the day, as well as who is mailed, what they're told and the calendar file.
+- That what's booked has the attendees, dates and hours that the chair last chose. src/latest_choices.tests tries generated choices on a slow network.
 - Stale screens, unsaved drafts, races, lost replies, crashes and restarts.
 
 The search for a request that breaks a rule can't set a password, since that takes a mailed code, and its replays seldom book a series or record a call. It says so as it runs. Scenes test those routes.

@@ -27,9 +27,13 @@ pub data Timeline {
   slots: List<Slot>,
 }
 
+// A plan comes back with this, since the chair may have chosen something else by then.
+pub data PlanRequest { date: time.Date?, ids: List<Text>? }
+
 // `choices` has a booking for each open hour, with the suggested one first. The hours before
 // `first_hour` have already begun.
 pub data Plan {
+  request: PlanRequest,
   date: time.Date,
   first_hour: Int,
   candidates: List<Candidate>,
@@ -89,6 +93,7 @@ export query plan(chair: Staff, now: Now, db: State, date: time.Date?, ids: List
 
   meetings = db.meetings.all().values()
   Plan {
+    request: PlanRequest { date, ids },
     date: chosen_date,
     first_hour,
     candidates: candidates_in(db, team),

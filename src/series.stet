@@ -33,8 +33,18 @@ pub data PlannedDate { key date: time.Date, open_hours: List<Hour>, fate: Fate }
 // `before` is their expected total without the series.
 pub data Participant { key id: Text, name: Text, before: Int }
 
+// A preview comes back with this, since the chair may have chosen something else by then.
+pub data PreviewRequest {
+  first: time.Date?,
+  gap: Weeks,
+  count: DateCount,
+  ids: List<Text>?,
+  changes: Changes,
+}
+
 // The attendees go from west to east. There are no dates unless they're two or more.
 pub data Preview {
+  request: PreviewRequest,
   outline: Outline,
   candidates: List<Candidate>,
   attendees: List<Participant>,
@@ -109,6 +119,7 @@ export query preview(
 
   prove if attendees.size >= 2 { before.size >= 2 }
   Preview {
+    request: PreviewRequest { first, gap, count, ids, changes },
     outline,
     candidates: planning.candidates_in(db, team),
     attendees: attendees.map(it => Participant {

@@ -2,7 +2,7 @@
 .choice:focus { outline: none }
 .sky { display: flex; flex-direction: column; align-items: start }
 .sky h2 { margin: .25rem 0 0; font-size: 1.75rem }
-.sky button { margin-top: auto }
+.sky > :global(:last-child) { margin-top: auto }
 .rank { font-weight: 600; letter-spacing: .05em; text-transform: uppercase }
 .reasons { display: grid; font-size: 1.05rem; gap: .5rem; margin: 0; padding-inline-start: 1.1rem }
 

@@ -6,18 +6,34 @@ import router
 import widgets/dialog
 import widgets/toasts
 import ../../share/clock
+import ../../share/hours { Hour }
 import ../../share/meeting { Booking, Details, Seat }
 import ../../share/names { Namesakes }
-import ../../src/planning { Plan, Timeline }
+import ../../src/planning { Plan, PlanRequest, Timeline }
 import ./explanation { explain, ordinal }
 import ./layout { Field }
-import ./parts { Person, points_text, rating_for }
+import ./parts { BookButton, Person, points_text, rating_for }
 
-pub view ChoiceCard(plan: Plan, namesakes: Namesakes, choice: Booking) {
+// `request` and `hour` are the chair's latest choices, which `plan` and `choice` may not answer.
+pub view ChoiceCard(
+  plan: Plan,
+  namesakes: Namesakes,
+  choice: Booking,
+  request: PlanRequest,
+  edit hour: Int?,
+) {
+  live is_current = plan.request == request
   live rank = 1 + (plan.choices.find_where(it => it.hour == choice.hour) else 0)
 
   // The dialog keeps the choice as it was when it opened, so the ranking can't move under it.
   var being_booked: Booking? = none
+
+  // The browser's Back button can change them while it's open.
+  task close_for_new_choices {
+    restart on request, @hour
+
+    @being_booked = none
+  }
 
   <div class="choice" id="choice" tabindex="-1">
     <div class="card sky stack">
@@ -34,7 +50,19 @@ pub view ChoiceCard(plan: Plan, namesakes: Namesakes, choice: Booking) {
       <ul class="reasons">
         for reason in explain(plan, namesakes, choice) { <li>{reason}</li> }
       </ul>
-      <button on.click={@being_booked = choice}>"Book {clock.hour_text(choice.hour)} UTC"</button>
+      if @is_current
+          and @hour is some(number)
+          and Hour.of(number) is some(closed)
+          and closed != choice.hour {
+        <p role="status"><b>"You chose {clock.hour_text(closed)} UTC, which isn't open."</b></p>
+        <button on.click={@hour = choice.hour}>
+          "Choose {clock.hour_text(choice.hour)} UTC instead"
+        </button>
+      } else {
+        <BookButton is_current={@is_current} on.click={@being_booked = choice}>
+          "Book {clock.hour_text(choice.hour)} UTC"
+        </BookButton>
+      }
     </div>
     <div class="card stack">
       <h3>"Tallies if everyone comes"</h3>

@@ -3,7 +3,7 @@ import text_search
 import time
 import widgets/combobox { MultiSelect, Option }
 import ../../share/names { Namesakes }
-import ../../src/planning { Candidate, Plan }
+import ../../src/planning { Candidate, Plan, PlanRequest }
 import ../../src/team
 import ./choice_card { ChoiceCard }
 import ./day_map { DayMap }
@@ -20,6 +20,9 @@ view PlanScreen(
 ) at "/plan" in Shell {
   live plan = await Server.planning.plan(@date, ids_in(@who))
   live namesakes = await Server.team.namesakes()
+
+  // The old plan stays on the screen until the one for this has come.
+  live request = PlanRequest { date: @date, ids: ids_in(@who) }
   live choice = @plan.choices.first_where(it => it.hour == @hour) else @plan.choices.first()
 
   fn choose_attendees(ids: [Text]) {
@@ -33,7 +36,9 @@ view PlanScreen(
       <h1>"Plan a call"</h1>
       <p>"The fairest hour is the one that leaves the highest tally as low as it can be."</p>
     </hgroup>
-    <a class="button" href="/plan/series?first={@plan.date}&who={@who else ""}">"Plan a series"</a>
+    <a class="button" href="/plan/series?first={@date else @plan.date}&who={@who else ""}">
+      "Plan a series"
+    </a>
   </header>
   <div class="controls">
     <label>
@@ -52,9 +57,20 @@ view PlanScreen(
     />
   </div>
   if @choice is some(chosen) {
-    <ChoiceCard plan={@plan} namesakes={@namesakes} choice={chosen}/>
+    <ChoiceCard
+      plan={@plan}
+      namesakes={@namesakes}
+      choice={chosen}
+      request={@request}
+      hour={edit @hour}
+    />
   } else {
-    <NoChoice plan={@plan} namesakes={@namesakes} on.change={choose_attendees(value)}/>
+    <NoChoice
+      plan={@plan}
+      namesakes={@namesakes}
+      is_current={@plan.request == @request}
+      on.change={choose_attendees(value)}
+    />
   }
   if @plan.timelines.size >= 2 {
     <section class="stack">
@@ -125,7 +141,7 @@ pub view AttendeePicker(
   </div>
 }
 
-view NoChoice(plan: Plan, namesakes: Namesakes, on.change: List<Text>) {
+view NoChoice(plan: Plan, namesakes: Namesakes, is_current: Bool, on.change: List<Text>) {
   <div class="empty">
     if plan.timelines.size < 2 {
       <p>"Choose at least two attendees."</p>
@@ -136,7 +152,10 @@ view NoChoice(plan: Plan, namesakes: Namesakes, on.change: List<Text>) {
       for absent in plan.timelines if plan.timelines.size > 2 {
         count = explanation.hours_open_without(plan, absent)
         if count == 0 { continue }
-        <button on.click={on.change(plan.timelines.map(it => it.id).filter(id => id != absent.id))}>
+        <button
+          disabled={not is_current}
+          on.click={on.change(plan.timelines.map(it => it.id).filter(id => id != absent.id))}
+        >
           "Leave out {namesakes.label(absent.id, absent.name)} to open {count.with_noun("hour", "hours")}"
         </button>
       }

@@ -7,12 +7,21 @@ import widgets/dialog
 import widgets/toasts
 import ../../share/clock
 import ../../share/meeting { Details }
-import ../../src/series { Preview }
+import ../../src/series { Preview, PreviewRequest }
 import ./layout { Field }
+import ./parts { BookButton }
 
-pub view SeriesCard(preview: Preview) {
+// `request` has the chair's latest choices, which `preview` may not answer yet.
+pub view SeriesCard(preview: Preview, request: PreviewRequest) {
   // The dialog keeps the preview as it was when it opened, so the hours can't move under it.
   var being_booked: Preview? = none
+
+  // The browser's Back button can change them while it's open.
+  task close_for_new_choices {
+    restart on request
+
+    @being_booked = none
+  }
 
   <div class="card sky stack">
     <h2>"How the hours were chosen"</h2>
@@ -25,9 +34,9 @@ pub view SeriesCard(preview: Preview) {
     if obstacle(preview) is some(reason) {
       <p role="status"><b>{reason}</b></p>
     } else {
-      <div>
-        <button on.click={@being_booked = preview}>"Book {preview.bookings.size} calls"</button>
-      </div>
+      <BookButton is_current={preview.request == request} on.click={@being_booked = preview}>
+        "Book {preview.bookings.size} calls"
+      </BookButton>
     }
   </div>
   if @being_booked is some(offer) {

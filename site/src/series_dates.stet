@@ -17,10 +17,12 @@ pub data DateRow { date: time.Date }
 pub DateRow is fields.Fields
 
 // `on.choose` has no hour when the chair goes back to the suggestion, and `on.skip` has false when
-// they undo a skip.
+// they undo a skip. Unless the preview `is_current`, its suggestions may be about to change, so an
+// hour that's picked from it is always kept as a choice.
 pub view SeriesDates(
   preview: Preview,
   namesakes: Namesakes,
+  is_current: Bool,
   on.choose: (time.Date, Hour?),
   on.skip: (time.Date, Bool),
 ) {
@@ -72,6 +74,7 @@ pub view SeriesDates(
         <HourChoice
           planned={planned}
           booking={booking}
+          is_current={is_current}
           on.choose={on.choose((row.date, value))}
           on.skip={on.skip((row.date, value))}
         />
@@ -88,7 +91,13 @@ pub view SeriesDates(
   </data_table.Table>
 }
 
-view HourChoice(planned: PlannedDate, booking: Booking?, on.choose: Hour?, on.skip: Bool) {
+view HourChoice(
+  planned: PlannedDate,
+  booking: Booking?,
+  is_current: Bool,
+  on.choose: Hour?,
+  on.skip: Bool,
+) {
   live day = clock.day_text(planned.date.start_of_day())
   live is_skipped = planned.fate is :skipped
 
@@ -99,7 +108,7 @@ view HourChoice(planned: PlannedDate, booking: Booking?, on.choose: Hour?, on.sk
           <select
             aria-label="Hour on {@day}"
             value={booking?.hour}
-            on.change={on.choose(if value == best { none } else { value })}
+            on.change={on.choose(if is_current and value == best { none } else { value })}
           >
             if booking is none { <option value="">"Choose an hour"</option> }
             for place, hour in planned.open_hours key hour {

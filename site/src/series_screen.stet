@@ -1,7 +1,7 @@
 // Where a chair plans a series of calls, and sees how the attendees would take turns.
 import time
 import ../../share/hours { Hour }
-import ../../src/series { Changes, ChosenHour, DateCount, Weeks }
+import ../../src/series { Changes, ChosenHour, DateCount, PreviewRequest, Weeks }
 import ../../src/team
 import ./layout { Shell }
 import ./plan_screen { AttendeePicker, ids_in, who_text }
@@ -19,12 +19,18 @@ view SeriesScreen(
   edit skipped: List<time.Date> = [],
   edit chosen: List<Text> = [],
 ) at "/plan/series" in Shell {
-  live preview = await Server.series.preview(@first, @gap, @count, ids_in(@who), Changes {
-    skipped: @skipped,
-    chosen: @chosen.filter_map(text => chosen_hour_in(text)),
-  })
-
+  live preview =
+    await Server.series.preview(@first, @gap, @count, ids_in(@who), changes_in(@skipped, @chosen))
   live namesakes = await Server.team.namesakes()
+
+  // The old preview stays on the screen until the one for this has come.
+  live request = PreviewRequest {
+    first: @first,
+    gap: @gap,
+    count: @count,
+    ids: ids_in(@who),
+    changes: changes_in(@skipped, @chosen),
+  }
 
   fn choose(date: time.Date, hour: Hour?) {
     @chosen.retain(text => chosen_hour_in(text)?.date != date)
@@ -77,7 +83,7 @@ view SeriesScreen(
     <p class="empty">"Choose at least two attendees."</p>
   } else {
     <div class="columns">
-      <SeriesCard preview={@preview}/>
+      <SeriesCard preview={@preview} request={@request}/>
       <section class="stack" id="totals">
         <h2>"Expected totals"</h2>
         <SeriesTotals preview={@preview} namesakes={@namesakes}/>
@@ -91,11 +97,16 @@ view SeriesScreen(
       <SeriesDates
         preview={@preview}
         namesakes={@namesakes}
+        is_current={@preview.request == @request}
         on.choose={choose(value.0, value.1)}
         on.skip={set_skipped(value.0, value.1)}
       />
     </section>
   }
+}
+
+fn changes_in(skipped: [time.Date], chosen: [Text]) -> Changes {
+  Changes { skipped, chosen: chosen.filter_map(text => chosen_hour_in(text)) }
 }
 
 fn chosen_hour_in(text: Str) -> ChosenHour? {
