@@ -1,5 +1,5 @@
-import test_tabs { css, open_blank_tab }
-import server/scenarios { anonymous, kill, start }
+import test_tabs { BrowserTab, css, open_blank_tab }
+import server/scenarios { TestClient, anonymous, kill, start }
 import ./account { joined, sign_in_by_form }
 import ./main { play }
 
@@ -168,5 +168,37 @@ test "signing out leaves no unsaved ratings on the device" with test_tabs {
     sign_in_by_form(tab, "ann", "a-password")
     tab.visit("/hours")
     expect tab.is_visible("12:00, Fine") and not tab.is_visible("Discard")
+  })
+}
+
+// ## After a search for a city
+
+// Ben is in Europe/Berlin, and his device is in Asia/Tokyo.
+fn hours_in_tokyo(ben: TestClient) -> BrowserTab {
+  _ = ben.send(Server.my_hours.save(Edit.of(usual, HoursForm { ..usual, zone: "Europe/Berlin" })))
+  tab = open_blank_tab()
+  tab.set_time_zone("Asia/Tokyo")
+  tab.visit("/hours")
+  sign_in_by_form(tab, "ben", "a-password")
+  tab
+}
+
+test "case 5: each button replaces what was typed, and that's saved" with test_tabs {
+  play(() => {
+    ben = joined("ben")
+    tab = hours_in_tokyo(ben)
+    tab.type("Time zone", "Delhi")
+    tab.click("Use this device's zone, Asia/Tokyo")
+    tab.click("Save my hours")
+    expect tab.value("Time zone") == "Asia/Tokyo" and tab.is_visible("Your hours have been saved.")
+    tab.reload()
+    expect tab.value("Time zone") == "Asia/Tokyo"
+
+    tab.type("Time zone", "Berlin")
+    tab.click("Use a fixed offset")
+    tab.type("Offset from universal time", "330")
+    tab.click("Save my hours")
+    expect tab.value("Time zone") == "" and tab.is_visible("Your hours have been saved.")
+    expect ben.send(Server.my_hours.get()).shown == HoursForm { ..usual, offset: 330 }
   })
 }
