@@ -202,3 +202,64 @@ test "case 5: each button replaces what was typed, and that's saved" with test_t
     expect ben.send(Server.my_hours.get()).shown == HoursForm { ..usual, offset: 330 }
   })
 }
+
+// "Berlin" finds a zone, but isn't one's whole name.
+table Typed | words: Str {
+  nothing   | ""
+  no_match  | "Delhi"
+  a_match   | "Berlin"
+  whole     | "Europe/Berlin"
+  devices   | "Asia/Tokyo"
+}
+
+type ClockStep = enter(Typed) | device_zone | fixed_offset | device_offset | save | reload
+type ClockSteps = List<ClockStep> where 2 <= it.size <= 6
+
+fn save_what_is_shown(tab: BrowserTab, ben: TestClient) {
+  (words, was) = (tab.value("Time zone"), ben.send(Server.my_hours.get()).shown)
+  offset = if words == "" { tab.value("Offset from universal time").to_int() } else { none }
+  tab.click("Save my hours")
+  saved = ben.send(Server.my_hours.get()).shown
+  is_unknown = words is "Delhi" | "Berlin"
+  expect tab.is_visible("That time zone isn't known.") == is_unknown
+  if is_unknown {
+    expect saved == was
+  } else {
+    expect (saved.zone else "") == words and (words != "" or offset == saved.offset)
+  }
+}
+
+test "the form shows what was last typed or pressed, and saves what it shows" (steps: ClockSteps)
+    with test_tabs {
+  set_time_limit(2m)
+  play(() => {
+    ben = joined("ben")
+    tab = hours_in_tokyo(ben)
+    tab.set_allowed(:dialogs, true)
+    for step in steps {
+      words = tab.value("Time zone")
+      match step {
+        :enter(typed) => {
+          tab.type("Time zone", typed.words)
+          tab.click(css("h1"))
+        }
+        :device_zone => {
+          if words != "Asia/Tokyo" { tab.click("Use this device's zone, Asia/Tokyo") }
+          expect tab.value("Time zone") == "Asia/Tokyo"
+        }
+        :fixed_offset => {
+          if words != "" { tab.click("Use a fixed offset") }
+          expect tab.value("Time zone") == ""
+        }
+        :device_offset => if tab.is_visible("Use this device's offset, UTC+09:00") {
+          tab.click("Use this device's offset, UTC+09:00")
+          expect (tab.value("Time zone"), tab.value("Offset from universal time")) == ("", "540")
+        }
+        :save => save_what_is_shown(tab, ben)
+        :reload => tab.reload()
+      }
+    }
+
+    save_what_is_shown(tab, ben)
+  })
+}
