@@ -64,6 +64,7 @@ There are none.
 - An hour is worth 0 to 5 points, or is forbidden. The same ratings hold on every day of the week.
 - I have either a fixed offset, from UTC−12:00 to UTC+14:00 in quarter hours, or a named time zone. A zone that isn't known is refused, and nothing is saved.
 - My hours offers my device's zone, and starts with it if I haven't saved any. A fixed offset stays until I choose a zone.
+- The buttons for my device's zone, a fixed offset and my device's offset each replace whatever I've typed in "Time zone", and what the form then shows is what's saved. The first two are always offered while that field has words that aren't a zone's name.
 - Each minute of a call goes by what my clock will show at that minute, even if it changes during the call. The call is forbidden if any minute is, and otherwise costs the highest rating that it touches.
 - The planner gives local times and offsets for the hour that's being planned.
 - I'm told if my device's offset isn't mine. With a zone, the two are compared at the same moment, so a clock change isn't a disagreement.

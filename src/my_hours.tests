@@ -226,6 +226,7 @@ fn save_what_is_shown(tab: BrowserTab, ben: TestClient) {
     expect saved == was
   } else {
     expect (saved.zone else "") == words and (words != "" or offset == saved.offset)
+    tab.click(css(".toast button"))  // Three of these would cover the button.
   }
 }
 

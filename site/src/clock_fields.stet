@@ -14,12 +14,23 @@ pub view ClockFields(edit zone: Draft<Text?>, edit offset: Draft<Offset>, zone_n
   var search = ""
   live chosen = @zone.value()
   live offered = zone_names.filter(name => text_search.contains(name, @search.replace(" ", "_")))
+  live has_stray_words = @search != "" and @search != @chosen
+
+  // The field keeps what was typed whatever its value is set to, so a new key starts it afresh.
+  var field_key = 0
+
+  fn set_zone(name: Text?) {
+    @zone.set(name)
+    @search = ""
+    @field_key += 1
+  }
 
   <div class="row">
     <div class="zone">
       <label for="zone">"Time zone"</label>
       <SelectField
         id="zone"
+        key={@field_key}
         value={edit @zone}
         options={@offered.map(name => option_for(name))}
         saved={@chosen.map(name => option_for(name))}
@@ -29,11 +40,11 @@ pub view ClockFields(edit zone: Draft<Text?>, edit offset: Draft<Offset>, zone_n
         on.search={@search = value}
       />
     </div>
-    if @device_zone is some(name) and @chosen != name {
-      <button type="button" on.click={@zone.set(name)}>"Use this device's zone, {name}"</button>
+    if @device_zone is some(name) and (@chosen != name or @has_stray_words) {
+      <button type="button" on.click={set_zone(name)}>"Use this device's zone, {name}"</button>
     }
-    if @chosen is not none {
-      <button type="button" on.click={@zone.set(none)}>"Use a fixed offset"</button>
+    if @chosen is not none or @has_stray_words {
+      <button type="button" on.click={set_zone(none)}>"Use a fixed offset"</button>
     }
   </div>
   if @chosen is none {
@@ -47,7 +58,10 @@ pub view ClockFields(edit zone: Draft<Text?>, edit offset: Draft<Offset>, zone_n
         </select>
       </label>
       if @device_offset is some(here) and @offset.value() != here {
-        <button type="button" on.click={@offset.set(here)}>
+        <button type="button" on.click={
+          set_zone(none)
+          @offset.set(here)
+        }>
           "Use this device's offset, {clock.offset_text(here)}"
         </button>
       }
