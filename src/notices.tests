@@ -1,13 +1,15 @@
+import calls { Edit }
 import tasks
-import test_tabs
+import test_tabs { BrowserTab }
 import server/scenarios {
   Checkpoint, OutgoingCall, becomes_true, checkpoint, last_as_reply, set_peer, wait,
 }
+import ../share/meeting { Details }
 import ./account { signed_in }
 import ./main { play }
 import ./meetings
 import ./people
-import ./sample_series { trio }
+import ./sample_series { Trio, trio }
 import ./series
 import ./sample_team { booking_of, member_at, recording_of, team_with_zones, three_continents }
 
@@ -332,5 +334,79 @@ test "when two chairs bring a call back at once, it's mailed once" {
       wait(1m)
       expect statuses == [200, 200] and events(only_mail("ben", since), "SEQUENCE") == ["2"]
     })
+  })
+}
+
+// ## Changing a call's details
+
+const new_link = "https://meet.example/new"
+
+fn change_details(team: Trio, id: Str, change: fn(edit Details)) {
+  was = team.call(id).details
+  var edited = copy was
+  change(edit edited)
+  _ = team.ana.client.send(Server.meetings.set_details(id, Edit.of(was, edited)))
+}
+
+fn downloaded_sequence(tab: BrowserTab) -> List<Text> {
+  tab.reload()
+  tab.click("Add to my calendar")
+  lines_with("SEQUENCE:", (tab.downloads().last() else never).text())
+}
+
+test "case 6: a changed link is mailed, and any change raises the sequence number" with test_tabs {
+  play(() => {
+    team = trio()
+    id = team.book_the_call()
+    wait(1m)
+    since = checkpoint()
+    change_details(team, id, (edit it) => { it.link = new_link })
+    wait(1m)
+    for (name, theirs) in [
+      ("ana", "Tue 2 Mar 2027, 22:00 (UTC−08:00)"),
+      ("ben", "Wed 3 Mar 2027, 07:00 (UTC+01:00)"),
+      ("kenji", "Wed 3 Mar 2027, 15:00 (UTC+09:00)"),
+    ] {
+      mail = only_mail(name, since)
+      expect mail.header("subject") == "Link changed: Sync"
+      expect mail.body.contains("The link has changed for the call on {theirs}.")
+      expect events(mail, "UID") == ["{id}@fair-hours"] and events(mail, "SEQUENCE") == ["1"]
+      expect events(mail, "LOCATION") == [new_link]
+    }
+
+    tab = team.ben.client.open_tab("/calls/{id}")
+    expect downloaded_sequence(tab) == ["1"]
+    for _ in 0..2 {
+      change_details(team, id, (edit it) => { it.agenda = "Version 3.0" })
+      wait(1m)
+      expect downloaded_sequence(tab) == ["2"] and since.outgoing_calls("MAIL").size == 3
+    }
+  })
+}
+
+test "case 7: a link that changes while a call is canceled or over isn't mailed by itself" {
+  play(() => {
+    (team, since) = (trio(), checkpoint())
+    id = team.book_the_call()
+    booking = team.call(id).booking
+    for step in 0..4 {
+      wait(1m)
+      match step {
+        1 => team.cancel(id)
+        3 => team.bring_back(id)
+        else => change_details(team, id, (edit it) => { it.link = "https://meet.example/{step}" })
+      }
+    }
+
+    wait(72h)
+    change_details(team, id, (edit it) => { it.link = new_link })
+    wait(1m)
+    expect subjects("ben", since)
+      == ["Booked: Sync", "Link changed: Sync", "Canceled: Sync", "Back on: Sync"]
+    mails = since.outgoing_calls("MAIL ben@example.com")
+    expect mails.flat_map(mail => events(mail, "SEQUENCE")) == ["0", "1", "2", "4"]
+    expect events(mails[3], "LOCATION") == ["https://meet.example/2"]
+    expect mails[3].body.contains("Wed 3 Mar 2027, 07:00 (UTC+01:00). It adds 3 points")
+    expect team.call(id).booking == booking
   })
 }
