@@ -4,7 +4,7 @@ import test_tabs { BrowserTab }
 import server/scenarios {
   Checkpoint, OutgoingCall, becomes_true, checkpoint, last_as_reply, set_peer, wait,
 }
-import ../share/meeting { Details }
+import ../share/meeting { Details, Link }
 import ./account { signed_in }
 import ./main { play }
 import ./meetings
@@ -408,5 +408,95 @@ test "case 7: a link that changes while a call is canceled or over isn't mailed 
     expect events(mails[3], "LOCATION") == ["https://meet.example/2"]
     expect mails[3].body.contains("Wed 3 Mar 2027, 07:00 (UTC+01:00). It adds 3 points")
     expect team.call(id).booking == booking
+  })
+}
+
+table Room | link: Link? {
+  no_room  | none
+  first    | "https://meet.example/abc"
+  second   | "https://meet.example/new"
+}
+
+type CallStep =
+  | set_link(Room)
+  | set_title(is_sync: Bool)
+  | set_agenda(is_blank: Bool)
+  | cancel
+  | bring_back
+  | start_it
+  | record
+  | end_it
+  | disable_or_enable_ben
+
+type CallSteps = List<CallStep> where it.size <= 10
+
+// What the mail's subject says, by NOTES.md, of a call that isn't over.
+fn news_between(was: Meeting, now: Meeting) -> Str? {
+  match (was.status is :canceled, now.status is :canceled, was.details.link, now.details.link) {
+    (false, true, _, _) => "Canceled"
+    (true, false, _, _) => "Back on"
+    (false, false, none, some(_)) => "Link added"
+    (false, false, some(_), none) => "Link removed"
+    (false, false, some(old_link), some(link)) if link != old_link => "Link changed"
+    else => none
+  }
+}
+
+// The call's sequence number, and the rest of what its file tells a calendar.
+fn version_of(id: Str, call: Meeting) -> (Int, List<Text>) {
+  file = calendar_file.write([(Text(id), copy call)], Moment.epoch())
+  sequence = lines_with("SEQUENCE:", file)[0].to_int() else never
+  (sequence, lines_with("", file).filter(line => not line.starts_with("SEQUENCE:")))
+}
+
+test "a file that differs has a higher number, and just the right changes are mailed" (
+  steps: CallSteps,
+) {
+  set_time_limit(2m)
+  play(() => {
+    team = trio()
+    (chair, id) = (team.ana.client, team.book_the_call())
+    var hours_gone = 0, has_ben_left = false  // It starts after 45 hours.
+    wait(1m)
+    for step in steps {
+      (was, since) = (team.call(id), checkpoint())
+      match step {
+        :set_link(room) => change_details(team, id, (edit it) => { it.link = room.link })
+        :set_title(is_sync) => change_details(team, id, (edit it) => {
+          it.title = if is_sync { "Sync" } else { "Retro" }
+        })
+        :set_agenda(is_blank) => change_details(team, id, (edit it) => {
+          it.agenda = if is_blank { "" } else { "Bugs" }
+        })
+        :cancel => _ = chair.post_call(Server.meetings.cancel(id))
+        :bring_back => _ = chair.post_call(Server.meetings.bring_back(id))
+        :record => _ = chair.post_call(recording_of(id, [team.ana]))
+        :start_it | :end_it => {
+          until = max(hours_gone, if step is :start_it { 45 } else { 46 })
+          wait(1h * (until - hours_gone))
+          hours_gone = until
+        }
+        :disable_or_enable_ben => {
+          has_ben_left = not has_ben_left
+          chair.send(Server.people.set_disabled(team.ben.id, has_ben_left))
+        }
+      }
+
+      wait(1m)
+      now = team.call(id)
+      ((earlier, old_lines), (later, lines)) = (version_of(id, was), version_of(id, now))
+      expect if lines == old_lines { later == earlier } else { later > earlier }
+      for name in ["ana", "ben", "kenji"] {
+        is_mailed = hours_gone < 46 and not (name == "ben" and has_ben_left)
+        if is_mailed and news_between(was, now) is some(news) {
+          mail = only_mail(name, since)
+          expect mail.header("subject") == "{news}: {now.details.title}"
+          expect events(mail, "SEQUENCE") == ["{later}"]
+          expect events(mail, "LOCATION").join("") == (now.details.link else "")
+        } else {
+          expect mail_count(name, since) == 0
+        }
+      }
+    }
   })
 }

@@ -121,7 +121,7 @@ pub State is saved_state.Stored {
       before.meetings,
       (_, was, now) => meeting_rules.is_newer_to_calendars(was, now),
     )
-    kept_sequence = tx.keeps_rule("a call's sequence number rises as it comes and goes", newer)
+    kept_sequence = tx.keeps_rule("a call's sequence number rises as its file changes", newer)
     proved require kept_sequence
 
     on_team = meetings.all_changes(
