@@ -51,7 +51,9 @@ There are none.
 ### Bringing a call back
 23. A call that's brought back has the time, attendees and points that it was booked with.
 24. Only a chair can bring a call back, and only before it starts.
-25. Each time a call is canceled or brought back, its calendar file names the same event with a higher sequence number, in a mail and from "Add to my calendar" alike.
+
+### Calendar files
+25. Each time a call is canceled or brought back, or its title, link or agenda changes, its calendar file names the same event with a higher sequence number, in a mail and from "Add to my calendar" alike. So of two files for one call that differ in status or details, the later has the higher number. No call's number ever falls, even from one release to the next.
 
 ### Invitations
 26. Nobody gets in by an invitation whose sender has since been disabled, or lost the right to send it.
@@ -78,7 +80,9 @@ There are none.
 - If the hour that a chair chose for a single call isn't open, the planner says so, and offers the suggested one to choose instead.
 - A booking is refused if its points, the tallies or the suggestion have changed since the chair saw them.
 - A call's details and my hours stay on my device as a draft until I save them, discard them or sign out. The page also asks before I leave my hours unsaved.
-- Attendees are emailed, with a calendar file, when a call is booked, canceled or brought back, unless it's already over or they've left. A change to its title, link or agenda isn't emailed.
+- Attendees are emailed, with a calendar file, when a call is booked, canceled or brought back, unless it's already over or they've left.
+- When a call's link is added, changed or removed, and the call is neither canceled nor over, each attendee who hasn't left gets one mail saying so, with their own time and a calendar file for that call alone. A late one isn't sent if the call is by then canceled or over, and otherwise gives the link as it is by then.
+- A change to only the title or agenda isn't emailed. Saving the same details changes nothing.
 - A call that's still to come is shown by what my clock will show then. Its list of attendees, and its mail, have each person's offset at its start, as known when it was booked.
 - No name is refused for being in use. Where two people who have been let in, disabled or not, have the same name, a chair sees each one's email address beside it: in both planners, on a call's page, in "Who came?" and with the charts, but not in "The team right now". Names are the same if they differ only in capitals, or in spaces at the ends or repeated between words.
 - Every member has a call's link unless it's canceled, or is both over and recorded.

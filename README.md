@@ -2,7 +2,7 @@
 
 A call planner for a worldwide team, which shares out the early mornings and late nights.
 
-Each member chooses their time zone or a fixed offset from UTC, gives each local hour 0 to 5 points, and marks some as forbidden. A chair chooses a date and attendees, and the app ranks the hours and says why. The suggested one leaves the highest tally among them as low as it can be. Attendees are emailed their own time and a calendar file. After the call, the chair records who came, and only they get its points. Charts show everyone's tally, and the calls that it came from.
+Each member chooses their time zone or a fixed offset from UTC, gives each local hour 0 to 5 points, and marks some as forbidden. A chair chooses a date and attendees, and the app ranks the hours and says why. The suggested one leaves the highest tally among them as low as it can be. Attendees are emailed their own time and a calendar file, and are told if the link changes. After the call, the chair records who came, and only they get its points. Charts show everyone's tally, and the calls that it came from.
 
 A chair can also plan a series of up to 26 calls that takes turns. Each date is ranked by expected totals, which add the points of booked calls and of the series' earlier dates to the tallies. The chair may skip dates or choose other hours, and then books them all at once, with one mail for each attendee.
 
@@ -33,7 +33,7 @@ These hold for every change that the server can make, by any route (src/state.st
 - A call's series and its place in it never change. A call in a series is only saved together with all the others that it lists.
 - Only a chair or an admin can book, change, bring back or record a call, or let in, disable or enable someone.
 - A call is booked or brought back before its start, and recorded only after.
-- A call's sequence number, by which a calendar knows its newest version, rises each time it's canceled or brought back, and at no other time. Writing that number in the file is only tested.
+- A call's sequence number, by which a calendar knows its newest version, rises each time it's canceled or brought back, or its title, link or agenda changes. At any other time it stays the same. Writing that number in the file is only tested.
 
 These hold for the requests that the server takes today, whatever is saved. src/facts.stet says what their claims mean.
 - **The planner** for a single call plans for just those who were asked for and can be booked. If they're two or more, it offers every open hour and no other, with the suggested one first. No open hour would leave the highest tally lower than the suggested one does.
@@ -44,21 +44,21 @@ These hold for the requests that the server takes today, whatever is saved. src/
 - **Bringing back a canceled call** works if its hour is still open, and not otherwise. It changes only that call's status, and the count of how often it was brought back. A request for a call that's already booked, or one that's refused, changes no call and queues no mail.
 - **A tally** is the sum over every saved call, however old. A call adds someone's booked points once, and only if they're recorded as there. The planner ranks by that tally, and the chart is sent the same one, with the right points beside each call, which add up to it. The chart leaves out no member who can be booked or has any points.
 - **Recording who came** saves just those who were named. It works once the call has begun, unless the call is canceled, someone named wasn't booked, or another record has been saved meanwhile. Recording or canceling a call changes only its status.
-- **Saving your hours or a call's details** saves what was sent.
+- **Saving your hours or a call's details** saves what was sent. Saving the same details leaves the call as it was. Mail is queued once if the link has changed and the call is neither canceled nor over, and not otherwise. Who gets it is only tested.
 - **Withdrawing an invitation** takes that person off the team. Letting someone in, disabling them or enabling them changes nothing else about their standing.
 - **Disabling someone** also takes off the team everyone whose open invitation is saved as theirs, and **lowering a role** does so for the invitations that the new role couldn't send. Neither changes anyone else's standing. Saving who sent an invitation, and that its link then stops working, are only tested.
 - **The list of people** leaves out only someone who is removed while it's being made. Fetching the accounts for it is only tested.
 - **The request for the email addresses of people who share a name** sends none to anyone below a chair.
 - **Privacy** (src/privacy.stet), for the queries that members may use:
   - Changing your ratings or your time zone changes nothing that they tell anyone else, apart from your present offset.
-  - A member who opens a call is sent only its details, time, status, series, suggested hour, who booked it, how often it was brought back, and each attendee's points, total and offset as they were booked.
+  - A member who opens a call is sent only its details, time, status, series, suggested hour, who booked it, how often it was edited or brought back, and each attendee's points, total and offset as they were booked.
   - Someone who isn't on the team learns nothing but their own name, standing and hours, and the list of zones.
 
 ### Where the proofs stop
 - They cover only the server. Nothing that the page draws is proved, and nor is it proved that the page sends the attendees and dates that the chair last chose.
 - They're about requests that get an answer, so they don't rule out a panic. They assume that Stet's store, accounts and time zones work as documented.
 - The privacy proofs cover the queries that src/privacy.stet lists, and no mutation, mail or timing. A call's points and suggested hour do come from the ratings, and members see both. That the lists of calls and the chart give away no more of a call than its page does is only tested.
-- Calls that an earlier release saved are only checked, as a new one starts, for having two or more different attendees and recording nobody else.
+- Calls that an earlier release saved are only checked, as a new one starts, for having two or more different attendees and recording nobody else. Their sequence numbers don't count an edit from before edits were counted.
 
 ## What's checked on every change, and isn't proved
 - A member who has saved their hours is never removed, or sent back to wait.

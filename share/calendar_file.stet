@@ -33,9 +33,9 @@ fn event_lines(id: Str, call: Meeting, now: Moment) -> List<Text> {
 }
 
 // A calendar keeps the version of an event that has the highest number. This counts each time that
-// the call was canceled, and each time that it was brought back.
+// the call was canceled, was brought back, or had its details changed.
 pub fn sequence_of(call: Meeting) -> Int {
-  2 * call.times_brought_back + if call.status is :canceled { 1 } else { 0 }
+  call.times_edited + 2 * call.times_brought_back + if call.status is :canceled { 1 } else { 0 }
 }
 
 // As in 20270302T160000Z.

@@ -60,7 +60,7 @@ pub data Details { title: Title, link: Link? = none, agenda: Agenda = "" }
 pub type Status = booked | held(came: List<Text>) | canceled
 
 // `series` has the id of every call that was booked with this one, its own included, earliest
-// first. It's empty for a single call. `times_brought_back` tells its calendar files apart.
+// first. It's empty for a single call. The two counts tell its calendar files apart.
 pub data Meeting {
   details: Details,
   booking: Booking,
@@ -68,6 +68,7 @@ pub data Meeting {
   booked_by: Text,
   series: List<Text> = [],
   times_brought_back: Size = 0,
+  times_edited: Size = 0,
 }
 
 // These also go to the page. src/access.stet takes out what only chairs may see.

@@ -111,10 +111,10 @@ test "it keeps its terms and its booker whatever has changed, and any edit to it
     admin.send(Server.meetings.bring_back(id))
     kill()
     start([])
-    expect team.call(id) == Meeting { ..booked, details, times_brought_back: 1 }
+    expect team.call(id) == Meeting { ..booked, details, times_brought_back: 1, times_edited: 1 }
 
     _ = admin.send(Server.meetings.set_details(id, Edit.of(details, booked.details)))
-    expect team.call(id) == Meeting { ..booked, times_brought_back: 1 }
+    expect team.call(id) == Meeting { ..booked, times_brought_back: 1, times_edited: 2 }
   })
 }
 

@@ -46,7 +46,11 @@ pub fn is_newer_to_calendars(was: Meeting?, now: Meeting?) -> Bool {
   (some(previous), some(current)) = (was, now) else return true
   (earlier, later) = (calendar_file.sequence_of(previous), calendar_file.sequence_of(current))
   comes_or_goes = (previous.status is :canceled) != (current.status is :canceled)
-  if comes_or_goes or previous.details != current.details { later > earlier } else { later == earlier }
+  if comes_or_goes or previous.details != current.details {
+    later > earlier
+  } else {
+    later == earlier
+  }
 }
 
 // Someone who leaves later keeps their seat, so this only looks at a new call.

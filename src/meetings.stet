@@ -5,7 +5,7 @@ import ../share/hours { Hours }
 import ../share/meeting { Details, Meeting, Seat, Status }
 import ./access
 import ./facts
-import ./notices
+import ./notices { News }
 import ./planning
 import ./state { State }
 
@@ -192,19 +192,43 @@ export mutation bring_back(chair: Staff, edit db: State, edit tx: Tx, id: Text) 
 export mutation set_details(
   chair: Staff,
   edit db: State,
+  edit tx: Tx,
   id: Text,
   change: Edit<Details>,
 ) -> Details {
-  // It saves what was typed and changes nothing else, so it can't undo a record of who came.
+  // It saves what was typed and counts any change, so it can't undo a record of who came.
   claim if succeeds {
     db.meetings.differs_only_at((old db).meetings, id)
       and (old db).meetings.row(id) is some(was)
-      and db.meetings.row(id) == Meeting { ..was, details: result }
+      and db.meetings.row(id) is some(edited)
+      and edited == Meeting { ..was, details: result, times_edited: edited.times_edited }
+      and edited.times_edited == was.times_edited + if result == was.details { 0 } else { 1 }
       and result == (change.over(was.details) catch _ { never })
+  }
+
+  // Mail is queued once if the link of a call that's neither canceled nor over has changed, and
+  // not otherwise.
+  claim if succeeds and (old db).meetings.row(id) is some(was) {
+    notices.queue.calls.size
+      == if result.link != was.details.link
+          and was.status is not :canceled
+          and tx.now < was.booking.ends() {
+            1
+          } else {
+            0
+          }
   }
 
   saved = access.meeting_to_change(db, chair, id)
   details = change.over(saved.details)
-  db.meetings.put(id, Meeting { ..saved, details })
+  if details == saved.details { return details }
+
+  is_on = saved.status is not :canceled and tx.now < saved.booking.ends()
+  if is_on and details.link != saved.details.link {
+    news: News = if saved.details.link is none { :link_added } else { :link_changed }
+    notices.queue(edit tx, news, id, saved.booking)
+  }
+
+  db.meetings.put(id, Meeting { ..saved, details, times_edited: saved.times_edited + 1 })
   details
 }

@@ -1,11 +1,12 @@
 // Runs generated actions on the real server and on a plain model of NOTES.md, and compares them
 // after each one. The proofs say what's true of a booking that's saved. This also checks that each
 // fair one is accepted, how ties are broken, and that it all survives a restart.
+import calls { Edit }
 import time
 import server/scenarios { kill, start, wait }
 import ../share/calendar_file
 import ../share/hours { Hour, Rating, usual_ratings }
-import ../share/meeting { Status }
+import ../share/meeting { Details, Status, Title }
 import ./account { signed_in }
 import ./main { play }
 import ./meetings
@@ -59,6 +60,7 @@ type Action =
   | cancel(call: u8)
   | cancel_from(call: u8)
   | bring_back(call: u8)
+  | retitle(call: u8, is_sync: Bool)
   | disable_or_enable(who: Who)
   | wait(hours: Wait)
   | restart
@@ -82,6 +84,7 @@ data ModelCall {
   offsets: Map<Text, Int>,
   status: Status = :booked,
   series: List<Text> = [],
+  title: Title = "Sync",
   sequence: Int = 0,
 }
 
@@ -262,6 +265,14 @@ fn Run.bring_back(edit self, at: Int) {
   }
 }
 
+fn Run.retitle(edit self, at: Int, title: Title) {
+  edit call = @model.calls[at]
+  change = Edit.of(Details { title: call.title }, Details { title })
+  _ = @members[:ana].client.send(Server.meetings.set_details(call.id, change))
+  if call.title != title { call.sequence += 1 }
+  call.title = title
+}
+
 fn Run.apply(edit self, action: Action) {
   call_count = @model.calls.size
   match action {
@@ -286,6 +297,8 @@ fn Run.apply(edit self, action: Action) {
     :cancel(call) => @cancel(Int(call) % call_count)
     :cancel_from(call) => @cancel_from(Int(call) % call_count)
     :bring_back(call) => @bring_back(Int(call) % call_count)
+    :retitle(call, is_sync) =>
+      @retitle(Int(call) % call_count, if is_sync { "Sync" } else { "Retro" })
     :disable_or_enable(who) => if who is not :ana {
       has_left = not @model.people[who].has_left
       @members[:ana].client.send(Server.people.set_disabled(@members[who].id, has_left))

@@ -1,4 +1,5 @@
-// Mails each attendee when calls are booked, canceled or brought back, since some will be asleep.
+// Mails each attendee when calls are booked, canceled or brought back, or a call's link changes,
+// since some will be asleep.
 import error
 import json { Json }
 import smtp
@@ -12,7 +13,8 @@ import ./access
 import ./mail_settings { Mailer }
 import ./state { database }
 
-pub type News = booked | canceled | back_on
+// Removing a link counts as changing it.
+pub type News = booked | canceled | back_on | link_added | link_changed
 
 pub News is Json
 
@@ -83,8 +85,18 @@ table still_lists(news: News, status: Status) -> Bool {
   :booked   | _         => true
   :canceled | :canceled => true
   :canceled | _         => false
-  :back_on  | :canceled => false
-  :back_on  | _         => true
+  _         | :canceled => false
+  _         | _         => true
+}
+
+// How the subject and the text begin, for a call that isn't canceled. A mail about a link goes by
+// whether the call has one when it's sent.
+table wording(news: News, has_link: Bool) -> (Str, Str) {
+  :booked or :canceled | _     => ("Booked", "You have a call on")
+  :back_on             | _     => ("Back on", "The call is back on, for")
+  _                    | false => ("Link removed", "The link has been removed from the call on")
+  :link_added          | true  => ("Link added", "A link has been added to the call on")
+  :link_changed        | true  => ("Link changed", "The link has changed for the call on")
 }
 
 fn are_all_canceled(listed: [(Text, Meeting)]) -> Bool {
@@ -92,15 +104,8 @@ fn are_all_canceled(listed: [(Text, Meeting)]) -> Bool {
 }
 
 fn subject_of(news: News, listed: [(Text, Meeting)]) -> Text {
-  state = if are_all_canceled(listed) {
-    "Canceled"
-  } else if news is :back_on {
-    "Back on"
-  } else {
-    "Booked"
-  }
-
-  title = listed[0].1.details.title
+  (title, link) = (listed[0].1.details.title, listed[0].1.details.link)
+  state = if are_all_canceled(listed) { "Canceled" } else { wording(news, link is not none).0 }
   if listed.size == 1 { "{state}: {title}" } else { "{state}: {title} ({listed.size} calls)" }
 }
 
@@ -109,10 +114,10 @@ fn text_of(news: News, listed: [(Text, Meeting)], person_id: Str, site_url: Href
     (when, cost) = time_and_cost(call.booking, person_id)
     link = "{site_url}/calls/{id}"
     if call.status is :canceled { return "The call on {when} has been canceled.\n\n{link}\n" }
-    opening: Text = if news is :back_on {
-      "The call is back on, for {when}"
-    } else {
-      "You have a call on {when}"
+    opening: Text = "{wording(news, call.details.link is not none).1} {when}"
+    if news is :link_added | :link_changed {
+      where_to_join = call.details.link.map(room => " Join at {room}") else ""
+      return "{opening}.{where_to_join}\n\n{link}\n"
     }
 
     return "{opening}. It adds {cost} to your tally if you come.\n\n{link}\n"

@@ -500,3 +500,68 @@ test "a file that differs has a higher number, and just the right changes are ma
     }
   })
 }
+
+type Meanwhile = nothing | link_removed | canceled | over
+
+test "a late mail about a link says how things stand, and isn't sent if the call is off" {
+  play(() => {
+    (team, meanwhile) = (trio(), each(Meanwhile.all))
+    id = team.book_the_call()
+    wait(44h)
+    set_peer("smtp", :down)
+    change_details(team, id, (edit it) => { it.link = new_link })
+    match meanwhile {
+      :nothing => {}
+      :link_removed => change_details(team, id, (edit it) => { it.link = none })
+      :canceled => team.cancel(id)
+      :over => wait(2h)
+    }
+
+    wait(1m)
+    since = checkpoint()
+    set_peer("smtp", :ok)
+    wait(30m)
+    expect subjects("ben", since).join(", ") == match meanwhile {
+      :nothing => "Link changed: Sync"
+      :link_removed => "Link removed: Sync, Link removed: Sync"
+      :canceled => "Canceled: Sync"
+      :over => ""
+    }
+  })
+}
+
+test "the mail about a series' link is for that call alone, and says what became of it" {
+  play(() => {
+    team = trio()
+    id = team.book(team.preview())[1]
+    for (link, opening) in [
+      (Room.first.link, "A link has been added to the call on"),
+      (Room.no_room.link, "The link has been removed from the call on"),
+    ] {
+      wait(1m)
+      since = checkpoint()
+      change_details(team, id, (edit it) => { it.link = link })
+      wait(1m)
+      mail = only_mail("ben", since)
+      expect mail.body.contains("{opening} Tue 9 Mar 2027, 21:00 (UTC+01:00).")
+      expect mail.body.contains("Join at https://meet.example/abc") == (link is not none)
+      expect events(mail, "UID") == ["{id}@fair-hours"]
+    }
+  })
+}
+
+test "when two chairs save the same new link at once, it's mailed once" {
+  play(() => {
+    team = trio()
+    (chairs, id) = ([copy team.ana.client, signed_in("admin")], team.book_the_call())
+    was = team.call(id).details
+    saving = Server.meetings.set_details(id, Edit.of(was, Details { ..was, link: new_link }))
+    wait(1m)
+    since = checkpoint()
+    simulate(only: [], () => {
+      _ = tasks.map_index(2, i => chairs[i].post_call(saving).status())
+      wait(1m)
+      expect events(only_mail("ben", since), "SEQUENCE") == ["1"]
+    })
+  })
+}

@@ -112,7 +112,7 @@ pub fn the_rest_of_a_call_is_hidden(
 // A field that's added to a call is a secret until it's listed here.
 fn look_alike(a: Meeting, b: Meeting) -> Bool {
   (a.details, a.status, a.booked_by, a.series) == (b.details, b.status, b.booked_by, b.series)
-    and a.times_brought_back == b.times_brought_back
+    and (a.times_brought_back, a.times_edited) == (b.times_brought_back, b.times_edited)
     and (a.booking.date, a.booking.hour) == (b.booking.date, b.booking.hour)
     and (a.booking.seats, a.booking.suggested_hour) == (b.booking.seats, b.booking.suggested_hour)
 }

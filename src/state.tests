@@ -27,6 +27,10 @@ fn brought_back(call: Meeting) -> Meeting {
   Meeting { ..call, status: :booked, times_brought_back: call.times_brought_back + 1 }
 }
 
+fn retitled(call: Meeting) -> Meeting {
+  Meeting { ..call, details: Details { title: "Retro" }, times_edited: call.times_edited + 1 }
+}
+
 // Everyone but Una has saved the usual hours. Lee has left, and Nia is waiting to be let in.
 fn sample_state() -> State {
   var sample = State {}
@@ -118,7 +122,7 @@ test "only a chair can book, change or record a call" {
     ("held", call_at(7, :held([]))),
     ("coming", call_at(20, :canceled)),
     ("canceled", brought_back(call_at(21))),
-    ("coming", Meeting { ..call_at(20), details: Details { title: "Retro" } }),
+    ("coming", retitled(call_at(20))),
   )
   expect refusal_to_save(id, saved) is none
   expect refusal_for("ann", current => current.meetings.put(id, saved))
@@ -158,7 +162,7 @@ test "a call's time, attendees and points never change" {
   rule = "a call's time, attendees and points never change"
   id = each("held", "over", "coming", "canceled")
   saved = sample_state().meetings.get(id) else never
-  expect refusal_to_save(id, Meeting { ..saved, details: Details { title: "Retro" } }) is none
+  expect refusal_to_save(id, retitled(saved)) is none
   expect refusal_for("chair", chair, current => current.meetings.remove(id)) == rule
   for booking in altered_terms(saved.booking) {
     expect refusal_to_save(id, Meeting { ..saved, booking }) == rule
@@ -348,13 +352,28 @@ test "a call doesn't come back on top of another" {
   expect refusal_to_bring_back(call_at(21, ids: ids)) is none
 }
 
+const sequence_rule = "a call's sequence number rises as its file changes"
+
+test "a call's sequence number rises as its details change, and not otherwise" {
+  id = each("held", "over", "coming", "canceled")
+  saved = sample_state().meetings.get(id) else never
+  details = each(
+    Details { title: "Retro" },
+    Details { ..saved.details, link: "https://meet.example/abc" },
+    Details { ..saved.details, agenda: "Bugs" },
+  )
+  expect refusal_to_save(id, Meeting { ..saved, details, times_edited: 1 }) is none
+  expect refusal_to_save(id, Meeting { ..saved, details }) == sequence_rule
+  expect refusal_to_save(id, Meeting { ..saved, times_edited: 1 }) == sequence_rule
+}
+
 test "a call's sequence number rises as it comes and goes" {
-  rule = "a call's sequence number rises as it comes and goes"
-  expect refusal_to_save("canceled", call_at(21)) == rule
+  expect refusal_to_save("canceled", call_at(21)) == sequence_rule
 
   var before = sample_state()
   back = brought_back(call_at(21))
   before.meetings.put("canceled", back)
   expect refusal_to_save("canceled", Meeting { ..back, status: :canceled }, before) is none
-  expect refusal_to_save("canceled", call_at(21, each(Status.booked, :canceled)), before) == rule
+  expect refusal_to_save("canceled", call_at(21, each(Status.booked, :canceled)), before)
+    == sequence_rule
 }

@@ -168,7 +168,12 @@ view DetailsDialog(id: Text, details: Details, on.close) {
         await on.close()
       }
     >
-      <h2>"Edit details"</h2>
+      <hgroup>
+        <h2>"Edit details"</h2>
+        <p>
+          "A change to the link is emailed to the attendees, unless the call is canceled or over."
+        </p>
+      </hgroup>
       <Field label="Title" value={edit @draft.title} required/>
       <Field
         label="Link to join (optional)"

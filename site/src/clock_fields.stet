@@ -58,10 +58,13 @@ pub view ClockFields(edit zone: Draft<Text?>, edit offset: Draft<Offset>, zone_n
         </select>
       </label>
       if @device_offset is some(here) and @offset.value() != here {
-        <button type="button" on.click={
-          set_zone(none)
-          @offset.set(here)
-        }>
+        <button
+          type="button"
+          on.click={
+            set_zone(none)
+            @offset.set(here)
+          }
+        >
           "Use this device's offset, {clock.offset_text(here)}"
         </button>
       }
