@@ -3,6 +3,7 @@ import test_tabs { BrowserTab, css, open_blank_tab }
 import server/scenarios { anonymous, becomes_true, kill, start, wait }
 import ./account { joined, sign_in_by_form, signed_in }
 import ./main { play }
+import ./sample_series { trio }
 import ./sample_team {
   Member, Team, booking_of, march, recording_of, team_with_zones, three_continents,
 }
@@ -48,6 +49,33 @@ test "a phone shows the whole of each attendee's local time" with test_tabs {
         box = tab.bounding_box(cell)
         expect not tab.overflows_horizontally(cell) and box.x + box.width <= F64(width)
       }
+    }
+  })
+}
+
+// It's between the screen's edges, and nothing that holds it has to be scrolled.
+fn is_in_sight(tab: BrowserTab, target: Str, width: Int) -> Bool {
+  boxes = tab.bounding_boxes(target)
+  not boxes.is_empty()
+    and boxes.all(box => box.width > 0.0 and box.x >= 0.0 and box.x + box.width <= F64(width))
+    and not tab.overflows_horizontally(css("html, :has(table)"))
+}
+
+test "case 8: a phone shows who came, with their time and points" with test_tabs {
+  play(() => {
+    (team, name) = (trio(), each("Ben", "Benedikt Maximilian von Hohenberg"))
+    team.ben.rename(name)
+    id = team.book_the_call()
+    wait(72h)
+    team.ana.client.send(recording_of(id, [team.ana, team.kenji]))
+    tab = team.ben.client.open_tab("/calls/{id}")
+    for width in [320, 390, 430] {
+      tab.resize(width, 800)
+      expect tab.texts(css("tbody .name")) == ["Ana", name, "Kenji"]
+      expect table_column(tab, 2) == ["Tue 2 Mar, 22:00", "Wed 3 Mar, 07:00", "Wed 3 Mar, 15:00"]
+      expect table_column(tab, 3) == ["3", "3", "0"]
+      expect table_column(tab, 4) == ["Came", "Missed", "Came"]
+      expect is_in_sight(tab, css("tbody :is(td, .name, .swatch, .status)"), width)
     }
   })
 }
