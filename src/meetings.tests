@@ -5,7 +5,7 @@ import ./account { joined, sign_in_by_form, signed_in }
 import ./main { play }
 import ./sample_series { trio }
 import ./sample_team {
-  Member, Team, booking_of, march, recording_of, team_with_zones, three_continents,
+  Member, Team, booking_of, march, member_at, recording_of, team_with_zones, three_continents,
 }
 import ./team
 import ./planning
@@ -76,6 +76,34 @@ test "case 8: a phone shows who came, with their time and points" with test_tabs
       expect table_column(tab, 3) == ["3", "3", "0"]
       expect table_column(tab, 4) == ["Came", "Missed", "Came"]
       expect is_in_sight(tab, css("tbody :is(td, .name, .swatch, .status)"), width)
+    }
+  })
+}
+
+// The chair has the name herself, so it's also in the bar and in "booked by". She shares it, and so
+// sees an address beside it.
+test "all of a call's attendees can be read at any width, whatever their names" with test_tabs {
+  set_time_limit(2m)
+  play(() => {
+    team = three_continents()
+    name = each("Bo", "Benedikt Maximilian von Hohenberg", "W".repeat(100))
+    team.ana.rename(name)
+    member_at("a.rather.long.address.for.a.namesake", 0).rename(name)
+    id = team.book(10, 16)
+    if each(false, true) {
+      wait(24h * 10)
+      team.ana.client.send(recording_of(id, [team.ana]))
+    }
+
+    tab = team.ana.client.open_tab("/calls/{id}")
+    for width in [320, 360, 480, 600, 767, 768, 800, 900, 1024, 1280] {
+      tab.resize(width, 800)
+      expect tab.count(css("tbody .name")) == 4
+      expect is_in_sight(tab, css("tbody :is(td, .name, small, .swatch, .status)"), width)
+
+      // Only a name may be cut short, which its own box does with "…".
+      expect not tab.overflows_horizontally(css("tbody :is(td, small, .status)"))
+      expect tab.bounding_boxes(css("tbody .name")).all(it => it.width >= 16.0)
     }
   })
 }
