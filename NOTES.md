@@ -92,6 +92,7 @@ There are none.
 - An invitation can be withdrawn until it's accepted, which ends its link and frees the address.
 - Disabling someone withdraws each of their invitations that hasn't been accepted, and lowering their role withdraws those that they could no longer send. Restoring the sender doesn't restore them, and accounts that were accepted earlier stay.
 - An invitation is its latest sender's, and goes by the role that it gives now. Changing an invitee's role doesn't change who sent it.
+- From 320 pixels up, a call's page shows each attendee's name, whole local time and points, and whether they came once that's recorded, with no sideways scrolling. A name that doesn't fit wraps.
 - The planner's map scrolls sideways to the chosen hour if that's out of sight.
 - "Call by call" joins each line to its owner's name, and pressing a name picks out that line.
 

@@ -17,6 +17,7 @@ fieldset[name=code] { display: contents }
 .controls { display: flex; flex-wrap: wrap; align-items: start; gap: 1rem }
 #zone { width: 18rem }
 .me { display: flex; align-items: center; gap: .5rem; color: inherit; text-decoration: none }
+.me .wide-only { max-width: calc(100vw - 44rem); overflow: hidden; text-overflow: ellipsis; white-space: nowrap }
 .person { display: inline-flex; align-items: center; gap: .5rem; min-width: 0; font-weight: 500 }
 .person .name { overflow: hidden; text-overflow: ellipsis; white-space: nowrap }
 .namesake { display: grid; min-width: 0; line-height: 1.25; text-align: start }

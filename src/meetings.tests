@@ -53,12 +53,12 @@ test "a phone shows the whole of each attendee's local time" with test_tabs {
   })
 }
 
-// It's between the screen's edges, and nothing that holds it has to be scrolled.
+// It's between the screen's edges, and neither the page nor the table's box scrolls sideways.
 fn is_in_sight(tab: BrowserTab, target: Str, width: Int) -> Bool {
   boxes = tab.bounding_boxes(target)
   not boxes.is_empty()
     and boxes.all(box => box.width > 0.0 and box.x >= 0.0 and box.x + box.width <= F64(width))
-    and not tab.overflows_horizontally(css("html, :has(table)"))
+    and not tab.overflows_horizontally(css("html, :has(> table)"))
 }
 
 test "case 8: a phone shows who came, with their time and points" with test_tabs {
@@ -96,13 +96,12 @@ test "all of a call's attendees can be read at any width, whatever their names" 
     }
 
     tab = team.ana.client.open_tab("/calls/{id}")
-    for width in [320, 360, 480, 600, 767, 768, 800, 900, 1024, 1280] {
+    for width in [320, 360, 480, 600, 768, 769, 800, 900, 1024, 1280] {
       tab.resize(width, 800)
       expect tab.count(css("tbody .name")) == 4
       expect is_in_sight(tab, css("tbody :is(td, .name, small, .swatch, .status)"), width)
 
-      // Only a name may be cut short, which its own box does with "…".
-      expect not tab.overflows_horizontally(css("tbody :is(td, small, .status)"))
+      expect not tab.overflows_horizontally(css("tbody :is(td, .name, small, .status)"))
       expect tab.bounding_boxes(css("tbody .name")).all(it => it.width >= 16.0)
     }
   })

@@ -22,14 +22,14 @@ pub view SeatTable(call: Meeting, namesakes: Namesakes, roster: [Teammate]) {
   })
 
   live columns = [
-    column("name", "Name"),
+    column("name", "Name", cell_class: "wrap"),
     column("offset", "Local time", width: 152, cell_class: "wrap"),
     column("points", "Points", width: 88),
-    column("came", "Attendance", hidden: call.status is not :held(_)),
+    column("came", "Attendance", hidden: call.status is not :held(_), width: 144),
   ]
   live table = data_table.table(@rows, row => row.id, @columns, is_paged: false)
 
-  <data_table.Table table={@table} label="Attendees" cards={false}>
+  <data_table.Table table={@table} label="Attendees" class="seats">
     view cell(row, field) {
       starts = call.booking.starts()
       match field {

@@ -1,0 +1,1 @@
+.seats :global(.person .name) { white-space: normal; overflow-wrap: anywhere }
