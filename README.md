@@ -78,7 +78,7 @@ These hold for the requests that the server takes today, whatever is saved. src/
 
 The search for a request that breaks a rule can't set a password, since that takes a mailed code, and its replays seldom book a series or record a call. It says so as it runs. Scenes test those routes.
 
-test/largest_series.mjs takes the built server through the longest series. Previewing or booking 26 dates took about 12 ms for each attendee who has a time zone: half a second for 40 people, and 3.5 seconds for 300. An open preview is worked out again every few seconds, and other changes wait while a series is booked. Bringing back one of its calls took 16 ms for 300 people.
+test/largest_series.mjs takes the built server through the longest series. Previewing or booking 26 dates took about 12 ms for each attendee who has a time zone: half a second for 40 people, and 3.5 seconds for 300. An open preview is worked out again every few seconds, and other changes wait while a series is booked. Bringing back one of its calls took 16 ms for 300 people, and changing its link 6 ms. Demoting an admin who had 300 open invitations took 60 ms.
 
 ## Time zones
 The zones come from IANA's tz database, by way of Stet's `tzdata` library, which is built into the server. It's release 2026f today, and `stet doc tzdata` gives the version. The machine's own zone files aren't read, so updating the system changes nothing. The browser's are only used to offer the device's zone, and to notice that the device is somewhere else.

@@ -93,7 +93,27 @@ printed = ""
 await send(chair, "meetings/bring_back", { id: ids[25] })
 assert.equal((await send(chair, "meetings/one", { id: ids[25] })).status, "booked")
 await until("the news to each attendee", () => printed.split(`Back on: ${details.title}`).length - 1 == PEOPLE)
+
+printed = ""
+const moved = { ...details, link: "https://".padEnd(1000, "b") }
+await send(chair, "meetings/set_details", { id: ids[25], change: { was: details, now: moved } })
+await until("the link to each attendee", () => printed.split(`Link changed: ${details.title}`).length - 1 == PEOPLE)
 await send(chair, "meetings/cancel", { id: ids[25] })
+
+// A second admin invites as many again, half as admins, and is demoted and then disabled.
+const { id } = (await send(chair, "people/list")).find(person => person.email == "p0@example.com")
+await send(chair, "people/set_role", { id, role: "admin" })
+const sender = await signIn("p0@example.com")
+for (let number = 0; number < PEOPLE; number++) {
+  const role = number % 2 ? "admin" : "member"
+  await send(sender, "people/invite", { name: "Guest", email: `g${number}@example.com`, role })
+}
+
+const invitedCount = async () => (await send(chair, "people/list")).filter(person => person.is_invited).length
+await send(chair, "people/set_role", { id, role: "chair" })
+assert.equal(await invitedCount(), Math.ceil(PEOPLE / 2))
+await send(chair, "people/set_disabled", { id, is_disabled: true })
+assert.equal(await invitedCount(), 0)
 
 console.log("The slowest reply from each route, in ms:", slowest)
 process.exit(0)
