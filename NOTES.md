@@ -1,7 +1,7 @@
 # Notes
 
 ## Open questions
-There are none.
+- **Should giving an invitee a role make the invitation yours?** It doesn't, since an invitation is its latest sender's. So if an admin raises the role of someone whom a colleague invited, and is then disabled, that invitation stays, with the higher role.
 
 ## Rules that must always hold
 

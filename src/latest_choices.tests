@@ -21,6 +21,12 @@ fn delay_next_plan(tab: BrowserTab) {
   tab.set_network(:late_reply(2s), only: route, optional: true)
 }
 
+// Typing passes through other dates, which would use up a delay that wasn't for this one.
+fn pick_date(tab: BrowserTab, day: Int) {
+  tab.set_network(:late_reply(2s), only: "{march(day)}")
+  tab.type(css("input[type=date]"), "{march(day)}")
+}
+
 // Goes as far as either planner lets her, and takes her time over the dialog.
 fn try_to_book(tab: BrowserTab) {
   label = copy (tab.texts(css(".sky button")).first_where(it => it.starts_with("Book")) else return)
@@ -79,6 +85,19 @@ test "case 4: a series keeps to a skip or an hour that has just been chosen" {
     outcome = (calls.map(it => "{it.hour}"), calls.last()?.seats.map(it => "{it.tally_after()}"))
     expect (outcome.0.join(" "), outcome.1?.join(" "))
       == if is_skipping { ("6 15 5 15 4", "10 11 10") } else { ("6 14 22 5 15 5", "14 14 12") }
+  })
+}
+
+test "a date that has just been picked isn't passed over" {
+  play(() => {
+    team = trio()
+    tab = team.ana.client.open_tab(each(the_third, the_six))
+    pick_date(tab, 10)
+    try_to_book(tab)
+    expect team.call_count() == 0
+    wait(3s)
+    try_to_book(tab)
+    expect booked(team)[0].date == march(10)
   })
 }
 
@@ -147,7 +166,7 @@ test "the old plan's other buttons don't undo a choice" {
       tab.click("Remove: Ben")
       expect tab.is_disabled(css(".empty button"))
     } else {
-      tab.type("Date in UTC", "2027-03-09")
+      pick_date(tab, 9)
       tab.click("Plan a series")
       wait(3s)
       expect tab.value("First date in UTC") == "2027-03-09"
@@ -213,8 +232,7 @@ fn Choices.take_step(edit self, tab: BrowserTab, step: Step) {
       @hour = none
     }
     :start_on(day) => if day != @day {
-      tab.type(css("input[type=date]"), "{march(day.number)}")
-      tab.press("enter")
+      pick_date(tab, day.number)
       (@day, @hour) = (day, none)
     }
     :pick(day, pick) => if @is_series {
