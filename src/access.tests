@@ -5,14 +5,15 @@ import server/request_search
 import server/scenarios { TestClient, anonymous, wait }
 import server/two_worlds
 import ../share/meeting { Booking, Details }
-import ./account { joined, signed_in }
+import ./helpers/accounts { id_of, joined, signed_in }
 import ./main { play }
-import ./people { id_of }
+import ./meetings
+import ./people
+import ./planning
 import ./sample_series { booking_all_of, trio }
 import ./sample_team { Member, booking_of, march, member_at, recording_of, three_continents }
-import ./meetings
-import ./planning
 import ./series { Changes, ChosenHour, Outline }
+import ./account
 
 // This fails if a user can see or change what's another's, or use what's only for staff. It finds
 // each export by itself.

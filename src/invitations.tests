@@ -2,9 +2,9 @@
 // Afterward it tries every link that was mailed, to see who can get in.
 import calls { ExportCall }
 import server/scenarios { anonymous, kill, start }
-import ./account { signed_in }
+import ./helpers/accounts { id_of, invitation_from, invited, signed_in }
 import ./main { play }
-import ./people { id_of, invitation_from, invited }
+import ./people
 import ./roles { Role }
 
 // The first admin gives every role and disables people, and is never changed themselves.

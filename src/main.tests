@@ -1,8 +1,8 @@
 // Scenes run the real main on a simulated network, disk and clock.
 import test_tabs { BrowserTab, css }
 import server/scenarios
-import ./account { joined }      // so that stet eval has it
-import ./sample_series { trio }  // so that stet eval has it
+import ./helpers/accounts { joined }  // so that stet eval has it
+import ./sample_series { trio }       // so that stet eval has it
 import ./sample_team { busy_team, three_continents }
 
 // Starts the server and runs a scene. Put any settings that the server needs here, as in "LIMIT=5".

@@ -1,14 +1,14 @@
 import tasks
 import test_tabs { BrowserTab, css, open_blank_tab }
 import server/scenarios { anonymous, becomes_true, kill, start, wait }
-import ./account { joined, sign_in_by_form, signed_in }
+import ./helpers/accounts { joined, sign_in_by_form, signed_in }
 import ./main { play }
+import ./planning
 import ./sample_series { trio }
 import ./sample_team {
   Member, Team, booking_of, march, member_at, recording_of, team_with_zones, three_continents,
 }
 import ./team
-import ./planning
 
 with scenarios
 

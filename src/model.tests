@@ -7,7 +7,7 @@ import server/scenarios { kill, start, wait }
 import ../share/calendar_file
 import ../share/hours { Hour, Rating, usual_ratings }
 import ../share/meeting { Details, Status, Title }
-import ./account { signed_in }
+import ./helpers/accounts { signed_in }
 import ./main { play }
 import ./meetings
 import ./people

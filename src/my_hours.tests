@@ -1,6 +1,6 @@
 import test_tabs { BrowserTab, css, open_blank_tab }
 import server/scenarios { TestClient, anonymous, kill, start }
-import ./account { joined, sign_in_by_form }
+import ./helpers/accounts { joined, sign_in_by_form }
 import ./main { play }
 
 with scenarios

@@ -5,13 +5,13 @@ import server/scenarios {
   Checkpoint, OutgoingCall, becomes_true, checkpoint, last_as_reply, set_peer, wait,
 }
 import ../share/meeting { Details, Link }
-import ./account { signed_in }
+import ./helpers/accounts { signed_in }
 import ./main { play }
 import ./meetings
 import ./people
 import ./sample_series { Trio, trio }
-import ./series
 import ./sample_team { booking_of, member_at, recording_of, team_with_zones, three_continents }
+import ./series
 
 with scenarios
 

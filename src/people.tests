@@ -1,28 +1,12 @@
-import calls { ExportCall }
 import tasks
 import test_tabs { css, open_tab }
 import server/scenarios { TestClient, anonymous, becomes_true, checkpoint }
-import ./account { joined, mailed_code, signed_in }
+import ./helpers/accounts { id_of, invitation_from, invited, joined, mailed_code, signed_in }
 import ./main { play }
 import ./people
 import ./planning
 import ./reset
-import ./roles { Role }
 import ./team
-
-// Returns someone whom the admin has invited, and their account's id.
-pub fn invited(name: Str, role: Role = :member) -> (TestClient, Text) {
-  (admin, since) = (signed_in("admin"), checkpoint())
-  admin.send(Server.people.invite(name, "{name.lower_ascii()}@example.com", role))
-  anonymous().send(Server.reset.set_password(mailed_code(name, since), "a-password"))
-  (signed_in(name), id_of(admin, name))
-}
-
-pub fn id_of(staff: TestClient, name: Str) -> Text {
-  everyone = staff.send(Server.people.list())
-  copy (everyone.first_where(it => it.email == "{name.lower_ascii()}@example.com")
-    else panic("not listed")).id
-}
 
 test "an admin invites someone as a chair, demotes them, and disables them"
     with scenarios, test_tabs {
@@ -109,13 +93,6 @@ test "a newcomer who is given a role needn't be let in as well" with scenarios {
 
 // ## Withdrawing an invitation
 
-// Returns their id, and the call that would accept it.
-fn open_invitation(name: Str, role: Role = :member) -> (Text, ExportCall<()>) {
-  (admin, since) = (signed_in("admin"), checkpoint())
-  admin.send(Server.people.invite(name, "{name}@example.com", role))
-  (id_of(admin, name), Server.reset.set_password(mailed_code(name, since), "a-password"))
-}
-
 // The People screen, the team's list and the planner each find people in their own way.
 fn places_that_list(chair: TestClient, id: Str) -> Int {
   chair.send(Server.people.list()).count(it => it.id == id)
@@ -126,7 +103,8 @@ fn places_that_list(chair: TestClient, id: Str) -> Int {
 test "withdrawing an invitation takes that person off the team, and ends their link"
     with scenarios, test_tabs {
   play(() => {
-    ((chair, _), (id, accepting)) = (invited("ann", :chair), open_invitation("bo"))
+    ((chair, _), accepting) = (invited("ann", :chair), invitation_from(signed_in("admin"), "bo"))
+    id = id_of(chair, "bo")
     expect places_that_list(chair, id) == 3
     tab = chair.open_tab("/people")
     tab.click("Change bo@example.com")
@@ -143,7 +121,9 @@ test "an invitation can't be withdrawn once it's accepted, or by someone of no h
     with scenarios {
   play(() => {
     ((chair, _), (member, member_id)) = (invited("ann", :chair), invited("bo"))
-    ((next_member, _), (next_chair, _)) = (open_invitation("cy"), open_invitation("dee", :chair))
+    admin = signed_in("admin")
+    (_, _) = (invitation_from(admin, "cy"), invitation_from(admin, "dee", :chair))
+    (next_member, next_chair) = (id_of(admin, "cy"), id_of(admin, "dee"))
     expect chair.send(Server.people.withdraw(member_id)) fails e and e.code == "in_use"
     expect chair.send(Server.people.withdraw(next_chair)) fails e and e.kind is :forbidden
     expect member.send(Server.people.withdraw(next_member)) fails e and e.kind is :forbidden
@@ -153,7 +133,8 @@ test "an invitation can't be withdrawn once it's accepted, or by someone of no h
 
 test "when an invitation is accepted as it's withdrawn, just one of those happens" with scenarios {
   play(() => {
-    (admin, (id, accepting)) = (signed_in("admin"), open_invitation("bo"))
+    admin = signed_in("admin")
+    (accepting, id) = (invitation_from(admin, "bo"), id_of(admin, "bo"))
     (clients, sent) = ([anonymous(), copy admin], [accepting, Server.people.withdraw(id)])
     simulate(only: [], () => {
       worked = tasks.map_index(2, i => clients[i].post_call(sent[i]).status() < 300)
@@ -165,8 +146,9 @@ test "when an invitation is accepted as it's withdrawn, just one of those happen
 
 test "a chair can list people just as an invitation is withdrawn" with scenarios {
   play(() => {
-    (admin, (chair, _), (id, _)) =
-      (signed_in("admin"), invited("ann", :chair), open_invitation("bo"))
+    (admin, (chair, _)) = (signed_in("admin"), invited("ann", :chair))
+    _ = invitation_from(admin, "bo")
+    id = id_of(admin, "bo")
     simulate(only: [], () => {
       _ = tasks.map_index(2, i => {
         if i == 0 {
@@ -181,13 +163,6 @@ test "a chair can list people just as an invitation is withdrawn" with scenarios
 }
 
 // ## Invitations from someone who is disabled or demoted
-
-// Returns the call that would accept it.
-pub fn invitation_from(sender: TestClient, name: Str, role: Role) -> ExportCall<()> {
-  since = checkpoint()
-  sender.send(Server.people.invite(name, "{name}@example.com", role))
-  Server.reset.set_password(mailed_code(name, since), "a-password")
-}
 
 fn names_on_people(chair: TestClient) -> List<Text> {
   chair.send(Server.people.list()).map(it => copy it.name).sorted()

@@ -2,11 +2,11 @@ import calls { Edit }
 import tasks
 import test_tabs { BrowserTab, css, open_blank_tab }
 import server/scenarios { anonymous, kill, start, wait }
-import ./account { joined, sign_in_by_form, signed_in }
+import ./helpers/accounts { invited, joined, sign_in_by_form, signed_in }
 import ./main { play }
 import ./meetings
 import ./my_hours { HoursForm }
-import ./people { invited }
+import ./people
 import ./sample_team { Team, booking_of, march, member_at, team_with_zones, three_continents }
 
 with scenarios

@@ -12,11 +12,11 @@ import server/scenarios { TestClient, wait }
 import ../share/hours { Hour, Offset, Rating }
 import ../share/meeting { Booking, Details, Status }
 import ./account
-import ./people { invited }
-import ./roles { Role }
+import ./helpers/accounts { invited }
 import ./meetings
 import ./my_hours { HoursForm }
 import ./planning
+import ./roles { Role }
 
 pub data Member { client: TestClient, id: Text }
 

@@ -1,7 +1,7 @@
 // The numbered cases are those of the ticket that added series.
 import tasks
 import server/scenarios { anonymous, kill, start, wait }
-import ./account { joined, signed_in }
+import ./helpers/accounts { joined, signed_in }
 import ./main { play }
 import ./meetings
 import ./people
