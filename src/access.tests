@@ -5,15 +5,15 @@ import server/request_search
 import server/scenarios { TestClient, anonymous, wait }
 import server/two_worlds
 import ../share/meeting { Booking, Details }
+import ./account
 import ./helpers/accounts { id_of, joined, signed_in }
+import ./helpers/actions { Member, booking_all_of, booking_of, march, member_at, recording_of }
+import ./helpers/teams { team_with_kenji, three_continents }
 import ./main { play }
 import ./meetings
 import ./people
 import ./planning
-import ./sample_series { booking_all_of, trio }
-import ./sample_team { Member, booking_of, march, member_at, recording_of, three_continents }
 import ./series { Changes, ChosenHour, Outline }
-import ./account
 
 // This fails if a user can see or change what's another's, or use what's only for staff. It finds
 // each export by itself.
@@ -38,7 +38,7 @@ test "only chairs can tell what a member's email address is" with scenarios {
   set_time_limit(5m)
   two_worlds.run(play, worlds => {
     (admin, team) = (signed_in("admin"), three_continents())
-    (offer, id) = (team.offer(3, 16), team.book(2, 16))
+    (offer, id) = (team.ana.offer(3, 16), team.ana.book(2, 16))
     outsiders = [copy team.ben.client, anonymous()]
     team.chitra.rename("Ann")  // so that a chair is sent the address as a namesake's too
     _ = worlds.secretly_either(
@@ -61,7 +61,7 @@ test "a member can't tell how someone else has rated an hour" with scenarios {
   set_time_limit(5m)
   two_worlds.run(play, worlds => {
     team = three_continents()
-    (offer, id) = (team.offer(3, 16), team.book(2, 16))
+    (offer, id) = (team.ana.offer(3, 16), team.ana.book(2, 16))
     outsiders = [copy team.ben.client, joined("stranger"), anonymous()]
     _ = worlds.secretly_either(
       owner: team.chitra.client,
@@ -88,7 +88,7 @@ test "a member can't tell which zone gives someone their offset" with scenarios 
       () => team.ben.client.post_call(team.ben.choosing_zone("Africa/Lagos")),
     )
 
-    (offer, id) = (team.offer(3, 16), team.book(2, 16))
+    (offer, id) = (team.ana.offer(3, 16), team.ana.book(2, 16))
     for outsider in outsiders { try_chairs_writes(outsider, offer, id) }
   })
 }
@@ -105,9 +105,9 @@ test "a member can't tell how someone rated a suggested hour that wasn't booked"
       () => team.chitra.client.post_call(team.chitra.rating([21, 22], :tiring)),
     )
 
-    id = team.book(2, 4)
-    _ = team.ben.client.send(Server.meetings.one(id))
-    try_chairs_writes(team.ben.client, team.offer(3, 4), id)
+    id = team.ana.book(2, 4)
+    _ = team.ben.call(id)
+    try_chairs_writes(team.ben.client, team.ana.offer(3, 4), id)
   })
 }
 
@@ -116,7 +116,7 @@ test "a member can't tell how someone rated a series' suggested hour that wasn't
     with scenarios {
   set_time_limit(5m)
   two_worlds.run(play, worlds => {
-    team = trio()
+    team = team_with_kenji()
     _ = worlds.secretly_either(
       owner: team.kenji.client,
       outsiders: [copy team.ben.client],
@@ -125,9 +125,9 @@ test "a member can't tell how someone rated a series' suggested hour that wasn't
     )
 
     changes = Changes { chosen: [ChosenHour { date: march(9), hour: 14 }] }
-    shown = team.preview(count: 2, changes: changes)
-    id = team.book(shown)[1]
-    _ = team.ben.client.send(Server.meetings.one(id))
+    shown = team.ana.preview(count: 2, changes: changes)
+    id = team.ana.book_series(shown)[1]
+    _ = team.ben.call(id)
     _ = team.ben.client.send(Server.meetings.in_series(id))
     try_chairs_writes(team.ben.client, shown.bookings[1], id)
   })
@@ -140,8 +140,8 @@ test "not even a chair can tell how a newcomer has rated an hour" with scenarios
     worlds => {
       (team, client) = (three_continents(), joined("stranger"))
       newcomer = Member { client, id: client.send(Server.account.me()).id }
-      var offer = team.offer(3, 16)
-      id = team.book(2, 16)
+      var offer = team.ana.offer(3, 16)
+      id = team.ana.book(2, 16)
       _ = worlds.secretly_either(
         owner: client,
         outsiders: [copy team.ana.client],
@@ -168,7 +168,7 @@ test "a newcomer can't tell that a call has been booked" with scenarios {
   set_time_limit(5m)
   two_worlds.run(play, worlds => {
     (team, newcomer) = (three_continents(), joined("stranger"))
-    (offer, outsiders) = (team.offer(2, 16), [newcomer, anonymous()])
+    (offer, outsiders) = (team.ana.offer(2, 16), [newcomer, anonymous()])
     booked = worlds.secretly(
       owner: team.ana.client,
       outsiders: outsiders,
@@ -228,17 +228,17 @@ fn set_up_users(name: Str) -> Customer {
 
   late_id = id_of(admin, "late-{name}")
   ids: List<Text> = [member.id, chair.id, leaver.id]
-  held = chair.client.send(booking_of(best_offer(chair, 1, ids), "A call with {name}"))
-  _ = chair.client.send(booking_of(best_offer(chair, 1, ids), "A call about {name}"))
-  dropped = chair.client.send(booking_of(best_offer(chair, 2, ids), "A call without {name}"))
+  held = book_suggested(chair, 1, ids, "A call with {name}")
+  _ = book_suggested(chair, 1, ids, "A call about {name}")
+  dropped = book_suggested(chair, 2, ids, "A call without {name}")
   wait(2h)
-  coming = best_offer(chair, 2, ids)
+  coming = copy chair.offers(2, ids)[0]
   turns = chair.client.send(Server.series.preview(march(3), 1, 2, ids, Changes {}))
 
   // Each of these only works once, so the other roles try it first. That's why they come last.
   details = Details { title: "A call for {name}", link: "https://meet.example/{name}" }
   in_series = chair.client.send(booking_all_of(turns, details))
-  _ = chair.client.send(Server.planning.book(Seen.of(coming), details))
+  _ = chair.client.send(booking_of(coming, details))
   chair.client.send(Server.series.cancel_from(in_series[1]))
   chair.client.send(Server.meetings.bring_back(in_series[1]))
   chair.client.send(recording_of(held, [copy chair]))
@@ -260,6 +260,6 @@ fn set_up_users(name: Str) -> Customer {
   }
 }
 
-fn best_offer(chair: Member, day: Int, ids: List<Text>) -> Booking {
-  copy chair.client.send(Server.planning.plan(march(day), ids)).choices[0]
+fn book_suggested(chair: Member, day: Int, ids: List<Text>, title: Str) -> Text {
+  chair.client.send(booking_of(chair.offers(day, ids)[0], Details { title }))
 }

@@ -6,104 +6,104 @@ import test_tabs { css }
 import server/scenarios { anonymous, kill, start, wait }
 import ../share/meeting { Details, Meeting }
 import ./helpers/accounts { joined, signed_in }
+import ./helpers/actions { booking_of, final_totals, hours_of, recording_of, totals_before }
+import ./helpers/teams { team_with_kenji }
 import ./main { play }
 import ./meetings
 import ./people
-import ./sample_series { final_totals, hours_of, totals_before, trio }
-import ./sample_team { booking_of, recording_of }
 import ./series
 
 with scenarios
 
 test "case 1: it's the same call, which adds to no tally until it's recorded" {
   play(() => {
-    team = trio()
+    team = team_with_kenji()
     id = team.book_the_call()
-    booked = team.call(id)
+    booked = team.ana.call(id)
     expect booked.booking.seats.map(it => it.points) == [3, 3, 0]
-    team.cancel(id)
-    team.bring_back(id)
-    expect team.call(id) == Meeting { ..booked, times_brought_back: 1 }
+    team.ana.cancel(id)
+    team.ana.bring_back(id)
+    expect team.ana.call(id) == Meeting { ..booked, times_brought_back: 1 }
     expect team.ben.client.send(Server.meetings.list()).map(it => it.stage) == [:booked]
-    expect team.tallies() == [0, 0, 0]
+    expect team.ana.tallies() == [0, 0, 0]
 
     wait(72h)
     team.ana.client.send(recording_of(id, [team.ana, team.kenji]))
-    expect team.tallies() == [3, 0, 0]
+    expect team.ana.tallies() == [3, 0, 0]
   })
 }
 
 test "case 2: it counts toward a series again" {
   play(() => {
-    team = trio()
+    team = team_with_kenji()
     id = team.book_the_call()
-    team.cancel(id)
-    before = team.preview(gap: 2, count: 3)
+    team.ana.cancel(id)
+    before = team.ana.preview(gap: 2, count: 3)
     expect hours_of(before) == [6, 15, 4] and final_totals(before) == [6, 7, 5]
-    team.bring_back(id)
-    after = team.preview(gap: 2, count: 3)
+    team.ana.bring_back(id)
+    after = team.ana.preview(gap: 2, count: 3)
     expect hours_of(after) == [20, 7, 15] and final_totals(after) == [9, 6, 10]
   })
 }
 
 test "case 4: calls that were canceled together come back one at a time" {
   play(() => {
-    team = trio()
-    ids = team.book(team.preview())
+    team = team_with_kenji()
+    ids = team.ana.book_series(team.ana.preview())
     team.ana.client.send(Server.series.cancel_from(ids[3]))
-    team.bring_back(ids[4])
-    back = team.call(ids[4])
+    team.ana.bring_back(ids[4])
+    back = team.ana.call(ids[4])
     expect back.place_text(ids[4]) == "Call 5 of 6" and back.booking.hour == 6
     expect back.booking.seats.map(it => it.points) == [4, 1, 0]
-    expect ids[3..].map(id => team.call(id).status) == [:canceled, :booked, :canceled]
-    expect totals_before(team.preview()) == [12, 7, 5]
+    expect ids[3..].map(id => team.ana.call(id).status) == [:canceled, :booked, :canceled]
+    expect totals_before(team.ana.preview()) == [12, 7, 5]
 
     team.ana.client.send(Server.series.cancel_from(ids[2]))
-    expect team.call(ids[4]).status is :canceled
+    expect team.ana.call(ids[4]).status is :canceled
   })
 }
 
 test "case 5: only a chair can bring a call back, and only before it starts" {
   play(() => {
-    team = trio()
+    team = team_with_kenji()
     id = team.book_the_call()
-    team.cancel(id)
-    (canceled, asking) = (team.call(id), Server.meetings.bring_back(id))
+    team.ana.cancel(id)
+    (canceled, asking) = (team.ana.call(id), Server.meetings.bring_back(id))
     for other in [copy team.ben.client, joined("stranger")] {
       expect other.send(asking) fails e and e.kind is :forbidden
     }
 
     expect anonymous().send(asking) fails e and e.kind is :signed_out
-    expect team.bring_back("unknown") fails e and e.message == "There's no such call."
+    expect team.ana.bring_back("unknown") fails e and e.message == "There's no such call."
     wait(45h)
-    expect team.bring_back(id) fails e and e.message == "This call has already begun."
-    expect team.call(id) == canceled
+    expect team.ana.bring_back(id) fails e and e.message == "This call has already begun."
+    expect team.ana.call(id) == canceled
   })
 }
 
 test "case 6: a call that's booked or recorded stays as it is" {
   play(() => {
-    team = trio()
+    team = team_with_kenji()
     id = team.book_the_call()
-    booked = team.call(id)
-    team.bring_back(id)
+    booked = team.ana.call(id)
+    team.ana.bring_back(id)
     wait(72h)
-    team.bring_back(id)
-    expect team.call(id) == booked
+    team.ana.bring_back(id)
+    expect team.ana.call(id) == booked
 
     team.ana.client.send(recording_of(id, [team.ana, team.ben, team.kenji]))
-    expect team.bring_back(id) fails e
+    expect team.ana.bring_back(id) fails e
       and e.message == "This call has been recorded as held, so it can't be brought back."
-    expect team.tallies() == [3, 3, 0]
+    expect team.ana.tallies() == [3, 3, 0]
   })
 }
 
 test "it keeps its terms and its booker whatever has changed, and any edit to its details" {
   play(() => {
-    (team, admin) = (trio(), signed_in("admin"))
+    (team, admin) = (team_with_kenji(), signed_in("admin"))
     id = team.book_the_call()
-    (booked, details) = (team.call(id), Details { title: "Retro" })
-    team.cancel(id)
+    (booked, details) = (team.ana.call(id), Details { title: "Retro" })
+    team.ana.cancel(id)
     team.ana.rate([22], :brutal)
     team.ben.move_to(330)
     admin.send(Server.people.set_disabled(team.kenji.id, true))
@@ -111,10 +111,11 @@ test "it keeps its terms and its booker whatever has changed, and any edit to it
     admin.send(Server.meetings.bring_back(id))
     kill()
     start([])
-    expect team.call(id) == Meeting { ..booked, details, times_brought_back: 1, times_edited: 1 }
+    expect team.ana.call(id)
+      == Meeting { ..booked, details, times_brought_back: 1, times_edited: 1 }
 
     _ = admin.send(Server.meetings.set_details(id, Edit.of(details, booked.details)))
-    expect team.call(id) == Meeting { ..booked, times_brought_back: 1, times_edited: 2 }
+    expect team.ana.call(id) == Meeting { ..booked, times_brought_back: 1, times_edited: 2 }
   })
 }
 
@@ -122,49 +123,50 @@ type Forbidding = by_rating | by_zone | in_part
 
 test "it doesn't come back in an hour that's now forbidden" {
   play(() => {
-    team = trio()
+    team = team_with_kenji()
     id = team.book_the_call()
-    team.cancel(id)
-    canceled = team.call(id)
+    team.ana.cancel(id)
+    canceled = team.ana.call(id)
     match each(Forbidding.all) {
       :by_rating => team.kenji.rate([15], :forbidden)
       :by_zone => team.kenji.choose_zone("America/New_York")
       :in_part => team.kenji.move_to(-330)
     }
 
-    expect team.bring_back(id) fails e and e.message == "Kenji has marked that hour as forbidden."
-    expect team.call(id) == canceled
+    expect team.ana.bring_back(id) fails e
+      and e.message == "Kenji has marked that hour as forbidden."
+    expect team.ana.call(id) == canceled
   })
 }
 
 test "it doesn't come back while an attendee has another call then" {
   play(() => {
-    team = trio()
+    team = team_with_kenji()
     id = team.book_the_call()
-    team.cancel(id)
-    canceled = team.call(id)
-    _ = team.book_single(3, 6, [team.ben.id, team.kenji.id])
-    expect team.bring_back(id) fails e and e.message == "Ben already has a call at that hour."
-    expect team.call(id) == canceled
+    team.ana.cancel(id)
+    canceled = team.ana.call(id)
+    _ = team.ana.book(3, 6, ids: [team.ben.id, team.kenji.id])
+    expect team.ana.bring_back(id) fails e and e.message == "Ben already has a call at that hour."
+    expect team.ana.call(id) == canceled
 
-    for listed in team.ana.client.send(Server.meetings.list()) { team.cancel(listed.id) }
-    _ = team.book_single(3, 7)
-    team.bring_back(id)
-    expect team.call(id).status is :booked
+    for listed in team.ana.client.send(Server.meetings.list()) { team.ana.cancel(listed.id) }
+    _ = team.ana.book(3, 7)
+    team.ana.bring_back(id)
+    expect team.ana.call(id).status is :booked
   })
 }
 
 test "when chairs race for one hour, just one call gets it" {
   play(() => {
-    team = trio()
+    team = team_with_kenji()
     chairs = [copy team.ana.client, signed_in("admin")]
     ids = List.filled_by(2, _ => {
       id = team.book_the_call()
-      team.cancel(id)
+      team.ana.cancel(id)
       id
     })
 
-    afresh = booking_of(team.call(ids[0]).booking)
+    afresh = booking_of(team.ana.call(ids[0]).booking)
     simulate(only: [], () => {
       statuses = tasks.map_index(3, i => {
         if i == 2 {
@@ -185,7 +187,7 @@ test "when chairs race for one hour, just one call gets it" {
 test "case 1: a chair cancels a call and brings it back, and a member sees it again"
     with test_tabs {
   play(() => {
-    team = trio()
+    team = team_with_kenji()
     id = team.book_the_call()
     (anas, bens) =
       (team.ana.client.open_tab("/calls/{id}"), team.ben.client.open_tab("/calls/{id}"))
@@ -208,9 +210,9 @@ test "case 1: a chair cancels a call and brings it back, and a member sees it ag
 
 test "case 5: it's only offered to a chair, and only until it starts" with test_tabs {
   play(() => {
-    team = trio()
+    team = team_with_kenji()
     id = team.book_the_call()
-    team.cancel(id)
+    team.ana.cancel(id)
     wait(44h + 58m)
     (anas, bens) =
       (team.ana.client.open_tab("/calls/{id}"), team.ben.client.open_tab("/calls/{id}"))
@@ -222,9 +224,9 @@ test "case 5: it's only offered to a chair, and only until it starts" with test_
 
 test "a chair is told why a call can't come back" with test_tabs {
   play(() => {
-    team = trio()
+    team = team_with_kenji()
     id = team.book_the_call()
-    team.cancel(id)
+    team.ana.cancel(id)
     team.kenji.rate([15], :forbidden)
     tab = team.ana.client.open_tab("/calls/{id}")
     tab.click("Bring back this call")
@@ -235,8 +237,8 @@ test "a chair is told why a call can't come back" with test_tabs {
 
 test "canceling only speaks of bringing back calls that haven't begun" with test_tabs {
   play(() => {
-    team = trio()
-    ids = team.book(team.preview())
+    team = team_with_kenji()
+    ids = team.ana.book_series(team.ana.preview())
     wait(21h)
     tab = team.ana.client.open_tab("/calls/{ids[0]}")
     for label in ["More", "Cancel this call"] { tab.click(label) }

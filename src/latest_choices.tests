@@ -4,11 +4,11 @@ import server/scenarios { checkpoint, wait }
 import ../share/clock
 import ../share/hours { Hour }
 import ../share/meeting { Booking }
+import ./helpers/actions { march }
+import ./helpers/teams { TeamWithKenji, team_with_kenji }
 import ./main { play }
 import ./meetings
 import ./planning
-import ./sample_series { Trio, trio }
-import ./sample_team { march }
 import ./series { Changes, ChosenHour }
 
 with scenarios, test_tabs
@@ -43,19 +43,19 @@ fn confirm_if_asked(tab: BrowserTab) {
 }
 
 // The earliest comes first.
-fn booked(team: Trio) -> List<Booking> {
-  team.ana.client.send(Server.meetings.list()).map(it => team.call(it.id).booking)
+fn booked(team: TeamWithKenji) -> List<Booking> {
+  team.ana.client.send(Server.meetings.list()).map(it => team.ana.call(it.id).booking)
 }
 
 test "case 3: someone who has just been removed isn't booked" {
   play(() => {
-    (team, since) = (trio(), checkpoint())
+    (team, since) = (team_with_kenji(), checkpoint())
     tab = team.ana.client.open_tab(the_third)
     expect tab.is_enabled("Book 06:00 UTC")
     delay_next_plan(tab)
     tab.click("Remove: Ben")
     try_to_book(tab)
-    expect team.call_count() == 0
+    expect team.ana.call_count() == 0
     expect tab.is_visible("Waiting for the plan with your changes…")
 
     wait(3s)
@@ -71,12 +71,12 @@ test "case 3: someone who has just been removed isn't booked" {
 
 test "case 4: a series keeps to a skip or an hour that has just been chosen" {
   play(() => {
-    (team, is_skipping) = (trio(), each(true, false))
+    (team, is_skipping) = (team_with_kenji(), each(true, false))
     tab = team.ana.client.open_tab(the_six)
     delay_next_plan(tab)
     if is_skipping { tab.click("Skip Tue 9 Mar") } else { tab.type("Hour on Tue 9 Mar", "14") }
     try_to_book(tab)
-    expect team.call_count() == 0
+    expect team.ana.call_count() == 0
     expect tab.is_visible("Waiting for the plan with your changes…")
 
     wait(3s)
@@ -90,11 +90,11 @@ test "case 4: a series keeps to a skip or an hour that has just been chosen" {
 
 test "a date that has just been picked isn't passed over" {
   play(() => {
-    team = trio()
+    team = team_with_kenji()
     tab = team.ana.client.open_tab(each(the_third, the_six))
     pick_date(tab, 10)
     try_to_book(tab)
-    expect team.call_count() == 0
+    expect team.ana.call_count() == 0
     wait(3s)
     try_to_book(tab)
     expect booked(team)[0].date == march(10)
@@ -103,32 +103,32 @@ test "a date that has just been picked isn't passed over" {
 
 test "a refresh with the same choices doesn't hold a chair up" {
   play(() => {
-    team = trio()
+    team = team_with_kenji()
     (address, count) = each((the_third, 1), (the_six, 6))
     tab = team.ana.client.open_tab(address)
     tab.hide()
     delay_next_plan(tab)
     tab.show()
     try_to_book(tab)
-    expect team.call_count() == count
+    expect team.ana.call_count() == count
   })
 }
 
 test "going Back to other choices doesn't leave the old ones to be booked" {
   play(() => {
-    team = trio()
+    team = team_with_kenji()
     tab = team.ana.client.open_tab("{the_third}&who={team.ana.id},{team.kenji.id}")
     tab.click("Plan")
     tab.click("Book 06:00 UTC")
     tab.back()
     confirm_if_asked(tab)
-    expect team.call_count() == 0 and tab.is_enabled("Book 00:00 UTC")
+    expect team.ana.call_count() == 0 and tab.is_enabled("Book 00:00 UTC")
   })
 }
 
 test "an hour that's chosen on the old plan isn't swapped for another" {
   play(() => {
-    team = trio()
+    team = team_with_kenji()
     tab = team.ana.client.open_tab("{the_third}&who={team.ana.id},{team.kenji.id}")
     delay_next_plan(tab)
     tab.type(css("#attendees"), "Ben")
@@ -136,7 +136,7 @@ test "an hour that's chosen on the old plan isn't swapped for another" {
     tab.click("00:00 UTC, ranked 1st")
     wait(3s)
     try_to_book(tab)
-    expect team.call_count() == 0
+    expect team.ana.call_count() == 0
     expect tab.is_visible("You chose 00:00 UTC, which isn't open.")
     tab.click("Choose 06:00 UTC instead")
     try_to_book(tab)
@@ -146,7 +146,7 @@ test "an hour that's chosen on the old plan isn't swapped for another" {
 
 test "an hour that only the old preview suggested is kept as the chair's choice" {
   play(() => {
-    team = trio()
+    team = team_with_kenji()
     tab = team.ana.client.open_tab("{the_six}&chosen=2027-03-16T14")
     delay_next_plan(tab)
     tab.click("Skip Tue 9 Mar")
@@ -158,7 +158,7 @@ test "an hour that only the old preview suggested is kept as the chair's choice"
 
 test "the old plan's other buttons don't undo a choice" {
   play(() => {
-    team = trio()
+    team = team_with_kenji()
     team.kenji.rate(List.filled_by(24, hour => hour), :forbidden)
     tab = team.ana.client.open_tab(the_third)
     delay_next_plan(tab)
@@ -266,7 +266,7 @@ fn Choices.take_step(edit self, tab: BrowserTab, step: Step) {
 }
 
 // What the server would book for them, which is nothing if they don't allow it.
-fn Choices.bookings(self, team: Trio) -> List<Booking> {
+fn Choices.bookings(self, team: TeamWithKenji) -> List<Booking> {
   var ids: List<Text> = [team.ana.id]
   if not @left_out.has(:ben) { ids.push(team.ben.id) }
   if not @left_out.has(:kenji) { ids.push(team.kenji.id) }
@@ -283,7 +283,7 @@ fn Choices.bookings(self, team: Trio) -> List<Booking> {
 test "what's booked is what the chair last chose" (is_series: Bool, steps: Steps) {
   set_time_limit(2m)
   play(() => {
-    team = trio()
+    team = team_with_kenji()
     tab = team.ana.client.open_tab(
       if is_series { "/plan/series?first=2027-03-02&count=4" } else { "/plan" }
     )
@@ -296,7 +296,7 @@ test "what's booked is what the chair last chose" (is_series: Bool, steps: Steps
     wanted = choices.bookings(team)
     try_to_book(tab)
     wait(5s)
-    if team.call_count() == 0 { try_to_book(tab) }
+    if team.ana.call_count() == 0 { try_to_book(tab) }
     expect booked(team) == wanted
   })
 }

@@ -2,8 +2,7 @@
 import test_tabs { BrowserTab, css }
 import server/scenarios
 import ./helpers/accounts { joined }  // so that stet eval has it
-import ./sample_series { trio }       // so that stet eval has it
-import ./sample_team { busy_team, three_continents }
+import ./helpers/teams { busy_team, team_with_kenji, three_continents }  // for stet eval too
 
 // Starts the server and runs a scene. Put any settings that the server needs here, as in "LIMIT=5".
 pub fn play(scene: fn()) {
@@ -88,7 +87,7 @@ test "what someone has entered outlasts an interruption" with scenarios, test_ta
   set_time_limit(2m)
   play(() => {
     team = three_continents()
-    (id, form) = (team.book(2, 16), each(LongForm.booking, :series, :details, :hours))
+    (id, form) = (team.ana.book(2, 16), each(LongForm.booking, :series, :details, :hours))
     tab = team.ana.client.open_tab(match form {
       :booking => "/plan"
       :series => "/plan/series"

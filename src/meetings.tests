@@ -2,12 +2,9 @@ import tasks
 import test_tabs { BrowserTab, css, open_blank_tab }
 import server/scenarios { anonymous, becomes_true, kill, start, wait }
 import ./helpers/accounts { joined, sign_in_by_form, signed_in }
+import ./helpers/actions { Member, booking_of, member_at, recording_of }
+import ./helpers/teams { TeamWithChitra, team_with_kenji, team_with_zones, three_continents }
 import ./main { play }
-import ./planning
-import ./sample_series { trio }
-import ./sample_team {
-  Member, Team, booking_of, march, member_at, recording_of, team_with_zones, three_continents,
-}
 import ./team
 
 with scenarios
@@ -20,7 +17,7 @@ fn table_column(tab: BrowserTab, number: Int) -> List<Text> {
 test "a call shows each attendee's local time and points" with test_tabs {
   play(() => {
     team = three_continents()
-    tab = team.chitra.client.open_tab("/calls/{team.book(2, 16)}")
+    tab = team.chitra.client.open_tab("/calls/{team.ana.book(2, 16)}")
     expect tab.is_visible("Tue 2 Mar 2027, 16:00 UTC · booked by Ana")
     expect tab.texts(css(".headline strong")) == ["Tue 2 Mar, 21:30"]
     expect tab.is_visible("It adds 3 points to your tally if you come.")
@@ -35,7 +32,7 @@ test "a phone shows the whole of each attendee's local time" with test_tabs {
   play(() => {
     team = three_continents()
     team.ben.rename("Benedikt Maximilian von Hohenberg")
-    id = team.book(10, 16)
+    id = team.ana.book(10, 16)
     if each(false, true) {
       wait(24h * 10)
       team.ana.client.send(recording_of(id, [team.ana]))
@@ -63,7 +60,7 @@ fn is_in_sight(tab: BrowserTab, target: Str, width: Int) -> Bool {
 
 test "case 8: a phone shows who came, with their time and points" with test_tabs {
   play(() => {
-    (team, name) = (trio(), each("Ben", "Benedikt Maximilian von Hohenberg"))
+    (team, name) = (team_with_kenji(), each("Ben", "Benedikt Maximilian von Hohenberg"))
     team.ben.rename(name)
     id = team.book_the_call()
     wait(72h)
@@ -89,7 +86,7 @@ test "all of a call's attendees can be read at any width, whatever their names" 
     name = each("Bo", "Benedikt Maximilian von Hohenberg", "W".repeat(100))
     team.ana.rename(name)
     member_at("a.rather.long.address.for.a.namesake", 0).rename(name)
-    id = team.book(10, 16)
+    id = team.ana.book(10, 16)
     if each(false, true) {
       wait(24h * 10)
       team.ana.client.send(recording_of(id, [team.ana]))
@@ -110,7 +107,7 @@ test "all of a call's attendees can be read at any width, whatever their names" 
 test "an attendee adds a call to their calendar" with test_tabs {
   play(() => {
     team = three_continents()
-    tab = team.ben.client.open_tab("/calls/{team.book(2, 16, "Bugs, and more")}")
+    tab = team.ben.client.open_tab("/calls/{team.ana.book(2, 16, "Bugs, and more")}")
     tab.click("Add to my calendar")
     lines = tab.downloads()[0].text().lines().map(line => Text(line))
     expect lines.has("DTSTART:20270302T160000Z") and lines.has("DURATION:PT1H")
@@ -120,7 +117,7 @@ test "an attendee adds a call to their calendar" with test_tabs {
 
 test "a member can read a call that they aren't in" with test_tabs {
   play(() => {
-    id = three_continents().book(2, 16)
+    id = three_continents().ana.book(2, 16)
     tab = signed_in("admin").open_tab("/calls/{id}")
     expect tab.is_visible("You aren't booked into this call.") and tab.count(css(".headline")) == 0
     tab.visit("/calls/unknown")
@@ -131,7 +128,7 @@ test "a member can read a call that they aren't in" with test_tabs {
 test "everyone can see that a chair passed over the suggestion" with test_tabs {
   play(() => {
     team = three_continents()
-    id = team.book(2, 4)
+    id = team.ana.book(2, 4)
     (tab, chairs) =
       (team.ben.client.open_tab("/calls/{id}"), team.ana.client.open_tab("/calls/{id}"))
     expect table_column(tab, 2)[0] == "Mon 1 Mar, 20:00"
@@ -144,11 +141,11 @@ test "everyone can see that a chair passed over the suggestion" with test_tabs {
 test "new ratings and a new offset leave a booked call as it was" with test_tabs {
   play(() => {
     team = three_continents()
-    id = team.book(2, 16)
-    booked = team.ben.client.send(Server.meetings.one(id))
+    id = team.ana.book(2, 16)
+    booked = team.ben.call(id)
     team.ben.rate([17], :brutal)
     team.chitra.move_to(600)
-    expect team.ben.client.send(Server.meetings.one(id)) == booked
+    expect team.ben.call(id) == booked
 
     tab = team.chitra.client.open_tab("/calls/{id}")
     expect tab.texts(css(".headline strong")) == ["Wed 3 Mar, 02:00"]
@@ -159,7 +156,7 @@ test "new ratings and a new offset leave a booked call as it was" with test_tabs
 
 test "a newcomer or a visitor can't see a call or the team" {
   play(() => {
-    (id, newcomer) = (three_continents().book(2, 16), joined("stranger"))
+    (id, newcomer) = (three_continents().ana.book(2, 16), joined("stranger"))
     expect newcomer.send(Server.meetings.one(id)) fails e and e.kind is :forbidden
     expect newcomer.send(Server.team.list()) fails e and e.kind is :forbidden
     expect anonymous().send(Server.meetings.one(id)) fails e and e.kind is :signed_out
@@ -167,11 +164,8 @@ test "a newcomer or a visitor can't see a call or the team" {
 }
 
 // It's on Monday at 14:00 UTC, for Ana and Ben.
-fn call_with_link(team: Team) -> Text {
-  choices = team.ana.client.send(Server.planning.plan(march(1), [team.ana.id, team.ben.id])).choices
-  offer = choices.first_where(choice => choice.hour == 14) else never
-  details = Details { title: "Sync", link: "https://meet.example/abc" }
-  team.ana.client.send(Server.planning.book(Seen.of(offer), details))
+fn call_with_link(team: TeamWithChitra) -> Text {
+  team.ana.book(1, 14, ids: [team.ana.id, team.ben.id], link: "https://meet.example/abc")
 }
 
 test "someone who is late can still join once the chair has taken attendance" with test_tabs {
@@ -196,7 +190,7 @@ test "every member has a call's link until it's canceled, or is both over and re
     (minutes_in, stage) = (each(5, 65), each(Stage.booked, :held, :canceled))
     wait(5h + 1m * minutes_in)
     if stage is :held { team.ana.client.send(recording_of(id, [team.ana])) }
-    if stage is :canceled { team.ana.client.send(Server.meetings.cancel(id)) }
+    if stage is :canceled { team.ana.cancel(id) }
 
     // A call may run over.
     may_be_on = stage is :booked or (stage is :held and minutes_in < 60)
@@ -214,15 +208,15 @@ test "every member has a call's link until it's canceled, or is both over and re
 test "the first screen sorts the calls by what became of them, in my own time" with test_tabs {
   play(() => {
     team = three_continents()
-    (came, missed) = (team.book(1, 14, "Came to"), team.book(1, 16, "Slept through"))
-    (_, canceled) = (team.book(1, 17, "Unrecorded"), team.book(1, 18, "Dropped"))
-    (_, _) = (team.book(9, 4, "Later"), team.book(3, 18, "Sooner"))
-    without_her = team.ana.client.send(Server.planning.plan(march(2), [team.ana.id, team.ben.id]))
-    _ = team.ana.client.send(booking_of(without_her.choices[0], "Not hers"))
+    (came, missed) = (team.ana.book(1, 14, "Came to"), team.ana.book(1, 16, "Slept through"))
+    (_, canceled) = (team.ana.book(1, 17, "Unrecorded"), team.ana.book(1, 18, "Dropped"))
+    (_, _) = (team.ana.book(9, 4, "Later"), team.ana.book(3, 18, "Sooner"))
+    without_her = team.ana.offers(2, [team.ana.id, team.ben.id])
+    _ = team.ana.client.send(booking_of(without_her[0], Details { title: "Not hers" }))
     wait(10h)
     team.ana.client.send(recording_of(came, [team.ana, team.chitra]))
     team.ana.client.send(recording_of(missed, [team.ben]))
-    team.ana.client.send(Server.meetings.cancel(canceled))
+    team.ana.cancel(canceled)
 
     tab = team.chitra.client.open_tab("/")
     expect tab.texts(css(".headline strong")) == ["Wed 3 Mar, 23:30"]
@@ -243,7 +237,7 @@ test "the first screen sorts the calls by what became of them, in my own time" w
 test "a call stays on top while it's under way, and then waits to be recorded" with test_tabs {
   play(() => {
     team = three_continents()
-    _ = team.book(1, 13)
+    _ = team.ana.book(1, 13)
     wait(4h + 58m)
     tab = team.ben.client.open_tab("/")
     expect tab.is_visible("Happening now") and tab.count(css("#unrecorded a")) == 0
@@ -257,7 +251,7 @@ test "a new team's first screen says what to do, and then follows the others" wi
     tab = signed_in("admin").open_tab("/")
     expect tab.is_visible("Rate my hours") and tab.is_visible("No calls are booked.")
     expect tab.is_visible("No calls have been held yet.")
-    _ = three_continents().book(2, 16)
+    _ = three_continents().ana.book(2, 16)
     expect becomes_true(15s, () => tab.texts(css("#coming a")) == ["Sync"])
   })
 }
@@ -267,14 +261,14 @@ test "a new team's first screen says what to do, and then follows the others" wi
 test "each call is shown by what my clock will show then" with test_tabs {
   play(() => {
     team = team_with_zones()
-    (before, _) = (team.book(9, 15), team.book(16, 15))
-    team.ana.client.send(Server.meetings.cancel(team.book(17, 15)))
+    (before, _) = (team.ana.book(9, 15), team.ana.book(16, 15))
+    team.ana.client.send(Server.meetings.cancel(team.ana.book(17, 15)))
     tab = team.ana.client.open_tab("/")
     expect tab.is_visible("Times are yours, in America/Los_Angeles.")
     expect tab.texts(css("#coming small"))
       == ["Tue 9 Mar 2027, 07:00 · 3 attendees", "Tue 16 Mar 2027, 08:00 · 3 attendees"]
 
-    team.ana.client.send(Server.meetings.cancel(before))
+    team.ana.cancel(before)
     tab.reload()
     expect table_column(tab, 2) == ["Wed 17 Mar 2027, 08:00", "Tue 9 Mar 2027, 07:00"]
     expect tab.texts(css(".headline strong")) == ["Tue 16 Mar, 08:00"]
@@ -287,12 +281,12 @@ test "each call is shown by what my clock will show then" with test_tabs {
 test "choosing a zone leaves a booked call and the tallies as they were" with test_tabs {
   play(() => {
     team = three_continents()
-    (held, id) = (team.book(1, 14), team.book(16, 8))
+    (held, id) = (team.ana.book(1, 14), team.ana.book(16, 8))
     wait(6h)
     team.ana.client.send(recording_of(held, [team.ana, team.ben, team.chitra]))
-    booked = team.ana.client.send(Server.meetings.one(id))
+    booked = team.ana.call(id)
     team.ana.choose_zone("America/Los_Angeles")
-    expect team.ana.client.send(Server.meetings.one(id)) == booked and team.tallies() == [4, 0, 2]
+    expect team.ana.call(id) == booked and team.ana.tallies() == [4, 0, 2]
 
     tab = team.ana.client.open_tab("/")
     expect tab.texts(css(".headline strong")) == ["Tue 16 Mar, 01:00"]
@@ -334,18 +328,18 @@ test "someone whose device isn't in their zone is told" with test_tabs {
 test "a chair records who came, and later corrects it" with test_tabs {
   play(() => {
     team = three_continents()
-    id = team.book(1, 14)
+    id = team.ana.book(1, 14)
     tab = team.ana.client.open_tab("/calls/{id}")
     expect not tab.is_visible("Record who came")
     wait(5h)
-    expect team.tallies() == [0, 0, 0]
+    expect team.ana.tallies() == [0, 0, 0]
 
     tab.click("Record who came")
     tab.click("Chitra came")
     tab.click("Save attendance")
     expect table_column(tab, 4) == ["Came", "Came", "Missed"]
     expect tab.is_visible("You came, so it added 4 points to your tally.")
-    expect team.tallies() == [4, 0, 0]
+    expect team.ana.tallies() == [4, 0, 0]
 
     tab.click("Correct who came")
     for name in ["Ana", "Chitra"] { tab.click("{name} came") }
@@ -353,18 +347,18 @@ test "a chair records who came, and later corrects it" with test_tabs {
     expect tab.is_visible("You didn't come, so it added nothing to your tally.")
     kill()
     start([])
-    expect team.tallies() == [0, 0, 2]
+    expect team.ana.tallies() == [0, 0, 2]
   })
 }
 
 test "the points are those from the booking, and they move the next suggestion" with test_tabs {
   play(() => {
     team = three_continents()
-    id = team.book(1, 18)
+    id = team.ana.book(1, 18)
     team.chitra.rate([0], :painful)
     wait(10h)
     team.ana.client.send(recording_of(id, [team.ana, team.ben, team.chitra]))
-    expect team.tallies() == [0, 1, 5]
+    expect team.ana.tallies() == [0, 1, 5]
 
     tab = team.ana.client.open_tab("/plan")
     expect tab.is_visible("Tue 2 Mar, 07:00 UTC")
@@ -384,7 +378,7 @@ test "the points are those from the booking, and they move the next suggestion" 
 test "a call can't be recorded early, for an outsider, or once it's canceled" {
   play(() => {
     team = three_continents()
-    (chair, id) = (team.ana.client, team.book(1, 14))
+    (chair, id) = (team.ana.client, team.ana.book(1, 14))
     expect chair.send(recording_of(id, [team.ana])) fails e
       and e.message == "This call hasn't started yet."
     wait(5h)
@@ -393,20 +387,20 @@ test "a call can't be recorded early, for an outsider, or once it's canceled" {
     chair.send(Server.meetings.cancel(id))
     expect chair.send(recording_of(id, [team.ana])) fails e
       and e.message == "This call has been canceled."
-    expect team.tallies() == [0, 0, 0]
+    expect team.ana.tallies() == [0, 0, 0]
   })
 }
 
 test "when two chairs record a call at once, one record stands, and it can't be canceled" {
   play(() => {
     team = three_continents()
-    (chairs, id) = ([copy team.ana.client, signed_in("admin")], team.book(1, 14))
+    (chairs, id) = ([copy team.ana.client, signed_in("admin")], team.ana.book(1, 14))
     records = [recording_of(id, [team.ana]), recording_of(id, [team.chitra])]
     wait(5h)
     simulate(only: [], () => {
       replies = tasks.map_index(2, i => chairs[i].post_call(records[i]))
       expect replies.count(reply => reply.contains("Another chair has just recorded")) == 1
-      expect team.tallies() == if replies[0].status() < 300 { [4, 0, 0] } else { [0, 0, 2] }
+      expect team.ana.tallies() == if replies[0].status() < 300 { [4, 0, 0] } else { [0, 0, 2] }
       expect chairs[0].send(Server.meetings.cancel(id)) fails e
         and e.message.contains("can't be canceled")
     })
@@ -416,7 +410,7 @@ test "when two chairs record a call at once, one record stands, and it can't be 
 test "a chair who is told to check another's record can see it" with test_tabs {
   play(() => {
     team = three_continents()
-    id = team.book(1, 14)
+    id = team.ana.book(1, 14)
     wait(5h)
     tab = team.ana.client.open_tab("/calls/{id}")
     tab.click("Record who came")
@@ -432,7 +426,7 @@ test "no record is replaced by a chair who hasn't been shown it" with test_tabs 
   set_time_limit(2m)
   play(() => {
     team = three_continents()
-    (other, id) = (signed_in("admin"), team.book(1, 14))
+    (other, id) = (signed_in("admin"), team.ana.book(1, 14))
     wait(5h)
     is_correction = each(false, true)
     if is_correction {
@@ -451,24 +445,24 @@ test "no record is replaced by a chair who hasn't been shown it" with test_tabs 
     tab.set_network(:ok)
     tab.click("Save attendance")
     wait(15s)
-    expect team.tallies() == tallies
+    expect team.ana.tallies() == tallies
     expect tab.has_text(css("dialog"), "Recorded as there: {names}.")
 
     tab.click("Save attendance")
-    expect team.tallies() == [4, 0, 2]
+    expect team.ana.tallies() == [4, 0, 2]
   })
 }
 
 test "a call that's recorded as it's canceled ends up as just one of those" {
   play(() => {
     team = three_continents()
-    (chairs, id) = ([copy team.ana.client, signed_in("admin")], team.book(1, 14))
+    (chairs, id) = ([copy team.ana.client, signed_in("admin")], team.ana.book(1, 14))
     sent = [recording_of(id, [team.ana]), Server.meetings.cancel(id)]
     wait(5h)
     simulate(only: [], () => {
       statuses = tasks.map_index(2, i => chairs[i].post_call(sent[i]).status())
       expect statuses.sorted() == [200, 400]
-      expect team.tallies() == if statuses[0] == 200 { [4, 0, 0] } else { [0, 0, 0] }
+      expect team.ana.tallies() == if statuses[0] == 200 { [4, 0, 0] } else { [0, 0, 0] }
     })
   })
 }
@@ -476,14 +470,14 @@ test "a call that's recorded as it's canceled ends up as just one of those" {
 test "attendance counts once, whatever the network does" with test_tabs {
   play(() => {
     team = three_continents()
-    id = team.book(1, 14)
+    id = team.ana.book(1, 14)
     wait(5h)
     tab = team.ana.client.open_tab("/calls/{id}")
     tab.click("Record who came")
     tab.set_network(each(:lost_request(1), :lost_reply(1), :repeat(5s)))
     tab.click("Save attendance")
     wait(45s)
-    expect team.tallies() == [4, 0, 2] and tab.count(css("dialog")) == 0
+    expect team.ana.tallies() == [4, 0, 2] and tab.count(css("dialog")) == 0
   })
 }
 
@@ -492,7 +486,7 @@ test "attendance counts once, whatever the network does" with test_tabs {
 test "a chair edits a call, and cancels it, which frees its hour" with test_tabs {
   play(() => {
     team = three_continents()
-    tab = team.ana.client.open_tab("/calls/{team.book(2, 16)}")
+    tab = team.ana.client.open_tab("/calls/{team.ana.book(2, 16)}")
     tab.click("More")
     tab.click("Edit details")
     tab.type("Title", "Abandoned")
@@ -511,14 +505,14 @@ test "a chair edits a call, and cancels it, which frees its hour" with test_tabs
     tab.click("More")
     tab.click("Plan the next one")
     expect tab.is_visible("Tue 9 Mar, 16:00 UTC")
-    _ = team.book(2, 16)
+    _ = team.ana.book(2, 16)
   })
 }
 
 test "a member is offered none of a chair's actions, and the server refuses them" with test_tabs {
   play(() => {
     team = three_continents()
-    (ben, id) = (team.ben.client, team.book(1, 14))
+    (ben, id) = (team.ben.client, team.ana.book(1, 14))
     wait(5h)
     tab = ben.open_tab("/calls/{id}")
     expect tab.is_visible("Sync")

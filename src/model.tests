@@ -8,12 +8,11 @@ import ../share/calendar_file
 import ../share/hours { Hour, Rating, usual_ratings }
 import ../share/meeting { Details, Status, Title }
 import ./helpers/accounts { signed_in }
+import ./helpers/actions { Member, booking_all_of, booking_of, march, member_at, recording_of }
 import ./main { play }
 import ./meetings
 import ./people
 import ./planning
-import ./sample_series { booking_all_of }
-import ./sample_team { Member, booking_of, march, member_at, recording_of }
 import ./series { Changes, ChosenHour }
 import ./tallies
 

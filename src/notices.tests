@@ -6,11 +6,11 @@ import server/scenarios {
 }
 import ../share/meeting { Details, Link }
 import ./helpers/accounts { signed_in }
+import ./helpers/actions { booking_of, member_at, recording_of }
+import ./helpers/teams { TeamWithKenji, team_with_kenji, team_with_zones, three_continents }
 import ./main { play }
 import ./meetings
 import ./people
-import ./sample_series { Trio, trio }
-import ./sample_team { booking_of, member_at, recording_of, team_with_zones, three_continents }
 import ./series
 
 with scenarios
@@ -27,7 +27,7 @@ fn newest_mail(name: Str, since: Checkpoint) -> Text {
 test "each attendee is mailed their own time and points, and nobody else is" {
   play(() => {
     team = three_continents()
-    offer = team.offer(2, 4)
+    offer = team.ana.offer(2, 4)
     _ = member_at("Dee", 0)
     since = checkpoint()
     id = team.ana.client.send(booking_of(offer))
@@ -41,7 +41,7 @@ test "each attendee is mailed their own time and points, and nobody else is" {
 test "the mail has the offset that someone's zone will have at the call's start" {
   play(() => {
     (team, since) = (team_with_zones(), checkpoint())
-    _ = team.book(16, 15)
+    _ = team.ana.book(16, 15)
     expect newest_mail("ana", since).contains("Tue 16 Mar 2027, 08:00 (UTC−07:00). It adds 1 point")
     expect newest_mail("ben", since).contains("Tue 16 Mar 2027, 16:00 (UTC+01:00).")
   })
@@ -50,11 +50,11 @@ test "the mail has the offset that someone's zone will have at the call's start"
 test "a cancellation is mailed once, and not to someone who has left" {
   play(() => {
     team = three_continents()
-    id = team.book(2, 16)
+    id = team.ana.book(2, 16)
     wait(1m)
     signed_in("admin").send(Server.people.set_disabled(team.chitra.id, true))
     since = checkpoint()
-    for _ in 0..2 { team.ana.client.send(Server.meetings.cancel(id)) }
+    for _ in 0..2 { team.ana.cancel(id) }
     wait(1m)
     expect newest_mail("ben", since).contains("17:00 (UTC+01:00) has been canceled.")
     expect (mail_count("ben", since), mail_count("chitra", since)) == (1, 0)
@@ -64,10 +64,10 @@ test "a cancellation is mailed once, and not to someone who has left" {
 test "nobody is mailed about canceling a call that's already over" {
   play(() => {
     team = three_continents()
-    id = team.book(1, 14)
+    id = team.ana.book(1, 14)
     wait(6h)
     since = checkpoint()
-    team.ana.client.send(Server.meetings.cancel(id))
+    team.ana.cancel(id)
     wait(1m)
     expect mail_count("ben", since) == 0
   })
@@ -93,8 +93,8 @@ fn only_mail(name: Str, since: Checkpoint) -> OutgoingCall {
 
 test "case 1: each attendee of a series gets one mail, with every call in their own time" {
   play(() => {
-    (team, since) = (trio(), checkpoint())
-    ids = team.book(team.preview())
+    (team, since) = (team_with_kenji(), checkpoint())
+    ids = team.ana.book_series(team.ana.preview())
     wait(1m)
     expect lines_with("Call ", newest_mail("ana", since)) == [
       "1 of 6: Mon 1 Mar 2027, 22:00 (UTC−08:00), 3 points",
@@ -120,10 +120,10 @@ test "case 1: each attendee of a series gets one mail, with every call in their 
 
 test "case 6: a series that's refused is mailed to nobody" {
   play(() => {
-    (team, since) = (trio(), checkpoint())
-    six = team.preview()
+    (team, since) = (team_with_kenji(), checkpoint())
+    six = team.ana.preview()
     team.kenji.rate([5], :forbidden)
-    expect team.book(six) fails _
+    expect team.ana.book_series(six) fails _
     wait(1m)
     expect since.outgoing_calls("MAIL").is_empty()
   })
@@ -131,10 +131,10 @@ test "case 6: a series that's refused is mailed to nobody" {
 
 test "a series' mail that's late leaves out what's over, and doesn't bring back what's canceled" {
   play(() => {
-    team = trio()
+    team = team_with_kenji()
     set_peer("smtp", :down)
-    ids = team.book(team.preview(count: 3))
-    team.ana.client.send(Server.meetings.cancel(ids[2]))
+    ids = team.ana.book_series(team.ana.preview(count: 3))
+    team.ana.cancel(ids[2])
     wait(23h)
     since = checkpoint()
     set_peer("smtp", :ok)
@@ -151,11 +151,11 @@ test "a series' mail that's late leaves out what's over, and doesn't bring back 
 
 test "case 7: canceling the rest sends one mail, for just the calls that it canceled" {
   play(() => {
-    team = trio()
-    ids = team.book(team.preview())
+    team = team_with_kenji()
+    ids = team.ana.book_series(team.ana.preview())
     wait(24h * 9)
     alone = checkpoint()
-    team.ana.client.send(Server.meetings.cancel(ids[4]))
+    team.ana.cancel(ids[4])
     wait(1m)
     expect events(only_mail("ben", alone), "UID") == ["{ids[4]}@fair-hours"]
 
@@ -179,8 +179,8 @@ test "case 7: canceling the rest sends one mail, for just the calls that it canc
 
 test "when chairs cancel parts of a series at once, each call's cancellation is mailed once" {
   play(() => {
-    team = trio()
-    (chair, ids) = (team.ana.client, team.book(team.preview()))
+    team = team_with_kenji()
+    (chair, ids) = (team.ana.client, team.ana.book_series(team.ana.preview()))
     wait(1m)
     since = checkpoint()
     sent = [
@@ -206,12 +206,12 @@ fn subjects(name: Str, since: Checkpoint) -> List<Text> {
 
 test "case 1: each attendee is told that the call is back on, with their own time and points" {
   play(() => {
-    (team, since) = (trio(), checkpoint())
+    (team, since) = (team_with_kenji(), checkpoint())
     id = team.book_the_call()
     wait(1m)
-    team.cancel(id)
+    team.ana.cancel(id)
     wait(1m)
-    team.bring_back(id)
+    team.ana.bring_back(id)
     wait(1m)
     for (name, theirs) in [
       ("ana", "Tue 2 Mar 2027, 22:00 (UTC−08:00). It adds 3 points"),
@@ -226,11 +226,11 @@ test "case 1: each attendee is told that the call is back on, with their own tim
 
 test "case 3: each calendar file is a newer version of the same event" with test_tabs {
   play(() => {
-    (team, since) = (trio(), checkpoint())
+    (team, since) = (team_with_kenji(), checkpoint())
     id = team.book_the_call()
     for is_canceling in [true, false, true, false, false] {
       wait(1m)
-      if is_canceling { team.cancel(id) } else { team.bring_back(id) }
+      if is_canceling { team.ana.cancel(id) } else { team.ana.bring_back(id) }
     }
 
     wait(1m)
@@ -250,12 +250,12 @@ test "case 3: each calendar file is a newer version of the same event" with test
 
 test "case 4: the mail for a series' call that's back on is for that call alone" {
   play(() => {
-    team = trio()
-    ids = team.book(team.preview())
+    team = team_with_kenji()
+    ids = team.ana.book_series(team.ana.preview())
     team.ana.client.send(Server.series.cancel_from(ids[3]))
     wait(1m)
     since = checkpoint()
-    team.bring_back(ids[4])
+    team.ana.bring_back(ids[4])
     wait(1m)
     expect newest_mail("ana", since)
       .contains("Mon 29 Mar 2027, 23:00 (UTC−07:00). It adds 4 points")
@@ -272,9 +272,9 @@ type Obstacle = no_chair | begun | recorded | forbidden | busy
 
 test "cases 5 and 6: a request that's refused is mailed to nobody" {
   play(() => {
-    (team, obstacle) = (trio(), each(Obstacle.all))
+    (team, obstacle) = (team_with_kenji(), each(Obstacle.all))
     id = team.book_the_call()
-    if obstacle is not :recorded { team.cancel(id) }
+    if obstacle is not :recorded { team.ana.cancel(id) }
     match obstacle {
       :no_chair => {}
       :begun => wait(45h)
@@ -297,13 +297,13 @@ test "cases 5 and 6: a request that's refused is mailed to nobody" {
 
 test "mail that's late leaves out news that has been undone" {
   play(() => {
-    team = trio()
-    ids = team.book(team.preview())
+    team = team_with_kenji()
+    ids = team.ana.book_series(team.ana.preview())
     wait(1m)
     set_peer("smtp", :down)
     team.ana.client.send(Server.series.cancel_from(ids[3]))
-    for id in ids[4..] { team.bring_back(id) }
-    team.cancel(ids[5])
+    for id in ids[4..] { team.ana.bring_back(id) }
+    team.ana.cancel(ids[5])
     wait(1m)
     since = checkpoint()
     set_peer("smtp", :ok)
@@ -323,9 +323,9 @@ test "mail that's late leaves out news that has been undone" {
 
 test "when two chairs bring a call back at once, it's mailed once" {
   play(() => {
-    team = trio()
+    team = team_with_kenji()
     (chairs, id) = ([copy team.ana.client, signed_in("admin")], team.book_the_call())
-    team.cancel(id)
+    team.ana.cancel(id)
     wait(1m)
     since = checkpoint()
     simulate(only: [], () => {
@@ -341,8 +341,8 @@ test "when two chairs bring a call back at once, it's mailed once" {
 
 const new_link = "https://meet.example/new"
 
-fn change_details(team: Trio, id: Str, change: fn(edit Details)) {
-  was = team.call(id).details
+fn change_details(team: TeamWithKenji, id: Str, change: fn(edit Details)) {
+  was = team.ana.call(id).details
   var edited = copy was
   change(edit edited)
   _ = team.ana.client.send(Server.meetings.set_details(id, Edit.of(was, edited)))
@@ -356,7 +356,7 @@ fn downloaded_sequence(tab: BrowserTab) -> List<Text> {
 
 test "case 6: a changed link is mailed, and any change raises the sequence number" with test_tabs {
   play(() => {
-    team = trio()
+    team = team_with_kenji()
     id = team.book_the_call()
     wait(1m)
     since = checkpoint()
@@ -386,14 +386,14 @@ test "case 6: a changed link is mailed, and any change raises the sequence numbe
 
 test "case 7: a link that changes while a call is canceled or over isn't mailed by itself" {
   play(() => {
-    (team, since) = (trio(), checkpoint())
+    (team, since) = (team_with_kenji(), checkpoint())
     id = team.book_the_call()
-    booking = team.call(id).booking
+    booking = team.ana.call(id).booking
     for step in 0..4 {
       wait(1m)
       match step {
-        1 => team.cancel(id)
-        3 => team.bring_back(id)
+        1 => team.ana.cancel(id)
+        3 => team.ana.bring_back(id)
         else => change_details(team, id, (edit it) => { it.link = "https://meet.example/{step}" })
       }
     }
@@ -407,7 +407,7 @@ test "case 7: a link that changes while a call is canceled or over isn't mailed 
     expect mails.flat_map(mail => events(mail, "SEQUENCE")) == ["0", "1", "2", "4"]
     expect events(mails[3], "LOCATION") == ["https://meet.example/2"]
     expect mails[3].body.contains("Wed 3 Mar 2027, 07:00 (UTC+01:00). It adds 3 points")
-    expect team.call(id).booking == booking
+    expect team.ana.call(id).booking == booking
   })
 }
 
@@ -454,12 +454,12 @@ test "a file that differs has a higher number, and just the right changes are ma
 ) {
   set_time_limit(2m)
   play(() => {
-    team = trio()
+    team = team_with_kenji()
     (chair, id) = (team.ana.client, team.book_the_call())
     var hours_gone = 0, has_ben_left = false  // It starts after 45 hours.
     wait(1m)
     for step in steps {
-      (was, since) = (team.call(id), checkpoint())
+      (was, since) = (team.ana.call(id), checkpoint())
       match step {
         :set_link(room) => change_details(team, id, (edit it) => { it.link = room.link })
         :set_title(is_sync) => change_details(team, id, (edit it) => {
@@ -483,7 +483,7 @@ test "a file that differs has a higher number, and just the right changes are ma
       }
 
       wait(1m)
-      now = team.call(id)
+      now = team.ana.call(id)
       ((earlier, old_lines), (later, lines)) = (version_of(id, was), version_of(id, now))
       expect if lines == old_lines { later == earlier } else { later > earlier }
       for name in ["ana", "ben", "kenji"] {
@@ -505,7 +505,7 @@ type Meanwhile = nothing | link_removed | canceled | over
 
 test "a late mail about a link says how things stand, and isn't sent if the call is off" {
   play(() => {
-    (team, meanwhile) = (trio(), each(Meanwhile.all))
+    (team, meanwhile) = (team_with_kenji(), each(Meanwhile.all))
     id = team.book_the_call()
     wait(44h)
     set_peer("smtp", :down)
@@ -513,7 +513,7 @@ test "a late mail about a link says how things stand, and isn't sent if the call
     match meanwhile {
       :nothing => {}
       :link_removed => change_details(team, id, (edit it) => { it.link = none })
-      :canceled => team.cancel(id)
+      :canceled => team.ana.cancel(id)
       :over => wait(2h)
     }
 
@@ -532,8 +532,8 @@ test "a late mail about a link says how things stand, and isn't sent if the call
 
 test "the mail about a series' link is for that call alone, and says what became of it" {
   play(() => {
-    team = trio()
-    id = team.book(team.preview())[1]
+    team = team_with_kenji()
+    id = team.ana.book_series(team.ana.preview())[1]
     for (link, opening) in [
       (Room.first.link, "A link has been added to the call on"),
       (Room.no_room.link, "The link has been removed from the call on"),
@@ -552,9 +552,9 @@ test "the mail about a series' link is for that call alone, and says what became
 
 test "when two chairs save the same new link at once, it's mailed once" {
   play(() => {
-    team = trio()
+    team = team_with_kenji()
     (chairs, id) = ([copy team.ana.client, signed_in("admin")], team.book_the_call())
-    was = team.call(id).details
+    was = team.ana.call(id).details
     saving = Server.meetings.set_details(id, Edit.of(was, Details { ..was, link: new_link }))
     wait(1m)
     since = checkpoint()

@@ -3,16 +3,17 @@ import tasks
 import test_tabs { BrowserTab, css, open_blank_tab }
 import server/scenarios { anonymous, kill, start, wait }
 import ./helpers/accounts { invited, joined, sign_in_by_form, signed_in }
+import ./helpers/actions { booking_of, march, member_at }
+import ./helpers/teams { TeamWithChitra, team_with_zones, three_continents }
 import ./main { play }
 import ./meetings
 import ./my_hours { HoursForm }
 import ./people
-import ./sample_team { Team, booking_of, march, member_at, team_with_zones, three_continents }
 
 with scenarios
 
-fn ranked_hours(team: Team, day: Int, ids: List<Text>? = none) -> List<Hour> {
-  team.ana.client.send(Server.planning.plan(march(day), ids)).choices.map(choice => choice.hour)
+fn ranked_hours(team: TeamWithChitra, day: Int, ids: List<Text>? = none) -> List<Hour> {
+  team.ana.offers(day, ids).map(choice => choice.hour)
 }
 
 test "the open hours are ranked, and each has everyone's points" {
@@ -20,8 +21,8 @@ test "the open hours are ranked, and each has everyone's points" {
     team = three_continents()
     expect ranked_hours(team, 2) == [16, 15, 6, 7, 17, 5, 14, 8, 13, 18, 4]
     expect ranked_hours(team, 16) == ranked_hours(team, 2)  // A fixed offset never changes.
-    expect team.offer(2, 16).seats.map(seat => seat.points) == [1, 0, 3]
-    expect (team.offer(2, 4).suggested_hour, team.offer(2, 4).suggested_highest) == (16, 3)
+    expect team.ana.offer(2, 16).seats.map(seat => seat.points) == [1, 0, 3]
+    expect (team.ana.offer(2, 4).suggested_hour, team.ana.offer(2, 4).suggested_highest) == (16, 3)
   })
 }
 
@@ -29,7 +30,7 @@ test "an hour that has begun isn't offered, and can't be booked from an old scre
   play(() => {
     team = three_continents()
     expect ranked_hours(team, 1) == [16, 15, 17, 14, 13, 18]
-    offer = team.offer(1, 13)
+    offer = team.ana.offer(1, 13)
     wait(4h)
     expect team.ana.client.send(booking_of(offer)) fails e
       and e.message == "That hour has already begun."
@@ -41,7 +42,7 @@ test "an hour that has begun isn't offered, and can't be booked from an old scre
 test "a booking is refused if a rating has changed since the chair saw it" {
   play(() => {
     team = three_continents()
-    stale = booking_of(team.offer(2, 16))
+    stale = booking_of(team.ana.offer(2, 16))
     team.ben.rate([17], :tiring)
     expect team.ana.client.send(stale) fails e and e.code == "changed_elsewhere"
     team.ben.rate([17], :forbidden)
@@ -53,7 +54,7 @@ test "a booking is refused if a rating has changed since the chair saw it" {
 test "a chair can't make up the points, the suggestion or the attendees" {
   play(() => {
     team = three_continents()
-    offer = team.offer(2, 18)
+    offer = team.ana.offer(2, 18)
     var (cheaper, praised) = (copy offer, copy offer)
     cheaper.seats[2].points = 0
     praised.suggested_hour = 18
@@ -78,7 +79,7 @@ test "only those on the team who have saved their hours can be booked" {
   play(() => {
     team = three_continents()
     (_, _) = (invited("Dee"), joined("stranger"))
-    offer = team.offer(2, 16)
+    offer = team.ana.offer(2, 16)
     signed_in("admin").send(Server.people.set_disabled(team.ben.id, true))
 
     shown = team.ana.client.send(Server.planning.plan(none, none))
@@ -92,7 +93,7 @@ test "only those on the team who have saved their hours can be booked" {
 test "only a chair can plan or book" {
   play(() => {
     team = three_continents()
-    (planning, booking) = (Server.planning.plan(none, none), booking_of(team.offer(2, 16)))
+    (planning, booking) = (Server.planning.plan(none, none), booking_of(team.ana.offer(2, 16)))
     for other in [copy team.ben.client, joined("stranger")] {
       expect other.send(planning) fails e and e.kind is :forbidden
       expect other.send(booking) fails e and e.kind is :forbidden
@@ -105,7 +106,7 @@ test "only a chair can plan or book" {
 test "a call takes up its hour for its attendees alone" {
   play(() => {
     team = three_continents()
-    _ = team.book(2, 16)
+    _ = team.ana.book(2, 16)
     (dee, eli) = (member_at("Dee", 0), member_at("Eli", 0))
     expect not ranked_hours(team, 2, [dee.id, team.ben.id]).has(16)
     expect ranked_hours(team, 2, [dee.id, eli.id]).has(16) and ranked_hours(team, 3).has(16)
@@ -116,7 +117,7 @@ test "when chairs race for one hour, just one of them gets it" {
   play(() => {
     team = three_continents()
     chairs = [copy team.ana.client, signed_in("admin"), invited("Dee", :chair).0]
-    booking = booking_of(team.offer(2, 16))
+    booking = booking_of(team.ana.offer(2, 16))
     simulate(only: [], () => {
       replies = tasks.map_index(chairs.size, i => chairs[i].post_call(booking))
       expect replies.count(reply => reply.status() == 200) == 1
@@ -128,7 +129,7 @@ test "when chairs race for one hour, just one of them gets it" {
 test "an hour that's rated as it's booked is either booked at the old points, or refused" {
   play(() => {
     team = three_continents()
-    (booking, rating) = (booking_of(team.offer(2, 16)), team.chitra.rating([22], :brutal))
+    (booking, rating) = (booking_of(team.ana.offer(2, 16)), team.chitra.rating([22], :brutal))
     simulate(only: [], () => {
       replies = tasks.map_index(2, i => {
         if i == 0 {
@@ -150,7 +151,7 @@ test "a booking that's sent again after a crash is made once" {
   play(() => {
     team = three_continents()
     (same_call, booking) =
-      (team.ana.client.with_header("idempotency-key", "k1"), booking_of(team.offer(2, 16)))
+      (team.ana.client.with_header("idempotency-key", "k1"), booking_of(team.ana.offer(2, 16)))
     _ = simulate(() => same_call.post_call(booking))
     id = same_call.send(booking)
     kill()
@@ -254,7 +255,7 @@ test "a chair whose hour is forbidden while they type is told, and keeps their t
 test "the map shows each person's day, and which hours can't be chosen" with test_tabs {
   play(() => {
     team = three_continents()
-    _ = team.book(1, 17)
+    _ = team.ana.book(1, 17)
     tab = team.ana.client.open_tab("/plan?date=2027-03-01")
     expect tab.texts(css(".who small"))
       == ["UTC−08:00 · tally 0", "UTC+01:00 · tally 0", "UTC+05:30 · tally 0"]
@@ -360,8 +361,8 @@ test "an hour that will be forbidden once my clocks have changed isn't offered" 
   })
 }
 
-fn points_for(team: Team, day: Int, hour: Hour) -> List<Points> {
-  team.offer(day, hour).seats.map(seat => seat.points)
+fn points_for(team: TeamWithChitra, day: Int, hour: Hour) -> List<Points> {
+  team.ana.offer(day, hour).seats.map(seat => seat.points)
 }
 
 test "each hour is priced by the clocks as they'll be then" {
@@ -372,7 +373,8 @@ test "each hour is priced by the clocks as they'll be then" {
 
     expect ranked_hours(team, 16) == [15, 16, 14, 13, 17, 5, 6, 7, 12, 18, 4]
     expect points_for(team, 16, 15) == [1, 0, 2]
-    expect team.ana.client.send(booking_of(Booking { ..team.offer(9, 8), date: march(16) })) fails e
+    a_week_later = Booking { ..team.ana.offer(9, 8), date: march(16) }
+    expect team.ana.client.send(booking_of(a_week_later)) fails e
       and e.message == "Ana has marked that hour as forbidden."
 
     expect (points_for(team, 14, 8)[0], points_for(team, 14, 12)[0]) == (5, 5)
@@ -417,7 +419,7 @@ test "the planner takes the first and last dates that there are, with zones" wit
 test "an hour that a zone forbids as it's booked is either booked at the old offset, or refused" {
   play(() => {
     team = three_continents()
-    (ana, booking) = (team.ana.client, booking_of(team.offer(16, 8)))
+    (ana, booking) = (team.ana.client, booking_of(team.ana.offer(16, 8)))
     shown = ana.send(Server.my_hours.get()).shown
     moving =
       Server.my_hours.save(Edit.of(shown, HoursForm { ..shown, zone: "America/Los_Angeles" }))

@@ -2,11 +2,13 @@
 import tasks
 import server/scenarios { anonymous, kill, start, wait }
 import ./helpers/accounts { joined, signed_in }
+import ./helpers/actions {
+  booking_all_of, booking_of, final_totals, hours_of, march, recording_of, totals_before,
+}
+import ./helpers/teams { TeamWithKenji, team_with_kenji }
 import ./main { play }
 import ./meetings
 import ./people
-import ./sample_series { Trio, booking_all_of, final_totals, hours_of, totals_before, trio }
-import ./sample_team { booking_of, march, recording_of }
 
 with scenarios
 
@@ -20,69 +22,69 @@ fn choosing(day: Int, hour: Hour) -> Changes {
 
 test "case 1: the six take turns" {
   play(() => {
-    team = trio()
-    six = team.preview()
+    team = team_with_kenji()
+    six = team.ana.preview()
     expect hours_of(six) == [6, 20, 7, 21, 6, 15]
     expect points_of(six) == ["3 3 0", "0 2 5", "5 1 0", "0 3 4", "4 1 0", "1 0 5"]
     expect totals_before(six) == [0, 0, 0] and final_totals(six) == [13, 10, 14]
-    expect final_totals(team.preview(count: 13)) == [28, 26, 24]
+    expect final_totals(team.ana.preview(count: 13)) == [28, 26, 24]
   })
 }
 
 test "case 2: a skip or another hour ranks the later dates again" {
   play(() => {
-    team = trio()
-    skipping = team.preview(changes: Changes { skipped: [march(9)] })
+    team = team_with_kenji()
+    skipping = team.ana.preview(changes: Changes { skipped: [march(9)] })
     expect hours_of(skipping) == [6, 15, 5, 15, 4] and final_totals(skipping) == [10, 11, 10]
     expect skipping.dates.size == 6 and skipping.dates[1].fate is :skipped
 
-    chosen = team.preview(changes: choosing(9, 14))
+    chosen = team.ana.preview(changes: choosing(9, 14))
     expect hours_of(chosen) == [6, 14, 22, 5, 15, 5] and final_totals(chosen) == [14, 14, 12]
-    expect chosen.bookings[0] == team.preview().bookings[0]
+    expect chosen.bookings[0] == team.ana.preview().bookings[0]
 
     // A later choice outlasts a change to an earlier date.
-    both = team.preview(changes: Changes { ..choosing(16, 20), skipped: [march(9)] })
+    both = team.ana.preview(changes: Changes { ..choosing(16, 20), skipped: [march(9)] })
     expect hours_of(both)[..2] == [6, 20] and both.dates[2].fate is :chosen
   })
 }
 
 test "case 3: a booked call counts toward a series, but not toward a single call" {
   play(() => {
-    team = trio()
-    expect team.book_single(3, 6).seats.map(seat => seat.points) == [3, 3, 0]
-    shown = team.preview(gap: 2, count: 3)
+    team = team_with_kenji()
+    expect team.ana.call(team.ana.book(3, 6)).booking.seats.map(seat => seat.points) == [3, 3, 0]
+    shown = team.ana.preview(gap: 2, count: 3)
     expect shown.dates.map(it => it.date) == [march(2), march(16), march(30)]
     expect hours_of(shown) == [20, 7, 15]
     expect totals_before(shown) == [3, 3, 0] and final_totals(shown) == [9, 6, 10]
-    expect team.ana.client.send(Server.planning.plan(march(2), none)).choices[0].hour == 6
+    expect team.ana.offers(2)[0].hour == 6
   })
 }
 
 test "case 4: another call takes up its hour" {
   play(() => {
-    team = trio()
-    expect team.book_single(9, 20, [team.ben.id, team.kenji.id]).seats.map(it => it.points)
-      == [2, 5]
-    shown = team.preview(count: 2)
+    team = team_with_kenji()
+    other = team.ana.book(9, 20, ids: [team.ben.id, team.kenji.id])
+    expect team.ana.call(other).booking.seats.map(it => it.points) == [2, 5]
+    shown = team.ana.preview(count: 2)
     expect hours_of(shown) == [7, 5] and final_totals(shown) == [6, 7, 5]
-    expect team.preview(count: 2, changes: choosing(9, 20)).dates[1].fate == :closed(20)
+    expect team.ana.preview(count: 2, changes: choosing(9, 20)).dates[1].fate == :closed(20)
   })
 }
 
 test "case 5: a date with no open hour is left out, and isn't replaced" {
   play(() => {
-    team = trio()
+    team = team_with_kenji()
     team.leave_kenji_one_hour()
-    shown = team.preview(count: 4)
+    shown = team.ana.preview(count: 4)
     expect shown.bookings.map(it => (it.date, it.hour)) == [(march(2), 8), (march(9), 8)]
     expect shown.dates.map(it => it.fate) == [:suggested, :suggested, :no_open_hour, :no_open_hour]
-    expect team.preview(day: 9, count: 4).bookings.size == 1
+    expect team.ana.preview(day: 9, count: 4).bookings.size == 1
   })
 }
 
 test "case 6: a series has 2 to 26 dates, 1 to 4 weeks apart" {
   play(() => {
-    team = trio()
+    team = team_with_kenji()
     (valid, invalid) = each(
       (`"count":26`, `"count":1`),
       (`"count":26`, `"count":27`),
@@ -92,7 +94,7 @@ test "case 6: a series has 2 to 26 dates, 1 to 4 weeks apart" {
 
     for request in [
       team.ana.client.new_call(Server.series.preview(none, 4, 26, none, Changes {})),
-      team.ana.client.new_call(booking_all_of(team.preview(gap: 4, count: 26))),
+      team.ana.client.new_call(booking_all_of(team.ana.preview(gap: 4, count: 26))),
     ] {
       var spoiled = copy request
       spoiled.body = request.body.replace(valid, invalid)
@@ -103,10 +105,10 @@ test "case 6: a series has 2 to 26 dates, 1 to 4 weeks apart" {
 
 test "case 6: only a chair can preview or book a series" {
   play(() => {
-    (team, asking) = (trio(), Server.series.preview(march(2), 1, 6, none, Changes {}))
+    (team, asking) = (team_with_kenji(), Server.series.preview(march(2), 1, 6, none, Changes {}))
     for other in [copy team.ben.client, joined("stranger")] {
       expect other.send(asking) fails e and e.kind is :forbidden
-      expect other.send(booking_all_of(team.preview())) fails e and e.kind is :forbidden
+      expect other.send(booking_all_of(team.ana.preview())) fails e and e.kind is :forbidden
     }
 
     expect anonymous().send(asking) fails e and e.kind is :signed_out
@@ -115,10 +117,11 @@ test "case 6: only a chair can preview or book a series" {
 
 test "hours that have begun aren't planned, and nor are dates past the end of the calendar" {
   play(() => {
-    team = trio()
-    expect team.preview(day: 1).dates[0].open_hours.all(hour => hour > 9)
+    team = team_with_kenji()
+    expect team.ana.preview(day: 1).dates[0].open_hours.all(hour => hour > 9)
     wait(48h)
-    expect team.preview().dates[0].fate is :no_open_hour and team.preview().bookings.size == 5
+    expect team.ana.preview().dates[0].fate is :no_open_hour
+      and team.ana.preview().bookings.size == 5
 
     chair = team.ana.client
     (fits, too_late) = (time.Date.of(9999, 12, 24), time.Date.of(9999, 12, 25))
@@ -130,7 +133,7 @@ test "hours that have begun aren't planned, and nor are dates past the end of th
 
 test "a series is for those who were asked for, once each, and needs two of them" {
   play(() => {
-    team = trio()
+    team = team_with_kenji()
     ids: List<Text> = [team.kenji.id, "nobody", team.ben.id, team.kenji.id]
     shown = team.ana.client.send(Server.series.preview(none, 1, 2, ids, Changes {}))
     expect shown.attendees.map(it => it.name) == ["Ben", "Kenji"]
@@ -146,26 +149,26 @@ test "a series is for those who were asked for, once each, and needs two of them
 
 test "case 1: the six are booked as they were shown, and add to no tally" {
   play(() => {
-    team = trio()
+    team = team_with_kenji()
     (six, details) =
-      (team.preview(), Details { title: "Sync", link: "https://a.example", agenda: "Bugs" })
+      (team.ana.preview(), Details { title: "Sync", link: "https://a.example", agenda: "Bugs" })
     ids = team.ana.client.send(booking_all_of(six, details))
-    expect ids.map(id => team.ana.client.send(Server.meetings.one(id)))
-      == six.bookings.map(booking => Meeting {
-        details,
-        booking,
-        booked_by: team.ana.id,
-        series: ids,
-      })
+    expect ids.map(id => team.ana.call(id)) == six.bookings.map(booking => Meeting {
+      details,
+      booking,
+      booked_by: team.ana.id,
+      series: ids,
+    })
 
-    expect team.tallies() == [0, 0, 0] and totals_before(team.preview()) == [13, 10, 14]
+    expect team.ana.tallies() == [0, 0, 0] and totals_before(team.ana.preview()) == [13, 10, 14]
   })
 }
 
 test "case 2: only a chair is sent the total that a suggestion would have left" {
   play(() => {
-    team = trio()
-    second = Server.meetings.one(team.book(team.preview(changes: choosing(9, 14)))[1])
+    team = team_with_kenji()
+    second =
+      Server.meetings.one(team.ana.book_series(team.ana.preview(changes: choosing(9, 14)))[1])
     (anas, bens) = (team.ana.client.send(second).booking, team.ben.client.send(second).booking)
     expect (anas.hour, anas.suggested_hour, anas.suggested_highest) == (14, 20, 5)
     expect bens == Booking { ..anas, suggested_highest: none }
@@ -174,35 +177,36 @@ test "case 2: only a chair is sent the total that a suggestion would have left" 
 
 test "case 4: if a chosen hour is taken, no date is booked" {
   play(() => {
-    team = trio()
-    stale = team.preview(count: 2, changes: choosing(9, 20))
-    _ = team.book_single(9, 20, [team.ben.id, team.kenji.id])
-    expect team.book(stale) fails e and e.message.starts_with("Tue 9 Mar, 20:00 UTC isn't open")
+    team = team_with_kenji()
+    stale = team.ana.preview(count: 2, changes: choosing(9, 20))
+    _ = team.ana.book(9, 20, ids: [team.ben.id, team.kenji.id])
+    expect team.ana.book_series(stale) fails e
+      and e.message.starts_with("Tue 9 Mar, 20:00 UTC isn't open")
 
     // Nor are the other dates booked without it.
-    expect team.book(team.preview(changes: choosing(9, 20))) fails e
+    expect team.ana.book_series(team.ana.preview(changes: choosing(9, 20))) fails e
       and e.message.contains("isn't open")
-    expect team.call_count() == 1
+    expect team.ana.call_count() == 1
   })
 }
 
 test "case 5: two calls can be booked as a series, and one can't" {
   play(() => {
-    team = trio()
+    team = team_with_kenji()
     team.leave_kenji_one_hour()
-    expect team.book(team.preview(day: 9, count: 4)) fails e
+    expect team.ana.book_series(team.ana.preview(day: 9, count: 4)) fails e
       and e.message == "A series needs at least two calls."
-    expect team.book(team.preview(count: 4)).size == 2 and team.call_count() == 2
+    expect team.ana.book_series(team.ana.preview(count: 4)).size == 2 and team.ana.call_count() == 2
   })
 }
 
 test "case 6: what the chair saw is refused once one of its hours is forbidden" {
   play(() => {
-    team = trio()
-    six = team.preview()
+    team = team_with_kenji()
+    six = team.ana.preview()
     team.kenji.rate([5], :forbidden)
-    expect team.book(six) fails e and e.code == "changed_elsewhere"
-    expect team.call_count() == 0 and hours_of(team.preview()) == [6, 21, 13, 5, 15, 4]
+    expect team.ana.book_series(six) fails e and e.code == "changed_elsewhere"
+    expect team.ana.call_count() == 0 and hours_of(team.ana.preview()) == [6, 21, 13, 5, 15, 4]
   })
 }
 
@@ -210,42 +214,43 @@ type Meanwhile = rating | booking | cancellation | absence | suggestion | depart
 
 test "a series is refused if anything that it was planned by has changed" {
   play(() => {
-    team = trio()
-    other = team.ana.client.send(booking_of(team.preview(day: 1).bookings[0]))
+    team = team_with_kenji()
+    other = team.ana.client.send(booking_of(team.ana.preview(day: 1).bookings[0]))
     wait(12h)
-    shown = team.preview(changes: choosing(2, 6))
+    shown = team.ana.preview(changes: choosing(2, 6))
     match each(Meanwhile.all) {
       :rating => team.kenji.rate([15], :slight)
-      :booking => _ = team.book_single(4, 6)
-      :cancellation => team.ana.client.send(Server.meetings.cancel(other))
+      :booking => _ = team.ana.book(4, 6)
+      :cancellation => team.ana.cancel(other)
       :absence => team.ana.client.send(recording_of(other, []))
       :suggestion => team.ana.rate([21], :fine)
       :departure => signed_in("admin").send(Server.people.set_disabled(team.ben.id, true))
       :time_passing => wait(9h)
     }
 
-    count = team.call_count()
-    expect team.book(shown) fails e and (e.code == "changed_elsewhere" or e.kind is :invalid)
-    expect team.call_count() == count
+    count = team.ana.call_count()
+    expect team.ana.book_series(shown) fails e
+      and (e.code == "changed_elsewhere" or e.kind is :invalid)
+    expect team.ana.call_count() == count
   })
 }
 
 test "a change that leaves the calls and the expected totals as they were doesn't stop a booking" {
   play(() => {
-    team = trio()
-    other = team.ana.client.send(booking_of(team.preview(day: 1).bookings[0]))
+    team = team_with_kenji()
+    other = team.ana.client.send(booking_of(team.ana.preview(day: 1).bookings[0]))
     wait(12h)
-    shown = team.preview()
+    shown = team.ana.preview()
     team.ana.client.send(recording_of(other, [team.ana, team.ben, team.kenji]))
     team.ben.rate([0], :forbidden)
-    expect team.book(shown).size == 6
+    expect team.ana.book_series(shown).size == 6
   })
 }
 
 test "a chair can't make up any part of a series" {
   play(() => {
-    team = trio()
-    six = team.preview()
+    team = team_with_kenji()
+    six = team.ana.preview()
     var forged = List.filled(7, six)
     forged[0].bookings[5].seats[2].points = 0
     forged[1].bookings[5].seats[0].tally = 0
@@ -255,25 +260,24 @@ test "a chair can't make up any part of a series" {
     forged[5].bookings.reverse()
     forged[6].bookings[5].seats.truncate(2)
     for shown in forged {
-      expect team.book(shown) fails e and e.code == "changed_elsewhere"
+      expect team.ana.book_series(shown) fails e and e.code == "changed_elsewhere"
     }
 
     seats = six.bookings[0].seats
     for odd in [List<meeting.Seat>(), [seats[0]], seats + [seats[0]]] {
       bookings = six.bookings.map(it => Booking { ..it, seats: odd })
-      expect team.book(Preview { ..six, bookings }) fails e and e.kind is :invalid
+      expect team.ana.book_series(Preview { ..six, bookings }) fails e and e.kind is :invalid
     }
 
-    expect team.call_count() == 0
+    expect team.ana.call_count() == 0
   })
 }
 
 test "when chairs race, one series or the single call is booked, and nothing else" {
   play(() => {
-    team = trio()
-    (chairs, six) = ([copy team.ana.client, signed_in("admin")], booking_all_of(team.preview()))
-    choices = chairs[0].send(Server.planning.plan(march(9), none)).choices
-    single = booking_of(choices.first_where(it => it.hour == 20) else never)
+    team = team_with_kenji()
+    (chairs, six) = ([copy team.ana.client, signed_in("admin")], booking_all_of(team.ana.preview()))
+    single = booking_of(team.ana.offer(9, 20))
     simulate(only: [], () => {
       statuses = tasks.map_index(3, i => {
         if i == 2 {
@@ -284,40 +288,41 @@ test "when chairs race, one series or the single call is booked, and nothing els
       })
 
       expect statuses.count(status => status == 200) == 1 and statuses.all(status => status < 500)
-      expect team.call_count() == if statuses[2] == 200 { 1 } else { 6 }
+      expect team.ana.call_count() == if statuses[2] == 200 { 1 } else { 6 }
     })
   })
 }
 
 test "a crash leaves all of a series or none, and sending it again books it once" {
   play(() => {
-    team = trio()
+    team = team_with_kenji()
     (same_call, booking) =
-      (team.ana.client.with_header("idempotency-key", "k1"), booking_all_of(team.preview()))
+      (team.ana.client.with_header("idempotency-key", "k1"), booking_all_of(team.ana.preview()))
     _ = simulate(() => same_call.post_call(booking))
-    expect team.call_count() is 0 | 6
+    expect team.ana.call_count() is 0 | 6
     ids = same_call.send(booking)
     kill()
     start([])
-    expect same_call.send(booking) == ids and team.call_count() == 6
+    expect same_call.send(booking) == ids and team.ana.call_count() == 6
   })
 }
 
 // ## Afterward
 
-fn stages(team: Trio) -> Text {
+fn stages(team: TeamWithKenji) -> Text {
   team.ben.client.send(Server.meetings.list()).map(it => it.stage.name).join(" ")
 }
 
 test "case 7: each call is recorded or canceled by itself, or canceled with the later ones" {
   play(() => {
-    team = trio()
-    (chair, six) = (team.ana.client, team.preview())
-    ids = team.book(six)
+    team = team_with_kenji()
+    (chair, six) = (team.ana.client, team.ana.preview())
+    ids = team.ana.book_series(six)
     wait(24h * 9)
     chair.send(recording_of(ids[0], [team.ana, team.ben, team.kenji]))
     chair.send(recording_of(ids[1], [team.ana, team.ben]))
-    expect team.tallies() == [3, 5, 0] and stages(team) == "held held booked booked booked booked"
+    expect team.ana.tallies() == [3, 5, 0]
+      and stages(team) == "held held booked booked booked booked"
 
     chair.send(Server.meetings.cancel(ids[4]))
     expect stages(team) == "held held booked booked canceled booked"
@@ -327,15 +332,15 @@ test "case 7: each call is recorded or canceled by itself, or canceled with the 
     saved = ids.map(id => chair.send(Server.meetings.one(id)))
     expect saved.map(it => it.booking) == six.bookings
       and saved[2].place_text(ids[2]) == "Call 3 of 6"
-    expect totals_before(team.preview(day: 17)) == [8, 6, 0]
+    expect totals_before(team.ana.preview(day: 17)) == [8, 6, 0]
   })
 }
 
 test "the rest of a series is only canceled by a chair, from a booked call that hasn't begun" {
   play(() => {
-    team = trio()
-    (chair, ids) = (team.ana.client, team.book(team.preview(count: 3)))
-    single = chair.send(booking_of(chair.send(Server.planning.plan(march(20), none)).choices[0]))
+    team = team_with_kenji()
+    (chair, ids) = (team.ana.client, team.ana.book_series(team.ana.preview(count: 3)))
+    single = chair.send(booking_of(team.ana.offers(20)[0]))
     chair.send(Server.meetings.cancel(ids[1]))
     expect team.ben.client.send(Server.series.cancel_from(ids[0])) fails e and e.kind is :forbidden
 

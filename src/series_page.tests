@@ -1,10 +1,9 @@
 // The scenes that plan a series through the page, and read it back there.
 import test_tabs { BrowserTab, css }
 import server/scenarios { wait }
+import ./helpers/actions { member_at }
+import ./helpers/teams { team_with_kenji }
 import ./main { play }
-import ./meetings
-import ./sample_series { trio }
-import ./sample_team { member_at }
 
 with scenarios, test_tabs
 
@@ -20,7 +19,7 @@ fn totals_shown(tab: BrowserTab) -> Text { tab.texts(css("#totals td:last-child"
 
 test "case 1: the preview has each date's hour, local times and points, and the totals" {
   play(() => {
-    tab = trio().ana.client.open_tab("/plan")
+    tab = team_with_kenji().ana.client.open_tab("/plan")
     tab.click("Plan a series")
     expect tab.count(css("#dates tbody tr")) == 13 and totals_shown(tab) == "28 26 24"
     tab.type("Dates", "26")
@@ -41,7 +40,7 @@ test "case 1: the preview has each date's hour, local times and points, and the 
 
 test "case 2: a chair skips a date, chooses another hour, and undoes each" {
   play(() => {
-    tab = trio().ana.client.open_tab(the_six)
+    tab = team_with_kenji().ana.client.open_tab(the_six)
     tab.click("Skip Tue 9 Mar")
     expect (hours_shown(tab), totals_shown(tab)) == ("6 15 5 15 4", "10 11 10")
     expect tab.texts(css(".why"))[1] == "You skipped this date."
@@ -65,8 +64,8 @@ test "case 2: a chair skips a date, chooses another hour, and undoes each" {
 
 test "case 3: the totals start from the calls that are booked" {
   play(() => {
-    team = trio()
-    _ = team.book_single(3, 6)
+    team = team_with_kenji()
+    _ = team.ana.book(3, 6)
     tab = team.ana.client.open_tab("/plan/series?count=3")
     tab.type("Gap", "2")
     expect hours_shown(tab) == "20 7 15" and totals_shown(tab) == "9 6 10"
@@ -76,7 +75,7 @@ test "case 3: the totals start from the calls that are booked" {
 
 test "case 5: the preview says which dates have no open hour" {
   play(() => {
-    team = trio()
+    team = team_with_kenji()
     team.leave_kenji_one_hour()
     tab = team.ana.client.open_tab("/plan/series?count=4")
     expect hours_shown(tab) == "8 8"
@@ -91,7 +90,7 @@ test "case 5: the preview says which dates have no open hour" {
 
 test "a chair is told if an hour that they chose has closed, and chooses another" {
   play(() => {
-    team = trio()
+    team = team_with_kenji()
     tab = team.ana.client.open_tab(the_six)
     tab.type("Hour on Tue 9 Mar", "14")
     team.kenji.rate([23], :forbidden)
@@ -106,7 +105,7 @@ test "a chair is told if an hour that they chose has closed, and chooses another
 
 test "a series starts from the single planner's date and attendees" {
   play(() => {
-    team = trio()
+    team = team_with_kenji()
     tab = team.ana.client.open_tab("/plan?date=2027-03-09&who={team.ben.id},{team.kenji.id}")
     tab.click("Plan a series")
     expect tab.value("First date in UTC") == "2027-03-09"
@@ -118,7 +117,7 @@ test "a series starts from the single planner's date and attendees" {
 
 test "at 1280 pixels the headings and six attendees fit, and it's plain when there are more" {
   play(() => {
-    team = trio()
+    team = team_with_kenji()
     member_at("Dee", 0).rename("Oluwaseun Adeyemi-Williams")
     member_at("Eli", 0).rename("Kenji")
     _ = member_at("Flo", 0)
@@ -151,7 +150,7 @@ test "at 1280 pixels the headings and six attendees fit, and it's plain when the
 
 test "a chair books what the preview shows, once, whatever the network does" {
   play(() => {
-    team = trio()
+    team = team_with_kenji()
     tab = team.ana.client.open_tab(the_six)
     tab.click("Skip Tue 9 Mar")
     tab.click("Book 5 calls")
@@ -169,20 +168,20 @@ test "a chair books what the preview shows, once, whatever the network does" {
 
 test "case 6: a chair whose series changes as they type is told, and keeps their typing" {
   play(() => {
-    team = trio()
+    team = team_with_kenji()
     tab = team.ana.client.open_tab(the_six)
     tab.click("Book 6 calls")
     tab.type("Title", "Sync")
     team.kenji.rate([5], :forbidden)
     wait(15s)
     tab.click("Book the series")
-    expect tab.has_text(css("dialog"), "Check the preview again.") and team.call_count() == 0
+    expect tab.has_text(css("dialog"), "Check the preview again.") and team.ana.call_count() == 0
     tab.click("Back")
     expect hours_shown(tab) == "6 21 13 5 15 4"
     tab.click("Book 6 calls")
     expect tab.value("Title") == "Sync"
     tab.click("Book the series")
-    expect team.call_count() == 6
+    expect team.ana.call_count() == 6
   })
 }
 
@@ -190,7 +189,7 @@ test "case 6: a chair whose series changes as they type is told, and keeps their
 
 test "case 2: a call's page gives its place, and explains its hour by expected totals" {
   play(() => {
-    team = trio()
+    team = team_with_kenji()
     chairs = team.ana.client.open_tab(the_six)
     chairs.type("Hour on Tue 9 Mar", "14")
     chairs.click("Book 6 calls")
@@ -220,10 +219,10 @@ fn offers_to_cancel_later(tab: BrowserTab, id: Str) -> Bool {
 
 test "case 7: a chair cancels a call and the later ones, which keep their numbers" {
   play(() => {
-    team = trio()
-    ids = team.book(team.preview())
+    team = team_with_kenji()
+    ids = team.ana.book_series(team.ana.preview())
     wait(24h * 9)
-    team.ana.client.send(Server.meetings.cancel(ids[4]))
+    team.ana.cancel(ids[4])
     tab = team.ana.client.open_tab("/")
     for at in [1, 4, 5] { expect not offers_to_cancel_later(tab, ids[at]) }
     expect offers_to_cancel_later(tab, ids[3])

@@ -1,26 +1,26 @@
 import test_tabs { BrowserTab, css }
 import server/scenarios { wait }
 import ./helpers/accounts { joined, signed_in }
+import ./helpers/actions { recording_of }
+import ./helpers/teams { TeamWithChitra, three_continents }
 import ./main { play }
-import ./meetings
 import ./people
 import ./planning
-import ./sample_team { Team, recording_of, three_continents }
 
 with scenarios
 
 // Ana earns 4, 0 and 2, Ben earns 0 and 5, and Chitra earns 2 but misses the calls that were worth
 // 5 and 0 to her. The calls are booked and recorded out of order.
-fn team_with_history() -> Team {
+fn team_with_history() -> TeamWithChitra {
   team = three_continents()
   (third, first, second) =
-    (team.book(2, 4, "Third"), team.book(1, 14, "First"), team.book(1, 18, "Second"))
-  (_, canceled) = (team.book(9, 16, "Still to come"), team.book(1, 13, "Canceled"))
+    (team.ana.book(2, 4, "Third"), team.ana.book(1, 14, "First"), team.ana.book(1, 18, "Second"))
+  (_, canceled) = (team.ana.book(9, 16, "Still to come"), team.ana.book(1, 13, "Canceled"))
   wait(24h)
   team.ana.client.send(recording_of(second, [team.ana]))
   team.ana.client.send(recording_of(third, [team.ana, team.ben]))
   team.ana.client.send(recording_of(first, [team.ana, team.ben, team.chitra]))
-  team.ana.client.send(Server.meetings.cancel(canceled))
+  team.ana.cancel(canceled)
   team
 }
 

@@ -1,11 +1,12 @@
 import test_tabs { BrowserTab, css }
 import server/scenarios { wait }
 import ./helpers/accounts { joined, signed_in }
+import ./helpers/actions { Member, recording_of }
+import ./helpers/teams { team_with_zones, three_continents }
 import ./main { play }
 import ./meetings
 import ./people
 import ./planning
-import ./sample_team { recording_of, team_with_zones, three_continents }
 import ./tallies
 
 with scenarios
@@ -17,7 +18,7 @@ fn offsets_sent_to(name: Str) -> List<Int> {
 test "others are sent my offset at present, and never my zone's name" {
   play(() => {
     sample = team_with_zones()
-    id = sample.book(30, 16)
+    id = sample.ana.book(30, 16)
     expect offsets_sent_to("Chitra") == [-480, 60, 330]
     for other in [copy sample.chitra.client, signed_in("admin")] {
       replies = [
@@ -42,7 +43,7 @@ test "others are sent my offset at present, and never my zone's name" {
 test "a chair records the right one of two Chitras, until Ben takes back his name" with test_tabs {
   play(() => {
     sample = three_continents()
-    id = sample.book(1, 18)
+    id = sample.ana.book(1, 18)
     sample.ben.rename("chitra ")
     wait(10h)
     tab = sample.ana.client.open_tab("/calls/{id}")
@@ -50,7 +51,7 @@ test "a chair records the right one of two Chitras, until Ben takes back his nam
     expect tab.has_text(css("dialog"), "ben@example.com") and tab.is_visible("Ana came")
     tab.click("Chitra (chitra@example.com) came")
     tab.click("Save attendance")
-    expect sample.tallies() == [0, 1, 0]
+    expect sample.ana.tallies() == [0, 1, 0]
 
     sample.ben.rename("Ben")
     wait(5s)
@@ -79,7 +80,7 @@ test "a chair is never shown a shared name without its address" with test_tabs {
   set_time_limit(2m)
   play(() => {
     sample = three_continents()
-    (id, _) = (sample.book(1, 18), sample.book(9, 18))
+    (id, _) = (sample.ana.book(1, 18), sample.ana.book(9, 18))
     wait(10h)
     sample.ana.client.send(recording_of(id, [sample.ben, sample.chitra]))
     sample.chitra.rename("Jo Lee")
@@ -117,7 +118,7 @@ test "names are the same but for capitals and spaces, and only a chair is sent t
   play(() => {
     sample = three_continents()
     newcomer = joined("stranger")
-    sample_team.Member { client: newcomer, id: "" }.rename("Ana")
+    Member { client: newcomer, id: "" }.rename("Ana")
     sample.chitra.rename("Zoë Weiß")
     for (name, is_same) in [
       (" ZOË   WEISS ", true), ("zoë weiß", true), ("ZoëWeiß", false), ("Zoe Weiß", false),
