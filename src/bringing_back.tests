@@ -1,5 +1,4 @@
-// The numbered cases are those of the ticket for bringing back a call. Their mail is tested in
-// notices.tests.
+// Bringing back a call that was canceled. Its mail is tested in notices.tests.
 import calls { Edit }
 import tasks
 import test_tabs { css }
@@ -15,7 +14,7 @@ import ./series
 
 with scenarios
 
-test "case 1: it's the same call, which adds to no tally until it's recorded" {
+test "a call that's brought back is the same call, and adds to no tally until it's recorded" {
   play(() => {
     team = team_with_kenji()
     id = team.book_the_call()
@@ -33,7 +32,7 @@ test "case 1: it's the same call, which adds to no tally until it's recorded" {
   })
 }
 
-test "case 2: it counts toward a series again" {
+test "a call that's brought back counts toward a series again" {
   play(() => {
     team = team_with_kenji()
     id = team.book_the_call()
@@ -46,7 +45,7 @@ test "case 2: it counts toward a series again" {
   })
 }
 
-test "case 4: calls that were canceled together come back one at a time" {
+test "calls that were canceled together come back one at a time" {
   play(() => {
     team = team_with_kenji()
     ids = team.ana.book_series(team.ana.preview())
@@ -63,7 +62,7 @@ test "case 4: calls that were canceled together come back one at a time" {
   })
 }
 
-test "case 5: only a chair can bring a call back, and only before it starts" {
+test "only a chair can bring a call back, and only before it starts" {
   play(() => {
     team = team_with_kenji()
     id = team.book_the_call()
@@ -81,7 +80,7 @@ test "case 5: only a chair can bring a call back, and only before it starts" {
   })
 }
 
-test "case 6: a call that's booked or recorded stays as it is" {
+test "bringing back a call that's booked or recorded changes nothing" {
   play(() => {
     team = team_with_kenji()
     id = team.book_the_call()
@@ -98,7 +97,7 @@ test "case 6: a call that's booked or recorded stays as it is" {
   })
 }
 
-test "it keeps its terms and its booker whatever has changed, and any edit to its details" {
+test "a call comes back with its terms, its booker and any edit, whatever else has changed" {
   play(() => {
     (team, admin) = (team_with_kenji(), signed_in("admin"))
     id = team.book_the_call()
@@ -121,7 +120,7 @@ test "it keeps its terms and its booker whatever has changed, and any edit to it
 
 type Forbidding = by_rating | by_zone | in_part
 
-test "it doesn't come back in an hour that's now forbidden" {
+test "a call doesn't come back in an hour that's now forbidden" {
   play(() => {
     team = team_with_kenji()
     id = team.book_the_call()
@@ -139,7 +138,7 @@ test "it doesn't come back in an hour that's now forbidden" {
   })
 }
 
-test "it doesn't come back while an attendee has another call then" {
+test "a call doesn't come back while an attendee has another call then" {
   play(() => {
     team = team_with_kenji()
     id = team.book_the_call()
@@ -184,8 +183,7 @@ test "when chairs race for one hour, just one call gets it" {
 
 // ## On the page
 
-test "case 1: a chair cancels a call and brings it back, and a member sees it again"
-    with test_tabs {
+test "a chair cancels a call and brings it back, and a member sees it again" with test_tabs {
   play(() => {
     team = team_with_kenji()
     id = team.book_the_call()
@@ -208,7 +206,7 @@ test "case 1: a chair cancels a call and brings it back, and a member sees it ag
   })
 }
 
-test "case 5: it's only offered to a chair, and only until it starts" with test_tabs {
+test "bringing back is only offered to a chair, and only until the call starts" with test_tabs {
   play(() => {
     team = team_with_kenji()
     id = team.book_the_call()

@@ -47,7 +47,7 @@ fn booked(team: TeamWithKenji) -> List<Booking> {
   team.ana.client.send(Server.meetings.list()).map(it => team.ana.call(it.id).booking)
 }
 
-test "case 3: someone who has just been removed isn't booked" {
+test "someone who has just been removed isn't booked" {
   play(() => {
     (team, since) = (team_with_kenji(), checkpoint())
     tab = team.ana.client.open_tab(the_third)
@@ -69,7 +69,7 @@ test "case 3: someone who has just been removed isn't booked" {
   })
 }
 
-test "case 4: a series keeps to a skip or an hour that has just been chosen" {
+test "a series keeps to a skip or an hour that has just been chosen" {
   play(() => {
     (team, is_skipping) = (team_with_kenji(), each(true, false))
     tab = team.ana.client.open_tab(the_six)

@@ -1,7 +1,7 @@
 // Scenes run the real main on a simulated network, disk and clock.
 import test_tabs { BrowserTab, css }
 import server/scenarios
-import ./helpers/accounts { joined }  // so that stet eval has it
+import ./helpers/accounts { joined }                                     // so that stet eval has it
 import ./helpers/teams { busy_team, team_with_kenji, three_continents }  // for stet eval too
 
 // Starts the server and runs a scene. Put any settings that the server needs here, as in "LIMIT=5".

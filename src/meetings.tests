@@ -58,7 +58,7 @@ fn is_in_sight(tab: BrowserTab, target: Str, width: Int) -> Bool {
     and not tab.overflows_horizontally(css("html, :has(> table)"))
 }
 
-test "case 8: a phone shows who came, with their time and points" with test_tabs {
+test "a phone shows who came, with their time and points" with test_tabs {
   play(() => {
     (team, name) = (team_with_kenji(), each("Ben", "Benedikt Maximilian von Hohenberg"))
     team.ben.rename(name)

@@ -183,7 +183,8 @@ fn hours_in_tokyo(ben: TestClient) -> BrowserTab {
   tab
 }
 
-test "case 5: each button replaces what was typed, and that's saved" with test_tabs {
+test "each button for a zone or an offset replaces what was typed, and that's saved"
+    with test_tabs {
   play(() => {
     ben = joined("ben")
     tab = hours_in_tokyo(ben)

@@ -91,7 +91,7 @@ fn only_mail(name: Str, since: Checkpoint) -> OutgoingCall {
   copy since.outgoing_calls("MAIL {name}@example.com")[0]
 }
 
-test "case 1: each attendee of a series gets one mail, with every call in their own time" {
+test "each attendee of a series gets one mail, with every call in their own time" {
   play(() => {
     (team, since) = (team_with_kenji(), checkpoint())
     ids = team.ana.book_series(team.ana.preview())
@@ -118,7 +118,7 @@ test "case 1: each attendee of a series gets one mail, with every call in their 
   })
 }
 
-test "case 6: a series that's refused is mailed to nobody" {
+test "a series that's refused is mailed to nobody" {
   play(() => {
     (team, since) = (team_with_kenji(), checkpoint())
     six = team.ana.preview()
@@ -149,7 +149,7 @@ test "a series' mail that's late leaves out what's over, and doesn't bring back 
   })
 }
 
-test "case 7: canceling the rest sends one mail, for just the calls that it canceled" {
+test "canceling the rest of a series sends one mail, for just the calls that it canceled" {
   play(() => {
     team = team_with_kenji()
     ids = team.ana.book_series(team.ana.preview())
@@ -204,7 +204,7 @@ fn subjects(name: Str, since: Checkpoint) -> List<Text> {
   since.outgoing_calls("MAIL {name}@example.com").map(mail => mail.header("subject"))
 }
 
-test "case 1: each attendee is told that the call is back on, with their own time and points" {
+test "each attendee is told that the call is back on, with their own time and points" {
   play(() => {
     (team, since) = (team_with_kenji(), checkpoint())
     id = team.book_the_call()
@@ -224,7 +224,7 @@ test "case 1: each attendee is told that the call is back on, with their own tim
   })
 }
 
-test "case 3: each calendar file is a newer version of the same event" with test_tabs {
+test "each calendar file is a newer version of the same event" with test_tabs {
   play(() => {
     (team, since) = (team_with_kenji(), checkpoint())
     id = team.book_the_call()
@@ -248,7 +248,7 @@ test "case 3: each calendar file is a newer version of the same event" with test
   })
 }
 
-test "case 4: the mail for a series' call that's back on is for that call alone" {
+test "the mail for a series' call that's back on is for that call alone" {
   play(() => {
     team = team_with_kenji()
     ids = team.ana.book_series(team.ana.preview())
@@ -270,7 +270,7 @@ test "case 4: the mail for a series' call that's back on is for that call alone"
 
 type Obstacle = no_chair | begun | recorded | forbidden | busy
 
-test "cases 5 and 6: a request that's refused is mailed to nobody" {
+test "a refusal to bring a call back is mailed to nobody" {
   play(() => {
     (team, obstacle) = (team_with_kenji(), each(Obstacle.all))
     id = team.book_the_call()
@@ -354,7 +354,7 @@ fn downloaded_sequence(tab: BrowserTab) -> List<Text> {
   lines_with("SEQUENCE:", (tab.downloads().last() else never).text())
 }
 
-test "case 6: a changed link is mailed, and any change raises the sequence number" with test_tabs {
+test "a changed link is mailed, and any change raises the sequence number" with test_tabs {
   play(() => {
     team = team_with_kenji()
     id = team.book_the_call()
@@ -384,7 +384,7 @@ test "case 6: a changed link is mailed, and any change raises the sequence numbe
   })
 }
 
-test "case 7: a link that changes while a call is canceled or over isn't mailed by itself" {
+test "a link that changes while a call is canceled or over isn't mailed by itself" {
   play(() => {
     (team, since) = (team_with_kenji(), checkpoint())
     id = team.book_the_call()

@@ -168,8 +168,7 @@ fn names_on_people(chair: TestClient) -> List<Text> {
   chair.send(Server.people.list()).map(it => copy it.name).sorted()
 }
 
-test "case 1: disabling someone withdraws their open invitations for good"
-    with scenarios, test_tabs {
+test "disabling someone withdraws their open invitations for good" with scenarios, test_tabs {
   play(() => {
     (admin, (bea, _)) = (signed_in("admin"), invited("bea", :admin))
     ended = [invitation_from(bea, "cy", :admin), invitation_from(bea, "dee", :member)]
@@ -189,8 +188,7 @@ test "case 1: disabling someone withdraws their open invitations for good"
   })
 }
 
-test "case 2: lowering someone's role withdraws just what they could no longer send"
-    with scenarios {
+test "lowering someone's role withdraws just what they could no longer send" with scenarios {
   play(() => {
     (admin, (bea, bea_id)) = (signed_in("admin"), invited("bea", :admin))
     (cys, dees) = (invitation_from(bea, "cy", :admin), invitation_from(bea, "dee", :member))

@@ -1,4 +1,5 @@
-// The numbered cases are those of the ticket that added series.
+// Previewing, booking and canceling a series on the server. series_page.tests goes through the
+// page.
 import tasks
 import server/scenarios { anonymous, kill, start, wait }
 import ./helpers/accounts { joined, signed_in }
@@ -20,7 +21,7 @@ fn choosing(day: Int, hour: Hour) -> Changes {
   Changes { chosen: [ChosenHour { date: march(day), hour }] }
 }
 
-test "case 1: the six take turns" {
+test "the attendees of a series take turns at the bad hours" {
   play(() => {
     team = team_with_kenji()
     six = team.ana.preview()
@@ -31,7 +32,7 @@ test "case 1: the six take turns" {
   })
 }
 
-test "case 2: a skip or another hour ranks the later dates again" {
+test "a skip or another hour ranks the later dates again" {
   play(() => {
     team = team_with_kenji()
     skipping = team.ana.preview(changes: Changes { skipped: [march(9)] })
@@ -48,7 +49,7 @@ test "case 2: a skip or another hour ranks the later dates again" {
   })
 }
 
-test "case 3: a booked call counts toward a series, but not toward a single call" {
+test "a booked call counts toward a series, but not toward a single call" {
   play(() => {
     team = team_with_kenji()
     expect team.ana.call(team.ana.book(3, 6)).booking.seats.map(seat => seat.points) == [3, 3, 0]
@@ -60,7 +61,7 @@ test "case 3: a booked call counts toward a series, but not toward a single call
   })
 }
 
-test "case 4: another call takes up its hour" {
+test "a series isn't planned at an hour when an attendee has another call" {
   play(() => {
     team = team_with_kenji()
     other = team.ana.book(9, 20, ids: [team.ben.id, team.kenji.id])
@@ -71,7 +72,7 @@ test "case 4: another call takes up its hour" {
   })
 }
 
-test "case 5: a date with no open hour is left out, and isn't replaced" {
+test "a date with no open hour is left out, and isn't replaced" {
   play(() => {
     team = team_with_kenji()
     team.leave_kenji_one_hour()
@@ -82,7 +83,7 @@ test "case 5: a date with no open hour is left out, and isn't replaced" {
   })
 }
 
-test "case 6: a series has 2 to 26 dates, 1 to 4 weeks apart" {
+test "a series has 2 to 26 dates, 1 to 4 weeks apart" {
   play(() => {
     team = team_with_kenji()
     (valid, invalid) = each(
@@ -103,7 +104,7 @@ test "case 6: a series has 2 to 26 dates, 1 to 4 weeks apart" {
   })
 }
 
-test "case 6: only a chair can preview or book a series" {
+test "only a chair can preview or book a series" {
   play(() => {
     (team, asking) = (team_with_kenji(), Server.series.preview(march(2), 1, 6, none, Changes {}))
     for other in [copy team.ben.client, joined("stranger")] {
@@ -147,7 +148,7 @@ test "a series is for those who were asked for, once each, and needs two of them
 
 // ## Booking
 
-test "case 1: the six are booked as they were shown, and add to no tally" {
+test "a series is booked as it was shown, and adds to no tally" {
   play(() => {
     team = team_with_kenji()
     (six, details) =
@@ -164,7 +165,7 @@ test "case 1: the six are booked as they were shown, and add to no tally" {
   })
 }
 
-test "case 2: only a chair is sent the total that a suggestion would have left" {
+test "only a chair is sent the total that a suggestion would have left" {
   play(() => {
     team = team_with_kenji()
     second =
@@ -175,7 +176,7 @@ test "case 2: only a chair is sent the total that a suggestion would have left" 
   })
 }
 
-test "case 4: if a chosen hour is taken, no date is booked" {
+test "if a chosen hour is taken, no date is booked" {
   play(() => {
     team = team_with_kenji()
     stale = team.ana.preview(count: 2, changes: choosing(9, 20))
@@ -190,7 +191,7 @@ test "case 4: if a chosen hour is taken, no date is booked" {
   })
 }
 
-test "case 5: two calls can be booked as a series, and one can't" {
+test "two calls can be booked as a series, and one can't" {
   play(() => {
     team = team_with_kenji()
     team.leave_kenji_one_hour()
@@ -200,7 +201,7 @@ test "case 5: two calls can be booked as a series, and one can't" {
   })
 }
 
-test "case 6: what the chair saw is refused once one of its hours is forbidden" {
+test "a series is refused once one of the hours that the chair saw is forbidden" {
   play(() => {
     team = team_with_kenji()
     six = team.ana.preview()
@@ -313,7 +314,7 @@ fn stages(team: TeamWithKenji) -> Text {
   team.ben.client.send(Server.meetings.list()).map(it => it.stage.name).join(" ")
 }
 
-test "case 7: each call is recorded or canceled by itself, or canceled with the later ones" {
+test "each call is recorded or canceled by itself, or canceled with the later ones" {
   play(() => {
     team = team_with_kenji()
     (chair, six) = (team.ana.client, team.ana.preview())

@@ -17,7 +17,7 @@ fn hours_shown(tab: BrowserTab) -> Text {
 
 fn totals_shown(tab: BrowserTab) -> Text { tab.texts(css("#totals td:last-child")).join(" ") }
 
-test "case 1: the preview has each date's hour, local times and points, and the totals" {
+test "the preview has each date's hour, local times and points, and the totals" {
   play(() => {
     tab = team_with_kenji().ana.client.open_tab("/plan")
     tab.click("Plan a series")
@@ -38,7 +38,7 @@ test "case 1: the preview has each date's hour, local times and points, and the 
   })
 }
 
-test "case 2: a chair skips a date, chooses another hour, and undoes each" {
+test "a chair skips a date, chooses another hour, and undoes each" {
   play(() => {
     tab = team_with_kenji().ana.client.open_tab(the_six)
     tab.click("Skip Tue 9 Mar")
@@ -62,7 +62,7 @@ test "case 2: a chair skips a date, chooses another hour, and undoes each" {
   })
 }
 
-test "case 3: the totals start from the calls that are booked" {
+test "the expected totals start from the calls that are booked" {
   play(() => {
     team = team_with_kenji()
     _ = team.ana.book(3, 6)
@@ -73,7 +73,7 @@ test "case 3: the totals start from the calls that are booked" {
   })
 }
 
-test "case 5: the preview says which dates have no open hour" {
+test "the preview says which dates have no open hour" {
   play(() => {
     team = team_with_kenji()
     team.leave_kenji_one_hour()
@@ -166,7 +166,7 @@ test "a chair books what the preview shows, once, whatever the network does" {
   })
 }
 
-test "case 6: a chair whose series changes as they type is told, and keeps their typing" {
+test "a chair whose series changes as they type is told, and keeps their typing" {
   play(() => {
     team = team_with_kenji()
     tab = team.ana.client.open_tab(the_six)
@@ -187,7 +187,7 @@ test "case 6: a chair whose series changes as they type is told, and keeps their
 
 // ## A call's page
 
-test "case 2: a call's page gives its place, and explains its hour by expected totals" {
+test "a call's page gives its place, and explains its hour by expected totals" {
   play(() => {
     team = team_with_kenji()
     chairs = team.ana.client.open_tab(the_six)
@@ -217,7 +217,7 @@ fn offers_to_cancel_later(tab: BrowserTab, id: Str) -> Bool {
   tab.is_visible("Cancel this and all later calls")
 }
 
-test "case 7: a chair cancels a call and the later ones, which keep their numbers" {
+test "a chair cancels a call and the later ones, which keep their numbers" {
   play(() => {
     team = team_with_kenji()
     ids = team.ana.book_series(team.ana.preview())
