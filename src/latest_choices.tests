@@ -5,6 +5,7 @@ import ../share/clock
 import ../share/hours { Hour }
 import ../share/meeting { Booking }
 import ./helpers/actions { march }
+import ./helpers/screens { the_six }
 import ./helpers/teams { TeamWithKenji, team_with_kenji }
 import ./main { play }
 import ./meetings
@@ -14,7 +15,6 @@ import ./series { Changes, ChosenHour }
 with scenarios, test_tabs
 
 const the_third = "/plan?date=2027-03-03"
-const the_six = "/plan/series?first=2027-03-02&count=6"
 
 fn delay_next_plan(tab: BrowserTab) {
   route = if tab.address().starts_with("/plan/series") { "series/preview" } else { "planning/plan" }

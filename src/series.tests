@@ -1,5 +1,4 @@
-// Previewing, booking and canceling a series on the server. series_page.tests goes through the
-// page.
+// Previewing, booking and canceling a series. series_page.tests does so through the page.
 import tasks
 import server/scenarios { anonymous, kill, start, wait }
 import ./helpers/accounts { joined, signed_in }

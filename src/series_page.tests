@@ -2,12 +2,12 @@
 import test_tabs { BrowserTab, css }
 import server/scenarios { wait }
 import ./helpers/actions { member_at }
+import ./helpers/screens { the_six }
 import ./helpers/teams { team_with_kenji }
 import ./main { play }
 
 with scenarios, test_tabs
 
-const the_six = "/plan/series?first=2027-03-02&count=6"
 
 // The hour of each date that has a call.
 fn hours_shown(tab: BrowserTab) -> Text {
