@@ -4,7 +4,7 @@ import server/scenarios { anonymous, wait }
 import ./helpers/accounts { joined, signed_in }
 import ./helpers/actions { member_at, recording_of }
 import ./helpers/screens { table_column }
-import ./helpers/teams { TeamWithChitra, team_with_kenji, three_continents }
+import ./helpers/teams { TeamWithChitra, three_continents }
 import ./main { play }
 import ./meetings { Stage }
 import ./team
@@ -128,28 +128,6 @@ test "every member has a call's link until it's canceled, or is both over and re
 
 // ## Narrow screens
 
-test "a phone shows the whole of each attendee's local time" with test_tabs {
-  play(() => {
-    team = three_continents()
-    team.ben.rename("Benedikt Maximilian von Hohenberg")
-    id = team.ana.book(10, 16)
-    if each(false, true) {
-      wait(24h * 10)
-      team.ana.client.send(recording_of(id, [team.ana]))
-    }
-
-    tab = team.ana.client.open_tab("/calls/{id}")
-    for width in [390, 320] {
-      tab.resize(width, 800)
-      for local in ["08:00", "17:00", "21:30"] {
-        cell = css("td", text: "Wed 10 Mar, {local}")
-        box = tab.bounding_box(cell)
-        expect not tab.overflows_horizontally(cell) and box.x + box.width <= F64(width)
-      }
-    }
-  })
-}
-
 // It's between the screen's edges, and neither the page nor the table's box scrolls sideways.
 fn is_in_sight(tab: BrowserTab, target: Str, width: Int) -> Bool {
   boxes = tab.bounding_boxes(target)
@@ -158,48 +136,37 @@ fn is_in_sight(tab: BrowserTab, target: Str, width: Int) -> Bool {
     and not tab.overflows_horizontally(css("html, :has(> table)"))
 }
 
-test "a phone shows who came, with their time and points" with test_tabs {
-  play(() => {
-    (team, name) = (team_with_kenji(), each("Ben", "Benedikt Maximilian von Hohenberg"))
-    team.ben.rename(name)
-    id = team.book_the_call()
-    wait(72h)
-    team.ana.client.send(recording_of(id, [team.ana, team.kenji]))
-    tab = team.ben.client.open_tab("/calls/{id}")
-    for width in [320, 390, 430] {
-      tab.resize(width, 800)
-      expect tab.texts(css("tbody .name")) == ["Ana", name, "Kenji"]
-      expect table_column(tab, 2) == ["Tue 2 Mar, 22:00", "Wed 3 Mar, 07:00", "Wed 3 Mar, 15:00"]
-      expect table_column(tab, 3) == ["3", "3", "0"]
-      expect table_column(tab, 4) == ["Came", "Missed", "Came"]
-      expect is_in_sight(tab, css("tbody :is(td, .name, .swatch, .status)"), width)
-    }
-  })
-}
-
-// The chair has the name herself, so it's also in the bar and in "booked by". She shares it, and so
-// sees an address beside it.
-test "all of a call's attendees can be read at any width, whatever their names" with test_tabs {
+// The chair and a member both have the name, so it's also in their bars and in "booked by". The
+// chair sees an address beside it, and the member doesn't.
+test "each attendee's name, time, points and attendance can be read at any width" with test_tabs {
   set_time_limit(2m)
   play(() => {
-    team = three_continents()
-    name = each("Bo", "Benedikt Maximilian von Hohenberg", "W".repeat(100))
-    team.ana.rename(name)
-    member_at("a.rather.long.address.for.a.namesake", 0).rename(name)
+    (team, namesake) = (three_continents(), member_at("a.rather.long.address.for.a.namesake", 0))
+    (name, is_recorded) =
+      (each("Bo", "Benedikt Maximilian von Hohenberg", "W".repeat(100)), each(false, true))
+    for member in [team.ana, namesake] { member.rename(name) }
     id = team.ana.book(10, 16)
-    if each(false, true) {
+    if is_recorded {
       wait(24h * 10)
-      team.ana.client.send(recording_of(id, [team.ana]))
+      team.ana.client.send(recording_of(id, [team.ana, team.chitra]))
     }
 
-    tab = team.ana.client.open_tab("/calls/{id}")
-    for width in [320, 360, 480, 600, 768, 769, 800, 900, 1024, 1280] {
-      tab.resize(width, 800)
-      expect tab.count(css("tbody .name")) == 4
-      expect is_in_sight(tab, css("tbody :is(td, .name, small, .swatch, .status)"), width)
+    for reader in [team.ana, namesake] {
+      tab = reader.client.open_tab("/calls/{id}")
+      for width in [320, 360, 390, 430, 480, 600, 768, 769, 800, 900, 1024, 1280] {
+        tab.resize(width, 800)
+        expect tab.texts(css("tbody .name")) == [name, name, "Ben", "Chitra"]
+        expect table_column(tab, 2)
+          == ["08:00", "16:00", "17:00", "21:30"].map(local => "Wed 10 Mar, {local}")
+        expect table_column(tab, 3) == ["1", "0", "0", "3"]
+        if is_recorded {
+          expect table_column(tab, 4) == ["Came", "Missed", "Missed", "Came"]
+        }
 
-      expect not tab.overflows_horizontally(css("tbody :is(td, .name, small, .status)"))
-      expect tab.bounding_boxes(css("tbody .name")).all(it => it.width >= 16.0)
+        expect is_in_sight(tab, css("tbody :is(td, .name, small, .swatch, .status)"), width)
+        expect not tab.overflows_horizontally(css("tbody :is(td, .name, small, .status)"))
+        expect tab.bounding_boxes(css("tbody .name")).all(it => it.width >= 16.0)
+      }
     }
   })
 }
