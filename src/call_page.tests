@@ -4,7 +4,7 @@ import server/scenarios { anonymous, wait }
 import ./helpers/accounts { joined, signed_in }
 import ./helpers/actions { member_at, recording_of }
 import ./helpers/screens { table_column }
-import ./helpers/teams { TeamWithChitra, three_continents }
+import ./helpers/teams { TeamWithChitra, team_with_kenji, three_continents }
 import ./main { play }
 import ./meetings { Stage }
 import ./team
@@ -123,6 +123,22 @@ test "every member has a call's link until it's canceled, or is both over and re
 
     is_on = stage is not :canceled and minutes_in < 60
     expect team.ben.client.open_tab("/").is_visible("Happening now") == is_on
+  })
+}
+
+test "once an unrecorded call is over, its points wait for a chair, and it can still be joined"
+    with test_tabs {
+  play(() => {
+    team = team_with_kenji()
+    id = team.book_the_call()
+    wait(45h + 30m)
+    tab = team.ben.client.open_tab("/calls/{id}")
+    expect tab.is_visible("It adds 3 points to your tally if you come.")
+    expect tab.is_visible("Join the call") and tab.is_visible("Add to my calendar")
+
+    wait(35m)
+    expect tab.is_visible("It adds 3 points to your tally once a chair records that you came.")
+    expect tab.is_visible("Join the call") and not tab.is_visible("Add to my calendar")
   })
 }
 

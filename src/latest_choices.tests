@@ -5,7 +5,7 @@ import ../share/clock
 import ../share/hours { Hour }
 import ../share/meeting { Booking }
 import ./helpers/actions { march }
-import ./helpers/screens { the_six }
+import ./helpers/screens { the_six, the_third }
 import ./helpers/teams { TeamWithKenji, team_with_kenji }
 import ./main { play }
 import ./meetings
@@ -13,8 +13,6 @@ import ./planning
 import ./series { Changes, ChosenHour }
 
 with scenarios, test_tabs
-
-const the_third = "/plan?date=2027-03-03"
 
 fn delay_next_plan(tab: BrowserTab) {
   route = if tab.address().starts_with("/plan/series") { "series/preview" } else { "planning/plan" }
@@ -123,6 +121,15 @@ test "going Back to other choices doesn't leave the old ones to be booked" {
     tab.back()
     confirm_if_asked(tab)
     expect team.ana.call_count() == 0 and tab.is_enabled("Book 00:00 UTC")
+  })
+}
+
+test "going Back to another hour closes the dialog" {
+  play(() => {
+    tab = team_with_kenji().ana.client.open_tab("/plan?hour=7")
+    for label in ["Plan", "Book 06:00 UTC"] { tab.click(label) }
+    tab.back()
+    expect tab.count(css("dialog")) == 0 and tab.is_enabled("Book 07:00 UTC")
   })
 }
 

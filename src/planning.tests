@@ -4,7 +4,8 @@ import test_tabs { BrowserTab, css, open_blank_tab }
 import server/scenarios { anonymous, kill, start, wait }
 import ./helpers/accounts { invited, joined, sign_in_by_form, signed_in }
 import ./helpers/actions { booking_of, march, member_at }
-import ./helpers/teams { TeamWithChitra, team_with_zones, three_continents }
+import ./helpers/screens { the_third }
+import ./helpers/teams { TeamWithChitra, team_with_kenji, team_with_zones, three_continents }
 import ./main { play }
 import ./meetings
 import ./my_hours { HoursForm }
@@ -190,6 +191,18 @@ test "a chair reads why an hour is suggested, and books it" with test_tabs {
 
     tab.click("Plan")
     expect tab.has_text(css(".booked"), "until they're held: Ana 1, Chitra 3.")
+  })
+}
+
+test "if just one hour is open, the planner says so" with test_tabs {
+  play(() => {
+    team = team_with_kenji()
+    team.leave_kenji_one_hour()
+    tab = team.ana.client.open_tab(the_third)
+    expect tab.is_visible("Suggested hour") and tab.is_visible("Wed 3 Mar, 08:00 UTC")
+    expect tab.texts(css(".effects .sum")) == ["0 + 5 = 5", "0 + 0 = 0", "0 + 0 = 0"]
+    expect tab.texts(css(".reasons li"))
+      == ["It leaves the highest tally at 5 (Ana).", "No other hour is open."]
   })
 }
 
