@@ -24,6 +24,31 @@ fn newest_mail(name: Str, since: Checkpoint) -> Text {
   copy last_as_reply(since.outgoing_calls("MAIL {name}@example.com")).body
 }
 
+fn lines_with(prefix: Str, text: Str) -> List<Text> {
+  text.lines().filter_map(line => Text(try line.strip_prefix(prefix)))
+}
+
+// The value that each event in the mail's only calendar file has for this property.
+fn events(mail: OutgoingCall, property: Str) -> List<Text> {
+  expect lines_with("attachment;", mail.body).size == 1
+  expect lines_with("BEGIN:VCALENDAR", mail.body).size == 1
+  lines_with("{property}:", mail.body)
+}
+
+fn only_mail(name: Str, since: Checkpoint) -> OutgoingCall {
+  expect mail_count(name, since) == 1
+  copy since.outgoing_calls("MAIL {name}@example.com")[0]
+}
+
+fn subjects(name: Str, since: Checkpoint) -> List<Text> {
+  since.outgoing_calls("MAIL {name}@example.com").map(mail => mail.header("subject"))
+}
+
+// All that a mail says, without its calendar file.
+fn words_of(mail: OutgoingCall) -> Text { Text(mail.body.cut_text("\nattachment;").0) }
+
+// ## One call
+
 test "each attendee is mailed their own time and points, and nobody else is" {
   play(() => {
     team = three_continents()
@@ -73,22 +98,87 @@ test "nobody is mailed about canceling a call that's already over" {
   })
 }
 
+test "if a call is canceled before its booking is mailed, both mails say that it's canceled" {
+  play(() => {
+    team = team_with_kenji()
+    set_peer("smtp", :down)
+    id = team.book_the_call()
+    team.ana.cancel(id)
+    wait(1m)
+    since = checkpoint()
+    set_peer("smtp", :ok)
+    wait(20m)
+    expect subjects("ben", since) == ["Canceled: Sync", "Canceled: Sync"]
+    for mail in since.outgoing_calls("MAIL ben@example.com") {
+      expect mail.body.contains("The call on Wed 3 Mar 2027, 07:00 (UTC+01:00) has been canceled.")
+      expect events(mail, "STATUS") == ["CANCELLED"] and events(mail, "SEQUENCE") == ["1"]
+    }
+  })
+}
+
+test "each kind of mail about one call has its own words, and ends with the call's page" {
+  play(() => {
+    (team, since) = (team_with_kenji(), checkpoint())
+    id = team.book_the_call()
+    for link in [Room.second.link, Room.no_room.link, Room.first.link] {
+      wait(1m)
+      change_details(team, id, (edit it) => { it.link = link })
+    }
+
+    wait(1m)
+    team.ana.cancel(id)
+    wait(1m)
+    team.ana.bring_back(id)
+    wait(1m)
+    when = "Wed 3 Mar 2027, 07:00 (UTC+01:00)"
+    sentences: List<Text> = [
+      "You have a call on {when}. It adds 3 points to your tally if you come.",
+      "The link has changed for the call on {when}. Join at https://meet.example/new",
+      "The link has been removed from the call on {when}.",
+      "A link has been added to the call on {when}. Join at https://meet.example/abc",
+      "The call on {when} has been canceled.",
+      "The call is back on, for {when}. It adds 3 points to your tally if you come.",
+    ]
+    expect since.outgoing_calls("MAIL ben@example.com").map(words_of)
+      == sentences.map(it => "{it}\n\nhttps://app.example/calls/{id}\n")
+  })
+}
+
 // ## A series
 
-fn lines_with(prefix: Str, text: Str) -> List<Text> {
-  text.lines().filter_map(line => Text(try line.strip_prefix(prefix)))
-}
+test "a series that's booked on the page is mailed with its details, and so is its cancellation"
+    with test_tabs {
+  play(() => {
+    (team, since) = (team_with_kenji(), checkpoint())
+    tab = team.ana.client.open_tab("/plan/series?first=2027-03-02&count=2")
+    tab.click("Book 2 calls")
+    expect tab.is_visible("Book 2 calls, at these times in UTC")
+    tab.type("Title", "Sync")
+    tab.type("Link to join (optional)", "https://meet.example/abc")
+    tab.type("Agenda (optional)", "Bugs")
+    tab.click("Book the series")
+    wait(1m)
+    (mail, listed) = (only_mail("ben", since), team.ben.client.send(Server.meetings.list()))
+    expect mail.header("subject") == "Booked: Sync (2 calls)"
+    expect events(mail, "LOCATION") == List.filled(2, "https://meet.example/abc")
+    expect events(mail, "DESCRIPTION") == ["Bugs", "Bugs"]
+    expect words_of(mail) == """
+      You have a series of calls. Each adds its points to your tally if you come.
 
-// The value that each event in the mail's only calendar file has for this property.
-fn events(mail: OutgoingCall, property: Str) -> List<Text> {
-  expect lines_with("attachment;", mail.body).size == 1
-  expect lines_with("BEGIN:VCALENDAR", mail.body).size == 1
-  lines_with("{property}:", mail.body)
-}
+      Call 1 of 2: Tue 2 Mar 2027, 07:00 (UTC+01:00), 3 points
+      https://app.example/calls/{listed[0].id}
 
-fn only_mail(name: Str, since: Checkpoint) -> OutgoingCall {
-  expect mail_count(name, since) == 1
-  copy since.outgoing_calls("MAIL {name}@example.com")[0]
+      Call 2 of 2: Tue 9 Mar 2027, 21:00 (UTC+01:00), 2 points
+      https://app.example/calls/{listed[1].id}
+
+      """
+
+    later = checkpoint()
+    team.ana.client.send(Server.series.cancel_from(listed[0].id))
+    wait(1m)
+    expect words_of(only_mail("ben", later))
+      .starts_with("These calls have been canceled.\n\nCall 1 of 2: ")
+  })
 }
 
 test "each attendee of a series gets one mail, with every call in their own time" {
@@ -199,10 +289,6 @@ test "when chairs cancel parts of a series at once, each call's cancellation is 
 }
 
 // ## Bringing a call back
-
-fn subjects(name: Str, since: Checkpoint) -> List<Text> {
-  since.outgoing_calls("MAIL {name}@example.com").map(mail => mail.header("subject"))
-}
 
 test "each attendee is told that the call is back on, with their own time and points" {
   play(() => {
@@ -526,6 +612,26 @@ test "a late mail about a link says how things stand, and isn't sent if the call
       :link_removed => "Link removed: Sync, Link removed: Sync"
       :canceled => "Canceled: Sync"
       :over => ""
+    }
+  })
+}
+
+test "if a link is removed and another added before either is mailed, both mails give the new one" {
+  play(() => {
+    team = team_with_kenji()
+    id = team.book_the_call()
+    wait(1m)
+    set_peer("smtp", :down)
+    change_details(team, id, (edit it) => { it.link = none })
+    change_details(team, id, (edit it) => { it.link = new_link })
+    wait(1m)
+    since = checkpoint()
+    set_peer("smtp", :ok)
+    wait(20m)
+    expect subjects("ben", since).sorted() == ["Link added: Sync", "Link changed: Sync"]
+    for mail in since.outgoing_calls("MAIL ben@example.com") {
+      expect mail.body.contains("Join at https://meet.example/new")
+      expect events(mail, "LOCATION") == [new_link] and events(mail, "SEQUENCE") == ["2"]
     }
   })
 }
