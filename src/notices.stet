@@ -8,7 +8,7 @@ import server/jobs
 import server/mail
 import ../share/calendar_file
 import ../share/clock
-import ../share/meeting { Booking, Meeting, Status }
+import ../share/meeting { Booking, Meeting, Seat }
 import ./access
 import ./mail_settings { Mailer }
 import ./state { database }
@@ -51,27 +51,27 @@ pub fn send_all() {
 
 fn send(mailer: Mailer, site_url: Href, notice: Notice) {
   (db, now) = (database.state(), Clock.now())
-  listed = ([copy notice.meeting_id] + notice.later_ids).filter_map(id => {
+  not_over = ([copy notice.meeting_id] + notice.later_ids).filter_map(id => {
     call = try access.meeting_to_mail(db, notice.person_id, id)
-    is_wanted = now < call.booking.ends() and still_lists(notice.news, call.status)
-    if is_wanted { (copy id, call) } else { none }
+    if now < call.booking.ends() { (copy id, call) } else { none }
   })
 
-  if listed.is_empty() { return }
+  if not_over.is_empty() { return }
+  to = Recipient { person_id: notice.person_id, site_url }
+  letter = letter_for(notice.news, to, not_over) else return
   email = database.members().get(notice.person_id)?.name else return
-
   address =
     smtp.Address.parse_international(email) else fail jobs.give_up(error.other("bad address"))
   message = smtp.Mail {
     sender: smtp.Mailbox { name: "Fair Hours", address: mailer.sender },
     to: [smtp.Mailbox { name: "", address }],
-    subject: subject_of(notice.news, listed),
-    text: text_of(notice.news, listed, notice.person_id, site_url),
+    subject: letter.subject(),
+    text: letter.text,
     attachments: [
       smtp.Attachment {
         name: calendar_file.file_name,
         media_type: "text/calendar",
-        bytes: calendar_file.write(listed, now).into_bytes(),
+        bytes: calendar_file.write(letter.listed, now).into_bytes(),
       },
     ],
   }
@@ -79,68 +79,110 @@ fn send(mailer: Mailer, site_url: Href, notice: Notice) {
   jobs.require_sent(mail.try_send_smtp(mailer.relay, "", message))
 }
 
-// A late mail leaves out news that has been undone, since the change that undid it has a mail of
-// its own. A booking's says what has been canceled instead.
-table still_lists(news: News, status: Status) -> Bool {
-  :booked   | _         => true
-  :canceled | :canceled => true
-  :canceled | _         => false
-  _         | :canceled => false
-  _         | _         => true
+// ## What each mail says
+// Each is given its calls as they are when it's sent, which may be long after its news. It returns
+// none if that news has been undone, since the change that undid it has a mail of its own.
+
+// One or more calls, each with its id.
+type Listed = List<(Text, Meeting)>
+
+// `listed` has the calls that it's about, which go in its calendar file.
+data Letter { heading: Text, text: Text, listed: Listed }
+
+fn Letter.subject(self) -> Text {
+  (_, first) = @listed[0]
+  count = if @listed.size == 1 { "" } else { " ({@listed.size} calls)" }
+  "{@heading}: {first.details.title}{count}"
 }
 
-// How the subject and the text begin, for a call that isn't canceled. A mail about a link goes by
-// whether the call has one when it's sent.
-table wording(news: News, has_link: Bool) -> (Str, Str) {
-  :booked or :canceled | _     => ("Booked", "You have a call on")
-  :back_on             | _     => ("Back on", "The call is back on, for")
-  _                    | false => ("Link removed", "The link has been removed from the call on")
-  :link_added          | true  => ("Link added", "A link has been added to the call on")
-  :link_changed        | true  => ("Link changed", "The link has changed for the call on")
-}
-
-fn are_all_canceled(listed: [(Text, Meeting)]) -> Bool {
-  listed.all(((_, call)) => call.status is :canceled)
-}
-
-fn subject_of(news: News, listed: [(Text, Meeting)]) -> Text {
-  (title, link) = (listed[0].1.details.title, listed[0].1.details.link)
-  state = if are_all_canceled(listed) { "Canceled" } else { wording(news, link is not none).0 }
-  if listed.size == 1 { "{state}: {title}" } else { "{state}: {title} ({listed.size} calls)" }
-}
-
-fn text_of(news: News, listed: [(Text, Meeting)], person_id: Str, site_url: Href) -> Text {
-  if listed is [(id, call)] {
-    (when, cost) = time_and_cost(call.booking, person_id)
-    link = "{site_url}/calls/{id}"
-    if call.status is :canceled { return "The call on {when} has been canceled.\n\n{link}\n" }
-    opening: Text = "{wording(news, call.details.link is not none).1} {when}"
-    if news is :link_added | :link_changed {
-      where_to_join = call.details.link.map(room => " Join at {room}") else ""
-      return "{opening}.{where_to_join}\n\n{link}\n"
-    }
-
-    return "{opening}. It adds {cost} to your tally if you come.\n\n{link}\n"
+fn letter_for(news: News, to: Recipient, take listed: Listed) -> Letter? {
+  match news {
+    :booked => booking_letter(to, listed)
+    :canceled => cancellation_letter(to, listed)
+    :back_on => back_on_letter(to, listed)
+    :link_added => link_letter(to, listed, was_added: true)
+    :link_changed => link_letter(to, listed, was_added: false)
   }
+}
 
-  var text: Text = if are_all_canceled(listed) {
-    "These calls have been canceled.\n"
+// This one is always sent, and says which of its calls have been canceled since. A job from before
+// `news` was saved comes here even if it was for a cancellation.
+fn booking_letter(to: Recipient, take listed: Listed) -> Letter? {
+  if listed.all(((_, call)) => call.status is :canceled) { return cancellation_letter(to, listed) }
+
+  text = if listed is [(id, call)] {
+    to.about_one(id, "You have a call on {to.time_of(call)}. {to.what_it_adds(call)}")
   } else {
-    "You have a series of calls. Each adds its points to your tally if you come.\n"
+    opening = "You have a series of calls. Each adds its points to your tally if you come."
+    to.about_several(listed, opening)
   }
 
+  Letter { heading: "Booked", text, listed }
+}
+
+fn cancellation_letter(to: Recipient, take listed: Listed) -> Letter? {
+  listed.retain(((_, call)) => call.status is :canceled)
+  text = match listed {
+    [] => return none
+    [(id, call)] => to.about_one(id, "The call on {to.time_of(call)} has been canceled.")
+    else => to.about_several(listed, "These calls have been canceled.")
+  }
+
+  Letter { heading: "Canceled", text, listed }
+}
+
+fn back_on_letter(to: Recipient, take listed: Listed) -> Letter? {
+  [(id, call)] = listed else panic("calls come back one at a time")
+  if call.status is :canceled { return none }
+  words = "The call is back on, for {to.time_of(call)}. {to.what_it_adds(call)}"
+  Letter { heading: "Back on", text: to.about_one(id, words), listed }
+}
+
+// It gives the link as it is now, whatever the change was.
+fn link_letter(to: Recipient, take listed: Listed, was_added: Bool) -> Letter? {
+  [(id, call)] = listed else panic("links are changed one at a time")
+  if call.status is :canceled { return none }
+  when = to.time_of(call)
+  (heading, words): (Text, Text) = match call.details.link {
+    none => ("Link removed", "The link has been removed from the call on {when}.")
+    some(link) if was_added =>
+      ("Link added", "A link has been added to the call on {when}. Join at {link}")
+    some(link) => ("Link changed", "The link has changed for the call on {when}. Join at {link}")
+  }
+
+  Letter { heading, text: to.about_one(id, words), listed }
+}
+
+// ## Writing for one attendee
+
+data Recipient { person_id: Text, site_url: Href }
+
+fn Recipient.about_one(self, id: Str, words: Str) -> Text { "{words}\n\n{@site_url}/calls/{id}\n" }
+
+fn Recipient.about_several(self, listed: Listed, opening: Str) -> Text {
+  var text: Text = "{opening}\n"
   for (id, call) in listed {
-    (when, cost) = time_and_cost(call.booking, person_id)
     place = call.place_text(id) else panic("only a series' calls share a mail")
-    text.add("\n{place}: {when}, {if call.status is :canceled { "canceled" } else { cost }}\n")
-    text.add("{site_url}/calls/{id}\n")
+    cost = if call.status is :canceled { "canceled" } else { @points_for(call) }
+    text.add("\n{place}: {@time_of(call)}, {cost}\n{@site_url}/calls/{id}\n")
   }
 
   text
 }
 
-fn time_and_cost(booking: Booking, person_id: Str) -> (Text, Text) {
-  seat = booking.seat_of(person_id) else panic("only attendees are mailed")
-  when = "{clock.full_text(booking.starts(), seat.offset)} ({clock.offset_text(seat.offset)})"
-  (when, Int(seat.points).with_noun("point", "points"))
+fn Recipient.time_of(self, call: Meeting) -> Text {
+  offset = @seat_in(call).offset
+  "{clock.full_text(call.booking.starts(), offset)} ({clock.offset_text(offset)})"
+}
+
+fn Recipient.what_it_adds(self, call: Meeting) -> Text {
+  "It adds {@points_for(call)} to your tally if you come."
+}
+
+fn Recipient.points_for(self, call: Meeting) -> Text {
+  Int(@seat_in(call).points).with_noun("point", "points")
+}
+
+fn Recipient.seat_in(self, call: Meeting) -> read Seat {
+  call.booking.seat_of(@person_id) else panic("only attendees are mailed")
 }
