@@ -1,4 +1,5 @@
 // Ranks the hours of a day for a call. It works on plain values, and knows nothing of the store.
+// Each date of a series is ranked here too, and then every "tally" below is an expected total.
 import time
 import ../share/hours { Hour, Hours, Points }
 import ../share/meeting
@@ -26,7 +27,8 @@ pub spec fn are_local_hours(local: LocalHours, rated: Hours, date: time.Date) ->
   }
 }
 
-// `busy` has the UTC hours of that day at which they already have a call.
+// `tally` is what they're ranked by: their tally for a single call, and in a series their expected
+// total before this date. `busy` has the UTC hours of that day at which they already have a call.
 pub data Attendee { id: Text, hours: LocalHours, tally: Int, busy: List<Hour> = [] }
 
 // The hours before `first_hour` have already begun.

@@ -4,9 +4,9 @@ import server/backend { Staff, Tx, User }
 import ../share/hours { Hours }
 import ../share/meeting { Details, Meeting, Seat, Status }
 import ./access
+import ./availability
 import ./facts
 import ./notices { News }
-import ./planning
 import ./state { State }
 
 // A line in the list of calls. `my_seat` is none if the user isn't one of its attendees.
@@ -181,7 +181,7 @@ export mutation bring_back(chair: Staff, edit db: State, edit tx: Tx, id: Text) 
   }
 
   if tx.now >= saved.booking.starts() { fail calls.invalid("This call has already begun.") }
-  planning.check_can_still_come(db, chair, tx.members, saved.booking)
+  availability.check_can_still_come(db, chair, tx.members, saved.booking)
 
   notices.queue(edit tx, :back_on, id, saved.booking)
   times_brought_back = saved.times_brought_back + 1

@@ -2,6 +2,7 @@ import calls { Edit }
 import tasks
 import test_tabs { BrowserTab, css, open_blank_tab }
 import server/scenarios { anonymous, kill, start, wait }
+import ../share/hours { Points }
 import ./helpers/accounts { invited, joined, sign_in_by_form, signed_in }
 import ./helpers/actions { booking_of, march, member_at }
 import ./helpers/screens { the_third }

@@ -6,12 +6,12 @@ import ../share/clock
 import ../share/hours { Hour }
 import ../share/meeting { Booking, Details, Meeting }
 import ./access
+import ./availability { Candidate }
 import ./facts
 import ./meeting_rules
 import ./notices
-import ./planning { Candidate }
 import ./state { State }
-import ./turns { allows, day_number_of, expected_totals, follows, plan_dates }
+import ./turns { allows, day_number_of, follows, plan_dates }
 
 pub type Weeks = Int where 1 <= it <= 4, "Choose a gap of 1 to 4 weeks."
 pub type DateCount = Int where 2 <= it <= 26, "Choose 2 to 26 dates."
@@ -108,9 +108,9 @@ export query preview(
 
   outline = Outline { first: first else time.date(now + 24h), gap, count, changes }
   team = access.team(db, chair)
-  before = expected_totals(db, chair, ids else team.keys())
+  before = availability.totals_of(db, chair, ids else team.keys(), :expected_total)
   (dates, bookings) = plan_dates(db, chair, now, outline, before)
-  attendees = planning.attendees_for(db, chair, outline.first, before)
+  attendees = availability.attendees_for(db, chair, outline.first, before)
   prove if attendees.size >= 2 {
     attendees[0].id != attendees[1].id
       and before.has(attendees[0].id)
@@ -121,7 +121,7 @@ export query preview(
   Preview {
     request: PreviewRequest { first, gap, count, ids, changes },
     outline,
-    candidates: planning.candidates_in(db, team),
+    candidates: availability.candidates_in(db, team),
     attendees: attendees.map(it => Participant {
       id: it.id,
       name: team.get(it.id)?.name else panic("attendees are on the team"),
@@ -173,7 +173,7 @@ export mutation book(
 
   if seen.value.size < 2 { fail calls.invalid("A series needs at least two calls.") }
   attendee_ids = seen.value[0].seats.map(seat => seat.person_id)
-  before = expected_totals(db, chair, attendee_ids)
+  before = availability.totals_of(db, chair, attendee_ids, :expected_total)
   if before.size != attendee_ids.size {
     fail calls.invalid("Someone in this series has left the team, or hasn't saved their hours.")
   }

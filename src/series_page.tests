@@ -8,7 +8,6 @@ import ./main { play }
 
 with scenarios, test_tabs
 
-
 // The hour of each date that has a call.
 fn hours_shown(tab: BrowserTab) -> Text {
   days = ["2 Mar", "9 Mar", "16 Mar", "23 Mar", "30 Mar", "6 Apr"].map(day => "Hour on Tue {day}")

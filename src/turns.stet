@@ -5,27 +5,12 @@ import time
 import server/backend { Staff }
 import ../share/hours { Hour }
 import ../share/meeting { Booking }
+import ./availability
 import ./facts
 import ./fairness { Day }
-import ./planning
+import ./offers
 import ./series { Changes, Fate, Outline, PlannedDate }
 import ./state { State }
-
-// The expected total of each of `ids` who can be booked, before any call of the series.
-pub fn expected_totals(db: State, chair: Staff, ids: [Text]) -> Map<Text, Int> {
-  claim every id: Text {
-    result.has(id) == (ids.has(id) and facts.is_bookable(db, id))
-  }
-
-  claim every id, total in result { total == facts.expected_total(db, [], id) }
-
-  meetings = db.meetings.all().values()
-  prove identical(meetings, facts.saved_calls(db))
-  Map.of(
-    planning.bookable_among(db, chair, ids),
-    id => (copy id, meeting.expected_total_of(meetings, id)),
-  )
-}
 
 // Plans the dates in order, so that each call's points weigh on the later ones.
 pub fn plan_dates(
@@ -114,8 +99,8 @@ fn plan_date(
   }
 
   day = Day {
-    attendees: planning.attendees_for(db, chair, date, totals),
-    first_hour: planning.first_hour_of(date, now),
+    attendees: availability.attendees_for(db, chair, date, totals),
+    first_hour: offers.first_hour_of(date, now),
   }
 
   prove totals.keys()[0] != totals.keys()[1] and every at in 0..2 {
@@ -125,8 +110,8 @@ fn plan_date(
   prove day.attendees.size >= 2
   (fate, hour) = decide(day, date, changes)
   planned = PlannedDate { date, open_hours: day.ranking().map(it => it.hour), fate }
-  booking = planning.booking_at(day, date, hour else return (planned, none))
-  proof planning.booking_is_fair(db, day, booking, now)
+  booking = offers.booking_at(day, date, hour else return (planned, none))
+  proof offers.booking_is_fair(db, day, booking, now)
   (planned, booking)
 }
 

@@ -3,7 +3,8 @@ import text_search
 import time
 import widgets/combobox { MultiSelect, Option }
 import ../../share/names { Namesakes }
-import ../../src/planning { Candidate, Plan, PlanRequest }
+import ../../src/availability { Candidate }
+import ../../src/planning { Plan, PlanRequest }
 import ../../src/team
 import ./choice_card { ChoiceCard }
 import ./day_map { DayMap }
