@@ -13,7 +13,8 @@ import ./main { play }
 import ./meetings
 import ./people
 import ./planning
-import ./series { Changes, ChosenHour, Outline }
+import ./series
+import ./turns { Changes, ChosenHour, Outline }
 
 // This fails if a user can see or change what's another's, or use what's only for staff. It finds
 // each export by itself.

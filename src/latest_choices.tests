@@ -10,7 +10,8 @@ import ./helpers/teams { TeamWithKenji, team_with_kenji }
 import ./main { play }
 import ./meetings
 import ./planning
-import ./series { Changes, ChosenHour }
+import ./series
+import ./turns { Changes, ChosenHour }
 
 with scenarios, test_tabs
 

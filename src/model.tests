@@ -13,8 +13,9 @@ import ./main { play }
 import ./meetings
 import ./people
 import ./planning
-import ./series { Changes, ChosenHour }
+import ./series
 import ./tallies
+import ./turns { Changes, ChosenHour }
 
 // Ana is the chair, so she's never disabled.
 table Who | first_offset: Int {

@@ -9,6 +9,7 @@ import ./helpers/teams { TeamWithKenji, team_with_kenji }
 import ./main { play }
 import ./meetings
 import ./people
+import ./turns { ChosenHour }
 
 with scenarios
 

@@ -9,8 +9,24 @@ import ./availability
 import ./facts
 import ./fairness { Day }
 import ./offers
-import ./series { Changes, Fate, Outline, PlannedDate }
 import ./state { State }
+
+pub type Weeks = Int where 1 <= it <= 4, "Choose a gap of 1 to 4 weeks."
+pub type DateCount = Int where 2 <= it <= 26, "Choose 2 to 26 dates."
+
+pub data ChosenHour { date: time.Date, hour: Hour }
+
+// Where the chair departs from the suggestions. A date that's in both is skipped.
+pub data Changes { skipped: List<time.Date> = [], chosen: List<ChosenHour> = [] }
+
+// All that a chair decides about a series, apart from its attendees and its details.
+pub data Outline { first: time.Date, gap: Weeks, count: DateCount, changes: Changes }
+
+// Only the first two have a call. A date is `closed` if the chair chose an hour that isn't open.
+pub type Fate = suggested | chosen | skipped | no_open_hour | closed(Hour)
+
+// The fairest of the open hours comes first.
+pub data PlannedDate { key date: time.Date, open_hours: List<Hour>, fate: Fate }
 
 // Plans the dates in order, so that each call's points weigh on the later ones.
 pub fn plan_dates(

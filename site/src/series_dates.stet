@@ -8,7 +8,8 @@ import ../../share/clock
 import ../../share/hours { Hour }
 import ../../share/meeting { Booking }
 import ../../share/names { Namesakes }
-import ../../src/series { PlannedDate, Preview }
+import ../../src/series { Preview }
+import ../../src/turns { PlannedDate }
 import ./explanation { ordinal }
 import ./parts { PointsSwatch }
 

@@ -1,8 +1,9 @@
 // Where a chair plans a series of calls, and sees how the attendees would take turns.
 import time
 import ../../share/hours { Hour }
-import ../../src/series { Changes, ChosenHour, DateCount, PreviewRequest, Weeks }
+import ../../src/series { PreviewRequest }
 import ../../src/team
+import ../../src/turns { Changes, ChosenHour, DateCount, Weeks }
 import ./layout { Shell }
 import ./plan_screen { AttendeePicker, ids_in, who_text }
 import ./series_card { SeriesCard }

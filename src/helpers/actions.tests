@@ -10,7 +10,8 @@ import ../meetings
 import ../my_hours { HoursForm }
 import ../planning
 import ../roles { Role }
-import ../series { Changes, DateCount, Preview, Weeks }
+import ../series { Preview }
+import ../turns { Changes, DateCount, Weeks }
 import ./accounts { invited }
 
 pub data Member { client: TestClient, id: Text }
