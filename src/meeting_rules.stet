@@ -1,5 +1,6 @@
-// The tests that `State.rules` and `State.invariants` make of a call. Most take the row as it was,
-// which is none before the call is booked, and as it is.
+// The tests that `State.rules` and `State.invariants` make of a call. Most take the row as it
+// `was`, which is none before it's booked, and the `call` to be saved, which is none if it's being
+// deleted.
 import server/private_rows
 import ../share/calendar_file
 import ../share/hours { Hours }
@@ -8,9 +9,9 @@ import ./facts
 import ./state { State }
 
 // It also isn't deleted, which would take its points out of the tallies.
-pub fn keeps_terms(was: Meeting?, now: Meeting?) -> Bool {
+pub fn keeps_terms(was: Meeting?, call: Meeting?) -> Bool {
   previous = was else return true
-  now is some(current) and current.booking == previous.booking
+  call is some(current) and current.booking == previous.booking
 }
 
 // A call stays in its place. A new one names itself, and calls that are added in the same change
@@ -20,9 +21,9 @@ pub fn keeps_series_whole(
   after: State,
   id: Text,
   was: Meeting?,
-  now: Meeting?,
+  call: Meeting?,
 ) -> Bool {
-  current = now else return true
+  current = call else return true
   if was is some(previous) { return current.series == previous.series }
   if current.series.is_empty() { return true }
   current.series.size >= 2 and current.series.has(id) and current.series.all(other => {
@@ -30,20 +31,20 @@ pub fn keeps_series_whole(
   })
 }
 
-pub fn is_status_in_order(was: Meeting?, now: Meeting?, clock: Moment) -> Bool {
-  current = now else return true
+pub fn is_status_in_order(was: Meeting?, call: Meeting?, now: Moment) -> Bool {
+  current = call else return true
   starts = current.booking.starts()
   match (was?.status, current.status) {
-    (none, :booked) | (some(:canceled), :booked) => clock < starts
-    (some(:booked), :held(_)) => clock >= starts
+    (none, :booked) | (some(:canceled), :booked) => now < starts
+    (some(:booked), :held(_)) => now >= starts
     (some(:booked), _) | (some(:held(_)), :held(_)) | (some(:canceled), :canceled) => true
     else => false
   }
 }
 
 // A calendar would ignore the news of a call if its number hadn't risen.
-pub fn is_newer_to_calendars(was: Meeting?, now: Meeting?) -> Bool {
-  (some(previous), some(current)) = (was, now) else return true
+pub fn is_newer_to_calendars(was: Meeting?, call: Meeting?) -> Bool {
+  (some(previous), some(current)) = (was, call) else return true
   (earlier, later) = (calendar_file.sequence_of(previous), calendar_file.sequence_of(current))
   comes_or_goes = (previous.status is :canceled) != (current.status is :canceled)
   if comes_or_goes or previous.details != current.details {
@@ -54,16 +55,16 @@ pub fn is_newer_to_calendars(was: Meeting?, now: Meeting?) -> Bool {
 }
 
 // Someone who leaves later keeps their seat, so this only looks at a new call.
-pub fn books_only_the_team(db: State, was: Meeting?, now: Meeting?) -> Bool {
-  (none, some(added)) = (was, now) else return true
+pub fn books_only_the_team(db: State, was: Meeting?, call: Meeting?) -> Bool {
+  (none, some(added)) = (was, call) else return true
   added.booking.seats.all(seat => {
     db.people.get(seat.person_id) is some(person) and person.is_let_in and not person.is_disabled
   })
 }
 
 // A forbidden hour has no points, so no seat in one can pass.
-pub fn is_priced_by_ratings(db: State, was: Meeting?, now: Meeting?) -> Bool {
-  (none, some(added)) = (was, now) else return true
+pub fn is_priced_by_ratings(db: State, was: Meeting?, call: Meeting?) -> Bool {
+  (none, some(added)) = (was, call) else return true
   added.booking.seats.all(seat => matches_ratings(db, seat, added.booking))
 }
 
@@ -74,8 +75,8 @@ fn matches_ratings(db: State, seat: Seat, booking: Booking) -> Bool {
 }
 
 // It keeps its points whatever its attendees have rated since, so only a forbidden hour stops it.
-pub fn comes_back_in_allowed_hours(db: State, was: Meeting?, now: Meeting?) -> Bool {
-  current = now else return true
+pub fn comes_back_in_allowed_hours(db: State, was: Meeting?, call: Meeting?) -> Bool {
+  current = call else return true
   if not is_brought_back(was, current) { return true }
   current.booking.seats.all(seat => {
     hours_of(db, seat) is some(rated)
@@ -94,10 +95,10 @@ fn hours_of(db: State, seat: Seat) -> Hours? {
 
 // `db` has the call in it, under `id`. Only a call that's new or is brought back can clash, since
 // the other rules stop one from moving.
-pub fn has_no_clash(db: State, id: Str, was: Meeting?, now: Meeting?) -> Bool {
+pub fn has_no_clash(db: State, id: Str, was: Meeting?, call: Meeting?) -> Bool {
   // This goes by all of the rows, so it would notice if the index left one out.
   claim result
-    == if now is some(added)
+    == if call is some(added)
         and (was is none or was?.status is some(:canceled) and added.status is not :canceled) {
           every key: Text {
             if key != id and db.meetings.row(key) is some(other) {
@@ -110,7 +111,7 @@ pub fn has_no_clash(db: State, id: Str, was: Meeting?, now: Meeting?) -> Bool {
           true
         }
 
-  added = now else return true
+  added = call else return true
   if was is not none and not is_brought_back(was, added) { return true }
   same_day = db.meetings.all_with_key(it => it.date, added.booking.date).to_list()
   same_day.all(((key, other)) => {

@@ -517,8 +517,13 @@ type CallStep =
 type CallSteps = List<CallStep> where it.size <= 10
 
 // What the mail's subject says, by NOTES.md, of a call that isn't over.
-fn news_between(was: Meeting, now: Meeting) -> Str? {
-  match (was.status is :canceled, now.status is :canceled, was.details.link, now.details.link) {
+fn news_between(was: Meeting, current: Meeting) -> Str? {
+  match (
+    was.status is :canceled,
+    current.status is :canceled,
+    was.details.link,
+    current.details.link,
+  ) {
     (false, true, _, _) => "Canceled"
     (true, false, _, _) => "Back on"
     (false, false, none, some(_)) => "Link added"
@@ -569,16 +574,16 @@ test "a file that differs has a higher number, and just the right changes are ma
       }
 
       wait(1m)
-      now = team.ana.call(id)
-      ((earlier, old_lines), (later, lines)) = (version_of(id, was), version_of(id, now))
+      current = team.ana.call(id)
+      ((earlier, old_lines), (later, lines)) = (version_of(id, was), version_of(id, current))
       expect if lines == old_lines { later == earlier } else { later > earlier }
       for name in ["ana", "ben", "kenji"] {
         is_mailed = hours_gone < 46 and not (name == "ben" and has_ben_left)
-        if is_mailed and news_between(was, now) is some(news) {
+        if is_mailed and news_between(was, current) is some(news) {
           mail = only_mail(name, since)
-          expect mail.header("subject") == "{news}: {now.details.title}"
+          expect mail.header("subject") == "{news}: {current.details.title}"
           expect events(mail, "SEQUENCE") == ["{later}"]
-          expect events(mail, "LOCATION").join("") == (now.details.link else "")
+          expect events(mail, "LOCATION").join("") == (current.details.link else "")
         } else {
           expect mail_count(name, since) == 0
         }

@@ -66,8 +66,8 @@ pub State is saved_state.Stored {
   // This runs after every change, whichever mutation, job or sign-up made it. If a rule is broken,
   // nothing is saved.
   fn rules(before: State, after: State, edit tx: saved_state.Tx) {
-    State { people, hours, meetings } = after
-    is_chair = tx.role >= Role.chair.rank()
+    State { people, hours, meetings: _ } = after  // A new table won't compile until it's listed.
+    (is_chair, now) = (tx.role >= Role.chair.rank(), tx.now)
 
     // Without a chair, someone can only join as a newcomer, or change their own name.
     keeps_standing = people.all_changes(before.people, (id, old_person, new_person) => {
@@ -94,63 +94,41 @@ pub State is saved_state.Stored {
     kept_own_hours = tx.keeps_rule("members rate only their own hours", only_own_hours)
     proved require kept_own_hours
 
-    by_chair = meetings.all_changes(before.meetings, (_, _, _) => is_chair)
-    kept_by_chair = tx.keeps_rule("only a chair can book, change or record a call", by_chair)
-    proved require kept_by_chair
+    calls = ChangedCalls { before, after }
+    calls.keep(edit tx, "only a chair can book, change or record a call", (_, _, _) => is_chair)
+    calls.keep(edit tx, "a call's time, attendees and points never change", (_, was, call) => {
+      meeting_rules.keeps_terms(was, call)
+    })
 
-    same_terms =
-      meetings.all_changes(before.meetings, (_, was, now) => meeting_rules.keeps_terms(was, now))
-    kept_terms = tx.keeps_rule("a call's time, attendees and points never change", same_terms)
-    proved require kept_terms
+    calls.keep(edit tx, "a series is booked whole, and never renumbered", (id, was, call) => {
+      meeting_rules.keeps_series_whole(before, after, id, was, call)
+    })
 
-    whole = meetings.all_changes(
-      before.meetings,
-      (id, was, now) => meeting_rules.keeps_series_whole(before, after, id, was, now),
+    calls.keep(edit tx, "a call is booked before it starts, and recorded after", (_, was, call) => {
+      meeting_rules.is_status_in_order(was, call, now)
+    })
+
+    calls.keep(edit tx, "a call's sequence number rises as its file changes", (_, was, call) => {
+      meeting_rules.is_newer_to_calendars(was, call)
+    })
+
+    calls.keep(edit tx, "only those who are on the team are booked", (_, was, call) => {
+      meeting_rules.books_only_the_team(before, was, call)
+    })
+
+    calls.keep(
+      edit tx,
+      "a call follows its attendees' ratings and forbidden hours",
+      (_, was, call) => meeting_rules.is_priced_by_ratings(before, was, call),
     )
-    kept_whole = tx.keeps_rule("a series is booked whole, and never renumbered", whole)
-    proved require kept_whole
 
-    in_order = meetings.all_changes(
-      before.meetings,
-      (_, was, now) => meeting_rules.is_status_in_order(was, now, tx.now),
-    )
-    kept_order = tx.keeps_rule("a call is booked before it starts, and recorded after", in_order)
-    proved require kept_order
+    calls.keep(edit tx, "no call is brought back in a forbidden hour", (_, was, call) => {
+      meeting_rules.comes_back_in_allowed_hours(before, was, call)
+    })
 
-    newer = meetings.all_changes(
-      before.meetings,
-      (_, was, now) => meeting_rules.is_newer_to_calendars(was, now),
-    )
-    kept_sequence = tx.keeps_rule("a call's sequence number rises as its file changes", newer)
-    proved require kept_sequence
-
-    on_team = meetings.all_changes(
-      before.meetings,
-      (_, was, now) => meeting_rules.books_only_the_team(before, was, now),
-    )
-    kept_to_team = tx.keeps_rule("only those who are on the team are booked", on_team)
-    proved require kept_to_team
-
-    priced = meetings.all_changes(
-      before.meetings,
-      (_, was, now) => meeting_rules.is_priced_by_ratings(before, was, now),
-    )
-    kept_prices = tx.keeps_rule("a call follows its attendees' ratings and forbidden hours", priced)
-    proved require kept_prices
-
-    allowed = meetings.all_changes(
-      before.meetings,
-      (_, was, now) => meeting_rules.comes_back_in_allowed_hours(before, was, now),
-    )
-    kept_allowed = tx.keeps_rule("no call is brought back in a forbidden hour", allowed)
-    proved require kept_allowed
-
-    no_clash = meetings.all_changes(
-      before.meetings,
-      (id, was, now) => meeting_rules.has_no_clash(after, id, was, now),
-    )
-    kept_apart = tx.keeps_rule("nobody is booked into two calls at once", no_clash)
-    proved require kept_apart
+    calls.keep(edit tx, "nobody is booked into two calls at once", (id, was, call) => {
+      meeting_rules.has_no_clash(after, id, was, call)
+    })
   }
 
   // These are true of every saved call, so a new release also tests the older ones as it starts.
@@ -171,4 +149,21 @@ pub State is saved_state.Stored {
     kept_record = checks.keeps_rule("those who came to a call were booked into it", came_booked)
     proved require kept_record
   }
+}
+
+// The calls that one change adds, edits or removes.
+data ChangedCalls { before: read State, after: read State }
+
+// Makes a rule of a test that each of them has to pass. It's given the call's id, and its row
+// before and after. `keeps_rule` guards every change, and `proved require`, which never runs, has
+// the prover show that no route can break the rule.
+fn ChangedCalls.keep(
+  self,
+  edit tx: saved_state.Tx,
+  rule: Literal,
+  passes: fn(Text, Meeting?, Meeting?) -> Bool,
+) {
+  holds = @after.meetings.all_changes(@before.meetings, passes)
+  is_kept = tx.keeps_rule(rule, holds)
+  proved require is_kept
 }
