@@ -1,6 +1,5 @@
-// The tests that `State.rules` and `State.invariants` make of a call. Most take the row as it
-// `was`, which is none before it's booked, and the `call` to be saved, which is none if it's being
-// deleted.
+// The tests that `State.rules` and `State.invariants` make of a call. Most take its row as it `was`
+// and the `call` that's to be saved. `was` is none for a new call, and `call` for a deleted one.
 import server/private_rows
 import ../share/calendar_file
 import ../share/hours { Hours }

@@ -12,7 +12,7 @@ import ../../share/names { Namesakes }
 import ../../src/meetings { Summary }
 import ../../src/series
 import ../../src/team { Teammate }
-import ./layout { Field }
+import ./details_fields { DetailsFields }
 import ./now
 import ./parts { Person, label_in, name_in, points_text }
 
@@ -174,14 +174,7 @@ view DetailsDialog(id: Text, details: Details, on.close) {
           "A change to the link is emailed to the attendees, unless the call is canceled or over."
         </p>
       </hgroup>
-      <Field label="Title" value={edit @draft.title} required/>
-      <Field
-        label="Link to join (optional)"
-        value={edit @draft.link}
-        type="url"
-        placeholder="https://"
-      />
-      <div><label>"Agenda (optional)" <textarea value={edit @draft.agenda}></textarea></label></div>
+      <DetailsFields details={edit @draft}/>
       <drafts.Autosave name="details"/>
       <footer>
         <button

@@ -1,18 +1,12 @@
 // The hour that a chair is looking at, with the reasons for its rank and a way to book it.
-import calls { Seen }
-import drafts
-import editing { Draft }
-import router
-import widgets/dialog
-import widgets/toasts
 import ../../share/clock
 import ../../share/hours { Hour }
-import ../../share/meeting { Booking, Details, Seat }
+import ../../share/meeting { Booking, Seat }
 import ../../share/names { Namesakes }
 import ../../src/planning { Plan, PlanRequest, Timeline }
+import ./booking { BookButton, BookingDialog, Offer }
 import ./explanation { explain, ordinal }
-import ./layout { Field }
-import ./parts { BookButton, Person, points_text, rating_for }
+import ./parts { Person, rating_for }
 
 // `request` and `hour` are the chair's latest choices, which `plan` and `choice` may not answer.
 pub view ChoiceCard(
@@ -24,16 +18,7 @@ pub view ChoiceCard(
 ) {
   live is_current = plan.request == request
   live rank = 1 + (plan.choices.find_where(it => it.hour == choice.hour) else 0)
-
-  // The dialog keeps the choice as it was when it opened, so the ranking can't move under it.
-  var being_booked: Booking? = none
-
-  // The browser's Back button can change them while it's open.
-  task close_for_new_choices {
-    restart on request, @hour
-
-    @being_booked = none
-  }
+  var offer: Offer? = none
 
   <div class="choice" id="choice" tabindex="-1">
     <div class="card sky stack">
@@ -59,7 +44,7 @@ pub view ChoiceCard(
           "Choose {clock.hour_text(choice.hour)} UTC instead"
         </button>
       } else {
-        <BookButton is_current={@is_current} on.click={@being_booked = choice}>
+        <BookButton is_current={@is_current} on.click={@offer = :call(choice)}>
           "Book {clock.hour_text(choice.hour)} UTC"
         </BookButton>
       }
@@ -75,9 +60,7 @@ pub view ChoiceCard(
       <BookedPoints timelines={plan.timelines} namesakes={namesakes}/>
     </div>
   </div>
-  if @being_booked is some(offer) {
-    <BookingDialog offer={offer} on.close={@being_booked = none}/>
-  }
+  <BookingDialog offer={edit @offer} choices={(copy request, @hour)}/>
 }
 
 view Effect(timeline: Timeline, namesakes: Namesakes, seat: Seat, choice: Booking) {
@@ -110,42 +93,4 @@ view BookedPoints(timelines: [Timeline], namesakes: Namesakes) {
       "Points from calls that are booked, which don't count until they're held: {@notes.join(", ")}."
     </small>
   }
-}
-
-// What's typed is kept until it's booked, since a chair may have to go back for another hour.
-view BookingDialog(offer: Booking, on.close) {
-  var draft = Draft<Details>.blank()
-
-  <dialog.Dialog aria-label="Book this call" on.close={on.close()}>
-    <form
-      edits={edit @draft}
-      key={1}
-      on.submit={
-        // allow(unchecked-edit): `offer` is a copy from when the dialog opened, so no refresh changes it.
-        id = await Server.planning.book(Seen.of(offer), form)
-        toasts.show("The call is booked.", kind: :success)
-        router.push("/calls/{id}")
-      }
-    >
-      <hgroup>
-        <h2>"Book {clock.full_text(offer.starts())} UTC"</h2>
-        <p>
-          "{offer.seats.size} attendees, {points_text(offer.total_points())} in all. Each of them is emailed, and the time and points are then fixed."
-        </p>
-      </hgroup>
-      <Field label="Title" value={edit @draft.title} required autofocus autocomplete="off"/>
-      <Field
-        label="Link to join (optional)"
-        value={edit @draft.link}
-        type="url"
-        placeholder="https://"
-      />
-      <div><label>"Agenda (optional)" <textarea value={edit @draft.agenda}></textarea></label></div>
-      <drafts.Autosave name="booking"/>
-      <footer>
-        <button type="button" on.click={on.close()}>"Back"</button>
-        <button class="primary">"Book the call"</button>
-      </footer>
-    </form>
-  </dialog.Dialog>
 }

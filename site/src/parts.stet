@@ -26,16 +26,6 @@ pub view PointsSwatch(points: Points) {
   <span class="swatch rated-{rating_for(points).name}">"{points}"</span>
 }
 
-// `is_current` says that the plan on the screen answers the chair's latest choices.
-pub view BookButton(is_current: Bool, children: view(), ...button) {
-  <div class="row">
-    <button disabled={not is_current} ...>children()</button>
-    <small role="status">
-      if not is_current { "Waiting for the plan with your changes…" }
-    </small>
-  </div>
-}
-
 pub fn rating_for(points: Points) -> Rating {
   Rating.all.first_where(rating => rating.points == points) else panic("each has a rating")
 }
