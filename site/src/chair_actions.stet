@@ -15,6 +15,7 @@ import ../../src/team { Teammate }
 import ./details_fields { DetailsFields }
 import ./now
 import ./parts { Person, label_in, name_in, points_text }
+import ./who { who_text }
 
 pub view ChairActions(
   id: Text,
@@ -24,7 +25,7 @@ pub view ChairActions(
   in_series: [Summary],
 ) {
   live decision = calls.deciding_on(call.status)
-  live attendee_ids = call.booking.seats.map(seat => seat.person_id).join(",")
+  live who = who_text(call.booking.seats.map(seat => seat.person_id))
   live next_date = time.date(max(call.booking.starts() + 24h * 7, now.moment + 24h))
   live later_count =
     in_series.count(it => it.stage is :booked and it.starts > call.booking.starts())
@@ -79,7 +80,7 @@ pub view ChairActions(
     <Menu>
       view label() { "More" <Icon name={icons.chevron_down}/> }
       <MenuItem on.click={@is_editing = true}>"Edit details"</MenuItem>
-      <MenuLink href="/plan?date={@next_date}&who={@attendee_ids}">"Plan the next one"</MenuLink>
+      <MenuLink href="/plan?date={@next_date}&who={@who}">"Plan the next one"</MenuLink>
       if call.status is :booked {
         <MenuItem on.click={cancel()}>"Cancel this call"</MenuItem>
         if @later_count > 0 and now.moment < call.booking.starts() {

@@ -8,15 +8,16 @@ import ./booking { BookButton, BookingDialog, Offer }
 import ./explanation { explain, ordinal }
 import ./parts { Person, rating_for }
 
-// `request` and `hour` are the chair's latest choices, which `plan` and `choice` may not answer.
+// `request` and `hour` are the chair's latest choices. `is_current` says whether `plan` answers
+// that request yet.
 pub view ChoiceCard(
   plan: Plan,
   namesakes: Namesakes,
   choice: Booking,
   request: PlanRequest,
+  is_current: Bool,
   edit hour: Int?,
 ) {
-  live is_current = plan.request == request
   live rank = 1 + (plan.choices.find_where(it => it.hour == choice.hour) else 0)
   var offer: Offer? = none
 
@@ -35,7 +36,7 @@ pub view ChoiceCard(
       <ul class="reasons">
         for reason in explain(plan, namesakes, choice) { <li>{reason}</li> }
       </ul>
-      if @is_current
+      if is_current
           and @hour is some(number)
           and Hour.of(number) is some(closed)
           and closed != choice.hour {
@@ -44,7 +45,7 @@ pub view ChoiceCard(
           "Choose {clock.hour_text(choice.hour)} UTC instead"
         </button>
       } else {
-        <BookButton is_current={@is_current} on.click={@offer = :call(choice)}>
+        <BookButton is_current={is_current} on.click={@offer = :call(choice)}>
           "Book {clock.hour_text(choice.hour)} UTC"
         </BookButton>
       }

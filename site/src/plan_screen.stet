@@ -1,19 +1,17 @@
 // Where a chair chooses a date and attendees, compares the hours, and books one.
-import text_search
 import time
-import widgets/combobox { MultiSelect, Option }
 import ../../share/names { Namesakes }
-import ../../src/availability { Candidate }
 import ../../src/planning { Plan, PlanRequest }
 import ../../src/team
+import ./attendee_picker { AttendeePicker }
 import ./choice_card { ChoiceCard }
 import ./day_map { DayMap }
 import ./explanation
 import ./layout { Shell }
 import ./ranking_table { RankingTable }
+import ./who { ids_in, who_text }
 
-// The choices are kept in the address, so a chair can send someone a link to them. `who` has the
-// attendees' ids, separated by commas, and is none for everyone.
+// The choices are kept in the address, so a chair can send someone a link to them.
 view PlanScreen(
   edit date: time.Date? = none,
   edit who: Text? = none,
@@ -22,8 +20,10 @@ view PlanScreen(
   live plan = await Server.planning.plan(@date, ids_in(@who))
   live namesakes = await Server.team.namesakes()
 
-  // The old plan stays on the screen until the one for this has come.
+  // The old plan stays on the screen until the one for this has come. The query can't be given it,
+  // since Stet only lets an awaited query use the screen's parameters.
   live request = PlanRequest { date: @date, ids: ids_in(@who) }
+  live is_current = @plan.request == @request
   live choice = @plan.choices.first_where(it => it.hour == @hour) else @plan.choices.first()
 
   fn choose_attendees(ids: [Text]) {
@@ -53,7 +53,7 @@ view PlanScreen(
     <AttendeePicker
       candidates={@plan.candidates}
       namesakes={@namesakes}
-      ids={ids_in(@who)}
+      ids={@request.ids}
       on.change={choose_attendees(value)}
     />
   </div>
@@ -63,13 +63,14 @@ view PlanScreen(
       namesakes={@namesakes}
       choice={chosen}
       request={@request}
+      is_current={@is_current}
       hour={edit @hour}
     />
   } else {
     <NoChoice
       plan={@plan}
       namesakes={@namesakes}
-      is_current={@plan.request == @request}
+      is_current={@is_current}
       on.change={choose_attendees(value)}
     />
   }
@@ -98,48 +99,6 @@ view PlanScreen(
       />
     </section>
   }
-}
-
-// An address can't tell an empty text from none.
-pub fn who_text(ids: [Text]) -> Text {
-  if ids.is_empty() { "nobody" } else { ids.join(",") }
-}
-
-pub fn ids_in(who: Text?) -> List<Text>? { (try who).split(',').list().map(id => Text(id)) }
-
-// The chips follow `ids` and not the plan, so that a second change needn't wait for the first's
-// reply.
-pub view AttendeePicker(
-  candidates: [Candidate],
-  namesakes: Namesakes,
-  ids: List<Text>?,
-  on.change: List<Text>,
-) {
-  var search = ""
-  live bookable = candidates
-    .filter(it => it.has_hours)
-    .map(it => Option { value: it.id, label: namesakes.label(it.id, it.name) })
-  live chosen = @bookable.filter(option => ids?.has(option.value) else true)
-  live offered = @bookable.filter(option => text_search.contains(option.label, @search))
-  live unrated =
-    candidates.filter(it => not it.has_hours).map(it => namesakes.label(it.id, it.name))
-
-  <div class="attendees">
-    <label for="attendees">"Attendees"</label>
-    <MultiSelect
-      id="attendees"
-      chosen={@chosen}
-      options={@offered}
-      no_options="There's nobody else to add."
-      on.search={@search = value}
-      on.change={on.change(value.map(option => option.value))}
-    />
-    if not @unrated.is_empty() {
-      <small class="muted">
-        "Can't be booked until they've saved their hours: {@unrated.join(", ")}."
-      </small>
-    }
-  </div>
 }
 
 view NoChoice(plan: Plan, namesakes: Namesakes, is_current: Bool, on.change: List<Text>) {

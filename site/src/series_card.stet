@@ -3,8 +3,8 @@ import ../../share/clock
 import ../../src/series { Preview, PreviewRequest }
 import ./booking { BookButton, BookingDialog, Offer }
 
-// `request` has the chair's latest choices, which `preview` may not answer yet.
-pub view SeriesCard(preview: Preview, request: PreviewRequest) {
+// `request` has the chair's latest choices, and `is_current` says whether `preview` answers them.
+pub view SeriesCard(preview: Preview, request: PreviewRequest, is_current: Bool) {
   var offer: Offer? = none
 
   <div class="card sky stack">
@@ -18,7 +18,7 @@ pub view SeriesCard(preview: Preview, request: PreviewRequest) {
     if obstacle(preview) is some(reason) {
       <p role="status"><b>{reason}</b></p>
     } else {
-      <BookButton is_current={preview.request == request} on.click={@offer = :series(preview)}>
+      <BookButton is_current={is_current} on.click={@offer = :series(preview)}>
         "Book {preview.bookings.size} calls"
       </BookButton>
     }

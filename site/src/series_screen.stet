@@ -4,11 +4,12 @@ import ../../share/hours { Hour }
 import ../../src/series { PreviewRequest }
 import ../../src/team
 import ../../src/turns { Changes, ChosenHour, DateCount, Weeks }
+import ./attendee_picker { AttendeePicker }
 import ./layout { Shell }
-import ./plan_screen { AttendeePicker, ids_in, who_text }
 import ./series_card { SeriesCard }
 import ./series_dates { SeriesDates }
 import ./series_totals { SeriesTotals }
+import ./who { ids_in, who_text }
 
 // The choices are kept in the address, as a single call's are. Each of `chosen` is a date and an
 // hour, as in 2027-03-09T14.
@@ -24,7 +25,8 @@ view SeriesScreen(
     await Server.series.preview(@first, @gap, @count, ids_in(@who), changes_in(@skipped, @chosen))
   live namesakes = await Server.team.namesakes()
 
-  // The old preview stays on the screen until the one for this has come.
+  // The old preview stays on the screen until the one for this has come. The query can't be given
+  // it, since Stet only lets an awaited query use the screen's parameters.
   live request = PreviewRequest {
     first: @first,
     gap: @gap,
@@ -32,6 +34,8 @@ view SeriesScreen(
     ids: ids_in(@who),
     changes: changes_in(@skipped, @chosen),
   }
+
+  live is_current = @preview.request == @request
 
   fn choose(date: time.Date, hour: Hour?) {
     @chosen.retain(text => chosen_hour_in(text)?.date != date)
@@ -76,7 +80,7 @@ view SeriesScreen(
     <AttendeePicker
       candidates={@preview.candidates}
       namesakes={@namesakes}
-      ids={ids_in(@who)}
+      ids={@request.ids}
       on.change={@who = who_text(value)}
     />
   </div>
@@ -84,7 +88,7 @@ view SeriesScreen(
     <p class="empty">"Choose at least two attendees."</p>
   } else {
     <div class="columns">
-      <SeriesCard preview={@preview} request={@request}/>
+      <SeriesCard preview={@preview} request={@request} is_current={@is_current}/>
       <section class="stack" id="totals">
         <h2>"Expected totals"</h2>
         <SeriesTotals preview={@preview} namesakes={@namesakes}/>
@@ -98,7 +102,7 @@ view SeriesScreen(
       <SeriesDates
         preview={@preview}
         namesakes={@namesakes}
-        is_current={@preview.request == @request}
+        is_current={@is_current}
         on.choose={choose(value.0, value.1)}
         on.skip={set_skipped(value.0, value.1)}
       />
