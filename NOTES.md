@@ -3,7 +3,7 @@
 ## Rules that must always hold
 
 ### Who may see and do what
-Nobody may do more than their row allows.
+What each row adds is refused to everyone above it.
 
 | Who | May |
 |-|-|
@@ -11,7 +11,7 @@ Nobody may do more than their row allows.
 | A newcomer, who has joined but hasn't been let in | See and change their own name and hours. They see nothing of the team. |
 | A member | Also see everyone's name, present offset and tally, and every call with its suggested hour and what it costs each attendee. |
 | A chair | Also see email addresses and the ratings of the people they're planning for. Plan, book, change, cancel and bring back any call or series, and record who came. Let in, invite, disable and enable members. |
-| An admin | Also give roles. |
+| An admin | Also give roles, and invite, disable and enable chairs and other admins. |
 
 1. Only I can rate my hours, or set my offset or my time zone. Not even an admin can. Nobody else is sent my time zone's name.
 2. A member who has saved their hours is never removed or sent back to wait, so their name and tally stay.
