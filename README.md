@@ -61,17 +61,19 @@ Some rules are proved *for every change* that the server can make, even by a rou
 ### A tally counts just the calls that you came to
 - It's proved that a tally is the sum over every saved call, however old. A call adds someone's booked points once, and only if they're recorded as there.
 - It's proved that the planner ranks by that tally, and that the chart is sent the same one, with the right points beside each call. The chart's data leaves out no member who can be booked or has any points.
-- It's proved for every change that a call is only recorded once it has begun, and only with people who were booked into it. Recording saves just those who were named, and changes nothing else about the call. It works unless the call is canceled, or its status isn't the one that the chair saw.
+- It's proved for every change that a call is only recorded once it has begun, and only with people who were booked into it.
+- It's proved that recording saves just those who were named, and changes nothing else about the call. Apart from those two rules, it's only refused if the call is canceled, or another record has been saved since the chair looked.
 - The points that the planner and the chart show as booked are only tested.
 
 ### Your hours are yours
-- It's proved for every change that nobody can set or remove someone else's hours. Saving your own saves what you sent.
+- It's proved for every change that nobody can set or remove someone else's hours. It's proved that saving your own saves what you sent.
 - For the queries that members may use, it's proved that changing your ratings or your time zone changes nothing that they tell anyone else, apart from your present offset. A call's points and suggested hour do come from the ratings, and members see both.
 - It's proved that a member who opens a call is sent only its details, time, status, series, suggested hour and booker, how often it was edited or brought back, and each attendee's points, total and offset as they were booked.
 - Those proofs, in src/privacy.stet, cover no mutation, mail or timing. It's only tested what a mutation's reply gives away, what a chair sees, and that the lists of calls and the chart give away no more of a call than its page does.
 
 ### Only the right people get in and make changes
-- It's proved for every change that only a chair or an admin can book, change, bring back or record a call, or let in, disable or enable someone. Those last three change nothing else about that person's standing.
+- It's proved for every change that only a chair or an admin can book, change, bring back or record a call, or let in, disable or enable someone.
+- It's proved that letting someone in, disabling them or enabling them changes nothing else about their standing.
 - It's proved that the queries in src/privacy.stet tell someone who isn't on the team nothing but their own name, standing and hours, and the list of zones. The request for the addresses of people who share a name sends none to anyone below a chair.
 - It's proved that withdrawing an invitation takes that person off the team. Disabling someone does so for everyone whose open invitation is saved as theirs, and lowering a role does so for those whom the new role couldn't invite. Neither changes anyone else's standing.
 - It's proved that the list on "People" has every account that it fetched, unless that's removed meanwhile.
@@ -139,7 +141,7 @@ For a hosting service, run `stet release --verify --target x86_64-linux-gnu` and
 - HOST=0.0.0.0 serves other machines, and PORT is 8080 by default. HOSTS lists the names that people call it by, separated by commas, such as notes.example.com or a router's nas.lan or nas.fritz.box. The server refuses any other, apart from an address or a local name such as localhost.
 - STET_BEHIND_PROXY=https says that a proxy in front of it handles TLS. With no proxy, as on a local network, set it to `none`. Passwords and cookies then travel unencrypted.
 - DATA is the folder that it saves in, which has to be on a disk that lasts. After the first start, set DATA_THERE=1, so that it won't start empty if that disk is missing. Back it up with `out/backup --from FOLDER --to NEW_FOLDER`, and never with cp.
-- ADMIN_EMAIL and ADMIN_PASSWORD add an admin. Without one, nobody can be let in. Use an address that's yours, since its mail can reset the password. If no admin can sign in, a new address adds another.
+- ADMIN_EMAIL and ADMIN_PASSWORD add an admin. A new server needs one to let anyone in. Use an address that's yours, since its mail can reset the password. If no admin can sign in, a new address adds another.
 - SMTP is the mail relay's HOST:PORT, and SMTP_LOGIN is user:password@HOST if it needs a login. MAIL_FROM is the sender's address, and SITE_URL is where a mail's links lead.
 
 If you're upgrading from an early release, look over those who are "Invited" on "People". An invitation from before senders were saved stays until it's accepted, withdrawn or sent again, even if its sender is disabled. A call's sequence number also leaves out any edit from before edits were counted.
